@@ -1,0 +1,81 @@
+import ./classics { copycat, dove, forgiver, grudger, hawk, switcher }
+import ./game
+import ./mishearing { pattern_of }
+import ./strategy { Row, StateNumber, Strategy }
+
+// Each feud as its rounds and then its causes, as in "2..6 1l" for one that left began by
+// mishearing round 1.
+fn feuds_of(left: Strategy, right: Strategy, pattern: Str) -> List<Text> {
+  rounds = play.play(left.rows, right.rows, pattern_of(pattern))
+  find(left.rows, right.rows, rounds).map(feud => {
+    causes = feud.causes.map(cause => " {cause.round}{cause.listener.name[..1]}").join("")
+    "{feud.start}..{feud.end}{causes}"
+  })
+}
+
+fn table_of(rows: [(Move, StateNumber, StateNumber)]) -> Strategy {
+  built = rows.map(((move, after_share, after_grab)) => Row { move, after_share, after_grab })
+  Strategy { name: "Test", rows: Rows.of(built) else panic("the test's table is wrong") }
+}
+
+test "a feud is blamed on the mishearing that set it off" {
+  expect feuds_of(copycat, copycat, ".l....") == ["2..6 1l"]
+  expect feuds_of(switcher, switcher, "r...l....") == ["1..3 0r", "5..7 4l"]
+}
+
+test "a forgiven grab isn't a feud, and nor is being robbed without hitting back" {
+  expect feuds_of(copycat, forgiver, ".l....") == []
+  expect feuds_of(hawk, dove, "......") == []
+  expect feuds_of(switcher, forgiver, "......") == []
+}
+
+test "a feud that somebody chose has nothing to blame" {
+  expect feuds_of(hawk, copycat, "..r...") == ["0..6"]
+}
+
+test "a mishearing just before a planned grab isn't blamed" {
+  ambusher = table_of([(:share, 1, 1), (:share, 2, 2), (:grab, 2, 2)])
+  expect feuds_of(ambusher, copycat, each(".l....", ".r....")) == ["2..6"]
+}
+
+test "a mishearing is blamed even if the revenge comes later" {
+  brooder = table_of([(:share, 0, 1), (:share, 2, 2), (:share, 3, 3), (:grab, 3, 3)])
+  expect feuds_of(brooder, copycat, "l.l....") == ["3..7 0l"]
+}
+
+test "both mishearings are blamed if it took two, but not one that was forgiven" {
+  expect feuds_of(forgiver, grudger, "l..ll.....") == ["5..10 3l 4l"]
+  expect feuds_of(copycat, copycat, ".b...") == ["2..5 1l 1r"]
+}
+
+test "the mishearing that ended one feud isn't blamed for the next" {
+  expect feuds_of(copycat, copycat, "l.l..r...") == ["1..3 0l", "6..9 5r"]
+}
+
+// Any numbers make a table, so that generated ones are as large and tangled as players' are.
+pub fn any_rows(first: (Move, u8, u8), rest: [(Move, u8, u8)]) -> Rows {
+  rows = [first] + rest[..min(rest.size, 7)]
+  table_of(rows.map(((move, a, b)) => (move, Int(a) % rows.size, Int(b) % rows.size))).rows
+}
+
+test "only a real mishearing, from the calm before a feud, is blamed for it" (
+  left: ((Move, u8, u8), List<(Move, u8, u8)>),
+  right: ((Move, u8, u8), List<(Move, u8, u8)>),
+  chosen: game.Game,
+  seed: u64,
+) {
+  (left_rows, right_rows) = (any_rows(left.0, left.1), any_rows(right.0, right.1))
+  rounds = play.play(left_rows, right_rows, mishearing.draw(chosen, seed))
+  var calm_since = 0
+  for feud in find(left_rows, right_rows, rounds) {
+    expect rounds[feud.start..feud.end].all(round => round.moves() != peace)
+    expect feud.start == 0 or rounds[feud.start - 1].moves() == peace
+    expect feud.end == rounds.size or rounds[feud.end].moves() == peace
+    for cause in feud.causes {
+      expect calm_since <= cause.round < feud.start
+      expect rounds[cause.round].turn(cause.listener).mishears
+    }
+
+    calm_since = feud.end
+  }
+}
