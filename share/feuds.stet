@@ -19,6 +19,13 @@ const peace = Pair { left: Move.share, right: Move.share }
 
 // `rounds` is what the two tables played.
 pub fn find(left: Rows, right: Rows, rounds: [Round]) -> List<Feud> {
+  // Nobody is said to have misheard a move that they heard right, or after the feud had begun.
+  claim every feud in result {
+    0 <= feud.start < feud.end <= rounds.size and every cause in feud.causes {
+      0 <= cause.round < feud.start and rounds[cause.round].turn(cause.listener).mishears
+    }
+  }
+
   var feuds = List<Feud>(), start = 0, calm_since = 0
   for end in 0..=rounds.size {
     if end < rounds.size and rounds[end].moves() != peace { continue }
@@ -67,6 +74,11 @@ fn blame(left: Rows, right: Rows, rounds: [Round], calm_since: Int) -> List<Mish
 
 // The mishearings from round `start` until just before round `end`.
 pub fn mishearings(rounds: [Round], start: Int, end: Int) -> List<Mishearing> {
+  require 0 <= start and end <= rounds.size
+  claim every it in result {
+    start <= it.round < end and rounds[it.round].turn(it.listener).mishears
+  }
+
   var found = List<Mishearing>()
   for round in start..end {
     if rounds[round].left.mishears { found.push(Mishearing { round, listener: :left }) }

@@ -1,0 +1,70 @@
+// A match is two legs, so that each strategy plays the pattern of mishearings from both sides.
+import ./feuds { Feud }
+import ./game { Payoffs }
+import ./mishearing
+import ./pair { Pair, Side }
+import ./play { Round }
+import ./strategy { Rows }
+
+pub data Leg { rounds: List<Round>, feuds: List<Feud> }
+
+// This is the whole replay. No Match can be made, saved or sent with any other score.
+pub data Match { payoffs: Payoffs, first_leg: Leg, second_leg: Leg, score: Pair<Int> }
+  where score.left
+      == total(payoffs, first_leg.rounds, :left) + total(payoffs, second_leg.rounds, :left)
+    and score.right
+      == total(payoffs, first_leg.rounds, :right) + total(payoffs, second_leg.rounds, :right)
+
+// What `side` earns in a round. That goes by the moves that were made, whatever was heard.
+pub fn points(payoffs: Payoffs, round: Round, side: Side) -> Int {
+  claim result == match (round.left.move, round.right.move, side) {
+    (:share, :share, _) => payoffs.both_share
+    (:grab, :grab, _) => payoffs.both_grab
+    (:grab, :share, :left) | (:share, :grab, :right) => payoffs.grabber
+    (:share, :grab, :left) | (:grab, :share, :right) => payoffs.sharer
+  }
+
+  payoffs.earned(round.turn(side).move, round.turn(side.other()).move)
+}
+
+pub fn total(payoffs: Payoffs, rounds: [Round], side: Side) -> Int {
+  rounds.sum(round => points(payoffs, round, side))
+}
+
+pub fn play_match(left: Rows, right: Rows, payoffs: Payoffs, pattern: [Pair<Bool>]) -> Match {
+  claim result.payoffs == payoffs and result.faces(pattern)
+  claim never panics  // so that no entry can keep a tournament from closing
+
+  first_leg = play_leg(left, right, pattern)
+  second_leg = play_leg(left, right, mishearing.swapped(pattern))
+  score = Pair {
+    left: total(payoffs, first_leg.rounds, :left) + total(payoffs, second_leg.rounds, :left),
+    right: total(payoffs, first_leg.rounds, :right) + total(payoffs, second_leg.rounds, :right),
+  }
+
+  Match { payoffs, first_leg, second_leg, score }
+}
+
+fn play_leg(left: Rows, right: Rows, pattern: [Pair<Bool>]) -> Leg {
+  rounds = play.play(left, right, pattern)
+  Leg { feuds: feuds.find(left, right, rounds), rounds }
+}
+
+// Whether the first leg has just these mishearings, and the second has them from the other side.
+pub fn Match.faces(self, pattern: [Pair<Bool>]) -> Bool {
+  (first, second) = (@first_leg.rounds, @second_leg.rounds)
+  first.size == pattern.size
+    and second.size == pattern.size
+    and (every i, mishears in pattern {
+      first[i].left.mishears == mishears.left
+        and first[i].right.mishears == mishears.right
+        and second[i].left.mishears == mishears.right
+        and second[i].right.mishears == mishears.left
+    })
+}
+
+pub fn Match.all_feuds(self) -> List<Feud> { @first_leg.feuds + @second_leg.feuds }
+
+pub fn Match.share_count(self, side: Side) -> Int {
+  (@first_leg.rounds + @second_leg.rounds).count(round => round.turn(side).move is :share)
+}
