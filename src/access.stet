@@ -1,8 +1,10 @@
 // Who may do what. Queries and mutations get their rows from these functions, and don't test the
 // user themselves.
-import server/backend { User }
+import calls
+import server/backend { Tx, User }
 import server/private_rows { Private }
-import ./state { Design, State }
+import ./roles { Role }
+import ./state { Design, State, Tournament }
 
 // Returns none if the row is someone else's. No role makes a difference.
 pub fn own<T>(user: User, stored: Private<T>) -> read T? {
@@ -19,4 +21,26 @@ pub fn own_strategies(db: State, user: User) -> List<(Text, Design)> {
     .under(user.id)
     .to_list()
     .filter_map(((key, stored)) => { own(user, stored).map(design => (copy key.1, copy design)) })
+}
+
+// Every player may see every tournament.
+pub fn tournament(db: State, id: Str) -> Tournament {
+  db.tournaments.get(id)
+    else fail calls.not_found("There's no such tournament. It may have been called off.")
+}
+
+// A host who has been made a player again no longer runs their tournaments.
+pub fn may_run(user_id: Str, role: Int, saved: Tournament) -> Bool {
+  role >= Role.admin.rank() or (role >= Role.host.rank() and saved.host_id == user_id)
+}
+
+// A tournament that the caller is about to change, close or call off.
+pub fn tournament_to_run(db: State, tx: Tx, id: Str) -> Tournament {
+  saved = tournament(db, id)
+  if not may_run(tx.user_id, tx.role, saved) {
+    fail calls.forbidden("Only this tournament's host or an admin can do that.")
+  }
+
+  if not saved.is_open(tx.now) { fail calls.invalid("This tournament has already closed.") }
+  saved
 }

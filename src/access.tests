@@ -3,6 +3,7 @@ import server/scenarios { anonymous }
 import server/two_worlds
 import ../share/strategy { Strategy, StrategyName }
 import ./account { joined, signed_in }
+import ./hosting { cup }
 import ./main { play }
 import ./people { invited }
 import ./strategies { dove }
@@ -15,6 +16,7 @@ test "each route keeps users apart" with scenarios {
   access_test.run(play, set_up_users, [
     :shared("/_calls/account/join"),
     :shared("/_calls/reset/*"),
+    :shared("/_calls/tournaments/*"),
   ])
 }
 
@@ -50,10 +52,11 @@ fn set_up_users(name: Str) -> Customer {
     (invited("clerk-{name}", :host), invited("left-{name}", :host))
   secret = Strategy { ..dove, name: StrategyName.of("{name}'s secret") else panic("it's short") }
   for player in [copy user, copy leaver] { _ = player.send(Server.strategies.add(secret)) }
+  _ = admin.send(Server.hosting.start(cup))
   Customer {
     people: [user],
     staff: [copy admin, copy clerk],  // They may see every user's data.
-    staff_only: ["/_calls/people/*"],
+    staff_only: ["/_calls/people/*", "/_calls/hosting/*"],
     refused: [(signed_out, "/_calls/account/my_name"), (clerk, only_for_admins)],
     leavers: [(leaver, admin.new_call(Server.people.set_disabled(leaver_id, true)))],
   }

@@ -4,8 +4,10 @@ import server/members
 import server/private_rows { Private }
 import server/saved_state
 import server/store
+import ../share/game { Game }
 import ../share/strategy { Strategy }
 import ./roles { Role }
+import ./rules
 
 // A form shows the message that follows each `where`.
 pub type UserName = Text
@@ -14,12 +16,41 @@ pub type UserName = Text
 // A strategy in its owner's workshop.
 pub data Design { strategy: Strategy, saved_at: Moment }
 
+pub type Title = Text
+  where not it.is_blank() and it.char_count() <= 60, "Enter a title of up to 60 characters."
+
+pub type Blurb = Text where it.char_count() <= 500, "Keep it to 500 characters."
+
+// All that a host fills in. With no `closes_at`, they close the tournament by hand.
+pub data Details { title: Title, blurb: Blurb = "", game: Game, closes_at: Moment? = none }
+
+pub data Tournament { host_id: Text, details: Details, closed_at: Moment? = none }
+
+// The job that closes a tournament can run late, so this goes by the time as well.
+pub fn Tournament.is_open(self, now: Moment) -> Bool {
+  claim if @closed_at is not none { not result }
+  claim if @details.closes_at is some(deadline) and now >= deadline { not result }
+
+  @closed_at is none and (@details.closes_at is not some(deadline) or now < deadline)
+}
+
+pub data TournamentIndexes { open: store.Index<Text>, closed: store.Index<Moment> }
+
+pub TournamentIndexes is store.Indexes<Text, Tournament> {
+  fn add_keys(edit self, id: Text, tournament: Tournament) {
+    if tournament.closed_at is some(closed_at) { @closed.add(closed_at) } else { @open.add(id) }
+  }
+}
+
 pub type State {
   // By user id. Show these to others, and not email addresses.
   pub names: store.Table<Text, UserName> = store.Table(),
 
   // By player and id.
   pub strategies: store.Table<(Text, Text), Private<Design>> = store.Table(),
+
+  // By id.
+  pub tournaments: store.Table<Text, Tournament, store.InMemory, TournamentIndexes> = store.Table(),
 }
 
 pub State is store.Tables
@@ -31,8 +62,7 @@ pub const store_options: saved_state.Options = saved_state.Options {
   members: members.Options {
     token_transport: :cookie,
     names: :confirmed_emails,
-    // So that an admin who leaves can be removed by another. Any admin can then demote or disable
-    // the rest, so say that in your README.
+    // So that an admin who leaves can be removed by another.
     top_role: Role.admin.rank(),
   },
 }
@@ -46,7 +76,7 @@ pub State is saved_state.Stored {
   // nothing is saved.
   fn rules(before: State, after: State, edit tx: saved_state.Tx) {
     // A new table won't compile until it's listed here. Give it a rule, or write `name: _`.
-    State { names, strategies } = after
+    State { names, strategies: _, tournaments: _ } = after
 
     only_own_name = names.all_changes(before.names, (member_id, _, _) => member_id == tx.user_id)
     tx.guard_rule(
@@ -54,10 +84,23 @@ pub State is saved_state.Stored {
       only_own_name or tx.role >= Role.host.rank(),
     )
 
-    only_own_strategies = strategies.all_changes(before.strategies, (key, _, strategy) => {
-      key.0 == tx.user_id and (strategy is none or strategy?.owner == tx.user_id)
-    })
+    // Each of these is tested at every change. `stet prove` also shows that no code can break it.
+    own_strategies = tx.keeps_rule(
+      "only its owner changes a strategy",
+      rules.only_own_strategies(before, after, tx),
+    )
+    proved require own_strategies
 
-    tx.guard_rule("only its owner changes a strategy", only_own_strategies)
+    run_by_host = tx.keeps_rule(
+      "only its host or an admin runs a tournament",
+      rules.run_by_host(before, after, tx),
+    )
+    proved require run_by_host
+
+    closing_is_final = tx.keeps_rule(
+      "a tournament isn't changed after closing",
+      rules.closing_is_final(before, after, tx),
+    )
+    proved require closing_is_final
   }
 }

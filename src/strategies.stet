@@ -22,6 +22,6 @@ export mutation add(user: User, edit db: State, edit tx: Tx, strategy: Strategy)
   }
 
   id = tx.new_id()
-  db.strategies.insert((user.id, id), Private(user.id, Design { strategy, saved_at: tx.now }))
+  db.strategies.insert((tx.user_id, id), Private(tx.user_id, Design { strategy, saved_at: tx.now }))
   id
 }

@@ -1,0 +1,41 @@
+// What a host does to a tournament.
+import calls { Edit, Seen }
+import server/backend { Staff, Tx }
+import ./access
+import ./state { Details, State, Tournament }
+import ./tournaments { Listing }
+
+// Returns the new tournament's id.
+export mutation start(_: Staff, edit db: State, edit tx: Tx, details: Details) -> Text {
+  check_closing_time(details, tx.now)
+  id = tx.new_id()
+  db.tournaments.insert(id, Tournament { host_id: tx.user_id, details })
+  id
+}
+
+export mutation update(
+  _: Staff,
+  edit db: State,
+  edit tx: Tx,
+  id: Text,
+  change: Edit<Details>,
+) -> Details {
+  saved = access.tournament_to_run(db, tx, id)
+  details = change.over(saved.details)
+  check_closing_time(details, tx.now)
+  db.tournaments.put(id, Tournament { ..saved, details })
+  details
+}
+
+export mutation call_off(_: Staff, edit db: State, edit tx: Tx, seen: Seen<Listing>) {
+  id = seen.value.id
+  saved = access.tournament_to_run(db, tx, id)
+  seen.check_unchanged(tournaments.listing(id, saved))
+  db.tournaments.remove(id)
+}
+
+fn check_closing_time(details: Details, now: Moment) {
+  if details.closes_at is some(deadline) and deadline <= now {
+    fail calls.invalid("That time has already passed.", field: "closes_at")
+  }
+}

@@ -1,0 +1,86 @@
+import time
+import server/scenarios { TestClient, wait }
+import ../share/game { Game }
+import ./account { joined, signed_in }
+import ./main { play }
+import ./people { invited }
+
+pub const cup = Details { title: "Spring Cup", game: game.usual }
+
+// A scene starts just after 09:00 on this day.
+pub fn today_at(clock: Str) -> Moment {
+  time.parse("2027-03-01T{clock}:00Z") else panic("that isn't a time")
+}
+
+// The tournament as its page would show it now.
+pub fn seen_by(client: TestClient, id: Str) -> Seen<Listing> {
+  Seen.of(client.send(Server.tournaments.one(id)).listing)
+}
+
+fn renaming() -> Edit<Details> { Edit.of(cup, Details { ..cup, title: "Summer Cup" }) }
+
+test "a host starts a tournament, changes it and calls it off" with scenarios {
+  play(() => {
+    (hal, ann) = (invited("hal", :host).0, joined("ann"))
+    id = hal.send(Server.hosting.start(cup))
+    _ = hal.send(Server.hosting.update(id, renaming()))
+    shown = ann.send(Server.tournaments.one(id))
+    expect shown.listing.details.title == "Summer Cup" and shown.host == "hal"
+
+    expect hal.send(Server.hosting.call_off(Seen.of(Listing {
+      ..shown.listing,
+      details: cup,
+    }))) fails e and e.message.contains("changed since you saw it")
+
+    hal.send(Server.hosting.call_off(seen_by(hal, id)))
+    expect ann.send(Server.tournaments.open()).is_empty()
+    expect ann.send(Server.tournaments.one(id)) fails e and e.kind is :not_found
+  })
+}
+
+test "only its host or an admin is offered a tournament's controls, or can use them"
+    with scenarios {
+  play(() => {
+    ((hal, hal_id), admin, ann) = (invited("hal", :host), signed_in("admin"), joined("ann"))
+    expect ann.send(Server.hosting.start(cup)) fails e and e.kind is :forbidden
+    id = hal.send(Server.hosting.start(cup))
+    expect hal.send(Server.tournaments.one(id)).may_run
+
+    admin.send(Server.people.set_role(hal_id, :player))
+    for outsider in [ann, invited("ivy", :host).0, hal] {
+      expect not outsider.send(Server.tournaments.one(id)).may_run
+      expect outsider.send(Server.hosting.update(id, renaming())) fails e and e.kind is :forbidden
+      expect outsider.send(Server.hosting.call_off(seen_by(outsider, id))) fails e
+        and e.kind is :forbidden
+    }
+
+    expect admin.send(Server.tournaments.one(id)).may_run
+    admin.send(Server.hosting.call_off(seen_by(admin, id)))
+  })
+}
+
+test "a closing time can't be in the past, or be moved once it has come" with scenarios {
+  play(() => {
+    admin = signed_in("admin")
+    expect admin.send(Server.hosting.start(Details { ..cup, closes_at: today_at("08:59") })) fails e
+      and e.message == "That time has already passed."
+
+    timed = Details { ..cup, closes_at: today_at("10:00") }
+    id = admin.send(Server.hosting.start(timed))
+    wait(1h)
+    expect admin.send(Server.hosting.update(id, Edit.of(timed, cup))) fails e
+      and e.message == "This tournament has already closed."
+    expect admin.send(Server.hosting.call_off(seen_by(admin, id))) fails e
+      and e.message == "This tournament has already closed."
+  })
+}
+
+test "open tournaments are listed by their closing times" with scenarios {
+  play(() => {
+    admin = signed_in("admin")
+    times = [some(today_at("12:00")), none, some(today_at("11:00"))]
+    ids = times.map(closes_at => admin.send(Server.hosting.start(Details { ..cup, closes_at })))
+    expect admin.send(Server.tournaments.open()).map(it => it.listing.id)
+      == [ids[2], ids[0], ids[1]]
+  })
+}

@@ -1,0 +1,39 @@
+// What every player can see of a tournament.
+import server/backend { User }
+import ./access
+import ./account
+import ./state { State, Tournament }
+
+pub type Details = state.Details
+
+// A tournament as someone saw it when they decided something about it.
+pub data Listing { key id: Text, details: Details }
+
+pub data Overview { listing: Listing, host: Text, closed_at: Moment?, may_run: Bool }
+
+pub fn listing(id: Str, saved: Tournament) -> Listing { Listing { id, details: saved.details } }
+
+fn overview(db: State, user: User, id: Str, saved: Tournament) -> Overview {
+  Overview {
+    listing: listing(id, saved),
+    host: account.name_of(db, saved.host_id),
+    closed_at: saved.closed_at,
+    may_run: saved.closed_at is none and access.may_run(user.id, user.role, saved),
+  }
+}
+
+export query one(user: User, db: State, id: Text) -> Overview {
+  overview(db, user, id, access.tournament(db, id))
+}
+
+// The one that closes soonest is first, and those with no closing time are last.
+export query open(user: User, db: State) -> List<Overview> {
+  var found =
+    db.tournaments.all_by(it => it.open).map(row => overview(db, user, row.key(), row.value()))
+  found.sort_by(it => {
+    closes_at = it.listing.details.closes_at
+    (closes_at is none, closes_at else Moment.epoch())
+  })
+
+  found
+}
