@@ -21,6 +21,9 @@ pub type Percent = Int where 0 <= it <= 50, "Choose from 0% to 50%."
 // `rounds` is the length of each of a match's two legs.
 pub data Game { payoffs: Payoffs, rounds: RoundCount, percent_misheard: Percent }
 
+// Every entry meets every other in one transaction, so this keeps closing quick.
+pub const max_entries = 40
+
 pub const dilemma = Payoffs { both_share: 3, both_grab: 1, grabber: 5, sharer: 0 }
 pub const usual = Game { payoffs: dilemma, rounds: 50, percent_misheard: 4 }
 

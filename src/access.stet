@@ -3,8 +3,9 @@
 import calls
 import server/backend { Tx, User }
 import server/private_rows { Private }
+import ../share/strategy { Strategy }
 import ./roles { Role }
-import ./state { Design, State, Tournament }
+import ./state { Design, Entry, State, Tournament }
 
 // Returns none if the row is someone else's. No role makes a difference.
 pub fn own<T>(user: User, stored: Private<T>) -> read T? {
@@ -23,10 +24,33 @@ pub fn own_strategies(db: State, user: User) -> List<(Text, Design)> {
     .filter_map(((key, stored)) => { own(user, stored).map(design => (copy key.1, copy design)) })
 }
 
+pub fn own_strategy(db: State, user: User, id: Str) -> Strategy {
+  if db.strategies.get((user.id, id)) is some(stored) and own(user, stored) is some(design) {
+    return copy design.strategy
+  }
+
+  fail calls.not_found("That strategy isn't in your workshop. It may have been deleted.")
+}
+
+pub fn own_entry(db: State, user: User, tournament_id: Str) -> Entry? {
+  stored = try db.entries.get((tournament_id, user.id))
+  own(user, stored)
+}
+
 // Every player may see every tournament.
 pub fn tournament(db: State, id: Str) -> Tournament {
   db.tournaments.get(id)
     else fail calls.not_found("There's no such tournament. It may have been called off.")
+}
+
+// A tournament in which the caller is about to make, replace or withdraw their entry.
+pub fn tournament_to_enter(db: State, tx: Tx, id: Str) -> Tournament {
+  saved = tournament(db, id)
+  if not saved.is_open(tx.now) {
+    fail calls.invalid("This tournament has closed, so its entries are locked.")
+  }
+
+  saved
 }
 
 // A host who has been made a player again no longer runs their tournaments.

@@ -3,6 +3,7 @@ import server/scenarios { anonymous }
 import server/two_worlds
 import ../share/strategy { Strategy, StrategyName }
 import ./account { joined, signed_in }
+import ./entries { enter_with }
 import ./hosting { cup }
 import ./main { play }
 import ./people { invited }
@@ -17,6 +18,8 @@ test "each route keeps users apart" with scenarios {
     :shared("/_calls/account/join"),
     :shared("/_calls/reset/*"),
     :shared("/_calls/tournaments/*"),
+    :shared("/_calls/entries/entrants"),
+    :shared_input("/_calls/entries/*", "tournament_id"),
   ])
 }
 
@@ -51,8 +54,8 @@ fn set_up_users(name: Str) -> Customer {
   ((clerk, _), (leaver, leaver_id)) =
     (invited("clerk-{name}", :host), invited("left-{name}", :host))
   secret = Strategy { ..dove, name: StrategyName.of("{name}'s secret") else panic("it's short") }
-  for player in [copy user, copy leaver] { _ = player.send(Server.strategies.add(secret)) }
-  _ = admin.send(Server.hosting.start(cup))
+  id = admin.send(Server.hosting.start(cup))
+  for player in [copy user, copy leaver] { enter_with(player, id, secret) }
   Customer {
     people: [user],
     staff: [copy admin, copy clerk],  // They may see every user's data.

@@ -23,6 +23,12 @@ export mutation update(
   saved = access.tournament_to_run(db, tx, id)
   details = change.over(saved.details)
   check_closing_time(details, tx.now)
+  if details.game != saved.details.game and db.entries.count_under(id) > 0 {
+    fail calls.invalid(
+      "Someone has entered, so the payoffs, rounds and mishearing can't change now."
+    )
+  }
+
   db.tournaments.put(id, Tournament { ..saved, details })
   details
 }
@@ -30,7 +36,8 @@ export mutation update(
 export mutation call_off(_: Staff, edit db: State, edit tx: Tx, seen: Seen<Listing>) {
   id = seen.value.id
   saved = access.tournament_to_run(db, tx, id)
-  seen.check_unchanged(tournaments.listing(id, saved))
+  seen.check_unchanged(tournaments.listing(db, id, saved))
+  _ = db.entries.remove_range(:under(id))
   db.tournaments.remove(id)
 }
 

@@ -26,3 +26,24 @@ fn is_in_charge(tx: Tx, tournament: Tournament) -> Bool {
 pub fn closing_is_final(before: State, after: State, tx: Tx) -> Bool {
   after.tournaments.all_old_rows(before.tournaments, earlier => earlier.is_open(tx.now))
 }
+
+// An entry also goes when its tournament is called off.
+pub fn only_own_entries(before: State, after: State, tx: Tx) -> Bool {
+  after.entries.all_changes(before.entries, ((tournament_id, player_id), _, entry) => match entry {
+    some(made) => player_id == tx.user_id and made.owner == player_id
+    none => player_id == tx.user_id or not after.tournaments.has(tournament_id)
+  })
+}
+
+pub fn entries_lock(before: State, after: State, tx: Tx) -> Bool {
+  after.entries.all_changes(before.entries, ((tournament_id, _), _, _) => {
+    before.tournaments.get(tournament_id) is some(tournament) and tournament.is_open(tx.now)
+  })
+}
+
+pub fn game_is_fixed(before: State, after: State) -> Bool {
+  after.tournaments.all_changes(before.tournaments, (id, was, now) => {
+    (some(earlier), some(later)) = (was, now) else return true
+    later.details.game == earlier.details.game or after.entries.count_under(id) == 0
+  })
+}

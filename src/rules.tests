@@ -4,7 +4,7 @@ import server/private_rows { Private }
 import ../share/classics { dove, hawk }
 import ../share/game
 import ../share/strategy { Strategy }
-import ./state { Design, Details }
+import ./state { Design, Details, Entry }
 
 const deadline = Moment.epoch() + 1h
 
@@ -23,6 +23,16 @@ fn club() -> State {
 
 fn design(owner: Str, strategy: Strategy) -> Private<Design> {
   Private(owner, Design { strategy, saved_at: Moment.epoch() })
+}
+
+fn entry(owner: Str, strategy: Strategy) -> Private<Entry> {
+  Private(owner, Entry { strategy_id: "1", strategy })
+}
+
+fn with_anns_entry() -> State {
+  var db = club()
+  db.entries.insert(("cup", "ann"), entry("ann", dove))
+  db
 }
 
 // Returns the name of the rule that this edit breaks, if there is one.
@@ -77,4 +87,54 @@ test "a tournament isn't changed once its closing time has come" {
     is none
   expect broken_by("hal", :admin, now: deadline, db => db.tournaments.put("cup", extended)) == rule
   expect broken_by("hal", :admin, now: deadline, db => db.tournaments.remove("cup")) == rule
+}
+
+test "only its player changes an entry" {
+  rule = "only its player changes an entry"
+  before = with_anns_entry()
+  anns = ("cup", "ann")
+  expect broken_by("ann", :player, before: before, db => db.entries.put(anns, entry("ann", hawk)))
+    is none
+  expect broken_by("ann", :player, before: before, db => db.entries.put(anns, entry("hal", hawk)))
+    == rule
+  expect broken_by("hal", :admin, before: before, db => db.entries.put(anns, entry("ann", hawk)))
+    == rule
+  expect broken_by("hal", :admin, before: before, db => db.entries.remove(anns)) == rule
+}
+
+test "entries lock at closing" {
+  rule = "entries lock at closing"
+  var before = with_anns_entry(), now = deadline
+  if each(true, false) {
+    before.tournaments.put("cup", Tournament { ..cup, closed_at: Moment.epoch() })
+    now = deadline - 1m
+  }
+
+  anns = ("cup", "ann")
+  expect broken_by(
+    "ann",
+    :player,
+    now: now,
+    before: before,
+    db => db.entries.put(anns, entry("ann", hawk)),
+  ) == rule
+  expect broken_by("ann", :player, now: now, before: before, db => db.entries.remove(anns)) == rule
+  expect broken_by(
+    "bo",
+    :player,
+    now: now,
+    before: before,
+    db => db.entries.put(("cup", "bo"), entry("bo", hawk)),
+  ) == rule
+}
+
+test "the game isn't changed while anyone is entered" {
+  var changed = cup
+  changed.details.game.payoffs.grabber = 9
+  expect broken_by(
+    "hal",
+    :admin,
+    before: with_anns_entry(),
+    db => db.tournaments.put("cup", changed),
+  ) == "the game isn't changed while anyone is entered"
 }

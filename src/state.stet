@@ -42,6 +42,9 @@ pub TournamentIndexes is store.Indexes<Text, Tournament> {
   }
 }
 
+// A copy of a strategy, so that tinkering in the workshop doesn't change what was entered.
+pub data Entry { strategy_id: Text, strategy: Strategy }
+
 pub type State {
   // By user id. Show these to others, and not email addresses.
   pub names: store.Table<Text, UserName> = store.Table(),
@@ -51,6 +54,9 @@ pub type State {
 
   // By id.
   pub tournaments: store.Table<Text, Tournament, store.InMemory, TournamentIndexes> = store.Table(),
+
+  // By tournament and player.
+  pub entries: store.Table<(Text, Text), Private<Entry>> = store.Table(),
 }
 
 pub State is store.Tables
@@ -76,7 +82,7 @@ pub State is saved_state.Stored {
   // nothing is saved.
   fn rules(before: State, after: State, edit tx: saved_state.Tx) {
     // A new table won't compile until it's listed here. Give it a rule, or write `name: _`.
-    State { names, strategies: _, tournaments: _ } = after
+    State { names, strategies: _, tournaments: _, entries: _ } = after
 
     only_own_name = names.all_changes(before.names, (member_id, _, _) => member_id == tx.user_id)
     tx.guard_rule(
@@ -102,5 +108,18 @@ pub State is saved_state.Stored {
       rules.closing_is_final(before, after, tx),
     )
     proved require closing_is_final
+
+    own_entries =
+      tx.keeps_rule("only its player changes an entry", rules.only_own_entries(before, after, tx))
+    proved require own_entries
+
+    entries_lock = tx.keeps_rule("entries lock at closing", rules.entries_lock(before, after, tx))
+    proved require entries_lock
+
+    game_is_fixed = tx.keeps_rule(
+      "the game isn't changed while anyone is entered",
+      rules.game_is_fixed(before, after),
+    )
+    proved require game_is_fixed
   }
 }

@@ -7,17 +7,26 @@ import ./state { State, Tournament }
 pub type Details = state.Details
 
 // A tournament as someone saw it when they decided something about it.
-pub data Listing { key id: Text, details: Details }
+pub data Listing { key id: Text, details: Details, entry_count: Int }
 
-pub data Overview { listing: Listing, host: Text, closed_at: Moment?, may_run: Bool }
+pub data Overview {
+  listing: Listing,
+  host: Text,
+  closed_at: Moment?,
+  has_entered: Bool,
+  may_run: Bool,
+}
 
-pub fn listing(id: Str, saved: Tournament) -> Listing { Listing { id, details: saved.details } }
+pub fn listing(db: State, id: Str, saved: Tournament) -> Listing {
+  Listing { id, details: saved.details, entry_count: db.entries.count_under(id) }
+}
 
 fn overview(db: State, user: User, id: Str, saved: Tournament) -> Overview {
   Overview {
-    listing: listing(id, saved),
+    listing: listing(db, id, saved),
     host: account.name_of(db, saved.host_id),
     closed_at: saved.closed_at,
+    has_entered: db.entries.has((id, user.id)),
     may_run: saved.closed_at is none and access.may_run(user.id, user.role, saved),
   }
 }

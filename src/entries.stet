@@ -1,0 +1,69 @@
+// Entering a strategy in a tournament, and taking it out again.
+import calls { Seen }
+import server/backend { Tx, User }
+import server/private_rows { Private }
+import ../share/game { Game, max_entries }
+import ../share/strategy { Strategy }
+import ./access
+import ./account
+import ./state { Entry, State }
+import ./strategies { SavedStrategy }
+
+// The strategy as it was when it was entered. The one with that id may have changed or gone since.
+pub data OwnEntry { strategy_id: Text, strategy: Strategy }
+
+// All that anyone else learns about an entry before closing.
+pub data Entrant { name: Text, is_me: Bool }
+
+export query mine(user: User, db: State, tournament_id: Text) -> OwnEntry? {
+  entry = try access.own_entry(db, user, tournament_id)
+  OwnEntry { strategy_id: entry.strategy_id, strategy: entry.strategy }
+}
+
+export query entrants(user: User, db: State, tournament_id: Text) -> List<Entrant> {
+  db.entries.all().under(tournament_id).keys().map(((_, player_id)) => Entrant {
+    name: account.name_of(db, player_id),
+    is_me: player_id == user.id,
+  })
+}
+
+// This replaces the player's earlier entry, if they have one. They enter the table that they saw,
+// in the game that they saw, or else nothing.
+export mutation enter(
+  user: User,
+  edit db: State,
+  edit tx: Tx,
+  tournament_id: Text,
+  game: Seen<Game>,
+  chosen: Seen<SavedStrategy>,
+) {
+  tournament = access.tournament_to_enter(db, tx, tournament_id)
+  game.check_unchanged(
+    tournament.details.game,
+    message: "The host has just changed the game. Have another look before you enter.",
+  )
+
+  id = chosen.value.id
+  strategy = access.own_strategy(db, user, id)
+  chosen.check_unchanged(SavedStrategy { id, strategy })
+
+  key = (copy tournament_id, copy tx.user_id)
+  if not db.entries.has(key) and db.entries.count_under(tournament_id) >= max_entries {
+    fail calls.invalid("This tournament is full. It takes {max_entries} entries.")
+  }
+
+  db.entries.put(key, Private(tx.user_id, Entry { strategy_id: id, strategy }))
+}
+
+export mutation withdraw(
+  user: User,
+  edit db: State,
+  edit tx: Tx,
+  tournament_id: Text,
+  seen: Seen<OwnEntry>,
+) {
+  _ = access.tournament_to_enter(db, tx, tournament_id)
+  entry = mine(user, db, tournament_id) else return
+  seen.check_unchanged(entry)
+  db.entries.remove((tournament_id, tx.user_id))
+}

@@ -1,0 +1,106 @@
+import calls { Edit }
+import server/scenarios { TestClient, wait }
+import ../share/classics { copycat, dove, hawk }
+import ./account { joined, signed_in }
+import ./hosting { cup, seen_by, today_at }
+import ./main { play }
+import ./state { Details }
+import ./tournaments
+
+pub fn saved(player: TestClient, strategy: Strategy) -> Seen<SavedStrategy> {
+  Seen.of(SavedStrategy { id: player.send(Server.strategies.add(strategy)), strategy })
+}
+
+// Saves a strategy and enters it, as someone whose screen is up to date.
+pub fn enter_with(player: TestClient, id: Str, strategy: Strategy) {
+  shown = player.send(Server.tournaments.one(id)).listing.details.game
+  player.send(Server.entries.enter(id, Seen.of(shown), saved(player, strategy)))
+}
+
+pub fn seen_entry(player: TestClient, id: Str) -> Seen<OwnEntry> {
+  Seen.of(player.send(Server.entries.mine(id)) else panic("they haven't entered"))
+}
+
+fn noisier() -> Edit<Details> {
+  Edit.of(cup, Details { ..cup, game: Game { ..cup.game, percent_misheard: 20 } })
+}
+
+test "a player has one entry, which they can replace and withdraw" with scenarios {
+  play(() => {
+    (admin, ann, bo) = (signed_in("admin"), joined("ann"), joined("bo"))
+    id = admin.send(Server.hosting.start(cup))
+    enter_with(bo, id, hawk)
+    enter_with(ann, id, dove)
+    first = seen_entry(ann, id)
+    enter_with(ann, id, copycat)
+    expect ann.send(Server.entries.mine(id))?.strategy == copycat
+    expect admin.send(Server.entries.mine(id)) is none
+    expect ann.send(Server.tournaments.one(id)).listing.entry_count == 2
+
+    expect ann.send(Server.entries.withdraw(id, first)) fails e
+      and e.message.contains("changed since you saw it")
+    ann.send(Server.entries.withdraw(id, seen_entry(ann, id)))
+    expect ann.send(Server.entries.entrants(id)) == [Entrant { name: "bo", is_me: false }]
+  })
+}
+
+test "nobody can enter someone else's strategy, or a table that they haven't saved" with scenarios {
+  play(() => {
+    (admin, ann) = (signed_in("admin"), joined("ann"))
+    id = admin.send(Server.hosting.start(cup))
+    anns = saved(ann, dove)
+    expect admin.send(Server.entries.enter(id, Seen.of(cup.game), anns)) fails e
+      and e.kind is :not_found
+
+    forged = Seen.of(SavedStrategy { ..anns.value, strategy: hawk })
+    expect ann.send(Server.entries.enter(id, Seen.of(cup.game), forged)) fails e
+      and e.message.contains("changed since you saw it")
+  })
+}
+
+test "nobody ends up in a game other than the one that they saw" with scenarios {
+  play(() => {
+    (admin, ann) = (signed_in("admin"), joined("ann"))
+    id = admin.send(Server.hosting.start(cup))
+    enter_with(ann, id, dove)
+    expect admin.send(Server.hosting.update(id, noisier())) fails e
+      and e.message.contains("has entered")
+
+    ann.send(Server.entries.withdraw(id, seen_entry(ann, id)))
+    _ = admin.send(Server.hosting.update(id, noisier()))
+    expect ann.send(Server.entries.enter(id, Seen.of(cup.game), saved(ann, dove))) fails e
+      and e.message.contains("The host has just changed the game")
+  })
+}
+
+test "entries lock when the closing time comes" with scenarios {
+  play(() => {
+    (admin, ann, bo) = (signed_in("admin"), joined("ann"), joined("bo"))
+    id = admin.send(Server.hosting.start(Details { ..cup, closes_at: today_at("10:00") }))
+    wait(59m)
+    enter_with(ann, id, dove)
+    wait(1m)
+    locked = "This tournament has closed, so its entries are locked."
+    expect enter_with(ann, id, hawk) fails e and e.message == locked
+    expect enter_with(bo, id, hawk) fails e and e.message == locked
+    expect ann.send(Server.entries.withdraw(id, seen_entry(ann, id))) fails e
+      and e.message == locked
+  })
+}
+
+test "calling a tournament off removes just its own entries" with scenarios {
+  play(() => {
+    (admin, ann) = (signed_in("admin"), joined("ann"))
+    (id, other) = (admin.send(Server.hosting.start(cup)), admin.send(Server.hosting.start(cup)))
+    while_empty = seen_by(admin, id)
+    enter_with(ann, id, dove)
+    enter_with(ann, other, hawk)
+    expect admin.send(Server.hosting.call_off(while_empty)) fails e
+      and e.message.contains("changed since you saw it")
+
+    admin.send(Server.hosting.call_off(seen_by(admin, id)))
+    expect ann.send(Server.entries.mine(id)) is none
+    expect ann.send(Server.entries.mine(other))?.strategy == hawk
+    expect ann.send(Server.strategies.mine()).size == 2
+  })
+}
