@@ -2,6 +2,7 @@
 import calls { Edit, Seen }
 import server/backend { Staff, Tx }
 import ./access
+import ./closing
 import ./state { Details, State, Tournament }
 import ./tournaments { Listing }
 
@@ -31,6 +32,15 @@ export mutation update(
 
   db.tournaments.put(id, Tournament { ..saved, details })
   details
+}
+
+// Closes it now, ahead of any closing time.
+export mutation close(_: Staff, edit db: State, edit tx: Tx, seen: Seen<Listing>) {
+  id = seen.value.id
+  saved = access.tournament_to_run(db, tx, id)
+  seen.check_unchanged(tournaments.listing(db, id, saved))
+  if db.entries.count_under(id) < 2 { fail calls.invalid("It takes two entries to play.") }
+  closing.close(edit db, edit tx, id, saved, tx.now)
 }
 
 export mutation call_off(_: Staff, edit db: State, edit tx: Tx, seen: Seen<Listing>) {

@@ -13,12 +13,14 @@ import server/http
 import server/private_rows
 import server/saved_state
 import ./access
+import ./closing
 import ./people
 import ./routes
 import ./state { database }
 
-// Only access.own can look inside a saved strategy, and it does so only for the owner.
-claim never uses private_rows.read_as except [access.own]
+// Only two functions can look inside a saved strategy or an entry. access.own does so for its owner
+// alone, and closing.close to play the matches.
+claim never uses private_rows.read_as except [access.own, closing.close]
 
 fn main() {
   system.private_file_modes()  // so that this machine's other users can't read what it saves

@@ -1,8 +1,10 @@
 // The server's routes.
 import server/backend
 import server/http
+import server/jobs
 import ./account
 import ./account_mail
+import ./closing
 import ./entries
 import ./hosting
 import ./people
@@ -30,6 +32,9 @@ pub fn add(edit router: backend.Router) {
   backend.add_sign_out(edit router, database)
   router.background(() => account_mail.send_codes(database))
   router.background(() => account_mail.send_links(database))
+  router.background(
+    () => jobs.when_due(database, db => db.tournaments.times(it => it.due), closing.close_on_time)
+  )
 }
 
 // Says who sent each request.

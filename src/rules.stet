@@ -1,6 +1,8 @@
 // The rules that state.stet holds every change to. Each compares the State before a change with
 // the State after it. They don't use access.stet, so that a mistake there isn't repeated here.
 import server/saved_state { Tx }
+import ../share/game { Game }
+import ../share/mishearing { Pattern }
 import ./roles { Role }
 import ./state { State, Tournament }
 
@@ -14,7 +16,8 @@ pub fn run_by_host(before: State, after: State, tx: Tx) -> Bool {
   after.tournaments.all_changes(before.tournaments, (_, was, now) => match (was, now) {
     (none, some(added)) => tx.role >= Role.host.rank() and added.host_id == tx.user_id
     (some(removed), none) => is_in_charge(tx, removed)
-    (some(earlier), some(later)) => later.host_id == earlier.host_id and is_in_charge(tx, earlier)
+    (some(earlier), some(later)) => later.host_id == earlier.host_id
+      and (is_in_charge(tx, earlier) or closes_on_time(tx, earlier, later))
     (none, none) => true
   })
 }
@@ -24,7 +27,18 @@ fn is_in_charge(tx: Tx, tournament: Tournament) -> Bool {
 }
 
 pub fn closing_is_final(before: State, after: State, tx: Tx) -> Bool {
-  after.tournaments.all_old_rows(before.tournaments, earlier => earlier.is_open(tx.now))
+  after.tournaments.all_changes(before.tournaments, (_, was, now) => {
+    earlier = was else return true
+    earlier.is_open(tx.now) or (now is some(later) and closes_on_time(tx, earlier, later))
+  })
+}
+
+// Whether all that has happened is that the tournament has closed, at a closing time that has come.
+fn closes_on_time(tx: Tx, earlier: Tournament, later: Tournament) -> Bool {
+  deadline = earlier.details.closes_at else return false
+  earlier.closed_at is none
+    and deadline <= tx.now
+    and later == Tournament { ..earlier, closed_at: deadline }
 }
 
 // An entry also goes when its tournament is called off.
@@ -46,4 +60,49 @@ pub fn game_is_fixed(before: State, after: State) -> Bool {
     (some(earlier), some(later)) = (was, now) else return true
     later.details.game == earlier.details.game or after.entries.count_under(id) == 0
   })
+}
+
+pub fn results_are_final(before: State, after: State) -> Bool {
+  after.results.all_old_rows(before.results, _ => false)
+    and after.matches.all_old_rows(before.matches, _ => false)
+}
+
+// Results and matches are saved just when their tournament closes, and then in full.
+pub fn closing_is_fair(before: State, after: State) -> Bool {
+  after.tournaments.all_changes(before.tournaments, (id, _, now) => {
+    now is not some(later) or later.closed_at is none or is_played_out(after, id, later)
+  })
+    and after.results.all_changes(before.results, (id, _, _) => is_closing(before, after, id))
+    and after.matches.all_changes(before.matches, (key, _, _) => is_closing(before, after, key.0))
+}
+
+fn is_closing(before: State, after: State, id: Str) -> Bool {
+  before.tournaments.get(id)?.closed_at is none and after.tournaments.get(id)?.closed_at is not none
+}
+
+fn is_played_out(db: State, id: Str, tournament: Tournament) -> Bool {
+  results = db.results.get(id) else return false
+  game = tournament.details.game
+  count = results.records.size
+  results.records.map(record => record.player_id)
+      == db.entries.all().under(id).keys().map(key => key.1)
+    and fits(results.pattern, game)
+    and db.matches.count_under(id) == count * (count - 1) / 2
+    and (every i, record in results.records {
+      record.bouts.size == count and record.bouts[i] is none
+    })
+    and every high in 0..count {
+      every low in 0..high {
+        db.matches.get((id, low, high)) is some(played)
+          and played.payoffs == game.payoffs
+          and played.faces(results.pattern)
+          and results.records[low].bouts[high]?.points == played.score.left
+          and results.records[high].bouts[low]?.points == played.score.right
+      }
+    }
+}
+
+fn fits(pattern: Pattern, game: Game) -> Bool {
+  pattern.size == game.rounds
+    and pattern.count(it => it.left) + pattern.count(it => it.right) == game.misheard_count()
 }

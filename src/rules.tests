@@ -1,9 +1,11 @@
 // These tests break each rule on purpose. The mutations never do, so nothing else would notice if a
 // rule were weakened or removed.
 import server/private_rows { Private }
-import ../share/classics { dove, hawk }
+import ../share/classics { copycat, dove, hawk }
 import ../share/game
+import ../share/matches { play_match }
 import ../share/strategy { Strategy }
+import ./closing
 import ./state { Design, Details, Entry }
 
 const deadline = Moment.epoch() + 1h
@@ -137,4 +139,86 @@ test "the game isn't changed while anyone is entered" {
     before: with_anns_entry(),
     db => db.tournaments.put("cup", changed),
   ) == "the game isn't changed while anyone is entered"
+}
+
+fn with_three_entries() -> State {
+  var db = with_anns_entry()
+  db.entries.insert(("cup", "bo"), entry("bo", hawk))
+  db.entries.insert(("cup", "cy"), entry("cy", copycat))
+  db
+}
+
+fn close_cup(edit db: State) {
+  var tx = saved_state.fake_tx("", deadline)
+  closing.close_on_time(edit db, edit tx, "cup")
+}
+
+test "the clock closes a tournament, but not early" {
+  expect broken_by(
+    "",
+    :player,
+    now: deadline,
+    before: with_three_entries(),
+    db => close_cup(edit db),
+  ) is none
+  expect broken_by(
+    "",
+    :player,
+    now: deadline - 1ms,
+    before: with_three_entries(),
+    db => close_cup(edit db),
+  ) == "only its host or an admin runs a tournament"
+}
+
+test "a closed tournament isn't reopened, and its results never change" {
+  var closed = with_three_entries()
+  close_cup(edit closed)
+  expect broken_by("hal", :admin, before: closed, db => db.tournaments.put("cup", cup))
+    == "a tournament isn't changed after closing"
+  expect broken_by("hal", :admin, before: closed, db => db.results.remove("cup"))
+    == "results never change"
+  expect broken_by("hal", :admin, before: closed, db => db.matches.remove(("cup", 0, 1)))
+    == "results never change"
+}
+
+type Slip =
+  | no_results
+  | missed_entry
+  | missed_match
+  | other_pattern
+  | other_payoffs
+  | wrong_points
+  | left_open
+
+fn make_slip(edit db: State, slip: Slip) {
+  var results = db.results.get("cup") else panic("it has closed")
+
+  // Dove and Hawk ignore what they hear, so these replays have the same score as the real one.
+  match slip {
+    :no_results => return db.results.remove("cup")
+    :missed_entry => results.records[2].player_id = "di"
+    :missed_match => db.matches.remove(("cup", 1, 2))
+    :other_pattern => db.matches.put(
+      ("cup", 0, 1),
+      play_match(dove.rows, hawk.rows, game.dilemma, results.pattern.reversed()),
+    )
+    :other_payoffs => {
+      payoffs = game.Payoffs { ..game.dilemma, both_share: 4 }
+      db.matches.put(("cup", 0, 1), play_match(dove.rows, hawk.rows, payoffs, results.pattern))
+    }
+    :wrong_points => results.records[0].bouts[1] = copy results.records[1].bouts[0]
+    :left_open => db.tournaments.put("cup", cup)
+  }
+
+  db.results.put("cup", results)
+}
+
+test "closing plays every pairing on the same terms" {
+  slip = each(Slip.all)
+  broken = broken_by("", :player, now: deadline, before: with_three_entries(), db => {
+    close_cup(edit db)
+    make_slip(edit db, slip)
+  })
+
+  expect broken == "closing plays every pairing on the same terms"
 }

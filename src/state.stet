@@ -5,8 +5,11 @@ import server/private_rows { Private }
 import server/saved_state
 import server/store
 import ../share/game { Game }
+import ../share/matches { Match }
+import ../share/mishearing { Pattern }
 import ../share/strategy { Strategy }
 import ./roles { Role }
+import ./round_robin { Bout }
 import ./rules
 
 // A form shows the message that follows each `where`.
@@ -34,16 +37,26 @@ pub fn Tournament.is_open(self, now: Moment) -> Bool {
   @closed_at is none and (@details.closes_at is not some(deadline) or now < deadline)
 }
 
-pub data TournamentIndexes { open: store.Index<Text>, closed: store.Index<Moment> }
+pub data TournamentIndexes { open: store.Index<Text>, closed: store.Index<Moment>, due: store.Due }
 
 pub TournamentIndexes is store.Indexes<Text, Tournament> {
   fn add_keys(edit self, id: Text, tournament: Tournament) {
-    if tournament.closed_at is some(closed_at) { @closed.add(closed_at) } else { @open.add(id) }
+    if tournament.closed_at is some(closed_at) {
+      @closed.add(closed_at)
+    } else {
+      @open.add(id)
+      @due.add(tournament.details.closes_at)
+    }
   }
 }
 
 // A copy of a strategy, so that tinkering in the workshop doesn't change what was entered.
 pub data Entry { strategy_id: Text, strategy: Strategy }
+
+// How one entry did. It has a bout for each of the tournament's records, and none for itself.
+pub data Record { player_id: Text, strategy_name: Text, bouts: List<Bout?> }
+
+pub data Results { pattern: Pattern, records: List<Record> }
 
 pub type State {
   // By user id. Show these to others, and not email addresses.
@@ -57,6 +70,12 @@ pub type State {
 
   // By tournament and player.
   pub entries: store.Table<(Text, Text), Private<Entry>> = store.Table(),
+
+  // By tournament, once it has closed.
+  pub results: store.Table<Text, Results> = store.Table(),
+
+  // By tournament, and the positions of the two records in its results, lower first.
+  pub matches: store.Table<(Text, Int, Int), Match> = store.Table(),
 }
 
 pub State is store.Tables
@@ -82,7 +101,7 @@ pub State is saved_state.Stored {
   // nothing is saved.
   fn rules(before: State, after: State, edit tx: saved_state.Tx) {
     // A new table won't compile until it's listed here. Give it a rule, or write `name: _`.
-    State { names, strategies: _, tournaments: _, entries: _ } = after
+    State { names, strategies: _, tournaments: _, entries: _, results: _, matches: _ } = after
 
     only_own_name = names.all_changes(before.names, (member_id, _, _) => member_id == tx.user_id)
     tx.guard_rule(
@@ -121,5 +140,15 @@ pub State is saved_state.Stored {
       rules.game_is_fixed(before, after),
     )
     proved require game_is_fixed
+
+    results_are_final =
+      tx.keeps_rule("results never change", rules.results_are_final(before, after))
+    proved require results_are_final
+
+    // This one is only tested, at every change.
+    tx.guard_rule(
+      "closing plays every pairing on the same terms",
+      rules.closing_is_fair(before, after),
+    )
   }
 }

@@ -1,0 +1,50 @@
+// Closing a tournament plays all of its matches, and saves their replays. This is the only time
+// that anyone's entry is read for someone else, and no table is copied into what's saved.
+import sha256
+import server/backend { Tx }
+import server/private_rows
+import ../share/mishearing
+import ./round_robin { Meetings }
+import ./state { Record, Results, State, Tournament }
+
+// The caller decides whether it's time.
+pub fn close(edit db: State, edit tx: Tx, id: Str, tournament: Tournament, closed_at: Moment) {
+  entries = db.entries.all().under(id).values().map(stored => {
+    entry = stored.read(private_rows.read_as(stored.owner)) else panic("its owner may read it")
+    (copy stored.owner, copy entry.strategy)
+  })
+
+  game = tournament.details.game
+  pattern = mishearing.draw(game, unguessable_seed(edit tx))
+  meetings =
+    round_robin.play_all(entries.map(((_, strategy)) => strategy.rows), game.payoffs, pattern)
+  records = List.filled_by(entries.size, i => Record {
+    player_id: entries[i].0,
+    strategy_name: entries[i].1.name,
+    bouts: round_robin.bouts_of(meetings, i),
+  })
+
+  save_matches(edit db, id, meetings)
+  db.results.insert(id, Results { pattern, records })
+  db.tournaments.put(id, Tournament { ..tournament, closed_at })
+}
+
+// A job calls this when a tournament's closing time has come, or at the next start if the server
+// was down then.
+pub fn close_on_time(edit db: State, edit tx: Tx, id: Str) {
+  tournament = db.tournaments.get(id) else return
+  deadline = tournament.details.closes_at else return
+  if tournament.closed_at is none and deadline <= tx.now {
+    close(edit db, edit tx, id, tournament, deadline)
+  }
+}
+
+// A transaction can't ask for a random number, but part of a new id can't be guessed. So nobody can
+// build for the pattern, which doesn't exist until the entries are locked.
+fn unguessable_seed(edit tx: Tx) -> u64 { sha256.sha256(tx.new_id()).load_le64(0) }
+
+fn save_matches(edit db: State, id: Str, meetings: Meetings) {
+  for high, row in meetings {
+    for low, played in row { db.matches.insert((id, low, high), played) }
+  }
+}
