@@ -1,4 +1,5 @@
 // A match is two legs, so that each strategy plays the pattern of mishearings from both sides.
+import json { Json }
 import ./feuds { Feud }
 import ./game { Payoffs }
 import ./mishearing
@@ -14,6 +15,9 @@ pub data Match { payoffs: Payoffs, first_leg: Leg, second_leg: Leg, score: Pair<
       == total(payoffs, first_leg.rounds, :left) + total(payoffs, second_leg.rounds, :left)
     and score.right
       == total(payoffs, first_leg.rounds, :right) + total(payoffs, second_leg.rounds, :right)
+
+// The server saves a Match, and every player may see all of it.
+pub Match is Json
 
 // What `side` earns in a round. That goes by the moves that were made, whatever was heard.
 pub fn points(payoffs: Payoffs, round: Round, side: Side) -> Int {

@@ -18,6 +18,7 @@ test "each route keeps users apart" with scenarios {
     :shared("/_calls/account/join"),
     :shared("/_calls/reset/*"),
     :shared("/_calls/tournaments/*"),
+    :shared("/_calls/results/*"),
     :shared("/_calls/entries/entrants"),
     :shared_input("/_calls/entries/*", "tournament_id"),
   ])

@@ -9,6 +9,7 @@ import ./entries
 import ./hosting
 import ./people
 import ./reset
+import ./results
 import ./state { database }
 import ./strategies
 import ./tournaments
@@ -27,6 +28,7 @@ pub fn add(edit router: backend.Router) {
   hosting.add_routes(edit router)
   people.add_routes(edit router)
   reset.add_routes(edit router)
+  results.add_routes(edit router)
   strategies.add_routes(edit router)
   tournaments.add_routes(edit router)
   backend.add_sign_out(edit router, database)

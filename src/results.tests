@@ -1,0 +1,130 @@
+import server/scenarios { TestClient, anonymous, kill, start }
+import ../share/classics { copycat, dove, forgiver, grudger, hawk, switcher }
+import ../share/game { Game, Payoffs }
+import ../share/strategy { Strategy }
+import ./account { joined, signed_in }
+import ./entries { enter_with }
+import ./hosting { cup, seen_by }
+import ./main { play }
+import ./state { Details }
+
+// Nothing is misheard in this, so its scores are easy to work out by hand.
+pub const quiet_cup = Details { ..cup, game: Game { ..cup.game, rounds: 10, percent_misheard: 0 } }
+
+// Has these people join and enter, and closes the tournament. Returns its id and their clients.
+pub fn played_out(details: Details, field: [(Str, Strategy)]) -> (Text, List<TestClient>) {
+  admin = signed_in("admin")
+  id = admin.send(Server.hosting.start(details))
+  players = field.map(((name, strategy)) => {
+    player = joined(name)
+    enter_with(player, id, strategy)
+    player
+  })
+
+  admin.send(Server.hosting.close(seen_by(admin, id)))
+  (id, players)
+}
+
+pub fn outcome_for(client: TestClient, id: Str) -> Outcome {
+  client.send(Server.results.outcome(id)) else panic("it hasn't closed")
+}
+
+test "the standings add up each player's matches, and last through a crash" with scenarios {
+  play(() => {
+    (id, players) =
+      played_out(quiet_cup, [("ann", copycat), ("bo", hawk), ("cy", dove), ("di", grudger)])
+    kill()
+    start([])
+
+    // Two who always share get 60 each. Hawk gets 100 to 0 from Dove, and 28 to 18 from the others.
+    lines = outcome_for(players[2], id).standings.map(it => {
+      "{it.rank} {it.contestant.player} {it.contestant.strategy_name} {it.points} {it.contestant.is_me}"
+    })
+
+    expect lines.sorted() == [
+      "1 bo Hawk 156 false",
+      "2 ann Copycat 138 false",
+      "2 di Grudger 138 false",
+      "4 cy Dove 120 true",
+    ]
+
+    [listed] = players[2].send(Server.results.finished(none)).items else panic("one has closed")
+    expect listed.winners.map(it => it.player) == ["bo"] and listed.my_rank == 4
+  })
+}
+
+fn flags(leg: matches.Leg) -> List<(Bool, Bool)> {
+  leg.rounds.map(it => (it.left.mishears, it.right.mishears))
+}
+
+test "every replay has the same mishearings from both sides, and adds up to its score"
+    with scenarios {
+  play(() => {
+    payoffs = Payoffs { both_share: 7, both_grab: 2, grabber: 13, sharer: 1 }
+    noisy = Details { ..cup, game: Game { payoffs, rounds: 30, percent_misheard: 10 } }
+    (id, players) = played_out(noisy, [("ann", copycat), ("bo", switcher), ("cy", forgiver)])
+    shown = outcome_for(players[0], id)
+    for standing in shown.standings {
+      me = standing.contestant.number
+      var total = 0
+      for opponent in 0..3 {
+        if opponent == me { continue }
+        Replay { contestants, played, .. } =
+          players[0].send(Server.results.replay(id, me, opponent))
+        expect flags(played.first_leg) == shown.pattern.map(it => (it.left, it.right))
+        expect flags(played.second_leg) == shown.pattern.map(it => (it.right, it.left))
+
+        is_left = contestants.left == standing.contestant
+        points = (played.first_leg.rounds + played.second_leg.rounds).sum(round => {
+          (mine, theirs) = if is_left {
+            (round.left.move, round.right.move)
+          } else {
+            (round.right.move, round.left.move)
+          }
+
+          [[7, 1], [13, 2]][Int(mine)][Int(theirs)]
+        })
+
+        expect standing.bouts[opponent]?.points == points
+        total += points
+      }
+
+      expect standing.points == total
+    }
+  })
+}
+
+test "there are no results before closing, for a match that wasn't played, or for a visitor"
+    with scenarios {
+  play(() => {
+    (id, players) = played_out(quiet_cup, [("ann", dove), ("bo", hawk)])
+    for (one, other) in [(0, 0), (0, 2), (-1, 1)] {
+      expect players[0].send(Server.results.replay(id, one, other)) fails e
+        and e.message == "There's no such match."
+    }
+
+    expect anonymous().send(Server.results.outcome(id)) fails e and e.kind is :signed_out
+    still_open = signed_in("admin").send(Server.hosting.start(cup))
+    expect players[0].send(Server.results.outcome(still_open)) is none
+    expect players[0].send(Server.results.replay(still_open, 0, 1)) fails e
+      and e.message == "The matches are played at closing."
+  })
+}
+
+test "each tournament draws its own pattern, and the finished ones come in pages" with scenarios {
+  play(() => {
+    (admin, ann) = (signed_in("admin"), joined("ann"))
+    ids = List.filled_by(11, _ => admin.send(Server.hosting.start(cup)))
+    for id in ids {
+      enter_with(ann, id, dove)
+      enter_with(admin, id, dove)
+      admin.send(Server.hosting.close(seen_by(admin, id)))
+    }
+
+    expect Set.of(ids.map(id => outcome_for(ann, id).pattern)).size == 11
+    first = ann.send(Server.results.finished(none))
+    second = ann.send(Server.results.finished(first.next))
+    expect first.items.size == 10 and second.next is none
+    expect (first.items + second.items).map(it => it.listing.id) == ids.reversed()
+  })
+}
