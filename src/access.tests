@@ -1,13 +1,14 @@
 import server/access_test { Customer }
 import server/scenarios { anonymous }
 import server/two_worlds
+import ../share/classics { dove }
 import ../share/strategy { Strategy, StrategyName }
 import ./account { joined, signed_in }
 import ./entries { enter_with }
 import ./hosting { cup }
 import ./main { play }
 import ./people { invited }
-import ./strategies { dove }
+import ./strategies
 
 // This fails if a user can see or change what's another's, or use what's only for staff. It finds
 // each export by itself, so keep it when you replace the example. If the app is meant to share

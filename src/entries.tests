@@ -104,3 +104,15 @@ test "calling a tournament off removes just its own entries" with scenarios {
     expect ann.send(Server.strategies.mine()).size == 2
   })
 }
+
+test "editing or deleting a strategy leaves its entry as it was" with scenarios {
+  play(() => {
+    ann = joined("ann")
+    id = signed_in("admin").send(Server.hosting.start(cup))
+    chosen = saved(ann, dove)
+    ann.send(Server.entries.enter(id, Seen.of(cup.game), chosen))
+    _ = ann.send(Server.strategies.update(chosen.value.id, Edit.of(dove, hawk)))
+    ann.send(Server.strategies.delete(Seen.of(SavedStrategy { ..chosen.value, strategy: hawk })))
+    expect ann.send(Server.entries.mine(id))?.strategy == dove
+  })
+}

@@ -1,12 +1,7 @@
 import server/scenarios { anonymous, kill, start }
-import ../share/strategy { Row }
+import ../share/classics { dove, hawk }
 import ./account { joined, signed_in }
 import ./main { play }
-
-pub const dove = Strategy {
-  name: "Dove",
-  rows: [Row { move: :share, after_share: 0, after_grab: 0 }],
-}
 
 test "a strategy is listed only for its owner" with scenarios {
   play(() => {
@@ -38,5 +33,45 @@ test "a player can keep 50 strategies" with scenarios {
     expect ann.send(Server.strategies.add(dove)) fails e
       and e.message == "You have 50 strategies. Delete one to make room."
     _ = joined("bo").send(Server.strategies.add(dove))
+  })
+}
+
+test "only its owner can open, edit or delete a strategy" with scenarios {
+  play(() => {
+    (ann, admin) = (joined("ann"), signed_in("admin"))
+    id = ann.send(Server.strategies.add(dove))
+    seen = Seen.of(SavedStrategy { id, strategy: dove })
+    expect admin.send(Server.strategies.one(id)) fails e and e.kind is :not_found
+    expect admin.send(Server.strategies.update(id, Edit.of(dove, hawk))) fails e
+      and e.kind is :not_found
+    expect admin.send(Server.strategies.delete(seen)) fails e and e.kind is :not_found
+
+    ann.send(Server.strategies.delete(seen))
+    expect ann.send(Server.strategies.mine()).is_empty()
+  })
+}
+
+test "a tab that's out of date can't overwrite or delete newer work" with scenarios {
+  play(() => {
+    ann = joined("ann")
+    id = ann.send(Server.strategies.add(dove))
+    _ = ann.send(Server.strategies.add(dove))
+    _ = ann.send(Server.strategies.update(id, Edit.of(dove, hawk)))
+    expect ann.send(Server.strategies.update(id, Edit.of(dove, Strategy {
+      ..dove,
+      name: "Pigeon",
+    }))) fails _
+
+    expect ann.send(Server.strategies.delete(Seen.of(SavedStrategy { id, strategy: dove }))) fails _
+    expect ann.send(Server.strategies.mine()).map(it => it.strategy) == [hawk, dove]
+  })
+}
+
+test "the server refuses a table that leads outside itself" with scenarios {
+  play(() => {
+    row = `{"move":"share","after_share":0,"after_grab":1}`
+    reply = joined("ann")
+      .post("/_calls/strategies/add", `{"strategy":{"name":"Lost","rows":[` + row + "]}}")
+    expect reply.status() == 400 and reply.contains("each has to lead to one of them")
   })
 }
