@@ -1,18 +1,19 @@
+import calls { Seen }
 import server/access_test { Customer }
-import server/scenarios { anonymous }
+import server/scenarios { TestClient, anonymous }
 import server/two_worlds
-import ../share/classics { dove }
-import ../share/strategy { Strategy, StrategyName }
+import ../share/classics { copycat, dove, grudger }
+import ../share/strategy { Row, Strategy, StrategyName }
 import ./account { joined, signed_in }
 import ./entries { enter_with }
-import ./hosting { cup }
+import ./hosting { cup, seen_by }
 import ./main { play }
 import ./people { invited }
 import ./strategies
+import ./results
 
-// This fails if a user can see or change what's another's, or use what's only for staff. It finds
-// each export by itself, so keep it when you replace the example. If the app is meant to share
-// something, list that here.
+// This fails if a player can see or change what's another's, or use what's only for hosts. It finds
+// each export by itself. What the whole club is meant to see is listed as shared.
 test "each route keeps users apart" with scenarios {
   set_time_limit(5m)
   access_test.run(play, set_up_users, [
@@ -25,9 +26,8 @@ test "each route keeps users apart" with scenarios {
   ])
 }
 
-// The test above lets a `:shared` route send anything. This one plays a scene twice, changing only
-// a secret, and fails if any route then sends an outsider something different. Copy it for each
-// thing that your app hides, such as a private title or a bid.
+// The test above lets a `:shared` route send anything. The next three play a scene twice, changing
+// only a secret, and fail if any route then sends an outsider something different.
 test "only a host can tell what a player's email address is" with scenarios {
   set_time_limit(5m)
   two_worlds.run(play, worlds => {
@@ -39,6 +39,61 @@ test "only a host can tell what a player's email address is" with scenarios {
       () => admin.post_call(Server.people.invite("Ann", "ann@example.com", :player)),
       () => admin.post_call(Server.people.invite("Ann", "amy@example.com", :player)),
     )
+  })
+}
+
+// Ann enters one of two strategies in Hal's tournament. Returns her rivals, Hal first, and its id.
+fn enter_either(
+  edit worlds: two_worlds.Worlds,
+  one: Strategy,
+  other: Strategy,
+) -> (List<TestClient>, Text) {
+  ((hal, _), admin, ann, bo) =
+    (invited("hal", :host), signed_in("admin"), joined("ann"), joined("bo"))
+  id = hal.send(Server.hosting.start(cup))
+  rivals: List<TestClient> = [hal, admin, bo]
+  for rival in rivals { enter_with(rival, id, copycat) }
+  _ = worlds.secretly_either(
+    owner: ann,
+    outsiders: rivals + [anonymous()],
+    () => ann.post_call(Server.strategies.add(one)),
+    () => ann.post_call(Server.strategies.add(other)),
+  )
+
+  ann.send(
+    Server.entries.enter(id, Seen.of(cup.game), Seen.of(ann.send(Server.strategies.mine())[0]))
+  )
+  (rivals, id)
+}
+
+test "until closing, not even a host or an admin can tell what a player has entered"
+    with scenarios {
+  set_time_limit(5m)
+  two_worlds.run(play, worlds => { _ = enter_either(edit worlds, dove, grudger) }, except: [
+    "POST /_calls/hosting/close",
+  ])
+}
+
+// The second table shares in every round too, so only a look inside it could tell them apart.
+test "after closing, others see how an entry played but not its table" with scenarios {
+  set_time_limit(5m)
+  disguised = Strategy {
+    name: dove.name,
+    rows: [
+      Row { move: :share, after_share: 1, after_grab: 0, nickname: "Secret" },
+      Row { move: :share, after_share: 0, after_grab: 0 },
+      Row { move: :grab, after_share: 2, after_grab: 2 },
+    ],
+  }
+
+  two_worlds.run(play, worlds => {
+    (rivals, id) = enter_either(edit worlds, dove, disguised)
+    rivals[0].send(Server.hosting.close(seen_by(rivals[0], id)))
+    for rival in rivals {
+      for high in 0..4 {
+        for low in 0..high { _ = rival.send(Server.results.replay(id, low, high)) }
+      }
+    }
   })
 }
 

@@ -1,11 +1,13 @@
-import calls { Edit }
+import calls { Edit, Seen }
+import tasks
 import server/scenarios { TestClient, kill, start, wait }
 import ../share/classics { dove, hawk }
 import ./account { joined, signed_in }
-import ./entries { enter_with, seen_entry }
+import ./entries { enter_with, saved, seen_entry }
 import ./hosting { cup, seen_by, today_at }
 import ./main { play }
 import ./people { invited }
+import ./results { outcome_for, quiet_cup }
 import ./state { Details }
 import ./tournaments
 
@@ -68,5 +70,71 @@ test "a closing time that has been put off is kept to" with scenarios {
     expect closed_at(admin, id) is none
     wait(31m)
     expect closed_at(admin, id) == today_at("11:00")
+  })
+}
+
+// ## At the same time
+
+test "an entry that's replaced as the host closes either plays or is refused" with scenarios {
+  simulate(only: [], () => play(() => {
+    (admin, ann) = (signed_in("admin"), joined("ann"))
+    id = admin.send(Server.hosting.start(cup))
+    enter_with(admin, id, dove)
+    enter_with(ann, id, dove)
+    calls_at_once = [
+      ann.new_call(Server.entries.enter(id, Seen.of(cup.game), saved(ann, hawk))),
+      admin.new_call(Server.hosting.close(seen_by(admin, id))),
+      admin.new_call(Server.hosting.close(seen_by(admin, id))),
+    ]
+
+    worked = tasks.map_index(3, i => calls_at_once[i].send().status() < 300)
+    expect worked[1] != worked[2]
+    standing = outcome_for(ann, id).standings.first_where(it => it.contestant.is_me)
+      else panic("she entered")
+    expect (standing.contestant.strategy_name, standing.points)
+      == if worked[0] { ("Hawk", 500) } else { ("Dove", 300) }
+  }))
+}
+
+test "if a player enters as the host changes the game, just one of them succeeds" with scenarios {
+  simulate(only: [], () => play(() => {
+    (admin, ann) = (signed_in("admin"), joined("ann"))
+    id = admin.send(Server.hosting.start(cup))
+    calls_at_once = [
+      ann.new_call(Server.entries.enter(id, Seen.of(cup.game), saved(ann, hawk))),
+      admin.new_call(Server.hosting.update(id, Edit.of(cup, quiet_cup))),
+    ]
+
+    worked = tasks.map_index(2, i => calls_at_once[i].send().status() < 300)
+    expect worked[0] != worked[1]
+    shown = ann.send(Server.tournaments.one(id))
+    expect (shown.has_entered, shown.listing.details)
+      == if worked[0] { (true, cup) } else { (false, quiet_cup) }
+  }))
+}
+
+test "of two who want the last place, one gets it, and all 40 then play" with scenarios {
+  set_time_limit(3m)
+  play(() => {
+    admin = signed_in("admin")
+    id = admin.send(Server.hosting.start(quiet_cup))
+    players = List.filled_by(41, i => {
+      wait(5m)
+      joined("player{i}")
+    })
+
+    for player in players[2..] { enter_with(player, id, dove) }
+    calls_at_once = players[..2].map(
+      player => player.new_call(
+        Server.entries.enter(id, Seen.of(quiet_cup.game), saved(player, dove))
+      )
+    )
+    replies = tasks.map_index(2, i => calls_at_once[i].send())
+    expect replies.count(reply => reply.contains("This tournament is full.")) == 1
+
+    enter_with(players[2], id, hawk)  // Replacing an entry takes no more room.
+    admin.send(Server.hosting.close(seen_by(admin, id)))
+    expect outcome_for(admin, id).standings.map(it => it.points)
+      == [39 * 100] + List.filled(39, 38 * 60)
   })
 }
