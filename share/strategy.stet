@@ -1,8 +1,8 @@
 // A strategy is a small table of states. Each gives a move, and the state that comes next.
 
-pub table Move | verb: Str | past: Str {
-  share        | "shares"  | "shared"
-  grab         | "grabs"   | "grabbed"
+pub table Move | title: Str | verb: Str {
+  share        | "Share"    | "shares"
+  grab         | "Grab"     | "grabs"
 }
 
 pub fn Move.opposite(self) -> Move {

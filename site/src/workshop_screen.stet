@@ -1,13 +1,14 @@
 // A player's own strategies.
 import ../../src/strategies
-import ./layout { Layout }
+import ./layout { Shell }
 
-view Workshop() at "/" in Layout {
+view Workshop() at "/" in Shell {
   live mine = await Server.strategies.mine()
 
-  <h1>"Your workshop"</h1>
-  <ul class="list">
-    for saved in @mine { <li>{saved.strategy.name}</li> }
-  </ul>
-  <button on.click={Server.sign_out("/")}>"Sign out"</button>
+  <main class="flow">
+    <h1>"Your workshop"</h1>
+    <ul class="list">
+      for saved in @mine { <li>{saved.strategy.name}</li> }
+    </ul>
+  </main>
 }
