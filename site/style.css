@@ -17,8 +17,9 @@
 }
 
 h1 { font-size: 2rem; overflow-wrap: anywhere }
-h2 { font-size: 1.35rem }
-h3 { font-size: 1.15rem; overflow-wrap: anywhere }
+h2 { font-size: 1.45rem }
+h2, h3 { font-family: var(--font-heading) }
+h3 { font-size: 1.25rem; overflow-wrap: anywhere }
 
 .brand { font-family: var(--font-heading); font-size: 1.2rem; white-space: nowrap }
 .brand-mark { display: inline-flex; gap: 0.1em; font-size: 0.95rem }
@@ -29,6 +30,14 @@ h3 { font-size: 1.15rem; overflow-wrap: anywhere }
 .token.share { background: var(--share); border-radius: 50%; scale: 0.9 }
 .token.grab { background: var(--grab); border-radius: 15%; rotate: 45deg; scale: 0.78 }
 .move-label { display: inline-flex; align-items: center; gap: 0.35em }
+
+.cards { display: grid; grid-template-columns: repeat(auto-fill, minmax(min(var(--card-width, 16rem), 100%), 1fr)); gap: 1rem; padding: 0; list-style: none }
+.cards:empty { display: none }
+.cards > li { position: relative; display: flex; flex-direction: column; gap: 0.4rem; margin: 0 }
+.cards > li > * { margin-block: 0 }
+.cards > li:has(.card-link:hover) { border-color: var(--primary) }
+.card-link { color: inherit; text-decoration: none }
+.card-link::after { content: ""; position: absolute; inset: 0 }
 
 .sign-in { width: 100%; max-width: 24rem; margin-inline: auto }
 .signed-out { visibility: hidden }
