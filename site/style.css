@@ -29,7 +29,8 @@ h3 { font-size: 1.25rem; overflow-wrap: anywhere }
 .token { display: inline-block; flex: none; width: 1em; height: 1em; vertical-align: -0.12em; print-color-adjust: exact }
 .token.share { background: var(--share); border-radius: 50%; scale: 0.9 }
 .token.grab { background: var(--grab); border-radius: 15%; rotate: 45deg; scale: 0.78 }
-.move-label { display: inline-flex; align-items: center; gap: 0.35em }
+.move-label { white-space: nowrap }
+.move-label > .token { margin-inline-end: 0.35em }
 
 .cards { display: grid; grid-template-columns: repeat(auto-fill, minmax(min(var(--card-width, 16rem), 100%), 1fr)); gap: 1rem; padding: 0; list-style: none }
 .cards:empty { display: none }
@@ -38,6 +39,8 @@ h3 { font-size: 1.25rem; overflow-wrap: anywhere }
 .cards > li:has(.card-link:hover) { border-color: var(--primary) }
 .card-link { color: inherit; text-decoration: none }
 .card-link::after { content: ""; position: absolute; inset: 0 }
+
+.field { display: grid; gap: 0.25rem; align-content: start }
 
 .sign-in { width: 100%; max-width: 24rem; margin-inline: auto }
 .signed-out { visibility: hidden }

@@ -3,6 +3,7 @@ import calls { CallError }
 import site
 import ./layout { Brand, Layout }
 import ./account_screen
+import ./editor_screen
 import ./home_screen
 import ./people_screen
 import ./reset_screens

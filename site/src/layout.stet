@@ -1,9 +1,11 @@
 // What the screens share.
 import avatar { Avatar }
 import icons { Icon }
+import page
 import router
 import widgets/dialog
 import widgets/toasts
+import widgets/tooltips
 import ../../src/account
 import ./moves { Token }
 import ./sign_in { SignInAgain }
@@ -17,6 +19,7 @@ pub view Layout(children: view()) {
   <div class.signed-out={Server.session_ended}>children()</div>
   <dialog.ConfirmDialog/>
   <toasts.ToastList/>
+  <tooltips.Tooltips/>
 
   // The last title wins, and the screen's may be private.
   if Server.session_ended { <title>"Sign in again"</title> }
@@ -66,4 +69,13 @@ pub view Brand() {
 
 // An input and its label. If what's typed is refused, Stet puts the reason after the label, inside
 // the div.
-pub view Field(label: Str, ...input) {<div><label>{label} <input .../></label></div>}
+pub view Field(label: Str, hint: Str = "", ...input) {
+  var id = page.uuid()
+
+  <div class="field">
+    <label>
+      {label} <input aria-describedby={if not hint.is_empty() { "hint-{@id}" }} .../>
+    </label>
+    if not hint.is_empty() { <small id="hint-{@id}" class="muted">{hint}</small> }
+  </div>
+}

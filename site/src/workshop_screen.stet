@@ -7,7 +7,10 @@ import ../../src/strategies
 import ./diagram { Diagram, DiagramKey }
 import ./layout { Shell }
 
-const blank = Strategy { name: "Untitled", rows: [Row { move: :share, after_share: 0, after_grab: 0 }] }
+const blank = Strategy {
+  name: "Untitled",
+  rows: [Row { move: :share, after_share: 0, after_grab: 0 }],
+}
 
 view Workshop() at "/workshop" in Shell {
   live mine = await Server.strategies.mine()
@@ -19,10 +22,14 @@ view Workshop() at "/workshop" in Shell {
         <h1>"Your workshop"</h1>
         <p>"Nobody else can see what's here, not even a host."</p>
       </hgroup>
-      <button class="primary" on.click={await begin_from(blank)}><Icon name={icons.plus}/>"New strategy"</button>
+      <button class="primary" on.click={await begin_from(blank)}>
+        <Icon name={icons.plus}/>"New strategy"
+      </button>
     </header>
     if @mine.is_empty() {
-      <p class="empty">"You haven't built a strategy yet. Start a new one, or tinker with a classic."</p>
+      <p class="empty">
+        "You haven't built a strategy yet. Start a new one, or tinker with a classic."
+      </p>
     }
     <ul class="cards mine">
       for saved in @mine {
@@ -46,7 +53,9 @@ view Classics() {
           <h3>{classic.strategy.name}</h3>
           <p class="muted">{classic.idea}</p>
           <div class="preview"><Diagram rows={classic.strategy.rows}/></div>
-          <button on.click={await begin_from(classic.strategy)}>"Start from {classic.strategy.name}"</button>
+          <button on.click={await begin_from(classic.strategy)}>
+            "Start from {classic.strategy.name}"
+          </button>
         </li>
       }
     </ul>

@@ -1,6 +1,7 @@
-import test_tabs { css }
+import test_tabs { css, wait }
 import server/scenarios
-import ../../share/classics { forgiver }
+import ../../share/classics { copycat, forgiver }
+import ../../share/strategy { Row }
 import ../account { joined }
 import ../main { play }
 import ../strategies
@@ -18,5 +19,70 @@ test "the workshop starts empty, and draws each strategy that's begun" with scen
     expect tab.attribute(css(".mine svg"), "aria-label")
       == "A shares, then A after a share and B after a grab. B shares, then A after a share and C after a grab. C grabs, then A after a share and C after a grab."
     expect ann.send(Server.strategies.mine()).map(it => it.strategy) == [forgiver]
+  })
+}
+
+test "a player builds a strategy state by state, and saves it" with scenarios, test_tabs {
+  play(() => {
+    ann = joined("ann")
+    tab = ann.open_tab("/workshop")
+    tab.click("New strategy")
+    expect tab.is_disabled("Remove A") and tab.is_disabled("Save")
+    tab.type("Name", "Sulker")
+    tab.click("Add a state")
+    tab.click("Add a state")
+    tab.type("Nickname of C", "Sulk")
+    tab.click("C grabs")
+    tab.type("After A hears a grab", "→ C Sulk")
+    tab.type("After C hears a grab", "→ C Sulk")
+    expect tab.texts(css("small.warning")) == ["Play never gets from the start to B."]
+
+    tab.click("Remove B")
+    expect tab.texts(css("figure .state.grab text")) == ["B", "Sulk", "grabs"]
+    expect tab.is_visible("Not saved yet")
+    tab.click("Save")
+    expect tab.is_visible("Saved") and tab.texts(css("h1")) == ["Sulker"]
+    expect ann.send(Server.strategies.mine())[0].strategy.rows == [
+      Row { move: :share, after_share: 0, after_grab: 1 },
+      Row { move: :grab, after_share: 0, after_grab: 1, nickname: "Sulk" },
+    ]
+  })
+}
+
+test "a ninth state and a blank name are refused, and changes can be undone"
+    with scenarios, test_tabs {
+  play(() => {
+    tab = joined("ann").open_tab("/workshop")
+    tab.click("Start from Copycat")
+    tab.click("Start in B")
+    expect tab.value("Nickname of A") == "Cross"
+    for _ in 0..6 { tab.click("Add a state") }
+    expect tab.is_disabled("Add a state") and tab.is_visible("8 of 8")
+    tab.type("Name", " ")
+    tab.click("Save")
+    expect tab.is_visible("Enter a name of up to 30 characters.")
+    tab.click("Undo changes")
+    expect tab.is_visible("Saved")
+      and tab.is_visible("2 of 8")
+      and tab.value("Nickname of A") == "Friendly"
+  })
+}
+
+test "a copy is made once though its reply is lost, and can be deleted" with scenarios, test_tabs {
+  play(() => {
+    ann = joined("ann")
+    id = ann.send(Server.strategies.add(copycat))
+    tab = ann.open_tab("/workshop/{id}")
+    tab.set_network(:lost_reply(1))
+    tab.click("Make a copy")
+    wait(30s)
+    expect ann.send(Server.strategies.mine()).size == 2 and tab.address() != "/workshop/{id}"
+    tab.click("Delete")
+    tab.click("Delete it")
+    expect tab.address() == "/workshop"
+    expect ann.send(Server.strategies.mine()).map(it => it.id) == [id]
+    expect joined("bo")
+      .open_tab("/workshop/{id}")
+      .is_visible("That strategy isn't in your workshop. It may have been deleted.")
   })
 }

@@ -1,0 +1,91 @@
+// Where a player edits one strategy.
+import calls
+import editing { Draft }
+import icons { Icon }
+import router
+import widgets/dialog
+import ../../share/strategy { Strategy }
+import ../../src/strategies { SavedStrategy }
+import ./diagram { Diagram, DiagramKey }
+import ./layout { Field, Shell }
+import ./state_fields { StateFields }
+import ./workshop_screen { begin_from }
+
+view EditorScreen(id: Text) at "/workshop/{id}" in Shell {
+  live saved = await Server.strategies.one(id)
+  var draft = Draft.of(@saved.strategy)
+  live rows = @draft.rows.value() else @saved.strategy.rows
+  live is_saved = @draft.value() == @saved.strategy
+
+  task guard_unsaved_work {
+    run while not @is_saved
+
+    await router.ask_before_leaving("Leave without saving this strategy?")
+  }
+
+  <title>{@saved.strategy.name}</title>
+  <main class="flow">
+    <Heading saved={@saved} shown={@draft.value() else @saved.strategy}/>
+    <div class="bench">
+      <form
+        class="card"
+        edits={edit @draft}
+        key={id}
+        on.submit={await Server.strategies.update(id, form)}
+      >
+        <Field
+          label="Name"
+          hint="If you enter it, others see this name after closing. They never see the table."
+          value={edit @draft.name}
+          required
+          maxlength="30"
+        />
+        <StateFields draft={edit @draft.rows} rows={@rows}/>
+        <footer>
+          <span role="status" class="muted">
+            if @is_saved { "Saved" } else { "Not saved yet" }
+          </span>
+          <button type="button" disabled={@is_saved} on.click={@draft.set(@saved.strategy)}>
+            "Undo changes"
+          </button>
+          <button class="primary" disabled={@is_saved}>"Save"</button>
+        </footer>
+      </form>
+      <figure class="card"><Diagram rows={@rows}/><DiagramKey/></figure>
+    </div>
+  </main>
+}
+
+// `shown` has any changes that haven't been saved.
+view Heading(saved: SavedStrategy, shown: Strategy) {
+  live decision = calls.deciding_on(saved)
+
+  <header>
+    <hgroup>
+      <p><a href="/workshop">"Workshop"</a></p>
+      <h1>{saved.strategy.name}</h1>
+    </hgroup>
+    <div class="row">
+      <button class="ghost" on.click={await begin_from(shown)}>
+        <Icon name={icons.copy_icon}/>"Make a copy"
+      </button>
+      <button
+        class="ghost"
+        on.click={
+          detail = "If you've entered it in a tournament, that entry stays."
+          if await dialog.confirm(
+            "Delete {saved.strategy.name}?",
+            detail: detail,
+            accept: "Delete it",
+            is_destructive: true,
+          ) {
+            await Server.strategies.delete(@decision.seen)
+            router.push("/workshop")
+          }
+        }
+      >
+        <Icon name={icons.trash_2}/>"Delete"
+      </button>
+    </div>
+  </header>
+}
