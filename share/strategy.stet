@@ -1,8 +1,8 @@
 // A strategy is a small table of states. Each gives a move, and the state that comes next.
 
-pub table Move | title: Str | verb: Str {
-  share        | "Share"    | "shares"
-  grab         | "Grab"     | "grabs"
+pub table Move | title: Str | verb: Str | past: Str {
+  share        | "Share"    | "shares"  | "shared"
+  grab         | "Grab"     | "grabs"   | "grabbed"
 }
 
 pub fn Move.opposite(self) -> Move {

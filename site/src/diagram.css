@@ -19,8 +19,6 @@
 .state.current .start-ring { stroke: var(--card) }
 .state.current text { fill: var(--card) }
 
-.key { display: flex; flex-wrap: wrap; justify-content: center; gap: 0.25rem 1rem; margin: 0; padding: 0; list-style: none; font-size: 0.8rem }
-.key li { display: flex; align-items: center; gap: 0.4rem; margin: 0 }
 .line { width: 1.2rem; border-top: 2px solid }
 .line.heard-grab { border-top-style: dashed }
 .start { width: 1rem; height: 1rem; border: 3px double; border-radius: 50% }

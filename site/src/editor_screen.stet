@@ -1,4 +1,4 @@
-// Where a player edits one strategy.
+// Where a player edits one strategy, and tries it out.
 import calls
 import editing { Draft }
 import icons { Icon }
@@ -6,13 +6,17 @@ import router
 import widgets/dialog
 import ../../share/strategy { Strategy }
 import ../../src/strategies { SavedStrategy }
+import ../../src/tournaments
 import ./diagram { Diagram, DiagramKey }
 import ./layout { Field, Shell }
+import ./practice { Practice }
 import ./state_fields { StateFields }
 import ./workshop_screen { begin_from }
 
 view EditorScreen(id: Text) at "/workshop/{id}" in Shell {
   live saved = await Server.strategies.one(id)
+  live mine = await Server.strategies.mine()
+  live open = await Server.tournaments.open()
   var draft = Draft.of(@saved.strategy)
   live rows = @draft.rows.value() else @saved.strategy.rows
   live is_saved = @draft.value() == @saved.strategy
@@ -53,6 +57,11 @@ view EditorScreen(id: Text) at "/workshop/{id}" in Shell {
       </form>
       <figure class="card"><Diagram rows={@rows}/><DiagramKey/></figure>
     </div>
+    <Practice
+      rows={@rows}
+      others={@mine.filter(it => it.id != id)}
+      open={@open.map(it => it.listing)}
+    />
   </main>
 }
 

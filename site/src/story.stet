@@ -1,0 +1,74 @@
+// What a replay says about a match. Each sentence is in the past tense and begins with a name, so
+// that "You" can be one.
+import fields
+import ../../share/feuds { Feud, Mishearing }
+import ../../share/matches { Match }
+import ../../share/pair { Pair, Side }
+import ../../share/play { Round }
+import ../../share/strategy { Move, Rows }
+
+pub fn feud_rounds(feud: Feud) -> Text { "Rounds {feud.start + 1}–{feud.end}" }
+
+pub fn feud_reason(feud: Feud, rounds: [Round], names: Pair<Text>) -> Text {
+  if feud.is_misunderstanding() {
+    return feud.causes.map(cause => what_was_misheard(cause, rounds, names)).join(" ")
+  }
+
+  opening = match (rounds[feud.start].left.move, rounds[feud.start].right.move) {
+    (:grab, :share) => "{names.left} grabbed first."
+    (:share, :grab) => "{names.right} grabbed first."
+    else => "Both grabbed at once."
+  }
+
+  "{opening} It wasn't set off by a mishearing."
+}
+
+fn what_was_misheard(mistake: Mishearing, rounds: [Round], names: Pair<Text>) -> Text {
+  heard = rounds[mistake.round].heard_by(mistake.listener)
+  "{names.of(mistake.listener)} misheard a {heard.opposite().name} as a {heard.name} in round {mistake.round + 1}."
+}
+
+// The state that a table was in as it played round `at`. Only its owner has the table to ask with.
+pub fn state_in(rows: Rows, side: Side, rounds: [Round], at: Int) -> Int {
+  var state = 0
+  for round in rounds[..at] { state = rows[state].next(round.heard_by(side)) }
+  state
+}
+
+// One line of the sum that gives a match's score.
+pub data Tally { id: Text, outcome: Text, rounds: Int, left: Int, right: Int }
+
+pub Tally is fields.Fields
+
+// A line for each way that a round can go, and then their total.
+pub fn tallies(played: Match, names: Pair<Text>) -> List<Tally> {
+  var lines: List<Tally> = [
+    tally(played, "Both shared", :share, :share),
+    tally(played, "{names.left} alone grabbed", :grab, :share),
+    tally(played, "{names.right} alone grabbed", :share, :grab),
+    tally(played, "Both grabbed", :grab, :grab),
+  ]
+
+  lines.push(Tally {
+    id: "total",
+    outcome: "Total",
+    rounds: lines.sum(line => line.rounds),
+    left: lines.sum(line => line.left),
+    right: lines.sum(line => line.right),
+  })
+
+  lines
+}
+
+fn tally(played: Match, outcome: Str, left: Move, right: Move) -> Tally {
+  rounds = (played.first_leg.rounds + played.second_leg.rounds).count(
+    round => round.moves() == Pair { left, right }
+  )
+  Tally {
+    id: "{left.name}-{right.name}",
+    outcome,
+    rounds,
+    left: rounds * played.payoffs.earned(left, right),
+    right: rounds * played.payoffs.earned(right, left),
+  }
+}

@@ -1,0 +1,48 @@
+import ../../share/classics { copycat, dove, forgiver, grudger, hawk, tester }
+import ../../share/game { dilemma }
+import ../../share/mishearing { pattern_of }
+import ../../share/strategy { Strategy }
+
+const names: Pair<Text> = Pair { left: "Ann", right: "Bo" }
+
+fn played(left: Strategy, right: Strategy, pattern: Str) -> Match {
+  matches.play_match(left.rows, right.rows, dilemma, pattern_of(pattern))
+}
+
+fn told(left: Strategy, right: Strategy, pattern: Str) -> List<Text> {
+  leg = played(left, right, pattern).first_leg
+  leg.feuds.map(feud => "{feud_rounds(feud)}: {feud_reason(feud, leg.rounds, names)}")
+}
+
+test "a feud's story says who misheard what, and counts rounds from 1" {
+  expect told(copycat, copycat, ".r...")
+    == ["Rounds 3–5: Bo misheard a share as a grab in round 2."]
+  expect told(forgiver, grudger, "ll...") == [
+    "Rounds 3–5: Ann misheard a share as a grab in round 1. Ann misheard a share as a grab in round 2.",
+  ]
+}
+
+test "a feud with no mishearing behind it says who began" {
+  expect told(copycat, hawk, "...")
+    == ["Rounds 1–3: Bo grabbed first. It wasn't set off by a mishearing."]
+  expect told(hawk, copycat, "...")[0].contains("Ann grabbed first.")
+  expect told(hawk, hawk, "...")[0].contains("Both grabbed at once.")
+}
+
+test "a table's states are traced from what it heard" {
+  rounds = played(dove, forgiver, "rr...").first_leg.rounds
+  expect List.filled_by(5, at => state_in(forgiver.rows, :right, rounds, at)) == [0, 1, 2, 0, 0]
+}
+
+test "the tallies add up to the score" {
+  against_tester = played(tester, dove, ".....")
+  expect tallies(against_tester, names).map(it => "{it.outcome} {it.rounds} {it.left} {it.right}")
+    == [
+      "Both shared 4 12 12",
+      "Ann alone grabbed 6 30 0",
+      "Bo alone grabbed 0 0 0",
+      "Both grabbed 0 0 0",
+      "Total 10 42 12",
+    ]
+  expect against_tester.score == Pair { left: 42, right: 12 }
+}

@@ -1,0 +1,69 @@
+import test_tabs { BrowserTab, css, wait }
+import server/scenarios
+import ../../share/classics { copycat, hawk }
+import ../account { joined, signed_in }
+import ../hosting
+import ../main { play }
+import ../results { quiet_cup }
+import ../strategies
+
+// Ann has Copycat open, and also has a Hawk. The open tournament has 10 rounds and no mishearing.
+fn anns_bench() -> BrowserTab {
+  ann = joined("ann")
+  _ = signed_in("admin").send(Server.hosting.start(quiet_cup))
+  _ = ann.send(Server.strategies.add(hawk))
+  ann.open_tab("/workshop/{ann.send(Server.strategies.add(copycat))}")
+}
+
+fn scores(tab: BrowserTab) -> Text {
+  tab.texts(css(".practice tbody td")).filter(text => not text.is_empty()).join(" ")
+}
+
+test "practice scores follow the table as it's edited" with scenarios, test_tabs {
+  play(() => {
+    tab = anns_bench()
+    expect scores(tab)
+      == "Copycat 60 60 0 Forgiver 60 60 0 Grudger 60 60 0 Switcher 60 60 0 Tester 58 58 2 Dove 60 60 0 Hawk 18 28 2 Its twin 60 60 0 Your Hawk 18 28 2"
+    expect tab.texts(css(".practice hgroup b")) == ["454"]
+    expect tab.count(css(".practice tbody tr:last-child .ribbon rect[y='0']")) == 9
+
+    tab.click("B shares")
+    expect scores(tab).ends_with("Your Hawk 0 100 0")
+    tab.type("Game to practice", "The usual game")
+    expect scores(tab).ends_with("Your Hawk 0 500 0")
+  })
+}
+
+test "new mishearings give other scores" with scenarios, test_tabs {
+  play(() => {
+    tab = anns_bench()
+    tab.type("Game to practice", "The usual game")
+    before = scores(tab)
+    tab.click("New mishearings")
+    expect scores(tab) != before
+  })
+}
+
+test "a practice match can be stepped through and played" with scenarios, test_tabs {
+  play(() => {
+    tab = anns_bench()
+    tab.click("Watch against Hawk")
+    expect tab.is_visible("You 18–28 Hawk") and tab.is_visible("Second leg: 9–14")
+    expect (tab.count(css(".tape .left .grab")), tab.count(css(".tape .right .grab"))) == (9, 10)
+    expect tab.texts(css(".turns b, .turns .points small"))
+      == ["+0", "0 in this leg", "+5", "5 in this leg"]
+    expect tab.texts(css(".state.current .name")) == ["Friendly"]
+    expect tab.texts(css(".tallies tbody td")).join(" ")
+      == "Both shared 0 0 0 You alone grabbed 0 0 0 Hawk alone grabbed 2 0 10 Both grabbed 18 18 18 Total 20 18 28"
+
+    tab.type("Round", "3")
+    expect tab.texts(css(".turns b, .turns .points small"))
+      == ["+1", "2 in this leg", "+1", "7 in this leg"]
+    expect tab.texts(css(".state.current .name")) == ["Cross"]
+    tab.click("Play")
+    wait(650ms)
+    expect tab.is_visible("Round 5") and tab.count(css(".to-come")) == 5
+    wait(5s)
+    expect tab.is_visible("Round 10") and tab.is_visible("Play") and tab.is_disabled("Next round")
+  })
+}
