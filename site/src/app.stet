@@ -5,8 +5,10 @@ import ./layout { Brand, Layout }
 import ./account_screen
 import ./editor_screen
 import ./home_screen
+import ./host_screens
 import ./people_screen
 import ./reset_screens
+import ./tournament_screen
 import ./welcome { Welcome }
 import ./workshop_screen
 

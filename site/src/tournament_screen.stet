@@ -1,0 +1,84 @@
+// One tournament.
+import calls
+import icons { Icon }
+import locale
+import router
+import widgets/dialog
+import widgets/relative_time { RelativeTime }
+import ../../src/hosting
+import ../../src/tournaments { Listing, Overview }
+import ./game_card { GameCard }
+import ./layout { Shell }
+
+view TournamentScreen(id: Text) at "/tournaments/{id}" in Shell {
+  live shown = await Server.tournaments.one(id)
+  live details = @shown.listing.details
+
+  <title>{@details.title}</title>
+  <main class="flow">
+    <header>
+      <hgroup>
+        <h1>{@details.title}</h1>
+        <p>"Hosted by {@shown.host} · " <Closing shown={@shown}/></p>
+      </hgroup>
+      if @shown.may_run { <HostControls listing={@shown.listing}/> }
+    </header>
+    if not @details.blurb.is_blank() { <p class="blurb">{@details.blurb}</p> }
+    <GameCard shown={@details.game}/>
+  </main>
+}
+
+view Closing(shown: Overview) {
+  if shown.closed_at is some(closed_at) {
+    "Closed {locale.date_time(closed_at)}"
+  } else if shown.listing.details.closes_at is some(deadline) {
+    "Closes " <RelativeTime at={deadline}/> " ({locale.date_time(deadline)})"
+  } else {
+    "Open until the host closes it"
+  }
+}
+
+view HostControls(listing: Listing) {
+  live decision = calls.deciding_on(listing)
+
+  <div class="row">
+    <a class="button ghost" href="/tournaments/{listing.id}/edit">
+      <Icon name={icons.pencil}/>"Edit"
+    </a>
+    <button
+      class="ghost"
+      on.click={
+        detail = "It's removed with its {entry_count(listing)}. Players keep their strategies."
+        if await dialog.confirm(
+          "Call off {listing.details.title}?",
+          detail: detail,
+          accept: "Call it off",
+          is_destructive: true,
+        ) {
+          await Server.hosting.call_off(@decision.seen)
+          router.push("/")
+        }
+      }
+    >
+      <Icon name={icons.ban}/>"Call off"
+    </button>
+    <button
+      disabled={listing.entry_count < 2}
+      on.click={
+        detail =
+          "Its {entry_count(listing)} lock, and every one meets every other. This can't be undone."
+        if await dialog.confirm(
+          "Close {listing.details.title} now?",
+          detail: detail,
+          accept: "Close it",
+        ) {
+          await Server.hosting.close(@decision.seen)
+        }
+      }
+    >
+      <Icon name={icons.swords}/>"Close and play"
+    </button>
+  </div>
+}
+
+pub fn entry_count(listing: Listing) -> Text { listing.entry_count.with_noun("entry", "entries") }
