@@ -40,6 +40,9 @@ h3 { font-size: 1.25rem; overflow-wrap: anywhere }
 .card-link { color: inherit; text-decoration: none }
 .card-link::after { content: ""; position: absolute; inset: 0 }
 
+.halves { display: grid; grid-template-columns: repeat(auto-fit, minmax(min(22rem, 100%), 1fr)); gap: 1rem; align-items: start }
+.halves > * { min-width: 0 }
+
 .key { display: flex; flex-wrap: wrap; justify-content: center; gap: 0.35rem 1rem; margin: 0; padding: 0; list-style: none; font-size: 0.8rem }
 .key > li { display: flex; align-items: center; gap: 0.4rem; margin: 0 }
 

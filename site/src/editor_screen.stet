@@ -8,6 +8,7 @@ import ../../share/strategy { Strategy }
 import ../../src/strategies { SavedStrategy }
 import ../../src/tournaments
 import ./diagram { Diagram, DiagramKey }
+import ./entering { EnterElsewhere }
 import ./layout { Field, Shell }
 import ./practice { Practice }
 import ./state_fields { StateFields }
@@ -17,6 +18,7 @@ view EditorScreen(id: Text) at "/workshop/{id}" in Shell {
   live saved = await Server.strategies.one(id)
   live mine = await Server.strategies.mine()
   live open = await Server.tournaments.open()
+  live listings = @open.map(it => it.listing)
   var draft = Draft.of(@saved.strategy)
   live rows = @draft.rows.value() else @saved.strategy.rows
   live is_saved = @draft.value() == @saved.strategy
@@ -55,13 +57,14 @@ view EditorScreen(id: Text) at "/workshop/{id}" in Shell {
           <button class="primary" disabled={@is_saved}>"Save"</button>
         </footer>
       </form>
-      <figure class="card"><Diagram rows={@rows}/><DiagramKey/></figure>
+      <div class="stack">
+        <figure class="card"><Diagram rows={@rows}/><DiagramKey/></figure>
+        if not @listings.is_empty() {
+          <EnterElsewhere open={@listings} saved={@saved} is_saved={@is_saved}/>
+        }
+      </div>
     </div>
-    <Practice
-      rows={@rows}
-      others={@mine.filter(it => it.id != id)}
-      open={@open.map(it => it.listing)}
-    />
+    <Practice rows={@rows} others={@mine.filter(it => it.id != id)} open={@listings}/>
   </main>
 }
 

@@ -2,8 +2,6 @@
 .controls > .primary { min-width: 5.5rem }
 .controls input { flex: 1; min-width: 0; margin-inline-start: 0.5rem }
 
-.details { display: grid; grid-template-columns: repeat(auto-fit, minmax(min(22rem, 100%), 1fr)); gap: 1rem; align-items: start }
-.details > * { min-width: 0 }
 .turns li { align-items: center }
 .turns small { overflow: visible; white-space: normal }
 .turns .points { flex: none; text-align: end }

@@ -71,7 +71,7 @@ view LegReplay(leg: Leg, payoffs: Payoffs, names: Pair<Text>, own: OwnTable?, ch
       <Tape leg={leg} current={@at} is_playing={@is_playing} on.pick={go_to(value)}/>
       <TapeKey/>
     </div>
-    <div class="details">
+    <div class="halves">
       <div class="card stack">
         <h3>"Round {@at + 1}"</h3>
         <RoundDetail leg={leg} at={@at} payoffs={payoffs} names={names}/>

@@ -5,13 +5,19 @@ import locale
 import router
 import widgets/dialog
 import widgets/relative_time { RelativeTime }
+import ../../src/entries
 import ../../src/hosting
+import ../../src/strategies
 import ../../src/tournaments { Listing, Overview }
+import ./entering { Entrants, EntryCard }
 import ./game_card { GameCard }
 import ./layout { Shell }
 
 view TournamentScreen(id: Text) at "/tournaments/{id}" in Shell {
   live shown = await Server.tournaments.one(id)
+  live entry = await Server.entries.mine(id)
+  live entrants = await Server.entries.entrants(id)
+  live mine = await Server.strategies.mine()
   live details = @shown.listing.details
 
   <title>{@details.title}</title>
@@ -24,7 +30,13 @@ view TournamentScreen(id: Text) at "/tournaments/{id}" in Shell {
       if @shown.may_run { <HostControls listing={@shown.listing}/> }
     </header>
     if not @details.blurb.is_blank() { <p class="blurb">{@details.blurb}</p> }
-    <GameCard shown={@details.game}/>
+    if @shown.closed_at is none {
+      <div class="halves">
+        <EntryCard listing={@shown.listing} entry={@entry} mine={@mine}/>
+        <GameCard shown={@details.game}/>
+      </div>
+      <Entrants entrants={@entrants}/>
+    }
   </main>
 }
 
