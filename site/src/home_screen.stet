@@ -1,13 +1,18 @@
 // The club's tournaments.
 import icons { Icon }
+import locale
 import widgets/relative_time { RelativeTime }
 import ../../src/account
+import ../../src/results { Finished }
 import ../../src/tournaments { Overview }
 import ./layout { Shell }
+import ./standings { ordinal }
+import ./tournament_screen { entry_count }
 
-view Home() at "/" in Shell {
+view Home(before: Text? = none) at "/" in Shell {
   live is_host = await Server.account.is_staff()
   live open = await Server.tournaments.open()
+  live finished = await Server.results.finished(before)
 
   <title>"Tournaments"</title>
   <main class="flow">
@@ -31,6 +36,21 @@ view Home() at "/" in Shell {
     <ul class="cards open">
       for shown in @open key shown.listing.id { <OpenCard shown={shown}/> }
     </ul>
+    <section>
+      <h2>"Results"</h2>
+      if @finished.items.is_empty() {
+        <p class="empty">"Standings and replays appear here when a tournament closes."</p>
+      }
+      <ul class="list finished">
+        for past in @finished.items key past.listing.id { <FinishedRow past={past}/> }
+      </ul>
+      <nav class="row">
+        if before is not none { <a href="/">"Latest results"</a> }
+        if @finished.next is some(next) {
+          <a href="/?before={next}" class="end">"Older results"</a>
+        }
+      </nav>
+    </section>
   </main>
 }
 
@@ -55,4 +75,29 @@ view OpenCard(shown: Overview) {
       <span class="badge primary">"You haven't entered yet"</span>
     }
   </li>
+}
+
+view FinishedRow(past: Finished) {
+  <li>
+    <div>
+      <a href="/tournaments/{past.listing.id}">{past.listing.details.title}</a>
+      <small>"{locale.moment_date(past.closed_at)} · {entry_count(past.listing)}"</small>
+    </div>
+    if past.listing.entry_count < 2 {
+      <span class="muted">"No matches were played"</span>
+    } else {
+      <span class="winners"><Icon name={icons.trophy}/>{who_won(past)}</span>
+      if past.my_rank is some(rank) {
+        <span class="badge primary">"You came {ordinal(rank)}"</span>
+      }
+    }
+  </li>
+}
+
+fn who_won(past: Finished) -> Text {
+  match past.winners {
+    [winner] => "{winner.player} won with {winner.strategy_name}"
+    [one, other] => "{one.player} and {other.player} tied"
+    else => "{past.winners.size} players tied"
+  }
 }

@@ -1,4 +1,4 @@
-// One tournament.
+// One tournament, which shows its entries until closing and its results afterwards.
 import calls
 import icons { Icon }
 import locale
@@ -7,17 +7,20 @@ import widgets/dialog
 import widgets/relative_time { RelativeTime }
 import ../../src/entries
 import ../../src/hosting
+import ../../src/results
 import ../../src/strategies
 import ../../src/tournaments { Listing, Overview }
 import ./entering { Entrants, EntryCard }
 import ./game_card { GameCard }
 import ./layout { Shell }
+import ./outcome { Results }
 
 view TournamentScreen(id: Text) at "/tournaments/{id}" in Shell {
   live shown = await Server.tournaments.one(id)
   live entry = await Server.entries.mine(id)
   live entrants = await Server.entries.entrants(id)
   live mine = await Server.strategies.mine()
+  live outcome = await Server.results.outcome(id)
   live details = @shown.listing.details
 
   <title>{@details.title}</title>
@@ -30,7 +33,9 @@ view TournamentScreen(id: Text) at "/tournaments/{id}" in Shell {
       if @shown.may_run { <HostControls listing={@shown.listing}/> }
     </header>
     if not @details.blurb.is_blank() { <p class="blurb">{@details.blurb}</p> }
-    if @shown.closed_at is none {
+    if @outcome is some(outcome) {
+      <Results outcome={outcome} played={@details.game}/>
+    } else {
       <div class="halves">
         <EntryCard listing={@shown.listing} entry={@entry} mine={@mine}/>
         <GameCard shown={@details.game}/>

@@ -1,0 +1,18 @@
+.podium { display: grid; grid-template-columns: repeat(auto-fit, minmax(min(14rem, 100%), 1fr)); gap: 1rem; padding: 0; list-style: none }
+.podium > li { display: flex; flex-direction: column; gap: 0.5rem; margin: 0 }
+.podium > li > * { margin: 0 }
+.podium h3 { font-size: 1.6rem }
+.podium .score { margin-top: auto }
+.score b { font-size: 1.25rem }
+.place { display: flex; align-items: center; gap: 0.4rem; font-weight: 700; color: var(--muted-foreground) }
+.winner { border-color: var(--primary); background: var(--selected) }
+.winner .place { color: var(--primary-text) }
+
+.standings :global(tr:has(.me)) { --row-background: var(--selected) }
+.player { overflow-wrap: anywhere }
+.strategy { display: block }
+.bar { display: inline-block; width: min(18vw, 16rem); height: 0.55rem }
+.bar > span { display: block; height: 100%; border-radius: 1rem; background: var(--primary) }
+.points { display: inline-block; min-width: 4.5em }
+
+@media (max-width: 48rem) { .bar { display: none } }

@@ -1,0 +1,124 @@
+// Who won a tournament, and how everyone did.
+import fields
+import icons { Icon }
+import extra/data_table { Query }
+import ../../share/game { Game, max_entries }
+import ../../src/results { Standing }
+
+// As in "1st" or "22nd".
+pub fn ordinal(rank: Int) -> Text {
+  ending = match rank % 10 {
+    _ if rank / 10 % 10 == 1 => "th"
+    1 => "st"
+    2 => "nd"
+    3 => "rd"
+    else => "th"
+  }
+
+  "{rank}{ending}"
+}
+
+// If many share a place, the podium says how many more there are.
+pub view Podium(standings: List<Standing>) {
+  <ol class="podium">
+    for rank in 1..=3 {
+      level = standings.filter(it => it.rank == rank)
+      first = level.first() else continue
+      <li class="card" class.winner={rank == 1}>
+        <span class="place">
+          <Icon name={if rank == 1 { icons.trophy } else { icons.medal }}/>
+          if level.size > 1 { "Joint {ordinal(rank)}" } else { {ordinal(rank)} }
+        </span>
+        for standing in level[..min(level.size, 3)] key standing.contestant.number {
+          <div>
+            <h3>{standing.contestant.player}</h3>
+            <p class="muted">"with {standing.contestant.strategy_name}"</p>
+          </div>
+        }
+        if level.size > 3 { <p>"and {level.size - 3} more"</p> }
+        <p class="score"><b>{first.points.with_commas()}</b> " points"</p>
+      </li>
+    }
+  </ol>
+}
+
+// One row of the table.
+data Line {
+  number: Int,
+  rank: Int,
+  player: Text,
+  strategy: Text,
+  is_me: Bool,
+  points: Int,
+  per_round: F64,
+  percent_shared: F64,
+  feuds: Int,
+  misunderstandings: Int,
+}
+
+Line is fields.Fields
+
+const columns = [
+  data_table.column("rank", "Place"),
+  data_table.column("player", "Player"),
+  data_table.column("points", "Points", numeric: true),
+  data_table.column("per_round", "Per round", numeric: true, cell_class: "wide-only"),
+  data_table.column("percent_shared", "Shared", numeric: true),
+  data_table.column("feuds", "Feuds", numeric: true, cell_class: "wide-only"),
+  data_table.column("misunderstandings", "From mishearing", numeric: true, cell_class: "wide-only"),
+]
+
+// It takes a standing that has at least one bout.
+fn line(standing: Standing, played: Game) -> Line {
+  bouts = standing.bouts.filter_map(bout => bout)
+  rounds = F64(bouts.size * 2 * played.rounds)
+  Line {
+    number: standing.contestant.number,
+    rank: standing.rank,
+    player: standing.contestant.player,
+    strategy: standing.contestant.strategy_name,
+    is_me: standing.contestant.is_me,
+    points: standing.points,
+    per_round: F64(standing.points) / rounds,
+    percent_shared: 100.0 * F64(bouts.sum(bout => bout.share_count)) / rounds,
+    feuds: bouts.sum(bout => bout.feud_count),
+    misunderstandings: bouts.sum(bout => bout.misunderstanding_count),
+  }
+}
+
+pub view Standings(standings: List<Standing>, played: Game) {
+  var query = Query { page_size: max_entries }
+  live best = max(standings[0].points, 1)
+  live lines = data_table.table(
+    standings.map(it => line(it, played)),
+    it => "{it.number}",
+    columns,
+    @query,
+    on.query: @query = value,
+  )
+
+  <section>
+    <h2>"Standings"</h2>
+    <data_table.Table table={@lines} label="Standings" cards={false} class="standings">
+      view cell(row, field) {
+        match field {
+          "player" => {
+            <b class="player">{row.player}</b>
+            if row.is_me { " " <span class="badge primary me">"You"</span> }
+            " "
+            <span class="strategy muted">{row.strategy}</span>
+          }
+          "points" => {
+            <span class="bar wide-only">
+              <span style.width="{100 * row.points / @best}%"></span>
+            </span>
+            <b class="points">{row.points.with_commas()}</b>
+          }
+          "per_round" => "{row.per_round.to_fixed(2)}"
+          "percent_shared" => "{row.percent_shared.to_fixed(0)}%"
+          else => "{@lines.cell_text(row, field)}"
+        }
+      }
+    </data_table.Table>
+  </section>
+}
