@@ -6,6 +6,7 @@ import ./account_screen
 import ./editor_screen
 import ./home_screen
 import ./host_screens
+import ./match_screen
 import ./people_screen
 import ./reset_screens
 import ./tournament_screen

@@ -1,15 +1,120 @@
 // What a tournament's screen shows once it has closed.
+import icons { Icon }
 import ../../share/game { Game }
-import ../../src/results { Outcome }
+import ../../share/mishearing { Pattern }
+import ../../share/pair { Side }
+import ../../src/entries { OwnEntry }
+import ../../src/results { Outcome, Standing }
+import ./diagram { Diagram }
 import ./game_card { GameCard }
-import ./standings { Podium, Standings }
+import ./head_to_head { HeadToHead }
+import ./standings { Podium, Standings, ordinal }
+import ./workshop_screen { begin_from }
 
-pub view Results(outcome: Outcome, played: Game) {
-  if outcome.standings.size < 2 {
+pub view Results(id: Text, outcome: Outcome, played: Game, entry: OwnEntry?) {
+  standings = outcome.standings
+
+  if standings.size < 2 {
     <p class="empty">"It closed with fewer than two entries, so no matches were played."</p>
   } else {
-    <Podium standings={outcome.standings}/>
-    <Standings standings={outcome.standings} played={played}/>
+    <Podium standings={standings}/>
+    <WorstFeud id={id} standings={standings}/>
+    <Standings standings={standings} played={played}/>
+    if standings.first_where(it => it.contestant.is_me) is some(mine) and entry is some(entered) {
+      <MyMatches id={id} mine={mine} standings={standings} entry={entered}/>
+    }
+    <HeadToHead id={id} standings={standings}/>
   }
-  <GameCard shown={played}/>
+  <div class="halves">
+    <GameCard shown={played}/>
+    if played.percent_misheard > 0 { <PatternCard pattern={outcome.pattern}/> }
+  </div>
+}
+
+// The match with the longest feud that a mishearing set off, and that feud's length.
+fn worst_feud(standings: [Standing]) -> (Standing, Standing, Int)? {
+  var worst: (Standing, Standing, Int)? = none
+  for i, one in standings {
+    for other in standings[i + 1..] {
+      length = one.bouts[other.contestant.number]?.longest_misunderstanding else 0
+      if length > (worst?.2 else 0) { worst = (copy one, copy other, length) }
+    }
+  }
+
+  worst
+}
+
+view WorstFeud(id: Text, standings: List<Standing>) {
+  (one, other, length) = worst_feud(standings) else return
+
+  <p class="worst-feud">
+    <Icon name={icons.ear_off}/>
+    <span>
+      "The longest misunderstanding had {one.contestant.player} and {other.contestant.player} feuding for {length} rounds. "
+      <a href="/tournaments/{id}/matches/{one.contestant.number}/{other.contestant.number}">
+        "Watch it"
+      </a>
+    </span>
+  </p>
+}
+
+view MyMatches(id: Text, mine: Standing, standings: List<Standing>, entry: OwnEntry) {
+  <section>
+    <h2>"You came {ordinal(mine.rank)} of {standings.size}"</h2>
+    <div class="halves">
+      <ul class="list my-matches">
+        for theirs in standings key theirs.contestant.number {
+          opponent = theirs.contestant
+          bout = mine.bouts[opponent.number] else continue
+          reply = theirs.bouts[mine.contestant.number] else continue
+          <li>
+            <div>
+              <a href="/tournaments/{id}/matches/{mine.contestant.number}/{opponent.number}">
+                "Against {opponent.player}"
+              </a>
+              <small>
+                "{opponent.strategy_name} · {bout.feud_count.with_noun("feud", "feuds")}"
+              </small>
+            </div>
+            <span class="number"><b>{bout.points}</b> "–{reply.points}"</span>
+          </li>
+        }
+      </ul>
+      <div class="card stack">
+        <h3>{entry.strategy.name}</h3>
+        <div class="preview"><Diagram rows={entry.strategy.rows}/></div>
+        <div class="row">
+          <small class="muted">"Still only you can see this."</small>
+          <button class="small end" on.click={await begin_from(entry.strategy)}>
+            "Copy to your workshop"
+          </button>
+        </div>
+      </div>
+    </div>
+  </section>
+}
+
+view PatternCard(pattern: Pattern) {
+  <div class="card stack">
+    <h3>"The mishearings"</h3>
+    <p class="muted">
+      "These were drawn at closing, and every pairing faced them. The two sides swap for the second leg."
+    </p>
+    for side in Side.all {
+      rounds = List.filled_by(pattern.size, i => i).filter(i => pattern[i].of(side))
+      <div class="pattern">
+        <svg viewBox="0 0 {pattern.size} 1" preserveAspectRatio="none" aria-hidden="true">
+          for round in rounds { <rect x={round} width="1" height="1"/> }
+        </svg>
+        <small>{who_mishears(side, rounds)}</small>
+      </div>
+    }
+  </div>
+}
+
+fn who_mishears(side: Side, rounds: [Int]) -> Text {
+  who = if side is :left { "One side" } else { "The other" }
+  if rounds.is_empty() { return "{who} hears everything right." }
+  noun = if rounds.size == 1 { "round" } else { "rounds" }
+  "{who} mishears in {noun} {rounds.map(round => "{round + 1}").join(", ")}."
 }

@@ -34,7 +34,7 @@ view TournamentScreen(id: Text) at "/tournaments/{id}" in Shell {
     </header>
     if not @details.blurb.is_blank() { <p class="blurb">{@details.blurb}</p> }
     if @outcome is some(outcome) {
-      <Results outcome={outcome} played={@details.game}/>
+      <Results id={id} outcome={outcome} played={@details.game} entry={@entry}/>
     } else {
       <div class="halves">
         <EntryCard listing={@shown.listing} entry={@entry} mine={@mine}/>

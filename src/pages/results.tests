@@ -1,11 +1,12 @@
 import test_tabs { BrowserTab, css, wait }
 import server/scenarios
 import ../../share/classics { copycat, dove, grudger, hawk }
+import ../../share/game { Game }
 import ../account { joined, signed_in }
 import ../entries { enter_with }
 import ../hosting { cup, today_at }
 import ../main { play }
-import ../results { played_out, quiet_cup }
+import ../results { outcome_for, played_out, quiet_cup }
 import ../state { Details }
 
 // The cells of the row that has this text in it.
@@ -62,5 +63,66 @@ test "a tournament that closes with one entry has no winner" with scenarios, tes
     expect tab.is_visible("It closed with fewer than two entries, so no matches were played.")
     tab.click("Tournaments")
     expect tab.is_visible("No matches were played") and not tab.is_visible("You came 1st")
+  })
+}
+
+test "the grid and a player's own list have each match's points, and open its replay"
+    with scenarios, test_tabs {
+  play(() => {
+    (id, players) = played_out(quiet_cup, [("ann", copycat), ("bo", hawk), ("cy", dove)])
+    tab = players[0].open_tab("/tournaments/{id}")
+    expect tab.texts(css(".head-to-head th")) == ["Points for", "bo", "ann", "cy"]
+    expect tab.texts(css(".head-to-head tbody tr")) == ["bo 28 100", "ann 18 60", "cy 0 60"]
+    expect tab.texts(css(".my-matches li"))
+      == ["Against bo Hawk · 2 feuds 18–28", "Against cy Dove · 0 feuds 60–60"]
+    expect tab.is_visible("You came 2nd of 3") and tab.count(css(".worst-feud, .score .dot")) == 0
+
+    tab.click("Against bo")
+    is_left = tab.texts(css(".corner h2")) == ["ann", "bo"]
+    expect tab.texts(css("h1")) == [if is_left { "18–28" } else { "28–18" }]
+    expect tab.texts(css(".feuds button"))
+      == ["Rounds 1–10 bo grabbed first. It wasn't set off by a mishearing."]
+    tab.click("Next round")
+    expect tab.texts(css(".state.current .name")) == ["Cross"]
+
+    tab.back()
+    tab.click("bo against cy: 100")
+    expect tab.is_visible("No feuds") and tab.count(css(".diagram")) == 0
+  })
+}
+
+test "a replay marks the mishearing behind a feud, from each side in turn"
+    with scenarios, test_tabs {
+  play(() => {
+    one_slip = Details { ..cup, game: Game { ..cup.game, percent_misheard: 1 } }
+    (id, players) = played_out(one_slip, [("ann", grudger), ("bo", grudger)])
+
+    // Just one move is misheard, and two Grudgers feud from the next round to the end.
+    shown = outcome_for(players[0], id)
+    at = shown.pattern.find_where(it => it.left or it.right) else panic("there's one")
+    expect at < 48
+    names = shown.standings.sorted_by(it => it.contestant.number).map(it => it.contestant.player)
+    listeners = if shown.pattern[at].left { names } else { names.reversed() }
+
+    tab = signed_in("admin").open_tab("/tournaments/{id}")
+    expect tab.has_text(css(".worst-feud"), "feuding for {49 - at} rounds.")
+    expect tab.texts(css(".pattern small")).count(it => it.ends_with("mishears in round {at + 1}."))
+      == 1
+    expect row(tab, ".standings", "ann").ends_with(" 2 2") and tab.count(css(".score .dot")) == 2
+
+    tab.click("Watch it")
+    for leg, listener in listeners {
+      tab.click(css("[role=tab]:nth-child({leg + 1})"))
+      expect tab.texts(css(".feuds button"))
+        == ["Rounds {at + 2}–50 {listener} misheard a share as a grab in round {at + 1}."]
+      speaker = if listener == names[0] { "right" } else { "left" }
+      expect tab.count(css(".tape .misheard")) == 1
+      expect tab.count(css("[data-round='{at + 1}'] .{speaker}.cause")) == 1
+      expect tab.count(css(".tape .misunderstanding")) == 49 - at
+      expect tab.is_visible("Round {at + 1}")
+      expect tab.texts(css(".turns li"))
+          .count(it => it.starts_with("{listener} shared and misheard a share as a grab"))
+        == 1
+    }
   })
 }
