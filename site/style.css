@@ -21,7 +21,7 @@ h2 { font-size: 1.45rem }
 h2, h3 { font-family: var(--font-heading) }
 h3 { font-size: 1.25rem; overflow-wrap: anywhere }
 
-.brand { font-family: var(--font-heading); font-size: 1.2rem; white-space: nowrap }
+.brand { display: inline-flex; align-items: center; gap: 0.5rem; color: inherit; font-weight: 700; text-decoration: none; font-family: var(--font-heading); font-size: 1.2rem; white-space: nowrap }
 .brand-mark { display: inline-flex; gap: 0.1em; font-size: 0.95rem }
 .account-link { display: inline-flex; align-items: center; gap: 0.5rem; color: inherit; text-decoration: none }
 .account-link > .wide-only { max-width: 10rem; overflow: hidden; text-overflow: ellipsis; white-space: nowrap }
@@ -49,6 +49,7 @@ h3 { font-size: 1.25rem; overflow-wrap: anywhere }
 .field { display: grid; gap: 0.25rem; align-content: start }
 
 .sign-in { width: 100%; max-width: 24rem; margin-inline: auto }
+.sign-in button { width: 100% }
 .signed-out { visibility: hidden }
 .sign-in-again { width: 26rem; border: 0; background: none; box-shadow: none }
 .sign-in-again[open] { display: grid; gap: 1rem }

@@ -4,6 +4,7 @@ import site
 import ./layout { Brand, Layout }
 import ./account_screen
 import ./editor_screen
+import ./guide
 import ./home_screen
 import ./host_screens
 import ./match_screen

@@ -43,6 +43,9 @@ pub view Shell(children: view()) in Layout {
         <a href="/workshop" aria-current={if @section == "workshop" { "page" }}>
           <Icon name={icons.wrench}/>"Workshop"
         </a>
+        <a href="/guide" aria-current={if @section == "guide" { "page" }}>
+          <Icon name={icons.book_open}/>"How to play"
+        </a>
         if @is_host {
           <a href="/people" aria-current={if @section == "people" { "page" }}>
             <Icon name={icons.users}/>"People"

@@ -1,4 +1,5 @@
 // What a visitor sees in place of any screen that needs an account.
+import ./guide { HowToPlay }
 import ./layout { Brand }
 import ./sign_in { SignInForm }
 
@@ -14,5 +15,6 @@ pub view Welcome() {
       </div>
       <SignInForm/>
     </div>
+    <HowToPlay/>
   </main>
 }
