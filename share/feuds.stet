@@ -19,50 +19,74 @@ const peace = Pair { left: Move.share, right: Move.share }
 
 // `rounds` is what the two tables played.
 pub fn find(left: Rows, right: Rows, rounds: [Round]) -> List<Feud> {
-  // Nobody is said to have misheard a move that they heard right, or after the feud had begun.
+  // Nobody is said to have misheard a move that they heard right, or once the feud was over.
   claim every feud in result {
     0 <= feud.start < feud.end <= rounds.size and every cause in feud.causes {
-      0 <= cause.round < feud.start and rounds[cause.round].turn(cause.listener).mishears
+      0 <= cause.round < feud.end and rounds[cause.round].turn(cause.listener).mishears
     }
   }
 
-  var feuds = List<Feud>(), start = 0, calm_since = 0
-  for end in 0..=rounds.size {
-    if end < rounds.size and rounds[end].moves() != peace { continue }
-    if is_feud(rounds[start..end]) {
-      feuds.push(Feud { start, end, causes: blame(left, right, rounds[..=start], calm_since) })
-      calm_since = end
-    }
+  var feuds = List<Feud>(), calm_since = 0
+  for span in spans(rounds) {
+    feuds.push(Feud {
+      start: span.start,
+      end: span.end,
+      causes: blame(left, right, rounds, calm_since, span),
+    })
 
-    start = end + 1
+    calm_since = span.end
   }
 
   feuds
 }
 
-// It takes two to feud, and more than one round.
-fn is_feud(trouble: [Round]) -> Bool {
-  trouble.size >= 2
-    and trouble.any(round => round.left.move is :grab)
-    and trouble.any(round => round.right.move is :grab)
+// Where a feud is. `outbreak` is the round by which the trouble had become one.
+data Span { start: Size, outbreak: Size, end: Size } where start < outbreak < end
+
+fn spans(rounds: [Round]) -> List<Span> {
+  claim every span in result { span.end <= rounds.size }
+
+  var found = List<Span>(), start = 0
+  for end in 0..=rounds.size {
+    if end < rounds.size and rounds[end].moves() != peace { continue }
+    if outbreak_in(rounds[start..end]) is some(at) {
+      found.push(Span { start, outbreak: start + at, end })
+    }
+
+    start = end + 1
+  }
+
+  found
 }
 
-// The last of `rounds` opens a feud. A mishearing just before it may be a coincidence, and one long
-// before may be the reason. So this plays the rounds again with each mishearing put right, and
-// blames those without which the feud wouldn't have opened as it did.
-fn blame(left: Rows, right: Rows, rounds: [Round], calm_since: Int) -> List<Mishearing> {
-  suspects = mishearings(rounds, calm_since, rounds.size - 1)
-  var pattern = rounds.map(round => round.mishearings())
-  if last_moves(left, right, put_right(pattern, suspects)) != peace { return [] }
+// It takes two to feud, and more than one round.
+fn outbreak_in(trouble: [Round]) -> Int? {
+  if trouble.size < 2 { return none }
+  left_grabs = try trouble.find_where(round => round.left.move is :grab)
+  right_grabs = try trouble.find_where(round => round.right.move is :grab)
+  max(1, max(left_grabs, right_grabs))
+}
 
-  opening = rounds[rounds.size - 1].moves()
-  var causes = List<Mishearing>()
-  for suspect in suspects {
+// A mishearing just before a feud may be a coincidence, and one long before may be the reason. So
+// this plays the leg again with mishearings put right, and sees which of them mattered.
+fn blame(
+  left: Rows,
+  right: Rows,
+  rounds: [Round],
+  calm_since: Int,
+  span: Span,
+) -> List<Mishearing> {
+  heard = rounds.map(round => round.mishearings())
+  all_right = play.play(left, right, put_right(heard, mishearings(rounds, calm_since, rounds.size)))
+  if spans(all_right).any(other => other.start <= span.outbreak < other.end) { return [] }
+
+  var pattern: Pattern = copy heard[..=span.outbreak], causes = List<Mishearing>()
+  for suspect in mishearings(rounds, calm_since, span.outbreak) {
     without_it = put_right(pattern, [suspect])
 
     // One that made no difference stays put right, or two that would each have been enough would
     // excuse each other.
-    if last_moves(left, right, without_it) == opening {
+    if opening(play.play(left, right, without_it), span) == opening(rounds, span) {
       pattern = without_it
     } else {
       causes.push(suspect)
@@ -72,8 +96,12 @@ fn blame(left: Rows, right: Rows, rounds: [Round], calm_since: Int) -> List<Mish
   causes
 }
 
+fn opening(rounds: [Round], span: Span) -> List<Pair<Move>> {
+  rounds[span.start..=span.outbreak].map(round => round.moves())
+}
+
 // The mishearings from round `start` until just before round `end`.
-pub fn mishearings(rounds: [Round], start: Int, end: Int) -> List<Mishearing> {
+fn mishearings(rounds: [Round], start: Int, end: Int) -> List<Mishearing> {
   require 0 <= start and end <= rounds.size
   claim every it in result {
     start <= it.round < end and rounds[it.round].turn(it.listener).mishears
@@ -98,8 +126,4 @@ fn put_right(pattern: [Pair<Bool>], mistakes: [Mishearing]) -> Pattern {
   }
 
   corrected
-}
-
-fn last_moves(left: Rows, right: Rows, pattern: [Pair<Bool>]) -> Pair<Move> {
-  play.play(left, right, pattern)[pattern.size - 1].moves()
 }

@@ -1,4 +1,4 @@
-import ./classics { copycat, dove, forgiver, grudger, hawk, switcher }
+import ./classics { copycat, dove, forgiver, grudger, hawk, switcher, tester }
 import ./game
 import ./mishearing { pattern_of }
 import ./strategy { Row, StateNumber, Strategy }
@@ -38,6 +38,16 @@ test "a mishearing just before a planned grab isn't blamed" {
   expect feuds_of(ambusher, copycat, each(".l....", ".r....")) == ["2..6"]
 }
 
+test "a mishearing that only brings a feud forward isn't blamed" {
+  ambusher = table_of([(:share, 1, 1), (:share, 2, 2), (:grab, 2, 2)])
+  expect feuds_of(ambusher, forgiver, ".r....") == ["2..6"]
+}
+
+test "a mishearing is blamed if it turns a grab that would have been forgiven into a feud" {
+  expect feuds_of(forgiver, tester, "......") == []
+  expect feuds_of(forgiver, tester, ".l....") == ["2..4 1l"]
+}
+
 test "a mishearing is blamed even if the revenge comes later" {
   brooder = table_of([(:share, 0, 1), (:share, 2, 2), (:share, 3, 3), (:grab, 3, 3)])
   expect feuds_of(brooder, copycat, "l.l....") == ["3..7 0l"]
@@ -58,7 +68,7 @@ pub fn any_rows(first: (Move, u8, u8), rest: [(Move, u8, u8)]) -> Rows {
   table_of(rows.map(((move, a, b)) => (move, Int(a) % rows.size, Int(b) % rows.size))).rows
 }
 
-test "only a real mishearing, from the calm before a feud, is blamed for it" (
+test "only a real mishearing, from after the previous feud, is blamed" (
   left: ((Move, u8, u8), List<(Move, u8, u8)>),
   right: ((Move, u8, u8), List<(Move, u8, u8)>),
   chosen: game.Game,
@@ -72,7 +82,7 @@ test "only a real mishearing, from the calm before a feud, is blamed for it" (
     expect feud.start == 0 or rounds[feud.start - 1].moves() == peace
     expect feud.end == rounds.size or rounds[feud.end].moves() == peace
     for cause in feud.causes {
-      expect calm_since <= cause.round < feud.start
+      expect calm_since <= cause.round < feud.end - 1
       expect rounds[cause.round].turn(cause.listener).mishears
     }
 
