@@ -46,6 +46,7 @@ h3 { font-size: 1.25rem; overflow-wrap: anywhere }
 .key { display: flex; flex-wrap: wrap; justify-content: center; gap: 0.35rem 1rem; margin: 0; padding: 0; list-style: none; font-size: 0.8rem }
 .key > li { display: flex; align-items: center; gap: 0.4rem; margin: 0 }
 
+.narrow > form { max-width: none }
 .field { display: grid; gap: 0.25rem; align-content: start }
 
 .sign-in { width: 100%; max-width: 24rem; margin-inline: auto }

@@ -13,7 +13,7 @@
 .state .start-ring { stroke-width: 1 }
 .state text { text-anchor: middle; fill: var(--foreground); font-size: 11px }
 .state .name { font-size: 20px; font-weight: 700 }
-.state .nickname { font-size: 13px }
+.state .nickname { font-size: 12px }
 .state .long { font-size: 9.5px; letter-spacing: -0.2px }
 .state.current circle { fill: currentColor }
 .state.current .start-ring { stroke: var(--card) }

@@ -35,7 +35,7 @@ view Entered(tournament_id: Text, entry: OwnEntry, mine: List<SavedStrategy>) {
   <div class="row">
     <h3>"You've entered {entry.strategy.name}"</h3>
     <button
-      class="ghost small end"
+      class="small end"
       on.click={
         if await dialog.confirm(
           "Withdraw {entry.strategy.name}?",

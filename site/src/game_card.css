@@ -8,5 +8,5 @@
 
 .facts { display: grid; gap: 0.35rem; margin: 0 }
 .facts > div { display: flex; justify-content: space-between; gap: 1rem }
-.facts dt { color: var(--muted-foreground) }
+.facts dt { font-size: inherit; color: var(--muted-foreground) }
 .facts dd { margin: 0; text-align: end }

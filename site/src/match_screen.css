@@ -3,3 +3,4 @@
 .corner { overflow-wrap: anywhere }
 .corner h2 { font-size: clamp(1.05rem, 3vw, 1.7rem) }
 .corner:first-child { text-align: end }
+.scoreboard :is(h1, h2, p) { margin: 0 }

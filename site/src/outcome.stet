@@ -25,10 +25,13 @@ pub view Results(id: Text, outcome: Outcome, played: Game, entry: OwnEntry?) {
     }
     <HeadToHead id={id} standings={standings}/>
   }
-  <div class="halves">
-    <GameCard shown={played}/>
-    if played.percent_misheard > 0 { <PatternCard pattern={outcome.pattern}/> }
-  </div>
+  <section>
+    <h2>"What everyone faced"</h2>
+    <div class="halves">
+      <GameCard shown={played}/>
+      if played.percent_misheard > 0 { <PatternCard pattern={outcome.pattern}/> }
+    </div>
+  </section>
 }
 
 // The match with the longest feud that a mishearing set off, and that feud's length.

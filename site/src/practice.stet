@@ -23,15 +23,9 @@ Line is fields.Fields
 
 const columns = [
   data_table.column("name", "Against"),
-  data_table.column(
-    "moves",
-    "First leg, with your moves on top",
-    sortable: false,
-    cell_class: "wide-only",
-    has_data: false,
-  ),
-  data_table.column("mine", "Your score", numeric: true),
-  data_table.column("theirs", "Their score", numeric: true),
+  data_table.column("moves", "First leg, with your moves on top", sortable: false, has_data: false),
+  data_table.column("mine", "You", numeric: true),
+  data_table.column("theirs", "Them", numeric: true),
   data_table.column("feuds", "Feuds", numeric: true),
 ]
 
@@ -88,7 +82,7 @@ pub view Practice(rows: Rows, others: List<SavedStrategy>, open: List<Listing>) 
         <button on.click={@seed += 1}><Icon name={icons.dices}/>"New mishearings"</button>
       </div>
     </header>
-    <data_table.Table table={@scores} label="Practice matches" cards={false}>
+    <data_table.Table table={@scores} label="Practice matches" class="scores" cards={false}>
       view cell(line, field) {
         if field == "name" {
           <button

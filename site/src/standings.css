@@ -1,7 +1,7 @@
 .podium { display: grid; grid-template-columns: repeat(auto-fit, minmax(min(14rem, 100%), 1fr)); gap: 1rem; padding: 0; list-style: none }
 .podium > li { display: flex; flex-direction: column; gap: 0.5rem; margin: 0 }
-.podium > li > * { margin: 0 }
-.podium h3 { font-size: 1.6rem }
+.podium > li > *, .podium p { margin: 0 }
+.podium h3 { margin: 0; font-size: 1.6rem }
 .podium .score { margin-top: auto }
 .score b { font-size: 1.25rem }
 .place { display: flex; align-items: center; gap: 0.4rem; font-weight: 700; color: var(--muted-foreground) }
@@ -15,4 +15,9 @@
 .bar > span { display: block; height: 100%; border-radius: 1rem; background: var(--primary) }
 .points { display: inline-block; min-width: 4.5em }
 
-@media (max-width: 48rem) { .bar { display: none } }
+/* A phone has room for the place, the player, the points and how often they shared. */
+@media (max-width: 48rem) {
+  .bar, .standings :global(:is(th, td):is(:nth-child(4), :nth-child(n + 6))) { display: none }
+  .points { min-width: 0 }
+  .standings :global(:is(th, td)) { min-width: 0; padding-inline: 0.35rem; white-space: normal }
+}

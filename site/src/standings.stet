@@ -59,13 +59,13 @@ data Line {
 Line is fields.Fields
 
 const columns = [
-  data_table.column("rank", "Place"),
+  data_table.column("rank", "#", width: 48),
   data_table.column("player", "Player"),
   data_table.column("points", "Points", numeric: true),
-  data_table.column("per_round", "Per round", numeric: true, cell_class: "wide-only"),
+  data_table.column("per_round", "Per round", numeric: true),
   data_table.column("percent_shared", "Shared", numeric: true),
-  data_table.column("feuds", "Feuds", numeric: true, cell_class: "wide-only"),
-  data_table.column("misunderstandings", "From mishearing", numeric: true, cell_class: "wide-only"),
+  data_table.column("feuds", "Feuds", numeric: true),
+  data_table.column("misunderstandings", "From mishearing", numeric: true),
 ]
 
 // It takes a standing that has at least one bout.
@@ -109,7 +109,7 @@ pub view Standings(standings: List<Standing>, played: Game) {
             <span class="strategy muted">{row.strategy}</span>
           }
           "points" => {
-            <span class="bar wide-only">
+            <span class="bar">
               <span style.width="{100 * row.points / @best}%"></span>
             </span>
             <b class="points">{row.points.with_commas()}</b>

@@ -15,7 +15,7 @@
 
 .cell, .sample { position: relative; display: grid; place-items: center; width: 1.55em; height: 1.55em; border-radius: 50% }
 .misheard { border: 1.5px dashed var(--foreground) }
-.cause { border-style: solid; background: var(--misheard); box-shadow: 0 0 0 3px var(--misheard) }
+.cause { border: 1.5px solid #3d3100; background: var(--misheard); box-shadow: 0 0 0 3px var(--misheard) }
 .moves, .cause, .band { print-color-adjust: exact }
 
 .ribbon { display: block; width: min(34vw, 30rem); height: 1rem; border-radius: 3px; background: color-mix(in oklab, var(--share) 35%, var(--card)); fill: var(--grab); shape-rendering: crispEdges }

@@ -126,3 +126,20 @@ test "a replay marks the mishearing behind a feud, from each side in turn"
     }
   })
 }
+
+test "on a phone, each figure is under its own heading, and nothing is cut off"
+    with scenarios, test_tabs {
+  play(() => {
+    (id, players) = played_out(quiet_cup, [("ann", copycat), ("bo", hawk)])
+    tab = players[0].open_tab("/tournaments/{id}")
+    tab.resize(390, 800)
+    expect tab.bounding_box(css(".standings th", text: "Shared")).x
+      == tab.bounding_box(css(".standings td", text: "10%")).x
+    expect not tab.overflows_horizontally(css(".standings"))
+
+    tab.click("Copy to your workshop")
+    expect tab.bounding_box(css(".scores th", text: "You")).x
+      == tab.bounding_box(css(".scores tr:last-child td:nth-child(3)")).x
+    expect not tab.overflows_horizontally(css(".scores"))
+  })
+}
