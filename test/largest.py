@@ -1,0 +1,143 @@
+#!/usr/bin/env python3
+"""Closes the largest tournament that's allowed on the built server, and restarts it.
+
+Forty tangled strategies play 200 rounds with half of the moves misheard. Every match is
+then played again here, from the tables, as a check that shares no code with the server.
+"""
+import http.cookiejar
+import json
+import os
+import random
+import re
+import subprocess
+import time
+import urllib.error
+import urllib.request
+
+URL = os.environ["URL"]
+PASSWORD = "a-long-test-password"
+PAYOFFS = {"both_share": 61, "both_grab": 17, "grabber": 100, "sharer": 3}
+GAME = {"payoffs": PAYOFFS, "rounds": 200, "percent_misheard": 50}
+
+
+class Client:
+    def __init__(self):
+        self.opener = urllib.request.build_opener(
+            urllib.request.ProxyHandler({}),
+            urllib.request.HTTPCookieProcessor(http.cookiejar.CookieJar()),
+        )
+
+    def call(self, export, **arguments):
+        headers = {"Content-Type": "application/json", "Origin": URL}
+        request = urllib.request.Request(f"{URL}/_calls/{export}", json.dumps(arguments).encode(), headers)
+        try:
+            return json.loads(self.opener.open(request, timeout=60).read() or "null")
+        except urllib.error.HTTPError as refusal:
+            raise SystemExit(f"{export}: {refusal.code} {refusal.read()}")
+
+
+def wait_for(find):
+    for _ in range(600):
+        if found := find():
+            return found
+        time.sleep(0.05)
+    raise SystemExit(f"gave up waiting for {find.__name__}")
+
+
+def start_server():
+    def health():
+        try:
+            return Client().opener.open(f"{URL}/healthz", timeout=5)
+        except OSError:
+            return None
+
+    settings = {"ADMIN_EMAIL": "admin@example.com", "ADMIN_PASSWORD": PASSWORD, "SMTP": "log"}
+    with open("server.log", "a") as log:
+        server = subprocess.Popen([os.environ["PROGRAM"]], env=os.environ | settings, stdout=log, stderr=log)
+    return server, lambda: wait_for(health)
+
+
+def signed_in(email):
+    client = Client()
+    client.call("account/sign_in", email=email, password=PASSWORD)
+    return client
+
+
+def invited(admin, name):
+    """With SMTP=log, the server prints each invitation in its log."""
+
+    def codes():
+        with open("server.log") as log:
+            return re.findall(r"/reset#([\w-]+)", log.read())
+
+    earlier = len(codes())
+    admin.call("people/invite", name=name, email=f"{name}@example.com", role="player")
+    Client().call("reset/set_password", code=wait_for(lambda: codes()[earlier:])[0], password=PASSWORD)
+    return signed_in(f"{name}@example.com")
+
+
+def tangled_rows(rng):
+    return [
+        {"move": rng.choice(["share", "grab"]), "after_share": rng.randrange(8), "after_grab": rng.randrange(8), "nickname": ""}
+        for _ in range(8)
+    ]
+
+
+def play_leg(mine, theirs, mishearings):
+    """Returns my points. Each mishearing is a pair, of whether I mishear and whether they do."""
+    pays = {"shareshare": "both_share", "grabgrab": "both_grab", "grabshare": "grabber", "sharegrab": "sharer"}
+    me, them, points = mine[0], theirs[0], 0
+    for i_mishear, they_mishear in mishearings:
+        points += PAYOFFS[pays[me["move"] + them["move"]]]
+        me, them = (
+            mine[me["after_grab" if (them["move"] == "grab") != i_mishear else "after_share"]],
+            theirs[them["after_grab" if (me["move"] == "grab") != they_mishear else "after_share"]],
+        )
+    return points
+
+
+def fill_and_close(admin, tables):
+    details = {"title": "The largest", "blurb": "", "game": GAME, "closes_at": None}
+    tournament = admin.call("hosting/start", details=details)
+    for name, rows in tables.items():
+        player, strategy = invited(admin, name), {"name": name, "rows": rows}
+        chosen = {"id": player.call("strategies/add", strategy=strategy), "strategy": strategy}
+        player.call("entries/enter", tournament_id=tournament, game=GAME, chosen=chosen)
+
+    began = time.monotonic()
+    admin.call("hosting/close", seen=admin.call("tournaments/one", id=tournament)["listing"])
+    print(f"closing took {time.monotonic() - began:.2f} s")
+    return tournament
+
+
+def check_totals(outcome, tables):
+    first_leg = [(it["left"], it["right"]) for it in outcome["pattern"]]
+    second_leg = [(right, left) for left, right in first_leg]
+    assert sum(left + right for left, right in first_leg) == 200
+    assert len(outcome["standings"]) == 40
+    for standing in outcome["standings"]:
+        name = standing["contestant"]["player"]
+        rivals = [rows for rival, rows in tables.items() if rival != name]
+        expected = sum(play_leg(tables[name], rows, leg) for rows in rivals for leg in (first_leg, second_leg))
+        assert standing["points"] == expected, f"{name} has {standing['points']} and not {expected}"
+
+
+def main():
+    rng = random.Random(1)
+    tables = {f"player{i}": tangled_rows(rng) for i in range(40)}
+    server, wait_until_up = start_server()
+    try:
+        wait_until_up()
+        admin = signed_in("admin@example.com")
+        tournament = fill_and_close(admin, tables)
+        server.kill()
+        server.wait()
+        server, wait_until_up = start_server()
+        wait_until_up()
+        check_totals(admin.call("results/outcome", tournament_id=tournament), tables)
+    finally:
+        server.kill()
+        server.wait()
+
+
+main()
