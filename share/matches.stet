@@ -37,6 +37,14 @@ pub fn total(payoffs: Payoffs, rounds: [Round], side: Side) -> Int {
 
 pub fn play_match(left: Rows, right: Rows, payoffs: Payoffs, pattern: [Pair<Bool>]) -> Match {
   claim result.payoffs == payoffs and result.faces(pattern)
+  claim result.first_leg.rounds == play.play(left, right, pattern)
+  claim result.second_leg.rounds == play.play(left, right, mishearing.swapped(pattern))
+  claim every side: Side {
+    result.score.of(side)
+      == result.first_leg.rounds.sum(round => points(payoffs, round, side))
+        + result.second_leg.rounds.sum(round => points(payoffs, round, side))
+  }
+
   claim never panics  // so that no entry can keep a tournament from closing
 
   first_leg = play_leg(left, right, pattern)
