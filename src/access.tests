@@ -1,5 +1,6 @@
-import calls { Seen }
+import calls { Edit, Seen }
 import server/access_test { Customer }
+import server/request_search
 import server/scenarios { TestClient, anonymous }
 import server/two_worlds
 import ../share/classics { copycat, dove, grudger }
@@ -9,8 +10,9 @@ import ./entries { enter_with }
 import ./hosting { cup, seen_by }
 import ./main { play }
 import ./people { invited }
-import ./strategies
 import ./results
+import ./state { Details }
+import ./strategies
 
 // This fails if a player can see or change what's another's, or use what's only for hosts. It finds
 // each export by itself. What the whole club is meant to see is listed as shared.
@@ -97,6 +99,13 @@ test "after closing, others see how an entry played but not its table" with scen
   })
 }
 
+// This sends generated requests as everyone, moves the clock and restarts the server. It fails if a
+// request gets as far as breaking a rule, where it should have been refused in plain words.
+test "no request breaks a rule" (seed: request_search.Seed) with scenarios {
+  set_time_limit(10m)
+  request_search.run(play, seed, set_up_users)
+}
+
 // List what a lower role may use after `except`, so that a route that's added later is refused too.
 const only_for_admins = """
   /_calls/people/* except /_calls/people/list /_calls/people/invite /_calls/people/withdraw
@@ -112,10 +121,18 @@ fn set_up_users(name: Str) -> Customer {
     (invited("clerk-{name}", :host), invited("left-{name}", :host))
   secret = Strategy { ..dove, name: StrategyName.of("{name}'s secret") else panic("it's short") }
   id = admin.send(Server.hosting.start(cup))
+  welcoming = Edit.of(cup, Details { ..cup, blurb: "Welcome!" })
+  _ = admin.send(Server.hosting.update(id, welcoming))
+  admin.send(Server.hosting.call_off(seen_by(admin, admin.send(Server.hosting.start(cup)))))
   for player in [copy user, copy leaver] { enter_with(player, id, secret) }
+
+  finished = admin.send(Server.hosting.start(cup))
+  for player in [copy user, copy leaver] { enter_with(player, finished, dove) }
+  admin.send(Server.hosting.close(seen_by(admin, finished)))
+
   Customer {
     people: [user],
-    staff: [copy admin, copy clerk],  // They may see every user's data.
+    staff: [copy admin, copy clerk],  // What's hidden from them is tested by `two_worlds`, above.
     staff_only: ["/_calls/people/*", "/_calls/hosting/*"],
     refused: [(signed_out, "/_calls/account/my_name"), (clerk, only_for_admins)],
     leavers: [(leaver, admin.new_call(Server.people.set_disabled(leaver_id, true)))],

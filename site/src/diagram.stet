@@ -13,7 +13,7 @@ pub view Diagram(rows: Rows, current: Int? = none) {
     role="img"
     aria-label={describe(rows)}
   >
-    for i, arrow in @drawing.arrows key i { <ArrowShape arrow={arrow}/> }
+    for arrow in @drawing.arrows key (arrow.from, arrow.to) { <ArrowShape arrow={arrow}/> }
     for i, row in rows key i {
       <StateShape
         number={StateNumber(i)}

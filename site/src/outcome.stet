@@ -1,5 +1,6 @@
 // What a tournament's screen shows once it has closed.
 import icons { Icon }
+import locale
 import ../../share/game { Game }
 import ../../share/mishearing { Pattern }
 import ../../share/pair { Side }
@@ -119,5 +120,5 @@ fn who_mishears(side: Side, rounds: [Int]) -> Text {
   who = if side is :left { "One side" } else { "The other" }
   if rounds.is_empty() { return "{who} hears everything right." }
   noun = if rounds.size == 1 { "round" } else { "rounds" }
-  "{who} mishears in {noun} {rounds.map(round => "{round + 1}").join(", ")}."
+  "{who} mishears in {noun} {locale.list(rounds.map(round => "{round + 1}"))}."
 }

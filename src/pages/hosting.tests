@@ -7,7 +7,7 @@ import ../entries { enter_with }
 import ../hosting { cup, today_at }
 import ../main { play }
 import ../people { invited }
-import ../tournaments
+import ../tournaments { Details }
 
 test "a host fills in a tournament, and players see the same game" with scenarios, test_tabs {
   play(() => {
@@ -87,5 +87,30 @@ test "a host calls a tournament off, and those looking at it are told" with scen
     expect tab.has_text(css(".empty"), "Nothing is open just now.")
     wait(3s)
     expect anns.is_visible("There's no such tournament. It may have been called off.")
+  })
+}
+
+test "a closing time that's far in the future holds nothing else up" with scenarios, test_tabs {
+  play(() => {
+    admin = signed_in("admin")
+    tab = admin.open_tab("/new-tournament")
+    tab.type("Title", "The Long Game")
+    tab.type("Closing time (optional)", "9999-12-31T23:59")
+    tab.click("Open for entries")
+    expect tab.has_text(css("hgroup"), "Dec 31, 9999")
+
+    _ = admin.send(Server.hosting.start(Details { ..cup, closes_at: today_at("09:02") }))
+    tab.click("Tournaments")
+    wait(3m)
+    expect tab.texts(css(".open h3")) == ["The Long Game"]
+      and tab.texts(css(".finished a")) == ["Spring Cup"]
+  })
+}
+
+test "a player who finds a host's screens is told why there's no form" with scenarios, test_tabs {
+  play(() => {
+    id = signed_in("admin").send(Server.hosting.start(cup))
+    tab = joined("ann").open_tab(each("/new-tournament", "/tournaments/{id}/edit"))
+    expect tab.count(css("form")) == 0 and tab.has_text(css(".alert"), "host")
   })
 }

@@ -86,3 +86,23 @@ test "a copy is made once though its reply is lost, and can be deleted" with sce
       .is_visible("That strategy isn't in your workshop. It may have been deleted.")
   })
 }
+
+test "a second tab's save is kept beside this one's change to another part"
+    with scenarios, test_tabs {
+  play(() => {
+    ann = joined("ann")
+    id = ann.send(Server.strategies.add(copycat))
+    (tab, other) = (ann.open_tab("/workshop/{id}"), ann.open_tab("/workshop/{id}"))
+    tab.type("Name", "Mirror")
+    other.click("Add a state")
+    other.click("Save")
+    wait(3s)
+    expect tab.is_visible("3 of 8") and tab.value("Name") == "Mirror"
+    tab.click("Save")
+    expect tab.is_visible("Not saved yet")  // The first press only points out the other change.
+    wait(1s)
+    tab.click("Save")
+    saved = ann.send(Server.strategies.one(id)).strategy
+    expect saved.name == "Mirror" and saved.rows.size == 3
+  })
+}
