@@ -15,7 +15,7 @@ That serves it at http://127.0.0.1:8081, and needs Node 22.15 or later. Sign in 
 - Only you change your strategies and your entry, though your entry goes if its tournament is called off.
 - No entry is added, changed or removed once its tournament has closed or its closing time has come. Nor is the tournament reopened or called off, and saved results never change.
 - Only its host or an admin changes a tournament, apart from its closing on time. Its game doesn't change while anyone is entered.
-- In a match, each side makes the moves that its table gives for what it heard, and faces the given pattern from both sides. No table can make a match fail.
+- In a match, each side makes the moves that its table gives for what it heard, and faces the given pattern from both sides. No table can make playing it crash.
 - A match's score is the sum of the payoffs in its replay. It's the same whichever side is listed first, so equal tables draw.
 - The round robin plays every pair of the tables that it's given once. Given the totals, a place is one more than the number of higher ones.
 - A mishearing that's blamed for a feud really happened, before that feud was over.

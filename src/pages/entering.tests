@@ -29,6 +29,9 @@ test "a player enters, replaces and withdraws, and the host sees only who"
     expect hosts.is_visible("Who's in (1)") and hosts.texts(css(".entrants .name")) == ["ann"]
     expect not hosts.received_text().contains("Hawk")
 
+    expect ann.open_tab("/").is_visible("You've entered")
+    expect admin.open_tab("/").is_visible("You haven't entered yet")
+
     tab.click("Withdraw")
     tab.click("Withdraw it")
     expect tab.is_visible("Enter a strategy") and tab.is_visible("Who's in (0)")

@@ -31,6 +31,8 @@ test "the podium and the standings show each player's figures" with scenarios, t
     expect row(tab, ".standings", "Hawk") == "1 bo Hawk 156 2.60 0% 4 0"
     expect row(tab, ".standings", "Copycat") == "2 ann Copycat 138 2.30 70% 2 0"
     expect row(tab, ".standings", "Dove") == "4 cy You Dove 120 2.00 100% 0 0"
+    expect tab.attribute(css(".standings tr:last-child .bar > span"), "style")?.contains("76%")
+      == true
   })
 }
 
@@ -110,6 +112,9 @@ test "a replay marks the mishearing behind a feud, from each side in turn"
       == 1
     expect row(tab, ".standings", "ann").ends_with(" 2 2") and tab.count(css(".score .dot")) == 2
 
+    tab.click("Tournaments")
+    expect tab.texts(css(".winners")) == ["{names[0]} and {names[1]} tied"]
+    tab.back()
     tab.click("Watch it")
     for leg, listener in listeners {
       tab.click(css("[role=tab]:nth-child({leg + 1})"))
@@ -120,6 +125,9 @@ test "a replay marks the mishearing behind a feud, from each side in turn"
       expect tab.count(css("[data-round='{at + 1}'] .{speaker}.cause")) == 1
       expect tab.count(css(".tape .misunderstanding")) == 49 - at
       expect tab.is_visible("Round {at + 1}")
+      tab.click(css("[data-round='50']"))
+      expect tab.is_visible("Round 50")
+      tab.click(css(".feuds button"))
       expect tab.texts(css(".turns li"))
           .count(it => it.starts_with("{listener} shared and misheard a share as a grab"))
         == 1

@@ -39,6 +39,10 @@ test "a player builds a strategy state by state, and saves it" with scenarios, t
 
     tab.click("Remove B")
     expect tab.texts(css("figure .state.grab text")) == ["B", "Sulk", "grabs"]
+
+    // Each state's arrow for a share is drawn before its arrow for a grab.
+    expect tab.count(css("figure .arrow.heard-share:nth-child(odd)")) == 2
+    expect tab.count(css("figure .arrow.heard-grab:nth-child(even)")) == 2
     expect tab.is_visible("Not saved yet")
     tab.click("Save")
     expect tab.is_visible("Saved") and tab.texts(css("h1")) == ["Sulker"]
