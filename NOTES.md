@@ -29,7 +29,7 @@
 - A match has two legs, each of 10 to 200 rounds. Both strategies start afresh in the second leg, where each mishears the rounds that the other did in the first.
 - Up to 50% of moves can be misheard. The number in a leg is exactly that share, rounded up, and where they fall is drawn at closing.
 - A feud is two or more rounds in a row without both sides sharing, in which each side grabs at least once.
-- A feud breaks out in the round by which it has met that test. It's a misunderstanding if that round would have been in no feud, had both sides heard everything right since the previous feud. The mishearings that changed its moves up to that round are blamed, and where either of two would have led to the same moves, the later one is. Working this out uses the hidden tables, so it tells a little about what a strategy would have done.
+- A feud breaks out in the round by which it has met that test. It's a misunderstanding if that round would have been in no feud, had both sides heard everything right since the previous feud. The mishearings that changed its moves up to that round are blamed, but not earlier ones that canceled out. Where either of two would have led to the same moves, the later one is. Working this out uses the hidden tables, so it tells a little about what a strategy would have done.
 - An entry is a copy. Editing or deleting the strategy afterwards leaves the entry as it was.
 - A tournament takes up to 40 entries. It closes by itself if it has a closing time, however few have entered. Its host can close it sooner, once there are two.
 - Players with equal totals share a place, and the next place is skipped.

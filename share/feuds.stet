@@ -80,13 +80,18 @@ fn blame(
   all_right = play.play(left, right, put_right(heard, mishearings(rounds, calm_since, rounds.size)))
   if spans(all_right).any(other => other.start <= span.outbreak < other.end) { return [] }
 
+  // `pattern` keeps each harmless mishearing put right, or two that would each have been enough
+  // would excuse each other. `clean` has all of them put right so far, to find any that cancel out.
   var pattern: Pattern = copy heard[..=span.outbreak], causes = List<Mishearing>()
+  var clean = copy pattern
+  real_opening = opening(rounds, span)
   for suspect in mishearings(rounds, calm_since, span.outbreak) {
+    clean = put_right(clean, [suspect])
     without_it = put_right(pattern, [suspect])
-
-    // One that made no difference stays put right, or two that would each have been enough would
-    // excuse each other.
-    if opening(play.play(left, right, without_it), span) == opening(rounds, span) {
+    if opening(play.play(left, right, clean), span) == real_opening {
+      pattern = copy clean
+      causes.clear()
+    } else if opening(play.play(left, right, without_it), span) == real_opening {
       pattern = without_it
     } else {
       causes.push(suspect)

@@ -58,6 +58,10 @@ test "both mishearings are blamed if it took two, but not one that was forgiven"
   expect feuds_of(copycat, copycat, ".b...") == ["2..5 1l 1r"]
 }
 
+test "two mishearings that cancel out aren't blamed for a later feud" {
+  expect feuds_of(copycat, switcher, "lr...r....") == ["6..10 5r"]
+}
+
 test "the mishearing that ended one feud isn't blamed for the next" {
   expect feuds_of(copycat, copycat, "l.l..r...") == ["1..3 0l", "6..9 5r"]
 }
