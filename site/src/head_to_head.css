@@ -1,3 +1,4 @@
+.head-to-head { max-height: 80vh }
 .head-to-head :global(td) { padding: 2px; border: 0 }
 .head-to-head :global(th) { max-width: 6rem; padding-inline: 4px; overflow: hidden; text-align: center; text-overflow: ellipsis }
 .head-to-head :global(th:first-child) { text-align: start }

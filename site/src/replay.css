@@ -16,3 +16,6 @@ mark { padding-inline: 0.3em; border-radius: 4px; background: var(--misheard-sof
 .feuds button:hover b { text-decoration: underline }
 
 .tallies :global(tbody tr:last-child) { font-weight: 700 }
+.tallies :global(table) { width: 100%; table-layout: fixed }
+.tallies :global(:is(th, td)) { min-width: 0; padding-inline: 0.25rem; white-space: normal; overflow-wrap: anywhere }
+.tallies :global(th:first-child) { width: 38% }

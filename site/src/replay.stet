@@ -181,7 +181,7 @@ view Feuds(leg: Leg, names: Pair<Text>, on.pick: Int) {
       if leg.feuds.is_empty() { "No feuds" } else { {leg.feuds.size.with_noun("feud", "feuds")} }
     </h3>
     if leg.feuds.is_empty() {
-      <p class="muted">"The two never traded grabs in this leg."</p>
+      <p class="muted">"Any grabbing in this leg was one-sided, or over in a round."</p>
     }
     <ul class="feuds">
       for feud in leg.feuds key feud.start {
