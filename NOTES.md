@@ -1,20 +1,18 @@
 # Notes
 
 ## Open questions
-- **Do strategies stay hidden after closing?** The brief doesn't say that closing reveals them, so they stay hidden for good. Closing shows each entry's name and its moves, but never its table. A patient reader can still guess a table from its replays.
-- **May a host enter their own tournament?** They may. They see no more than any other player, and nobody knows the mishearings before closing.
-- **May a host change the game after someone has entered?** Not here, since players build for the game that they were shown. The host can call the tournament off and start another.
+None.
 
 ## Who may do what
 | Who | May |
 |-|-|
 | A visitor | Read how to play, join and sign in. |
 | A player | Build and practice with their own strategies. Enter one in each open tournament, and replace or withdraw it until closing. See every tournament, who has entered, and its standings and replays. |
-| A host | Do all that a player may. Start a tournament, and change, close or call off one of their own. Invite and disable players. |
+| A host | Do all that a player may, even in a tournament that they host. Start a tournament, and change, close or call off one of their own. Invite and disable players. |
 | An admin | Do all that a host may, to anyone's tournament. Give out roles. |
 
 ## Rules that always hold
-1. Nobody else sees my strategies or my entry's table, not even a host or an admin. Until closing, they don't see my entry's name either.
+1. Nobody else sees my strategies or my entry's table, not even a host or an admin, and not even after closing. Until closing, they don't see my entry's name either.
 2. Only I can change my strategies, or make, replace or withdraw my entry.
 3. Once a tournament has closed, or its closing time has come, no entry is added, changed or removed, and it can't be reopened or called off.
 4. Only a tournament's host or an admin sets its payoffs, its rounds and how often moves are misheard. Those don't change while anyone is entered.
@@ -29,8 +27,10 @@
 - A match has two legs, each of 10 to 200 rounds. Both strategies start afresh in the second leg, where each mishears the rounds that the other did in the first.
 - Up to 50% of moves can be misheard. The number in a leg is exactly that share, rounded up, and where they fall is drawn at closing.
 - A feud is two or more rounds in a row without both sides sharing, in which each side grabs at least once.
-- A feud breaks out in the round by which it has met that test. It's a misunderstanding if that round would have been in no feud, had both sides heard everything right since the previous feud. The mishearings that changed its moves up to that round are blamed, but not earlier ones that canceled out. Where either of two would have led to the same moves, the later one is. Working this out uses the hidden tables, so it tells a little about what a strategy would have done.
+- A feud breaks out in the round by which it has met that test. It's a misunderstanding if that round would have been in no feud, had both sides heard everything right since the previous feud. The mishearings that changed its moves up to that round are blamed, but not earlier ones that canceled out. Where either of two would have led to the same moves, the later one is.
 - An entry is a copy. Editing or deleting the strategy afterwards leaves the entry as it was.
+- Closing shows each entry's name and its moves. A patient reader may guess a table from those, and from what's blamed, which is worked out from the hidden tables. That's acceptable.
+- A host who wants another game once someone has entered can call the tournament off and start a new one.
 - A tournament takes up to 40 entries. It closes by itself if it has a closing time, however few have entered. Its host can close it sooner, once there are two.
 - Players with equal totals share a place, and the next place is skipped.
 - If a player is disabled, their entries stay and play.
