@@ -66,6 +66,36 @@ test "the mishearing that ended one feud isn't blamed for the next" {
   expect feuds_of(copycat, copycat, "l.l..r...") == ["1..3 0l", "6..9 5r"]
 }
 
+// ## Feuds that flare up again
+
+// It waits a round before hitting back.
+pub const avenger = table_of([(:share, 0, 1), (:share, 2, 2), (:grab, 0, 0)])
+
+test "one mishearing is blamed for every feud that it keeps setting off" {
+  expect feuds_of(copycat, avenger, "..l.................")
+    == ["5..7 2l", "8..10 2l", "11..13 2l", "14..16 2l", "17..19 2l"]
+  expect feuds_of(copycat, avenger, "..r.................")
+    == ["4..6 2r", "7..9 2r", "10..12 2r", "13..15 2r", "16..18 2r"]
+}
+
+test "mishearings that canceled out aren't blamed for a feud that flares up again" {
+  expect feuds_of(copycat, avenger, "..l.....l....l..........")
+    == ["5..7 2l", "16..18 13l", "19..21 13l", "22..24 13l"]
+}
+
+test "a feud that somebody chose doesn't stop later ones from being misunderstandings" {
+  opener = table_of([(:grab, 1, 1), (:share, 2, 2), (:share, 2, 3), (:share, 4, 4), (:grab, 2, 2)])
+  expect feuds_of(copycat, opener, ".......l............")
+    == ["0..2", "10..12 7l", "13..15 7l", "16..18 7l"]
+}
+
+test "if two would have gone on feuding anyway, only mishearings since the last feud count" {
+  clock = table_of([(:share, 1, 1), (:share, 2, 2), (:share, 3, 3), (:grab, 0, 0)])
+  expect feuds_of(clock, tester, ".r..................") == ["3..5 1r", "7..9", "11..13", "15..17"]
+}
+
+// ## Any two tables
+
 // Any numbers make a table, so that generated ones are as large and tangled as players' are.
 pub fn any_rows(first: (Move, u8, u8), rest: [(Move, u8, u8)]) -> Rows {
   rows = [first] + rest[..min(rest.size, 7)]

@@ -1,4 +1,5 @@
 import ../share/classics { copycat, dove, hawk }
+import ../share/feuds { avenger }
 import ../share/game { dilemma }
 import ../share/mishearing { pattern_of }
 
@@ -28,6 +29,17 @@ test "a bout counts the feuds of both legs, and which were misunderstandings" {
     feud_count: 2,
     misunderstanding_count: 0,
     longest_misunderstanding: 0,
+  }
+}
+
+test "wherever one mishearing falls, every feud of Copycat and Avenger counts as a misunderstanding" {
+  at = each(0..50)
+  pattern = pattern_of(".".repeat(at) + each("l", "r") + ".".repeat(49 - at))
+  meetings = play_all([copycat.rows, avenger.rows], dilemma, pattern)
+  for entry in 0..2 {
+    met = bouts_of(meetings, entry)[1 - entry] else panic("they met")
+    expect met.misunderstanding_count == met.feud_count
+    expect met.longest_misunderstanding == if at <= 46 { 2 } else { 0 }
   }
 }
 

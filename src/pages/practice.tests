@@ -1,6 +1,7 @@
 import test_tabs { BrowserTab, css, wait }
 import server/scenarios
 import ../../share/classics { copycat, hawk }
+import ../../share/feuds { avenger }
 import ../account { joined, signed_in }
 import ../hosting
 import ../main { play }
@@ -65,5 +66,18 @@ test "a practice match can be stepped through and played" with scenarios, test_t
     expect tab.is_visible("Round 5") and tab.count(css(".to-come")) == 5
     wait(5s)
     expect tab.is_visible("Round 10") and tab.is_visible("Play") and tab.is_disabled("Next round")
+  })
+}
+
+test "in practice too, a feud that flares up again is a misunderstanding"
+    with scenarios, test_tabs {
+  play(() => {
+    ann = joined("ann")
+    tab = ann.open_tab("/workshop/{ann.send(Server.strategies.add(avenger))}")
+    tab.click("Watch against Copycat")
+    reasons = tab.texts(css(".feuds button span"))
+    expect reasons[..5] == List.filled(5, "Copycat misheard a share as a grab in round 13.")
+    expect reasons.all(reason => reason.contains("misheard"))
+    expect tab.count(css(".tape .misunderstanding")) == tab.count(css(".tape .feud"))
   })
 }

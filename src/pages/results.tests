@@ -1,6 +1,7 @@
 import test_tabs { BrowserTab, css, wait }
 import server/scenarios
 import ../../share/classics { copycat, dove, grudger, hawk }
+import ../../share/feuds { avenger }
 import ../../share/game { Game }
 import ../account { joined, signed_in }
 import ../entries { enter_with }
@@ -131,6 +132,37 @@ test "a replay marks the mishearing behind a feud, from each side in turn"
       expect tab.texts(css(".turns li"))
           .count(it => it.starts_with("{listener} shared and misheard a share as a grab"))
         == 1
+    }
+  })
+}
+
+test "a feud that flares up again is explained, shaded and counted as a misunderstanding"
+    with scenarios, test_tabs {
+  play(() => {
+    one_slip = Details { ..cup, game: Game { ..cup.game, percent_misheard: 1 } }
+    (id, players) = played_out(one_slip, [("ann", copycat), ("bo", avenger)])
+    at = outcome_for(players[0], id).pattern.find_where(it => it.left or it.right)
+      else panic("there's one")
+    expect at <= 43  // Any later, and no feud would have time to flare up again.
+
+    // They feud for two rounds in every three, and begin a round sooner if Avenger mishears.
+    (anns, bos) = ((48 - at) / 3, (49 - at) / 3)
+    tab = players[0].open_tab("/tournaments/{id}")
+    for name in ["ann", "bo"] {
+      expect row(tab, ".standings", name).ends_with(" {anns + bos} {anns + bos}")
+    }
+
+    expect tab.has_text(css(".worst-feud"), "feuding for 2 rounds.")
+    tab.click("Watch it")
+    for leg in 1..=2 {
+      tab.click(css("[role=tab]:nth-child({leg})"))
+      reasons = tab.texts(css(".feuds button span"))
+      (listener, count) = if reasons[0].starts_with("ann") { ("ann", anns) } else { ("bo", bos) }
+      expect reasons
+        == List.filled(count, "{listener} misheard a share as a grab in round {at + 1}.")
+      expect tab.count(css(".feuds .misunderstanding")) == count
+      expect tab.count(css(".tape .misunderstanding")) == 2 * count
+      expect tab.count(css(".tape .cause")) == 1
     }
   })
 }
