@@ -17,13 +17,43 @@ pub fn Feud.is_misunderstanding(self) -> Bool { not @causes.is_empty() }
 
 const peace = Pair { left: Move.share, right: Move.share }
 
+// Whether the rounds from `first` through `last` make a feud. This is the rule as the claims use
+// it.
+pub spec fn is_feud(rounds: [Round], first: Int, last: Int) -> Bool {
+  0 <= first < last < rounds.size
+    and (every i in first..=last {
+      rounds[i].left.move is :grab or rounds[i].right.move is :grab
+    })
+    and (any i in first..=last { rounds[i].left.move is :grab })
+    and (any i in first..=last { rounds[i].right.move is :grab })
+}
+
+pub spec fn has_feud(rounds: [Round]) -> Bool {
+  any first in 0..rounds.size {
+    any last in 0..rounds.size { is_feud(rounds, first, last) }
+  }
+}
+
+// The leg that two tables would play if they heard everything right.
+pub fn heard_right(left: Rows, right: Rows, length: Size) -> List<Round> {
+  play.play(left, right, List.filled(length, Pair { left: false, right: false }))
+}
+
 // `rounds` is what the two tables played.
 pub fn find(left: Rows, right: Rows, rounds: [Round]) -> List<Feud> {
-  // Nobody is said to have misheard a move that they heard right, or once the feud was over.
+  // Nobody is said to have misheard a move that they heard right, or once the feud had broken out.
   claim every feud in result {
     0 <= feud.start < feud.end <= rounds.size and every cause in feud.causes {
-      0 <= cause.round < feud.end and rounds[cause.round].turn(cause.listener).mishears
+      0 <= cause.round < feud.end
+        and rounds[cause.round].turn(cause.listener).mishears
+        and not is_feud(rounds, feud.start, cause.round)
     }
+  }
+
+  // Nobody is blamed for bad luck. If these two would have kept the peace, each feud has a cause.
+  claim if rounds == play.play(left, right, rounds.map(round => round.mishearings()))
+      and not has_feud(heard_right(left, right, rounds.size)) {
+    every feud in result { feud.is_misunderstanding() }
   }
 
   var feuds = List<Feud>(), calm_since = 0

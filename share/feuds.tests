@@ -1,3 +1,4 @@
+import random
 import ./classics { copycat, dove, forgiver, grudger, hawk, switcher, tester }
 import ./game
 import ./mishearing { pattern_of }
@@ -121,5 +122,34 @@ test "only a real mishearing, from after the previous feud, is blamed" (
     }
 
     calm_since = feud.end
+  }
+}
+
+// Feuds seldom flare up again between generated tables, so a test of that needs many pairs.
+fn many_pairs(seed: u64) -> List<(Rows, Rows)> {
+  var rng = random.new(seed), tables = List<Rows>()
+  for _ in 0..40 {
+    size = 1 + rng.below(strategy.max_states)
+    var rows = List<(Move, StateNumber, StateNumber)>()
+    for _ in 0..size {
+      move = if rng.below(3) == 0 { Move.grab } else { Move.share }
+      rows.push((move, rng.below(size), rng.below(size)))
+    }
+
+    tables.push(table_of(rows).rows)
+  }
+
+  tables.chunks(2).map(two => (copy two[0], copy two[1]))
+}
+
+test "if two wouldn't have feuded with everything heard right, every feud names a mishearing" (
+  chosen: game.Game,
+  seed: u64,
+) {
+  for (left, right) in many_pairs(seed) {
+    quiet = play.play(left, right, pattern_of(".".repeat(chosen.rounds)))
+    if not find(left, right, quiet).is_empty() { continue }
+    rounds = play.play(left, right, mishearing.draw(chosen, seed))
+    expect find(left, right, rounds).all(feud => feud.is_misunderstanding())
   }
 }
