@@ -19,7 +19,9 @@ None.
 5. At closing, every entry meets every other, once.
 6. Every pairing faces the same pattern of mishearings, and plays it from both sides.
 7. A match's score is the sum of the payoffs in its replay, and my total is the sum of my matches' scores.
-8. Results never change.
+8. Results never change. That includes their feuds and blame, even if the rules for those have changed since.
+9. If two strategies wouldn't have feuded at all with everything heard right, every feud between them names a mishearing.
+10. A blamed mishearing really happened in that leg, before the feud broke out.
 
 ## Other rules that you'd notice
 - A strategy has 1 to 8 states, and starts in the first. A player can keep 50 strategies.
@@ -28,6 +30,7 @@ None.
 - Up to 50% of moves can be misheard. The number in a leg is exactly that share, rounded up, and where they fall is drawn at closing.
 - A feud is two or more rounds in a row without both sides sharing, in which each side grabs at least once.
 - A feud breaks out in the round by which it has met that test. It's a misunderstanding if that round would have been in no feud, had both sides heard everything right since the previous feud. The mishearings that changed its moves up to that round are blamed, but not earlier ones that canceled out. Where either of two would have led to the same moves, the later one is.
+- A feud with nothing blamed by that rule is still a misunderstanding if, with the whole leg heard right, no feud would have been going on in or after the round in which it broke out. Its mishearings are chosen in the same way, but from the start of the leg, so one mishearing can be behind several feuds. Each is still a separate feud, with its own length.
 - An entry is a copy. Editing or deleting the strategy afterwards leaves the entry as it was.
 - Closing shows each entry's name and its moves. A patient reader may guess a table from those, and from what's blamed, which is worked out from the hidden tables. That's acceptable.
 - A host who wants another game once someone has entered can call the tournament off and start a new one.

@@ -56,14 +56,17 @@ pub fn find(left: Rows, right: Rows, rounds: [Round]) -> List<Feud> {
     every feud in result { feud.is_misunderstanding() }
   }
 
+  unprovoked = spans(heard_right(left, right, rounds.size))
   var feuds = List<Feud>(), calm_since = 0
   for span in spans(rounds) {
-    feuds.push(Feud {
-      start: span.start,
-      end: span.end,
-      causes: blame(left, right, rounds, calm_since, span),
-    })
+    var causes = blame(left, right, rounds, calm_since, span)
 
+    // If the two would have been done with feuding by now, an older mishearing is still at work.
+    if causes.is_empty() and unprovoked.all(other => other.end <= span.outbreak) {
+      causes = blame(left, right, rounds, 0, span)
+    }
+
+    feuds.push(Feud { start: span.start, end: span.end, causes })
     calm_since = span.end
   }
 
@@ -98,16 +101,11 @@ fn outbreak_in(trouble: [Round]) -> Int? {
 }
 
 // A mishearing just before a feud may be a coincidence, and one long before may be the reason. So
-// this plays the leg again with mishearings put right, and sees which of them mattered.
-fn blame(
-  left: Rows,
-  right: Rows,
-  rounds: [Round],
-  calm_since: Int,
-  span: Span,
-) -> List<Mishearing> {
+// this plays the leg again with mishearings put right, and sees which of them mattered. Only those
+// from round `since` on are suspects.
+fn blame(left: Rows, right: Rows, rounds: [Round], since: Int, span: Span) -> List<Mishearing> {
   heard = rounds.map(round => round.mishearings())
-  all_right = play.play(left, right, put_right(heard, mishearings(rounds, calm_since, rounds.size)))
+  all_right = play.play(left, right, put_right(heard, mishearings(rounds, since, rounds.size)))
   if spans(all_right).any(other => other.start <= span.outbreak < other.end) { return [] }
 
   // `pattern` keeps each harmless mishearing put right, or two that would each have been enough
@@ -115,7 +113,7 @@ fn blame(
   var pattern: Pattern = copy heard[..=span.outbreak], causes = List<Mishearing>()
   var clean = copy pattern
   real_opening = opening(rounds, span)
-  for suspect in mishearings(rounds, calm_since, span.outbreak) {
+  for suspect in mishearings(rounds, since, span.outbreak) {
     clean = put_right(clean, [suspect])
     without_it = put_right(pattern, [suspect])
     if opening(play.play(left, right, clean), span) == real_opening {

@@ -103,7 +103,7 @@ pub fn any_rows(first: (Move, u8, u8), rest: [(Move, u8, u8)]) -> Rows {
   table_of(rows.map(((move, a, b)) => (move, Int(a) % rows.size, Int(b) % rows.size))).rows
 }
 
-test "only a real mishearing, from after the previous feud, is blamed" (
+test "only a real mishearing is blamed, and one from before the last feud only if feuding was over" (
   left: ((Move, u8, u8), List<(Move, u8, u8)>),
   right: ((Move, u8, u8), List<(Move, u8, u8)>),
   chosen: game.Game,
@@ -111,13 +111,16 @@ test "only a real mishearing, from after the previous feud, is blamed" (
 ) {
   (left_rows, right_rows) = (any_rows(left.0, left.1), any_rows(right.0, right.1))
   rounds = play.play(left_rows, right_rows, mishearing.draw(chosen, seed))
+  unprovoked = find(left_rows, right_rows, heard_right(left_rows, right_rows, rounds.size))
   var calm_since = 0
   for feud in find(left_rows, right_rows, rounds) {
     expect rounds[feud.start..feud.end].all(round => round.moves() != peace)
     expect feud.start == 0 or rounds[feud.start - 1].moves() == peace
     expect feud.end == rounds.size or rounds[feud.end].moves() == peace
+    outbreak = feud.start + (outbreak_in(rounds[feud.start..feud.end]) else panic("it's a feud"))
+    since = if unprovoked.any(other => other.end > outbreak) { calm_since } else { 0 }
     for cause in feud.causes {
-      expect calm_since <= cause.round < feud.end - 1
+      expect since <= cause.round < outbreak
       expect rounds[cause.round].turn(cause.listener).mishears
     }
 
