@@ -1,8 +1,7 @@
 // Finds the feuds in a leg, and the mishearings behind each.
-import ./mishearing { Pattern }
 import ./pair { Pair, Side }
 import ./play { Round }
-import ./strategy { Move, Rows }
+import ./strategy { Move, Rows, StateNumber, max_states }
 
 // Rounds are counted from 0 here, and from 1 on the page.
 pub data Mishearing { round: Int, listener: Side }
@@ -16,6 +15,7 @@ pub fn Feud.length(self) -> Int { @end - @start }
 pub fn Feud.is_misunderstanding(self) -> Bool { not @causes.is_empty() }
 
 const peace = Pair { left: Move.share, right: Move.share }
+const neither = Pair { left: false, right: false }
 
 // Whether the rounds from `first` through `last` make a feud. This is the rule as the claims use
 // it.
@@ -36,7 +36,7 @@ pub spec fn has_feud(rounds: [Round]) -> Bool {
 
 // The leg that two tables would play if they heard everything right.
 pub fn heard_right(left: Rows, right: Rows, length: Size) -> List<Round> {
-  play.play(left, right, List.filled(length, Pair { left: false, right: false }))
+  play.play(left, right, List.filled(length, neither))
 }
 
 // `rounds` is what the two tables played.
@@ -59,11 +59,13 @@ pub fn find(left: Rows, right: Rows, rounds: [Round]) -> List<Feud> {
   unprovoked = spans(heard_right(left, right, rounds.size))
   var feuds = List<Feud>(), calm_since = 0
   for span in spans(rounds) {
-    var causes = blame(left, right, rounds, calm_since, span)
-
-    // If the two would have been done with feuding by now, an older mishearing is still at work.
-    if causes.is_empty() and unprovoked.all(other => other.end <= span.outbreak) {
-      causes = blame(left, right, rounds, 0, span)
+    causes = if not is_inevitable(left, right, rounds, calm_since, span) {
+      blame(left, right, rounds, calm_since, span)
+    } else if unprovoked.all(other => other.end <= span.outbreak) {
+      // The two would have been done with feuding by now, so an older mishearing is still at work.
+      blame(left, right, rounds, 0, span)
+    } else {
+      []
     }
 
     feuds.push(Feud { start: span.start, end: span.end, causes })
@@ -101,62 +103,100 @@ fn outbreak_in(trouble: [Round]) -> Int? {
 }
 
 // A mishearing just before a feud may be a coincidence, and one long before may be the reason. So
-// this plays the leg again with mishearings put right, and sees which of them mattered. Only those
-// from round `since` on are suspects.
-fn blame(left: Rows, right: Rows, rounds: [Round], since: Int, span: Span) -> List<Mishearing> {
-  heard = rounds.map(round => round.mishearings())
-  all_right = play.play(left, right, put_right(heard, mishearings(rounds, since, rounds.size)))
-  if spans(all_right).any(other => other.start <= span.outbreak < other.end) { return [] }
+// this plays the leg again with the mishearings from round `since` on put right, and sees whether
+// the feud would have broken out anyway.
+fn is_inevitable(left: Rows, right: Rows, rounds: [Round], since: Int, span: Span) -> Bool {
+  pattern = List.filled_by(rounds.size, at => {
+    if at < since { rounds[at].mishearings() } else { neither }
+  })
 
-  // `pattern` keeps each harmless mishearing put right, or two that would each have been enough
-  // would excuse each other. `clean` has all of them put right so far, to find any that cancel out.
-  var pattern: Pattern = copy heard[..=span.outbreak], causes = List<Mishearing>()
-  var clean = copy pattern
-  real_opening = opening(rounds, span)
-  for suspect in mishearings(rounds, since, span.outbreak) {
-    clean = put_right(clean, [suspect])
-    without_it = put_right(pattern, [suspect])
-    if opening(play.play(left, right, clean), span) == real_opening {
-      pattern = copy clean
-      causes.clear()
-    } else if opening(play.play(left, right, without_it), span) == real_opening {
-      pattern = without_it
-    } else {
-      causes.push(suspect)
+  spans(play.play(left, right, pattern)).any(other => other.start <= span.outbreak < other.end)
+}
+
+// Puts the mishearings from round `since` on right, one at a time, and returns those that mattered
+// to the feud's opening, which is its moves up to the outbreak.
+fn blame(left: Rows, right: Rows, rounds: [Round], since: Int, span: Span) -> List<Mishearing> {
+  courses = on_course(left, right, rounds, since, span)
+  var real: States = Pair { left: 0, right: 0 }
+  for at in 0..since { real = step(left, right, real, rounds[at].mishearings()) }
+
+  // `kept` has each harmless mishearing put right, or two that would each have been enough would
+  // excuse each other. `clean` has all of them put right so far, to find any that cancel out.
+  var kept = real, clean = real, clean_fits = true, causes = List<Mishearing>()
+  for at in since..span.outbreak {
+    course = courses[span.outbreak - at - 1]
+    clean_fits = clean_fits and fits(left, right, clean, rounds, at, span)
+    var kept_mishears = rounds[at].mishearings(), clean_mishears = rounds[at].mishearings()
+    for listener in Side.all {
+      if not rounds[at].turn(listener).mishears { continue }
+      clean_mishears = put_right(clean_mishears, listener)
+      without_it = put_right(kept_mishears, listener)
+      if clean_fits and has(course, step(left, right, clean, clean_mishears)) {
+        (kept, kept_mishears) = (clean, clean_mishears)
+        causes.clear()
+      } else if has(course, step(left, right, kept, without_it)) {
+        kept_mishears = without_it
+      } else {
+        causes.push(Mishearing { round: at, listener })
+      }
     }
+
+    kept = step(left, right, kept, kept_mishears)
+    clean = step(left, right, clean, neither)
   }
 
   causes
 }
 
-fn opening(rounds: [Round], span: Span) -> List<Pair<Move>> {
-  rounds[span.start..=span.outbreak].map(round => round.moves())
-}
+type States = Pair<StateNumber>
 
-// The mishearings from round `start` until just before round `end`.
-fn mishearings(rounds: [Round], start: Int, end: Int) -> List<Mishearing> {
-  require 0 <= start and end <= rounds.size
-  claim every it in result {
-    start <= it.round < end and rounds[it.round].turn(it.listener).mishears
-  }
+// By the left side's state, and then the right's.
+type StateSet = [[Bool; max_states]; max_states]
 
-  var found = List<Mishearing>()
-  for round in start..end {
-    if rounds[round].left.mishears { found.push(Mishearing { round, listener: :left }) }
-    if rounds[round].right.mishears { found.push(Mishearing { round, listener: :right }) }
-  }
+fn has(set: StateSet, states: States) -> Bool { set[states.left][states.right] }
 
-  found
-}
-
-fn put_right(pattern: [Pair<Bool>], mistakes: [Mishearing]) -> Pattern {
-  var corrected: Pattern = copy pattern
-  for mistake in mistakes {
-    match mistake.listener {
-      :left => corrected[mistake.round].left = false
-      :right => corrected[mistake.round].right = false
+// For each round from the outbreak back to the one after `since`, the states from which the real
+// mishearings lead to the feud's opening. Playing the leg again for every suspect of every feud
+// would take several seconds in the largest tournament.
+fn on_course(left: Rows, right: Rows, rounds: [Round], since: Int, span: Span) -> List<StateSet> {
+  var courses = List<StateSet>(), later: StateSet = [[true; max_states]; max_states]
+  for at in reverse since + 1..span.outbreak + 1 {
+    mishears = rounds[at].mishearings()
+    var course: StateSet = [[false; max_states]; max_states]
+    for left_state in 0..left.size {
+      for right_state in 0..right.size {
+        states: States = Pair { left: left_state, right: right_state }
+        course[left_state][right_state] = fits(left, right, states, rounds, at, span)
+          and has(later, step(left, right, states, mishears))
+      }
     }
+
+    courses.push(course)
+    later = course
   }
 
-  corrected
+  courses
+}
+
+// Before the feud starts any moves will do, and after that they have to be the real ones.
+fn fits(left: Rows, right: Rows, states: States, rounds: [Round], at: Int, span: Span) -> Bool {
+  at < span.start
+    or rounds[at].moves() == Pair { left: left[states.left].move, right: right[states.right].move }
+}
+
+// The states after one more round.
+fn step(left: Rows, right: Rows, states: States, mishears: Pair<Bool>) -> States {
+  (left_row, right_row) = (left[states.left], right[states.right])
+  Pair {
+    left: left_row.next(if mishears.left { right_row.move.opposite() } else { right_row.move }),
+    right: right_row.next(if mishears.right { left_row.move.opposite() } else { left_row.move }),
+  }
+}
+
+fn put_right(mishears: Pair<Bool>, listener: Side) -> Pair<Bool> {
+  if listener is :left {
+    Pair { ..mishears, left: false }
+  } else {
+    Pair { ..mishears, right: false }
+  }
 }

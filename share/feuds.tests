@@ -1,7 +1,7 @@
 import random
 import ./classics { copycat, dove, forgiver, grudger, hawk, switcher, tester }
 import ./game
-import ./mishearing { pattern_of }
+import ./mishearing { Pattern, pattern_of }
 import ./strategy { Row, StateNumber, Strategy }
 
 // Each feud as its rounds and then its causes, as in "2..6 1l" for one that left began by
@@ -154,5 +154,107 @@ test "if two wouldn't have feuded with everything heard right, every feud names 
     if not find(left, right, quiet).is_empty() { continue }
     rounds = play.play(left, right, mishearing.draw(chosen, seed))
     expect find(left, right, rounds).all(feud => feud.is_misunderstanding())
+  }
+}
+
+// ## A slow model
+// It follows NOTES.md word for word, and plays the whole leg again to answer each question.
+
+fn is_trouble(round: Round) -> Bool { round.left.move is :grab or round.right.move is :grab }
+
+// Each feud's start, outbreak and end.
+fn model_spans(rounds: [Round]) -> List<(Int, Int, Int)> {
+  var found = List<(Int, Int, Int)>()
+  for start in 0..rounds.size {
+    if not is_trouble(rounds[start]) or (start > 0 and is_trouble(rounds[start - 1])) { continue }
+    end = start + (rounds[start..].find_where(it => not is_trouble(it)) else rounds.size - start)
+    for last in start + 1..end {
+      if Side.all.all(side => rounds[start..=last].any(it => it.turn(side).move is :grab)) {
+        found.push((start, last, end))
+        break
+      }
+    }
+  }
+
+  found
+}
+
+fn pattern_with(length: Int, slips: [Mishearing]) -> Pattern {
+  var pattern = pattern_of(".".repeat(length))
+  for slip in slips {
+    if slip.listener is :left {
+      pattern[slip.round].left = true
+    } else {
+      pattern[slip.round].right = true
+    }
+  }
+
+  pattern
+}
+
+data Model { left: Rows, right: Rows, length: Int }
+
+fn Model.leg(self, slips: [Mishearing]) -> List<Round> {
+  play.play(@left, @right, pattern_with(@length, slips))
+}
+
+fn Model.opening(self, slips: [Mishearing], start: Int, outbreak: Int) -> List<Pair<Move>> {
+  @leg(slips)[start..=outbreak].map(round => round.moves())
+}
+
+fn Model.causes(
+  self,
+  slips: [Mishearing],
+  since: Int,
+  start: Int,
+  outbreak: Int,
+) -> List<Mishearing> {
+  earlier = slips.filter(it => it.round < since)
+  if model_spans(@leg(earlier)).any(((from, _, to)) => from <= outbreak < to) { return [] }
+
+  real = @opening(slips, start, outbreak)
+  suspects = slips.filter(it => since <= it.round < outbreak)
+  var causes = List<Mishearing>()
+  for i, suspect in suspects {
+    later = suspects[i + 1..]
+    if @opening(earlier + later, start, outbreak) == real {
+      causes.clear()
+    } else if @opening(earlier + causes + later, start, outbreak) != real {
+      causes.push(suspect)
+    }
+  }
+
+  causes
+}
+
+fn Model.feuds(self, slips: [Mishearing]) -> List<Feud> {
+  unprovoked = model_spans(@leg([]))
+  var feuds = List<Feud>()
+  for (start, outbreak, end) in model_spans(@leg(slips)) {
+    var causes = @causes(slips, feuds.last()?.end else 0, start, outbreak)
+    if causes.is_empty() and not unprovoked.any(((_, _, to)) => to - 1 >= outbreak) {
+      causes = @causes(slips, 0, start, outbreak)
+    }
+
+    feuds.push(Feud { start, end, causes })
+  }
+
+  feuds
+}
+
+type ShortGame = game.Game where it.rounds <= 40
+
+test "the feuds and their blame agree with a slow model" (chosen: ShortGame, seed: u64) {
+  pattern = mishearing.draw(chosen, seed)
+  var slips = List<Mishearing>()
+  for round, mishears in pattern {
+    for listener in Side.all {
+      if mishears.of(listener) { slips.push(Mishearing { round, listener }) }
+    }
+  }
+
+  for (left, right) in many_pairs(seed) {
+    expect find(left, right, play.play(left, right, pattern))
+      == Model { left, right, length: pattern.size }.feuds(slips)
   }
 }

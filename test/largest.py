@@ -3,6 +3,7 @@
 
 Forty tangled strategies play 200 rounds with half of the moves misheard. Every match is
 then played again here, from the tables, as a check that shares no code with the server.
+A second tournament, as large, has feuds that keep flaring up, which are the costliest to blame.
 """
 import http.cookiejar
 import json
@@ -83,6 +84,15 @@ def tangled_rows(rng):
     ]
 
 
+def flaring_rows(phase):
+    """Shares until it hears a grab, and from then on grabs in every third round."""
+    calm = {"move": "share", "after_share": 0, "after_grab": 1 + phase, "nickname": ""}
+    return [calm] + [
+        {"move": "share" if i % 3 else "grab", "after_share": i % 6 + 1, "after_grab": i % 6 + 1, "nickname": ""}
+        for i in range(1, 8)
+    ]
+
+
 def play_leg(mine, theirs, mishearings):
     """Returns my points. Each mishearing is a pair, of whether I mishear and whether they do."""
     pays = {"shareshare": "both_share", "grabgrab": "both_grab", "grabshare": "grabber", "sharegrab": "sharer"}
@@ -96,17 +106,19 @@ def play_leg(mine, theirs, mishearings):
     return points
 
 
-def fill_and_close(admin, tables):
+def fill_and_close(admin, players, tables):
     details = {"title": "The largest", "blurb": "", "game": GAME, "closes_at": None}
     tournament = admin.call("hosting/start", details=details)
     for name, rows in tables.items():
-        player, strategy = invited(admin, name), {"name": name, "rows": rows}
+        player, strategy = players[name], {"name": name, "rows": rows}
         chosen = {"id": player.call("strategies/add", strategy=strategy), "strategy": strategy}
         player.call("entries/enter", tournament_id=tournament, game=GAME, chosen=chosen)
 
     began = time.monotonic()
     admin.call("hosting/close", seen=admin.call("tournaments/one", id=tournament)["listing"])
-    print(f"closing took {time.monotonic() - began:.2f} s")
+    seconds = time.monotonic() - began
+    print(f"closing took {seconds:.2f} s")
+    assert seconds < 3, "everyone else's changes wait while a tournament closes"
     return tournament
 
 
@@ -122,6 +134,13 @@ def check_totals(outcome, tables):
         assert standing["points"] == expected, f"{name} has {standing['points']} and not {expected}"
 
 
+def check_flare_ups(outcome):
+    """Nobody would have grabbed with everything heard right. About two legs in three have 65 feuds."""
+    bouts = [bout for standing in outcome["standings"] for bout in standing["bouts"] if bout]
+    assert sum(bout["feud_count"] for bout in bouts) > 60 * len(bouts)
+    assert all(bout["misunderstanding_count"] == bout["feud_count"] for bout in bouts)
+
+
 def main():
     rng = random.Random(1)
     tables = {f"player{i}": tangled_rows(rng) for i in range(40)}
@@ -129,12 +148,15 @@ def main():
     try:
         wait_until_up()
         admin = signed_in("admin@example.com")
-        tournament = fill_and_close(admin, tables)
+        players = {name: invited(admin, name) for name in tables}
+        tournament = fill_and_close(admin, players, tables)
+        flaring = fill_and_close(admin, players, {name: flaring_rows(i % 3) for i, name in enumerate(players)})
         server.kill()
         server.wait()
         server, wait_until_up = start_server()
         wait_until_up()
         check_totals(admin.call("results/outcome", tournament_id=tournament), tables)
+        check_flare_ups(admin.call("results/outcome", tournament_id=flaring))
     finally:
         server.kill()
         server.wait()
