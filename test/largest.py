@@ -69,7 +69,7 @@ def invited(admin, name):
 
     def codes():
         with open("server.log") as log:
-            return re.findall(r"/reset#([\w-]+)", log.read())
+            return re.findall(r'/reset#([\w-]+)"', log.read())
 
     earlier = len(codes())
     admin.call("people/invite", name=name, email=f"{name}@example.com", role="player")
