@@ -20,13 +20,14 @@ One mishearing can be blamed for several feuds, when the trouble keeps flaring u
 - In a match, each side makes the moves that its table gives for what it heard, and faces the given pattern from both sides. No table can make playing it crash.
 - A match's score is the sum of the payoffs in its replay. It's the same whichever side is listed first, so equal tables draw.
 - The round robin plays every pair of the tables that it's given once. Given the totals, a place is one more than the number of higher ones.
-- A mishearing that's blamed for a feud really happened, before that feud was over.
+- A mishearing that's blamed for a feud really happened in that leg, before the feud broke out.
+- If two tables wouldn't have feuded at all with everything heard right, every feud that's found in their match names a mishearing.
 
 The compiler checks that just two functions can look inside a saved strategy or entry. One is proved to do so only for its owner, and the other plays the matches at closing. That no reply gives a table away by some other route is only tested, by playing the same scene with two different tables and comparing what everyone else is sent. Whoever can read the server's disk can read every table.
 
 This is checked at every closing, which saves nothing otherwise: each pair of entrants has one match, on the tournament's payoffs and its one pattern, and each is credited with that match's score.
 
-The rest is only tested. That includes that a fair request is accepted, that closing happens on time and gives each player their own table, adding up the totals, finding feuds and choosing which mishearings to blame, and all of the page. test/largest.py closes the largest tournament on the built server, and works out its totals again in Python.
+The rest is only tested. That includes that a fair request is accepted, that closing happens on time and gives each player their own table, adding up the totals, finding feuds and choosing which mishearings to blame, and all of the page. Feuds and blame are compared with a slow model. test/largest.py closes the largest tournament on the built server, and works out its totals again in Python. It also times one whose feuds keep flaring up, since those are the costliest to blame.
 
     stet prove --thorough
     stet test --thorough --scripts

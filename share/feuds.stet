@@ -17,8 +17,7 @@ pub fn Feud.is_misunderstanding(self) -> Bool { not @causes.is_empty() }
 const peace = Pair { left: Move.share, right: Move.share }
 const neither = Pair { left: false, right: false }
 
-// Whether the rounds from `first` through `last` make a feud. This is the rule as the claims use
-// it.
+// The rule, as the claims use it: whether the rounds from `first` through `last` make a feud.
 pub spec fn is_feud(rounds: [Round], first: Int, last: Int) -> Bool {
   0 <= first < last < rounds.size
     and (every i in first..=last {
@@ -32,6 +31,10 @@ pub spec fn has_feud(rounds: [Round]) -> Bool {
   any first in 0..rounds.size {
     any last in 0..rounds.size { is_feud(rounds, first, last) }
   }
+}
+
+pub spec fn is_played_by(left: Rows, right: Rows, rounds: [Round]) -> Bool {
+  rounds == play.play(left, right, rounds.map(round => round.mishearings()))
 }
 
 // The leg that two tables would play if they heard everything right.
@@ -51,7 +54,7 @@ pub fn find(left: Rows, right: Rows, rounds: [Round]) -> List<Feud> {
   }
 
   // Nobody is blamed for bad luck. If these two would have kept the peace, each feud has a cause.
-  claim if rounds == play.play(left, right, rounds.map(round => round.mishearings()))
+  claim if is_played_by(left, right, rounds)
       and not has_feud(heard_right(left, right, rounds.size)) {
     every feud in result { feud.is_misunderstanding() }
   }
@@ -59,13 +62,14 @@ pub fn find(left: Rows, right: Rows, rounds: [Round]) -> List<Feud> {
   unprovoked = spans(heard_right(left, right, rounds.size))
   var feuds = List<Feud>(), calm_since = 0
   for span in spans(rounds) {
-    causes = if not is_inevitable(left, right, rounds, calm_since, span) {
-      blame(left, right, rounds, calm_since, span)
-    } else if unprovoked.all(other => other.end <= span.outbreak) {
-      // The two would have been done with feuding by now, so an older mishearing is still at work.
-      blame(left, right, rounds, 0, span)
-    } else {
-      []
+    var causes = List<Mishearing>()
+    if not is_inevitable(left, right, rounds, calm_since, span) {
+      causes = blame(left, right, rounds, calm_since, span)
+    }
+
+    // If the two would have been done with feuding by now, an older mishearing is still at work.
+    if causes.is_empty() and unprovoked.all(other => other.end <= span.outbreak) {
+      causes = blame(left, right, rounds, 0, span)
     }
 
     feuds.push(Feud { start: span.start, end: span.end, causes })
@@ -78,11 +82,19 @@ pub fn find(left: Rows, right: Rows, rounds: [Round]) -> List<Feud> {
 // Where a feud is. `outbreak` is the round by which the trouble had become one.
 data Span { start: Size, outbreak: Size, end: Size } where start < outbreak < end
 
+spec fn Span.breaks_out_in(self, rounds: [Round]) -> Bool {
+  is_feud(rounds, @start, @outbreak)
+    and every at in 0..@outbreak { not is_feud(rounds, @start, at) }
+}
+
 fn spans(rounds: [Round]) -> List<Span> {
-  claim every span in result { span.end <= rounds.size }
+  claim every span in result { span.end <= rounds.size and span.breaks_out_in(rounds) }
+  claim every i in 1..result.size { result[i - 1].end <= result[i].start }
 
   var found = List<Span>(), start = 0
   for end in 0..=rounds.size {
+    invariant every at in start..end { rounds[at].moves() != peace }
+
     if end < rounds.size and rounds[end].moves() != peace { continue }
     if outbreak_in(rounds[start..end]) is some(at) {
       found.push(Span { start, outbreak: start + at, end })
@@ -116,6 +128,24 @@ fn is_inevitable(left: Rows, right: Rows, rounds: [Round], since: Int, span: Spa
 // Puts the mishearings from round `since` on right, one at a time, and returns those that mattered
 // to the feud's opening, which is its moves up to the outbreak.
 fn blame(left: Rows, right: Rows, rounds: [Round], since: Int, span: Span) -> List<Mishearing> {
+  require 0 <= since <= span.start and span.end <= rounds.size
+  claim every cause in result {
+    since <= cause.round < span.outbreak and rounds[cause.round].turn(cause.listener).mishears
+  }
+
+  // From the start of the leg, it blames nothing only if the opening needed no mishearing.
+  spec is_whole_leg = since == 0 and is_played_by(left, right, rounds)
+  spec quiet_leg = heard_right(left, right, rounds.size)
+  claim if is_whole_leg and result.is_empty() {
+    every at in span.start..=span.outbreak { quiet_leg[at].moves() == rounds[at].moves() }
+  }
+
+  prove if is_whole_leg {
+    leads_to_opening(left, right, Pair { left: 0, right: 0 }, rounds, 0, span)
+  } by {
+    real_states_lead_to_opening(left, right, Pair { left: 0, right: 0 }, rounds, 0, span)
+  }
+
   courses = on_course(left, right, rounds, since, span)
   var real: States = Pair { left: 0, right: 0 }
   for at in 0..since { real = step(left, right, real, rounds[at].mishearings()) }
@@ -124,6 +154,19 @@ fn blame(left: Rows, right: Rows, rounds: [Round], since: Int, span: Span) -> Li
   // excuse each other. `clean` has all of them put right so far, to find any that cancel out.
   var kept = real, clean = real, clean_fits = true, causes = List<Mishearing>()
   for at in since..span.outbreak {
+    invariant if is_whole_leg {
+      (clean.left, clean.right)
+        == play.states_after(left, right, List.filled(rounds.size, neither), at)
+    }
+
+    invariant if is_whole_leg and clean_fits {
+      every i in span.start..at { quiet_leg[i].moves() == rounds[i].moves() }
+    }
+
+    invariant if is_whole_leg and causes.is_empty() {
+      kept == clean and clean_fits and leads_to_opening(left, right, kept, rounds, at, span)
+    }
+
     course = courses[span.outbreak - at - 1]
     clean_fits = clean_fits and fits(left, right, clean, rounds, at, span)
     var kept_mishears = rounds[at].mishearings(), clean_mishears = rounds[at].mishearings()
@@ -159,12 +202,27 @@ fn has(set: StateSet, states: States) -> Bool { set[states.left][states.right] }
 // mishearings lead to the feud's opening. Playing the leg again for every suspect of every feud
 // would take several seconds in the largest tournament.
 fn on_course(left: Rows, right: Rows, rounds: [Round], since: Int, span: Span) -> List<StateSet> {
+  require 0 <= since <= span.start and span.end <= rounds.size
+  claim result.size == span.outbreak - since
+  claim every back, course in result {
+    is_course(left, right, course, rounds, span.outbreak - back, span)
+  }
+
   var courses = List<StateSet>(), later: StateSet = [[true; max_states]; max_states]
   for at in reverse since + 1..span.outbreak + 1 {
+    invariant is_course(left, right, later, rounds, at, span)
+
     mishears = rounds[at].mishearings()
     var course: StateSet = [[false; max_states]; max_states]
     for left_state in 0..left.size {
       for right_state in 0..right.size {
+        invariant every states: States {
+          if (states.left < left_state and states.right < right.size)
+              or (states.left == left_state and states.right < right_state) {
+            has(course, states) == leads_to_opening(left, right, states, rounds, at, span)
+          }
+        }
+
         states: States = Pair { left: left_state, right: right_state }
         course[left_state][right_state] = fits(left, right, states, rounds, at, span)
           and has(later, step(left, right, states, mishears))
@@ -198,5 +256,74 @@ fn put_right(mishears: Pair<Bool>, listener: Side) -> Pair<Bool> {
     Pair { ..mishears, left: false }
   } else {
     Pair { ..mishears, right: false }
+  }
+}
+
+// ## For the proofs
+
+spec fn are_in(left: Rows, right: Rows, states: States) -> Bool {
+  states.left < left.size and states.right < right.size
+}
+
+// Whether the real mishearings lead from these states in round `at` to the feud's opening.
+spec fn leads_to_opening(
+  left: Rows,
+  right: Rows,
+  states: States,
+  rounds: [Round],
+  at: Int,
+  span: Span,
+) -> Bool {
+  if at > span.outbreak { return true }
+  0 <= at < rounds.size
+    and are_in(left, right, states)
+    and fits(left, right, states, rounds, at, span)
+    and leads_to_opening(
+      left,
+      right,
+      step(left, right, states, rounds[at].mishearings()),
+      rounds,
+      at + 1,
+      span,
+    )
+}
+
+spec fn is_course(
+  left: Rows,
+  right: Rows,
+  course: StateSet,
+  rounds: [Round],
+  at: Int,
+  span: Span,
+) -> Bool {
+  every states: States {
+    if are_in(left, right, states) {
+      has(course, states) == leads_to_opening(left, right, states, rounds, at, span)
+    }
+  }
+}
+
+proof fn real_states_lead_to_opening(
+  left: Rows,
+  right: Rows,
+  states: States,
+  rounds: [Round],
+  at: Int,
+  span: Span,
+) {
+  require is_played_by(left, right, rounds) and 0 <= at and span.end <= rounds.size
+  require (states.left, states.right)
+    == play.states_after(left, right, rounds.map(round => round.mishearings()), at)
+  claim leads_to_opening(left, right, states, rounds, at, span)
+
+  if at <= span.outbreak {
+    real_states_lead_to_opening(
+      left,
+      right,
+      step(left, right, states, rounds[at].mishearings()),
+      rounds,
+      at + 1,
+      span,
+    )
   }
 }

@@ -45,6 +45,10 @@ pub fn play_match(left: Rows, right: Rows, payoffs: Payoffs, pattern: [Pair<Bool
         + result.second_leg.rounds.sum(round => points(payoffs, round, side))
   }
 
+  claim if not feuds.has_feud(feuds.heard_right(left, right, pattern.size)) {
+    every feud in result.first_leg.feuds + result.second_leg.feuds { feud.is_misunderstanding() }
+  }
+
   claim never panics  // so that no entry can keep a tournament from closing
 
   first_leg = play_leg(left, right, pattern)
