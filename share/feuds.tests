@@ -14,7 +14,7 @@ fn feuds_of(left: Strategy, right: Strategy, pattern: Str) -> List<Text> {
   })
 }
 
-fn table_of(rows: [(Move, StateNumber, StateNumber)]) -> Strategy {
+pub fn table_of(rows: [(Move, StateNumber, StateNumber)]) -> Strategy {
   built = rows.map(((move, after_share, after_grab)) => Row { move, after_share, after_grab })
   Strategy { name: "Test", rows: Rows.of(built) else panic("the test's table is wrong") }
 }

@@ -55,8 +55,7 @@ pub view MatchReplay(played: Match, names: Pair<Text>, own: OwnTable?) {
 
 // `children` goes under the list of feuds.
 view LegReplay(leg: Leg, payoffs: Payoffs, names: Pair<Text>, own: OwnTable?, children: view()) {
-  // It opens at the first mishearing that mattered.
-  var at = leg.feuds.flat_map(feud => feud.causes).first()?.round else 0
+  var at = story.opening_round(leg.feuds)
   var is_playing = false
 
   fn go_to(round: Int) {

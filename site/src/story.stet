@@ -28,6 +28,11 @@ fn what_was_misheard(mistake: Mishearing, rounds: [Round], names: Pair<Text>) ->
   "{names.of(mistake.listener)} misheard a {heard.opposite().name} as a {heard.name} in round {mistake.round + 1}."
 }
 
+// A replay opens at the first mishearing that mattered, which needn't be behind the first feud.
+pub fn opening_round(all_feuds: [Feud]) -> Int {
+  all_feuds.flat_map(feud => feud.causes).map(cause => cause.round).min() else 0
+}
+
 // The state that a table was in as it played round `at`. Only its owner has the table to ask with.
 pub fn state_in(rows: Rows, side: Side, rounds: [Round], at: Int) -> Int {
   var state = 0

@@ -1,4 +1,5 @@
 import ../../share/classics { copycat, dove, forgiver, grudger, hawk, tester }
+import ../../share/feuds { table_of }
 import ../../share/game { dilemma }
 import ../../share/mishearing { pattern_of }
 import ../../share/strategy { Strategy }
@@ -27,6 +28,15 @@ test "a feud with no mishearing behind it says who began" {
     == ["Rounds 1–3: Bo grabbed first. It wasn't set off by a mishearing."]
   expect told(hawk, copycat, "...")[0].contains("Ann grabbed first.")
   expect told(hawk, hawk, "...")[0].contains("Both grabbed at once.")
+}
+
+test "a replay opens at the first mishearing that mattered, even if that's behind a later feud" {
+  moody = table_of([(:grab, 0, 1), (:share, 1, 2), (:share, 0, 1)])
+  leg = played(moody, copycat, "..r.l.......").first_leg
+  expect leg.feuds.map(feud => feud.causes.map(cause => "{cause.round}").join(" "))
+    == ["", "4", "2 4"]
+  expect opening_round(leg.feuds) == 2
+  expect opening_round(played(hawk, copycat, "..r.").first_leg.feuds) == 0
 }
 
 test "a table's states are traced from what it heard" {
