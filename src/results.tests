@@ -1,12 +1,14 @@
 import server/scenarios { TestClient, anonymous, kill, start }
 import ../share/classics { copycat, dove, forgiver, grudger, hawk, switcher }
+import ../share/feuds { avenger }
 import ../share/game { Game, Payoffs }
+import ../share/mishearing { pattern_of }
 import ../share/strategy { Strategy }
 import ./account { joined, signed_in }
 import ./entries { enter_with }
 import ./hosting { cup, seen_by }
 import ./main { play }
-import ./state { Details }
+import ./state { Details, Tournament }
 
 // Nothing is misheard in this, so its scores are easy to work out by hand.
 pub const quiet_cup = Details { ..cup, game: Game { ..cup.game, rounds: 10, percent_misheard: 0 } }
@@ -127,4 +129,38 @@ test "each tournament draws its own pattern, and the finished ones come in pages
     expect first.items.size == 10 and second.next is none
     expect (first.items + second.items).map(it => it.listing.id) == ids.reversed()
   })
+}
+
+test "a tournament that closed under an older rule keeps its standings, feuds and blame" {
+  pattern = pattern_of("..l.................")
+  var saved = matches.play_match(copycat.rows, avenger.rows, cup.game.payoffs, pattern)
+
+  // Only the first of each leg's five feuds used to be blamed on the mishearing.
+  for i in 1..5 {
+    saved.first_leg.feuds[i].causes.clear()
+    saved.second_leg.feuds[i].causes.clear()
+  }
+
+  meetings: round_robin.Meetings = [[], [copy saved]]
+  records = List.filled_by(2, i => Record {
+    player_id: "player{i}",
+    strategy_name: "Old",
+    bouts: round_robin.bouts_of(meetings, i),
+  })
+
+  var db = State {}
+  db.tournaments.insert("cup", Tournament {
+    host_id: "hal",
+    details: cup,
+    closed_at: Moment.epoch(),
+  })
+
+  db.results.insert("cup", Results { pattern, records })
+  db.matches.insert(("cup", 0, 1), saved)
+
+  user = backend.fake_user("player0")
+  expect replay(user, db, "cup", 0, 1).played == saved
+  shown = outcome(user, db, "cup") else panic("it has closed")
+  bouts = shown.standings.flat_map(it => it.bouts).filter_map(it => copy it)
+  expect bouts.map(it => (it.feud_count, it.misunderstanding_count)) == [(10, 2), (10, 2)]
 }
