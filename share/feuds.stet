@@ -33,25 +33,59 @@ pub spec fn has_feud(rounds: [Round]) -> Bool {
   }
 }
 
-pub spec fn is_played_by(left: Rows, right: Rows, rounds: [Round]) -> Bool {
-  rounds == play.play(left, right, rounds.map(round => round.mishearings()))
+// Whether this is a feud from its first round to its last, with peace or an end of the leg on each
+// side of it.
+pub spec fn is_whole_feud(rounds: [Round], start: Int, end: Int) -> Bool {
+  is_feud(rounds, start, end - 1)
+    and (start == 0 or both_share(rounds[start - 1]))
+    and (end == rounds.size or both_share(rounds[end]))
 }
 
-// The leg that two tables would play if they heard everything right.
-pub fn heard_right(left: Rows, right: Rows, length: Size) -> List<Round> {
-  play.play(left, right, List.filled(length, neither))
+pub spec fn both_share(round: Round) -> Bool {
+  round.left.move is :share and round.right.move is :share
 }
 
-// `rounds` is what the two tables played.
-pub fn find(left: Rows, right: Rows, rounds: [Round]) -> List<Feud> {
-  // Nobody is said to have misheard a move that they heard right, or once the feud had broken out.
-  claim every feud in result {
+// Whether these are all of the leg's feuds and nothing else, each once and in order.
+pub spec fn are_the_feuds(rounds: [Round], feuds: [Feud]) -> Bool {
+  (every feud in feuds { is_whole_feud(rounds, feud.start, feud.end) })
+    and (every i in 1..feuds.size { feuds[i - 1].end < feuds[i].start })
+    and every first in 0..rounds.size {
+      every last in 0..rounds.size {
+        if is_feud(rounds, first, last) {
+          any feud in feuds { feud.start <= first and last < feud.end }
+        }
+      }
+    }
+}
+
+// Whether nobody is said to have misheard a move that they heard right, or once the feud had broken
+// out.
+pub spec fn blames_real_mishearings(rounds: [Round], feuds: [Feud]) -> Bool {
+  every feud in feuds {
     0 <= feud.start < feud.end <= rounds.size and every cause in feud.causes {
       0 <= cause.round < feud.end
         and rounds[cause.round].turn(cause.listener).mishears
         and not is_feud(rounds, feud.start, cause.round)
     }
   }
+}
+
+pub spec fn is_played_by(left: Rows, right: Rows, rounds: [Round]) -> Bool {
+  rounds == play.play(left, right, rounds.map(round => round.mishearings()))
+}
+
+// The leg that two tables would play if they heard everything right.
+pub fn heard_right(left: Rows, right: Rows, length: Size) -> List<Round> {
+  claim result.size == length and is_played_by(left, right, result)
+  claim every round in result { not round.left.mishears and not round.right.mishears }
+
+  play.play(left, right, List.filled(length, neither))
+}
+
+// `rounds` is what the two tables played.
+pub fn find(left: Rows, right: Rows, rounds: [Round]) -> List<Feud> {
+  claim are_the_feuds(rounds, result)
+  claim blames_real_mishearings(rounds, result)
 
   // Nobody is blamed for bad luck. If these two would have kept the peace, each feud has a cause.
   claim if is_played_by(left, right, rounds)
@@ -60,8 +94,25 @@ pub fn find(left: Rows, right: Rows, rounds: [Round]) -> List<Feud> {
   }
 
   unprovoked = spans(heard_right(left, right, rounds.size))
+  spec quiet_leg = heard_right(left, right, rounds.size)
+  spec is_peaceable = is_played_by(left, right, rounds) and not has_feud(quiet_leg)
+  prove if is_peaceable { unprovoked.is_empty() } by {
+    prove if not unprovoked.is_empty() {
+      is_feud(quiet_leg, unprovoked[0].start, unprovoked[0].outbreak)
+    }
+  }
+
+  found = spans(rounds)
   var feuds = List<Feud>(), calm_since = 0
-  for span in spans(rounds) {
+  for done, span in found {
+    invariant feuds.size == done and every i in 0..done {
+      feuds[i].start == found[i].start and feuds[i].end == found[i].end
+    }
+
+    invariant if is_peaceable {
+      every feud in feuds { feud.is_misunderstanding() }
+    }
+
     var causes = List<Mishearing>()
     if not is_inevitable(left, right, rounds, calm_since, span) {
       causes = blame(left, right, rounds, calm_since, span)
@@ -71,6 +122,9 @@ pub fn find(left: Rows, right: Rows, rounds: [Round]) -> List<Feud> {
     if causes.is_empty() and unprovoked.all(other => other.end <= span.outbreak) {
       causes = blame(left, right, rounds, 0, span)
     }
+
+    // With nothing to blame, the quiet leg would have had this feud too.
+    prove if is_peaceable and causes.is_empty() { is_feud(quiet_leg, span.start, span.outbreak) }
 
     feuds.push(Feud { start: span.start, end: span.end, causes })
     calm_since = span.end
@@ -87,13 +141,28 @@ spec fn Span.breaks_out_in(self, rounds: [Round]) -> Bool {
     and every at in 0..@outbreak { not is_feud(rounds, @start, at) }
 }
 
+// Whether every feud that starts before round `until` is inside one of these.
+spec fn covers(rounds: [Round], found: [Span], until: Int) -> Bool {
+  every first in 0..until {
+    every last in 0..rounds.size {
+      if is_feud(rounds, first, last) {
+        any span in found { span.start <= first and last < span.end }
+      }
+    }
+  }
+}
+
 fn spans(rounds: [Round]) -> List<Span> {
   claim every span in result { span.end <= rounds.size and span.breaks_out_in(rounds) }
-  claim every i in 1..result.size { result[i - 1].end <= result[i].start }
+  claim every span in result { is_whole_feud(rounds, span.start, span.end) }
+  claim every i in 1..result.size { result[i - 1].end < result[i].start }
+  claim covers(rounds, result, rounds.size)
 
   var found = List<Span>(), start = 0
   for end in 0..=rounds.size {
     invariant every at in start..end { rounds[at].moves() != peace }
+    invariant start == 0 or start > rounds.size or both_share(rounds[start - 1])
+    invariant covers(rounds, found, start)
 
     if end < rounds.size and rounds[end].moves() != peace { continue }
     if outbreak_in(rounds[start..end]) is some(at) {

@@ -45,6 +45,11 @@ pub fn play_match(left: Rows, right: Rows, payoffs: Payoffs, pattern: [Pair<Bool
         + result.second_leg.rounds.sum(round => points(payoffs, round, side))
   }
 
+  claim every leg in [result.first_leg, result.second_leg] {
+    feuds.are_the_feuds(leg.rounds, leg.feuds)
+      and feuds.blames_real_mishearings(leg.rounds, leg.feuds)
+  }
+
   claim if not feuds.has_feud(feuds.heard_right(left, right, pattern.size)) {
     every feud in result.first_leg.feuds + result.second_leg.feuds { feud.is_misunderstanding() }
   }
