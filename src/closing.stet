@@ -5,13 +5,18 @@ import server/backend { Tx }
 import server/private_rows
 import ../share/mishearing
 import ./round_robin { Meetings }
+import ./rules
 import ./state { Record, Results, State, Tournament }
 
 // The caller decides whether it's time.
 pub fn close(edit db: State, edit tx: Tx, id: Str, tournament: Tournament, closed_at: Moment) {
-  entries = db.entries.all().under(id).values().map(stored => {
-    entry = stored.read(private_rows.read_as(stored.owner)) else panic("its owner may read it")
-    (copy stored.owner, copy entry.strategy)
+  require db.matches.count_under(id) == 0
+  claim if rules.is_played_out(db, id, tournament) returns is_fair { is_fair }
+
+  entries = db.entries.keys_in(:under(id)).map(((_, player_id)) => {
+    stored = db.entries.get((id, player_id)) else panic("its key has just been listed")
+    entry = stored.read(private_rows.read_as(player_id)) else panic("an entry is its player's")
+    (copy player_id, copy entry.strategy)
   })
 
   game = tournament.details.game
@@ -44,7 +49,19 @@ pub fn close_on_time(edit db: State, edit tx: Tx, id: Str) {
 fn unguessable_seed(edit tx: Tx) -> u64 { sha256.sha256(tx.new_id()).load_le64(0) }
 
 fn save_matches(edit db: State, id: Str, meetings: Meetings) {
+  require db.matches.count_under(id) == 0 and every high, row in meetings { row.size == high }
+  claim db.matches.count_in(:under(id)) == meetings.size * (meetings.size - 1) / 2
+  claim every high, row in meetings {
+    every low, played in row { identical(db.matches.row((id, low, high)), some(played)) }
+  }
+
   for high, row in meetings {
-    for low, played in row { db.matches.insert((id, low, high), played) }
+    invariant 2 * db.matches.count_in(:under(id)) == high * (high - 1)
+
+    for low, played in row {
+      invariant 2 * db.matches.count_in(:under(id)) == high * (high - 1) + 2 * low
+
+      db.matches.insert((id, low, high), played)
+    }
   }
 }

@@ -80,12 +80,13 @@ fn is_closing(before: State, after: State, id: Str) -> Bool {
   before.tournaments.get(id)?.closed_at is none and after.tournaments.get(id)?.closed_at is not none
 }
 
-fn is_played_out(db: State, id: Str, tournament: Tournament) -> Bool {
+pub fn is_played_out(db: State, id: Str, tournament: Tournament) -> Bool {
   results = db.results.get(id) else return false
   game = tournament.details.game
   count = results.records.size
-  results.records.map(record => record.player_id)
-      == db.entries.all().under(id).keys().map(key => key.1)
+  entered = db.entries.keys_in(:under(id))
+  count == entered.size
+    and (every i, record in results.records { record.player_id == entered[i].1 })
     and fits(results.pattern, game)
     and db.matches.count_under(id) == count * (count - 1) / 2
     and (every i, record in results.records {

@@ -4,9 +4,11 @@ import server/private_rows { Private }
 import ../share/classics { copycat, dove, hawk }
 import ../share/game
 import ../share/matches { play_match }
+import ../share/pair { Pair }
 import ../share/strategy { Strategy }
 import ./closing
-import ./state { Design, Details, Entry }
+import ./round_robin
+import ./state { Design, Details, Entry, Record }
 
 const deadline = Moment.epoch() + 1h
 
@@ -184,7 +186,11 @@ test "a closed tournament isn't reopened, and its results never change" {
 type Slip =
   | no_results
   | missed_entry
+  | late_entrant
   | missed_match
+  | met_twice
+  | met_itself
+  | fewer_mishearings
   | other_pattern
   | other_payoffs
   | wrong_points
@@ -198,6 +204,19 @@ fn make_slip(edit db: State, slip: Slip) {
     :no_results => return db.results.remove("cup")
     :missed_entry => results.records[2].player_id = "di"
     :missed_match => db.matches.remove(("cup", 1, 2))
+    :late_entrant => results.records.push(Record { ..results.records[2], player_id: "di" })
+    :met_twice =>
+      db.matches.put(("cup", 1, 0), db.matches.get(("cup", 0, 1)) else panic("they met"))
+    :met_itself => results.records[0].bouts[0] = copy results.records[0].bouts[1]
+    :fewer_mishearings => {
+      results.pattern.fill(Pair { left: false, right: false })
+      meetings =
+        round_robin.play_all([dove.rows, hawk.rows, copycat.rows], game.dilemma, results.pattern)
+      for high in 0..3 {
+        results.records[high].bouts = round_robin.bouts_of(meetings, high)
+        for low in 0..high { db.matches.put(("cup", low, high), meetings[high][low]) }
+      }
+    }
     :other_pattern => db.matches.put(
       ("cup", 0, 1),
       play_match(dove.rows, hawk.rows, game.dilemma, results.pattern.reversed()),

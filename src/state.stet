@@ -145,10 +145,10 @@ pub State is saved_state.Stored {
       tx.keeps_rule("results never change", rules.results_are_final(before, after))
     proved require results_are_final
 
-    // This one is only tested, at every change.
-    tx.guard_rule(
+    closing_is_fair = tx.keeps_rule(
       "closing plays every pairing on the same terms",
       rules.closing_is_fair(before, after),
     )
+    proved require closing_is_fair
   }
 }
