@@ -4,6 +4,7 @@ import sha256
 import server/backend { Tx }
 import server/private_rows
 import ../share/mishearing
+import ../share/strategy { Strategy }
 import ./round_robin { Meetings }
 import ./rules
 import ./state { Record, Results, State, Tournament }
@@ -12,13 +13,9 @@ import ./state { Record, Results, State, Tournament }
 pub fn close(edit db: State, edit tx: Tx, id: Str, tournament: Tournament, closed_at: Moment) {
   require db.matches.count_under(id) == 0
   claim if rules.is_played_out(db, id, tournament) returns is_fair { is_fair }
+  claim rules.own_tables_played(db, id, tournament.details.game)
 
-  entries = db.entries.keys_in(:under(id)).map(((_, player_id)) => {
-    stored = db.entries.get((id, player_id)) else panic("its key has just been listed")
-    entry = stored.read(private_rows.read_as(player_id)) else panic("an entry is its player's")
-    (copy player_id, copy entry.strategy)
-  })
-
+  entries = locked_entries(db, id)
   game = tournament.details.game
   pattern = mishearing.draw(game, unguessable_seed(edit tx))
   meetings =
@@ -32,6 +29,24 @@ pub fn close(edit db: State, edit tx: Tx, id: Str, tournament: Tournament, close
   save_matches(edit db, id, meetings)
   db.results.insert(id, Results { pattern, records })
   db.tournaments.put(id, Tournament { ..tournament, closed_at })
+}
+
+// Each entry's player and strategy, in the order of the players' ids.
+fn locked_entries(db: State, id: Str) -> List<(Text, Strategy)> {
+  spec keys = db.entries.keys_in(:under(id))
+  claim result.size == keys.size
+  claim every i, (player_id, strategy) in result {
+    player_id == keys[i].1 and identical(rules.entered_by(db, id, player_id), some(strategy))
+  }
+
+  var entries = List<(Text, Strategy)>()
+  for (_, player_id) in db.entries.keys_in(:under(id)) {
+    stored = db.entries.get((id, player_id)) else panic("its key has just been listed")
+    entry = stored.read(private_rows.read_as(player_id)) else panic("an entry is its player's")
+    entries.push((copy player_id, copy entry.strategy))
+  }
+
+  entries
 }
 
 // A job calls this when a tournament's closing time has come, or at the next start if the server

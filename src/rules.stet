@@ -1,8 +1,11 @@
 // The rules that state.stet holds every change to. Each compares the State before a change with
 // the State after it. They don't use access.stet, so that a mistake there isn't repeated here.
+import server/private_rows
 import server/saved_state { Tx }
 import ../share/game { Game }
+import ../share/matches { play_match }
 import ../share/mishearing { Pattern }
+import ../share/strategy { Strategy }
 import ./roles { Role }
 import ./state { State, Tournament }
 
@@ -106,4 +109,37 @@ pub fn is_played_out(db: State, id: Str, tournament: Tournament) -> Bool {
 fn fits(pattern: Pattern, game: Game) -> Bool {
   pattern.size == game.rounds
     and pattern.count(it => it.left) + pattern.count(it => it.right) == game.misheard_count()
+}
+
+// ## Only for proofs
+// These never run, so they can look inside an entry without adding a way to read one.
+
+// What a player has entered in a tournament.
+pub spec fn entered_by(db: State, id: Str, player_id: Str) -> Strategy? {
+  stored = try db.entries.row((id, player_id))
+  stored.read(private_rows.read_as(player_id))?.strategy
+}
+
+// Whether each record has the name of its player's entry, and each match is just what its two
+// players' entries play, with the same moves, feuds, blame and score.
+pub spec fn own_tables_played(db: State, id: Str, game: Game) -> Bool {
+  results = db.results.row(id) else return false
+  every high, record in results.records {
+    entered_by(db, id, record.player_id) is some(right)
+      and record.strategy_name == right.name
+      and every low in 0..high {
+        entered_by(db, id, results.records[low].player_id) is some(left)
+          and db.matches.row((id, low, high))
+            == play_match(left.rows, right.rows, game.payoffs, results.pattern)
+      }
+  }
+}
+
+pub spec fn closing_plays_own_tables(before: State, after: State) -> Bool {
+  every id: Text {
+    if before.results.row(id) is none and after.results.row(id) is not none {
+      after.tournaments.row(id) is some(closed)
+        and own_tables_played(after, id, closed.details.game)
+    }
+  }
 }

@@ -33,6 +33,9 @@ pub data Tournament { host_id: Text, details: Details, closed_at: Moment? = none
 pub fn Tournament.is_open(self, now: Moment) -> Bool {
   claim if @closed_at is not none { not result }
   claim if @details.closes_at is some(deadline) and now >= deadline { not result }
+  claim result
+    or @closed_at is not none
+    or (@details.closes_at is some(deadline) and now >= deadline)
 
   @closed_at is none and (@details.closes_at is not some(deadline) or now < deadline)
 }
@@ -150,5 +153,10 @@ pub State is saved_state.Stored {
       rules.closing_is_fair(before, after),
     )
     proved require closing_is_fair
+
+    // This one is only proved, since testing it would mean playing every match twice.
+    if not tx.skips_proof {
+      proved require rules.closing_plays_own_tables(before, after)
+    }
   }
 }
