@@ -14,6 +14,7 @@ pub fn close(edit db: State, edit tx: Tx, id: Str, tournament: Tournament, close
   require db.matches.count_under(id) == 0
   claim if rules.is_played_out(db, id, tournament) returns is_fair { is_fair }
   claim rules.own_tables_played(db, id, tournament.details.game)
+  claim rules.is_credited(db, id)
 
   entries = locked_entries(db, id)
   game = tournament.details.game

@@ -7,6 +7,7 @@ import ../share/pair { Pair }
 import ./access
 import ./account
 import ./round_robin
+import ./rules
 import ./state { Record, Results, State }
 import ./tournaments { Listing }
 
@@ -31,12 +32,34 @@ const page_size = 10
 
 // Gives none until the tournament has closed.
 export query outcome(user: User, db: State, tournament_id: Text) -> Outcome? {
+  claim succeeds and (result is none) == (db.results.row(tournament_id) is none)
+  claim if succeeds and result is some(shown) and db.results.row(tournament_id) is some(saved) {
+    shown.pattern == saved.pattern and are_standings(db, user, saved, shown.standings)
+  }
+
+  // A total is the sum of that player's scores, in the matches that `replay` shows.
+  claim if succeeds and result is some(shown) and rules.is_credited(db, tournament_id) {
+    every standing in shown.standings {
+      standing.points == range_list(0, shown.standings.size).sum(opponent => {
+        rules.score_against(db, tournament_id, standing.contestant.number, opponent) else 0
+      })
+    }
+  }
+
   results = try db.results.get(tournament_id)
   Outcome { pattern: results.pattern, standings: standings(db, user, results) }
 }
 
 // The two contestants' numbers can be in either order.
 export query replay(user: User, db: State, tournament_id: Text, one: Int, other: Int) -> Replay {
+  claim if succeeds and db.results.row(tournament_id) is some(saved) {
+    (left, right) = (result.contestants.left, result.contestants.right)
+    (left.number, right.number) == (min(one, other), max(one, other))
+      and left.is_in(db, user, saved)
+      and right.is_in(db, user, saved)
+      and db.matches.row((tournament_id, left.number, right.number)) == result.played
+  }
+
   tournament = access.tournament(db, tournament_id)
   results =
     db.results.get(tournament_id) else fail calls.not_found("The matches are played at closing.")
@@ -68,7 +91,10 @@ export query finished(user: User, db: State, before: Text?) -> FinishedPage {
 }
 
 fn standings(db: State, user: User, results: Results) -> List<Standing> {
+  claim are_standings(db, user, results, result)
+
   totals = results.records.map(record => round_robin.total(record.bouts))
+  prove totals == results.records.map(points_in)
   round_robin.places(totals).map(place => {
     record = results.records[place.entry]
     Standing {
@@ -87,4 +113,32 @@ fn contestant(db: State, user: User, number: Int, record: Record) -> Contestant 
     strategy_name: record.strategy_name,
     is_me: record.player_id == user.id,
   }
+}
+
+// ## For the proofs
+
+// Whether this is shown under the name of the player whose record it is.
+pub spec fn Contestant.is_in(self, db: State, user: User, results: Results) -> Bool {
+  record = results.records.get(@number) else return false
+  @player == (db.names.row(record.player_id) else "")
+    and @strategy_name == record.strategy_name
+    and @is_me == (record.player_id == user.id)
+}
+
+spec fn points_in(record: Record) -> Int { record.bouts.sum(bout => bout?.points else 0) }
+
+// Whether everyone is listed once, highest total first, and placed after just those who beat them.
+pub spec fn are_standings(db: State, user: User, results: Results, shown: [Standing]) -> Bool {
+  records = results.records
+  shown.size == records.size
+    and (every number in 0..records.size {
+      any it in shown { it.contestant.number == number }
+    })
+    and (every i in 1..shown.size { shown[i - 1].points >= shown[i].points })
+    and every standing in shown {
+      standing.contestant.is_in(db, user, results)
+        and standing.bouts == records[standing.contestant.number].bouts
+        and standing.points == points_in(records[standing.contestant.number])
+        and standing.rank == 1 + records.map(points_in).count(other => other > standing.points)
+    }
 }

@@ -143,3 +143,34 @@ pub spec fn closing_plays_own_tables(before: State, after: State) -> Bool {
     }
   }
 }
+
+// What one record scored in the saved match with another, or none if they have no match.
+pub spec fn score_against(db: State, id: Str, one: Int, other: Int) -> Int? {
+  if one < other {
+    db.matches.row((id, one, other))?.score.left
+  } else if one > other {
+    db.matches.row((id, other, one))?.score.right
+  } else {
+    none
+  }
+}
+
+// Whether a tournament has results, which credit each record with its score against each other.
+pub spec fn is_credited(db: State, id: Str) -> Bool {
+  results = db.results.row(id) else return false
+  every one, record in results.records {
+    record.bouts.size == results.records.size and every other, bout in record.bouts {
+      (bout is none) == (one == other) and bout?.points == score_against(db, id, one, other)
+    }
+  }
+}
+
+// That's true of results from the moment that they're saved, whatever happens afterwards.
+pub spec fn results_stay_credited(before: State, after: State) -> Bool {
+  every id: Text {
+    if is_credited(before, id)
+        or (before.results.row(id) is none and after.results.row(id) is not none) {
+      is_credited(after, id)
+    }
+  }
+}

@@ -154,9 +154,10 @@ pub State is saved_state.Stored {
     )
     proved require closing_is_fair
 
-    // This one is only proved, since testing it would mean playing every match twice.
+    // These never run. Testing the first would mean playing every match twice.
     if not tx.skips_proof {
       proved require rules.closing_plays_own_tables(before, after)
+      proved require rules.results_stay_credited(before, after)
     }
   }
 }
