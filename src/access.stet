@@ -18,10 +18,9 @@ pub fn own<T>(user: User, stored: Private<T>) -> read T? {
 
 // The user's strategies and their ids, oldest first.
 pub fn own_strategies(db: State, user: User) -> List<(Text, Design)> {
-  db.strategies.all()
-    .under(user.id)
-    .to_list()
-    .filter_map(((key, stored)) => { own(user, stored).map(design => (copy key.1, copy design)) })
+  db.strategies.keys_in(:under(user.id))
+    .map(((_, id)) => (copy id, db.strategies.get((user.id, id))))
+    .filter_map(((id, stored)) => own(user, try stored).map(design => (copy id, copy design)))
 }
 
 pub fn own_strategy(db: State, user: User, id: Str) -> Strategy {

@@ -21,7 +21,7 @@ export query mine(user: User, db: State, tournament_id: Text) -> OwnEntry? {
 }
 
 export query entrants(user: User, db: State, tournament_id: Text) -> List<Entrant> {
-  db.entries.all().under(tournament_id).keys().map(((_, player_id)) => Entrant {
+  db.entries.keys_in(:under(tournament_id)).map(((_, player_id)) => Entrant {
     name: account.name_of(db, player_id),
     is_me: player_id == user.id,
   })

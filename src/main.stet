@@ -15,12 +15,14 @@ import server/saved_state
 import ./access
 import ./closing
 import ./people
+import ./privacy
 import ./routes
 import ./state { database }
 
 // Only two functions can look inside a saved strategy or an entry. access.own does so for its owner
-// alone, and closing.close to play the matches.
+// alone, and closing.close to play the matches. privacy.stet proves that no reply gives one away.
 claim never uses private_rows.read_as except [access.own, closing.close]
+claim never uses private_rows.Private.read_for_index
 
 fn main() {
   system.private_file_modes()  // so that this machine's other users can't read what it saves

@@ -8,7 +8,7 @@ import ./access
 import ./account
 import ./round_robin
 import ./rules
-import ./state { Record, Results, State }
+import ./state { Record, Results, State, Tournament }
 import ./tournaments { Listing }
 
 pub type Bout = round_robin.Bout
@@ -77,17 +77,19 @@ export query replay(user: User, db: State, tournament_id: Text, one: Int, other:
 // The tournaments that have closed, latest first.
 export query finished(user: User, db: State, before: Text?) -> FinishedPage {
   latest_first = db.tournaments.all_by(it => it.closed).reversed()
-  page = latest_first.page(before else "", page_size, (id, saved) => {
-    ranked = standings(db, user, try db.results.get(id))
-    Finished {
-      listing: tournaments.listing(db, id, saved),
-      closed_at: try saved.closed_at,
-      winners: ranked.filter(it => it.rank == 1).map(it => it.contestant),
-      my_rank: ranked.first_where(it => it.contestant.is_me)?.rank,
-    }
-  })
+  page = latest_first.page(before else "", page_size, (id, saved) => some((copy id, copy saved)))
+  items = page.items.map(((id, saved)) => summary(db, user, id, saved))
+  FinishedPage { items: items.filter_map(it => copy it), next: page.next }
+}
 
-  FinishedPage { items: page.items, next: page.next }
+pub fn summary(db: State, user: User, id: Str, saved: Tournament) -> Finished? {
+  ranked = standings(db, user, try db.results.get(id))
+  Finished {
+    listing: tournaments.listing(db, id, saved),
+    closed_at: try saved.closed_at,
+    winners: ranked.filter(it => it.rank == 1).map(it => it.contestant),
+    my_rank: ranked.first_where(it => it.contestant.is_me)?.rank,
+  }
 }
 
 fn standings(db: State, user: User, results: Results) -> List<Standing> {

@@ -8,7 +8,7 @@ import ./account { joined, signed_in }
 import ./entries { enter_with }
 import ./hosting { cup, seen_by }
 import ./main { play }
-import ./state { Details, Tournament }
+import ./state { Details }
 
 // Nothing is misheard in this, so its scores are easy to work out by hand.
 pub const quiet_cup = Details { ..cup, game: Game { ..cup.game, rounds: 10, percent_misheard: 0 } }

@@ -37,8 +37,10 @@ export query one(user: User, db: State, id: Text) -> Overview {
 
 // The one that closes soonest is first, and those with no closing time are last.
 export query open(user: User, db: State) -> List<Overview> {
-  var found =
-    db.tournaments.all_by(it => it.open).map(row => overview(db, user, row.key(), row.value()))
+  var found = db.tournaments
+    .all_by(it => it.open)
+    .to_list()
+    .map(((id, saved)) => overview(db, user, id, saved))
   found.sort_by(it => {
     closes_at = it.listing.details.closes_at
     (closes_at is none, closes_at else Moment.epoch())
