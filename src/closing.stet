@@ -16,6 +16,15 @@ pub fn close(edit db: State, edit tx: Tx, id: Str, tournament: Tournament, close
   claim rules.own_tables_played(db, id, tournament.details.game)
   claim rules.is_credited(db, id)
 
+  // A record's figures come from its saved matches alone, so they tell no more than the replays do.
+  claim db.results.row(id) is some(saved) and every high in 0..saved.records.size {
+    every low in 0..high {
+      db.matches.row((id, low, high)) is some(played)
+        and saved.records[low].bouts[high] == round_robin.bout(played, :left)
+        and saved.records[high].bouts[low] == round_robin.bout(played, :right)
+    }
+  }
+
   entries = locked_entries(db, id)
   game = tournament.details.game
   pattern = mishearing.draw(game, unguessable_seed(edit tx))

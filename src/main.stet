@@ -16,6 +16,7 @@ import ./access
 import ./closing
 import ./people
 import ./privacy
+import ./private_changes
 import ./routes
 import ./state { database }
 

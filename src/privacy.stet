@@ -18,20 +18,27 @@ pub spec fn look_alike(one: State, other: State, user_id: Str) -> Bool {
     and identical(one.tournaments, other.tournaments)
     and identical(one.results, other.results)
     and identical(one.matches, other.matches)
-    and (every key: (Text, Text) {
-      (one.entries.row(key) is none) == (other.entries.row(key) is none)
-    })
+    and (every key: (Text, Text) { one.entries.row(key)?.owner == other.entries.row(key)?.owner })
     and every id: Text {
       identical(one.strategies.row((user_id, id)), other.strategies.row((user_id, id)))
         and identical(one.entries.row((id, user_id)), other.entries.row((id, user_id)))
-        and one.entries.count_in(:under(id)) == other.entries.count_in(:under(id))
+    }
+}
+
+// Each proof starts from two such states. The counts follow from their having the same keys, but
+// the store's claims don't say so.
+pub spec fn start_alike(one: State, other: State, user_id: Str) -> Bool {
+  look_alike(one, other, user_id)
+    and one.strategies.count_in(:under(user_id)) == other.strategies.count_in(:under(user_id))
+    and every id: Text {
+      one.entries.count_in(:under(id)) == other.entries.count_in(:under(id))
     }
 }
 
 // A refusal could give a secret away too, so those are compared as well.
-type Reply<T> = sent(T) | refused(CallError) | failed(error.Error)
+pub type Reply<T> = sent(T) | refused(CallError) | failed(error.Error)
 
-fn reply<T>(call: fn() -> T fails CallError | error.Error) -> Reply<T> {
+pub fn reply<T>(call: fn() -> T fails CallError | error.Error) -> Reply<T> {
   :sent(call() catch e {
     match e {
       CallError(refusal) => return :refused(refusal)
@@ -40,6 +47,7 @@ fn reply<T>(call: fn() -> T fails CallError | error.Error) -> Reply<T> {
   })
 }
 
+// What each proof returns, and claims is true.
 pub type Holds = ProofOnly<Bool>
 
 // ## Queries
@@ -51,7 +59,7 @@ fn agree<T>(
   query: fn(State) -> T fails CallError | error.Error,
 ) -> Holds fails nothing {
   (first, second) = (reply(() => query(one)), reply(() => query(other)))
-  proof_only(if look_alike(one, other, user.id) { identical(first, second) })
+  proof_only(if start_alike(one, other, user.id) { identical(first, second) })
 }
 
 pub fn account_my_name(one: State, other: State, user: User) -> Holds {
@@ -66,8 +74,8 @@ pub fn strategies_mine(one: State, other: State, user: User) -> Holds {
   keys = (one.strategies.keys_in(:under(user.id)), other.strategies.keys_in(:under(user.id)))
   proof same_keys(keys.0, keys.1)
   designs = (access.own_strategies(one, user), access.own_strategies(other, user))
-  prove if look_alike(one, other, user.id) { identical(keys.0, keys.1) }
-  prove if look_alike(one, other, user.id) { identical(designs.0, designs.1) }
+  prove if start_alike(one, other, user.id) { identical(keys.0, keys.1) }
+  prove if start_alike(one, other, user.id) { identical(designs.0, designs.1) }
   agree(one, other, user, db => strategies.mine(user, db))
 }
 
@@ -100,6 +108,7 @@ pub fn tournaments_one(one: State, other: State, user: User, id: Text) -> Holds 
 pub fn tournaments_open(one: State, other: State, user: User) -> Holds {
   claim result
 
+  proof same_overviews(one, other, user)
   agree(one, other, user, db => tournaments.open(user, db))
 }
 
@@ -143,8 +152,21 @@ proof fn same_keys(one: [(Text, Text)], other: [(Text, Text)]) {
   }
 }
 
+proof fn same_overviews(one: State, other: State, user: User) {
+  claim if start_alike(one, other, user.id) {
+    every id: Text {
+      every saved: Tournament {
+        if tournaments.overview(one, user, id, saved) returns first
+            and tournaments.overview(other, user, id, saved) returns second {
+          identical(first, second)
+        }
+      }
+    }
+  }
+}
+
 proof fn same_summaries(one: State, other: State, user: User) {
-  claim if look_alike(one, other, user.id) {
+  claim if start_alike(one, other, user.id) {
     every id: Text {
       every saved: Tournament {
         if results.summary(one, user, id, saved) returns first

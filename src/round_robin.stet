@@ -38,6 +38,11 @@ pub fn bouts_of(meetings: Meetings, entry: Int) -> List<Bout?> {
     result[high]?.points == meetings[high][entry].score.left
   }
 
+  claim every low in 0..entry { result[low] == bout(meetings[entry][low], :right) }
+  claim every high in entry + 1..meetings.size {
+    result[high] == bout(meetings[high][entry], :left)
+  }
+
   List.filled_by(meetings.size, opponent => {
     if opponent < entry {
       some(bout(meetings[entry][opponent], :right))
@@ -49,7 +54,7 @@ pub fn bouts_of(meetings: Meetings, entry: Int) -> List<Bout?> {
   })
 }
 
-fn bout(played: Match, side: Side) -> Bout {
+pub fn bout(played: Match, side: Side) -> Bout {
   feuds = played.all_feuds()
   misunderstandings = feuds.filter(feud => feud.is_misunderstanding())
   Bout {

@@ -21,7 +21,7 @@ pub fn listing(db: State, id: Str, saved: Tournament) -> Listing {
   Listing { id, details: saved.details, entry_count: db.entries.count_under(id) }
 }
 
-fn overview(db: State, user: User, id: Str, saved: Tournament) -> Overview {
+pub fn overview(db: State, user: User, id: Str, saved: Tournament) -> Overview {
   Overview {
     listing: listing(db, id, saved),
     host: account.name_of(db, saved.host_id),
