@@ -70,6 +70,11 @@ pub spec fn blames_real_mishearings(rounds: [Round], feuds: [Feud]) -> Bool {
   }
 }
 
+// How many moves were misheard in these rounds.
+pub spec fn misheard_in(rounds: [Round]) -> Int {
+  rounds.count(round => round.left.mishears) + rounds.count(round => round.right.mishears)
+}
+
 pub spec fn is_played_by(left: Rows, right: Rows, rounds: [Round]) -> Bool {
   rounds == play.play(left, right, rounds.map(round => round.mishearings()))
 }
@@ -86,6 +91,10 @@ pub fn heard_right(left: Rows, right: Rows, length: Size) -> List<Round> {
 pub fn find(left: Rows, right: Rows, rounds: [Round]) -> List<Feud> {
   claim are_the_feuds(rounds, result)
   claim blames_real_mishearings(rounds, result)
+
+  // These limit what a closing has to save.
+  claim 3 * result.size <= rounds.size + 1
+  claim every feud in result { feud.causes.size <= misheard_in(rounds) }
 
   // Nobody is blamed for bad luck. If these two would have kept the peace, each feud has a cause.
   claim if is_played_by(left, right, rounds)
@@ -157,12 +166,13 @@ fn spans(rounds: [Round]) -> List<Span> {
   claim every span in result { is_whole_feud(rounds, span.start, span.end) }
   claim every i in 1..result.size { result[i - 1].end < result[i].start }
   claim covers(rounds, result, rounds.size)
+  claim 3 * result.size <= rounds.size + 1
 
   var found = List<Span>(), start = 0
   for end in 0..=rounds.size {
     invariant every at in start..end { rounds[at].moves() != peace }
     invariant start == 0 or start > rounds.size or both_share(rounds[start - 1])
-    invariant covers(rounds, found, start)
+    invariant covers(rounds, found, start) and 3 * found.size <= start
 
     if end < rounds.size and rounds[end].moves() != peace { continue }
     if outbreak_in(rounds[start..end]) is some(at) {
@@ -202,6 +212,8 @@ fn blame(left: Rows, right: Rows, rounds: [Round], since: Int, span: Span) -> Li
     since <= cause.round < span.outbreak and rounds[cause.round].turn(cause.listener).mishears
   }
 
+  claim result.size <= misheard_in(rounds)
+
   // From the start of the leg, it blames nothing only if the opening needed no mishearing.
   spec is_whole_leg = since == 0 and is_played_by(left, right, rounds)
   spec quiet_leg = heard_right(left, right, rounds.size)
@@ -223,6 +235,7 @@ fn blame(left: Rows, right: Rows, rounds: [Round], since: Int, span: Span) -> Li
   // excuse each other. `clean` has all of them put right so far, to find any that cancel out.
   var kept = real, clean = real, clean_fits = true, causes = List<Mishearing>()
   for at in since..span.outbreak {
+    invariant causes.size <= misheard_in(rounds[..at])
     invariant if is_whole_leg {
       (clean.left, clean.right)
         == play.states_after(left, right, List.filled(rounds.size, neither), at)

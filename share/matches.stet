@@ -9,6 +9,16 @@ import ./strategy { Rows }
 
 pub data Leg { rounds: List<Round>, feuds: List<Feud> }
 
+// Whether it has at most this many rounds, a feud for every three of them, and this many
+// mishearings blamed for each feud. Every number in a feud is a round's.
+pub spec fn Leg.is_within(self, round_count: Int, misheard_count: Int) -> Bool {
+  @rounds.size <= round_count and 3 * @feuds.size <= round_count + 1 and every feud in @feuds {
+    0 <= feud.start < feud.end <= round_count
+      and feud.causes.size <= misheard_count
+      and every cause in feud.causes { 0 <= cause.round < round_count }
+  }
+}
+
 // This is the whole replay. No Match can be made, saved or sent with any other score.
 pub data Match { payoffs: Payoffs, first_leg: Leg, second_leg: Leg, score: Pair<Int> }
   where score.left
@@ -53,6 +63,15 @@ pub fn play_match(left: Rows, right: Rows, payoffs: Payoffs, pattern: [Pair<Bool
   claim if not feuds.has_feud(feuds.heard_right(left, right, pattern.size)) {
     every feud in result.first_leg.feuds + result.second_leg.feuds { feud.is_misunderstanding() }
   }
+
+  claim result.first_leg.is_within(
+    pattern.size,
+    pattern.count(it => it.left) + pattern.count(it => it.right),
+  )
+  claim result.second_leg.is_within(
+    pattern.size,
+    pattern.count(it => it.left) + pattern.count(it => it.right),
+  )
 
   claim never panics  // so that no entry can keep a tournament from closing
 

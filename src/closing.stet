@@ -9,6 +9,10 @@ import ./round_robin { Meetings }
 import ./rules
 import ./state { Record, Results, State, Tournament }
 
+// The most that a leg can have. capacity.tests saves a closing in which every leg has this much.
+pub const most_rounds = 200
+pub const most_misheard = 200
+
 // The caller decides whether it's time.
 pub fn close(edit db: State, edit tx: Tx, id: Str, tournament: Tournament, closed_at: Moment) {
   require db.matches.count_under(id) == 0
@@ -25,11 +29,27 @@ pub fn close(edit db: State, edit tx: Tx, id: Str, tournament: Tournament, close
     }
   }
 
+  claim db.results.row(id) is some(saved) and every high in 0..saved.records.size {
+    every low in 0..high {
+      db.matches.row((id, low, high)) is some(played)
+        and played.first_leg.is_within(most_rounds, most_misheard)
+        and played.second_leg.is_within(most_rounds, most_misheard)
+    }
+  }
+
   entries = locked_entries(db, id)
   game = tournament.details.game
   pattern = mishearing.draw(game, unguessable_seed(edit tx))
   meetings =
     round_robin.play_all(entries.map(((_, strategy)) => strategy.rows), game.payoffs, pattern)
+  prove pattern.count(it => it.left) + pattern.count(it => it.right) <= most_misheard
+  prove every row in meetings {
+    every played in row {
+      played.first_leg.is_within(most_rounds, most_misheard)
+        and played.second_leg.is_within(most_rounds, most_misheard)
+    }
+  }
+
   records = List.filled_by(entries.size, i => Record {
     player_id: entries[i].0,
     strategy_name: entries[i].1.name,

@@ -2,7 +2,7 @@
 // the State after it. They don't use access.stet, so that a mistake there isn't repeated here.
 import server/private_rows
 import server/saved_state { Tx }
-import ../share/game { Game }
+import ../share/game { Game, max_entries }
 import ../share/matches { play_match }
 import ../share/mishearing { Pattern }
 import ../share/strategy { Strategy }
@@ -55,6 +55,12 @@ pub fn only_own_entries(before: State, after: State, tx: Tx) -> Bool {
 pub fn entries_lock(before: State, after: State, tx: Tx) -> Bool {
   after.entries.all_changes(before.entries, ((tournament_id, _), _, _) => {
     before.tournaments.get(tournament_id) is some(tournament) and tournament.is_open(tx.now)
+  })
+}
+
+pub fn entries_fit(before: State, after: State) -> Bool {
+  after.entries.all_changes(before.entries, ((tournament_id, _), was, now) => {
+    was is not none or now is none or after.entries.count_under(tournament_id) <= max_entries
   })
 }
 

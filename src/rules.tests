@@ -132,6 +132,34 @@ test "entries lock at closing" {
   ) == rule
 }
 
+test "a full tournament takes no more" {
+  var before = with_anns_entry()
+  for i in 1..39 {
+    before.entries.insert(("cup", "player{i}"), entry("player{i}", dove))
+  }
+
+  expect broken_by(
+    "bo",
+    :player,
+    before: before,
+    db => db.entries.put(("cup", "bo"), entry("bo", hawk)),
+  ) is none
+
+  before.entries.insert(("cup", "cy"), entry("cy", dove))
+  expect broken_by(
+    "bo",
+    :player,
+    before: before,
+    db => db.entries.put(("cup", "bo"), entry("bo", hawk)),
+  ) == "a full tournament takes no more"
+  expect broken_by(
+    "cy",
+    :player,
+    before: before,
+    db => db.entries.put(("cup", "cy"), entry("cy", hawk)),
+  ) is none
+}
+
 test "the game isn't changed while anyone is entered" {
   var changed = cup
   changed.details.game.payoffs.grabber = 9

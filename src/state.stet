@@ -93,6 +93,8 @@ pub const store_options: saved_state.Options = saved_state.Options {
     // So that an admin who leaves can be removed by another.
     top_role: Role.admin.rank(),
   },
+  // Closing is one change, and the usual 64 MiB isn't sure to hold it. See capacity.tests.
+  max_change_bytes: 128 << 20,
 }
 
 pub State is saved_state.Stored {
@@ -137,6 +139,9 @@ pub State is saved_state.Stored {
 
     entries_lock = tx.keeps_rule("entries lock at closing", rules.entries_lock(before, after, tx))
     proved require entries_lock
+
+    entries_fit = tx.keeps_rule("a full tournament takes no more", rules.entries_fit(before, after))
+    proved require entries_fit
 
     game_is_fixed = tx.keeps_rule(
       "the game isn't changed while anyone is entered",
