@@ -1,15 +1,17 @@
 import calls { Edit, Seen }
 import tasks
-import server/scenarios { TestClient, kill, start, wait }
+import server/scenarios { TestClient, checkpoint, kill, set_disk_fault, start, stored_rows, wait }
 import ../share/classics { dove, hawk }
+import ../share/game { Game }
 import ./account { joined, signed_in }
 import ./entries { enter_with, saved, seen_entry }
 import ./hosting { cup, seen_by, today_at }
-import ./main { play }
+import ./main { play, play_cramped }
 import ./people { invited }
 import ./results { outcome_for, quiet_cup }
 import ./state { Details }
 import ./tournaments
+import ./strategies
 
 fn closed_at(client: TestClient, id: Str) -> Moment? {
   client.send(Server.tournaments.one(id)).closed_at
@@ -70,6 +72,91 @@ test "a closing time that has been put off is kept to" with scenarios {
     expect closed_at(admin, id) is none
     wait(31m)
     expect closed_at(admin, id) == today_at("11:00")
+  })
+}
+
+// ## When a closing can't be saved
+
+// Ann's Dove and Bo's Hawk are in a tournament that closes at 10:00. Returns its id.
+fn due_at_ten(admin: TestClient, ann: TestClient, bo: TestClient) -> Text {
+  long = Game { ..cup.game, rounds: 200 }
+  id = admin.send(Server.hosting.start(Details { ..cup, game: long, closes_at: today_at("10:00") }))
+  enter_with(ann, id, dove)
+  enter_with(bo, id, hawk)
+  id
+}
+
+fn totals(client: TestClient, id: Str) -> List<(Text, Int)> {
+  outcome_for(client, id).standings.map(it => (copy it.contestant.player, it.points))
+}
+
+test "a closing on time that's refused leaves the entries locked, and is tried until it's saved"
+    with scenarios {
+  play_cramped(today_at("10:00"), () => {
+    (admin, ann, bo) = (signed_in("admin"), joined("ann"), joined("bo"))
+    id = due_at_ten(admin, ann, bo)
+    (details, replacement) =
+      (admin.send(Server.tournaments.one(id)).listing.details, saved(ann, hawk))
+
+    empty = admin.send(Server.hosting.start(Details { ..cup, closes_at: today_at("10:01") }))
+
+    // The match is too large for this server. That holds up nothing else.
+    since = checkpoint()
+    wait(90m)
+    expect since.log_lines().count(line => line.contains("max_change_bytes")) >= 29
+    expect closed_at(ann, empty) == today_at("10:01")
+    expect closed_at(ann, id) is none and ann.send(Server.results.outcome(id)) is none
+    expect stored_rows("matches").is_empty()
+    _ = ann.send(Server.strategies.add(dove))
+
+    locked = "This tournament has closed, so its entries are locked."
+    expect ann.send(Server.entries.enter(id, Seen.of(details.game), replacement)) fails e
+      and e.message == locked
+    expect ann.send(Server.entries.withdraw(id, seen_entry(ann, id))) fails e
+      and e.message == locked
+    too_late = "This tournament has already closed."
+    expect admin.send(Server.hosting.update(id, Edit.of(details, Details {
+      ..details,
+      closes_at: none,
+    }))) fails e and e.message == too_late
+
+    expect admin.send(Server.hosting.close(seen_by(admin, id))) fails e and e.message == too_late
+    expect admin.send(Server.hosting.call_off(seen_by(admin, id))) fails e and e.message == too_late
+
+    kill()
+    start([])
+    wait(2s)
+    expect closed_at(ann, id) == today_at("10:00")
+    expect totals(ann, id) == [("bo", 2000), ("ann", 0)]
+  })
+}
+
+test "if the disk is full at closing time, it closes within a minute of there being room"
+    with scenarios {
+  play(() => {
+    (admin, ann, bo) = (signed_in("admin"), joined("ann"), joined("bo"))
+    id = due_at_ten(admin, ann, bo)
+    set_disk_fault(:full)
+    wait(90m)
+    expect closed_at(ann, id) is none and ann.send(Server.results.outcome(id)) is none
+
+    set_disk_fault(:ok)
+    wait(61s)
+    expect closed_at(ann, id) == today_at("10:00")
+    expect totals(ann, id) == [("bo", 2000), ("ann", 0)]
+  })
+}
+
+test "whatever fails during a closing on time, it ends up saved whole" with scenarios {
+  play(() => {
+    (admin, ann, bo) = (signed_in("admin"), joined("ann"), joined("bo"))
+    id = due_at_ten(admin, ann, bo)
+    wait(today_at("10:00") - Clock.now() - 1s)
+    simulate(() => wait(2s))
+    wait(61s)
+    expect closed_at(ann, id) == today_at("10:00")
+    expect totals(ann, id) == [("bo", 2000), ("ann", 0)]
+    expect ann.send(Server.results.replay(id, 0, 1)).played.second_leg.rounds.size == 200
   })
 }
 

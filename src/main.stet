@@ -25,13 +25,15 @@ import ./state { database }
 claim never uses private_rows.read_as except [access.own, closing.close]
 claim never uses private_rows.Private.read_for_index
 
-fn main() {
+fn main() { serve(state.store_options) }
+
+fn serve(store_options: saved_state.Options) {
   system.private_file_modes()  // so that this machine's other users can't read what it saves
   host = settings.host("HOST") else "127.0.0.1"
   port = settings.port("PORT") else 8080
   routes.config().validate(host)  // so that a bad setting stops it before it upgrades the data
   var page = built_page.load()
-  with saved_state.Store = database.open(state.store_options) {
+  with saved_state.Store = database.open(store_options) {
     // After a deploy, a returning visitor then downloads only what has changed in the scripts.
     earlier_pages.remember(edit page, database.upload_folder().path)
     people.add_first_admin()

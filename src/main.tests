@@ -2,8 +2,21 @@
 import server/scenarios
 import ./account { joined }  // so that stet eval has it
 
-// Starts the server and runs a scene. Put any settings that the server needs here, as in "LIMIT=5".
-pub fn play(scene: fn()) {
+// Starts the server and runs a scene.
+pub fn play(scene: fn()) { play_on(main, scene) }
+
+// The same, but a change may only write 4 KiB if the server starts before `until`.
+pub fn play_cramped(until: Moment, scene: fn()) {
+  cramped = saved_state.Options { ..state.store_options, max_change_bytes: 4096 }
+  play_on(() => {
+    if Clock.now() >= until { return main() }
+    serve(cramped) catch e { panic("the server failed: {e}") }
+    0
+  }, scene)
+}
+
+// Put any settings that the server needs here, as in "LIMIT=5".
+fn play_on(server: concurrent fn() -> u8, scene: fn()) {
   settings: [Str] = [
     "ADMIN_EMAIL=admin@example.com",
     "ADMIN_PASSWORD=a-password",
@@ -12,5 +25,5 @@ pub fn play(scene: fn()) {
     "SITE_URL=https://app.example",
   ]
 
-  scenarios.run(main, settings: settings, scene)
+  scenarios.run(server, settings: settings, scene)
 }
