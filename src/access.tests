@@ -9,7 +9,7 @@ import ./account { joined, signed_in }
 import ./entries { enter_with }
 import ./hosting { cup, seen_by }
 import ./main { play }
-import ./people { invited }
+import ./people { id_of, invited }
 import ./results
 import ./state { Details }
 import ./strategies
@@ -126,9 +126,19 @@ fn set_up_users(name: Str) -> Customer {
   admin.send(Server.hosting.call_off(seen_by(admin, admin.send(Server.hosting.start(cup)))))
   for player in [copy user, copy leaver] { enter_with(player, id, secret) }
 
+  // One invitation is withdrawn, and the other is left for the search to withdraw.
+  [gone_id, guest_id] = ["gone-{name}", "guest-{name}"].map(guest => {
+    admin.send(Server.people.invite("Guest", "{guest}@example.com", :player))
+    id_of(admin, guest)
+  }) else panic("there are two")
+
+  admin.send(Server.people.set_role(guest_id, :host))
+
+  // The search can only replay this closing if both entrants are people whom it sends requests as.
   finished = admin.send(Server.hosting.start(cup))
-  for player in [copy user, copy leaver] { enter_with(player, finished, dove) }
+  for player in [copy user, copy admin] { enter_with(player, finished, dove) }
   admin.send(Server.hosting.close(seen_by(admin, finished)))
+  admin.send(Server.people.withdraw(gone_id))
 
   Customer {
     people: [user],

@@ -1,6 +1,7 @@
-import test_tabs { open_tab }
-import server/scenarios { TestClient, anonymous, checkpoint }
-import ./account { mailed_code, signed_in }
+import tasks
+import test_tabs { css, open_tab }
+import server/scenarios { TestClient, anonymous, checkpoint, stored_rows }
+import ./account { joined, mailed_code, signed_in }
 import ./main { play }
 import ./people
 import ./reset
@@ -14,7 +15,7 @@ pub fn invited(name: Str, role: Role = :player) -> (TestClient, Text) {
   (signed_in(name), id_of(admin, name))
 }
 
-fn id_of(staff: TestClient, name: Str) -> Text {
+pub fn id_of(staff: TestClient, name: Str) -> Text {
   everyone = staff.send(Server.people.list())
   copy (everyone.first_where(it => it.email == "{name}@example.com") else panic("not listed")).id
 }
@@ -36,6 +37,61 @@ test "an admin invites someone as a host, demotes them, and disables them"
     expect ann.send(Server.people.list()) fails e and e.kind is :forbidden
     office.click("Disable ann@example.com")
     expect ann.send(Server.people.list()) fails e and e.kind is :signed_out
+  })
+}
+
+test "withdrawing an invitation ends its link, and frees its address" with scenarios, test_tabs {
+  play(() => {
+    (hal, since) = (invited("hal", :host).0, checkpoint())
+    hal.send(Server.people.invite("Ann", "ann@example.com", :player))
+    (code, ann_id) = (mailed_code("ann", since), id_of(hal, "ann"))
+
+    office = hal.open_tab("/people")
+    expect not office.is_visible("Delete hal@example.com")
+    office.click("Delete ann@example.com")
+    expect office.count(css("main li")) == 2 and not office.screen().contains("ann@example.com")
+    expect stored_rows("names").size == 2
+      and not stored_rows("names").any(row => row.key.contains(ann_id))
+    expect anonymous().send(Server.reset.set_password(code, "a-password")) fails e
+      and e.kind is :invalid
+
+    expect joined("ann").send(Server.account.my_name()) == "ann"
+  })
+}
+
+test "an invitation can't be withdrawn once it's accepted, or by someone who doesn't outrank it"
+    with scenarios {
+  play(() => {
+    (admin, (hal, _), (ann, ann_id)) = (signed_in("admin"), invited("hal", :host), invited("ann"))
+    for staff in [copy admin, copy hal] {
+      expect staff.post_call(Server.people.withdraw(ann_id)).status() == 409
+    }
+
+    expect ann.send(Server.account.my_name()) == "ann"
+
+    admin.send(Server.people.invite("Ivy", "ivy@example.com", :host))
+    withdrawing = Server.people.withdraw(id_of(admin, "ivy"))
+    for outsider in [ann, hal] {
+      expect outsider.send(withdrawing) fails e and e.kind is :forbidden
+    }
+
+    expect admin.send(Server.people.list()).any(it => it.name == "Ivy" and it.is_invited)
+  })
+}
+
+test "if an invitation is accepted as it's withdrawn, just one of those happens" with scenarios {
+  play(() => {
+    (admin, since) = (signed_in("admin"), checkpoint())
+    admin.send(Server.people.invite("Ann", "ann@example.com", :player))
+    calls_at_once = [
+      anonymous().new_call(Server.reset.set_password(mailed_code("ann", since), "a-password")),
+      admin.new_call(Server.people.withdraw(id_of(admin, "ann"))),
+    ]
+
+    worked =
+      simulate(only: [], () => tasks.map_index(2, i => calls_at_once[i].send().status() < 300))
+    expect worked[0] != worked[1]
+    expect admin.send(Server.people.list()).any(it => it.name == "Ann") == worked[0]
   })
 }
 
