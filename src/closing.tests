@@ -75,6 +75,16 @@ test "a closing time that has been put off is kept to" with scenarios {
   })
 }
 
+test "a disabled player's entry stays, and plays" with scenarios {
+  play(() => {
+    (admin, ann, (bo, bo_id)) = (signed_in("admin"), joined("ann"), invited("bo"))
+    id = due_at_ten(admin, ann, bo)
+    admin.send(Server.people.set_disabled(bo_id, true))
+    wait(1h)
+    expect totals(ann, id) == [("bo", 2000), ("ann", 0)]
+  })
+}
+
 // ## When a closing can't be saved
 
 // Ann's Dove and Bo's Hawk are in a tournament that closes at 10:00. Returns its id.
