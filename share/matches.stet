@@ -9,6 +9,17 @@ import ./strategy { Rows }
 
 pub data Leg { rounds: List<Round>, feuds: List<Feud> }
 
+// Whether each side made the moves that its table gives for what it heard.
+pub spec fn Leg.follows(self, left: Rows, right: Rows) -> Bool {
+  opaque
+
+  pattern = @rounds.map(round => round.mishearings())
+  every i, round in @rounds {
+    round.left.move == left[play.states_after(left, right, pattern, i).0].move
+      and round.right.move == right[play.states_after(left, right, pattern, i).1].move
+  }
+}
+
 // Whether it has at most this many rounds, a feud for every three of them, and this many
 // mishearings blamed for each feud. Every number in a feud is a round's.
 pub spec fn Leg.is_within(self, round_count: Int, misheard_count: Int) -> Bool {
@@ -49,6 +60,7 @@ pub fn play_match(left: Rows, right: Rows, payoffs: Payoffs, pattern: [Pair<Bool
   claim result.payoffs == payoffs and result.faces(pattern)
   claim result.first_leg.rounds == play.play(left, right, pattern)
   claim result.second_leg.rounds == play.play(left, right, mishearing.swapped(pattern))
+  claim result.first_leg.follows(left, right) and result.second_leg.follows(left, right)
   claim every side: Side {
     result.score.of(side)
       == result.first_leg.rounds.sum(round => points(payoffs, round, side))
@@ -86,7 +98,10 @@ pub fn play_match(left: Rows, right: Rows, payoffs: Payoffs, pattern: [Pair<Bool
 }
 
 fn play_leg(left: Rows, right: Rows, pattern: [Pair<Bool>]) -> Leg {
+  claim result.follows(left, right)
+
   rounds = play.play(left, right, pattern)
+  prove rounds.map(round => round.mishearings()) == pattern
   Leg { feuds: feuds.find(left, right, rounds), rounds }
 }
 

@@ -3,6 +3,7 @@
 import sha256
 import server/backend { Tx }
 import server/private_rows
+import ../share/matches { play_match }
 import ../share/mishearing
 import ../share/strategy { Strategy }
 import ./round_robin { Meetings }
@@ -17,13 +18,18 @@ pub const most_misheard = 200
 pub fn close(edit db: State, edit tx: Tx, id: Str, tournament: Tournament, closed_at: Moment) {
   require db.matches.count_under(id) == 0
   claim if rules.is_played_out(db, id, tournament) returns is_fair { is_fair }
-  claim rules.own_tables_played(db, id, tournament.details.game)
+  claim rules.own_tables_played(db, id)
   claim rules.is_credited(db, id)
 
-  // A record's figures come from its saved matches alone, so they tell no more than the replays do.
+  // A saved match is all and only what its two entries play, and a record's figures come from its
+  // matches alone. So nothing else of a table is kept.
   claim db.results.row(id) is some(saved) and every high in 0..saved.records.size {
     every low in 0..high {
       db.matches.row((id, low, high)) is some(played)
+        and rules.entered_by(db, id, saved.records[low].player_id) is some(left)
+        and rules.entered_by(db, id, saved.records[high].player_id) is some(right)
+        and played
+          == play_match(left.rows, right.rows, tournament.details.game.payoffs, saved.pattern)
         and saved.records[low].bouts[high] == round_robin.bout(played, :left)
         and saved.records[high].bouts[low] == round_robin.bout(played, :right)
     }
@@ -43,9 +49,15 @@ pub fn close(edit db: State, edit tx: Tx, id: Str, tournament: Tournament, close
   meetings =
     round_robin.play_all(entries.map(((_, strategy)) => strategy.rows), game.payoffs, pattern)
   prove pattern.count(it => it.left) + pattern.count(it => it.right) <= most_misheard
-  prove every row in meetings {
-    every played in row {
-      played.first_leg.is_within(most_rounds, most_misheard)
+
+  // Stating this once keeps the proofs of the claims above short.
+  prove every high, row in meetings {
+    every low, played in row {
+      played.payoffs == game.payoffs
+        and played.faces(pattern)
+        and played.first_leg.follows(entries[low].1.rows, entries[high].1.rows)
+        and played.second_leg.follows(entries[low].1.rows, entries[high].1.rows)
+        and played.first_leg.is_within(most_rounds, most_misheard)
         and played.second_leg.is_within(most_rounds, most_misheard)
     }
   }

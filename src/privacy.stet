@@ -72,6 +72,10 @@ pub fn strategies_mine(one: State, other: State, user: User) -> Holds {
   claim result
 
   keys = (one.strategies.keys_in(:under(user.id)), other.strategies.keys_in(:under(user.id)))
+  prove if start_alike(one, other, user.id) {
+    (every key in keys.0 { keys.1.has(key) }) and every key in keys.1 { keys.0.has(key) }
+  }
+
   proof same_keys(keys.0, keys.1)
   designs = (access.own_strategies(one, user), access.own_strategies(other, user))
   prove if start_alike(one, other, user.id) { identical(keys.0, keys.1) }

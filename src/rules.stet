@@ -3,7 +3,6 @@
 import server/private_rows
 import server/saved_state { Tx }
 import ../share/game { Game, max_entries }
-import ../share/matches { play_match }
 import ../share/mishearing { Pattern }
 import ../share/strategy { Strategy }
 import ./roles { Role }
@@ -120,23 +119,29 @@ fn fits(pattern: Pattern, game: Game) -> Bool {
 // ## Only for proofs
 // These never run, so they can look inside an entry without adding a way to read one.
 
+// A text in a proof has no limit, but one in a table does.
+spec fn can_be_key(text: Str) -> Bool { text.size <= Size.max_items() }
+
 // What a player has entered in a tournament.
 pub spec fn entered_by(db: State, id: Str, player_id: Str) -> Strategy? {
+  if not (can_be_key(id) and can_be_key(player_id)) { return none }
   stored = try db.entries.row((id, player_id))
   stored.read(private_rows.read_as(player_id))?.strategy
 }
 
-// Whether each record has the name of its player's entry, and each match is just what its two
-// players' entries play, with the same moves, feuds, blame and score.
-pub spec fn own_tables_played(db: State, id: Str, game: Game) -> Bool {
+// Whether each record has the name of its player's entry, and in each match both sides made the
+// moves that their own entries give.
+pub spec fn own_tables_played(db: State, id: Str) -> Bool {
+  if not can_be_key(id) { return false }
   results = db.results.row(id) else return false
   every high, record in results.records {
     entered_by(db, id, record.player_id) is some(right)
       and record.strategy_name == right.name
       and every low in 0..high {
         entered_by(db, id, results.records[low].player_id) is some(left)
-          and db.matches.row((id, low, high))
-            == play_match(left.rows, right.rows, game.payoffs, results.pattern)
+          and db.matches.row((id, low, high)) is some(played)
+          and played.first_leg.follows(left.rows, right.rows)
+          and played.second_leg.follows(left.rows, right.rows)
       }
   }
 }
@@ -144,14 +149,14 @@ pub spec fn own_tables_played(db: State, id: Str, game: Game) -> Bool {
 pub spec fn closing_plays_own_tables(before: State, after: State) -> Bool {
   every id: Text {
     if before.results.row(id) is none and after.results.row(id) is not none {
-      after.tournaments.row(id) is some(closed)
-        and own_tables_played(after, id, closed.details.game)
+      own_tables_played(after, id)
     }
   }
 }
 
 // What one record scored in the saved match with another, or none if they have no match.
 pub spec fn score_against(db: State, id: Str, one: Int, other: Int) -> Int? {
+  if not can_be_key(id) { return none }
   if one < other {
     db.matches.row((id, one, other))?.score.left
   } else if one > other {
@@ -163,6 +168,7 @@ pub spec fn score_against(db: State, id: Str, one: Int, other: Int) -> Int? {
 
 // Whether a tournament has results, which credit each record with its score against each other.
 pub spec fn is_credited(db: State, id: Str) -> Bool {
+  if not can_be_key(id) { return false }
   results = db.results.row(id) else return false
   every one, record in results.records {
     record.bouts.size == results.records.size and every other, bout in record.bouts {
