@@ -13,21 +13,40 @@ That serves it at http://127.0.0.1:8081, and needs Node 22.15 or later. Sign in 
 One mishearing can be blamed for several feuds, when the trouble keeps flaring up. That has a limit: where the two would have gone on feuding with everything heard right, only mishearings since the previous feud count. So a feud there may be said not to come from a mishearing, though an older one shaped it.
 
 ## What's proved, and what's only tested
-`stet prove` shows that these hold for every input, taking the store's word that it saves what it's given:
+`stet prove` shows that what's listed here holds for every input. It takes the store's word that it saves what it's given, and trusts sign-in to say who is calling. Apart from playing a match, the proofs say nothing of a call that panics, which saves nothing.
+
+**Who may change what.** These are proved of every route and job, and checked again at each change.
 - Only you change your strategies and your entry, though your entry goes if its tournament is called off.
 - No entry is added, changed or removed once its tournament has closed or its closing time has come. Nor is the tournament reopened or called off, and saved results never change.
-- Only its host or an admin changes a tournament, apart from its closing on time. Its game doesn't change while anyone is entered.
-- In a match, each side makes the moves that its table gives for what it heard, and faces the given pattern from both sides. No table can make playing it crash.
-- A match's score is the sum of the payoffs in its replay. It's the same whichever side is listed first, so equal tables draw.
-- The round robin plays every pair of the tables that it's given once. Given the totals, a place is one more than the number of higher ones.
+- Only its host or an admin changes a tournament, apart from its closing on time. Its game doesn't change while anyone is entered, and it takes no more than 40 entries.
+
+That a fair request is accepted is only tested, and so is everything about accounts and invitations.
+
+**Secrets.** src/privacy.stet and src/private_changes.stet have these proofs.
+- Whatever your role, no reply or refusal about strategies, entries, tournaments or results depends on what's in anyone else's workshop or entry, including its name. Who has entered is no secret.
+- No change to a strategy, an entry or a tournament copies a secret to where others can see it, except closing. The results and matches that closing saves have each entry's name, the pattern, the replays with their blame, and figures that come from the replays.
+- Just two functions can look inside a saved strategy or entry, which the compiler checks. One does so only for its owner, and the other plays the matches.
+
+They take it as given that two tables with the same keys have the same count. They don't cover how long a reply takes, the counter at the start of an id, or that the pattern owes nothing to the entries. Of the exports for accounts, they cover just reading and changing your name. Every route is also tested, by playing a scene with two different tables and comparing what everyone else is sent, and a test fails if an export is added without being listed as proved or only tested. Whoever can read the server's disk can read every table.
+
+**Closing and the standings.**
+- Whichever route or job closes a tournament, each entrant gets one record, and each pair of them one match. That's on the tournament's payoffs and its one pattern, from both sides, and the pattern has exactly the game's number of mishearings. This is also checked at each closing.
+- In each match, both players make the moves that their own locked tables give for what they heard, under their own entries' names.
+- A match's score is the sum of the payoffs in its replay. It's the same whichever side is listed first, so equal tables draw. No table can make playing it crash.
+- The standings list each entrant once, highest total first. A total is the sum of that player's scores in the saved matches, which are the ones that the replays show. A place is one more than the number of higher totals.
+
+These cover tournaments that this build closes, and not results that an earlier one saved. It's only tested that closing happens on time, that the pattern is drawn afresh, and that the counts of shares and feuds in the standings and the winners on the home page are right.
+
+**Feuds.**
+- A replay lists every feud in each leg and nothing else, each once and from its first round to its last.
 - A mishearing that's blamed for a feud really happened in that leg, before the feud broke out.
-- If two tables wouldn't have feuded at all with everything heard right, every feud that's found in their match names a mishearing.
+- If two tables wouldn't have feuded at all with everything heard right, every feud between them names a mishearing.
 
-The compiler checks that just two functions can look inside a saved strategy or entry. One is proved to do so only for its owner, and the other plays the matches at closing. That no reply gives a table away by some other route is only tested, by playing the same scene with two different tables and comparing what everyone else is sent. Whoever can read the server's disk can read every table.
+Which mishearings are blamed, and whether any are in other matches, is only tested, against a slow model.
 
-This is checked at every closing, which saves nothing otherwise: each pair of entrants has one match, on the tournament's payoffs and its one pattern, and each is credited with that match's score.
+**The size of a closing.** It's proved that no saved leg has over 200 rounds or 67 feuds, and that no feud blames over 200 mishearings. That this fits in one change is tested: src/capacity.tests saves 780 matches that are at all of those limits, and reads one back after a restart. They take about 107 MiB, and one change may write 128 MiB. Nothing shows that the machine has the disk, memory or time for it. test/largest.py closes the largest tournament on the built server, and works out its totals again in Python. It also times one whose feuds keep flaring up, since those are the costliest to blame. Scenes show what happens when a closing on time is refused, or meets a full disk or a crash.
 
-The rest is only tested. That includes that a fair request is accepted, that closing happens on time and gives each player their own table, adding up the totals, finding feuds and choosing which mishearings to blame, and all of the page. Feuds and blame are compared with a slow model. test/largest.py closes the largest tournament on the built server, and works out its totals again in Python. It also times one whose feuds keep flaring up, since those are the costliest to blame.
+All of the page is only tested.
 
     stet prove --thorough
     stet test --thorough --scripts

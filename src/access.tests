@@ -29,7 +29,8 @@ test "each route keeps users apart" with scenarios {
 }
 
 // The test above lets a `:shared` route send anything. The next three play a scene twice, changing
-// only a secret, and fail if any route then sends an outsider something different.
+// only a secret, and fail if any route then sends an outsider something different. They cover the
+// whole server, including the routes that privacy.stet leaves out.
 test "only a host can tell what a player's email address is" with scenarios {
   set_time_limit(5m)
   two_worlds.run(play, worlds => {

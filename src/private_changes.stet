@@ -125,7 +125,7 @@ pub fn hosting_close(worlds: Worlds, staff: Staff, seen: Seen<Listing>) -> Holds
 
 // ## Arguments that are secrets themselves
 
-// Nobody else can tell that the caller has changed their workshop at all.
+// A change to the caller's workshop leaves all that anyone else can see as it was.
 fn Worlds.hides<T>(
   self,
   change: fn(edit State, edit Tx) -> T fails CallError | error.Error,
