@@ -88,7 +88,7 @@ test "a disabled player's entry stays, and plays" with scenarios {
 // ## When a closing can't be saved
 
 // Ann's Dove and Bo's Hawk are in a tournament that closes at 10:00. Returns its id.
-fn due_at_ten(admin: TestClient, ann: TestClient, bo: TestClient) -> Text {
+pub fn due_at_ten(admin: TestClient, ann: TestClient, bo: TestClient) -> Text {
   long = Game { ..cup.game, rounds: 200 }
   id = admin.send(Server.hosting.start(Details { ..cup, game: long, closes_at: today_at("10:00") }))
   enter_with(ann, id, dove)

@@ -1,14 +1,16 @@
 import test_tabs { BrowserTab, css, wait }
-import server/scenarios
+import server/scenarios { kill, start }
 import ../../share/classics { copycat, dove, grudger, hawk }
 import ../../share/feuds { avenger }
 import ../../share/game { Game }
 import ../account { joined, signed_in }
 import ../entries { enter_with }
 import ../hosting { cup, today_at }
-import ../main { play }
+import ../closing { due_at_ten }
+import ../main { play, play_cramped }
 import ../results { outcome_for, played_out, quiet_cup }
 import ../state { Details }
+import ../strategies
 
 // The cells of the row that has this text in it.
 fn row(tab: BrowserTab, table: Str, text: Str) -> Text {
@@ -53,6 +55,38 @@ test "when the host closes, a waiting player's screen turns into the results"
       expect tab.texts(css(".podium h3")) == ["ann", "Admin"]
       expect not tab.is_visible("Withdraw") and not tab.is_visible("Edit")
     }
+  })
+}
+
+test "a tournament whose closing can't be saved yet is shown as closed, and offers nothing"
+    with scenarios, test_tabs {
+  play_cramped(today_at("10:00"), () => {
+    (admin, ann, bo) = (signed_in("admin"), joined("ann"), joined("bo"))
+    id = due_at_ten(admin, ann, bo)
+    wait(today_at("09:59") - Clock.now())
+    (hosts, anns) = (admin.open_tab("/tournaments/{id}"), ann.open_tab("/tournaments/{id}"))
+    home = bo.open_tab("/")
+    editor = ann.open_tab("/workshop/{ann.send(Server.strategies.add(hawk))}")
+    expect hosts.is_visible("Call off") and editor.is_visible("Enter instead")
+
+    // Nothing is saved at 10:00, so only the clock can tell these screens.
+    wait(70s)
+    for tab in [hosts, anns] {
+      expect tab.texts(css("main button, main .button")) == []
+      expect tab.has_text(css("hgroup"), "Closed Mar 1, 2027, 10:00")
+      expect tab.has_text(css(".alert"), "The entries are locked")
+    }
+
+    expect not editor.is_visible("Enter instead")
+    expect home.texts(css(".open h3")) == []
+    expect home.texts(css(".finished li"))
+      == ["Spring Cup Mar 1, 2027 · 2 entries Waiting for results"]
+
+    kill()
+    start([])
+    wait(1m)
+    expect anns.texts(css(".podium h3")) == ["bo", "ann"]
+    expect home.is_visible("bo won with Hawk") and not home.is_visible("Waiting for results")
   })
 }
 
