@@ -1,5 +1,5 @@
 // What every player can see of a tournament.
-import server/backend { User }
+import server/backend { Tx, User }
 import ./access
 import ./account
 import ./state { State, Tournament }
@@ -47,4 +47,16 @@ export query open(user: User, db: State) -> List<Overview> {
   })
 
   found
+}
+
+// ## For the proofs
+
+// A tournament is shown as open just when the server would let its entries change, and its controls
+// are offered just when the server would let this user work them.
+pub proof fn shows_what_is_allowed(db: State, user: User, tx: Tx, id: Text) {
+  require user.id == tx.user_id and user.role == tx.role
+  claim if one(user, db, id) returns shown {
+    (shown.closed_at is none) == (access.tournament_to_enter(db, tx, id) returns _)
+      and shown.may_run == (access.tournament_to_run(db, tx, id) returns _)
+  }
 }
