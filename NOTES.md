@@ -37,7 +37,7 @@ None.
 - Closing shows each entry's name and its moves. A patient reader may guess a table from those, and from what's blamed, which is worked out from the hidden tables. That's acceptable.
 - A host who wants another game once someone has entered can call the tournament off and start a new one.
 - A tournament takes up to 40 entries. It closes by itself if it has a closing time, however few have entered. Its host can close it sooner, once there are two.
-- If a closing on time can't be saved, as when the disk is full, it's tried again at least once a minute, and counts as having closed at its time. Until then there are no results and it's still listed as open, but its entries are locked, and nobody can change it, close it or call it off.
+- If a closing on time can't be saved, as when the disk is full, it's tried again at least once a minute, and counts as having closed at its time. Until then it's shown as closed and waiting for results. Its entries are locked, and nobody can change it, close it or call it off.
 - Players with equal totals share a place, and the next place is skipped.
 - If a player is disabled, their entries stay and play.
 - An invitation can be withdrawn until it's accepted, which ends its link and frees its address. A host can only withdraw a player's.

@@ -13,8 +13,9 @@ import ./state { Details }
 import ./tournaments
 import ./strategies
 
+// When it closed, or none until its results have been saved.
 fn closed_at(client: TestClient, id: Str) -> Moment? {
-  client.send(Server.tournaments.one(id)).closed_at
+  client.send(Server.results.finished(none)).items.first_where(it => it.listing.id == id)?.closed_at
 }
 
 test "its host closes a tournament once it has two entries, and that's final" with scenarios {
@@ -117,6 +118,9 @@ test "a closing on time that's refused leaves the entries locked, and is tried u
     expect closed_at(ann, empty) == today_at("10:01")
     expect closed_at(ann, id) is none and ann.send(Server.results.outcome(id)) is none
     expect stored_rows("matches").is_empty()
+    expect ann.send(Server.tournaments.one(id)).closed_at == today_at("10:00")
+    expect ann.send(Server.tournaments.open()).is_empty()
+    expect ann.send(Server.tournaments.awaiting_results()).map(it => it.listing.id) == [id]
     _ = ann.send(Server.strategies.add(dove))
 
     locked = "This tournament has closed, so its entries are locked."

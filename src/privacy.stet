@@ -2,7 +2,7 @@
 // proof calls an export on two states that look alike to that user. Nothing here is ever run.
 import calls { CallError }
 import error
-import server/backend { User }
+import server/backend { Now, User }
 import ./access
 import ./account
 import ./entries
@@ -103,17 +103,24 @@ pub fn entries_entrants(one: State, other: State, user: User, id: Text) -> Holds
   agree(one, other, user, db => entries.entrants(user, db, id))
 }
 
-pub fn tournaments_one(one: State, other: State, user: User, id: Text) -> Holds {
+pub fn tournaments_one(one: State, other: State, user: User, now: Now, id: Text) -> Holds {
   claim result
 
-  agree(one, other, user, db => tournaments.one(user, db, id))
+  agree(one, other, user, db => tournaments.one(user, db, now, id))
 }
 
-pub fn tournaments_open(one: State, other: State, user: User) -> Holds {
+pub fn tournaments_open(one: State, other: State, user: User, now: Now) -> Holds {
   claim result
 
-  proof same_overviews(one, other, user)
-  agree(one, other, user, db => tournaments.open(user, db))
+  proof same_overviews(one, other, user, now)
+  agree(one, other, user, db => tournaments.open(user, db, now))
+}
+
+pub fn tournaments_awaiting_results(one: State, other: State, user: User, now: Now) -> Holds {
+  claim result
+
+  proof same_overviews(one, other, user, now)
+  agree(one, other, user, db => tournaments.awaiting_results(user, db, now))
 }
 
 pub fn results_outcome(one: State, other: State, user: User, id: Text) -> Holds {
@@ -156,12 +163,12 @@ proof fn same_keys(one: [(Text, Text)], other: [(Text, Text)]) {
   }
 }
 
-proof fn same_overviews(one: State, other: State, user: User) {
+proof fn same_overviews(one: State, other: State, user: User, now: Moment) {
   claim if start_alike(one, other, user.id) {
     every id: Text {
       every saved: Tournament {
-        if tournaments.overview(one, user, id, saved) returns first
-            and tournaments.overview(other, user, id, saved) returns second {
+        if tournaments.overview(one, user, now, id, saved) returns first
+            and tournaments.overview(other, user, now, id, saved) returns second {
           identical(first, second)
         }
       }

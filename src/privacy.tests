@@ -8,7 +8,7 @@ const proved = """
   hosting/call_off hosting/close hosting/start hosting/update
   results/finished results/outcome results/replay
   strategies/add strategies/delete strategies/mine strategies/one strategies/update
-  tournaments/one tournaments/open
+  tournaments/awaiting_results tournaments/one tournaments/open
   """
 
 // These are about accounts. They can't look inside a strategy or an entry, and access.tests tries

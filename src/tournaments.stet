@@ -1,5 +1,5 @@
 // What every player can see of a tournament.
-import server/backend { Tx, User }
+import server/backend { Now, Tx, User }
 import ./access
 import ./account
 import ./state { State, Tournament }
@@ -9,6 +9,7 @@ pub type Details = state.Details
 // A tournament as someone saw it when they decided something about it.
 pub data Listing { key id: Text, details: Details, entry_count: Int }
 
+// `closed_at` is set from its closing time on, even if its results haven't been saved yet.
 pub data Overview {
   listing: Listing,
   host: Text,
@@ -21,26 +22,36 @@ pub fn listing(db: State, id: Str, saved: Tournament) -> Listing {
   Listing { id, details: saved.details, entry_count: db.entries.count_under(id) }
 }
 
-pub fn overview(db: State, user: User, id: Str, saved: Tournament) -> Overview {
+pub fn overview(db: State, user: User, now: Moment, id: Str, saved: Tournament) -> Overview {
+  is_open = saved.is_open(now)
   Overview {
     listing: listing(db, id, saved),
     host: account.name_of(db, saved.host_id),
-    closed_at: saved.closed_at,
+    closed_at: if is_open { none } else { saved.closed_at else saved.details.closes_at },
     has_entered: db.entries.has((id, user.id)),
-    may_run: saved.closed_at is none and access.may_run(user.id, user.role, saved),
+    may_run: is_open and access.may_run(user.id, user.role, saved),
   }
 }
 
-export query one(user: User, db: State, id: Text) -> Overview {
-  overview(db, user, id, access.tournament(db, id))
+export query one(user: User, db: State, now: Now, id: Text) -> Overview {
+  overview(db, user, now, id, access.tournament(db, id))
+}
+
+export query open(user: User, db: State, now: Now) -> List<Overview> {
+  unplayed(db, user, now).filter(it => it.closed_at is none)
+}
+
+// Those whose closing time has come. One only stays here for long if its closing can't be saved.
+export query awaiting_results(user: User, db: State, now: Now) -> List<Overview> {
+  unplayed(db, user, now).filter(it => it.closed_at is not none)
 }
 
 // The one that closes soonest is first, and those with no closing time are last.
-export query open(user: User, db: State) -> List<Overview> {
+fn unplayed(db: State, user: User, now: Moment) -> List<Overview> {
   var found = db.tournaments
     .all_by(it => it.open)
     .to_list()
-    .map(((id, saved)) => overview(db, user, id, saved))
+    .map(((id, saved)) => overview(db, user, now, id, saved))
   found.sort_by(it => {
     closes_at = it.listing.details.closes_at
     (closes_at is none, closes_at else Moment.epoch())
@@ -55,7 +66,7 @@ export query open(user: User, db: State) -> List<Overview> {
 // are offered just when the server would let this user work them.
 pub proof fn shows_what_is_allowed(db: State, user: User, tx: Tx, id: Text) {
   require user.id == tx.user_id and user.role == tx.role
-  claim if one(user, db, id) returns shown {
+  claim if one(user, db, tx.now, id) returns shown {
     (shown.closed_at is none) == (access.tournament_to_enter(db, tx, id) returns _)
       and shown.may_run == (access.tournament_to_run(db, tx, id) returns _)
   }

@@ -4,7 +4,7 @@ import locale
 import widgets/relative_time { RelativeTime }
 import ../../src/account
 import ../../src/results { Finished }
-import ../../src/tournaments { Overview }
+import ../../src/tournaments { Listing, Overview }
 import ./layout { Shell }
 import ./standings { ordinal }
 import ./tournament_screen { entry_count }
@@ -12,6 +12,7 @@ import ./tournament_screen { entry_count }
 view Home(before: Text? = none) at "/" in Shell {
   live is_host = await Server.account.is_staff()
   live open = await Server.tournaments.open()
+  live awaiting = await Server.tournaments.awaiting_results()
   live finished = await Server.results.finished(before)
 
   <title>"Tournaments"</title>
@@ -38,10 +39,11 @@ view Home(before: Text? = none) at "/" in Shell {
     </ul>
     <section>
       <h2>"Results"</h2>
-      if @finished.items.is_empty() {
+      if @finished.items.is_empty() and @awaiting.is_empty() {
         <p class="empty">"Standings and replays appear here when a tournament closes."</p>
       }
       <ul class="list finished">
+        for shown in @awaiting key shown.listing.id { <AwaitingRow shown={shown}/> }
         for past in @finished.items key past.listing.id { <FinishedRow past={past}/> }
       </ul>
       <nav class="row">
@@ -77,12 +79,25 @@ view OpenCard(shown: Overview) {
   </li>
 }
 
+view ClosedHeading(listing: Listing, closed_at: Moment) {
+  <div>
+    <a href="/tournaments/{listing.id}">{listing.details.title}</a>
+    <small>"{locale.moment_date(closed_at)} · {entry_count(listing)}"</small>
+  </div>
+}
+
+view AwaitingRow(shown: Overview) {
+  closed_at = shown.closed_at else panic("only a closed tournament awaits its results")
+
+  <li>
+    <ClosedHeading listing={shown.listing} closed_at={closed_at}/>
+    <span class="muted">"Waiting for results"</span>
+  </li>
+}
+
 view FinishedRow(past: Finished) {
   <li>
-    <div>
-      <a href="/tournaments/{past.listing.id}">{past.listing.details.title}</a>
-      <small>"{locale.moment_date(past.closed_at)} · {entry_count(past.listing)}"</small>
-    </div>
+    <ClosedHeading listing={past.listing} closed_at={past.closed_at}/>
     if past.listing.entry_count < 2 {
       <span class="muted">"No matches were played"</span>
     } else {

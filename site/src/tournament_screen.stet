@@ -35,6 +35,12 @@ view TournamentScreen(id: Text) at "/tournaments/{id}" in Shell {
     if not @details.blurb.is_blank() { <p class="blurb">{@details.blurb}</p> }
     if @outcome is some(outcome) {
       <Results id={id} outcome={outcome} played={@details.game} entry={@entry}/>
+    } else if @shown.closed_at is not none {
+      <p class="alert">
+        "The entries are locked. The results will appear here once the matches have been played."
+      </p>
+      <GameCard shown={@details.game}/>
+      <Entrants entrants={@entrants}/>
     } else {
       <div class="halves">
         <EntryCard listing={@shown.listing} entry={@entry} mine={@mine}/>
