@@ -6,7 +6,7 @@ import server/two_worlds
 import ../share/classics { copycat, dove, grudger }
 import ../share/strategy { Row, Strategy, StrategyName }
 import ./account { joined, signed_in }
-import ./entries { enter_with }
+import ./entries { enter_with, seen_entry }
 import ./hosting { cup, seen_by }
 import ./main { play }
 import ./people { id_of, invited }
@@ -35,7 +35,10 @@ test "only a host can tell what a player's email address is" with scenarios {
   set_time_limit(5m)
   two_worlds.run(play, worlds => {
     (admin, (bo, _)) = (signed_in("admin"), invited("bo"))
-    _ = bo.send(Server.strategies.add(dove))
+    id = admin.send(Server.hosting.start(cup))
+    for player in [copy admin, copy bo] { enter_with(player, id, dove) }
+    bo.send(Server.entries.withdraw(id, seen_entry(bo, id)))
+    enter_with(bo, id, dove)
     _ = worlds.secretly_either(
       owner: admin,
       outsiders: [bo, anonymous()],

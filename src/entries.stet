@@ -63,7 +63,8 @@ export mutation withdraw(
   seen: Seen<OwnEntry>,
 ) {
   _ = access.tournament_to_enter(db, tx, tournament_id)
-  entry = mine(user, db, tournament_id) else return
+  entry = mine(user, db, tournament_id)
+    else fail calls.not_found("You have no entry in this tournament. It may have been withdrawn.")
   seen.check_unchanged(entry)
   db.entries.remove((tournament_id, tx.user_id))
 }

@@ -41,6 +41,8 @@ test "a player has one entry, which they can replace and withdraw" with scenario
       and e.message.contains("changed since you saw it")
     ann.send(Server.entries.withdraw(id, seen_entry(ann, id)))
     expect ann.send(Server.entries.entrants(id)) == [Entrant { name: "bo", is_me: false }]
+    expect ann.send(Server.entries.withdraw(id, seen_entry(bo, id))) fails e
+      and e.kind is :not_found
   })
 }
 
