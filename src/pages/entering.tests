@@ -74,3 +74,23 @@ test "a player whose entry arrives after closing is told so" with scenarios, tes
     expect ann.send(Server.entries.mine(id)) is none
   })
 }
+
+test "a press that arrives late doesn't replace an entry that was made since"
+    with scenarios, test_tabs {
+  play(() => {
+    ann = joined("ann")
+    id = signed_in("admin").send(Server.hosting.start(cup))
+    dove_id = ann.send(Server.strategies.add(dove))
+    tab = ann.open_tab(each("/tournaments/{id}", "/workshop/{dove_id}"))
+    tab.set_network(:late_request(5s))
+    tab.click("Enter")
+    enter_with(ann, id, hawk)  // on another device
+    tab.set_network(:ok)
+    wait(10s)
+    expect ann.send(Server.entries.mine(id))?.strategy == hawk
+    expect tab.has_text(css("body"), "Your entry has changed since you saw it.")
+
+    tab.click("Enter instead")
+    expect ann.send(Server.entries.mine(id))?.strategy == dove
+  })
+}
