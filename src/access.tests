@@ -6,7 +6,7 @@ import server/two_worlds
 import ../share/classics { copycat, dove, grudger }
 import ../share/strategy { Row, Strategy, StrategyName }
 import ./account { joined, signed_in }
-import ./entries { enter_with, seen_entry }
+import ./entries { enter_with, no_entry, seen_entry }
 import ./hosting { cup, seen_by }
 import ./main { play }
 import ./people { id_of, invited }
@@ -67,7 +67,12 @@ fn enter_either(
   )
 
   ann.send(
-    Server.entries.enter(id, Seen.of(cup.game), Seen.of(ann.send(Server.strategies.mine())[0]))
+    Server.entries.enter(
+      id,
+      Seen.of(cup.game),
+      Seen.of(ann.send(Server.strategies.mine())[0]),
+      no_entry(),
+    )
   )
   (rivals, id)
 }

@@ -4,7 +4,7 @@ import server/scenarios { TestClient, checkpoint, kill, set_disk_fault, start, s
 import ../share/classics { dove, hawk }
 import ../share/game { Game }
 import ./account { joined, signed_in }
-import ./entries { enter_with, saved, seen_entry }
+import ./entries { enter_with, no_entry, saved, seen_entry }
 import ./hosting { cup, seen_by, today_at }
 import ./main { play, play_cramped }
 import ./people { invited }
@@ -124,7 +124,8 @@ test "a closing on time that's refused leaves the entries locked, and is tried u
     _ = ann.send(Server.strategies.add(dove))
 
     locked = "This tournament has closed, so its entries are locked."
-    expect ann.send(Server.entries.enter(id, Seen.of(details.game), replacement)) fails e
+    entry = Seen.of(ann.send(Server.entries.mine(id)))
+    expect ann.send(Server.entries.enter(id, Seen.of(details.game), replacement, entry)) fails e
       and e.message == locked
     expect ann.send(Server.entries.withdraw(id, seen_entry(ann, id))) fails e
       and e.message == locked
@@ -182,8 +183,9 @@ test "an entry that's replaced as the host closes either plays or is refused" wi
     id = admin.send(Server.hosting.start(cup))
     enter_with(admin, id, dove)
     enter_with(ann, id, dove)
+    entry = Seen.of(ann.send(Server.entries.mine(id)))
     calls_at_once = [
-      ann.new_call(Server.entries.enter(id, Seen.of(cup.game), saved(ann, hawk))),
+      ann.new_call(Server.entries.enter(id, Seen.of(cup.game), saved(ann, hawk), entry)),
       admin.new_call(Server.hosting.close(seen_by(admin, id))),
       admin.new_call(Server.hosting.close(seen_by(admin, id))),
     ]
@@ -202,7 +204,7 @@ test "if a player enters as the host changes the game, just one of them succeeds
     (admin, ann) = (signed_in("admin"), joined("ann"))
     id = admin.send(Server.hosting.start(cup))
     calls_at_once = [
-      ann.new_call(Server.entries.enter(id, Seen.of(cup.game), saved(ann, hawk))),
+      ann.new_call(Server.entries.enter(id, Seen.of(cup.game), saved(ann, hawk), no_entry())),
       admin.new_call(Server.hosting.update(id, Edit.of(cup, quiet_cup))),
     ]
 
@@ -227,7 +229,7 @@ test "of two who want the last place, one gets it, and all 40 then play" with sc
     for player in players[2..] { enter_with(player, id, dove) }
     calls_at_once = players[..2].map(
       player => player.new_call(
-        Server.entries.enter(id, Seen.of(quiet_cup.game), saved(player, dove))
+        Server.entries.enter(id, Seen.of(quiet_cup.game), saved(player, dove), no_entry())
       )
     )
     replies = tasks.map_index(2, i => calls_at_once[i].send())

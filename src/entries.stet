@@ -36,7 +36,13 @@ export mutation enter(
   tournament_id: Text,
   game: Seen<Game>,
   chosen: Seen<SavedStrategy>,
+  replacing: Seen<OwnEntry?>,
 ) {
+  // Nobody loses an entry that they weren't looking at.
+  claim if succeeds and mine(user, old db, tournament_id) returns earlier {
+    earlier == replacing.value
+  }
+
   tournament = access.tournament_to_enter(db, tx, tournament_id)
   game.check_unchanged(
     tournament.details.game,
@@ -62,6 +68,8 @@ export mutation withdraw(
   tournament_id: Text,
   seen: Seen<OwnEntry>,
 ) {
+  claim if succeeds and mine(user, old db, tournament_id) returns earlier { earlier == seen.value }
+
   _ = access.tournament_to_enter(db, tx, tournament_id)
   entry = mine(user, db, tournament_id)
     else fail calls.not_found("You have no entry in this tournament. It may have been withdrawn.")

@@ -14,8 +14,11 @@ pub fn saved(player: TestClient, strategy: Strategy) -> Seen<SavedStrategy> {
 // Saves a strategy and enters it, as someone whose screen is up to date.
 pub fn enter_with(player: TestClient, id: Str, strategy: Strategy) {
   shown = player.send(Server.tournaments.one(id)).listing.details.game
-  player.send(Server.entries.enter(id, Seen.of(shown), saved(player, strategy)))
+  entry = Seen.of(player.send(Server.entries.mine(id)))
+  player.send(Server.entries.enter(id, Seen.of(shown), saved(player, strategy), entry))
 }
+
+pub fn no_entry() -> Seen<OwnEntry?> { Seen.of(none) }
 
 pub fn seen_entry(player: TestClient, id: Str) -> Seen<OwnEntry> {
   Seen.of(player.send(Server.entries.mine(id)) else panic("they haven't entered"))
@@ -51,11 +54,11 @@ test "nobody can enter someone else's strategy, or a table that they haven't sav
     (admin, ann) = (signed_in("admin"), joined("ann"))
     id = admin.send(Server.hosting.start(cup))
     anns = saved(ann, dove)
-    expect admin.send(Server.entries.enter(id, Seen.of(cup.game), anns)) fails e
+    expect admin.send(Server.entries.enter(id, Seen.of(cup.game), anns, no_entry())) fails e
       and e.kind is :not_found
 
     forged = Seen.of(SavedStrategy { ..anns.value, strategy: hawk })
-    expect ann.send(Server.entries.enter(id, Seen.of(cup.game), forged)) fails e
+    expect ann.send(Server.entries.enter(id, Seen.of(cup.game), forged, no_entry())) fails e
       and e.message.contains("changed since you saw it")
   })
 }
@@ -70,8 +73,9 @@ test "nobody ends up in a game other than the one that they saw" with scenarios 
 
     ann.send(Server.entries.withdraw(id, seen_entry(ann, id)))
     _ = admin.send(Server.hosting.update(id, noisier()))
-    expect ann.send(Server.entries.enter(id, Seen.of(cup.game), saved(ann, dove))) fails e
-      and e.message.contains("The host has just changed the game")
+    expect ann.send(
+      Server.entries.enter(id, Seen.of(cup.game), saved(ann, dove), no_entry())
+    ) fails e and e.message.contains("The host has just changed the game")
   })
 }
 
@@ -112,7 +116,7 @@ test "editing or deleting a strategy leaves its entry as it was" with scenarios 
     ann = joined("ann")
     id = signed_in("admin").send(Server.hosting.start(cup))
     chosen = saved(ann, dove)
-    ann.send(Server.entries.enter(id, Seen.of(cup.game), chosen))
+    ann.send(Server.entries.enter(id, Seen.of(cup.game), chosen, no_entry()))
     _ = ann.send(Server.strategies.update(chosen.value.id, Edit.of(dove, hawk)))
     ann.send(Server.strategies.delete(Seen.of(SavedStrategy { ..chosen.value, strategy: hawk })))
     expect ann.send(Server.entries.mine(id))?.strategy == dove

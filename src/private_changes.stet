@@ -83,10 +83,13 @@ pub fn entries_enter(
   id: Text,
   game: Seen<Game>,
   chosen: Seen<SavedStrategy>,
+  replacing: Seen<OwnEntry?>,
 ) -> Holds {
   claim result
 
-  worlds.agree((db, tx) => entries.enter(worlds.user, edit db, edit tx, id, game, chosen))
+  worlds.agree(
+    (db, tx) => entries.enter(worlds.user, edit db, edit tx, id, game, chosen, replacing)
+  )
 }
 
 pub fn entries_withdraw(worlds: Worlds, id: Text, seen: Seen<OwnEntry>) -> Holds {
@@ -158,12 +161,19 @@ pub fn what_is_entered_is_hidden(
   id: Text,
   game: Seen<Game>,
   chosen: (Seen<SavedStrategy>, Seen<SavedStrategy>),
+  replacing: (Seen<OwnEntry?>, Seen<OwnEntry?>),
 ) -> Holds {
   claim result
 
   Worlds { one, other, tx: start, user, viewer_id } = worlds
-  first = run(one, start, (db, tx) => entries.enter(user, edit db, edit tx, id, game, chosen.0))
-  second = run(other, start, (db, tx) => entries.enter(user, edit db, edit tx, id, game, chosen.1))
+  first = run(one, start, (db, tx) => {
+    entries.enter(user, edit db, edit tx, id, game, chosen.0, replacing.0)
+  })
+
+  second = run(other, start, (db, tx) => {
+    entries.enter(user, edit db, edit tx, id, game, chosen.1, replacing.1)
+  })
+
   proof_only(viewer_id == user.id or worlds.stay_alike(first, second))
 }
 

@@ -112,7 +112,7 @@ def fill_and_close(admin, players, tables):
     for name, rows in tables.items():
         player, strategy = players[name], {"name": name, "rows": rows}
         chosen = {"id": player.call("strategies/add", strategy=strategy), "strategy": strategy}
-        player.call("entries/enter", tournament_id=tournament, game=GAME, chosen=chosen)
+        player.call("entries/enter", tournament_id=tournament, game=GAME, chosen=chosen, replacing=None)
 
     began = time.monotonic()
     admin.call("hosting/close", seen=admin.call("tournaments/one", id=tournament)["listing"])

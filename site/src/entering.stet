@@ -81,13 +81,14 @@ view Chooser(listing: Listing, entry: OwnEntry?, mine: List<SavedStrategy>) {
 view EnterButton(listing: Listing, entry: OwnEntry?, chosen: SavedStrategy, ...button) {
   live game_shown = calls.deciding_on(listing.details.game)
   live choice = calls.deciding_on(chosen)
+  live replacing = calls.deciding_on(entry)
 
   if entry == OwnEntry { strategy_id: chosen.id, strategy: chosen.strategy } {
     <span class="badge success"><Icon name={icons.check}/>"Entered"</span>
   } else {
     <button
       on.click={
-        await Server.entries.enter(listing.id, @game_shown.seen, @choice.seen)
+        await Server.entries.enter(listing.id, @game_shown.seen, @choice.seen, @replacing.seen)
         toasts.show("{chosen.strategy.name} is entered in {listing.details.title}.", kind: :success)
       }
       ...
