@@ -33,6 +33,7 @@ None.
 - A feud is two or more rounds in a row without both sides sharing, in which each side grabs at least once.
 - A feud breaks out in the round by which it has met that test. It's a misunderstanding if that round would have been in no feud, had both sides heard everything right since the previous feud. The mishearings that changed its moves up to that round are blamed, but not earlier ones that canceled out. Where either of two would have led to the same moves, the later one is.
 - A feud with nothing blamed by that rule is still a misunderstanding if, with the whole leg heard right, no feud would have been going on in or after the round in which it broke out. Its mishearings are chosen in the same way, but from the start of the leg, so one mishearing can be behind several feuds. Each is still a separate feud, with its own length.
+- Entering or withdrawing is refused if the player's entry has changed since their screen showed it, as from another device.
 - An entry is a copy. Editing or deleting the strategy afterwards leaves the entry as it was.
 - Closing shows each entry's name and its moves. A patient reader may guess a table from those, and from what's blamed, which is worked out from the hidden tables. That's acceptable.
 - A host who wants another game once someone has entered can call the tournament off and start a new one.

@@ -28,7 +28,7 @@ export query entrants(user: User, db: State, tournament_id: Text) -> List<Entran
 }
 
 // This replaces the player's earlier entry, if they have one. They enter the table that they saw,
-// in the game that they saw, or else nothing.
+// in the game that they saw and in place of the entry that they saw, or else nothing.
 export mutation enter(
   user: User,
   edit db: State,
@@ -52,6 +52,10 @@ export mutation enter(
   id = chosen.value.id
   strategy = access.own_strategy(db, user, id)
   chosen.check_unchanged(SavedStrategy { id, strategy })
+  replacing.check_unchanged(
+    mine(user, db, tournament_id),
+    message: "Your entry has changed since you saw it. Have another look before you enter.",
+  )
 
   key = (copy tournament_id, copy tx.user_id)
   if not db.entries.has(key) and db.entries.count_under(tournament_id) >= max_entries {

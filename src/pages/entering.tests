@@ -90,6 +90,7 @@ test "a press that arrives late doesn't replace an entry that was made since"
     expect ann.send(Server.entries.mine(id))?.strategy == hawk
     expect tab.has_text(css("body"), "Your entry has changed since you saw it.")
 
+    if tab.is_visible("Strategy to enter") { tab.type("Strategy to enter", "Dove") }
     tab.click("Enter instead")
     expect ann.send(Server.entries.mine(id))?.strategy == dove
   })

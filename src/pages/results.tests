@@ -1,11 +1,12 @@
 import test_tabs { BrowserTab, css, wait }
-import server/scenarios { kill, start }
+import server/scenarios { TestClient, kill, start }
 import ../../share/classics { copycat, dove, grudger, hawk }
 import ../../share/feuds { avenger }
 import ../../share/game { Game }
+import ../../share/strategy { Strategy }
 import ../account { joined, signed_in }
 import ../entries { enter_with }
-import ../hosting { cup, today_at }
+import ../hosting { cup, seen_by, today_at }
 import ../closing { due_at_ten }
 import ../main { play, play_cramped }
 import ../results { outcome_for, played_out, quiet_cup }
@@ -170,14 +171,28 @@ test "a replay marks the mishearing behind a feud, from each side in turn"
   })
 }
 
+// Plays tournaments with one mishearing until it falls in round `latest` or before. Returns that
+// tournament's id, and the round.
+fn with_early_slip(latest: Int, field: [(TestClient, Strategy)]) -> (Text, Int) {
+  admin = signed_in("admin")
+  one_slip = Details { ..cup, game: Game { ..cup.game, percent_misheard: 1 } }
+  loop {
+    id = admin.send(Server.hosting.start(one_slip))
+    for (player, strategy) in field { enter_with(player, id, strategy) }
+    admin.send(Server.hosting.close(seen_by(admin, id)))
+    at = outcome_for(admin, id).pattern.find_where(it => it.left or it.right)
+      else panic("there's one")
+    if at <= latest { return (id, at) }
+  }
+}
+
 test "a feud that flares up again is explained, shaded and counted as a misunderstanding"
     with scenarios, test_tabs {
   play(() => {
-    one_slip = Details { ..cup, game: Game { ..cup.game, percent_misheard: 1 } }
-    (id, players) = played_out(one_slip, [("ann", copycat), ("bo", avenger)])
-    at = outcome_for(players[0], id).pattern.find_where(it => it.left or it.right)
-      else panic("there's one")
-    expect at <= 43  // Any later, and no feud would have time to flare up again.
+    players = [joined("ann"), joined("bo")]
+
+    // Any later, and no feud would have time to flare up again.
+    (id, at) = with_early_slip(43, [(copy players[0], copycat), (copy players[1], avenger)])
 
     // They feud for two rounds in every three, and begin a round sooner if Avenger mishears.
     (anns, bos) = ((48 - at) / 3, (49 - at) / 3)
