@@ -2,10 +2,12 @@ import test_tabs { BrowserTab, css, wait }
 import server/scenarios
 import ../../share/classics { copycat, hawk }
 import ../../share/feuds { avenger }
+import ../../share/game { Game }
 import ../account { joined, signed_in }
-import ../hosting
+import ../hosting { cup, seen_by }
 import ../main { play }
 import ../results { quiet_cup }
+import ../state { Details }
 import ../strategies
 
 // Ann has Copycat open, and also has a Hawk. The open tournament has 10 rounds and no mishearing.
@@ -79,5 +81,27 @@ test "in practice too, a feud that flares up again is a misunderstanding"
     expect reasons[..5] == List.filled(5, "Copycat misheard a share as a grab in round 13.")
     expect reasons.all(reason => reason.contains("misheard"))
     expect tab.count(css(".tape .misunderstanding")) == tab.count(css(".tape .feud"))
+  })
+}
+
+// ## When the game changes under a player
+
+fn cup_of(rounds: game.RoundCount) -> Details {
+  Details { ..cup, game: Game { ..cup.game, rounds } }
+}
+
+test "practice goes on with the usual game if its tournament is called off"
+    with scenarios, test_tabs {
+  play(() => {
+    (admin, ann) = (signed_in("admin"), joined("ann"))
+    id = admin.send(Server.hosting.start(cup_of(200)))
+    tab = ann.open_tab("/workshop/{ann.send(Server.strategies.add(copycat))}")
+    tab.click("Watch against Hawk")
+    tab.type("Round", "150")
+    admin.send(Server.hosting.call_off(seen_by(admin, id)))
+    wait(3s)
+    expect tab.count(css(".tape .round")) == 50 and tab.is_visible("Round 1")
+    tab.click("Close")
+    expect tab.texts(css(".practice option:checked")) == ["The usual game"]
   })
 }
