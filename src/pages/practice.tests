@@ -1,10 +1,11 @@
+import calls { Edit }
 import test_tabs { BrowserTab, css, wait }
 import server/scenarios
 import ../../share/classics { copycat, hawk }
 import ../../share/feuds { avenger }
 import ../../share/game { Game }
 import ../account { joined, signed_in }
-import ../hosting { cup, seen_by }
+import ../hosting { cup, seen_by, today_at }
 import ../main { play }
 import ../results { quiet_cup }
 import ../state { Details }
@@ -103,5 +104,44 @@ test "practice goes on with the usual game if its tournament is called off"
     expect tab.count(css(".tape .round")) == 50 and tab.is_visible("Round 1")
     tab.click("Close")
     expect tab.texts(css(".practice option:checked")) == ["The usual game"]
+  })
+}
+
+type Upset = call_off | close | set_rounds(game.RoundCount)
+
+test "whatever becomes of its tournament, practice shows a round of the game that it names"
+    with scenarios, test_tabs {
+  set_time_limit(2m)
+  play(() => {
+    (admin, ann) = (signed_in("admin"), joined("ann"))
+    details = Details { ..cup_of(60), closes_at: today_at("10:00") }
+    id = admin.send(Server.hosting.start(details))
+    wait(59m)
+    tab = ann.open_tab("/workshop/{ann.send(Server.strategies.add(copycat))}")
+    tab.click("Watch against Hawk")
+    tab.type("Round", each("10", "60"))
+    if each(false, true) { tab.click("Play") }
+
+    upset = each(Upset.call_off, :close, :set_rounds(10), :set_rounds(59), :set_rounds(70))
+    match upset {
+      :call_off => admin.send(Server.hosting.call_off(seen_by(admin, id)))
+      :close => wait(1m)
+      :set_rounds(rounds) => {
+        changed = Details { ..details, game: cup_of(rounds).game }
+        _ = admin.send(Server.hosting.update(id, Edit.of(details, changed)))
+      }
+    }
+
+    wait(3s)
+    (name, length) = if upset is :set_rounds(rounds) {
+      ("Spring Cup", rounds)
+    } else {
+      ("The usual game", 50)
+    }
+
+    expect tab.count(css(".tape .round")) == length and tab.count(css(".tape .current")) == 1
+    expect tab.is_visible("Round {tab.value("Round")}")
+    tab.click("Close")
+    expect tab.texts(css(".practice option:checked")) == [name]
   })
 }
