@@ -48,7 +48,8 @@ pub view Practice(rows: Rows, others: List<SavedStrategy>, open: List<Listing>) 
   var tournament_id: Text = open.first()?.id else ""
   var seed: u64 = 1
   var watching: Text? = none
-  live chosen = open.first_where(it => it.id == @tournament_id)?.details.game else game.usual
+  live tournament = open.first_where(it => it.id == @tournament_id)  // none once it has closed
+  live chosen = @tournament?.details.game else game.usual
   live pattern = mishearing.draw(@chosen, @seed)
   live bouts = partners(rows, others)
     .map(it => (it, matches.play_match(rows, it.rows, @chosen.payoffs, @pattern)))
@@ -73,7 +74,11 @@ pub view Practice(rows: Rows, others: List<SavedStrategy>, open: List<Listing>) 
         </p>
       </hgroup>
       <div class="row">
-        <select aria-label="Game to practice" value={edit @tournament_id}>
+        <select
+          aria-label="Game to practice"
+          value={@tournament?.id else ""}
+          on.change={@tournament_id = value}
+        >
           for listing in open {
             <option value={listing.id}>{listing.details.title}</option>
           }

@@ -40,8 +40,9 @@ pub view MatchReplay(played: Match, names: Pair<Text>, own: OwnTable?) {
       }
     </tabs.Tabs>
     <tabs.Panel id="legs">
+      // In practice the game can change, and the round that was showing may then be gone.
       <LegReplay
-        key={@half}
+        key={(@half, played.first_leg.rounds.size)}
         leg={leg_of(played, @half)}
         payoffs={played.payoffs}
         names={names}
