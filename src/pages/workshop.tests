@@ -1,6 +1,6 @@
 import test_tabs { css, wait }
 import server/scenarios
-import ../../share/classics { copycat, forgiver }
+import ../../share/classics { copycat, forgiver, tester }
 import ../../share/strategy { Row }
 import ../account { joined }
 import ../main { play }
@@ -108,5 +108,16 @@ test "a second tab's save is kept beside this one's change to another part"
     tab.click("Save")
     saved = ann.send(Server.strategies.one(id)).strategy
     expect saved.name == "Mirror" and saved.rows.size == 3
+  })
+}
+
+// ## Keeping a player's work
+
+test "a double click on Remove takes just that state" with scenarios, test_tabs {
+  play(() => {
+    ann = joined("ann")
+    tab = ann.open_tab("/workshop/{ann.send(Server.strategies.add(tester))}")
+    tab.double_click("Remove B")
+    expect tab.texts(css("figure .name")) == ["Poke", "Behave", "Cross"]
   })
 }
