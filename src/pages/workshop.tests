@@ -121,3 +121,19 @@ test "a double click on Remove takes just that state" with scenarios, test_tabs 
     expect tab.texts(css("figure .name")) == ["Poke", "Behave", "Cross"]
   })
 }
+
+test "a double click on any of a table's buttons does what one click does"
+    with scenarios, test_tabs {
+  play(() => {
+    ann = joined("ann")
+    id = ann.send(Server.strategies.add(tester))
+    (once, twice) =
+      (ann.open_tab("/workshop/{id}"), ann.open_tab("/workshop/{id}", browser: "phone"))
+    button =
+      each("Remove A", "Remove C", "Remove D", "Start in B", "Start in D", "B grabs", "Add a state")
+    once.click(button)
+    twice.double_click(button)
+    expect twice.attribute(css("figure svg"), "aria-label")
+      == once.attribute(css("figure svg"), "aria-label")
+  })
+}
