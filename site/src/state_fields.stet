@@ -9,6 +9,11 @@ import ./table_edits
 pub view StateFields(edit draft: Draft<Rows>, rows: Rows) {
   live reachable = table_edits.reachable(rows)
 
+  // States are drawn by position, so the second half of a double click would land on another one.
+  fn rearrange(click: PointerEvent, new_rows: Rows) {
+    if click.click_count <= 1 { @draft.set(new_rows) }
+  }
+
   <div class="states" tabindex="-1">
     <div class="state headings muted" aria-hidden="true">
       <span>"State"</span>
@@ -29,7 +34,7 @@ pub view StateFields(edit draft: Draft<Rows>, rows: Rows) {
               class="ghost icon small"
               aria-label="Start in {letter(number)}"
               data-tip="Start here"
-              on.click={@draft.set(table_edits.starting_in(rows, number))}
+              on.click={rearrange(event, table_edits.starting_in(rows, number))}
             >
               <Icon name={icons.flag}/>
             </button>
@@ -40,7 +45,7 @@ pub view StateFields(edit draft: Draft<Rows>, rows: Rows) {
             aria-label="Remove {letter(number)}"
             data-tip="Remove this state"
             disabled={rows.size == 1}
-            on.click={@draft.set(table_edits.without_state(rows, number))}
+            on.click={rearrange(event, table_edits.without_state(rows, number))}
           >
             <Icon name={icons.x}/>
           </button>
@@ -55,7 +60,7 @@ pub view StateFields(edit draft: Draft<Rows>, rows: Rows) {
     <button
       type="button"
       disabled={rows.size == max_states}
-      on.click={@draft.set(table_edits.with_new_state(rows))}
+      on.click={rearrange(event, table_edits.with_new_state(rows))}
     >
       <Icon name={icons.plus}/>"Add a state"
     </button>
