@@ -137,3 +137,31 @@ test "a double click on any of a table's buttons does what one click does"
       == once.attribute(css("figure svg"), "aria-label")
   })
 }
+
+test "a table that isn't saved yet lasts through a reload" with scenarios, test_tabs {
+  play(() => {
+    ann = joined("ann")
+    tab = ann.open_tab("/workshop/{ann.send(Server.strategies.add(tester))}")
+    tab.click("Remove B")
+    tab.click("A shares")
+    tab.set_allowed(:dialogs, true)  // A phone doesn't ask first.
+    tab.reload()
+    expect tab.texts(css("figure .state.share .name")) == ["Poke", "Behave"]
+    expect tab.is_visible("Not saved yet")
+  })
+}
+
+test "a copy has the table that's shown, even if the name has been cleared"
+    with scenarios, test_tabs {
+  play(() => {
+    ann = joined("ann")
+    tab = ann.open_tab("/workshop/{ann.send(Server.strategies.add(tester))}")
+    tab.click("Remove B")
+    tab.type("Name", "")
+    tab.set_allowed(:dialogs, true)
+    tab.click("Make a copy")
+    expect ann.send(Server.strategies.mine())
+        .map(it => (copy it.strategy.name, it.strategy.rows.size))
+      == [("Tester", 3), ("Tester", 4)]
+  })
+}
