@@ -27,6 +27,7 @@ None.
 
 ## Other rules that you'd notice
 - A strategy has 1 to 8 states, and starts in the first. A player can keep 50 strategies.
+- Changes to a strategy that aren't saved yet stay on that device, until they're saved or undone or the player signs out.
 - A payoff is from 0 to 100, and goes by the moves that were made. A mishearing only changes which state the listener goes to.
 - A match has two legs, each of 10 to 200 rounds. Both strategies start afresh in the second leg, where each mishears the rounds that the other did in the first.
 - Up to 50% of moves can be misheard. The number in a leg is exactly that share, rounded up, and where they fall is drawn at closing.

@@ -14,8 +14,8 @@ import ./tournament_screen
 import ./welcome { Welcome }
 import ./workshop_screen
 
-// The page's settings, which an ordinary app leaves as they are.
-const config = site.Config {}
+// A table is a secret, so one that isn't saved doesn't stay on a device after its owner signs out.
+const config = site.Config { erase_unsent_at_sign_out: true }
 
 // This takes a screen's place if there's no such address, or if a query that the screen awaits is
 // refused.

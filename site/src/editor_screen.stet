@@ -1,5 +1,6 @@
 // Where a player edits one strategy, and tries it out.
 import calls
+import drafts
 import editing { Draft }
 import icons { Icon }
 import router
@@ -21,6 +22,7 @@ view EditorScreen(id: Text) at "/workshop/{id}" in Shell {
   live listings = @open.map(it => it.listing)
   var draft = Draft.of(@saved.strategy)
   live rows = @draft.rows.value() else @saved.strategy.rows
+  live shown = Strategy { name: @draft.name.value() else @saved.strategy.name, rows: @rows }
   live is_saved = @draft.value() == @saved.strategy
 
   task guard_unsaved_work {
@@ -31,7 +33,7 @@ view EditorScreen(id: Text) at "/workshop/{id}" in Shell {
 
   <title>{@saved.strategy.name}</title>
   <main class="flow">
-    <Heading saved={@saved} shown={@draft.value() else @saved.strategy}/>
+    <Heading saved={@saved} shown={@shown}/>
     <div class="bench">
       <form
         class="card"
@@ -47,13 +49,12 @@ view EditorScreen(id: Text) at "/workshop/{id}" in Shell {
           maxlength="30"
         />
         <StateFields draft={edit @draft.rows} rows={@rows}/>
+        <drafts.Autosave name="strategy"/>
         <footer>
           <span role="status" class="muted">
             if @is_saved { "Saved" } else { "Not saved yet" }
           </span>
-          <button type="button" disabled={@is_saved} on.click={@draft.set(@saved.strategy)}>
-            "Undo changes"
-          </button>
+          <button type="button" disabled={@is_saved} on.click={form.reset()}>"Undo changes"</button>
           <button class="primary" disabled={@is_saved}>"Save"</button>
         </footer>
       </form>
