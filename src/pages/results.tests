@@ -1,6 +1,6 @@
 import test_tabs { BrowserTab, css, wait }
 import server/scenarios { TestClient, kill, start }
-import ../../share/classics { copycat, dove, grudger, hawk }
+import ../../share/classics { copycat, dove, forgiver, grudger, hawk }
 import ../../share/feuds { avenger }
 import ../../share/game { Game }
 import ../../share/strategy { Strategy }
@@ -213,6 +213,20 @@ test "a feud that flares up again is explained, shaded and counted as a misunder
       expect tab.count(css(".tape .misunderstanding")) == 2 * count
       expect tab.count(css(".tape .cause")) == 1
     }
+  })
+}
+
+test "Watch it opens the longest misunderstanding, whichever leg it's in"
+    with scenarios, test_tabs {
+  play(() => {
+    // They only feud in the leg in which Grudger mishears.
+    (ann, bo) = (joined("ann"), joined("bo"))
+    (anns, bos) = each((grudger, forgiver), (forgiver, grudger))
+    (id, at) = with_early_slip(40, [(copy ann, anns), (bo, bos)])
+    tab = ann.open_tab("/tournaments/{id}")
+    expect tab.has_text(css(".worst-feud"), "feuding for {49 - at} rounds.")
+    tab.click("Watch it")
+    expect tab.texts(css(".feuds b")) == ["Rounds {at + 2}–50"] and tab.is_visible("Round {at + 1}")
   })
 }
 
