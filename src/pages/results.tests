@@ -1,6 +1,6 @@
 import test_tabs { BrowserTab, css, wait }
 import server/scenarios { TestClient, kill, start }
-import ../../share/classics { copycat, dove, forgiver, grudger, hawk }
+import ../../share/classics { copycat, dove, forgiver, grudger, hawk, switcher, tester }
 import ../../share/feuds { avenger }
 import ../../share/game { Game }
 import ../../share/strategy { Strategy }
@@ -227,6 +227,28 @@ test "Watch it opens the longest misunderstanding, whichever leg it's in"
     expect tab.has_text(css(".worst-feud"), "feuding for {49 - at} rounds.")
     tab.click("Watch it")
     expect tab.texts(css(".feuds b")) == ["Rounds {at + 2}–50"] and tab.is_visible("Round {at + 1}")
+  })
+}
+
+test "whoever plays, Watch it opens at what set off a misunderstanding of the length that it gave"
+    with scenarios, test_tabs {
+  play(() => {
+    noisy = Details { ..cup, game: Game { ..cup.game, percent_misheard: each(4, 20) } }
+    (anns, bos) = (each(copycat, avenger), each(copycat, switcher, tester))
+    (id, players) = played_out(noisy, [("ann", anns), ("bo", bos)])
+    played = players[0].send(Server.results.replay(id, 0, 1)).played
+    misunderstandings = played.all_feuds().filter(it => it.is_misunderstanding())
+    length = misunderstandings.map(it => it.length()).max() else panic("these pairs have one")
+
+    tab = players[0].open_tab("/tournaments/{id}")
+    expect tab.has_text(css(".worst-feud"), "feuding for {length} rounds.")
+    tab.click("Watch it")
+    listed = tab.texts(css(".feuds .misunderstanding b"))
+    expect misunderstandings.any(feud => {
+      feud.length() == length
+        and listed.has("Rounds {feud.start + 1}–{feud.end}")
+        and tab.is_visible("Round {feud.causes[0].round + 1}")
+    })
   })
 }
 
