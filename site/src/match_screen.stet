@@ -5,10 +5,12 @@ import ../../src/results { Contestant }
 import ./layout { Shell }
 import ./replay { MatchReplay, OwnTable }
 
+// With `worst`, it opens at the match's longest misunderstanding.
 view MatchScreen(
   id: Text,
   one: Int,
   other: Int,
+  worst: Bool = false,
 ) at "/tournaments/{id}/matches/{one}/{other}" in Shell {
   live shown = await Server.results.replay(id, one, other)
   live entry = await Server.entries.mine(id)
@@ -24,7 +26,12 @@ view MatchScreen(
       </h1>
       <Corner contestant={@shown.contestants.right}/>
     </div>
-    <MatchReplay played={@shown.played} names={@names} own={own_table(@shown.contestants, @entry)}/>
+    <MatchReplay
+      played={@shown.played}
+      names={@names}
+      own={own_table(@shown.contestants, @entry)}
+      opens_at_worst={worst}
+    />
   </main>
 }
 

@@ -55,7 +55,7 @@ view WorstFeud(id: Text, standings: List<Standing>) {
     <Icon name={icons.ear_off}/>
     <span>
       "The longest misunderstanding had {one.contestant.player} and {other.contestant.player} feuding for {length} rounds. "
-      <a href="/tournaments/{id}/matches/{one.contestant.number}/{other.contestant.number}">
+      <a href="/tournaments/{id}/matches/{one.contestant.number}/{other.contestant.number}?worst=true">
         "Watch it"
       </a>
     </span>

@@ -2,6 +2,7 @@
 import icons { Icon }
 import extra/data_table
 import widgets/tabs
+import ../../share/feuds { Feud }
 import ../../share/game { Payoffs }
 import ../../share/matches { Leg, Match, points, total }
 import ../../share/pair { Pair, Side }
@@ -23,8 +24,29 @@ fn leg_of(played: Match, half: Half) -> read Leg {
   if half is :first { played.first_leg } else { played.second_leg }
 }
 
-pub view MatchReplay(played: Match, names: Pair<Text>, own: OwnTable?) {
-  var half = Half.first
+// The match's longest feud that a mishearing set off, and the leg that it's in.
+fn worst_feud(played: Match) -> (Half, Feud)? {
+  Half.all
+    .flat_map(half => leg_of(played, half).feuds.map(feud => (half, copy feud)))
+    .filter(((_, feud)) => feud.is_misunderstanding())
+    .max_by(((_, feud)) => feud.length())
+}
+
+pub view MatchReplay(
+  played: Match,
+  names: Pair<Text>,
+  own: OwnTable?,
+  opens_at_worst: Bool = false,
+) {
+  live featured = if opens_at_worst { worst_feud(played) } else { none }
+  var half = @featured?.0 else Half.first
+  live opening = story.opening_round(
+    if @featured is some((its_half, feud)) and its_half == @half {
+      [feud]
+    } else {
+      leg_of(played, @half).feuds
+    }
+  )
 
   <div class="stack">
     <tabs.Tabs
@@ -44,6 +66,7 @@ pub view MatchReplay(played: Match, names: Pair<Text>, own: OwnTable?) {
       <LegReplay
         key={(@half, played.first_leg.rounds.size)}
         leg={leg_of(played, @half)}
+        opening={@opening}
         payoffs={played.payoffs}
         names={names}
         own={own}
@@ -55,8 +78,15 @@ pub view MatchReplay(played: Match, names: Pair<Text>, own: OwnTable?) {
 }
 
 // `children` goes under the list of feuds.
-view LegReplay(leg: Leg, payoffs: Payoffs, names: Pair<Text>, own: OwnTable?, children: view()) {
-  var at = story.opening_round(leg.feuds)
+view LegReplay(
+  leg: Leg,
+  opening: Int,
+  payoffs: Payoffs,
+  names: Pair<Text>,
+  own: OwnTable?,
+  children: view(),
+) {
+  var at = opening
   var is_playing = false
 
   fn go_to(round: Int) {
