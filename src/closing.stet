@@ -15,11 +15,31 @@ pub const most_rounds = 200
 pub const most_misheard = 200
 
 // The caller decides whether it's time.
-pub fn close(edit db: State, edit tx: Tx, id: Str, tournament: Tournament, closed_at: Moment) {
+pub fn close(edit db: State, id: Str, tournament: Tournament, closed_at: Moment, seed: u64) {
   require db.matches.count_under(id) == 0
   claim if rules.is_played_out(db, id, tournament) returns is_fair { is_fair }
   claim rules.own_tables_played(db, id)
   claim rules.is_credited(db, id)
+
+  // It can read every entry, so it mustn't write anywhere else, such as in its host's workshop.
+  claim identical(db, State {
+    ..old db,
+    tournaments: db.tournaments,
+    results: db.results,
+    matches: db.matches,
+  })
+
+  claim every other: Text {
+    if other == id {
+      db.tournaments.row(other) == Tournament { ..tournament, closed_at }
+    } else {
+      identical(db.tournaments.row(other), (old db).tournaments.row(other))
+        and identical(db.results.row(other), (old db).results.row(other))
+    }
+  }
+
+  // The pattern owes nothing to the entries. Whoever chose the seed couldn't read them.
+  claim db.results.row(id)?.pattern == mishearing.draw(tournament.details.game, seed)
 
   // A saved match is all and only what its two entries play, and a record's figures come from its
   // matches alone. So nothing else of a table is kept.
@@ -45,7 +65,7 @@ pub fn close(edit db: State, edit tx: Tx, id: Str, tournament: Tournament, close
 
   entries = locked_entries(db, id)
   game = tournament.details.game
-  pattern = mishearing.draw(game, unguessable_seed(edit tx))
+  pattern = mishearing.draw(game, seed)
   meetings =
     round_robin.play_all(entries.map(((_, strategy)) => strategy.rows), game.payoffs, pattern)
   prove pattern.count(it => it.left) + pattern.count(it => it.right) <= most_misheard
@@ -97,13 +117,13 @@ pub fn close_on_time(edit db: State, edit tx: Tx, id: Str) {
   tournament = db.tournaments.get(id) else return
   deadline = tournament.details.closes_at else return
   if tournament.closed_at is none and deadline <= tx.now {
-    close(edit db, edit tx, id, tournament, deadline)
+    close(edit db, id, tournament, deadline, unguessable_seed(edit tx))
   }
 }
 
 // A transaction can't ask for a random number, but part of a new id can't be guessed. So nobody can
 // build for the pattern, which doesn't exist until the entries are locked.
-fn unguessable_seed(edit tx: Tx) -> u64 { sha256.sha256(tx.new_id()).load_le64(0) }
+pub fn unguessable_seed(edit tx: Tx) -> u64 { sha256.sha256(tx.new_id()).load_le64(0) }
 
 fn save_matches(edit db: State, id: Str, meetings: Meetings) {
   require db.matches.count_under(id) == 0 and every high, row in meetings { row.size == high }

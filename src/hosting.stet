@@ -40,7 +40,8 @@ export mutation close(_: Staff, edit db: State, edit tx: Tx, seen: Seen<Listing>
   saved = access.tournament_to_run(db, tx, id)
   seen.check_unchanged(tournaments.listing(db, id, saved))
   if db.entries.count_under(id) < 2 { fail calls.invalid("It takes two entries to play.") }
-  closing.close(edit db, edit tx, id, saved, tx.now)
+  seed = closing.unguessable_seed(edit tx)
+  closing.close(edit db, id, saved, tx.now, seed)
 }
 
 export mutation call_off(_: Staff, edit db: State, edit tx: Tx, seen: Seen<Listing>) {
