@@ -4,6 +4,7 @@
 Forty tangled strategies play 200 rounds with half of the moves misheard. Every match is
 then played again here, from the tables, as a check that shares no code with the server.
 A second tournament, as large, has feuds that keep flaring up, which are the costliest to blame.
+A third has the most blame to save, which has to fit in the memory that one request may use.
 """
 import http.cookiejar
 import json
@@ -93,6 +94,13 @@ def flaring_rows(phase):
     ]
 
 
+def wordy_rows():
+    """A search for the most blame found this. Against itself it has about 3,400 causes in a leg."""
+    moves = ["grab", "grab", "share", "grab", "grab", "share", "share", "share"]
+    arrows = [(2, 7), (4, 5), (3, 1), (5, 4), (6, 2), (6, 2), (1, 3), (6, 3)]
+    return [{"move": move, "after_share": a, "after_grab": b, "nickname": ""} for move, (a, b) in zip(moves, arrows)]
+
+
 def play_leg(mine, theirs, mishearings):
     """Returns my points. Each mishearing is a pair, of whether I mishear and whether they do."""
     pays = {"shareshare": "both_share", "grabgrab": "both_grab", "grabshare": "grabber", "sharegrab": "sharer"}
@@ -106,7 +114,7 @@ def play_leg(mine, theirs, mishearings):
     return points
 
 
-def fill_and_close(admin, players, tables):
+def fill_and_close(admin, players, tables, seconds_allowed=3):
     details = {"title": "The largest", "blurb": "", "game": GAME, "closes_at": None}
     tournament = admin.call("hosting/start", details=details)
     for name, rows in tables.items():
@@ -118,7 +126,7 @@ def fill_and_close(admin, players, tables):
     admin.call("hosting/close", seen=admin.call("tournaments/one", id=tournament)["listing"])
     seconds = time.monotonic() - began
     print(f"closing took {seconds:.2f} s")
-    assert seconds < 3, "everyone else's changes wait while a tournament closes"
+    assert seconds < seconds_allowed, "everyone else's changes wait while a tournament closes"
     return tournament
 
 
@@ -141,6 +149,30 @@ def check_flare_ups(outcome):
     assert all(bout["misunderstanding_count"] == bout["feud_count"] for bout in bouts)
 
 
+def check_figures(admin, tournament):
+    """Counts the winner's shares and feuds again from their replays, and finds the winners again."""
+    standings = admin.call("results/outcome", tournament_id=tournament)["standings"]
+    me = standings[0]["contestant"]["number"]
+    for other, bout in enumerate(standings[0]["bouts"]):
+        if other == me:
+            continue
+        played = admin.call("results/replay", tournament_id=tournament, one=me, other=other)["played"]
+        side, legs = "left" if me < other else "right", [played["first_leg"], played["second_leg"]]
+        feuds = [feud for leg in legs for feud in leg["feuds"]]
+        lengths = [feud["end"] - feud["start"] for feud in feuds if feud["causes"]]
+        assert bout == {
+            "points": played["score"][side],
+            "share_count": sum(it[side]["move"] == "share" for leg in legs for it in leg["rounds"]),
+            "feud_count": len(feuds),
+            "misunderstanding_count": len(lengths),
+            "longest_misunderstanding": max(lengths, default=0),
+        }
+
+    [listed] = [it for it in admin.call("results/finished")["items"] if it["listing"]["id"] == tournament]
+    best = max(it["points"] for it in standings)
+    assert listed["winners"] == [it["contestant"] for it in standings if it["points"] == best]
+
+
 def main():
     rng = random.Random(1)
     tables = {f"player{i}": tangled_rows(rng) for i in range(40)}
@@ -151,12 +183,15 @@ def main():
         players = {name: invited(admin, name) for name in tables}
         tournament = fill_and_close(admin, players, tables)
         flaring = fill_and_close(admin, players, {name: flaring_rows(i % 3) for i, name in enumerate(players)})
+        wordy = fill_and_close(admin, players, {name: wordy_rows() for name in players}, seconds_allowed=5)
         server.kill()
         server.wait()
         server, wait_until_up = start_server()
         wait_until_up()
         check_totals(admin.call("results/outcome", tournament_id=tournament), tables)
         check_flare_ups(admin.call("results/outcome", tournament_id=flaring))
+        for closed in [tournament, flaring, wordy]:
+            check_figures(admin, closed)
     finally:
         server.kill()
         server.wait()
