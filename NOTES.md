@@ -1,7 +1,11 @@
 # Notes
 
 ## Open questions
-None.
+1. **Should old replays move to the disk?** Every replay stays in memory for good, so rule 12 fails once the server is nearly full. A tournament of the largest size keeps about 3.5 MB, or 60 MB if its 40 tables are built to be costly, and a 512 MB server refused the fifth of those. If that happens at a closing time, the tournament waits until the server is given more memory, and nobody can call it off. Stet's disk tables would lift the limit, but they're experimental, and an earlier build can't then be started without a backup.
+2. **Should a replay say who "grabbed first" when that grab came from a mishearing?** Copycat plays a table that shares four times and then always grabs, and mishears round 3. The replay says "Copycat grabbed first. It wasn't set off by a mishearing." That follows the rule below, since they'd have feuded from round 5 anyway, but Copycat only grabbed in round 4 because it misheard. It could say that the mishearing brought the feud forward.
+3. **Should strangers be able to join, and should a host be able to remove an entry?** Anyone with an email address can join, see the members' names and enter. So one person with many addresses can take all 40 places, or enter tables that feed their own. Disabling them leaves their entries in, and the host can only call the tournament off. share/joining.stet can make the club invitation-only.
+4. **May two players have the same name?** They may now, even "Admin", and the standings and replays then don't tell them apart. A new name also shows in old results. Names could be unique instead.
+5. **Should an invitation end when whoever sent it is disabled or demoted?** It stays good for its week, so an admin who is removed can come back by one that they sent to another address of theirs. For now, withdraw those under People.
 
 ## Who may do what
 | Who | May |

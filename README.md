@@ -20,17 +20,22 @@ One mishearing can be blamed for several feuds, when the trouble keeps flaring u
 - No entry is added, changed or removed once its tournament has closed or its closing time has come. Nor is the tournament reopened or called off, and saved results never change.
 - Only its host or an admin changes a tournament, apart from its closing on time. Its game doesn't change while anyone is entered, and it takes no more than 40 entries.
 
+Two more are proved, and not checked again.
+- Entering or withdrawing only goes through if your entry is the one that your request says you saw.
+- A tournament's own screen is told that it's open just when its entries can change, and that you may run it just when you may. The lists of tournaments are only tested.
+
 That a fair request is accepted is only tested, and so is everything about accounts and invitations.
 
 **Secrets.** src/privacy.stet and src/private_changes.stet have these proofs.
 - Whatever your role, no reply or refusal about strategies, entries, tournaments or results depends on what's in anyone else's workshop or entry, including its name. Who has entered is no secret.
-- No change to a strategy, an entry or a tournament copies a secret to where others can see it, except closing. The results and matches that closing saves have each entry's name, the pattern, the replays with their blame, and figures that come from the replays.
+- No change to a strategy, an entry or a tournament copies a secret to where others can see it, except closing. Closing writes only that tournament's results, its matches and when it closed. Those have each entry's name, the pattern, the replays with their blame, and figures that come from the replays.
 - Just two functions can look inside a saved strategy or entry, which the compiler checks. One does so only for its owner, and the other plays the matches.
 
-They take it as given that two tables with the same keys have the same count. They don't cover how long a reply takes, the counter at the start of an id, or that the pattern owes nothing to the entries. Of the exports for accounts, they cover just reading and changing your name. Every route is also tested, by playing a scene with two different tables and comparing what everyone else is sent, and a test fails if an export is added without being listed as proved or only tested. Whoever can read the server's disk can read every table.
+They take it as given that two tables with the same keys have the same count. They don't cover how long a reply takes, or the counter at the start of an id. Of the exports for accounts, they cover just reading and changing your name. Every route is also tested, by playing a scene with two different tables and comparing what everyone else is sent, and a test fails if an export is added without being listed as proved or only tested. Whoever can read the server's disk can read every table, and a table that isn't saved yet stays in its owner's browser until they sign out.
 
 **Closing and the standings.**
 - Whichever route or job closes a tournament, each entrant gets one record, and each pair of them one match. That's on the tournament's payoffs and its one pattern, from both sides, and the pattern has exactly the game's number of mishearings. This is also checked at each closing.
+- The pattern comes from the game and a seed alone, and the seed is chosen by code that can't read anyone else's entry.
 - In each match, both players make the moves that their own locked tables give for what they heard, under their own entries' names.
 - A match's score is the sum of the payoffs in its replay. It's the same whichever side is listed first, so equal tables draw. No table can make playing it crash.
 - The standings list each entrant once, highest total first. A total is the sum of that player's scores in the saved matches, which are the ones that the replays show. A place is one more than the number of higher totals.
@@ -44,7 +49,7 @@ These cover tournaments that this build closes, and not results that an earlier 
 
 Which mishearings are blamed, and whether any are in other matches, is only tested, against a slow model.
 
-**The size of a closing.** It's proved that no saved leg has over 200 rounds or 67 feuds, and that no feud blames over 200 mishearings. That this fits in one change is tested: src/capacity.tests saves 780 matches that are at all of those limits, and reads one back after a restart. They take about 107 MiB, and one change may write 128 MiB. Nothing shows that the machine has the disk, memory or time for it. test/largest.py closes the largest tournament on the built server, and works out its totals again in Python. It also times one whose feuds keep flaring up, since those are the costliest to blame. Scenes show what happens when a closing on time is refused, or meets a full disk or a crash.
+**The size of a closing.** It's proved that no saved leg has over 200 rounds or 67 feuds, and that no feud blames over 200 mishearings. That this fits in one change is tested: src/capacity.tests saves 780 matches that are at all of those limits, and reads one back after a restart. They take about 107 MiB, and one change may write 128 MiB. That test makes no request, and a closing at those limits wouldn't fit in the 256 MiB of memory that a request may use. The costliest tables that a search has found take up to about 180 MiB, and nothing proves that none take more, or that the machine has the disk, memory or time. test/largest.py closes the largest tournament on the built server, and works out its totals again in Python. It also closes one of those costliest tables, and one whose feuds keep flaring up. Scenes show what happens when a closing on time is refused, or meets a full disk or a crash.
 
 All of the page is only tested.
 
@@ -62,5 +67,6 @@ For a hosting service, run `stet release --verify --target x86_64-linux-gnu` and
 - HOST=0.0.0.0 serves other machines, and PORT is 8080 by default. HOSTS lists the names that people call it by, separated by commas, such as notes.example.com or a router's nas.lan or nas.fritz.box. The server refuses any other, apart from an address or a local name such as localhost.
 - STET_BEHIND_PROXY=https says that a proxy in front of it handles TLS. With no proxy, as on a local network, set it to `none`. Passwords and cookies then travel unencrypted.
 - DATA is the folder that it saves in, which has to be on a disk that lasts. After the first start, set DATA_THERE=1, so that it won't start empty if that disk is missing. Back it up with `out/backup --from FOLDER --to NEW_FOLDER`, and never with cp.
+- STET_MEMORY, such as 1G, limits its memory, which is otherwise the container's or the machine's. Every replay stays in memory, and a tournament can't close once that's nearly full. Give it more when the log warns that half is used. NOTES.md has the sizes.
 - ADMIN_EMAIL and ADMIN_PASSWORD add an admin. Use an address that's yours, since its mail can reset the password. If no admin can sign in, a new address adds another.
 - SMTP is the mail relay's HOST:PORT, and SMTP_LOGIN is user:password@HOST if it needs a login. MAIL_FROM is the sender's address, and SITE_URL is where a mail's links lead. Without them nobody can join, unless SMTP=log prints the mail instead.
