@@ -58,7 +58,12 @@ fn enter_either(
     (invited("hal", :host), signed_in("admin"), joined("ann"), joined("bo"))
   id = hal.send(Server.hosting.start(cup))
   rivals: List<TestClient> = [hal, admin, bo]
-  for rival in rivals { enter_with(rival, id, copycat) }
+  for rival in rivals {
+    enter_with(rival, id, copycat)
+    rival.send(Server.entries.withdraw(id, seen_entry(rival, id)))
+    enter_with(rival, id, copycat)
+  }
+
   _ = worlds.secretly_either(
     owner: ann,
     outsiders: rivals + [anonymous()],
@@ -133,6 +138,8 @@ fn set_up_users(name: Str) -> Customer {
   welcoming = Edit.of(cup, Details { ..cup, blurb: "Welcome!" })
   _ = admin.send(Server.hosting.update(id, welcoming))
   admin.send(Server.hosting.call_off(seen_by(admin, admin.send(Server.hosting.start(cup)))))
+  enter_with(user, id, secret)
+  user.send(Server.entries.withdraw(id, seen_entry(user, id)))
   for player in [copy user, copy leaver] { enter_with(player, id, secret) }
 
   // One invitation is withdrawn, and the other is left for the search to withdraw.
