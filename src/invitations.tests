@@ -1,8 +1,9 @@
 // What becomes of an invitation when whoever sent it is disabled or demoted.
-import server/scenarios { TestClient, anonymous, checkpoint }
+import tasks
+import server/scenarios { TestClient, anonymous, checkpoint, kill, start, wait }
 import ./account { mailed_code, signed_in }
 import ./main { play }
-import ./people { invited }
+import ./people { id_of, invited }
 import ./reset
 import ./roles { Role }
 
@@ -32,5 +33,152 @@ test "an admin who is removed can't come back by their own invitation" with scen
     )
 
     expect not lets_in(link)
+  })
+}
+
+test "an invitation that's sent as its sender is removed lets nobody in" with scenarios {
+  play(() => {
+    (admin, (eve, eve_id), since) = (signed_in("admin"), invited("eve", :admin), checkpoint())
+    calls_at_once = [
+      eve.new_call(Server.people.invite("eve2", "eve2@example.com", :admin)),
+      admin.new_call(
+        each(Server.people.set_disabled(eve_id, true), Server.people.set_role(eve_id, :host))
+      ),
+    ]
+
+    statuses = simulate(only: [], () => tasks.map_index(2, i => calls_at_once[i].send().status()))
+    expect statuses[1] < 300 and statuses[0] < 500
+    expect admin.send(Server.people.list()).map(it => it.name) == ["Admin", "eve"]
+    wait(20s)
+    expect since.outgoing_calls("MAIL").is_empty() or not lets_in(mailed_code("eve2", since))
+  })
+}
+
+// ## A model, from the rules in NOTES.md
+
+type Sender = eve | hal
+type Guest = ann | bo | cy
+
+type Step =
+  | invite(Sender, Guest, Role)
+  | accept(Guest)
+  | withdraw(Guest)
+  | give_guest_role(Guest, Role)
+  | disable_guest(Guest)
+  | give_role(Sender, Role)
+  | disable(Sender)
+  | enable(Sender)
+  | restart
+
+type Steps = List<Step> where it.size <= 12
+
+data Account { client: TestClient, id: Text, role: Role, is_disabled: Bool = false }
+data Sent { guest: Guest, sender: Sender, role: Role, link: Text, is_disabled: Bool = false }
+
+type Club {
+  admin: TestClient,
+  senders: List<Account>,
+  out: List<Sent> = [],
+  accepted: List<Guest> = [],
+  links: List<Text> = [],  // all that were ever mailed
+}
+
+fn Club.sent_to(self, guest: Guest) -> Sent? { @out.first_where(it => it.guest == guest) }
+
+fn Club.invite(edit self, sender: Sender, guest: Guest, role: Role) {
+  (account, earlier) = (copy @senders[Int(sender)], @sent_to(guest))
+  may_send = not account.is_disabled
+    and not @accepted.has(guest)
+    and earlier?.is_disabled != true
+    and match account.role {
+      :player => false
+      :host => role is :player and (earlier?.role else :player) is :player
+      :admin => true
+    }
+
+  if not may_send {
+    inviting = Server.people.invite(guest.name, "{guest.name}@example.com", role)
+    expect 400 <= account.client.post_call(inviting).status() < 500
+    return
+  }
+
+  link = link_from(account.client, guest.name, role)
+  @out.retain(it => it.guest != guest)
+  @out.push(Sent { guest, sender, role, link })
+  @links.push(link)
+}
+
+fn Club.take_step(edit self, step: Step) {
+  match step {
+    :invite(sender, guest, role) => @invite(sender, guest, role)
+    :accept(guest) => if @sent_to(guest) is some(sent) {
+      expect lets_in(sent.link) == not sent.is_disabled
+      if not sent.is_disabled {
+        @out.retain(it => it.guest != guest)
+        @accepted.push(guest)
+      }
+    }
+    :withdraw(guest) => if @sent_to(guest) is not none {
+      @admin.send(Server.people.withdraw(id_of(@admin, guest.name)))
+      @out.retain(it => it.guest != guest)
+    }
+    :give_guest_role(guest, role) => if @out.find_where(it => it.guest == guest) is some(i) {
+      @admin.send(Server.people.set_role(id_of(@admin, guest.name), role))
+      @out[i].role = role
+    }
+    :disable_guest(guest) => if @out.find_where(it => it.guest == guest) is some(i) {
+      @admin.send(Server.people.set_disabled(id_of(@admin, guest.name), true))
+      @out[i].is_disabled = true
+    }
+    :give_role(sender, role) => {
+      @admin.send(Server.people.set_role(@senders[Int(sender)].id, role))
+      if Int(role) < Int(@senders[Int(sender)].role) { @out.retain(it => it.sender != sender) }
+      @senders[Int(sender)].role = role
+    }
+    :disable(sender) => {
+      @admin.send(Server.people.set_disabled(@senders[Int(sender)].id, true))
+      @out.retain(it => it.sender != sender)
+      @senders[Int(sender)].is_disabled = true
+    }
+    :enable(sender) => {
+      @admin.send(Server.people.set_disabled(@senders[Int(sender)].id, false))
+      @senders[Int(sender)].is_disabled = false
+      @senders[Int(sender)].client = signed_in(sender.name)
+    }
+    :restart => {
+      kill()
+      start([])
+    }
+  }
+}
+
+fn Club.check_people(self) {
+  people = @admin.send(Server.people.list())
+  expect people.filter(it => it.is_invited).map(it => it.name).sorted()
+    == @out.map(it => Text(it.guest.name)).sorted()
+  expect people.filter(it => not it.is_invited).map(it => it.name).sorted()
+    == (@accepted.map(it => Text(it.name)) + ["Admin", "eve", "hal"]).sorted()
+}
+
+test "whatever happens to the senders, just the invitations that should last do" (steps: Steps)
+    with scenarios {
+  set_time_limit(5m)
+  play(() => {
+    senders = [("eve", Role.admin), ("hal", Role.host)].map(((name, role)) => {
+      (client, id) = invited(name, role)
+      Account { client, id, role }
+    })
+
+    var club = Club { admin: signed_in("admin"), senders }
+    club.invite(:eve, :ann, :admin)
+    club.invite(:hal, :bo, :player)
+    for step in steps {
+      club.take_step(step)
+      club.check_people()
+    }
+
+    for link in club.links {
+      expect lets_in(link) == club.out.any(it => it.link == link and not it.is_disabled)
+    }
   })
 }
