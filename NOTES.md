@@ -5,7 +5,6 @@
 2. **Should a replay say who "grabbed first" when that grab came from a mishearing?** Copycat plays a table that shares four times and then always grabs, and mishears round 3. The replay says "Copycat grabbed first. It wasn't set off by a mishearing." That follows the rule below, since they'd have feuded from round 5 anyway, but Copycat only grabbed in round 4 because it misheard. It could say that the mishearing brought the feud forward.
 3. **Should strangers be able to join, and should a host be able to remove an entry?** Anyone with an email address can join, see the members' names and enter. So one person with many addresses can take all 40 places, or enter tables that feed their own. Disabling them leaves their entries in, and the host can only call the tournament off. share/joining.stet can make the club invitation-only.
 4. **May two players have the same name?** They may now, even "Admin", and the standings and replays then don't tell them apart. A new name also shows in old results. Names could be unique instead.
-5. **Should an invitation end when whoever sent it is disabled or demoted?** It stays good for its week, so an admin who is removed can come back by one that they sent to another address of theirs. For now, withdraw those under People.
 
 ## Who may do what
 | Who | May |
@@ -28,6 +27,7 @@
 10. A blamed mishearing really happened in that leg, before the feud broke out.
 11. A replay lists all of its feuds, and nothing that isn't one.
 12. No allowed tournament is too large to be saved at closing.
+13. Once someone is disabled or demoted, no invitation that they had out lets anyone in.
 
 ## Other rules that you'd notice
 - A strategy has 1 to 8 states, and starts in the first. A player can keep 50 strategies.
@@ -47,3 +47,4 @@
 - Players with equal totals share a place, and the next place is skipped.
 - If a player is disabled, their entries stay and play.
 - An invitation can be withdrawn until it's accepted, which ends its link and frees its address. A host can only withdraw a player's.
+- An invitation belongs to whoever sent it last, even if someone else changes its role. When they're disabled or given any lower role, each of theirs that hasn't been accepted ends as if it had been withdrawn. Enabling or promoting them doesn't bring it back.

@@ -24,7 +24,12 @@ Two more are proved, and not checked again.
 - Entering or withdrawing only goes through if your entry is the one that your request says you saw.
 - A tournament's own screen is told that it's open just when its entries can change, and that you may run it just when you may. The lists of tournaments are only tested.
 
-That a fair request is accepted is only tested, and so is everything about accounts and invitations.
+That a fair request is accepted is only tested.
+
+**Accounts and invitations.**
+- Disabling or demoting someone removes every invitation that's on record as theirs, and frees the names that those held. It leaves other invitations and names alone, and so does enabling or promoting them. The compiler checks that no other code disables anyone or sets a role, apart from inviting.
+
+It's only tested, against a model, that an invitation is on record under its last sender until it's accepted, and that its link stops working when it's removed. So is everything else about accounts.
 
 **Secrets.** src/privacy.stet and src/private_changes.stet have these proofs.
 - Whatever your role, no reply or refusal about strategies, entries, tournaments or results depends on what's in anyone else's workshop or entry, including its name. Who has entered is no secret.
@@ -70,3 +75,5 @@ For a hosting service, run `stet release --verify --target x86_64-linux-gnu` and
 - STET_MEMORY, such as 1G, limits its memory, which is otherwise the container's or the machine's. Every replay stays in memory, and a tournament can't close once that's nearly full. Give it more when the log warns that half is used. NOTES.md has the sizes.
 - ADMIN_EMAIL and ADMIN_PASSWORD add an admin. Use an address that's yours, since its mail can reset the password. If no admin can sign in, a new address adds another.
 - SMTP is the mail relay's HOST:PORT, and SMTP_LOGIN is user:password@HOST if it needs a login. MAIL_FROM is the sender's address, and SITE_URL is where a mail's links lead. Without them nobody can join, unless SMTP=log prints the mail instead.
+
+**If you're upgrading,** invitations that were sent before senders were recorded have no known sender. They're left alone when anyone is disabled or demoted. Look through those under People, and delete any that you don't trust, or send them again to make them yours. Back up first, since an earlier build won't start on the data as it is while a new invitation is out.

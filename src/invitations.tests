@@ -1,11 +1,14 @@
 // What becomes of an invitation when whoever sent it is disabled or demoted.
 import tasks
-import server/scenarios { TestClient, anonymous, checkpoint, kill, start, wait }
+import server/rules
+import server/saved_state
+import server/scenarios { TestClient, anonymous, checkpoint, kill, main_host, start, wait }
 import ./account { mailed_code, signed_in }
 import ./main { play }
 import ./people { id_of, invited }
 import ./reset
 import ./roles { Role }
+import ./state { database, store_options }
 
 // Returns the code in the link that's mailed.
 pub fn link_from(sender: TestClient, name: Str, role: Role = :player) -> Text {
@@ -33,6 +36,86 @@ test "an admin who is removed can't come back by their own invitation" with scen
     )
 
     expect not lets_in(link)
+  })
+}
+
+test "disabling someone ends what they have out for good, but not what was accepted"
+    with scenarios {
+  play(() => {
+    (admin, (eve, eve_id)) = (signed_in("admin"), invited("eve", :admin))
+    link = link_from(eve, "a", :admin)
+    expect lets_in(link_from(eve, "b"))
+    kill()
+    start([])
+
+    admin.send(Server.people.set_disabled(eve_id, true))
+    expect not lets_in(link)
+    expect admin.send(Server.people.list()).map(it => it.name) == ["Admin", "eve", "b"]
+    expect signed_in("b").send(Server.account.my_name()) == "b"
+
+    admin.send(Server.people.set_disabled(eve_id, false))
+    expect not lets_in(link)
+    afresh = link_from(admin, "a")
+    expect not lets_in(link) and lets_in(afresh)
+  })
+}
+
+test "any lower role ends someone's invitations, and no other does" with scenarios {
+  play(() => {
+    (was, now) = (each(Role.host, :admin), each(Role.all))
+    (admin, (eve, eve_id)) = (signed_in("admin"), invited("eve", was))
+    link = link_from(eve, "c")
+    admin.send(Server.people.set_role(eve_id, now))
+    expect lets_in(link) == (now == was or now is :admin)
+  })
+}
+
+test "an invitation belongs to whoever sent it last" with scenarios {
+  play(() => {
+    ((hal, hal_id), (ivy, ivy_id)) = (invited("hal", :host), invited("ivy", :admin))
+    (first, second) = (link_from(hal, "e"), link_from(ivy, "e"))
+    leaver_id = each(hal_id, ivy_id)
+    signed_in("admin").send(Server.people.set_disabled(leaver_id, true))
+    expect not lets_in(first)
+    expect lets_in(second) == (leaver_id == hal_id)
+  })
+}
+
+test "an invitation with no known sender is left alone, until it's sent again" with scenarios {
+  play(() => {
+    (admin, (eve, eve_id)) = (signed_in("admin"), invited("eve", :admin))
+    link = link_from(eve, "a")
+    _ = link_from(eve, "b")
+
+    // This leaves the two as an earlier build saved them.
+    kill()
+    main_host().run_function(() => {
+      with saved_state.Store = database.open(store_options) {
+        database.change(rules.no_caller(), (db, _) => { _ = db.invitations.remove_range(:all) })
+      }
+    })
+
+    start([])
+    sent_again = link_from(eve, "b")
+    admin.send(Server.people.set_disabled(eve_id, true))
+    expect lets_in(link) and not lets_in(sent_again)
+  })
+}
+
+test "if an invitation is accepted as its sender is disabled, it either counts or ends"
+    with scenarios {
+  play(() => {
+    (admin, (eve, eve_id)) = (signed_in("admin"), invited("eve", :admin))
+    calls_at_once = [
+      anonymous().new_call(Server.reset.set_password(link_from(eve, "a"), "a-password")),
+      admin.new_call(Server.people.set_disabled(eve_id, true)),
+    ]
+
+    worked =
+      simulate(only: [], () => tasks.map_index(2, i => calls_at_once[i].send().status() < 300))
+    listed = admin.send(Server.people.list()).first_where(it => it.email == "a@example.com")
+    expect worked[1]
+    expect listed.map(it => (it.name, it.is_invited)) == if worked[0] { ("a", false) } else { none }
   })
 }
 

@@ -10,6 +10,7 @@ import server/compression
 import server/config
 import server/earlier_pages
 import server/http
+import server/members
 import server/private_rows
 import server/saved_state
 import ./access
@@ -24,6 +25,11 @@ import ./state { database }
 // alone, and closing.close to play the matches. privacy.stet proves that no reply gives one away.
 claim never uses private_rows.read_as except [access.own, closing.close]
 claim never uses private_rows.Private.read_for_index
+
+// Whatever disables or demotes someone has to end their invitations, as these do. `invite` only
+// gives a role to someone who hasn't joined, and so has sent none.
+claim never uses members.disable except [people.set_disabled]
+claim never uses members.set_role except [people.set_role, people.Invitation.save]
 
 fn main() { serve(state.store_options) }
 

@@ -12,7 +12,7 @@ import ./account { UserName }
 import ./account_mail
 import ./roles
 import ./roles { Role }
-import ./state { database, State }
+import ./state { database, Pending, State }
 
 // If the role went to whoever joined first, a stranger could take over a new server. If no admin
 // can sign in, a new ADMIN_EMAIL adds another, who can then disable the old ones.
@@ -65,6 +65,7 @@ Invitation is backend.Change {
     member = password_reset.invite(edit tx, @email, members.as_staff(staff), database)
     members.set_role(edit tx, member.id, @role.rank(), members.as_staff(staff), database)
     db.names.put(member.id, @name)
+    db.invitations.put(member.id, Pending { sender_id: staff.id })
   }
 }
 
@@ -72,24 +73,77 @@ Invitation is backend.Change {
 export mutation withdraw(staff: Staff, edit db: State, edit tx: Tx, id: Text) {
   members.withdraw_invitation(edit tx, id, members.as_staff(staff), database)
   db.names.remove(id)
+  db.invitations.remove(id)
 }
 
-export mutation set_role(staff: Staff, edit _db: State, edit tx: Tx, id: Text, role: Role) {
+// Otherwise someone who is removed could come back, by inviting another address of theirs first.
+fn withdraw_all_from(staff: Staff, edit db: State, edit tx: Tx, sender_id: Str) {
+  claim if succeeds { ends_just_theirs(old db, db, sender_id) }
+
+  theirs = db.invitations.all_with_key(it => it.sender, sender_id).keys()
+  prove every id: Text {
+    theirs.has(id) == (db.invitations.row(id)?.sender_id == sender_id)
+  }
+
+  for done, id in theirs {
+    invariant every other: Text {
+      if theirs[..done].has(other) { has_ended(db, other) } else { is_kept(old db, db, other) }
+    }
+
+    withdraw(staff, edit db, edit tx, id)
+  }
+}
+
+export mutation set_role(staff: Staff, edit db: State, edit tx: Tx, id: Text, role: Role) {
+  claim if succeeds and (old tx).members.get(id) is some(member) {
+    if role.rank() < member.role { ends_just_theirs(old db, db, id) } else { identical(db, old db) }
+  }
+
   roles.check_at_least(staff.role, :admin)
+  is_demotion = tx.members.get(id) is some(member) and role.rank() < member.role
   members.set_role(edit tx, id, role.rank(), members.as_staff(staff), database)
+  if is_demotion { withdraw_all_from(staff, edit db, edit tx, id) }
 }
 
-// For someone who has left. They're signed out and can't sign in, and their rows stay.
+// For someone who has left. They're signed out and can't sign in, and their rows stay, apart
+// from the invitations that they have out.
 export mutation set_disabled(
   staff: Staff,
-  edit _db: State,
+  edit db: State,
   edit tx: Tx,
   id: Text,
   is_disabled: Bool,
 ) {
+  claim if succeeds {
+    if is_disabled { ends_just_theirs(old db, db, id) } else { identical(db, old db) }
+  }
+
   if is_disabled {
     members.disable(edit tx, id, members.as_staff(staff), database)
+    withdraw_all_from(staff, edit db, edit tx, id)
   } else {
     members.enable(edit tx, id, members.as_staff(staff), database)
   }
+}
+
+// ## Only for proofs
+
+// Whether this sender's invitations have gone, with the names that they held, and no others have.
+spec fn ends_just_theirs(before: State, after: State, sender_id: Str) -> Bool {
+  every id: Text {
+    if before.invitations.row(id)?.sender_id == sender_id {
+      has_ended(after, id)
+    } else {
+      is_kept(before, after, id)
+    }
+  }
+}
+
+spec fn has_ended(db: State, id: Str) -> Bool {
+  db.invitations.row(id) is none and db.names.row(id) is none
+}
+
+spec fn is_kept(before: State, after: State, id: Str) -> Bool {
+  after.invitations.row(id) == before.invitations.row(id)
+    and after.names.row(id) == before.names.row(id)
 }

@@ -16,6 +16,15 @@ import ./rules
 pub type UserName = Text
   where not it.is_blank() and it.char_count() <= 100, "Enter a name of up to 100 characters."
 
+// An invitation that hasn't been accepted. It belongs to whoever sent it last.
+pub data Pending { sender_id: Text }
+
+pub data PendingIndexes { sender: store.Index<Text> }
+
+pub PendingIndexes is store.Indexes<Text, Pending> {
+  fn add_keys(edit self, _id: Text, pending: Pending) { @sender.add(pending.sender_id) }
+}
+
 // A strategy in its owner's workshop.
 pub data Design { strategy: Strategy, saved_at: Moment }
 
@@ -65,6 +74,10 @@ pub type State {
   // By user id. Show these to others, and not email addresses.
   pub names: store.Table<Text, UserName> = store.Table(),
 
+  // By the id of whoever was invited. Those that were sent before senders were recorded have no
+  // row.
+  pub invitations: store.Table<Text, Pending, store.InMemory, PendingIndexes> = store.Table(),
+
   // By player and id.
   pub strategies: store.Table<(Text, Text), Private<Design>> = store.Table(),
 
@@ -106,7 +119,15 @@ pub State is saved_state.Stored {
   // nothing is saved.
   fn rules(before: State, after: State, edit tx: saved_state.Tx) {
     // A new table won't compile until it's listed here. Give it a rule, or write `name: _`.
-    State { names, strategies: _, tournaments: _, entries: _, results: _, matches: _ } = after
+    State {
+      names,
+      invitations: _,
+      strategies: _,
+      tournaments: _,
+      entries: _,
+      results: _,
+      matches: _,
+    } = after
 
     only_own_name = names.all_changes(before.names, (member_id, _, _) => member_id == tx.user_id)
     tx.guard_rule(
