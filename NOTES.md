@@ -48,3 +48,4 @@
 - If a player is disabled, their entries stay and play.
 - An invitation can be withdrawn until it's accepted, which ends its link and frees its address. A host can only withdraw a player's.
 - An invitation belongs to whoever sent it last, even if someone else changes its role. When they're disabled or given any lower role, each of theirs that hasn't been accepted ends as if it had been withdrawn. Enabling or promoting them doesn't bring it back.
+- People shows how many invitations each person has out. One whose link has expired still counts, and holds its address, until it's withdrawn or ended.

@@ -76,4 +76,4 @@ For a hosting service, run `stet release --verify --target x86_64-linux-gnu` and
 - ADMIN_EMAIL and ADMIN_PASSWORD add an admin. Use an address that's yours, since its mail can reset the password. If no admin can sign in, a new address adds another.
 - SMTP is the mail relay's HOST:PORT, and SMTP_LOGIN is user:password@HOST if it needs a login. MAIL_FROM is the sender's address, and SITE_URL is where a mail's links lead. Without them nobody can join, unless SMTP=log prints the mail instead.
 
-**If you're upgrading,** invitations that were sent before senders were recorded have no known sender. They're left alone when anyone is disabled or demoted. Look through those under People, and delete any that you don't trust, or send them again to make them yours. Back up first, since an earlier build won't start on the data as it is while a new invitation is out.
+**If you're upgrading,** invitations that were sent before senders were recorded have no known sender. People doesn't count them as anyone's, and they're left alone when anyone is disabled or demoted. Look through those under People, and delete any that you don't trust, or send them again to make them yours. Back up first, since an earlier build won't start on the data as it is while a new invitation is out.

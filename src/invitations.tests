@@ -1,5 +1,6 @@
 // What becomes of an invitation when whoever sent it is disabled or demoted.
 import tasks
+import test_tabs { css }
 import server/rules
 import server/saved_state
 import server/scenarios { TestClient, anonymous, checkpoint, kill, main_host, start, wait }
@@ -60,6 +61,25 @@ test "disabling someone ends what they have out for good, but not what was accep
   })
 }
 
+test "People says how many invitations each person has out" with scenarios, test_tabs {
+  play(() => {
+    (eve, office) = (invited("eve", :admin).0, signed_in("admin").open_tab("/people"))
+    expect office.texts(css("main li small")) == ["admin", "admin"]
+    _ = link_from(eve, "a", :admin)
+    link = link_from(eve, "b")
+    office.reload()
+    expect office.texts(css("main li small"))
+      == ["admin", "admin, 2 invitations out", "admin, invited", "player, invited"]
+
+    expect lets_in(link)
+    wait(5s)
+    expect office.texts(css("main li small"))
+      == ["admin", "admin, 1 invitation out", "admin, invited", "player"]
+    office.click("Disable eve@example.com")
+    expect office.texts(css("main li small")) == ["admin", "admin", "player"]
+  })
+}
+
 test "any lower role ends someone's invitations, and no other does" with scenarios {
   play(() => {
     (was, now) = (each(Role.host, :admin), each(Role.all))
@@ -97,6 +117,7 @@ test "an invitation with no known sender is left alone, until it's sent again" w
 
     start([])
     sent_again = link_from(eve, "b")
+    expect admin.send(Server.people.list()).map(it => it.invitations_out) == [0, 1, 0, 0]
     admin.send(Server.people.set_disabled(eve_id, true))
     expect lets_in(link) and not lets_in(sent_again)
   })
@@ -241,6 +262,9 @@ fn Club.check_people(self) {
     == @out.map(it => Text(it.guest.name)).sorted()
   expect people.filter(it => not it.is_invited).map(it => it.name).sorted()
     == (@accepted.map(it => Text(it.name)) + ["Admin", "eve", "hal"]).sorted()
+  for person in people {
+    expect person.invitations_out == @out.count(it => it.sender.name == person.name)
+  }
 }
 
 test "whatever happens to the senders, just the invitations that should last do" (steps: Steps)

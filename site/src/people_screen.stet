@@ -47,6 +47,9 @@ view PersonRow(person: Person, is_admin: Bool) {
       <small>
         {person.role.name}
         if person.is_invited { ", invited" }
+        if person.invitations_out > 0 {
+          ", {person.invitations_out.with_noun("invitation", "invitations")} out"
+        }
       </small>
     </div>
     if person.may_change {
