@@ -18,3 +18,10 @@ test "a player can't rename themselves to the admin's name, or another player's"
     expect ann.send(Server.account.my_name()) == "ann"
   })
 }
+
+test "names are the same if they differ only in case or spacing" {
+  same = each("sam lee", "SAM LEE", " Sam  Lee ", "Sam\tLee", "Sam \u{a0}Lee\u{a0}")
+  expect key_of(same) == key_of("Sam Lee")
+  expect key_of(each("SamLee", "Sam Le e", "Sam L", "Sám Lee", "Lee Sam")) != key_of("Sam Lee")
+  expect key_of(each("ZOË", "Zoe\u{308}")) == key_of("zoë")
+}

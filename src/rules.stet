@@ -5,8 +5,18 @@ import server/saved_state { Tx }
 import ../share/game { Game, max_entries }
 import ../share/mishearing { Pattern }
 import ../share/strategy { Strategy }
+import ./names
 import ./roles { Role }
 import ./state { State, Tournament }
+
+// Whoever is given a name, other than a new spelling of their own, is the only one who has it.
+pub fn names_differ(before: State, after: State) -> Bool {
+  after.names.all_new_values(
+    before.names,
+    name => names.key_of(name),
+    key => { after.names.count_by(it => it.name_key, key) <= 1 },
+  )
+}
 
 pub fn only_own_strategies(before: State, after: State, tx: Tx) -> Bool {
   after.strategies.all_changes(before.strategies, ((player_id, _), _, design) => {

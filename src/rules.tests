@@ -8,7 +8,7 @@ import ../share/pair { Pair }
 import ../share/strategy { Strategy }
 import ./closing
 import ./round_robin
-import ./state { Design, Details, Entry, Record }
+import ./state { Design, Details, Entry, Record, UserName }
 
 const deadline = Moment.epoch() + 1h
 
@@ -57,6 +57,26 @@ test "only a host can set someone else's name" {
   expect broken_by("ann", :player, db => db.names.put("ann", "Ann")) is none
   expect broken_by("bo", :player, db => db.names.put("ann", "Ann")) is not none
   expect broken_by("bo", :host, db => db.names.put("ann", "Ann")) is none
+}
+
+test "nobody takes a name that another has" {
+  rule = "nobody takes a name that another has"
+  var before = club()
+  for (id, name) in [("ann", "Ann Lee"), ("bo", "sam"), ("cy", "sam")] {
+    before.names.put(id, UserName.of(name) else panic("it's a name"))
+  }
+
+  expect broken_by("hal", :admin, before: before, db => {
+    db.names.put(each("bo", "di"), each("Ann Lee", " ann  LEE "))
+  }) == rule
+
+  expect broken_by("di", :player, before: before, db => db.names.put("di", "sam")) == rule
+  expect broken_by("hal", :admin, before: before, db => {
+    for id in ["di", "ed"] { db.names.put(id, "Kit") }
+  }) == rule
+
+  expect broken_by("ann", :player, before: before, db => db.names.put("ann", "ANN LEE")) is none
+  expect broken_by("bo", :player, before: before, db => db.names.put("bo", "Sam")) is none
 }
 
 test "only its owner changes a strategy" {

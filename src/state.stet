@@ -8,6 +8,7 @@ import ../share/game { Game }
 import ../share/matches { Match }
 import ../share/mishearing { Pattern }
 import ../share/strategy { Strategy }
+import ./names { key_of }
 import ./roles { Role }
 import ./round_robin { Bout }
 import ./rules
@@ -15,6 +16,13 @@ import ./rules
 // A form shows the message that follows each `where`.
 pub type UserName = Text
   where not it.is_blank() and it.char_count() <= 100, "Enter a name of up to 100 characters."
+
+// This isn't a unique index, since accounts that shared a name before that was refused still do.
+pub data NameIndexes { name_key: store.Index<Text> }
+
+pub NameIndexes is store.Indexes<Text, UserName> {
+  fn add_keys(edit self, _id: Text, name: UserName) { @name_key.add(key_of(name)) }
+}
 
 // An invitation that hasn't been accepted. It belongs to whoever sent it last.
 pub data Pending { sender_id: Text }
@@ -72,7 +80,7 @@ pub data Results { pattern: Pattern, records: List<Record> }
 
 pub type State {
   // By user id. Show these to others, and not email addresses.
-  pub names: store.Table<Text, UserName> = store.Table(),
+  pub names: store.Table<Text, UserName, store.InMemory, NameIndexes> = store.Table(),
 
   // By the id of whoever was invited. Those that were sent before senders were recorded have no
   // row.
@@ -136,6 +144,10 @@ pub State is saved_state.Stored {
     )
 
     // Each of these is tested at every change. `stet prove` also shows that no code can break it.
+    names_differ =
+      tx.keeps_rule("nobody takes a name that another has", rules.names_differ(before, after))
+    proved require names_differ
+
     own_strategies = tx.keeps_rule(
       "only its owner changes a strategy",
       rules.only_own_strategies(before, after, tx),
