@@ -4,7 +4,6 @@
 1. **Should old replays move to the disk?** Every replay stays in memory for good, so rule 12 fails once the server is nearly full. A tournament of the largest size keeps about 3.5 MB, or 60 MB if its 40 tables are built to be costly, and a 512 MB server refused the fifth of those. If that happens at a closing time, the tournament waits until the server is given more memory, and nobody can call it off. Stet's disk tables would lift the limit, but they're experimental, and an earlier build can't then be started without a backup.
 2. **Should a replay say who "grabbed first" when that grab came from a mishearing?** Copycat plays a table that shares four times and then always grabs, and mishears round 3. The replay says "Copycat grabbed first. It wasn't set off by a mishearing." That follows the rule below, since they'd have feuded from round 5 anyway, but Copycat only grabbed in round 4 because it misheard. It could say that the mishearing brought the feud forward.
 3. **Should strangers be able to join, and should a host be able to remove an entry?** Anyone with an email address can join, see the members' names and enter. So one person with many addresses can take all 40 places, or enter tables that feed their own. Disabling them leaves their entries in, and the host can only call the tournament off. share/joining.stet can make the club invitation-only.
-4. **May two players have the same name?** They may now, even "Admin", and the standings and replays then don't tell them apart. A new name also shows in old results. Names could be unique instead.
 
 ## Who may do what
 | Who | May |
@@ -28,6 +27,7 @@
 11. A replay lists all of its feuds, and nothing that isn't one.
 12. No allowed tournament is too large to be saved at closing.
 13. Once someone is disabled or demoted, no invitation that they had out lets anyone in.
+14. Nobody can take a name that another account has, even if two ask at once.
 
 ## Other rules that you'd notice
 - A strategy has 1 to 8 states, and starts in the first. A player can keep 50 strategies.
@@ -48,4 +48,9 @@
 - If a player is disabled, their entries stay and play.
 - An invitation can be withdrawn until it's accepted, which ends its link and frees its address. A host can only withdraw a player's.
 - An invitation belongs to whoever sent it last, even if someone else changes its role. When they're disabled or given any lower role, each of theirs that hasn't been accepted ends as if it had been withdrawn. Enabling or promoting them doesn't bring it back.
-- People shows how many invitations each person has out. One whose link has expired still counts, and holds its address, until it's withdrawn or ended.
+- People shows how many invitations each person has out. One whose link has expired still counts, and holds its address and its name, until it's withdrawn or ended.
+- Joining, inviting and renaming refuse a name that another account has, even a disabled or invited one. Two names are the same if they differ only in case, in spaces at the ends, or in how many spaces stand together. Any kind of space counts, and it makes no difference how an accent was typed.
+- Someone who is joining is only told that their name is taken once they've given their code, so that a visitor can't ask who is in the club. They can then pick another, with the same code.
+- Renaming frees the old name, and so does the end of an invitation, or sending it again under another. Anyone may change the case or spacing of their own name, and inviting an address again may repeat its name.
+- Accounts that already shared a name keep it until they change more than its case or spacing. Results show a player's current name.
+- An admin who is added at start-up is the first free one of "Admin", "Admin 2", "Admin 3" and so on.

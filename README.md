@@ -19,6 +19,7 @@ One mishearing can be blamed for several feuds, when the trouble keeps flaring u
 - Only you change your strategies and your entry, though your entry goes if its tournament is called off.
 - No entry is added, changed or removed once its tournament has closed or its closing time has come. Nor is the tournament reopened or called off, and saved results never change.
 - Only its host or an admin changes a tournament, apart from its closing on time. Its game doesn't change while anyone is entered, and it takes no more than 40 entries.
+- Nobody is given a name that another account has. Which spellings count as one name is only tested, and accounts that already shared one may still.
 
 Two more are proved, and not checked again.
 - Entering or withdrawing only goes through if your entry is the one that your request says you saw.

@@ -57,3 +57,4 @@ h3 { font-size: 1.25rem; overflow-wrap: anywhere }
 .sign-in-again > .row { order: -1 }
 .sign-in-again::backdrop { background: var(--background) }
 fieldset[name=code] { display: contents }
+fieldset[name=name] { display: grid; gap: 0.25rem; margin: 0; padding: 0; border: 0 }

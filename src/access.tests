@@ -129,7 +129,16 @@ const only_for_admins = """
 // This is called for each of two users, on one server. If the test can't make an export work, it
 // prints a line to add here, and a release waits for that.
 fn set_up_users(name: Str) -> Customer {
-  (user, signed_out, admin) = (joined(name), joined("old-{name}"), signed_in("admin"))
+  admin = signed_in("admin")
+
+  // One invitation is withdrawn, and the other is left for the search to withdraw. They come first,
+  // since it doesn't find an id that's far down the list of people.
+  [gone_id, guest_id] = ["gone-{name}", "guest-{name}"].map(guest => {
+    admin.send(Server.people.invite(guest, "{guest}@example.com", :player))
+    id_of(admin, guest)
+  }) else panic("there are two")
+
+  (user, signed_out) = (joined(name), joined("old-{name}"))
   expect signed_out.post("/_calls/sign_out", "").status() == 204
   ((clerk, _), (leaver, leaver_id)) =
     (invited("clerk-{name}", :host), invited("left-{name}", :host))
@@ -141,12 +150,6 @@ fn set_up_users(name: Str) -> Customer {
   enter_with(user, id, secret)
   user.send(Server.entries.withdraw(id, seen_entry(user, id)))
   for player in [copy user, copy leaver] { enter_with(player, id, secret) }
-
-  // One invitation is withdrawn, and the other is left for the search to withdraw.
-  [gone_id, guest_id] = ["gone-{name}", "guest-{name}"].map(guest => {
-    admin.send(Server.people.invite("Guest", "{guest}@example.com", :player))
-    id_of(admin, guest)
-  }) else panic("there are two")
 
   admin.send(Server.people.set_role(guest_id, :host))
 

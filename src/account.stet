@@ -3,6 +3,7 @@ import calls { Edit }
 import server/backend { Password, Session, User }
 import ../share/joining { anyone_may_join }
 import ./account_mail
+import ./names
 import ./roles { Role }
 import ./state { database, State }
 
@@ -14,7 +15,7 @@ export query my_name(user: User, db: State) -> Text { name_of(db, user.id) }
 
 export mutation rename(user: User, edit db: State, change: Edit<UserName>) -> UserName {
   name = change.over(db.names.get(user.id) else fail calls.not_found())
-  db.names.put(user.id, name)
+  names.give(edit db, user.id, name)
   name
 }
 
@@ -24,7 +25,7 @@ export query is_admin(user: User) -> Bool { user.role >= Role.admin.rank() }
 // The page calls this twice: the first call mails a code, and the second brings it. Without that, a
 // stranger could take someone's address, and be given their records by staff who go by it. The
 // function that's passed last runs in the transaction that adds the user. It can refuse them or
-// save rows.
+// save rows. The name is only tested there, so that a visitor can't ask who is in the club.
 export mutation join(
   edit session: Session,
   name: UserName,
@@ -37,7 +38,7 @@ export mutation join(
   if not anyone_may_join { fail calls.forbidden("You need an invitation to join.") }
   account_mail.check_can_send()
   backend.sign_up_with_code(edit session, email, password, code, database, (draft, user) => {
-    draft.state.names.insert(user.id, name)
+    names.give(edit draft.state, user.id, name)
   })
 }
 

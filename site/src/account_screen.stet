@@ -55,7 +55,10 @@ view NameForm(name: account.UserName) {
       toasts.show("Your name has been changed.", kind: :success)
     }
   >
-    <Field label="Name in the standings" value={edit @draft} required autocomplete="nickname"/>
+    // A field that's tied to a draft has no name of its own for the server's refusal to point at.
+    <fieldset name="name">
+      <Field label="Name in the standings" value={edit @draft} required autocomplete="nickname"/>
+    </fieldset>
     <button>"Change name"</button>
   </form>
 }
