@@ -30,6 +30,15 @@ test "a feud with no mishearing behind it says who began" {
   expect told(hawk, hawk, "...")[0].contains("Both grabbed at once.")
 }
 
+const ambusher =
+  table_of([(:share, 1, 1), (:share, 2, 2), (:share, 3, 3), (:share, 4, 4), (:grab, 4, 4)])
+
+test "someone who grabbed early because they misheard isn't said to have chosen to" {
+  expect told(copycat, ambusher, "..l.......") == [
+    "Rounds 4–10: Ann grabbed first. Ann had misheard round 3, but this feud was coming anyway.",
+  ]
+}
+
 test "a replay opens at the first mishearing that mattered, even if that's behind a later feud" {
   moody = table_of([(:grab, 0, 1), (:share, 1, 2), (:share, 0, 1)])
   leg = played(moody, copycat, "..r.l.......").first_leg
