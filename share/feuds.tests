@@ -129,7 +129,7 @@ test "only a real mishearing is blamed, and one from before the last feud only i
 }
 
 // Feuds seldom flare up again between generated tables, so a test of that needs many pairs.
-fn many_pairs(seed: u64) -> List<(Rows, Rows)> {
+pub fn many_pairs(seed: u64) -> List<(Rows, Rows)> {
   var rng = random.new(seed), tables = List<Rows>()
   for _ in 0..40 {
     size = 1 + rng.below(strategy.max_states)
@@ -242,7 +242,7 @@ fn Model.feuds(self, slips: [Mishearing]) -> List<Feud> {
   feuds
 }
 
-type ShortGame = game.Game where it.rounds <= 40
+pub type ShortGame = game.Game where it.rounds <= 40
 
 test "the feuds and their blame agree with a slow model" (chosen: ShortGame, seed: u64) {
   pattern = mishearing.draw(chosen, seed)

@@ -1,5 +1,5 @@
 import ../../share/classics { copycat, dove, forgiver, grudger, hawk, tester }
-import ../../share/feuds { table_of }
+import ../../share/feuds { ShortGame, many_pairs, table_of }
 import ../../share/game { dilemma }
 import ../../share/mishearing { pattern_of }
 import ../../share/strategy { Strategy }
@@ -37,6 +37,30 @@ test "someone who grabbed early because they misheard isn't said to have chosen 
   expect told(copycat, ambusher, "..l.......") == [
     "Rounds 4–10: Ann grabbed first. Ann had misheard round 3, but this feud was coming anyway.",
   ]
+}
+
+test "a feud with nothing blamed names just those who began it after mishearing" (
+  chosen: ShortGame,
+  seed: u64,
+) {
+  pattern = mishearing.draw(chosen, seed)
+  for (left, right) in many_pairs(seed) {
+    leg = matches.play_match(left, right, dilemma, pattern).first_leg
+    for feud in leg.feuds.filter(it => it.causes.is_empty()) {
+      // Both shared in the round before a feud, so whoever heard a grab there was unlucky.
+      unlucky = Side.all.filter(side => {
+        feud.start > 0
+          and leg.rounds[feud.start - 1].heard_by(side) is :grab
+          and leg.rounds[feud.start].moves().of(side) is :grab
+      })
+
+      story = feud_reason(feud, leg.rounds, names)
+      why = story.cut_text(". ").1 else panic("it has two sentences")
+      expect Side.all.filter(side => why.contains(names.of(side))) == unlucky
+      expect why.contains("had misheard round {feud.start},") == not unlucky.is_empty()
+      expect why.lower_ascii().ends_with("this feud was coming anyway.")
+    }
+  }
 }
 
 test "a replay opens at the first mishearing that mattered, even if that's behind a later feud" {
