@@ -2,8 +2,7 @@
 
 ## Open questions
 1. **Should old replays move to the disk?** Every replay stays in memory for good, so rule 12 fails once the server is nearly full. A tournament of the largest size keeps about 3.5 MB, or 60 MB if its 40 tables are built to be costly, and a 512 MB server refused the fifth of those. If that happens at a closing time, the tournament waits until the server is given more memory, and nobody can call it off. Stet's disk tables would lift the limit, but they're experimental, and an earlier build can't then be started without a backup.
-2. **Should a replay say who "grabbed first" when that grab came from a mishearing?** Copycat plays a table that shares four times and then always grabs, and mishears round 3. The replay says "Copycat grabbed first. It wasn't set off by a mishearing." That follows the rule below, since they'd have feuded from round 5 anyway, but Copycat only grabbed in round 4 because it misheard. It could say that the mishearing brought the feud forward.
-3. **Should strangers be able to join, and should a host be able to remove an entry?** Anyone with an email address can join, see the members' names and enter. So one person with many addresses can take all 40 places, or enter tables that feed their own. Disabling them leaves their entries in, and the host can only call the tournament off. share/joining.stet can make the club invitation-only.
+2. **Should strangers be able to join, and should a host be able to remove an entry?** Anyone with an email address can join, see the members' names and enter. So one person with many addresses can take all 40 places, or enter tables that feed their own. Disabling them leaves their entries in, and the host can only call the tournament off. share/joining.stet can make the club invitation-only.
 
 ## Who may do what
 | Who | May |
@@ -38,6 +37,7 @@
 - A feud is two or more rounds in a row without both sides sharing, in which each side grabs at least once.
 - A feud breaks out in the round by which it has met that test. It's a misunderstanding if that round would have been in no feud, had both sides heard everything right since the previous feud. The mishearings that changed its moves up to that round are blamed, but not earlier ones that canceled out. Where either of two would have led to the same moves, the later one is.
 - A feud with nothing blamed by that rule is still a misunderstanding if, with the whole leg heard right, no feud would have been going on in or after the round in which it broke out. Its mishearings are chosen in the same way, but from the start of the leg, so one mishearing can be behind several feuds. Each is still a separate feud, with its own length.
+- A replay says who grabbed first in a feud with nothing blamed, and that it "was coming anyway". If anyone who grabbed in its first round had misheard the round just before, it says that too. Such a feud still isn't a misunderstanding.
 - Entering or withdrawing is refused if the player's entry has changed since their screen showed it, as from another device.
 - An entry is a copy. Editing or deleting the strategy afterwards leaves the entry as it was.
 - Closing shows each entry's name and its moves. A patient reader may guess a table from those, and from what's blamed, which is worked out from the hidden tables. That's acceptable.

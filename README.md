@@ -10,7 +10,7 @@ That serves it at http://127.0.0.1:8081, and needs Node 22.15 or later. Sign in 
 - src/ is the server. state.stet has its data, rules.stet what every change has to keep, and access.stet who may do what.
 - site/ is the page. Its tests are in src/pages/, since they run it against the real server.
 
-One mishearing can be blamed for several feuds, when the trouble keeps flaring up. That has a limit: where the two would have gone on feuding with everything heard right, only mishearings since the previous feud count. So a feud there may be said not to come from a mishearing, though an older one shaped it.
+One mishearing can be blamed for several feuds, when the trouble keeps flaring up. That has a limit: where the two would have gone on feuding with everything heard right, only mishearings since the previous feud count. So a feud there may be said to have been coming anyway, though an older mishearing shaped it.
 
 ## What's proved, and what's only tested
 `stet prove` shows that what's listed here holds for every input. It takes the store's word that it saves what it's given, and trusts sign-in to say who is calling. Apart from playing a match, the proofs say nothing of a call that panics, which saves nothing.

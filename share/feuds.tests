@@ -19,6 +19,10 @@ pub fn table_of(rows: [(Move, StateNumber, StateNumber)]) -> Strategy {
   Strategy { name: "Test", rows: Rows.of(built) else panic("the test's table is wrong") }
 }
 
+// Shares four times, and then always grabs.
+pub const late_hawk =
+  table_of([(:share, 1, 1), (:share, 2, 2), (:share, 3, 3), (:share, 4, 4), (:grab, 4, 4)])
+
 test "a feud is blamed on the mishearing that set it off" {
   expect feuds_of(copycat, copycat, ".l....") == ["2..6 1l"]
   expect feuds_of(switcher, switcher, "r...l....") == ["1..3 0r", "5..7 4l"]

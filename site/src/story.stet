@@ -1,4 +1,4 @@
-// What a replay says about a match. Each sentence is in the past tense and begins with a name, so
+// What a replay says about a match. Each sentence is in the past tense and has its names first, so
 // that "You" can be one.
 import fields
 import ../../share/feuds { Feud, Mishearing }
@@ -20,7 +20,15 @@ pub fn feud_reason(feud: Feud, rounds: [Round], names: Pair<Text>) -> Text {
     else => "Both grabbed at once."
   }
 
-  "{opening} It wasn't set off by a mishearing."
+  unlucky = Side.all.filter(side => {
+    feud.start > 0
+      and rounds[feud.start - 1].turn(side).mishears
+      and rounds[feud.start].turn(side).move is :grab
+  })
+
+  if unlucky.is_empty() { return "{opening} This feud was coming anyway." }
+  who = unlucky.map(side => copy names.of(side)).join(" and ")
+  "{opening} {who} had misheard round {feud.start}, but this feud was coming anyway."
 }
 
 fn what_was_misheard(mistake: Mishearing, rounds: [Round], names: Pair<Text>) -> Text {

@@ -1,5 +1,5 @@
 import ../../share/classics { copycat, dove, forgiver, grudger, hawk, tester }
-import ../../share/feuds { ShortGame, many_pairs, table_of }
+import ../../share/feuds { ShortGame, late_hawk, many_pairs, table_of }
 import ../../share/game { dilemma }
 import ../../share/mishearing { pattern_of }
 import ../../share/strategy { Strategy }
@@ -18,6 +18,8 @@ fn told(left: Strategy, right: Strategy, pattern: Str) -> List<Text> {
 test "a feud's story says who misheard what, and counts rounds from 1" {
   expect told(copycat, copycat, ".r...")
     == ["Rounds 3–5: Bo misheard a share as a grab in round 2."]
+  expect told(copycat, copycat, "..l.......")
+    == ["Rounds 4–10: Ann misheard a share as a grab in round 3."]
   expect told(forgiver, grudger, "ll...") == [
     "Rounds 3–5: Ann misheard a share as a grab in round 1. Ann misheard a share as a grab in round 2.",
   ]
@@ -25,18 +27,27 @@ test "a feud's story says who misheard what, and counts rounds from 1" {
 
 test "a feud with no mishearing behind it says who began" {
   expect told(copycat, hawk, "...")
-    == ["Rounds 1–3: Bo grabbed first. It wasn't set off by a mishearing."]
+    == ["Rounds 1–3: Bo grabbed first. This feud was coming anyway."]
   expect told(hawk, copycat, "...")[0].contains("Ann grabbed first.")
-  expect told(hawk, hawk, "...")[0].contains("Both grabbed at once.")
+  expect told(hawk, hawk, each("...", "b.."))
+    == ["Rounds 1–3: Both grabbed at once. This feud was coming anyway."]
 }
 
-const ambusher =
-  table_of([(:share, 1, 1), (:share, 2, 2), (:share, 3, 3), (:share, 4, 4), (:grab, 4, 4)])
-
 test "someone who grabbed early because they misheard isn't said to have chosen to" {
-  expect told(copycat, ambusher, "..l.......") == [
+  expect told(copycat, late_hawk, "..l.......") == [
     "Rounds 4–10: Ann grabbed first. Ann had misheard round 3, but this feud was coming anyway.",
   ]
+  expect told(copycat, late_hawk, "...l......") == [
+    "Rounds 5–10: Both grabbed at once. Ann had misheard round 4, but this feud was coming anyway.",
+  ]
+  expect told(copycat, late_hawk, "...b......") == [
+    "Rounds 5–10: Both grabbed at once. Ann and Bo had misheard round 4, but this feud was coming anyway.",
+  ]
+}
+
+test "a mishearing isn't mentioned if its listener still shared as the feud began" {
+  expect told(forgiver, late_hawk, "...l......")
+    == ["Rounds 5–10: Bo grabbed first. This feud was coming anyway."]
 }
 
 test "a feud with nothing blamed names just those who began it after mishearing" (

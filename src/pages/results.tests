@@ -1,7 +1,7 @@
 import test_tabs { BrowserTab, css, wait }
 import server/scenarios { TestClient, kill, start }
 import ../../share/classics { copycat, dove, forgiver, grudger, hawk, switcher, tester }
-import ../../share/feuds { avenger }
+import ../../share/feuds { avenger, late_hawk }
 import ../../share/game { Game }
 import ../../share/strategy { Strategy }
 import ../account { joined, signed_in }
@@ -119,7 +119,7 @@ test "the grid and a player's own list have each match's points, and open its re
     is_left = tab.texts(css(".corner h2")) == ["ann", "bo"]
     expect tab.texts(css("h1")) == [if is_left { "18–28" } else { "28–18" }]
     expect tab.texts(css(".feuds button"))
-      == ["Rounds 1–10 bo grabbed first. It wasn't set off by a mishearing."]
+      == ["Rounds 1–10 bo grabbed first. This feud was coming anyway."]
     tab.click("Next round")
     expect tab.texts(css(".state.current .name")) == ["Cross"]
 
@@ -171,18 +171,22 @@ test "a replay marks the mishearing behind a feud, from each side in turn"
   })
 }
 
-// Plays tournaments with one mishearing until it falls in round `latest` or before. Returns that
+// Plays tournaments with one mishearing until it falls in a round that suits. Returns that
 // tournament's id, and the round.
-fn with_early_slip(latest: Int, field: [(TestClient, Strategy)]) -> (Text, Int) {
+fn with_slip(
+  field: [(TestClient, Strategy)],
+  rounds: Int = 50,
+  suits: fn(Int) -> Bool,
+) -> (Text, Int) {
   admin = signed_in("admin")
-  one_slip = Details { ..cup, game: Game { ..cup.game, percent_misheard: 1 } }
+  one_slip = Details { ..cup, game: Game { ..cup.game, rounds, percent_misheard: 1 } }
   loop {
     id = admin.send(Server.hosting.start(one_slip))
     for (player, strategy) in field { enter_with(player, id, strategy) }
     admin.send(Server.hosting.close(seen_by(admin, id)))
     at = outcome_for(admin, id).pattern.find_where(it => it.left or it.right)
       else panic("there's one")
-    if at <= latest { return (id, at) }
+    if suits(at) { return (id, at) }
   }
 }
 
@@ -192,7 +196,7 @@ test "a feud that flares up again is explained, shaded and counted as a misunder
     players = [joined("ann"), joined("bo")]
 
     // Any later, and no feud would have time to flare up again.
-    (id, at) = with_early_slip(43, [(copy players[0], copycat), (copy players[1], avenger)])
+    (id, at) = with_slip([(copy players[0], copycat), (copy players[1], avenger)], at => at <= 43)
 
     // They feud for two rounds in every three, and begin a round sooner if Avenger mishears.
     (anns, bos) = ((48 - at) / 3, (49 - at) / 3)
@@ -216,13 +220,34 @@ test "a feud that flares up again is explained, shaded and counted as a misunder
   })
 }
 
+test "a replay tells of bad luck before a feud that was coming anyway, and doesn't count it"
+    with scenarios, test_tabs {
+  play(() => {
+    field = [(joined("Ann"), copycat), (joined("Bo"), late_hawk)]
+    (id, _) = with_slip(field, rounds: 10, at => at == 2)
+    tab = joined("cy").open_tab("/tournaments/{id}")
+    for name in ["Ann", "Bo"] { expect row(tab, ".standings", name).ends_with(" 2 0") }
+
+    tab.visit("/tournaments/{id}/matches/0/1")
+    stories = [1, 2].flat_map(leg => {
+      tab.click(css("[role=tab]:nth-child({leg})"))
+      tab.texts(css(".feuds button"))
+    })
+
+    expect stories.sorted() == [
+      "Rounds 4–10 Ann grabbed first. Ann had misheard round 3, but this feud was coming anyway.",
+      "Rounds 5–10 Bo grabbed first. This feud was coming anyway.",
+    ]
+  })
+}
+
 test "Watch it opens the longest misunderstanding, whichever leg it's in"
     with scenarios, test_tabs {
   play(() => {
     // They only feud in the leg in which Grudger mishears.
     (ann, bo) = (joined("ann"), joined("bo"))
     (anns, bos) = each((grudger, forgiver), (forgiver, grudger))
-    (id, at) = with_early_slip(40, [(copy ann, anns), (bo, bos)])
+    (id, at) = with_slip([(copy ann, anns), (bo, bos)], at => at <= 40)
     tab = ann.open_tab("/tournaments/{id}")
     expect tab.has_text(css(".worst-feud"), "feuding for {49 - at} rounds.")
     tab.click("Watch it")
