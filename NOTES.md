@@ -1,8 +1,7 @@
 # Notes
 
 ## Open questions
-1. **Should old replays move to the disk?** Every replay stays in memory for good, so rule 12 fails once the server is nearly full. A tournament of the largest size keeps about 3.5 MB, or 60 MB if its 40 tables are built to be costly, and a 512 MB server refused the fifth of those. If that happens at a closing time, the tournament waits until the server is given more memory, and nobody can call it off. Stet's disk tables would lift the limit, but they're experimental, and an earlier build can't then be started without a backup.
-2. **Should strangers be able to join, and should a host be able to remove an entry?** Anyone with an email address can join, see the members' names and enter. So one person with many addresses can take all 40 places, or enter tables that feed their own. Disabling them leaves their entries in, and the host can only call the tournament off. share/joining.stet can make the club invitation-only.
+1. **Should names that only look alike be refused too?** Only case and spacing are ignored, as you asked. So "Admin" with an invisible character after it, or with a Cyrillic A, counts as another name, and reads the same in the standings.
 
 ## Who may do what
 | Who | May |
@@ -24,7 +23,7 @@
 9. If two strategies wouldn't have feuded at all with everything heard right, every feud between them names a mishearing.
 10. A blamed mishearing really happened in that leg, before the feud broke out.
 11. A replay lists all of its feuds, and nothing that isn't one.
-12. No allowed tournament is too large to be saved at closing.
+12. No allowed tournament is too large to be saved at closing, on a server with memory to spare. Every replay stays in memory for good, and README.md has the sizes under "Putting it online".
 13. Once someone is disabled or demoted, no invitation that they had out lets anyone in.
 14. Nobody can take a name that another account has, even if two ask at once.
 
@@ -45,7 +44,7 @@
 - A tournament takes up to 40 entries. It closes by itself if it has a closing time, however few have entered. Its host can close it sooner, once there are two.
 - If a closing on time can't be saved, as when the disk is full, it's tried again at least once a minute, and counts as having closed at its time. Until then it's shown as closed and waiting for results. Its entries are locked, and nobody can change it, close it or call it off.
 - Players with equal totals share a place, and the next place is skipped.
-- If a player is disabled, their entries stay and play.
+- Nobody can remove another's entry, except by calling its tournament off. If a player is disabled, their entries stay and play.
 - An invitation can be withdrawn until it's accepted, which ends its link and frees its address. A host can only withdraw a player's.
 - An invitation belongs to whoever sent it last, even if someone else changes its role. When they're disabled or given any lower role, each of theirs that hasn't been accepted ends as if it had been withdrawn. Enabling or promoting them doesn't bring it back.
 - People shows how many invitations each person has out. One whose link has expired still counts, and holds its address and its name, until it's withdrawn or ended.

@@ -73,8 +73,10 @@ For a hosting service, run `stet release --verify --target x86_64-linux-gnu` and
 - HOST=0.0.0.0 serves other machines, and PORT is 8080 by default. HOSTS lists the names that people call it by, separated by commas, such as notes.example.com or a router's nas.lan or nas.fritz.box. The server refuses any other, apart from an address or a local name such as localhost.
 - STET_BEHIND_PROXY=https says that a proxy in front of it handles TLS. With no proxy, as on a local network, set it to `none`. Passwords and cookies then travel unencrypted.
 - DATA is the folder that it saves in, which has to be on a disk that lasts. After the first start, set DATA_THERE=1, so that it won't start empty if that disk is missing. Back it up with `out/backup --from FOLDER --to NEW_FOLDER`, and never with cp.
-- STET_MEMORY, such as 1G, limits its memory, which is otherwise the container's or the machine's. Every replay stays in memory, and a tournament can't close once that's nearly full. Give it more when the log warns that half is used. NOTES.md has the sizes.
+- STET_MEMORY, such as 1G, limits its memory, which is otherwise the container's or the machine's. Every replay stays in memory, and a tournament can't close once that's nearly full. Give it more when the log warns that half is used. A tournament of the largest size keeps about 3.5 MB, or 60 MB if its 40 tables are built to be costly, and a 512 MB server refused the fifth of those. If that happens at a closing time, the tournament waits until the server is given more memory, and nobody can call it off.
 - ADMIN_EMAIL and ADMIN_PASSWORD add an admin. Use an address that's yours, since its mail can reset the password. If no admin can sign in, a new address adds another.
 - SMTP is the mail relay's HOST:PORT, and SMTP_LOGIN is user:password@HOST if it needs a login. MAIL_FROM is the sender's address, and SITE_URL is where a mail's links lead. Without them nobody can join, unless SMTP=log prints the mail instead.
+
+**Strangers can join.** Anyone who can reach the site and has an email address can join, see the members' names and enter. One person with many addresses could take all 40 places. Nobody can remove another's entry, even by disabling them, so the host could only call the tournament off. To make the club invitation-only, set `anyone_may_join` to false in share/joining.stet, and release it again. Hosts and admins then invite everyone under People, and those who have already joined stay.
 
 **If you're upgrading,** invitations that were sent before senders were recorded have no known sender. People doesn't count them as anyone's, and they're left alone when anyone is disabled or demoted. Look through those under People, and delete any that you don't trust, or send them again to make them yours. Back up first, since an earlier build won't start on the data as it is while a new invitation is out.
