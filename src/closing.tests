@@ -219,13 +219,13 @@ test "if a player enters as the host changes the game, just one of them succeeds
 test "of two who want the last place, one gets it, and all 40 then play" with scenarios {
   set_time_limit(3m)
   play(() => {
-    admin = signed_in("admin")
-    id = admin.send(Server.hosting.start(quiet_cup))
     players = List.filled_by(41, i => {
       wait(5m)
       joined("player{i}")
     })
 
+    admin = signed_in("admin")
+    id = admin.send(Server.hosting.start(quiet_cup))
     for player in players[2..] { enter_with(player, id, dove) }
     calls_at_once = players[..2].map(
       player => player.new_call(

@@ -223,10 +223,10 @@ test "a feud that flares up again is explained, shaded and counted as a misunder
 test "a replay tells of bad luck before a feud that was coming anyway, and doesn't count it"
     with scenarios, test_tabs {
   play(() => {
-    field = [(joined("Ann"), copycat), (joined("Bo"), late_hawk)]
+    field = [(joined("ann"), copycat), (joined("bo"), late_hawk)]
     (id, _) = with_slip(field, rounds: 10, at => at == 2)
     tab = joined("cy").open_tab("/tournaments/{id}")
-    for name in ["Ann", "Bo"] { expect row(tab, ".standings", name).ends_with(" 2 0") }
+    for name in ["ann", "bo"] { expect row(tab, ".standings", name).ends_with(" 2 0") }
 
     tab.visit("/tournaments/{id}/matches/0/1")
     stories = [1, 2].flat_map(leg => {
@@ -235,8 +235,8 @@ test "a replay tells of bad luck before a feud that was coming anyway, and doesn
     })
 
     expect stories.sorted() == [
-      "Rounds 4–10 Ann grabbed first. Ann had misheard round 3, but this feud was coming anyway.",
-      "Rounds 5–10 Bo grabbed first. This feud was coming anyway.",
+      "Rounds 4–10 ann grabbed first. ann had misheard round 3, but this feud was coming anyway.",
+      "Rounds 5–10 bo grabbed first. This feud was coming anyway.",
     ]
   })
 }
