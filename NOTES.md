@@ -1,7 +1,8 @@
 # Notes
 
 ## Open questions
-1. **Should names that only look alike be refused too?** Only case and spacing are ignored, as you asked. So "Admin" with an invisible character after it, or with a Cyrillic A, counts as another name, and reads the same in the standings.
+1. **Should there be a limit on how many invitations one person has out?** There's none, since you gave none. They all end in the change that disables or demotes their sender, which has to fit in one request's memory. That worked with 50,000. With 100,000, which a host's script could send in a minute, it was refused and changed nothing, so they kept their role. A limit such as 1,000 would rule that out. Until then, the way out is to raise `memory` in the config in src/routes.stet, and 2 GiB was enough.
+2. **Should names that only look alike be refused too?** Only case and spacing are ignored, as you asked. So "Admin" with an invisible character after it, or with a Cyrillic A, counts as another name, and reads the same in the standings.
 
 ## Who may do what
 | Who | May |

@@ -30,7 +30,7 @@ That a fair request is accepted is only tested.
 **Accounts and invitations.**
 - Disabling or demoting someone removes every invitation that's on record as theirs, and frees the names that those held. It leaves other invitations and names alone, and so does enabling or promoting them. The compiler checks that no other code disables anyone or sets a role, apart from inviting.
 
-It's only tested, against a model, that an invitation is on record under its last sender until it's accepted, and that its link stops working when it's removed. So is everything else about accounts.
+It's only tested, against a model, that an invitation is on record under its last sender until it's accepted, and that its link stops working when it's removed. So is everything else about accounts. test/largest.py ends 5,000 invitations at once, and NOTES.md says how many are too many.
 
 **Secrets.** src/privacy.stet and src/private_changes.stet have these proofs.
 - Whatever your role, no reply or refusal about strategies, entries, tournaments or results depends on what's in anyone else's workshop or entry, including its name. Who has entered is no secret.

@@ -5,7 +5,9 @@ Forty tangled strategies play 200 rounds with half of the moves misheard. Every 
 then played again here, from the tables, as a check that shares no code with the server.
 A second tournament, as large, has feuds that keep flaring up, which are the costliest to blame.
 A third has the most blame to save, which has to fit in the memory that one request may use.
+Last, a host who has thousands of invitations out is disabled, which ends them all in one change.
 """
+import concurrent.futures
 import http.cookiejar
 import json
 import os
@@ -173,6 +175,24 @@ def check_figures(admin, tournament):
     assert listed["winners"] == [it["contestant"] for it in standings if it["points"] == best]
 
 
+def check_many_invitations(admin, count=5000):
+    def listed():
+        return {it["name"]: it for it in admin.call("people/list")}
+
+    def invite(i):
+        host.call("people/invite", name=f"guest{i}".ljust(100, "x"), email=f"guest{i}@example.com", role="player")
+
+    before = listed()
+    admin.call("people/set_role", id=before["player0"]["id"], role="host")
+    host = signed_in("player0@example.com")
+    with concurrent.futures.ThreadPoolExecutor(16) as pool:
+        list(pool.map(invite, range(count)))
+
+    assert listed()["player0"]["invitations_out"] == count
+    admin.call("people/set_disabled", id=before["player0"]["id"], is_disabled=True)
+    assert listed().keys() == before.keys()
+
+
 def main():
     rng = random.Random(1)
     tables = {f"player{i}": tangled_rows(rng) for i in range(40)}
@@ -192,6 +212,7 @@ def main():
         check_flare_ups(admin.call("results/outcome", tournament_id=flaring))
         for closed in [tournament, flaring, wordy]:
             check_figures(admin, closed)
+        check_many_invitations(admin)
     finally:
         server.kill()
         server.wait()
