@@ -15,6 +15,7 @@ import ./tournaments
 // of other people's workshops, and what's in their entries. Who has entered is no secret.
 pub spec fn look_alike(one: State, other: State, user_id: Str) -> Bool {
   identical(one.names, other.names)
+    and identical(one.invitations, other.invitations)
     and identical(one.tournaments, other.tournaments)
     and identical(one.results, other.results)
     and identical(one.matches, other.matches)
