@@ -1,16 +1,15 @@
 # Notes
 
 ## Open questions
-1. **Should there be a limit on how many invitations one person has out?** There's none, since you gave none. They all end in the change that disables or demotes their sender, which has to fit in one request's memory. That worked with 50,000. With 100,000, which a host's script could send in a minute, it was refused and changed nothing, so they kept their role. A limit such as 1,000 would rule that out. Until then, the way out is to raise `memory` in the config in src/routes.stet, and 2 GiB was enough.
-2. **Should names that only look alike be refused too?** Only case and spacing are ignored, as you asked. So "Admin" with an invisible character after it, or with a Cyrillic A, counts as another name, and reads the same in the standings.
+1. **Should there be a way to be rid of a season that never gave points?** If its only tournament closes on time with fewer than two entries, the season can't be deleted, since one has closed, and can't be finished, since none has given points. That's as you asked. It stays on the home page until another tournament is played in it, or for good if all 20 went that way. Letting such a season be deleted would cost nobody a point.
 
 ## Who may do what
 | Who | May |
 |-|-|
 | A visitor | Read how to play, join and sign in. |
-| A player | Build and practice with their own strategies. Enter one in each open tournament, and replace or withdraw it until closing. See every tournament, who has entered, and its standings and replays. |
-| A host | Do all that a player may, even in a tournament that they host. Start a tournament, and change, close or call off one of their own. Invite and disable players. |
-| An admin | Do all that a host may, to anyone's tournament. Give out roles. |
+| A player | Build and practice with their own strategies. Enter one in each open tournament, and replace or withdraw it until closing. See every tournament, who has entered, and its standings and replays. See every season and its table. |
+| A host | Do all that a player may, even in a tournament that they host. Start a tournament, and change, close or call off one of their own. Start a season, and edit, finish or delete one of their own. Put their own tournaments in their own seasons, and take them out. Invite and disable players. |
+| An admin | Do all that a host may, to anyone's tournament or season. Give out roles. |
 
 ## Rules that always hold
 1. Nobody else sees my strategies or my entry's table, not even a host or an admin, and not even after closing. Until closing, they don't see my entry's name either.
@@ -27,6 +26,11 @@
 12. No allowed tournament is too large to be saved at closing, on a server with memory to spare. Every replay stays in memory for good, and README.md has the sizes under "Putting it online".
 13. Once someone is disabled or demoted, no invitation that they had out lets anyone in.
 14. Nobody can take a name that another account has, even if two ask at once.
+15. My season total is the sum of my best results, worked out from the standings of just that season's tournaments.
+16. Once a tournament has closed, or its closing time has come, nobody can change which season it's in, or how its results count there. So that season's number that count is fixed, and it can't be deleted.
+17. A finished season's points, places and champions never change, even if the way of scoring has changed since. It can't be edited, added to, reopened or deleted.
+18. Only a season's host or an admin runs it. It holds up to 20 tournaments, and a tournament is in one season at most.
+19. Nobody can come to have over 1,000 invitations out.
 
 ## Other rules that you'd notice
 - A strategy has 1 to 8 states, and starts in the first. A player can keep 50 strategies.
@@ -45,11 +49,23 @@
 - A tournament takes up to 40 entries. It closes by itself if it has a closing time, however few have entered. Its host can close it sooner, once there are two.
 - If a closing on time can't be saved, as when the disk is full, it's tried again at least once a minute, and counts as having closed at its time. Until then it's shown as closed and waiting for results. Its entries are locked, and nobody can change it, close it or call it off.
 - Players with equal totals share a place, and the next place is skipped.
+- A bar in the standings shows how far that total is above or below the tournament's average. The one that's furthest from it fills its side.
 - Nobody can remove another's entry, except by calling its tournament off. If a player is disabled, their entries stay and play.
+- A season has a title, like a tournament's, and counts each player's best 1 to 20 results. A host who is made a player no longer runs theirs.
+- Putting an open tournament in a season, or taking it out, takes someone who may run both. Moving it takes someone who may run both seasons too, and is refused if it has moved since their screen showed it. Its entries stay.
+- Calling a tournament off takes it out of its season, and deleting a season leaves its tournaments open, in no season. Neither needs the other's host, where an admin has put one host's tournament in another's season.
+- Each entrant gets 1 season point, plus 2 for each entrant with a lower total, plus 1 for each other entrant with the same total.
+- A tournament with fewer than two entries gives no points and no win, and puts nobody in the table. It still has a column, of dashes, and still counts toward the 20.
+- Of a player's equal results, the one that closed first counts first. Of tournaments that close at the same moment, the one that was started first comes first.
+- The highest season total leads, and equal totals go by the most wins. A win is any first place in the season, even one that's shared or doesn't count.
+- Players who are still level share a place, and the next place is skipped. They're listed by their current names, whatever the case or accents. Disabled players stay.
+- A season can be finished once none of its tournaments is open or waiting for results, and one has given points. Whoever is first is then champion, jointly if level.
+- Finishing or deleting a season is refused if its details, its tournaments or their results have changed since the screen showed them.
+- Someone with 1,000 invitations out can send one of their own again, but not a new one or someone else's. Anyone who had more before there was a limit keeps them, on the same terms.
 - An invitation can be withdrawn until it's accepted, which ends its link and frees its address. A host can only withdraw a player's.
 - An invitation belongs to whoever sent it last, even if someone else changes its role. When they're disabled or given any lower role, each of theirs that hasn't been accepted ends as if it had been withdrawn. Enabling or promoting them doesn't bring it back.
 - People shows how many invitations each person has out. One whose link has expired still counts, and holds its address and its name, until it's withdrawn or ended.
-- Joining, inviting and renaming refuse a name that another account has, even a disabled or invited one. Two names are the same if they differ only in case, in spaces at the ends, or in how many spaces stand together. Any kind of space counts, and it makes no difference how an accent was typed.
+- Joining, inviting and renaming refuse a name that another account has, even a disabled or invited one. Two names are the same if they differ only in case, in spaces at the ends, or in how many spaces stand together. Any kind of space counts, and it makes no difference how an accent was typed. Names that only look alike are allowed.
 - Someone who is joining is only told that their name is taken once they've given their code, so that a visitor can't ask who is in the club. They can then pick another, with the same code.
 - Renaming frees the old name, and so does the end of an invitation, or sending it again under another. Anyone may change the case or spacing of their own name, and inviting an address again may repeat its name.
 - Accounts that already shared a name keep it until they change more than its case or spacing. Results show a player's current name.
