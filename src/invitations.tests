@@ -158,6 +158,45 @@ test "an invitation that's sent as its sender is removed lets nobody in" with sc
   })
 }
 
+// ## The limit
+
+const too_many =
+  "You can't have over 1,000 invitations out. Delete one, or wait until one is accepted."
+
+fn inviting(sender: TestClient, name: Str) {
+  sender.send(Server.people.invite(name, "{name}@example.com", :player))
+}
+
+test "nobody has over 1,000 invitations out, but anyone can send their own again" with scenarios {
+  set_time_limit(5m)
+  play(() => {
+    ((hal, _), (ida, _)) = (invited("hal", :host), invited("ida", :host))
+    (idas, _) = (link_from(ida, "ann"), link_from(hal, "bo"))
+    for i in 0..998 { inviting(hal, "guest{i}") }
+
+    // Of two at once for the last place, one gets it.
+    calls_at_once = ["cy", "di"].map(
+      name => hal.new_call(Server.people.invite(name, "{name}@example.com", :player))
+    )
+    replies = tasks.map_index(2, i => calls_at_once[i].send())
+    expect replies.count(it => it.status() < 300) == 1 and replies.any(it => it.contains(too_many))
+    wait(10m)
+
+    (everyone, since) = (ida.send(Server.people.list()), checkpoint())
+    expect everyone.map(it => it.invitations_out).filter(count => count > 0) == [1000, 1]
+    for name in ["ed", "ann"] { expect inviting(hal, name) fails e and e.message == too_many }
+    wait(1m)
+    expect ida.send(Server.people.list()) == everyone and since.outgoing_calls("MAIL").is_empty()
+    expect lets_in(idas) and lets_in(link_from(ida, "ed"))
+
+    expect lets_in(link_from(hal, "bo"))
+    inviting(hal, "flo")
+    expect inviting(hal, "gus") fails e and e.message == too_many
+    hal.send(Server.people.withdraw(id_of(hal, "flo")))
+    inviting(hal, "gus")
+  })
+}
+
 // ## A model, from the rules in NOTES.md
 
 type Sender = eve | hal

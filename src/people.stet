@@ -4,6 +4,7 @@
 //
 // Nothing here sets a password or an address, since whoever can do that can sign in as anyone, and
 // read what's private to them. People choose their own passwords, by a link that's mailed to them.
+import calls
 import server/backend { After, Staff, Tx }
 import server/members
 import server/password_reset
@@ -13,7 +14,7 @@ import ./account_mail
 import ./names
 import ./roles
 import ./roles { Role }
-import ./state { database, Pending, State }
+import ./state { database, max_invitations, Pending, State }
 
 // If the role went to whoever joined first, a stranger could take over a new server. If no admin
 // can sign in, a new ADMIN_EMAIL adds another, who can then disable the old ones.
@@ -68,6 +69,13 @@ Invitation is backend.Change {
   fn save(self, staff: Staff, edit db: State, edit tx: Tx) {
     if @role is not :player { roles.check_at_least(staff.role, :admin) }
     member = password_reset.invite(edit tx, @email, members.as_staff(staff), database)
+    is_own = db.invitations.get(member.id)?.sender_id == staff.id
+    if not is_own and db.invitations.count_by(it => it.sender, staff.id) >= max_invitations {
+      fail calls.invalid(
+        "You can't have over {max_invitations.with_commas()} invitations out. Delete one, or wait until one is accepted."
+      )
+    }
+
     members.set_role(edit tx, member.id, @role.rank(), members.as_staff(staff), database)
     names.give(edit db, member.id, @name)
     db.invitations.put(member.id, Pending { sender_id: staff.id })

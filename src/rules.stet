@@ -7,7 +7,7 @@ import ../share/mishearing { Pattern }
 import ../share/strategy { Strategy }
 import ./names
 import ./roles { Role }
-import ./state { State, Tournament }
+import ./state { State, Tournament, max_invitations }
 
 // Whoever is given a name, other than a new spelling of their own, is the only one who has it.
 pub fn names_differ(before: State, after: State) -> Bool {
@@ -15,6 +15,15 @@ pub fn names_differ(before: State, after: State) -> Bool {
     before.names,
     name => names.key_of(name),
     key => { after.names.count_by(it => it.name_key, key) <= 1 },
+  )
+}
+
+// Someone who had more before there was a limit keeps them, but gets no others.
+pub fn invitations_fit(before: State, after: State) -> Bool {
+  after.invitations.all_new_values(
+    before.invitations,
+    pending => pending.sender_id,
+    sender_id => after.invitations.count_by(it => it.sender, sender_id) <= max_invitations,
   )
 }
 

@@ -8,7 +8,7 @@ import ../share/pair { Pair }
 import ../share/strategy { Strategy }
 import ./closing
 import ./round_robin
-import ./state { Design, Details, Entry, Record, UserName }
+import ./state { Design, Details, Entry, Pending, Record, UserName }
 
 const deadline = Moment.epoch() + 1h
 
@@ -77,6 +77,22 @@ test "nobody takes a name that another has" {
 
   expect broken_by("ann", :player, before: before, db => db.names.put("ann", "ANN LEE")) is none
   expect broken_by("bo", :player, before: before, db => db.names.put("bo", "Sam")) is none
+}
+
+test "nobody has too many invitations out" {
+  (hals, count) = (Pending { sender_id: "hal" }, each(999, 1000, 1001))
+  var before = club()
+  before.invitations.insert("ivy's", Pending { sender_id: "ivy" })
+  for i in 0..count { before.invitations.insert("guest{i}", hals) }
+
+  expect broken_by(
+    "hal",
+    :host,
+    before: before,
+    db => db.invitations.put(each("new", "ivy's"), hals),
+  ) == if count < 1000 { none } else { "nobody has too many invitations out" }
+  expect broken_by("hal", :host, before: before, db => db.invitations.put("guest0", hals)) is none
+  expect broken_by("hal", :host, before: before, db => db.invitations.remove("guest0")) is none
 }
 
 test "only its owner changes a strategy" {

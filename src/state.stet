@@ -27,6 +27,9 @@ pub NameIndexes is store.Indexes<Text, UserName> {
 // An invitation that hasn't been accepted. It belongs to whoever sent it last.
 pub data Pending { sender_id: Text }
 
+// A sender's invitations all end in one change, which has to fit in a request's memory.
+pub const max_invitations = 1000
+
 pub data PendingIndexes { sender: store.Index<Text> }
 
 pub PendingIndexes is store.Indexes<Text, Pending> {
@@ -147,6 +150,10 @@ pub State is saved_state.Stored {
     names_differ =
       tx.keeps_rule("nobody takes a name that another has", rules.names_differ(before, after))
     proved require names_differ
+
+    invitations_fit =
+      tx.keeps_rule("nobody has too many invitations out", rules.invitations_fit(before, after))
+    proved require invitations_fit
 
     own_strategies = tx.keeps_rule(
       "only its owner changes a strategy",

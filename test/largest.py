@@ -5,7 +5,7 @@ Forty tangled strategies play 200 rounds with half of the moves misheard. Every 
 then played again here, from the tables, as a check that shares no code with the server.
 A second tournament, as large, has feuds that keep flaring up, which are the costliest to blame.
 A third has the most blame to save, which has to fit in the memory that one request may use.
-Last, a host who has thousands of invitations out is disabled, which ends them all in one change.
+Last, a host who has the most invitations out is disabled, which ends them all in one change.
 """
 import concurrent.futures
 import http.cookiejar
@@ -175,7 +175,7 @@ def check_figures(admin, tournament):
     assert listed["winners"] == [it["contestant"] for it in standings if it["points"] == best]
 
 
-def check_many_invitations(admin, count=5000):
+def check_many_invitations(admin, count=1000):
     def listed():
         return {it["name"]: it for it in admin.call("people/list")}
 
