@@ -11,13 +11,16 @@
 .standings :global(tr:has(.me)) { --row-background: var(--selected) }
 .player { overflow-wrap: anywhere }
 .strategy { display: block }
-.bar { display: inline-block; width: min(18vw, 16rem); height: 0.55rem }
-.bar > span { display: block; height: 100%; border-radius: 1rem; background: var(--primary) }
+.bar { position: relative; display: inline-block; width: min(18vw, 16rem); height: 0.55rem }
+.bar::after { content: ""; position: absolute; inset-block: -0.35rem; left: 50%; border-left: 1px solid var(--muted-foreground) }
+.bar > span { position: absolute; inset-block: 0; min-width: 2px }
+.bar > .above { left: 50%; border-radius: 0 1rem 1rem 0; background: var(--primary) }
+.bar > .below { right: 50%; border-radius: 1rem 0 0 1rem; background: var(--muted-foreground) }
 .points { display: inline-block; min-width: 4.5em }
 
 /* A phone has room for the place, the player, the points and how often they shared. */
 @media (max-width: 48rem) {
-  .bar, .standings :global(:is(th, td):is(:nth-child(4), :nth-child(n + 6))) { display: none }
+  .bar, .about-bars, .standings :global(:is(th, td):is(:nth-child(4), :nth-child(n + 6))) { display: none }
   .points { min-width: 0 }
   .standings :global(:is(th, td)) { min-width: 0; padding-inline: 0.35rem; white-space: normal }
 }

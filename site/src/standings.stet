@@ -1,6 +1,7 @@
 // Who won a tournament, and how everyone did.
 import fields
 import icons { Icon }
+import locale
 import extra/data_table { Query }
 import ../../share/game { Game, max_entries }
 import ../../src/results { Standing }
@@ -88,7 +89,9 @@ fn line(standing: Standing, played: Game) -> Line {
 
 pub view Standings(standings: List<Standing>, played: Game) {
   var query = Query { page_size: max_entries }
-  live best = max(standings[0].points, 1)
+  live average = F64(standings.sum(it => it.points)) / F64(standings.size)
+  live widest =
+    max(F64(standings[0].points) - @average, @average - F64(standings[standings.size - 1].points))
   live lines = data_table.table(
     standings.map(it => line(it, played)),
     it => "{it.number}",
@@ -98,7 +101,12 @@ pub view Standings(standings: List<Standing>, played: Game) {
   )
 
   <section>
-    <h2>"Standings"</h2>
+    <hgroup>
+      <h2>"Standings"</h2>
+      <p class="about-bars">
+        "The bars show how far each total is above or below the average of {to_tenths(@average)}."
+      </p>
+    </hgroup>
     <data_table.Table table={@lines} label="Standings" cards={false} class="standings">
       view cell(row, field) {
         match field {
@@ -109,9 +117,7 @@ pub view Standings(standings: List<Standing>, played: Game) {
             <span class="strategy muted">{row.strategy}</span>
           }
           "points" => {
-            <span class="bar">
-              <span style.width="{100 * row.points / @best}%"></span>
-            </span>
+            <Bar lead={F64(row.points) - @average} widest={@widest}/>
             <b class="points">{row.points.with_commas()}</b>
           }
           "per_round" => "{row.per_round.to_fixed(2)}"
@@ -122,3 +128,17 @@ pub view Standings(standings: List<Standing>, played: Game) {
     </data_table.Table>
   </section>
 }
+
+// It grows from the middle, to the right for a total that leads the average. `widest` fills a side.
+view Bar(lead: F64, widest: F64) {
+  side: HtmlName = if lead > 0.0 { "above" } else { "below" }
+  label = if lead == 0.0 { "Just average" } else { "{to_tenths(lead.abs())} {side} average" }
+
+  <span class="bar" role="img" aria-label={label}>
+    if lead != 0.0 {
+      <span class={side} style.width="{(50.0 * lead.abs() / widest).round()}%"></span>
+    }
+  </span>
+}
+
+fn to_tenths(points: F64) -> Text { locale.number((10.0 * points).round() / 10.0) }

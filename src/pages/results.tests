@@ -35,8 +35,44 @@ test "the podium and the standings show each player's figures" with scenarios, t
     expect row(tab, ".standings", "Hawk") == "1 bo Hawk 156 2.60 0% 4 0"
     expect row(tab, ".standings", "Copycat") == "2 ann Copycat 138 2.30 70% 2 0"
     expect row(tab, ".standings", "Dove") == "4 cy You Dove 120 2.00 100% 0 0"
-    expect tab.attribute(css(".standings tr:last-child .bar > span"), "style")?.contains("76%")
-      == true
+  })
+}
+
+// What the bar in this row of the standings says, and the class and style of what fills it.
+fn bar(tab: BrowserTab, position: Int) -> Text {
+  whole = ".standings tbody tr:nth-child({position}) .bar"
+  label = tab.attribute(css(whole), "aria-label") else panic("each has one")
+  sides = ["above", "below"].filter(side => tab.count(css("{whole} > .{side}")) == 1)
+  [side] = sides else return label
+  width = tab.attribute(css("{whole} > span"), "style") else panic("each has one")
+  "{label}: {side} {width.words().list()[1].replace(";", "")}"
+}
+
+test "the standings' bars show how far each total is from the average" with scenarios, test_tabs {
+  play(() => {
+    // The totals are 128, 78 and 60.
+    (id, players) = played_out(quiet_cup, [("ann", copycat), ("bo", hawk), ("cy", dove)])
+    tab = players[0].open_tab("/tournaments/{id}")
+    expect tab.has_text(css(".about-bars"), "the average of 88.7.")
+    expect [1, 2, 3].map(position => bar(tab, position)) == [
+      "39.3 above average: above 50%",
+      "10.7 below average: below 14%",
+      "28.7 below average: below 36%",
+    ]
+
+    // Here the last is furthest from it, with 56 to the others' 78.
+    (other, _) = played_out(quiet_cup, [("di", copycat), ("ed", hawk), ("flo", grudger)])
+    tab.visit("/tournaments/{other}")
+    expect [1, 3].map(position => bar(tab, position))
+      == ["7.3 above average: above 25%", "14.7 below average: below 50%"]
+  })
+}
+
+test "if every total is the same, the bars are empty" with scenarios, test_tabs {
+  play(() => {
+    (id, players) = played_out(quiet_cup, [("ann", dove), ("bo", dove)])
+    tab = players[0].open_tab("/tournaments/{id}")
+    expect [1, 2].map(position => bar(tab, position)) == ["Just average", "Just average"]
   })
 }
 
