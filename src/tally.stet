@@ -1,0 +1,176 @@
+// Adds up a season's table from the standings of its tournaments.
+import ../share/season
+
+// One entrant's total in one tournament.
+pub data Showing { player_id: Text, total: Int }
+
+// All who entered one tournament.
+pub type Field = List<Showing>
+
+pub data Score { points: Int, counts: Bool }
+
+// One player's season. It has a score for each tournament, or none if that gave them no points.
+pub data Line { player_id: Text, scores: List<Score?>, total: Int, wins: Int, place: Int }
+
+// Takes the tournaments in the order that they closed. The lines are in no order.
+pub fn lines(fields: [Field], counted: Int) -> List<Line> {
+  claim is_table(result, fields, counted)
+
+  unplaced = players(fields).map(player_id => unplaced_line(fields, counted, player_id))
+  unplaced.map(line => Line {
+    ..line,
+    place: 1 + unplaced.count(other => (other.total, other.wins) > (line.total, line.wins)),
+  })
+}
+
+// Everyone who has been given points, once each.
+fn players(fields: [Field]) -> List<Text> {
+  claim every field in fields {
+    field.size < 2 or every showing in field { result.has(showing.player_id) }
+  }
+
+  claim every i, player_id in result {
+    (any field in fields { earned(field, player_id) is not none })
+      and every j in 0..i { result[j] != player_id }
+  }
+
+  var found = List<Text>()
+  for field in fields {
+    if field.size < 2 { continue }
+    for showing in field {
+      if not found.has(showing.player_id) { found.push(showing.player_id) }
+    }
+  }
+
+  found
+}
+
+fn unplaced_line(fields: [Field], counted: Int, player_id: Str) -> Line {
+  claim result.player_id == player_id and result.adds_up(fields, counted)
+
+  scores = mark_best(fields.map(field => points_from(field, player_id)), counted)
+  Line {
+    player_id,
+    scores,
+    total: scores.sum(score => if score is some(it) and it.counts { it.points } else { 0 }),
+    wins: fields.count(field => is_win(field, player_id)),
+    place: 0,
+  }
+}
+
+// Gives none if they didn't enter, or had nobody to play.
+fn total_in(field: Field, player_id: Str) -> Int? {
+  if field.size < 2 { return none }
+  field.first_where(it => it.player_id == player_id)?.total
+}
+
+fn points_from(field: Field, player_id: Str) -> Int? {
+  claim result == earned(field, player_id)
+
+  mine = try total_in(field, player_id)
+  season.points(field.map(it => it.total), mine)
+}
+
+fn is_win(field: Field, player_id: Str) -> Bool {
+  claim result == came_first(field, player_id)
+
+  total_in(field, player_id) is some(mine) and field.all(it => it.total <= mine)
+}
+
+fn mark_best(results: [Int?], counted: Int) -> List<Score?> {
+  claim result.size == results.size and every i, score in result { score?.points == results[i] }
+  claim counts_the_best(result, counted)
+
+  var scores = results.map(earned => earned.map(points => Score { points, counts: false }))
+  for done in 0..counted {
+    invariant scores.size == results.size
+      and every i, score in scores { score?.points == results[i] }
+    invariant scores.count(it => it?.counts == true) == done and best_are_kept(scores)
+
+    (best, points) = best_left(scores) else break
+    scores[best] = Score { points, counts: true }
+  }
+
+  scores
+}
+
+// The position and the points of the highest score that doesn't count yet, or the first of several.
+fn best_left(scores: [Score?]) -> (Int, Int)? {
+  claim if result is some((at, points)) {
+    0 <= at < scores.size and scores[at] == Score { points, counts: false }
+  }
+
+  claim every i, score in scores {
+    if score is some(it) and not it.counts {
+      result is some((at, points)) and (points > it.points or (points == it.points and at <= i))
+    }
+  }
+
+  var best: (Int, Int)? = none
+  for i, score in scores {
+    if score is some(it) and not it.counts and (best is not some((_, most)) or it.points > most) {
+      best = (i, it.points)
+    }
+  }
+
+  best
+}
+
+// ## Only for proofs
+
+// Whether just those who have earned points are listed, once each, with the right figures.
+pub spec fn is_table(table: [Line], fields: [Field], counted: Int) -> Bool {
+  (every field in fields {
+    field.size < 2 or every showing in field {
+      any line in table { line.player_id == showing.player_id }
+    }
+  })
+    and (every i, line in table {
+      every j in 0..i { table[j].player_id != line.player_id }
+    })
+    and every line in table {
+      (any field in fields { earned(field, line.player_id) is not none })
+        and line.adds_up(fields, counted)
+        and line.place
+          == 1 + table.count(other => {
+            other.total > line.total or (other.total == line.total and other.wins > line.wins)
+          })
+    }
+}
+
+spec fn Line.adds_up(self, fields: [Field], counted: Int) -> Bool {
+  @scores.size == fields.size
+    and (every i, score in @scores { score?.points == earned(fields[i], @player_id) })
+    and counts_the_best(@scores, counted)
+    and @total == @scores.sum(score => if score?.counts == true { score?.points else 0 } else { 0 })
+    and @wins == fields.count(field => came_first(field, @player_id))
+}
+
+spec fn counts_the_best(scores: [Score?], counted: Int) -> Bool {
+  scores.count(it => it?.counts == true) == min(max(counted, 0), scores.count(it => it is not none))
+    and best_are_kept(scores)
+}
+
+// Whether no score is struck out in favor of a lower one, or an equal one that came later.
+spec fn best_are_kept(scores: [Score?]) -> Bool {
+  every i, one in scores {
+    every j, other in scores {
+      if one is some(kept) and kept.counts and other is some(struck) and not struck.counts {
+        kept.points > struck.points or (kept.points == struck.points and i < j)
+      }
+    }
+  }
+}
+
+spec fn earned(field: Field, player_id: Str) -> Int? {
+  mine = try field.first_where(it => it.player_id == player_id)
+  if field.size < 2 { return none }
+  lower = field.count(it => it.total < mine.total)
+  level = field.count(it => it.total == mine.total)
+  1 + 2 * lower + (level - 1)
+}
+
+spec fn came_first(field: Field, player_id: Str) -> Bool {
+  mine = field.first_where(it => it.player_id == player_id) else return false
+  field.size >= 2 and not any other in field { other.total > mine.total }
+}
