@@ -5,7 +5,7 @@ import server/backend { Tx, User }
 import server/private_rows { Private }
 import ../share/strategy { Strategy }
 import ./roles { Role }
-import ./state { Design, Entry, State, Tournament }
+import ./state { Design, Entry, Season, State, Tournament }
 
 // Returns none if the row is someone else's. No role makes a difference.
 pub fn own<T>(user: User, stored: Private<T>) -> read T? {
@@ -52,18 +52,33 @@ pub fn tournament_to_enter(db: State, tx: Tx, id: Str) -> Tournament {
   saved
 }
 
-// A host who has been made a player again no longer runs their tournaments.
-pub fn may_run(user_id: Str, role: Int, saved: Tournament) -> Bool {
-  role >= Role.admin.rank() or (role >= Role.host.rank() and saved.host_id == user_id)
+// A host who has been made a player again no longer runs their tournaments or seasons.
+pub fn may_run(user_id: Str, role: Int, host_id: Str) -> Bool {
+  role >= Role.admin.rank() or (role >= Role.host.rank() and host_id == user_id)
 }
 
 // A tournament that the caller is about to change, close or call off.
 pub fn tournament_to_run(db: State, tx: Tx, id: Str) -> Tournament {
   saved = tournament(db, id)
-  if not may_run(tx.user_id, tx.role, saved) {
+  if not may_run(tx.user_id, tx.role, saved.host_id) {
     fail calls.forbidden("Only this tournament's host or an admin can do that.")
   }
 
   if not saved.is_open(tx.now) { fail calls.invalid("This tournament has already closed.") }
+  saved
+}
+
+// Every player may see every season.
+pub fn season(db: State, id: Str) -> Season {
+  db.seasons.get(id) else fail calls.not_found("There's no such season. It may have been deleted.")
+}
+
+// A season that the caller is about to change.
+pub fn season_to_run(db: State, tx: Tx, id: Str) -> Season {
+  saved = season(db, id)
+  if not may_run(tx.user_id, tx.role, saved.host_id) {
+    fail calls.forbidden("Only the season's host or an admin can do that.")
+  }
+
   saved
 }

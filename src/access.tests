@@ -11,7 +11,8 @@ import ./hosting { cup, seen_by }
 import ./main { play }
 import ./people { id_of, invited }
 import ./results
-import ./state { Details }
+import ./season_hosting { delete_season, league, set_terms }
+import ./state { Details, Terms }
 import ./strategies
 
 // This fails if a player can see or change what's another's, or use what's only for hosts. It finds
@@ -23,6 +24,7 @@ test "each route keeps users apart" with scenarios {
     :shared("/_calls/reset/*"),
     :shared("/_calls/tournaments/*"),
     :shared("/_calls/results/*"),
+    :shared("/_calls/seasons/*"),
     :shared("/_calls/entries/entrants"),
     :shared_input("/_calls/entries/*", "tournament_id"),
   ])
@@ -153,6 +155,10 @@ fn set_up_users(name: Str) -> Customer {
 
   admin.send(Server.people.set_role(guest_id, :host))
 
+  season_id = admin.send(Server.season_hosting.start(league))
+  set_terms(admin, season_id, Terms { ..league, counted: 1 })
+  delete_season(admin, admin.send(Server.season_hosting.start(league)))
+
   // The search can only replay this closing if both entrants are people whom it sends requests as.
   finished = admin.send(Server.hosting.start(cup))
   for player in [copy user, copy admin] { enter_with(player, finished, dove) }
@@ -162,7 +168,7 @@ fn set_up_users(name: Str) -> Customer {
   Customer {
     people: [user],
     staff: [copy admin, copy clerk],  // What's hidden from them is tested by `two_worlds`, above.
-    staff_only: ["/_calls/people/*", "/_calls/hosting/*"],
+    staff_only: ["/_calls/people/*", "/_calls/hosting/*", "/_calls/season_hosting/*"],
     refused: [(signed_out, "/_calls/account/my_name"), (clerk, only_for_admins)],
     leavers: [(leaver, admin.new_call(Server.people.set_disabled(leaver_id, true)))],
   }

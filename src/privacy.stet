@@ -7,6 +7,7 @@ import ./access
 import ./account
 import ./entries
 import ./results
+import ./seasons
 import ./state { State, Tournament }
 import ./strategies
 import ./tournaments
@@ -19,6 +20,7 @@ pub spec fn look_alike(one: State, other: State, user_id: Str) -> Bool {
     and identical(one.tournaments, other.tournaments)
     and identical(one.results, other.results)
     and identical(one.matches, other.matches)
+    and identical(one.seasons, other.seasons)
     and (every key: (Text, Text) { one.entries.row(key)?.owner == other.entries.row(key)?.owner })
     and every id: Text {
       identical(one.strategies.row((user_id, id)), other.strategies.row((user_id, id)))
@@ -148,6 +150,12 @@ pub fn results_finished(one: State, other: State, user: User, before: Text?) -> 
 
   proof same_summaries(one, other, user)
   agree(one, other, user, db => results.finished(user, db, before))
+}
+
+pub fn seasons_one(one: State, other: State, user: User, id: Text) -> Holds {
+  claim result
+
+  agree(one, other, user, db => seasons.one(user, db, id))
 }
 
 // ## Lemmas

@@ -9,7 +9,9 @@ import ./account
 import ./entries { OwnEntry }
 import ./hosting
 import ./privacy { Holds, Reply, look_alike, reply, start_alike }
-import ./state { Details, State, UserName }
+import ./season_hosting
+import ./seasons { SeasonListing }
+import ./state { Details, State, Terms, UserName }
 import ./strategies { SavedStrategy }
 import ./tournaments { Listing }
 
@@ -124,6 +126,24 @@ pub fn hosting_close(worlds: Worlds, staff: Staff, seen: Seen<Listing>) -> Holds
   first = run(worlds.one, worlds.tx, (db, tx) => hosting.close(staff, edit db, edit tx, seen))
   second = run(worlds.other, worlds.tx, (db, tx) => hosting.close(staff, edit db, edit tx, seen))
   proof_only(worlds.reply_alike(first, second))
+}
+
+pub fn season_hosting_start(worlds: Worlds, staff: Staff, terms: Terms) -> Holds {
+  claim result
+
+  worlds.agree((db, tx) => season_hosting.start(staff, edit db, edit tx, terms))
+}
+
+pub fn season_hosting_update(worlds: Worlds, staff: Staff, id: Text, change: Edit<Terms>) -> Holds {
+  claim result
+
+  worlds.agree((db, tx) => season_hosting.update(staff, edit db, edit tx, id, change))
+}
+
+pub fn season_hosting_delete(worlds: Worlds, staff: Staff, seen: Seen<SeasonListing>) -> Holds {
+  claim result
+
+  worlds.agree((db, tx) => season_hosting.delete(staff, edit db, edit tx, seen))
 }
 
 // ## Arguments that are secrets themselves

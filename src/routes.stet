@@ -10,6 +10,8 @@ import ./hosting
 import ./people
 import ./reset
 import ./results
+import ./season_hosting
+import ./seasons
 import ./state { database }
 import ./strategies
 import ./tournaments
@@ -29,6 +31,8 @@ pub fn add(edit router: backend.Router) {
   people.add_routes(edit router)
   reset.add_routes(edit router)
   results.add_routes(edit router)
+  season_hosting.add_routes(edit router)
+  seasons.add_routes(edit router)
   strategies.add_routes(edit router)
   tournaments.add_routes(edit router)
   backend.add_sign_out(edit router, database)

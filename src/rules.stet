@@ -36,15 +36,15 @@ pub fn only_own_strategies(before: State, after: State, tx: Tx) -> Bool {
 pub fn run_by_host(before: State, after: State, tx: Tx) -> Bool {
   after.tournaments.all_changes(before.tournaments, (_, was, now) => match (was, now) {
     (none, some(added)) => tx.role >= Role.host.rank() and added.host_id == tx.user_id
-    (some(removed), none) => is_in_charge(tx, removed)
+    (some(removed), none) => is_in_charge(tx, removed.host_id)
     (some(earlier), some(later)) => later.host_id == earlier.host_id
-      and (is_in_charge(tx, earlier) or closes_on_time(tx, earlier, later))
+      and (is_in_charge(tx, earlier.host_id) or closes_on_time(tx, earlier, later))
     (none, none) => true
   })
 }
 
-fn is_in_charge(tx: Tx, tournament: Tournament) -> Bool {
-  tx.role >= Role.admin.rank() or (tx.role >= Role.host.rank() and tournament.host_id == tx.user_id)
+pub fn is_in_charge(tx: Tx, host_id: Str) -> Bool {
+  tx.role >= Role.admin.rank() or (tx.role >= Role.host.rank() and host_id == tx.user_id)
 }
 
 pub fn closing_is_final(before: State, after: State, tx: Tx) -> Bool {

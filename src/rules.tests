@@ -40,7 +40,7 @@ fn with_anns_entry() -> State {
 }
 
 // Returns the name of the rule that this edit breaks, if there is one.
-fn broken_by(
+pub fn broken_by(
   user_id: Str,
   role: Role,
   now: Moment = Moment.epoch(),
@@ -207,7 +207,7 @@ test "the game isn't changed while anyone is entered" {
   ) == "the game isn't changed while anyone is entered"
 }
 
-fn with_three_entries() -> State {
+pub fn with_three_entries() -> State {
   var db = with_anns_entry()
   db.entries.insert(("cup", "bo"), entry("bo", hawk))
   db.entries.insert(("cup", "cy"), entry("cy", copycat))

@@ -12,6 +12,7 @@ import ./names { key_of }
 import ./roles { Role }
 import ./round_robin { Bout }
 import ./rules
+import ./season_rules
 
 // A form shows the message that follows each `where`.
 pub type UserName = Text
@@ -81,6 +82,13 @@ pub data Record { player_id: Text, strategy_name: Text, bouts: List<Bout?> }
 
 pub data Results { pattern: Pattern, records: List<Record> }
 
+pub type Counted = Int where 1 <= it <= 20, "Choose from 1 to 20."
+
+// All that a season's host fills in. `counted` is how many of each player's best results count.
+pub data Terms { title: Title, counted: Counted }
+
+pub data Season { host_id: Text, terms: Terms }
+
 pub type State {
   // By user id. Show these to others, and not email addresses.
   pub names: store.Table<Text, UserName, store.InMemory, NameIndexes> = store.Table(),
@@ -103,6 +111,9 @@ pub type State {
 
   // By tournament, and the positions of the two records in its results, lower first.
   pub matches: store.Table<(Text, Int, Int), Match> = store.Table(),
+
+  // By id.
+  pub seasons: store.Table<Text, Season> = store.Table(),
 }
 
 pub State is store.Tables
@@ -138,6 +149,7 @@ pub State is saved_state.Stored {
       entries: _,
       results: _,
       matches: _,
+      seasons: _,
     } = after
 
     only_own_name = names.all_changes(before.names, (member_id, _, _) => member_id == tx.user_id)
@@ -198,6 +210,12 @@ pub State is saved_state.Stored {
       rules.closing_is_fair(before, after),
     )
     proved require closing_is_fair
+
+    season_run_by_host = tx.keeps_rule(
+      "only its host or an admin runs a season",
+      season_rules.run_by_host(before, after, tx),
+    )
+    proved require season_run_by_host
 
     // These never run. Testing the first would mean playing every match twice.
     if not tx.skips_proof {

@@ -29,7 +29,7 @@ pub fn overview(db: State, user: User, now: Moment, id: Str, saved: Tournament) 
     host: account.name_of(db, saved.host_id),
     closed_at: if is_open { none } else { saved.closed_at else saved.details.closes_at },
     has_entered: db.entries.has((id, user.id)),
-    may_run: is_open and access.may_run(user.id, user.role, saved),
+    may_run: is_open and access.may_run(user.id, user.role, saved.host_id),
   }
 }
 
