@@ -82,3 +82,12 @@ pub fn season_to_run(db: State, tx: Tx, id: Str) -> Season {
 
   saved
 }
+
+// A tournament that the caller is about to put in a season or take out of one. Returns the id of
+// the season that it's in now, which they have to run too.
+pub fn tournament_to_move(db: State, tx: Tx, id: Str) -> Text? {
+  _ = tournament_to_run(db, tx, id)
+  season_id = try db.fixtures.get(id)?.season_id
+  _ = season_to_run(db, tx, season_id)
+  season_id
+}

@@ -11,7 +11,7 @@ import ./hosting { cup, seen_by }
 import ./main { play }
 import ./people { id_of, invited }
 import ./results
-import ./season_hosting { delete_season, league, set_terms }
+import ./season_hosting { delete_season, league, put_into, set_terms }
 import ./state { Details, Terms }
 import ./strategies
 
@@ -30,6 +30,17 @@ test "each route keeps users apart" with scenarios {
   ])
 }
 
+// `two_worlds` doesn't find the arguments for these calls by itself.
+fn try_seasons(host: TestClient, outsiders: [TestClient], id: Str) {
+  season_id = host.send(Server.season_hosting.start(league))
+  for client in outsiders + [copy host] {
+    _ = client.post_call(Server.season_hosting.put_in(season_id, id, Seen.of(none)))
+    _ = client.post_call(Server.season_hosting.take_out(season_id, id))
+  }
+
+  put_into(host, season_id, id)
+}
+
 // The test above lets a `:shared` route send anything. The next three play a scene twice, changing
 // only a secret, and fail if any route then sends an outsider something different. They cover the
 // whole server, including the routes that privacy.stet leaves out.
@@ -41,6 +52,7 @@ test "only a host can tell what a player's email address is" with scenarios {
     for player in [copy admin, copy bo] { enter_with(player, id, dove) }
     bo.send(Server.entries.withdraw(id, seen_entry(bo, id)))
     enter_with(bo, id, dove)
+    try_seasons(admin, [copy bo], id)
     _ = worlds.secretly_either(
       owner: admin,
       outsiders: [bo, anonymous()],
@@ -66,6 +78,7 @@ fn enter_either(
     enter_with(rival, id, copycat)
   }
 
+  try_seasons(hal, rivals, id)
   _ = worlds.secretly_either(
     owner: ann,
     outsiders: rivals + [anonymous()],
@@ -157,7 +170,12 @@ fn set_up_users(name: Str) -> Customer {
 
   season_id = admin.send(Server.season_hosting.start(league))
   set_terms(admin, season_id, Terms { ..league, counted: 1 })
-  delete_season(admin, admin.send(Server.season_hosting.start(league)))
+  deleted = admin.send(Server.season_hosting.start(league))
+  put_into(admin, deleted, id)
+  delete_season(admin, deleted)
+  put_into(admin, season_id, id)
+  admin.send(Server.season_hosting.take_out(season_id, id))
+  put_into(admin, season_id, id)
 
   // The search can only replay this closing if both entrants are people whom it sends requests as.
   finished = admin.send(Server.hosting.start(cup))

@@ -3,14 +3,22 @@ import calls { Edit, Seen }
 import server/backend { Staff, Tx }
 import ./access
 import ./closing
+import ./season_hosting
 import ./state { Details, State, Tournament }
 import ./tournaments { Listing }
 
 // Returns the new tournament's id.
-export mutation start(_: Staff, edit db: State, edit tx: Tx, details: Details) -> Text {
+export mutation start(
+  _: Staff,
+  edit db: State,
+  edit tx: Tx,
+  details: Details,
+  season_id: Text? = none,
+) -> Text {
   check_closing_time(details, tx.now)
   id = tx.new_id()
   db.tournaments.insert(id, Tournament { host_id: tx.user_id, details })
+  if season_id is some(chosen) { season_hosting.add_fixture(edit db, tx, chosen, id) }
   id
 }
 
@@ -49,6 +57,7 @@ export mutation call_off(_: Staff, edit db: State, edit tx: Tx, seen: Seen<Listi
   saved = access.tournament_to_run(db, tx, id)
   seen.check_unchanged(tournaments.listing(db, id, saved))
   _ = db.entries.remove_range(:under(id))
+  db.fixtures.remove(id)
   db.tournaments.remove(id)
 }
 

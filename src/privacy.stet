@@ -21,6 +21,7 @@ pub spec fn look_alike(one: State, other: State, user_id: Str) -> Bool {
     and identical(one.results, other.results)
     and identical(one.matches, other.matches)
     and identical(one.seasons, other.seasons)
+    and identical(one.fixtures, other.fixtures)
     and (every key: (Text, Text) { one.entries.row(key)?.owner == other.entries.row(key)?.owner })
     and every id: Text {
       identical(one.strategies.row((user_id, id)), other.strategies.row((user_id, id)))
@@ -152,10 +153,10 @@ pub fn results_finished(one: State, other: State, user: User, before: Text?) -> 
   agree(one, other, user, db => results.finished(user, db, before))
 }
 
-pub fn seasons_one(one: State, other: State, user: User, id: Text) -> Holds {
+pub fn seasons_one(one: State, other: State, user: User, now: Now, id: Text) -> Holds {
   claim result
 
-  agree(one, other, user, db => seasons.one(user, db, id))
+  agree(one, other, user, db => seasons.one(user, db, now, id))
 }
 
 // ## Lemmas

@@ -100,10 +100,10 @@ pub fn entries_withdraw(worlds: Worlds, id: Text, seen: Seen<OwnEntry>) -> Holds
   worlds.agree((db, tx) => entries.withdraw(worlds.user, edit db, edit tx, id, seen))
 }
 
-pub fn hosting_start(worlds: Worlds, staff: Staff, details: Details) -> Holds {
+pub fn hosting_start(worlds: Worlds, staff: Staff, details: Details, season_id: Text?) -> Holds {
   claim result
 
-  worlds.agree((db, tx) => hosting.start(staff, edit db, edit tx, details))
+  worlds.agree((db, tx) => hosting.start(staff, edit db, edit tx, details, season_id: season_id))
 }
 
 pub fn hosting_update(worlds: Worlds, staff: Staff, id: Text, change: Edit<Details>) -> Holds {
@@ -144,6 +144,31 @@ pub fn season_hosting_delete(worlds: Worlds, staff: Staff, seen: Seen<SeasonList
   claim result
 
   worlds.agree((db, tx) => season_hosting.delete(staff, edit db, edit tx, seen))
+}
+
+pub fn season_hosting_put_in(
+  worlds: Worlds,
+  staff: Staff,
+  id: Text,
+  tournament_id: Text,
+  leaving: Seen<Text?>,
+) -> Holds {
+  claim result
+
+  worlds.agree(
+    (db, tx) => season_hosting.put_in(staff, edit db, edit tx, id, tournament_id, leaving)
+  )
+}
+
+pub fn season_hosting_take_out(
+  worlds: Worlds,
+  staff: Staff,
+  id: Text,
+  tournament_id: Text,
+) -> Holds {
+  claim result
+
+  worlds.agree((db, tx) => season_hosting.take_out(staff, edit db, edit tx, id, tournament_id))
 }
 
 // ## Arguments that are secrets themselves

@@ -10,7 +10,7 @@ import ./closing
 import ./round_robin
 import ./state { Design, Details, Entry, Pending, Record, UserName }
 
-const deadline = Moment.epoch() + 1h
+pub const deadline = Moment.epoch() + 1h
 
 const cup = Tournament {
   host_id: "hal",
@@ -214,7 +214,7 @@ pub fn with_three_entries() -> State {
   db
 }
 
-fn close_cup(edit db: State) {
+pub fn close_cup(edit db: State) {
   var tx = saved_state.fake_tx("", deadline)
   closing.close_on_time(edit db, edit tx, "cup")
 }

@@ -1,9 +1,10 @@
 // What a host does to a season.
 import calls { Edit, Seen }
 import server/backend { Staff, Tx }
+import ../share/season { max_tournaments }
 import ./access
 import ./seasons { SeasonListing }
-import ./state { Season, State, Terms }
+import ./state { Fixture, Season, State, Terms }
 
 // Returns the new season's id.
 export mutation start(_: Staff, edit db: State, edit tx: Tx, terms: Terms) -> Text {
@@ -21,6 +22,12 @@ export mutation update(
 ) -> Terms {
   saved = access.season_to_run(db, tx, id)
   terms = change.over(saved.terms)
+  if terms.counted != saved.terms.counted and seasons.is_fixed(db, id, tx.now) {
+    fail calls.invalid(
+      "One of its tournaments has closed, so the number that count can't change now."
+    )
+  }
+
   db.seasons.put(id, Season { ..saved, terms })
   terms
 }
@@ -28,6 +35,45 @@ export mutation update(
 export mutation delete(_: Staff, edit db: State, edit tx: Tx, seen: Seen<SeasonListing>) {
   id = seen.value.id
   saved = access.season_to_run(db, tx, id)
-  seen.check_unchanged(seasons.listing(id, saved))
+  if seasons.is_fixed(db, id, tx.now) {
+    fail calls.invalid("One of its tournaments has closed, so this season can't be deleted.")
+  }
+
+  seen.check_unchanged(seasons.listing(db, id, saved))
+  for tournament_id in seasons.tournament_ids(db, id) { db.fixtures.remove(tournament_id) }
   db.seasons.remove(id)
+}
+
+// This moves the tournament if it's in another season. `leaving` is that season's id.
+export mutation put_in(
+  _: Staff,
+  edit db: State,
+  edit tx: Tx,
+  id: Text,
+  tournament_id: Text,
+  leaving: Seen<Text?>,
+) {
+  leaving.check_unchanged(
+    access.tournament_to_move(db, tx, tournament_id),
+    message: "That tournament's season has changed since you saw it. Have another look.",
+  )
+
+  add_fixture(edit db, tx, id, tournament_id)
+}
+
+// The caller decides whether this tournament may move.
+pub fn add_fixture(edit db: State, tx: Tx, id: Str, tournament_id: Str) {
+  _ = access.season_to_run(db, tx, id)
+  db.fixtures.put(tournament_id, Fixture { season_id: id })
+  if db.fixtures.count_by(it => it.season, id) > max_tournaments {
+    fail calls.invalid("That season is full. It holds {max_tournaments} tournaments.")
+  }
+}
+
+export mutation take_out(_: Staff, edit db: State, edit tx: Tx, id: Text, tournament_id: Text) {
+  if access.tournament_to_move(db, tx, tournament_id) != id {
+    fail calls.invalid("That tournament isn't in this season. It may have been moved.")
+  }
+
+  db.fixtures.remove(tournament_id)
 }

@@ -1,7 +1,14 @@
-import server/scenarios { TestClient, anonymous }
+import tasks
+import server/scenarios { TestClient, anonymous, wait }
+import ../share/classics { dove, hawk }
 import ./account { joined, signed_in }
-import ./main { play }
+import ./closing { due_at_ten }
+import ./entries { enter_with }
+import ./hosting { cup, seen_by, today_at }
+import ./main { play, play_cramped }
 import ./people { invited }
+import ./tournaments
+import ./results
 
 pub const league = Terms { title: "League", counted: 2 }
 
@@ -18,6 +25,17 @@ pub fn set_terms(client: TestClient, id: Str, terms: Terms) {
 pub fn delete_season(client: TestClient, id: Str) {
   client.send(Server.season_hosting.delete(season_seen_by(client, id)))
 }
+
+fn season_of(client: TestClient, tournament_id: Str) -> Text? {
+  client.send(Server.tournaments.one(tournament_id)).season?.id
+}
+
+pub fn put_into(client: TestClient, id: Str, tournament_id: Str) {
+  leaving = Seen.of(season_of(client, tournament_id))
+  client.send(Server.season_hosting.put_in(id, tournament_id, leaving))
+}
+
+fn new_season(host: TestClient) -> Text { host.send(Server.season_hosting.start(league)) }
 
 test "a host starts a season, changes it and deletes it" with scenarios {
   play(() => {
@@ -66,5 +84,123 @@ test "only its host or an admin is offered a season's controls, or can use them"
     expect admin.send(Server.seasons.one(id)).may_run
     set_terms(admin, id, Terms { ..league, counted: 1 })
     delete_season(admin, id)
+  })
+}
+
+// ## Its tournaments
+
+test "an open tournament is put in, moved, taken out and left by a deleted season, with its entries"
+    with scenarios {
+  play(() => {
+    (hal, ann) = (invited("hal", :host).0, joined("ann"))
+    id = hal.send(Server.hosting.start(cup))
+    for player in [copy ann, joined("bo")] { enter_with(player, id, dove) }
+    (first, second) = (new_season(hal), new_season(hal))
+    other = hal.send(Server.hosting.start(cup, season_id: second))
+    set_terms(hal, first, Terms { ..league, counted: 3 })
+    put_into(hal, first, id)
+    expect season_of(ann, id) == first
+    set_terms(hal, first, league)
+    delete_season(hal, first)
+    expect season_of(ann, id) is none and season_of(ann, other) == second
+
+    third = new_season(hal)
+    put_into(hal, third, id)
+    expect hal.send(Server.season_hosting.put_in(second, id, Seen.of(none))) fails e
+      and e.message.contains("changed since you saw it")
+    put_into(hal, second, id)
+    expect season_seen_by(ann, third).value.tournament_ids.is_empty()
+    expect season_seen_by(ann, second).value.tournament_ids == [id, other]
+    expect hal.send(Server.season_hosting.take_out(third, id)) fails e and e.kind is :invalid
+    hal.send(Server.season_hosting.take_out(second, id))
+    hal.send(Server.hosting.call_off(seen_by(hal, other)))
+    expect season_seen_by(ann, second).value.tournament_ids.is_empty()
+
+    shown = ann.send(Server.tournaments.one(id))
+    expect shown.season is none and shown.closed_at is none and shown.listing.entry_count == 2
+  })
+}
+
+test "from a tournament's closing time, its season and the number that count are fixed"
+    with scenarios {
+  is_saved = each(false, true)
+  play_cramped(today_at(if is_saved { "08:00" } else { "10:00" }), () => {
+    (admin, ann) = (signed_in("admin"), joined("ann"))
+    (season_id, other, id) =
+      (new_season(admin), new_season(admin), due_at_ten(admin, ann, joined("bo")))
+    put_into(admin, season_id, id)
+    expect not ann.send(Server.seasons.one(season_id)).is_fixed
+    wait(1h)
+    expect (ann.send(Server.results.outcome(id)) is not none) == is_saved
+    expect ann.send(Server.seasons.one(season_id)).is_fixed
+
+    too_late = "This tournament has already closed."
+    expect admin.send(Server.season_hosting.take_out(season_id, id)) fails e
+      and e.message == too_late
+    expect put_into(admin, other, id) fails e and e.message == too_late
+    expect set_terms(admin, season_id, Terms { ..league, counted: 1 }) fails e
+      and e.message.contains("the number that count can't change")
+    expect delete_season(admin, season_id) fails e and e.message.contains("can't be deleted")
+
+    set_terms(admin, season_id, Terms { ..league, title: "Winter" })
+    expect ann.send(Server.tournaments.one(id)).season?.title == "Winter"
+  })
+}
+
+test "a tournament that closed in no season can't be put in one" with scenarios {
+  play(() => {
+    admin = signed_in("admin")
+    id = admin.send(Server.hosting.start(cup))
+    for player in [copy admin, joined("ann")] { enter_with(player, id, hawk) }
+    admin.send(Server.hosting.close(seen_by(admin, id)))
+    expect put_into(admin, new_season(admin), id) fails e
+      and e.message == "This tournament has already closed."
+  })
+}
+
+test "it takes someone who runs both to put a tournament in a season, or take it out"
+    with scenarios {
+  play(() => {
+    (hal, ida, admin) = (invited("hal", :host).0, invited("ida", :host).0, signed_in("admin"))
+    (his, hers) = (new_season(hal), new_season(ida))
+    (his_cup, her_cup) = (hal.send(Server.hosting.start(cup)), ida.send(Server.hosting.start(cup)))
+    expect ida.send(Server.hosting.start(cup, season_id: his)) fails e and e.kind is :forbidden
+    for (season_id, id) in [(copy his, copy her_cup), (copy hers, copy his_cup)] {
+      expect put_into(ida, season_id, id) fails e and e.kind is :forbidden
+      put_into(admin, season_id, id)
+      expect ida.send(Server.season_hosting.take_out(season_id, id)) fails e
+        and e.kind is :forbidden
+    }
+
+    // Moving hers to her own season would take it out of his.
+    expect put_into(ida, hers, her_cup) fails e and e.kind is :forbidden
+
+    // What's hers is still hers to be rid of.
+    ida.send(Server.hosting.call_off(seen_by(ida, her_cup)))
+    delete_season(ida, hers)
+    expect season_seen_by(hal, his).value.tournament_ids.is_empty()
+    expect hal.send(Server.tournaments.open()).map(it => it.season) == [none]
+  })
+}
+
+test "of two that want a season's 20th place, one gets it, and a 21st isn't started"
+    with scenarios {
+  play(() => {
+    admin = signed_in("admin")
+    (season_id, spare) = (new_season(admin), admin.send(Server.hosting.start(cup)))
+    hosting_into = Server.hosting.start(cup, season_id: season_id)
+    for _ in 0..19 { _ = admin.send(hosting_into) }
+    calls_at_once = [
+      admin.new_call(hosting_into),
+      admin.new_call(Server.season_hosting.put_in(season_id, spare, Seen.of(none))),
+    ]
+
+    worked =
+      simulate(only: [], () => tasks.map_index(2, i => calls_at_once[i].send().status() < 300))
+    expect worked[0] != worked[1]
+    expect admin.send(hosting_into) fails e
+      and e.message == "That season is full. It holds 20 tournaments."
+    expect season_seen_by(admin, season_id).value.tournament_ids.size == 20
+    expect admin.send(Server.tournaments.open()).size == if worked[0] { 21 } else { 20 }
   })
 }

@@ -1,9 +1,10 @@
 // The rules about seasons that state.stet holds every change to. As in rules.stet, they don't use
 // access.stet.
 import server/saved_state { Tx }
+import ../share/season { max_tournaments }
 import ./roles { Role }
 import ./rules { is_in_charge }
-import ./state { State }
+import ./state { Fixture, State }
 
 pub fn run_by_host(before: State, after: State, tx: Tx) -> Bool {
   after.seasons.all_changes(before.seasons, (_, was, now) => match was {
@@ -11,4 +12,55 @@ pub fn run_by_host(before: State, after: State, tx: Tx) -> Bool {
     some(earlier) =>
       is_in_charge(tx, earlier.host_id) and (now is none or now?.host_id == earlier.host_id)
   })
+}
+
+// A fixture also goes when its tournament is called off, or its season is deleted.
+pub fn placed_by_hosts(before: State, after: State, tx: Tx) -> Bool {
+  after.fixtures.all_changes(before.fixtures, (id, was, now) => {
+    tournament = after.tournaments.get(id) else return now is none
+    if now is none and was is some(left) and not after.seasons.has(left.season_id) { return true }
+    is_in_charge(tx, tournament.host_id) and runs(tx, before, was) and runs(tx, after, now)
+  })
+}
+
+fn runs(tx: Tx, db: State, fixture: Fixture?) -> Bool {
+  season_id = fixture?.season_id else return true
+  db.seasons.get(season_id) is some(season) and is_in_charge(tx, season.host_id)
+}
+
+pub fn fixtures_lock(before: State, after: State, tx: Tx) -> Bool {
+  after.fixtures.all_changes(before.fixtures, (id, _, _) => not has_closed(before, tx, id))
+    and after.seasons.all_changes(before.seasons, (season_id, was, now) => {
+      was is none
+        or now?.terms.counted == was?.terms.counted
+        or held_by(before, season_id).all(id => not has_closed(before, tx, id))
+    })
+}
+
+fn has_closed(db: State, tx: Tx, id: Str) -> Bool {
+  db.tournaments.get(id) is some(tournament) and not tournament.is_open(tx.now)
+}
+
+fn held_by(db: State, season_id: Str) -> List<Text> {
+  db.fixtures.all_with_key(it => it.season, season_id).keys()
+}
+
+pub fn fixtures_fit(before: State, after: State) -> Bool {
+  after.fixtures.all_new_values(
+    before.fixtures,
+    fixture => fixture.season_id,
+    season_id => after.fixtures.count_by(it => it.season, season_id) <= max_tournaments,
+  )
+}
+
+pub fn fixtures_are_real(before: State, after: State) -> Bool {
+  after.fixtures.all_changes(before.fixtures, (id, _, now) => {
+    now is not some(made) or (after.tournaments.has(id) and after.seasons.has(made.season_id))
+  })
+    and after.tournaments.all_changes(before.tournaments, (id, _, now) => {
+      now is not none or not after.fixtures.has(id)
+    })
+    and after.seasons.all_changes(before.seasons, (id, _, now) => {
+      now is not none or held_by(after, id).is_empty()
+    })
 }

@@ -1,5 +1,5 @@
 // These tests break each rule on purpose, as those in rules.tests do.
-import ./rules { broken_by, with_three_entries }
+import ./rules { broken_by, close_cup, deadline, with_three_entries }
 import ./state { Season, Terms }
 
 const spring = Season { host_id: "hal", terms: Terms { title: "Spring", counted: 2 } }
@@ -33,4 +33,71 @@ test "only its host or an admin runs a season" {
   expect broken_by("hal", :player, db => db.seasons.put("new", spring)) == rule
   expect broken_by("ida", :admin, db => db.seasons.put("new", spring)) == rule
   expect broken_by("hal", :admin, before: before, db => db.seasons.put("fall", spring)) == rule
+}
+
+const in_spring = Fixture { season_id: "spring" }
+const in_fall = Fixture { season_id: "fall" }
+
+fn with_cup(fixture: Fixture) -> State {
+  var db = club()
+  db.fixtures.insert("cup", fixture)
+  db
+}
+
+test "only someone who runs both puts a tournament in a season, or takes it out" {
+  rule = "only someone who runs both puts a tournament in a season, or takes it out"
+  (user_id, role) = each(("hal", Role.host), ("ida", Role.host), ("ida", Role.admin))
+  places: List<Fixture?> = [none, in_spring, in_fall]
+  (was, now) = (each(places), each(places))
+  if was == now { return }
+  before = if was is some(fixture) { with_cup(fixture) } else { club() }
+  broken = broken_by(user_id, role, before: before, db => {
+    if now is some(fixture) { db.fixtures.put("cup", fixture) } else { db.fixtures.remove("cup") }
+  })
+
+  may_move = role is :admin or (user_id == "hal" and was != in_fall and now != in_fall)
+  expect broken == if may_move { none } else { some(rule) }
+}
+
+type Meddling = take_out | move | recount | delete
+
+test "a closed tournament's season, and how it counts there, never change" {
+  rule = "a closed tournament's season, and how it counts there, never change"
+  (now, is_played) = each((deadline - 1ms, false), (deadline, false), (deadline - 1ms, true))
+  var before = with_cup(in_spring)
+  if is_played { close_cup(edit before) }
+  meddling = each(Meddling.all)
+  broken = broken_by("hal", :admin, now: now, before: before, db => match meddling {
+    :take_out => db.fixtures.remove("cup")
+    :move => db.fixtures.put("cup", in_fall)
+    :recount => _ = db.seasons.update("spring", season => { season.terms.counted = 1 })
+    :delete => {
+      db.fixtures.remove("cup")
+      db.seasons.remove("spring")
+    }
+  })
+
+  expect broken == if now < deadline and not is_played { none } else { some(rule) }
+  expect broken_by("hal", :host, now: now, before: before, db => rename(edit db)) is none
+  expect broken_by(
+    "hal",
+    :host,
+    now: deadline,
+    before: club(),
+    db => db.fixtures.put("cup", in_spring),
+  ) == rule
+}
+
+test "a full season takes no more" {
+  var before = club()
+  held = each(19, 20)
+  for i in 0..held { before.fixtures.insert("cup{i}", in_spring) }
+  expect broken_by("hal", :host, before: before, db => db.fixtures.put("cup", in_spring))
+    == if held < 20 { none } else { "a full season takes no more" }
+}
+
+test "a fixture's tournament and season both exist" {
+  (rule, before) = ("a fixture's tournament and season both exist", with_cup(in_spring))
+  expect broken_by("hal", :host, before: before, db => db.tournaments.remove("cup")) == rule
+  expect broken_by("hal", :host, before: before, db => db.seasons.remove("spring")) == rule
 }

@@ -1,23 +1,58 @@
 // What every player can see of a season, apart from its table.
-import server/backend { User }
+import server/backend { Now, User }
 import ./access
 import ./account
-import ./state { Season, State }
+import ./state { Season, State, Tournament }
 
 pub type Terms = state.Terms
 
 // A season as someone saw it when they decided something about it.
-pub data SeasonListing { key id: Text, terms: Terms }
+pub data SeasonListing { key id: Text, terms: Terms, tournament_ids: List<Text> }
 
-pub data SeasonOverview { listing: SeasonListing, host: Text, may_run: Bool }
+pub data SeasonOverview { listing: SeasonListing, host: Text, is_fixed: Bool, may_run: Bool }
 
-pub fn listing(id: Str, saved: Season) -> SeasonListing { SeasonListing { id, terms: saved.terms } }
+// A season as it's named elsewhere.
+pub data SeasonLink { key id: Text, title: Text, may_run: Bool }
 
-export query one(user: User, db: State, id: Text) -> SeasonOverview {
+// In the order that they were started.
+pub fn tournament_ids(db: State, id: Str) -> List<Text> {
+  db.fixtures.all_with_key(it => it.season, id).keys()
+}
+
+pub fn held(db: State, tournament_id: Str) -> Tournament {
+  db.tournaments.get(tournament_id)
+    else panic("calling a tournament off takes it out of its season")
+}
+
+// Whether it's too late to change how many results count, or to delete the season.
+pub fn is_fixed(db: State, id: Str, now: Moment) -> Bool {
+  tournament_ids(db, id).any(tournament_id => not held(db, tournament_id).is_open(now))
+}
+
+pub fn listing(db: State, id: Str, saved: Season) -> SeasonListing {
+  SeasonListing { id, terms: saved.terms, tournament_ids: tournament_ids(db, id) }
+}
+
+pub fn link(user: User, id: Str, saved: Season) -> SeasonLink {
+  SeasonLink {
+    id,
+    title: saved.terms.title,
+    may_run: access.may_run(user.id, user.role, saved.host_id),
+  }
+}
+
+// The season that a tournament is in.
+pub fn of_tournament(db: State, user: User, tournament_id: Str) -> SeasonLink? {
+  id = try db.fixtures.get(tournament_id)?.season_id
+  link(user, id, db.seasons.get(id) else panic("deleting a season takes its tournaments out"))
+}
+
+export query one(user: User, db: State, now: Now, id: Text) -> SeasonOverview {
   saved = access.season(db, id)
   SeasonOverview {
-    listing: listing(id, saved),
+    listing: listing(db, id, saved),
     host: account.name_of(db, saved.host_id),
+    is_fixed: is_fixed(db, id, now),
     may_run: access.may_run(user.id, user.role, saved.host_id),
   }
 }

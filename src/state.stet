@@ -89,6 +89,15 @@ pub data Terms { title: Title, counted: Counted }
 
 pub data Season { host_id: Text, terms: Terms }
 
+// A tournament's place in a season.
+pub data Fixture { season_id: Text }
+
+pub data FixtureIndexes { season: store.Index<Text> }
+
+pub FixtureIndexes is store.Indexes<Text, Fixture> {
+  fn add_keys(edit self, _id: Text, fixture: Fixture) { @season.add(fixture.season_id) }
+}
+
 pub type State {
   // By user id. Show these to others, and not email addresses.
   pub names: store.Table<Text, UserName, store.InMemory, NameIndexes> = store.Table(),
@@ -114,6 +123,9 @@ pub type State {
 
   // By id.
   pub seasons: store.Table<Text, Season> = store.Table(),
+
+  // By tournament, so that none can be in two seasons. One that's in no season has no row.
+  pub fixtures: store.Table<Text, Fixture, store.InMemory, FixtureIndexes> = store.Table(),
 }
 
 pub State is store.Tables
@@ -150,6 +162,7 @@ pub State is saved_state.Stored {
       results: _,
       matches: _,
       seasons: _,
+      fixtures: _,
     } = after
 
     only_own_name = names.all_changes(before.names, (member_id, _, _) => member_id == tx.user_id)
@@ -216,6 +229,28 @@ pub State is saved_state.Stored {
       season_rules.run_by_host(before, after, tx),
     )
     proved require season_run_by_host
+
+    placed_by_hosts = tx.keeps_rule(
+      "only someone who runs both puts a tournament in a season, or takes it out",
+      season_rules.placed_by_hosts(before, after, tx),
+    )
+    proved require placed_by_hosts
+
+    fixtures_lock = tx.keeps_rule(
+      "a closed tournament's season, and how it counts there, never change",
+      season_rules.fixtures_lock(before, after, tx),
+    )
+    proved require fixtures_lock
+
+    fixtures_fit =
+      tx.keeps_rule("a full season takes no more", season_rules.fixtures_fit(before, after))
+    proved require fixtures_fit
+
+    fixtures_are_real = tx.keeps_rule(
+      "a fixture's tournament and season both exist",
+      season_rules.fixtures_are_real(before, after),
+    )
+    proved require fixtures_are_real
 
     // These never run. Testing the first would mean playing every match twice.
     if not tx.skips_proof {

@@ -2,6 +2,7 @@
 import server/backend { Now, Tx, User }
 import ./access
 import ./account
+import ./seasons { SeasonLink }
 import ./state { State, Tournament }
 
 pub type Details = state.Details
@@ -13,6 +14,7 @@ pub data Listing { key id: Text, details: Details, entry_count: Int }
 pub data Overview {
   listing: Listing,
   host: Text,
+  season: SeasonLink?,
   closed_at: Moment?,
   has_entered: Bool,
   may_run: Bool,
@@ -27,6 +29,7 @@ pub fn overview(db: State, user: User, now: Moment, id: Str, saved: Tournament) 
   Overview {
     listing: listing(db, id, saved),
     host: account.name_of(db, saved.host_id),
+    season: seasons.of_tournament(db, user, id),
     closed_at: if is_open { none } else { saved.closed_at else saved.details.closes_at },
     has_entered: db.entries.has((id, user.id)),
     may_run: is_open and access.may_run(user.id, user.role, saved.host_id),
