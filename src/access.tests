@@ -25,6 +25,7 @@ test "each route keeps users apart" with scenarios {
     :shared("/_calls/tournaments/*"),
     :shared("/_calls/results/*"),
     :shared("/_calls/seasons/*"),
+    :shared("/_calls/season_table/*"),
     :shared("/_calls/entries/entrants"),
     :shared_input("/_calls/entries/*", "tournament_id"),
   ])

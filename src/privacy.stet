@@ -7,6 +7,7 @@ import ./access
 import ./account
 import ./entries
 import ./results
+import ./season_table
 import ./seasons
 import ./state { State, Tournament }
 import ./strategies
@@ -157,6 +158,12 @@ pub fn seasons_one(one: State, other: State, user: User, now: Now, id: Text) -> 
   claim result
 
   agree(one, other, user, db => seasons.one(user, db, now, id))
+}
+
+pub fn season_table_one(one: State, other: State, user: User, id: Text) -> Holds {
+  claim result
+
+  agree(one, other, user, db => season_table.one(user, db, id))
 }
 
 // ## Lemmas

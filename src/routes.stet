@@ -11,6 +11,7 @@ import ./people
 import ./reset
 import ./results
 import ./season_hosting
+import ./season_table
 import ./seasons
 import ./state { database }
 import ./strategies
@@ -32,6 +33,7 @@ pub fn add(edit router: backend.Router) {
   reset.add_routes(edit router)
   results.add_routes(edit router)
   season_hosting.add_routes(edit router)
+  season_table.add_routes(edit router)
   seasons.add_routes(edit router)
   strategies.add_routes(edit router)
   tournaments.add_routes(edit router)

@@ -12,6 +12,9 @@ pub data Score { points: Int, counts: Bool }
 // One player's season. It has a score for each tournament, or none if that gave them no points.
 pub data Line { player_id: Text, scores: List<Score?>, total: Int, wins: Int, place: Int }
 
+// A season's tournaments that have results, in the order that they closed, and its players' lines.
+pub data Tally { tournament_ids: List<Text>, lines: List<Line> }
+
 // Takes the tournaments in the order that they closed. The lines are in no order.
 pub fn lines(fields: [Field], counted: Int) -> List<Line> {
   claim is_table(result, fields, counted)

@@ -1,0 +1,73 @@
+// A season's table. It comes from what closing saved, and never from anyone's entry.
+import extra/text_order
+import server/backend { User }
+import ./access
+import ./account
+import ./round_robin
+import ./seasons
+import ./state { Season, State }
+import ./tally { Field, Line, Showing, Tally }
+
+pub type Score = tally.Score
+
+pub data TournamentLink { key id: Text, title: Text }
+
+pub data SeasonRow {
+  place: Int,
+  player: Text,
+  is_me: Bool,
+  total: Int,
+  wins: Int,
+  scores: List<Score?>,
+}
+
+// Each row has a score for each of the tournaments, which are in the order that they closed.
+pub data SeasonTable { tournaments: List<TournamentLink>, rows: List<SeasonRow> }
+
+export query one(user: User, db: State, id: Text) -> SeasonTable {
+  found = add_up(db, id, access.season(db, id).terms.counted)
+  SeasonTable {
+    tournaments: found.tournament_ids.map(tournament_id => TournamentLink {
+      id: tournament_id,
+      title: seasons.held(db, tournament_id).details.title,
+    }),
+    rows: rows(db, user, found.lines),
+  }
+}
+
+pub fn add_up(db: State, id: Str, counted: Int) -> Tally {
+  tournament_ids = played_ids(db, id)
+  fields = tournament_ids.map(tournament_id => field(db, tournament_id))
+  Tally { tournament_ids, lines: tally.lines(fields, counted) }
+}
+
+// Of tournaments that closed at the same moment, the one that was started first is first.
+fn played_ids(db: State, id: Str) -> List<Text> {
+  seasons.tournament_ids(db, id)
+    .filter(tournament_id => db.results.has(tournament_id))
+    .sorted_by(
+      tournament_id => seasons.held(db, tournament_id).closed_at else panic("it has results")
+    )
+}
+
+fn field(db: State, tournament_id: Str) -> Field {
+  results = db.results.get(tournament_id) else panic("it has been played")
+  results.records.map(record => Showing {
+    player_id: record.player_id,
+    total: round_robin.total(record.bouts),
+  })
+}
+
+// By place, and then by name.
+fn rows(db: State, user: User, lines: [Line]) -> List<SeasonRow> {
+  lines
+    .map(line => SeasonRow {
+      place: line.place,
+      player: account.name_of(db, line.player_id),
+      is_me: line.player_id == user.id,
+      total: line.total,
+      wins: line.wins,
+      scores: line.scores,
+    })
+    .sorted_by(row => (row.place, text_order.sort_key(row.player)))
+}

@@ -1,0 +1,176 @@
+import calls { Edit }
+import tasks
+import server/scenarios { TestClient, anonymous, kill, start, wait }
+import ../share/classics { copycat, dove, grudger, hawk }
+import ../share/game { Payoffs }
+import ../share/strategy { Strategy }
+import ./account { joined, signed_in }
+import ./closing { due_at_ten }
+import ./entries { enter_with }
+import ./hosting { seen_by, today_at }
+import ./main { play, play_cramped }
+import ./people { invited }
+import ./results { outcome_for, quiet_cup }
+import ./season_hosting { league, put_into }
+import ./state { Details, Terms, Title }
+import ./tally { written }
+import ./tournaments
+
+// The people and the tournaments in the ticket's cases.
+pub data Club { hal: TestClient, ann: TestClient, bo: TestClient, cy: TestClient, di: TestClient }
+
+pub table Night | title: Title {
+  one           | "One"
+  two           | "Two"
+  three         | "Three"
+}
+
+// They join in the reverse order of their names.
+pub fn club() -> Club {
+  (di, cy, bo, ann) = (joined("di"), joined("cy"), joined("bo"), joined("ann"))
+  Club { hal: invited("hal", :host).0, ann, bo, cy, di }
+}
+
+pub fn Club.season(self, counted: Int, title: Title = "League") -> Text {
+  @hal.send(Server.season_hosting.start(Terms { title, counted }))
+}
+
+// Hal hosts it, and its players enter. Returns its id.
+pub fn Club.open(self, night: Night, season_id: Text?, details: Details = quiet_cup) -> Text {
+  id = @hal.send(
+    Server.hosting.start(Details { ..details, title: night.title }, season_id: season_id)
+  )
+  field: List<(TestClient, Strategy)> = match night {
+    :one => [(@bo, hawk), (@ann, copycat), (@cy, dove)]
+    :two => [(@ann, copycat), (@cy, grudger), (@di, copycat), (@bo, hawk)]
+    :three => [(@cy, hawk), (@ann, dove)]
+  }
+
+  for (player, strategy) in field { enter_with(player, id, strategy) }
+  id
+}
+
+pub fn Club.close(self, id: Str) { @hal.send(Server.hosting.close(seen_by(@hal, id))) }
+
+pub fn Club.play(self, night: Night, season_id: Text?) -> Text {
+  id = @open(night, season_id)
+  @close(id)
+  id
+}
+
+// Each row's place, player, total and wins, and then its scores.
+pub fn table_for(client: TestClient, id: Str) -> List<Text> {
+  client.send(Server.season_table.one(id)).rows.map(it => {
+    "{it.place} {it.player} {it.total} {it.wins}: {written(it.scores)}"
+  })
+}
+
+fn columns_for(client: TestClient, id: Str) -> List<Text> {
+  client.send(Server.season_table.one(id)).tournaments.map(it => it.id)
+}
+
+test "a season adds up each player's best two, in the order that its tournaments closed"
+    with scenarios {
+  play(() => {
+    people = club()
+    id = people.season(2)
+    (three, two, one) = (people.open(:three, id), people.open(:two, id), people.open(:one, id))
+    expect table_for(people.ann, id) == [] and columns_for(people.ann, id) == []
+
+    people.close(one)
+    people.close(two)
+    expect table_for(people.ann, id)
+      == ["1 ann 8 1: 3 5", "2 bo 6 1: 5 1", "2 cy 6 1: 1 5", "4 di 5 1: - 5"]
+
+    people.close(three)
+    kill()
+    start([])
+    expect table_for(people.ann, id)
+      == ["1 cy 8 2: (1) 5 3", "2 ann 8 1: 3 5 (1)", "3 bo 6 1: 5 1 -", "4 di 5 1: - 5 -"]
+    expect columns_for(people.ann, id) == [one, two, three]
+    expect people.ann.send(Server.season_table.one(id)).rows.map(it => it.is_me)
+      == [false, true, false, false]
+    expect anonymous().send(Server.season_table.one(id)) fails e and e.kind is :signed_out
+  })
+}
+
+test "a win that doesn't count still breaks a tie, and the rest go by their current names"
+    with scenarios {
+  play(() => {
+    people = club()
+    id = people.season(1)
+    for night in Night.all { _ = people.play(night, id) }
+    expect table_for(people.hal, id)
+      == ["1 cy 5 2: (1) 5 (3)", "2 ann 5 1: (3) 5 (1)", "2 bo 5 1: 5 (1) -", "2 di 5 1: - 5 -"]
+
+    _ = people.ann.send(Server.account.rename(Edit.of("ann", "Zoe")))
+    _ = people.di.send(Server.account.rename(Edit.of("di", "Émile")))
+    expect people.hal.send(Server.season_table.one(id)).rows.map(it => it.player)
+      == ["cy", "bo", "Émile", "Zoe"]
+  })
+}
+
+test "large payoffs, a lone entry and a tournament in no season make no difference" with scenarios {
+  play(() => {
+    people = club()
+    id = people.season(1)
+    var rich = quiet_cup
+    rich.game.payoffs = Payoffs { both_share: 60, both_grab: 20, grabber: 100, sharer: 0 }
+    (_, again) = (people.play(:one, id), people.open(:one, id, details: rich))
+    people.close(again)
+    expect outcome_for(people.ann, again).standings.map(it => it.points) == [2560, 1560, 1200]
+
+    timed = Details { ..quiet_cup, closes_at: today_at("10:00") }
+    enter_with(people.di, people.hal.send(Server.hosting.start(timed, season_id: id)), dove)
+    elsewhere = people.hal.send(Server.hosting.start(quiet_cup))
+    enter_with(people.ann, elsewhere, hawk)
+    enter_with(people.di, elsewhere, dove)
+    people.close(elsewhere)
+    _ = people.play(:two, people.season(1))
+    wait(1h)
+    expect table_for(people.di, id)
+      == ["1 bo 5 2: 5 (5) -", "2 ann 3 0: 3 (3) -", "3 cy 1 0: 1 (1) -"]
+  })
+}
+
+test "results that are saved late go by their closing time, and a tie by which was started first"
+    with scenarios {
+  play_cramped(today_at("10:00"), () => {
+    (admin, ann, bo) = (signed_in("admin"), joined("ann"), joined("bo"))
+    id = admin.send(Server.season_hosting.start(league))
+    later = admin.send(Server.hosting.start(Details { ..quiet_cup, closes_at: today_at("10:01") }))
+    (first, second) = (due_at_ten(admin, ann, bo), due_at_ten(admin, ann, bo))
+    for tournament_id in [copy second, copy later, copy first] {
+      put_into(admin, id, tournament_id)
+    }
+
+    wait(90m)
+    expect columns_for(ann, id) == [copy later] and table_for(ann, id) == []
+
+    kill()
+    start([])
+    wait(2s)
+    expect columns_for(ann, id) == [first, second, later]
+    expect table_for(ann, id) == ["1 bo 6 2: 3 3 -", "2 ann 2 0: 1 1 -"]
+  })
+}
+
+test "a tournament that's taken out as it closes either gives no points, or stays and counts"
+    with scenarios {
+  simulate(only: [], () => play(() => {
+    (admin, ann) = (signed_in("admin"), joined("ann"))
+    id = admin.send(Server.season_hosting.start(league))
+    tournament_id = admin.send(Server.hosting.start(quiet_cup, season_id: id))
+    enter_with(admin, tournament_id, dove)
+    enter_with(ann, tournament_id, hawk)
+    calls_at_once = [
+      admin.new_call(Server.hosting.close(seen_by(admin, tournament_id))),
+      admin.new_call(Server.season_hosting.take_out(id, tournament_id)),
+    ]
+
+    worked = tasks.map_index(2, i => calls_at_once[i].send().status() < 300)
+    expect worked[0]
+      and (ann.send(Server.tournaments.one(tournament_id)).season is none) == worked[1]
+    expect table_for(ann, id) == if worked[1] { [] } else { ["1 ann 3 1: 3", "2 Admin 1 0: 1"] }
+  }))
+}
