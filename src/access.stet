@@ -80,6 +80,7 @@ pub fn season_to_run(db: State, tx: Tx, id: Str) -> Season {
     fail calls.forbidden("Only the season's host or an admin can do that.")
   }
 
+  if saved.ending is not none { fail calls.invalid("That season has already finished.") }
   saved
 }
 

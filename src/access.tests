@@ -11,7 +11,7 @@ import ./hosting { cup, seen_by }
 import ./main { play }
 import ./people { id_of, invited }
 import ./results
-import ./season_hosting { delete_season, league, put_into, set_terms }
+import ./season_hosting { delete_season, finish_season, league, put_into, set_terms }
 import ./state { Details, Terms }
 import ./strategies
 
@@ -32,14 +32,18 @@ test "each route keeps users apart" with scenarios {
 }
 
 // `two_worlds` doesn't find the arguments for these calls by itself.
-fn try_seasons(host: TestClient, outsiders: [TestClient], id: Str) {
+fn try_seasons(host: TestClient, player: TestClient, id: Str) {
   season_id = host.send(Server.season_hosting.start(league))
-  for client in outsiders + [copy host] {
-    _ = client.post_call(Server.season_hosting.put_in(season_id, id, Seen.of(none)))
-    _ = client.post_call(Server.season_hosting.take_out(season_id, id))
-  }
-
   put_into(host, season_id, id)
+  host.send(Server.season_hosting.take_out(season_id, id))
+  put_into(host, season_id, id)
+  delete_season(host, host.send(Server.season_hosting.start(league)))
+
+  past_season = host.send(Server.season_hosting.start(league))
+  played = host.send(Server.hosting.start(cup, season_id: past_season))
+  for entrant in [copy host, copy player] { enter_with(entrant, played, dove) }
+  host.send(Server.hosting.close(seen_by(host, played)))
+  finish_season(host, past_season)
 }
 
 // The test above lets a `:shared` route send anything. The next three play a scene twice, changing
@@ -53,7 +57,7 @@ test "only a host can tell what a player's email address is" with scenarios {
     for player in [copy admin, copy bo] { enter_with(player, id, dove) }
     bo.send(Server.entries.withdraw(id, seen_entry(bo, id)))
     enter_with(bo, id, dove)
-    try_seasons(admin, [copy bo], id)
+    try_seasons(admin, bo, id)
     _ = worlds.secretly_either(
       owner: admin,
       outsiders: [bo, anonymous()],
@@ -79,7 +83,7 @@ fn enter_either(
     enter_with(rival, id, copycat)
   }
 
-  try_seasons(hal, rivals, id)
+  try_seasons(hal, rivals[2], id)
   _ = worlds.secretly_either(
     owner: ann,
     outsiders: rivals + [anonymous()],
@@ -179,9 +183,11 @@ fn set_up_users(name: Str) -> Customer {
   put_into(admin, season_id, id)
 
   // The search can only replay this closing if both entrants are people whom it sends requests as.
-  finished = admin.send(Server.hosting.start(cup))
+  past_season = admin.send(Server.season_hosting.start(league))
+  finished = admin.send(Server.hosting.start(cup, season_id: past_season))
   for player in [copy user, copy admin] { enter_with(player, finished, dove) }
   admin.send(Server.hosting.close(seen_by(admin, finished)))
+  finish_season(admin, past_season)
   admin.send(Server.people.withdraw(gone_id))
 
   Customer {

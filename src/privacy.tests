@@ -7,7 +7,7 @@ const proved = """
   entries/enter entries/entrants entries/mine entries/withdraw
   hosting/call_off hosting/close hosting/start hosting/update
   results/finished results/outcome results/replay
-  season_hosting/delete season_hosting/put_in season_hosting/start
+  season_hosting/delete season_hosting/finish season_hosting/put_in season_hosting/start
   season_hosting/take_out season_hosting/update
   season_table/one seasons/one
   strategies/add strategies/delete strategies/mine strategies/one strategies/update

@@ -146,6 +146,12 @@ pub fn season_hosting_delete(worlds: Worlds, staff: Staff, seen: Seen<SeasonList
   worlds.agree((db, tx) => season_hosting.delete(staff, edit db, edit tx, seen))
 }
 
+pub fn season_hosting_finish(worlds: Worlds, staff: Staff, seen: Seen<SeasonListing>) -> Holds {
+  claim result
+
+  worlds.agree((db, tx) => season_hosting.finish(staff, edit db, edit tx, seen))
+}
+
 pub fn season_hosting_put_in(
   worlds: Worlds,
   staff: Staff,

@@ -3,8 +3,9 @@ import calls { Edit, Seen }
 import server/backend { Staff, Tx }
 import ../share/season { max_tournaments }
 import ./access
+import ./season_table
 import ./seasons { SeasonListing }
-import ./state { Fixture, Season, State, Terms }
+import ./state { Ending, Fixture, Season, State, Terms }
 
 // Returns the new season's id.
 export mutation start(_: Staff, edit db: State, edit tx: Tx, terms: Terms) -> Text {
@@ -42,6 +43,25 @@ export mutation delete(_: Staff, edit db: State, edit tx: Tx, seen: Seen<SeasonL
   seen.check_unchanged(seasons.listing(db, id, saved))
   for tournament_id in seasons.tournament_ids(db, id) { db.fixtures.remove(tournament_id) }
   db.seasons.remove(id)
+}
+
+export mutation finish(_: Staff, edit db: State, edit tx: Tx, seen: Seen<SeasonListing>) {
+  id = seen.value.id
+  saved = access.season_to_run(db, tx, id)
+  for tournament_id in seasons.tournament_ids(db, id) {
+    if db.results.has(tournament_id) { continue }
+    tournament = seasons.held(db, tournament_id)
+    why = if tournament.is_open(tx.now) { "is still open" } else { "is waiting for its results" }
+    fail calls.invalid("The season can't finish yet, since {tournament.details.title} {why}.")
+  }
+
+  tally = season_table.add_up(db, id, saved.terms.counted)
+  if tally.lines.is_empty() {
+    fail calls.invalid("The season can't finish yet, since no tournament in it has given points.")
+  }
+
+  seen.check_unchanged(seasons.listing(db, id, saved))
+  db.seasons.put(id, Season { ..saved, ending: Ending { at: tx.now, tally } })
 }
 
 // This moves the tournament if it's in another season. `leaving` is that season's id.

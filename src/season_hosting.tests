@@ -1,12 +1,14 @@
 import tasks
-import server/scenarios { TestClient, anonymous, wait }
+import server/scenarios { TestClient, anonymous, kill, start, wait }
 import ../share/classics { dove, hawk }
 import ./account { joined, signed_in }
 import ./closing { due_at_ten }
 import ./entries { enter_with }
 import ./hosting { cup, seen_by, today_at }
 import ./main { play, play_cramped }
-import ./people { invited }
+import ./people { id_of, invited }
+import ./season_table { club, table_for }
+import ./state { Details }
 import ./tournaments
 import ./results
 
@@ -24,6 +26,10 @@ pub fn set_terms(client: TestClient, id: Str, terms: Terms) {
 
 pub fn delete_season(client: TestClient, id: Str) {
   client.send(Server.season_hosting.delete(season_seen_by(client, id)))
+}
+
+pub fn finish_season(client: TestClient, id: Str) {
+  client.send(Server.season_hosting.finish(season_seen_by(client, id)))
 }
 
 fn season_of(client: TestClient, tournament_id: Str) -> Text? {
@@ -79,6 +85,7 @@ test "only its host or an admin is offered a season's controls, or can use them"
       expect set_terms(outsider, id, Terms { ..league, counted: 1 }) fails e
         and e.kind is :forbidden
       expect delete_season(outsider, id) fails e and e.kind is :forbidden
+      expect finish_season(outsider, id) fails e and e.kind is :forbidden
     }
 
     expect admin.send(Server.seasons.one(id)).may_run
@@ -141,6 +148,10 @@ test "from a tournament's closing time, its season and the number that count are
     expect set_terms(admin, season_id, Terms { ..league, counted: 1 }) fails e
       and e.message.contains("the number that count can't change")
     expect delete_season(admin, season_id) fails e and e.message.contains("can't be deleted")
+    if not is_saved {
+      expect finish_season(admin, season_id) fails e
+        and e.message == "The season can't finish yet, since Spring Cup is waiting for its results."
+    }
 
     set_terms(admin, season_id, Terms { ..league, title: "Winter" })
     expect ann.send(Server.tournaments.one(id)).season?.title == "Winter"
@@ -203,4 +214,86 @@ test "of two that want a season's 20th place, one gets it, and a 21st isn't star
     expect season_seen_by(admin, season_id).value.tournament_ids.size == 20
     expect admin.send(Server.tournaments.open()).size == if worked[0] { 21 } else { 20 }
   })
+}
+
+// ## Finishing
+
+test "a season finishes once its tournaments are played, and that's final" with scenarios {
+  play(() => {
+    (people, admin) = (club(), signed_in("admin"))
+    (hal, id) = (copy people.hal, people.season(2))
+    (one, three) = (people.play(:one, id), people.open(:three, id))
+    expect finish_season(hal, id) fails e
+      and e.message == "The season can't finish yet, since Three is still open."
+
+    hal.send(Server.hosting.call_off(seen_by(hal, three)))
+    finish_season(each(hal, admin), id)
+    spare = hal.send(Server.hosting.start(cup))
+    too_late = "That season has already finished."
+    for host in [copy hal, copy admin] {
+      shown = host.send(Server.seasons.one(id))
+      expect shown.finished_at is not none and not shown.may_run
+      expect put_into(host, id, spare) fails e and e.message == too_late
+      expect host.send(Server.hosting.start(cup, season_id: id)) fails e and e.message == too_late
+      expect set_terms(host, id, Terms { ..league, title: "Winter" }) fails e
+        and e.message == too_late
+      expect delete_season(host, id) fails e and e.message == too_late
+      expect finish_season(host, id) fails e and e.message == too_late
+      expect host.send(Server.season_hosting.take_out(id, one)) fails e and e.kind is :invalid
+    }
+
+    _ = people.bo.send(Server.account.rename(Edit.of("bo", "Bob")))
+    admin.send(Server.people.set_disabled(id_of(admin, "bo"), true))
+    kill()
+    start([])
+    expect table_for(people.ann, id) == ["1 Bob 5 1: 5", "2 ann 3 0: 3", "3 cy 1 0: 1"]
+  })
+}
+
+test "a season can't finish until a tournament has given points" with scenarios {
+  play(() => {
+    admin = signed_in("admin")
+    id = new_season(admin)
+    if each(false, true) {
+      timed = Details { ..cup, closes_at: today_at("09:05") }
+      enter_with(admin, admin.send(Server.hosting.start(timed, season_id: id)), dove)
+      wait(6m)
+    }
+
+    expect finish_season(admin, id) fails e
+      and e.message == "The season can't finish yet, since no tournament in it has given points."
+  })
+}
+
+test "nobody finishes a season on results that they haven't seen" with scenarios {
+  play(() => {
+    people = club()
+    id = people.season(2)
+    (_, three) = (people.play(:one, id), people.open(:three, id))
+    earlier = season_seen_by(people.hal, id)
+    people.close(three)
+    expect people.hal.send(Server.season_hosting.finish(earlier)) fails e
+      and e.message.contains("changed since you saw it")
+  })
+}
+
+test "if a season is finished as a tournament is put in, just one of those happens" with scenarios {
+  simulate(only: [], () => play(() => {
+    (admin, ann) = (signed_in("admin"), joined("ann"))
+    id = new_season(admin)
+    (played, spare) =
+      (admin.send(Server.hosting.start(cup, season_id: id)), admin.send(Server.hosting.start(cup)))
+    for player in [copy admin, ann] { enter_with(player, played, dove) }
+    admin.send(Server.hosting.close(seen_by(admin, played)))
+    calls_at_once = [
+      admin.new_call(Server.season_hosting.finish(season_seen_by(admin, id))),
+      admin.new_call(Server.season_hosting.put_in(id, spare, Seen.of(none))),
+    ]
+
+    statuses = tasks.map_index(2, i => calls_at_once[i].send().status())
+    expect statuses.count(it => it < 300) == 1 and statuses.all(it => it < 500)
+    shown = admin.send(Server.seasons.one(id))
+    expect (shown.finished_at is not none, shown.listing.tournament_ids.size)
+      == if statuses[0] < 300 { (true, 1) } else { (false, 2) }
+  }))
 }

@@ -64,3 +64,20 @@ pub fn fixtures_are_real(before: State, after: State) -> Bool {
       now is not none or held_by(after, id).is_empty()
     })
 }
+
+// Nor can it lose a tournament, since they've all closed.
+pub fn finishing_is_final(before: State, after: State) -> Bool {
+  after.seasons.all_old_rows(before.seasons, season => season.ending is none)
+    and after.fixtures.all_new_values(
+      before.fixtures,
+      fixture => fixture.season_id,
+      season_id => after.seasons.get(season_id)?.ending is none,
+    )
+}
+
+pub fn finishing_waits(before: State, after: State) -> Bool {
+  after.seasons.all_changes(before.seasons, (season_id, _, now) => {
+    ending = now?.ending else return true
+    not ending.tally.lines.is_empty() and held_by(after, season_id).all(id => after.results.has(id))
+  })
+}

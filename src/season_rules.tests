@@ -1,6 +1,7 @@
 // These tests break each rule on purpose, as those in rules.tests do.
 import ./rules { broken_by, close_cup, deadline, with_three_entries }
-import ./state { Season, Terms }
+import ./season_table
+import ./state { Ending, Season, Terms }
 
 const spring = Season { host_id: "hal", terms: Terms { title: "Spring", counted: 2 } }
 
@@ -100,4 +101,35 @@ test "a fixture's tournament and season both exist" {
   (rule, before) = ("a fixture's tournament and season both exist", with_cup(in_spring))
   expect broken_by("hal", :host, before: before, db => db.tournaments.remove("cup")) == rule
   expect broken_by("hal", :host, before: before, db => db.seasons.remove("spring")) == rule
+}
+
+fn finish(edit db: State) {
+  ending = Ending { at: deadline, tally: season_table.add_up(db, "spring", 2) }
+  db.seasons.put("spring", Season { ..spring, ending })
+}
+
+fn with_cup_played() -> State {
+  var db = with_cup(in_spring)
+  db.tournaments.insert("plate", db.tournaments.get("cup") else panic("it's there"))
+  close_cup(edit db)
+  db
+}
+
+test "a finished season isn't changed or added to" {
+  rule = "a finished season isn't changed or added to"
+  var before = with_cup_played()
+  finish(edit before)
+  expect broken_by("hal", :admin, before: before, db => rename(edit db)) == rule
+  expect broken_by("hal", :admin, before: before, db => db.seasons.put("spring", spring)) == rule
+  expect broken_by("hal", :admin, before: before, db => db.fixtures.put("plate", in_spring)) == rule
+  expect broken_by("hal", :admin, before: before, db => db.fixtures.put("plate", in_fall)) is none
+}
+
+test "a season isn't finished before its results are in" {
+  rule = "a season isn't finished before its results are in"
+  var before = with_cup_played()
+  expect broken_by("hal", :host, before: before, db => finish(edit db)) is none
+  expect broken_by("hal", :host, before: club(), db => finish(edit db)) == rule
+  before.fixtures.insert("plate", in_spring)
+  expect broken_by("hal", :host, before: before, db => finish(edit db)) == rule
 }

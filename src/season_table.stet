@@ -25,7 +25,7 @@ pub data SeasonRow {
 pub data SeasonTable { tournaments: List<TournamentLink>, rows: List<SeasonRow> }
 
 export query one(user: User, db: State, id: Text) -> SeasonTable {
-  found = add_up(db, id, access.season(db, id).terms.counted)
+  found = tally_of(db, id, access.season(db, id))
   SeasonTable {
     tournaments: found.tournament_ids.map(tournament_id => TournamentLink {
       id: tournament_id,
@@ -33,6 +33,10 @@ export query one(user: User, db: State, id: Text) -> SeasonTable {
     }),
     rows: rows(db, user, found.lines),
   }
+}
+
+fn tally_of(db: State, id: Str, saved: Season) -> Tally {
+  saved.ending?.tally else add_up(db, id, saved.terms.counted)
 }
 
 pub fn add_up(db: State, id: Str, counted: Int) -> Tally {

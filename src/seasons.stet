@@ -7,9 +7,15 @@ import ./state { Season, State, Tournament }
 pub type Terms = state.Terms
 
 // A season as someone saw it when they decided something about it.
-pub data SeasonListing { key id: Text, terms: Terms, tournament_ids: List<Text> }
+pub data SeasonListing { key id: Text, terms: Terms, tournament_ids: List<Text>, played_count: Int }
 
-pub data SeasonOverview { listing: SeasonListing, host: Text, is_fixed: Bool, may_run: Bool }
+pub data SeasonOverview {
+  listing: SeasonListing,
+  host: Text,
+  finished_at: Moment?,
+  is_fixed: Bool,
+  may_run: Bool,
+}
 
 // A season as it's named elsewhere.
 pub data SeasonLink { key id: Text, title: Text, may_run: Bool }
@@ -30,15 +36,17 @@ pub fn is_fixed(db: State, id: Str, now: Moment) -> Bool {
 }
 
 pub fn listing(db: State, id: Str, saved: Season) -> SeasonListing {
-  SeasonListing { id, terms: saved.terms, tournament_ids: tournament_ids(db, id) }
+  ids = tournament_ids(db, id)
+  played_count = ids.count(tournament_id => db.results.has(tournament_id))
+  SeasonListing { id, terms: saved.terms, tournament_ids: ids, played_count }
 }
 
-pub fn link(user: User, id: Str, saved: Season) -> SeasonLink {
-  SeasonLink {
-    id,
-    title: saved.terms.title,
-    may_run: access.may_run(user.id, user.role, saved.host_id),
-  }
+fn may_run(user: User, saved: Season) -> Bool {
+  saved.ending is none and access.may_run(user.id, user.role, saved.host_id)
+}
+
+fn link(user: User, id: Str, saved: Season) -> SeasonLink {
+  SeasonLink { id, title: saved.terms.title, may_run: may_run(user, saved) }
 }
 
 // The season that a tournament is in.
@@ -52,7 +60,8 @@ export query one(user: User, db: State, now: Now, id: Text) -> SeasonOverview {
   SeasonOverview {
     listing: listing(db, id, saved),
     host: account.name_of(db, saved.host_id),
+    finished_at: saved.ending?.at,
     is_fixed: is_fixed(db, id, now),
-    may_run: access.may_run(user.id, user.role, saved.host_id),
+    may_run: may_run(user, saved),
   }
 }

@@ -13,6 +13,7 @@ import ./roles { Role }
 import ./round_robin { Bout }
 import ./rules
 import ./season_rules
+import ./tally { Tally }
 
 // A form shows the message that follows each `where`.
 pub type UserName = Text
@@ -87,7 +88,10 @@ pub type Counted = Int where 1 <= it <= 20, "Choose from 1 to 20."
 // All that a season's host fills in. `counted` is how many of each player's best results count.
 pub data Terms { title: Title, counted: Counted }
 
-pub data Season { host_id: Text, terms: Terms }
+// A finished season's table is saved, so that it stands even if the way of scoring changes.
+pub data Ending { at: Moment, tally: Tally }
+
+pub data Season { host_id: Text, terms: Terms, ending: Ending? = none }
 
 // A tournament's place in a season.
 pub data Fixture { season_id: Text }
@@ -251,6 +255,18 @@ pub State is saved_state.Stored {
       season_rules.fixtures_are_real(before, after),
     )
     proved require fixtures_are_real
+
+    finishing_is_final = tx.keeps_rule(
+      "a finished season isn't changed or added to",
+      season_rules.finishing_is_final(before, after),
+    )
+    proved require finishing_is_final
+
+    finishing_waits = tx.keeps_rule(
+      "a season isn't finished before its results are in",
+      season_rules.finishing_waits(before, after),
+    )
+    proved require finishing_waits
 
     // These never run. Testing the first would mean playing every match twice.
     if not tx.skips_proof {
