@@ -6,7 +6,7 @@ import widgets/dialog
 import widgets/toasts
 import ../../src/entries { Entrant, OwnEntry }
 import ../../src/strategies { SavedStrategy }
-import ../../src/tournaments { Listing }
+import ../../src/tournaments { Listing, Overview }
 import ./diagram { Diagram }
 
 // A player's own entry in an open tournament, and the way to make or replace it.
@@ -133,6 +133,16 @@ view TournamentRow(listing: Listing, saved: SavedStrategy, is_saved: Bool) {
       <EnterButton listing={listing} entry={entry} chosen={saved} class="small"/>
     }
   </li>
+}
+
+pub view EnteredBadge(shown: Overview) {
+  if shown.has_entered {
+    <span class="badge success"><Icon name={icons.check}/>"You've entered"</span>
+  } else if shown.closed_at is none {
+    <span class="badge primary">"You haven't entered yet"</span>
+  } else {
+    <span class="badge">"You didn't enter"</span>
+  }
 }
 
 pub view Entrants(entrants: List<Entrant>) {

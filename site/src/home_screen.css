@@ -2,7 +2,7 @@
 .open > li > .blurb { display: -webkit-box; -webkit-box-orient: vertical; -webkit-line-clamp: 3; overflow: hidden; overflow-wrap: anywhere }
 .open > li > .stats { grid-template-columns: repeat(3, 1fr); margin-block: auto 0.5rem; padding-top: 0.5rem }
 .open dd { font-size: 1.3rem; white-space: nowrap }
-.open .badge { align-self: start }
+.open :global(.badge) { align-self: start }
 
 .finished > li { flex-wrap: wrap; align-items: center }
 .finished > li > div { min-width: 12rem }

@@ -5,6 +5,7 @@ import widgets/relative_time { RelativeTime }
 import ../../src/account
 import ../../src/results { Finished }
 import ../../src/tournaments { Listing, Overview }
+import ./entering { EnteredBadge }
 import ./layout { Shell }
 import ./standings { ordinal }
 import ./tournament_screen { entry_count }
@@ -71,11 +72,7 @@ view OpenCard(shown: Overview) {
       <div><dt>"Rounds"</dt><dd>"2 × {details.game.rounds}"</dd></div>
       <div><dt>"Misheard"</dt><dd>"{details.game.percent_misheard}%"</dd></div>
     </dl>
-    if shown.has_entered {
-      <span class="badge success"><Icon name={icons.check}/>"You've entered"</span>
-    } else {
-      <span class="badge primary">"You haven't entered yet"</span>
-    }
+    <EnteredBadge shown={shown}/>
   </li>
 }
 

@@ -1,0 +1,90 @@
+// One season, with its table and the tournaments that are still to come.
+import locale
+import widgets/relative_time { RelativeTime }
+import ../../src/season_table
+import ../../src/seasons { Terms }
+import ../../src/tournaments { Overview }
+import ./entering { EnteredBadge }
+import ./layout { Shell }
+import ./season_standings { Leaders, SeasonStandings }
+
+view SeasonScreen(id: Text) at "/seasons/{id}" in Shell {
+  live shown = await Server.seasons.one(id)
+  live standings = await Server.season_table.one(id)
+  live awaiting = await Server.tournaments.awaiting_results()
+  live open = await Server.tournaments.open()
+  live to_come = (@awaiting + @open).filter(it => it.season?.id == id)
+  live leaders = @standings.rows.filter(it => it.place == 1).map(it => it.player)
+  live terms = @shown.listing.terms
+
+  <title>{@terms.title}</title>
+  <main class="flow">
+    <header>
+      <hgroup>
+        <h1>{@terms.title}</h1>
+        <p>
+          "A season hosted by {@shown.host} · {what_counts(@terms)}"
+          if @shown.finished_at is some(at) { " · Finished {locale.moment_date(at)}" }
+        </p>
+      </hgroup>
+    </header>
+    if not @leaders.is_empty() {
+      <p class="card first-place" class.champion={@shown.finished_at is not none}>
+        <Leaders names={@leaders} is_finished={@shown.finished_at is not none}/>
+      </p>
+    }
+    <section>
+      <hgroup>
+        <h2>"The table"</h2>
+        <p>
+          "Results that don't count are struck out, and equal totals go by wins. "
+          <a href="/guide#seasons">"How points are given"</a>
+        </p>
+      </hgroup>
+      if @standings.tournaments.is_empty() {
+        <p class="empty">"The table appears here when its first tournament has been played."</p>
+      } else {
+        <SeasonStandings shown={@standings}/>
+      }
+    </section>
+    if @shown.finished_at is none {
+      <section>
+        <h2>"Still to come"</h2>
+        if @to_come.is_empty() {
+          <p class="empty">"None of its tournaments is open just now."</p>
+        }
+        <ul class="list to-come">
+          for tournament in @to_come key tournament.listing.id { <ToCome shown={tournament}/> }
+        </ul>
+      </section>
+    }
+  </main>
+}
+
+pub fn what_counts(terms: Terms) -> Text {
+  if terms.counted == 1 {
+    "Your best result counts"
+  } else {
+    "Your best {terms.counted} results count"
+  }
+}
+
+view ToCome(shown: Overview) {
+  details = shown.listing.details
+
+  <li>
+    <div>
+      <a href="/tournaments/{shown.listing.id}">{details.title}</a>
+      <small>
+        if shown.closed_at is not none {
+          "Waiting for results"
+        } else if details.closes_at is some(deadline) {
+          "Closes " <RelativeTime at={deadline}/>
+        } else {
+          "Open until the host closes it"
+        }
+      </small>
+    </div>
+    <EnteredBadge shown={shown}/>
+  </li>
+}

@@ -1,0 +1,111 @@
+// Who leads a season, and how everyone has done in each of its tournaments.
+import fields
+import icons { Icon }
+import locale
+import extra/data_table { Column, Query }
+import ../../share/game { max_entries }
+import ../../share/season { max_tournaments }
+import ../../src/season_table { Score, SeasonTable, TournamentLink }
+
+// Names those in first place, who are its champions if the season has finished.
+pub view Leaders(names: List<Text>, is_finished: Bool) {
+  title = match (is_finished, names.size > 1) {
+    (true, false) => "Champion"
+    (true, true) => "Joint champions"
+    (false, false) => "Leader"
+    (false, true) => "Joint leaders"
+  }
+
+  if names.is_empty() {
+    <span class="leaders muted">"No points yet"</span>
+  } else {
+    <span class="leaders">
+      <Icon name={if is_finished { icons.crown } else { icons.trending_up }}/>
+      <span>"{title}: " <b>{locale.list(names)}</b></span>
+    </span>
+  }
+}
+
+// One row of the table. The other cells come from the season's row at `position`.
+data Line { position: Int, place: Int, player: Text, total: Int, wins: Int }
+
+Line is fields.Fields
+
+// A tournament's column is named by its position.
+fn columns_for(tournaments: [TournamentLink]) -> List<Column> {
+  [
+    data_table.column("place", "#", width: 48),
+    data_table.column("player", "Player"),
+    data_table.column("total", "Total", numeric: true),
+    data_table.column("wins", "Wins", numeric: true),
+  ]
+    + List.filled_by(tournaments.size, i => {
+      data_table.column(
+        "{i}",
+        tournaments[i].title,
+        sortable: false,
+        numeric: true,
+        has_data: false,
+      )
+    })
+}
+
+pub view SeasonStandings(shown: SeasonTable) {
+  var query = Query { page_size: max_tournaments * max_entries }
+  live lines = List.filled_by(shown.rows.size, position => {
+    row = shown.rows[position]
+    Line { position, place: row.place, player: row.player, total: row.total, wins: row.wins }
+  })
+
+  live grid = data_table.table(
+    @lines,
+    it => "{it.position}",
+    columns_for(shown.tournaments),
+    @query,
+    on.query: @query = value,
+  )
+
+  <data_table.Table
+    table={@grid}
+    label="The season's table"
+    empty="Nobody has points yet, since it takes two entries to play."
+    cards={false}
+    class="season-table pin-first"
+  >
+    view header(index, column) {
+      if column.field.to_int() is some(position) {
+        tournament = shown.tournaments[position]
+        <th scope="col" class="tournament">
+          <a href="/tournaments/{tournament.id}" title={tournament.title}>{tournament.title}</a>
+        </th>
+      } else {
+        <data_table.Header table={@grid} index={index} column={column}/>
+      }
+    }
+    view cell(line, field) {
+      row = shown.rows[line.position]
+      if field.to_int() is some(position) {
+        <ScoreCell score={row.scores[position]}/>
+      } else if field == "player" {
+        <span class="player">
+          <b>{row.player}</b>
+          if row.is_me { " " <span class="badge primary me">"You"</span> }
+        </span>
+      } else if field == "total" {
+        <b>{row.total.with_commas()}</b>
+      } else {
+        "{@grid.cell_text(line, field)}"
+      }
+    }
+  </data_table.Table>
+}
+
+view ScoreCell(score: Score?) {
+  match score {
+    none => <span class="muted">"–"</span>
+    some(it) if it.counts => "{it.points}"
+    some(it) => <span class="struck">
+      <s class="muted">"{it.points}"</s><span class="sr-only">" (doesn't count)"</span>
+    </span>
+  }
+}

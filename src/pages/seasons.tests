@@ -1,0 +1,101 @@
+import test_tabs { BrowserTab, css, open_tab, wait }
+import server/scenarios
+import ../../share/classics { dove }
+import ../account { joined, signed_in }
+import ../closing { due_at_ten }
+import ../entries { enter_with }
+import ../hosting { today_at }
+import ../main { play, play_cramped }
+import ../results { quiet_cup }
+import ../season_hosting { finish_season, league, put_into }
+import ../season_table { Night, club }
+import ../state { Details }
+
+// A result that's struck out ends in x.
+fn rows(tab: BrowserTab) -> List<Text> {
+  tab.texts(css(".season-table tbody tr")).map(row => row.replace(" (doesn't count)", "x"))
+}
+
+test "a season's screen has its table, and the tournaments that are still to come"
+    with scenarios, test_tabs {
+  play(() => {
+    people = club()
+    id = people.season(2)
+    (one, two, three) = (people.open(:one, id), people.open(:two, id), people.open(:three, id))
+    _ = people.open(:one, each(none, some(people.season(2))))
+    tab = people.bo.open_tab("/seasons/{id}")
+    expect tab.texts(css("main > header"))
+      == ["League A season hosted by hal · Your best 2 results count"]
+    expect tab.count(css(".season-table, .leaders")) == 0 and tab.count(css(".to-come li")) == 3
+
+    people.close(one)
+    wait(3s)
+    expect tab.texts(css(".to-come li")) == [
+      "Two Open until the host closes it You've entered",
+      "Three Open until the host closes it You haven't entered yet",
+    ]
+
+    people.close(two)
+    people.close(three)
+    wait(3s)
+    expect tab.texts(css(".season-table th"))
+      == ["#", "Player", "Total", "Wins", "One", "Two", "Three"]
+    expect rows(tab)
+      == ["1 cy 8 2 1x 5 3", "2 ann 8 1 3 5 1x", "3 bo You 6 1 5 1 –", "4 di 5 1 – 5 –"]
+    expect tab.texts(css(".season-table s")) == ["1", "1"]
+    expect tab.texts(css(".leaders")) == ["Leader: cy"] and tab.count(css(".to-come li")) == 0
+
+    tab.click("Two")
+    expect tab.address() == "/tournaments/{two}"
+    expect open_tab("/seasons/{id}").count(css(".season-table")) == 0
+  })
+}
+
+test "those who are level at the finish are joint champions" with scenarios, test_tabs {
+  play(() => {
+    people = club()
+    id = people.season(1)
+    _ = people.play(:two, id)
+    tab = people.bo.open_tab("/seasons/{id}")
+    expect tab.texts(css(".leaders")) == ["Joint leaders: ann, cy, and di"]
+    finish_season(people.hal, id)
+    wait(3s)
+    expect tab.texts(css(".leaders")) == ["Joint champions: ann, cy, and di"]
+    expect tab.has_text(css("main > header"), "Your best result counts · Finished Mar 1, 2027")
+    expect rows(tab) == ["1 ann 5 1 5", "1 cy 5 1 5", "1 di 5 1 5", "4 bo You 1 0 1"]
+    expect not tab.is_visible("Still to come")
+  })
+}
+
+test "a season shows a tournament that's waiting for results, and one that gave no points"
+    with scenarios, test_tabs {
+  play_cramped(today_at("10:00"), () => {
+    (admin, ann) = (signed_in("admin"), joined("ann"))
+    id = admin.send(Server.season_hosting.start(league))
+    put_into(admin, id, due_at_ten(admin, ann, joined("bo")))
+    lonely = Details { ..quiet_cup, title: "Lonely", closes_at: today_at("09:30") }
+    enter_with(admin, admin.send(Server.hosting.start(lonely, season_id: id)), dove)
+    wait(1h)
+    tab = admin.open_tab("/seasons/{id}")
+    expect tab.texts(css(".to-come li")) == ["Spring Cup Waiting for results You didn't enter"]
+    expect tab.texts(css(".season-table th a")) == ["Lonely"] and tab.count(css(".leaders")) == 0
+    expect tab.has_text(css(".season-table"), "Nobody has points yet")
+  })
+}
+
+test "with 20 columns on a phone, each row's player stays in view" with scenarios, test_tabs {
+  play(() => {
+    people = club()
+    id = people.season(5)
+    for i in 0..20 { _ = people.play(Night.all[i % 3], id) }
+    tab = people.bo.open_tab("/seasons/{id}")
+    tab.resize(390, 800)
+    (name, last) = (css(".season-table tr:has(.me) .player"), css(".season-table th:last-child a"))
+    at_first = tab.bounding_box(name)
+    expect tab.bounding_box(last).x > 390.0 and not tab.overflows_horizontally(css("html"))
+
+    tab.hover(last)
+    expect at_first.x + at_first.width < tab.bounding_box(last).x < 390.0
+    expect tab.bounding_box(name).x == at_first.x
+  })
+}
