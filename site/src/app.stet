@@ -10,6 +10,7 @@ import ./host_screens
 import ./match_screen
 import ./people_screen
 import ./reset_screens
+import ./season_controls
 import ./season_screen
 import ./tournament_screen
 import ./welcome { Welcome }

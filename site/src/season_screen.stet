@@ -6,6 +6,7 @@ import ../../src/seasons { Terms }
 import ../../src/tournaments { Overview }
 import ./entering { EnteredBadge }
 import ./layout { Shell }
+import ./season_controls { PutIn, SeasonControls, TakeOut }
 import ./season_standings { Leaders, SeasonStandings }
 
 view SeasonScreen(id: Text) at "/seasons/{id}" in Shell {
@@ -27,6 +28,7 @@ view SeasonScreen(id: Text) at "/seasons/{id}" in Shell {
           if @shown.finished_at is some(at) { " · Finished {locale.moment_date(at)}" }
         </p>
       </hgroup>
+      if @shown.may_run { <SeasonControls shown={@shown} leaders={@leaders}/> }
     </header>
     if not @leaders.is_empty() {
       <p class="card first-place" class.champion={@shown.finished_at is not none}>
@@ -56,6 +58,7 @@ view SeasonScreen(id: Text) at "/seasons/{id}" in Shell {
         <ul class="list to-come">
           for tournament in @to_come key tournament.listing.id { <ToCome shown={tournament}/> }
         </ul>
+        if @shown.may_run { <PutIn season_id={id} open={@open}/> }
       </section>
     }
   </main>
@@ -86,5 +89,6 @@ view ToCome(shown: Overview) {
       </small>
     </div>
     <EnteredBadge shown={shown}/>
+    <TakeOut shown={shown}/>
   </li>
 }

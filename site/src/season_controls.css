@@ -1,0 +1,1 @@
+select { width: 20rem; max-width: 100% }

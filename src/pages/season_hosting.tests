@@ -1,0 +1,119 @@
+import test_tabs { css, wait }
+import server/scenarios
+import ../account { joined, signed_in }
+import ../hosting { cup }
+import ../main { play }
+import ../people { invited }
+import ../season_hosting { league, put_into }
+import ../season_table { club }
+import ../seasons
+import ../state { Details }
+
+const counted = "How many of each player's best results count"
+
+test "a host starts a season, edits it and deletes it" with scenarios, test_tabs {
+  play(() => {
+    tab = invited("hal", :host).0.open_tab("/new-season")
+    tab.type("Title", "Winter")
+    tab.type(counted, each("0", "21"))
+    tab.click("Start the season")
+    expect tab.texts(css(".field-error")) == ["Choose from 1 to 20."]
+    tab.type(counted, "3")
+    tab.click("Start the season")
+    expect tab.texts(css("h1")) == ["Winter"]
+      and tab.has_text(css("main > header"), "best 3 results")
+
+    anns = joined("ann").open_tab(tab.address())
+    expect anns.texts(css("main button, main .button")) == []
+    tab.click("Edit")
+    tab.type(counted, "2")
+    tab.click("Save")
+    expect tab.has_text(css("main > header"), "best 2 results")
+
+    tab.click("Delete")
+    tab.click("Delete it")
+    wait(3s)
+    expect tab.address() == "/"
+      and anns.is_visible("There's no such season. It may have been deleted.")
+  })
+}
+
+test "the number that count locks under a host's hands when a tournament closes, and the rest still saves"
+    with scenarios, test_tabs {
+  play(() => {
+    people = club()
+    id = people.season(2)
+    tab = people.hal.open_tab("/seasons/{id}/edit")
+    tab.type("Title", "Winter")
+    tab.type(counted, "7")
+    _ = people.play(:one, id)
+    wait(3s)
+    expect tab.is_disabled(counted) and tab.value(counted) == "2"
+    tab.click("Save")
+    expect tab.texts(css("h1")) == ["Winter"] and not tab.is_visible("Delete")
+  })
+}
+
+test "a host is offered just the tournaments that they may put in or take out"
+    with scenarios, test_tabs {
+  play(() => {
+    (hal, ida, admin) = (invited("hal", :host).0, invited("ida", :host).0, signed_in("admin"))
+    (his, older) =
+      (hal.send(Server.season_hosting.start(league)), hal.send(Server.season_hosting.start(league)))
+    hers = ida.send(Server.season_hosting.start(league))
+    loose = hal.send(Server.hosting.start(Details { ..cup, title: "Loose" }))
+    moving = hal.send(Server.hosting.start(Details { ..cup, title: "Moving" }, season_id: older))
+    put_into(admin, hers, hal.send(Server.hosting.start(Details { ..cup, title: "Lent" })))
+    put_into(admin, his, ida.send(Server.hosting.start(Details { ..cup, title: "Borrowed" })))
+    _ = ida.send(Server.hosting.start(cup))
+
+    tab = hal.open_tab("/seasons/{his}")
+    expect tab.texts(css("option"))
+      == ["Choose an open tournament", "Loose", "Moving (now in League)"]
+    for (id, button) in [(loose, "Put it in"), (moving, "Move it here")] {
+      tab.type("Tournament to put in", id)
+      tab.click(button)
+    }
+
+    expect tab.texts(css(".to-come a")) == ["Loose", "Moving", "Borrowed"]
+    expect tab.count(css("select")) == 0 and not tab.is_visible("Take out Borrowed")
+    tab.click("Take out Loose")
+    expect tab.texts(css(".to-come a")) == ["Moving", "Borrowed"]
+    expect ida.open_tab("/seasons/{his}").texts(css("main button, main select")) == []
+  })
+}
+
+test "a host is told why a season can't finish yet, and then confirms its champion"
+    with scenarios, test_tabs {
+  play(() => {
+    people = club()
+    id = people.season(2)
+    (_, _) = (people.play(:one, id), people.open(:three, id))
+    tab = people.hal.open_tab("/seasons/{id}")
+    tab.click("Finish the season")
+    tab.click("Finish it")
+    expect tab.screen().contains("The season can't finish yet, since Three is still open.")
+
+    tab.click("Take out Three")
+    tab.click("Finish the season")
+    expect tab.has_text(css("dialog"), "bo becomes champion.")
+    tab.click("Cancel")
+    expect tab.texts(css(".leaders")) == ["Leader: bo"]
+
+    tab.set_network(:lost_reply(1))
+    tab.click("Finish the season")
+    tab.click("Finish it")
+    wait(30s)
+    expect tab.texts(css(".leaders")) == ["Champion: bo"]
+    expect tab.count(css("main > header :is(a, button)")) == 0
+    expect not tab.is_visible("Tournament to put in")
+  })
+}
+
+test "a player who finds a season's forms is told why they aren't there" with scenarios, test_tabs {
+  play(() => {
+    id = signed_in("admin").send(Server.season_hosting.start(league))
+    tab = joined("ann").open_tab(each("/new-season", "/seasons/{id}/edit"))
+    expect tab.count(css("form")) == 0 and tab.has_text(css(".alert"), "host")
+  })
+}
