@@ -160,6 +160,12 @@ pub fn seasons_one(one: State, other: State, user: User, now: Now, id: Text) -> 
   agree(one, other, user, db => seasons.one(user, db, now, id))
 }
 
+pub fn seasons_run_by_me(one: State, other: State, user: User) -> Holds {
+  claim result
+
+  agree(one, other, user, db => seasons.run_by_me(user, db))
+}
+
 pub fn season_table_one(one: State, other: State, user: User, id: Text) -> Holds {
   claim result
 

@@ -65,3 +65,9 @@ export query one(user: User, db: State, now: Now, id: Text) -> SeasonOverview {
     may_run: may_run(user, saved),
   }
 }
+
+// Those that the user may host a tournament in, latest first.
+export query run_by_me(user: User, db: State) -> List<SeasonLink> {
+  running = db.seasons.all_by(it => it.running).reversed().to_list()
+  running.map(((id, saved)) => link(user, id, saved)).filter(it => it.may_run)
+}

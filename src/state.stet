@@ -93,6 +93,14 @@ pub data Ending { at: Moment, tally: Tally }
 
 pub data Season { host_id: Text, terms: Terms, ending: Ending? = none }
 
+pub data SeasonIndexes { running: store.Index<Text>, finished: store.Index<Moment> }
+
+pub SeasonIndexes is store.Indexes<Text, Season> {
+  fn add_keys(edit self, id: Text, season: Season) {
+    if season.ending is some(ending) { @finished.add(ending.at) } else { @running.add(id) }
+  }
+}
+
 // A tournament's place in a season.
 pub data Fixture { season_id: Text }
 
@@ -126,7 +134,7 @@ pub type State {
   pub matches: store.Table<(Text, Int, Int), Match> = store.Table(),
 
   // By id.
-  pub seasons: store.Table<Text, Season> = store.Table(),
+  pub seasons: store.Table<Text, Season, store.InMemory, SeasonIndexes> = store.Table(),
 
   // By tournament, so that none can be in two seasons. One that's in no season has no row.
   pub fixtures: store.Table<Text, Fixture, store.InMemory, FixtureIndexes> = store.Table(),

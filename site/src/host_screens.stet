@@ -4,6 +4,7 @@ import router
 import ../../share/game { Game, Payoffs }
 import ../../src/account
 import ../../src/hosting
+import ../../src/seasons
 import ../../src/tournaments { Details }
 import ./game_card
 import ./layout { Field, Shell }
@@ -14,8 +15,9 @@ table Preset | title: Str  | payoffs: Payoffs {
   chicken    | "Chicken"   | Payoffs { both_share: 3, both_grab: 0, grabber: 5, sharer: 1 }
 }
 
-view NewTournament() at "/new-tournament" in Shell {
+view NewTournament(season: Text = "") at "/new-tournament" in Shell {
   live is_host = await Server.account.is_staff()
+  live my_seasons = await Server.seasons.run_by_me()
   var draft = Draft<Details>.blank().preset((edit new) => new.game.set(game.usual))
 
   <title>"Host a tournament"</title>
@@ -31,6 +33,15 @@ view NewTournament() at "/new-tournament" in Shell {
           router.push("/tournaments/{id}")
         }
       >
+        if not @my_seasons.is_empty() {
+          <label>
+            "Season"
+            <select name="season_id" value={season}>
+              <option value="">"No season"</option>
+              for choice in @my_seasons { <option value={choice.id}>{choice.title}</option> }
+            </select>
+          </label>
+        }
         <DetailsFields draft={edit @draft} is_game_fixed={false}/>
         <footer>
           <button type="button" on.click={router.push("/")}>"Cancel"</button>

@@ -12,7 +12,7 @@ import ./head_to_head { HeadToHead }
 import ./standings { Podium, Standings, ordinal }
 import ./workshop_screen { begin_from }
 
-pub view Results(id: Text, outcome: Outcome, played: Game, entry: OwnEntry?) {
+pub view Results(id: Text, outcome: Outcome, played: Game, entry: OwnEntry?, is_in_season: Bool) {
   standings = outcome.standings
 
   if standings.size < 2 {
@@ -20,7 +20,7 @@ pub view Results(id: Text, outcome: Outcome, played: Game, entry: OwnEntry?) {
   } else {
     <Podium standings={standings}/>
     <WorstFeud id={id} standings={standings}/>
-    <Standings standings={standings} played={played}/>
+    <Standings standings={standings} played={played} is_in_season={is_in_season}/>
     if standings.first_where(it => it.contestant.is_me) is some(mine) and entry is some(entered) {
       <MyMatches id={id} mine={mine} standings={standings} entry={entered}/>
     }

@@ -1,4 +1,5 @@
 // One season, with its table and the tournaments that are still to come.
+import icons { Icon }
 import locale
 import widgets/relative_time { RelativeTime }
 import ../../src/season_table
@@ -51,7 +52,14 @@ view SeasonScreen(id: Text) at "/seasons/{id}" in Shell {
     </section>
     if @shown.finished_at is none {
       <section>
-        <h2>"Still to come"</h2>
+        <header>
+          <h2>"Still to come"</h2>
+          if @shown.may_run {
+            <a class="button primary" href="/new-tournament?season={id}">
+              <Icon name={icons.plus}/>"Host a tournament"
+            </a>
+          }
+        </header>
         if @to_come.is_empty() {
           <p class="empty">"None of its tournaments is open just now."</p>
         }

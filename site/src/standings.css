@@ -18,9 +18,12 @@
 .bar > .below { right: 50%; border-radius: 1rem 0 0 1rem; background: var(--muted-foreground) }
 .points { display: inline-block; min-width: 4.5em }
 
-/* A phone has room for the place, the player, the points and how often they shared. */
+/* A phone has room for the place, the player, the points and one more. That's the season points if
+   there are any, and otherwise how often they shared. */
 @media (max-width: 48rem) {
-  .bar, .about-bars, .standings :global(:is(th, td):is(:nth-child(4), :nth-child(n + 6))) { display: none }
+  .bar, .about-bars { display: none }
+  .standings:not(.in-season) :global(:is(th, td):is(:nth-child(4), :nth-child(n + 6))) { display: none }
+  .standings.in-season :global(:is(th, td):nth-child(n + 5)) { display: none }
   .points { min-width: 0 }
   .standings :global(:is(th, td)) { min-width: 0; padding-inline: 0.35rem; white-space: normal }
 }

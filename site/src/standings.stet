@@ -4,6 +4,7 @@ import icons { Icon }
 import locale
 import extra/data_table { Query }
 import ../../share/game { Game, max_entries }
+import ../../share/season
 import ../../src/results { Standing }
 
 // As in "1st" or "22nd".
@@ -51,6 +52,7 @@ data Line {
   strategy: Text,
   is_me: Bool,
   points: Int,
+  season_points: Int,
   per_round: F64,
   percent_shared: F64,
   feuds: Int,
@@ -63,6 +65,7 @@ const columns = [
   data_table.column("rank", "#", width: 48),
   data_table.column("player", "Player"),
   data_table.column("points", "Points", numeric: true),
+  data_table.column("season_points", "Season points", numeric: true),
   data_table.column("per_round", "Per round", numeric: true),
   data_table.column("percent_shared", "Shared", numeric: true),
   data_table.column("feuds", "Feuds", numeric: true),
@@ -70,7 +73,7 @@ const columns = [
 ]
 
 // It takes a standing that has at least one bout.
-fn line(standing: Standing, played: Game) -> Line {
+fn line(standing: Standing, totals: [Int], played: Game) -> Line {
   bouts = standing.bouts.filter_map(bout => bout)
   rounds = F64(bouts.size * 2 * played.rounds)
   Line {
@@ -80,6 +83,7 @@ fn line(standing: Standing, played: Game) -> Line {
     strategy: standing.contestant.strategy_name,
     is_me: standing.contestant.is_me,
     points: standing.points,
+    season_points: season.points(totals, standing.points),
     per_round: F64(standing.points) / rounds,
     percent_shared: 100.0 * F64(bouts.sum(bout => bout.share_count)) / rounds,
     feuds: bouts.sum(bout => bout.feud_count),
@@ -87,15 +91,15 @@ fn line(standing: Standing, played: Game) -> Line {
   }
 }
 
-pub view Standings(standings: List<Standing>, played: Game) {
+pub view Standings(standings: List<Standing>, played: Game, is_in_season: Bool) {
   var query = Query { page_size: max_entries }
-  live average = F64(standings.sum(it => it.points)) / F64(standings.size)
-  live widest =
-    max(F64(standings[0].points) - @average, @average - F64(standings[standings.size - 1].points))
+  live totals = standings.map(it => it.points)
+  live average = F64(@totals.sum()) / F64(@totals.size)
+  live widest = max(F64(@totals[0]) - @average, @average - F64(@totals[@totals.size - 1]))
   live lines = data_table.table(
-    standings.map(it => line(it, played)),
+    standings.map(it => line(it, @totals, played)),
     it => "{it.number}",
-    columns,
+    columns.filter(it => is_in_season or it.field != "season_points"),
     @query,
     on.query: @query = value,
   )
@@ -107,7 +111,13 @@ pub view Standings(standings: List<Standing>, played: Game) {
         "The bars show how far each total is above or below the average of {to_tenths(@average)}."
       </p>
     </hgroup>
-    <data_table.Table table={@lines} label="Standings" cards={false} class="standings">
+    <data_table.Table
+      table={@lines}
+      label="Standings"
+      cards={false}
+      class="standings"
+      class.in-season={is_in_season}
+    >
       view cell(row, field) {
         match field {
           "player" => {

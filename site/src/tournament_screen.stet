@@ -29,12 +29,23 @@ view TournamentScreen(id: Text) at "/tournaments/{id}" in Shell {
       <hgroup>
         <h1>{@details.title}</h1>
         <p>"Hosted by {@shown.host} · " <Closing shown={@shown}/></p>
+        if @shown.season is some(season) {
+          <p class="season">
+            "Part of the season " <a href="/seasons/{season.id}">{season.title}</a>
+          </p>
+        }
       </hgroup>
       if @shown.may_run { <HostControls listing={@shown.listing}/> }
     </header>
     if not @details.blurb.is_blank() { <p class="blurb">{@details.blurb}</p> }
     if @outcome is some(outcome) {
-      <Results id={id} outcome={outcome} played={@details.game} entry={@entry}/>
+      <Results
+        id={id}
+        outcome={outcome}
+        played={@details.game}
+        entry={@entry}
+        is_in_season={@shown.season is not none}
+      />
     } else if @shown.closed_at is not none {
       <p class="alert">
         "The entries are locked. The results will appear here once the matches have been played."

@@ -4,7 +4,7 @@ import ../account { joined, signed_in }
 import ../hosting { cup }
 import ../main { play }
 import ../people { invited }
-import ../season_hosting { league, put_into }
+import ../season_hosting { finish_season, league, put_into }
 import ../season_table { club }
 import ../seasons
 import ../state { Details }
@@ -115,5 +115,43 @@ test "a player who finds a season's forms is told why they aren't there" with sc
     id = signed_in("admin").send(Server.season_hosting.start(league))
     tab = joined("ann").open_tab(each("/new-season", "/seasons/{id}/edit"))
     expect tab.count(css("form")) == 0 and tab.has_text(css(".alert"), "host")
+  })
+}
+
+test "a host chooses one of their own seasons for a new tournament, or none"
+    with scenarios, test_tabs {
+  play(() => {
+    people = club()
+    (finished, id) = (people.season(1, title: "Autumn"), people.season(2))
+    _ = people.play(:one, finished)
+    finish_season(people.hal, finished)
+    _ = signed_in("admin").send(Server.season_hosting.start(league))
+
+    is_from_season = each(true, false)
+    tab = people.hal.open_tab(if is_from_season { "/seasons/{id}" } else { "/" })
+    tab.click("Host a tournament")
+    expect tab.texts(css("option")) == ["No season", "League"]
+    tab.type("Title", "Cup")
+    tab.click("Open for entries")
+    expect tab.texts(css("h1")) == ["Cup"]
+    expect tab.texts(css(".season"))
+      == if is_from_season { ["Part of the season League"] } else { [] }
+  })
+}
+
+test "a host whose season is full is told so, and can host in no season instead"
+    with scenarios, test_tabs {
+  play(() => {
+    admin = signed_in("admin")
+    id = admin.send(Server.season_hosting.start(league))
+    for _ in 0..20 { _ = admin.send(Server.hosting.start(cup, season_id: id)) }
+    tab = admin.open_tab("/new-tournament")
+    tab.type("Season", id)
+    tab.type("Title", "Cup")
+    tab.click("Open for entries")
+    expect tab.has_text(css(".form-error"), "That season is full. It holds 20 tournaments.")
+    tab.type("Season", "")
+    tab.click("Open for entries")
+    expect tab.texts(css("h1")) == ["Cup"] and tab.count(css(".season")) == 0
   })
 }

@@ -99,3 +99,23 @@ test "with 20 columns on a phone, each row's player stays in view" with scenario
     expect tab.bounding_box(name).x == at_first.x
   })
 }
+
+test "a tournament links to its season, and its standings show the season points"
+    with scenarios, test_tabs {
+  play(() => {
+    people = club()
+    id = people.season(2)
+    (two, loose) = (people.play(:two, id), people.play(:one, none))
+    tab = people.bo.open_tab("/tournaments/{loose}")
+    expect not tab.is_visible("Season points") and tab.count(css(".season")) == 0
+
+    tab.visit("/tournaments/{two}")
+    tab.resize(390, 800)
+    expect tab.texts(css(".standings th")) == ["#", "Player", "Points", "Season points"]
+    expect tab.texts(css(".standings td:nth-child(3)")) == ["138", "138", "138", "84"]
+    expect tab.texts(css(".standings td:nth-child(4)")) == ["5", "5", "5", "1"]
+    expect not tab.overflows_horizontally(css(".standings"))
+    tab.click("League")
+    expect tab.address() == "/seasons/{id}"
+  })
+}
