@@ -172,6 +172,18 @@ pub fn season_table_one(one: State, other: State, user: User, id: Text) -> Holds
   agree(one, other, user, db => season_table.one(user, db, id))
 }
 
+pub fn season_table_running(one: State, other: State, user: User) -> Holds {
+  claim result
+
+  agree(one, other, user, db => season_table.running(user, db))
+}
+
+pub fn season_table_finished(one: State, other: State, user: User) -> Holds {
+  claim result
+
+  agree(one, other, user, db => season_table.finished(user, db))
+}
+
 // ## Lemmas
 
 proof fn same_keys(one: [(Text, Text)], other: [(Text, Text)]) {

@@ -9,7 +9,8 @@ const proved = """
   results/finished results/outcome results/replay
   season_hosting/delete season_hosting/finish season_hosting/put_in season_hosting/start
   season_hosting/take_out season_hosting/update
-  season_table/one seasons/one seasons/run_by_me
+  season_table/finished season_table/one season_table/running
+  seasons/one seasons/run_by_me
   strategies/add strategies/delete strategies/mine strategies/one strategies/update
   tournaments/awaiting_results tournaments/one tournaments/open
   """

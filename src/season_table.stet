@@ -24,6 +24,16 @@ pub data SeasonRow {
 // Each row has a score for each of the tournaments, which are in the order that they closed.
 pub data SeasonTable { tournaments: List<TournamentLink>, rows: List<SeasonRow> }
 
+// `leaders` are those in first place, who are its champions once it has finished.
+pub data SeasonSummary {
+  key id: Text,
+  title: Text,
+  played_count: Int,
+  finished_at: Moment?,
+  leaders: List<Text>,
+  my_place: Int?,
+}
+
 export query one(user: User, db: State, id: Text) -> SeasonTable {
   found = tally_of(db, id, access.season(db, id))
   SeasonTable {
@@ -32,6 +42,29 @@ export query one(user: User, db: State, id: Text) -> SeasonTable {
       title: seasons.held(db, tournament_id).details.title,
     }),
     rows: rows(db, user, found.lines),
+  }
+}
+
+// The one that was started last is first.
+export query running(user: User, db: State) -> List<SeasonSummary> {
+  db.seasons.all_by(it => it.running).reversed().keys().map(id => summary(db, user, id))
+}
+
+// The one that was finished last is first.
+export query finished(user: User, db: State) -> List<SeasonSummary> {
+  db.seasons.all_by(it => it.finished).reversed().keys().map(id => summary(db, user, id))
+}
+
+pub fn summary(db: State, user: User, id: Str) -> SeasonSummary {
+  saved = db.seasons.get(id) else panic("its key has just been listed")
+  found = tally_of(db, id, saved)
+  SeasonSummary {
+    id,
+    title: saved.terms.title,
+    played_count: found.tournament_ids.size,
+    finished_at: saved.ending?.at,
+    leaders: rows(db, user, found.lines.filter(line => line.place == 1)).map(row => row.player),
+    my_place: found.lines.first_where(line => line.player_id == user.id)?.place,
   }
 }
 

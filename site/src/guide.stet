@@ -3,6 +3,7 @@ import ../../share/classics { copycat, forgiver }
 import ../../share/game { dilemma }
 import ../../share/matches { Leg }
 import ../../share/pair { Pair }
+import ../../share/season { max_tournaments }
 import ../../share/strategy { Strategy, max_states }
 import ./diagram { Diagram, DiagramKey }
 import ./game_card { PayoffGrid }
@@ -73,6 +74,15 @@ pub view HowToPlay() {
     </p>
     <p>
       "Luck is shared out evenly. One pattern of mishearings is drawn at closing, and every pairing plays it twice, swapping sides for the second leg. A match's score is the sum of the payoffs in both."
+    </p>
+  </section>
+  <section id="seasons">
+    <h2>"5. Play a season"</h2>
+    <p>
+      "One night's luck can sink a good strategy, so a season adds up as many as {max_tournaments} tournaments. In each you get 1 season point, plus 2 for each entrant with a lower total, plus 1 for each other entrant with the same total. So totals of 128, 78 and 60 earn 5, 3 and 1. A tournament with fewer than two entries gives no points and no win."
+    </p>
+    <p>
+      "The host says how many of your best results count, and your season total is their sum. Equal totals go by the most wins. A win is any first place, even one that's shared or doesn't count. Whoever is first when the host finishes the season is its champion, jointly if they're level."
     </p>
   </section>
 }

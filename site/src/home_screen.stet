@@ -1,12 +1,14 @@
-// The club's tournaments.
+// The club's tournaments and seasons.
 import icons { Icon }
 import locale
 import widgets/relative_time { RelativeTime }
 import ../../src/account
 import ../../src/results { Finished }
+import ../../src/season_table { SeasonSummary }
 import ../../src/tournaments { Listing, Overview }
 import ./entering { EnteredBadge }
 import ./layout { Shell }
+import ./season_standings { Leaders }
 import ./standings { ordinal }
 import ./tournament_screen { entry_count }
 
@@ -15,15 +17,20 @@ view Home(before: Text? = none) at "/" in Shell {
   live open = await Server.tournaments.open()
   live awaiting = await Server.tournaments.awaiting_results()
   live finished = await Server.results.finished(before)
+  live running_seasons = await Server.season_table.running()
+  live past_seasons = await Server.season_table.finished()
 
   <title>"Tournaments"</title>
   <main class="flow">
     <header>
       <h1>"Open for entries"</h1>
       if @is_host {
-        <a class="button primary" href="/new-tournament">
-          <Icon name={icons.plus}/>"Host a tournament"
-        </a>
+        <div class="row">
+          <a class="button ghost" href="/new-season"><Icon name={icons.crown}/>"Start a season"</a>
+          <a class="button primary" href="/new-tournament">
+            <Icon name={icons.plus}/>"Host a tournament"
+          </a>
+        </div>
       }
     </header>
     if @open.is_empty() {
@@ -38,6 +45,7 @@ view Home(before: Text? = none) at "/" in Shell {
     <ul class="cards open">
       for shown in @open key shown.listing.id { <OpenCard shown={shown}/> }
     </ul>
+    <Seasons heading="Seasons" seasons={@running_seasons}/>
     <section>
       <h2>"Results"</h2>
       if @finished.items.is_empty() and @awaiting.is_empty() {
@@ -54,6 +62,7 @@ view Home(before: Text? = none) at "/" in Shell {
         }
       </nav>
     </section>
+    <Seasons heading="Champions" seasons={@past_seasons}/>
   </main>
 }
 
@@ -64,6 +73,7 @@ view OpenCard(shown: Overview) {
     <h3><a class="card-link" href="/tournaments/{shown.listing.id}">{details.title}</a></h3>
     <p class="muted">
       "Hosted by {shown.host}"
+      if shown.season is some(season) { " · Part of {season.title}" }
       if details.closes_at is some(deadline) { " · Closes " <RelativeTime at={deadline}/> }
     </p>
     <p class="blurb">{details.blurb}</p>
@@ -112,4 +122,39 @@ fn who_won(past: Finished) -> Text {
     [one, other] => "{one.player} and {other.player} tied"
     else => "{past.winners.size} players tied"
   }
+}
+
+view Seasons(heading: Str, seasons: List<SeasonSummary>) {
+  if seasons.is_empty() { return }
+
+  <section>
+    <h2>{heading}</h2>
+    <ul class="list seasons">
+      for shown in seasons { <SeasonLine shown={shown}/> }
+    </ul>
+  </section>
+}
+
+view SeasonLine(shown: SeasonSummary) {
+  is_finished = shown.finished_at is not none
+  played = shown.played_count.with_noun("tournament", "tournaments")
+
+  <li>
+    <div>
+      <a href="/seasons/{shown.id}">{shown.title}</a>
+      <small>
+        if shown.finished_at is some(at) {
+          "{locale.moment_date(at)} · {played}"
+        } else {
+          "{played} so far"
+        }
+      </small>
+    </div>
+    <Leaders names={shown.leaders} is_finished={is_finished}/>
+    if shown.my_place is some(place) {
+      <span class="badge primary">
+        if is_finished { "You came {ordinal(place)}" } else { "You're {ordinal(place)}" }
+      </span>
+    }
+  </li>
 }

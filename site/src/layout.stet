@@ -38,7 +38,7 @@ pub view Shell(children: view()) in Layout {
     <header>
       <Brand/>
       <nav>
-        <a href="/" aria-current={if @section == "tournaments" { "page" }}>
+        <a href="/" aria-current={if @section is "tournaments" | "seasons" { "page" }}>
           <Icon name={icons.trophy}/>"Tournaments"
         </a>
         <a href="/workshop" aria-current={if @section == "workshop" { "page" }}>

@@ -159,7 +159,7 @@ pub view PutIn(season_id: Text, open: List<Overview>) {
         value={@chosen?.listing.id else ""}
         on.change={@picked_id = value}
       >
-        <option value="">"Choose an open tournament"</option>
+        <option value="">"Put in an open tournament…"</option>
         for choice in @choices key choice.listing.id {
           note = choice.season.map(it => " (now in {it.title})") else ""
           <option value={choice.listing.id}>"{choice.listing.details.title}{note}"</option>

@@ -69,7 +69,7 @@ test "a host is offered just the tournaments that they may put in or take out"
 
     tab = hal.open_tab("/seasons/{his}")
     expect tab.texts(css("option"))
-      == ["Choose an open tournament", "Loose", "Moving (now in League)"]
+      == ["Put in an open tournament…", "Loose", "Moving (now in League)"]
     for (id, button) in [(loose, "Put it in"), (moving, "Move it here")] {
       tab.type("Tournament to put in", id)
       tab.click(button)

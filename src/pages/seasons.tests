@@ -1,3 +1,4 @@
+import calls { Edit }
 import test_tabs { BrowserTab, css, open_tab, wait }
 import server/scenarios
 import ../../share/classics { dove }
@@ -117,5 +118,50 @@ test "a tournament links to its season, and its standings show the season points
     expect not tab.overflows_horizontally(css(".standings"))
     tab.click("League")
     expect tab.address() == "/seasons/{id}"
+  })
+}
+
+test "the home page has each running season's leaders and my place, and then the champions"
+    with scenarios, test_tabs {
+  play(() => {
+    people = club()
+    tab = people.cy.open_tab("/")
+    expect tab.texts(css("h2")) == ["Results"] and not tab.is_visible("Start a season")
+
+    (spring, summer) = (people.season(2, title: "Spring"), people.season(2, title: "Summer"))
+    (autumn, winter) = (people.season(2, title: "Autumn"), people.season(2, title: "Winter"))
+    for (night, id) in [
+      (Night.one, copy spring),
+      (Night.two, copy summer),
+      (Night.one, copy autumn),
+      (Night.two, autumn),
+    ] {
+      _ = people.play(night, id)
+    }
+
+    _ = people.open(:three, winter)
+    for id in [summer, spring] { finish_season(people.hal, id) }
+    _ = people.bo.send(Server.account.rename(Edit.of("bo", "Bob")))
+    wait(3s)
+    expect tab.texts(css("h2")) == ["Seasons", "Results", "Champions"]
+    expect tab.texts(css(".seasons li")) == [
+      "Winter 0 tournaments so far No points yet",
+      "Autumn 2 tournaments so far Leader: ann You're 2nd",
+      "Spring Mar 1, 2027 · 1 tournament Champion: Bob You came 3rd",
+      "Summer Mar 1, 2027 · 1 tournament Joint champions: ann, cy, and di You came 1st",
+    ]
+
+    expect tab.has_text(css(".open li"), "Part of Winter")
+    tab.click("Autumn")
+    tab.click("How points are given")
+    expect tab.has_text(
+      css("#seasons"),
+      "1 season point, plus 2 for each entrant with a lower total",
+    )
+
+    hals = people.hal.open_tab("/")
+    expect hals.count(css(".seasons .badge")) == 0
+    hals.click("Start a season")
+    expect hals.address() == "/new-season"
   })
 }
