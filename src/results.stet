@@ -127,7 +127,7 @@ pub spec fn Contestant.is_in(self, db: State, user: User, results: Results) -> B
     and @is_me == (record.player_id == user.id)
 }
 
-spec fn points_in(record: Record) -> Int { record.bouts.sum(bout => bout?.points else 0) }
+pub spec fn points_in(record: Record) -> Int { record.bouts.sum(bout => bout?.points else 0) }
 
 // Whether everyone is listed once, highest total first, and placed after just those who beat them.
 pub spec fn are_standings(db: State, user: User, results: Results, shown: [Standing]) -> Bool {

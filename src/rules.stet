@@ -139,7 +139,7 @@ fn fits(pattern: Pattern, game: Game) -> Bool {
 // These never run, so they can look inside an entry without adding a way to read one.
 
 // A text in a proof has no limit, but one in a table does.
-spec fn can_be_key(text: Str) -> Bool { text.size <= Size.max_items() }
+pub spec fn can_be_key(text: Str) -> Bool { text.size <= Size.max_items() }
 
 // What a player has entered in a tournament.
 pub spec fn entered_by(db: State, id: Str, player_id: Str) -> Strategy? {

@@ -5,7 +5,7 @@ import ../share/season { max_tournaments }
 import ./access
 import ./season_table
 import ./seasons { SeasonListing }
-import ./state { Ending, Fixture, Season, State, Terms }
+import ./state { Ending, Fixture, Fixtures, Season, State, Terms }
 
 // Returns the new season's id.
 export mutation start(_: Staff, edit db: State, edit tx: Tx, terms: Terms) -> Text {
@@ -41,15 +41,34 @@ export mutation delete(_: Staff, edit db: State, edit tx: Tx, seen: Seen<SeasonL
   }
 
   seen.check_unchanged(seasons.listing(db, id, saved))
-  for tournament_id in seasons.tournament_ids(db, id) { db.fixtures.remove(tournament_id) }
+  take_all_out(edit db.fixtures, id)
   db.seasons.remove(id)
+}
+
+fn take_all_out(edit fixtures: Fixtures, id: Str) {
+  claim every other: Text {
+    was = (old fixtures).row(other)
+    identical(fixtures.row(other), if was?.season_id == id { none } else { was })
+  }
+
+  held = fixtures.all_with_key(it => it.season, id).keys()
+  for done, tournament_id in held {
+    invariant every other: Text {
+      identical(
+        fixtures.row(other),
+        if held[..done].has(other) { none } else { (old fixtures).row(other) },
+      )
+    }
+
+    fixtures.remove(tournament_id)
+  }
 }
 
 export mutation finish(_: Staff, edit db: State, edit tx: Tx, seen: Seen<SeasonListing>) {
   id = seen.value.id
   saved = access.season_to_run(db, tx, id)
-  for tournament_id in seasons.tournament_ids(db, id) {
-    if db.results.has(tournament_id) { continue }
+  if seasons.tournament_ids(db, id).first_where(it => not db.results.has(it))
+      is some(tournament_id) {
     tournament = seasons.held(db, tournament_id)
     why = if tournament.is_open(tx.now) { "is still open" } else { "is waiting for its results" }
     fail calls.invalid("The season can't finish yet, since {tournament.details.title} {why}.")
@@ -78,13 +97,14 @@ export mutation put_in(
     message: "That tournament's season has changed since you saw it. Have another look.",
   )
 
+  db.fixtures.remove(tournament_id)
   add_fixture(edit db, tx, id, tournament_id)
 }
 
-// The caller decides whether this tournament may move.
+// It takes an open tournament that the user runs, and that's in no season.
 pub fn add_fixture(edit db: State, tx: Tx, id: Str, tournament_id: Str) {
   _ = access.season_to_run(db, tx, id)
-  db.fixtures.put(tournament_id, Fixture { season_id: id })
+  db.fixtures.insert(tournament_id, Fixture { season_id: id })
   if db.fixtures.count_by(it => it.season, id) > max_tournaments {
     fail calls.invalid("That season is full. It holds {max_tournaments} tournaments.")
   }

@@ -4,6 +4,7 @@ import server/saved_state { Tx }
 import ../share/season { max_tournaments }
 import ./roles { Role }
 import ./rules { is_in_charge }
+import ./season_table
 import ./state { Fixture, State }
 
 pub fn run_by_host(before: State, after: State, tx: Tx) -> Bool {
@@ -80,4 +81,17 @@ pub fn finishing_waits(before: State, after: State) -> Bool {
     ending = now?.ending else return true
     not ending.tally.lines.is_empty() and held_by(after, season_id).all(id => after.results.has(id))
   })
+}
+
+// ## Only for proofs
+
+// The table that's saved is the one that the season's standings give as it's finished.
+pub spec fn finishing_adds_up(before: State, after: State) -> Bool {
+  every id: Text {
+    if before.seasons.row(id)?.ending is none
+        and after.seasons.row(id) is some(season)
+        and season.ending is some(ending) {
+      season_table.is_tally(after, id, season.terms.counted, ending.tally)
+    }
+  }
 }

@@ -3,7 +3,9 @@ import extra/text_order
 import server/backend { User }
 import ./access
 import ./account
+import ./results { points_in }
 import ./round_robin
+import ./rules { can_be_key }
 import ./seasons
 import ./state { Season, State }
 import ./tally { Field, Line, Showing, Tally }
@@ -35,6 +37,13 @@ pub data SeasonSummary {
 }
 
 export query one(user: User, db: State, id: Text) -> SeasonTable {
+  claim if succeeds
+      and db.seasons.row(id) is some(saved)
+      and tally_of(db, id, saved) returns found {
+    result.tournaments.map(it => it.id) == found.tournament_ids
+      and shows(db, user, found.lines, result.rows)
+  }
+
   found = tally_of(db, id, access.season(db, id))
   SeasonTable {
     tournaments: found.tournament_ids.map(tournament_id => TournamentLink {
@@ -69,10 +78,18 @@ pub fn summary(db: State, user: User, id: Str) -> SeasonSummary {
 }
 
 fn tally_of(db: State, id: Str, saved: Season) -> Tally {
+  claim if saved.ending is some(ending) {
+    result == ending.tally
+  } else {
+    is_tally(db, id, saved.terms.counted, result)
+  }
+
   saved.ending?.tally else add_up(db, id, saved.terms.counted)
 }
 
 pub fn add_up(db: State, id: Str, counted: Int) -> Tally {
+  claim is_tally(db, id, counted, result)
+
   tournament_ids = played_ids(db, id)
   fields = tournament_ids.map(tournament_id => field(db, tournament_id))
   Tally { tournament_ids, lines: tally.lines(fields, counted) }
@@ -80,6 +97,8 @@ pub fn add_up(db: State, id: Str, counted: Int) -> Tally {
 
 // Of tournaments that closed at the same moment, the one that was started first is first.
 fn played_ids(db: State, id: Str) -> List<Text> {
+  claim are_played(db, id, result)
+
   seasons.tournament_ids(db, id)
     .filter(tournament_id => db.results.has(tournament_id))
     .sorted_by(
@@ -88,8 +107,10 @@ fn played_ids(db: State, id: Str) -> List<Text> {
 }
 
 fn field(db: State, tournament_id: Str) -> Field {
-  results = db.results.get(tournament_id) else panic("it has been played")
-  results.records.map(record => Showing {
+  claim result == totals_in(db, tournament_id)
+
+  saved = db.results.get(tournament_id) else panic("it has been played")
+  saved.records.map(record => Showing {
     player_id: record.player_id,
     total: round_robin.total(record.bouts),
   })
@@ -97,6 +118,8 @@ fn field(db: State, tournament_id: Str) -> Field {
 
 // By place, and then by name.
 fn rows(db: State, user: User, lines: [Line]) -> List<SeasonRow> {
+  claim shows(db, user, lines, result)
+
   lines
     .map(line => SeasonRow {
       place: line.place,
@@ -107,4 +130,54 @@ fn rows(db: State, user: User, lines: [Line]) -> List<SeasonRow> {
       scores: line.scores,
     })
     .sorted_by(row => (row.place, text_order.sort_key(row.player)))
+}
+
+// ## Only for proofs
+
+// Whether this is the table that the standings of just this season's tournaments give.
+pub spec fn is_tally(db: State, id: Str, counted: Int, found: Tally) -> Bool {
+  are_played(db, id, found.tournament_ids)
+    and tally.is_table(found.lines, found.tournament_ids.map(it => totals_in(db, it)), counted)
+}
+
+// Whether these are the season's tournaments that have results, once each and in order of closing.
+spec fn are_played(db: State, id: Str, ids: [Text]) -> Bool {
+  (every tournament_id: Text {
+    ids.has(tournament_id)
+      == (db.fixtures.row(tournament_id)?.season_id == id
+        and db.results.row(tournament_id) is not none)
+  })
+    and every j in 0..ids.size {
+      every i in 0..j {
+        ids[i] != ids[j] and closed_at(db, ids[i]) <= closed_at(db, ids[j])
+      }
+    }
+}
+
+spec fn closed_at(db: State, tournament_id: Str) -> Moment {
+  if not can_be_key(tournament_id) { return Moment.epoch() }
+  db.tournaments.row(tournament_id)?.closed_at else Moment.epoch()
+}
+
+// `results.outcome` is proved to show these same totals. The bounds are only here because a sum in
+// a proof has none.
+spec fn totals_in(db: State, tournament_id: Str) -> Field {
+  if not can_be_key(tournament_id) { return [] }
+  saved = db.results.row(tournament_id) else return []
+  saved.records.map(record => Showing {
+    player_id: record.player_id,
+    total: max(Int.min_value(), min(points_in(record), Int.max_value())),
+  })
+}
+
+// Whether each line is shown once, under its own player's name, and the best place is first.
+spec fn shows(db: State, user: User, lines: [Line], shown: [SeasonRow]) -> Bool {
+  is_permutation(shown, lines.map(line => SeasonRow {
+    place: line.place,
+    player: db.names.row(line.player_id) else "",
+    is_me: line.player_id == user.id,
+    total: line.total,
+    wins: line.wins,
+    scores: line.scores,
+  })) and every i in 1..shown.size { shown[i - 1].place <= shown[i].place }
 }

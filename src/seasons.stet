@@ -1,5 +1,5 @@
 // What every player can see of a season, apart from its table.
-import server/backend { Now, User }
+import server/backend { Now, Tx, User }
 import ./access
 import ./account
 import ./state { Season, State, Tournament }
@@ -22,6 +22,10 @@ pub data SeasonLink { key id: Text, title: Text, may_run: Bool }
 
 // In the order that they were started.
 pub fn tournament_ids(db: State, id: Str) -> List<Text> {
+  claim every other: Text {
+    result.has(other) == (db.fixtures.row(other)?.season_id == id)
+  }
+
   db.fixtures.all_with_key(it => it.season, id).keys()
 }
 
@@ -70,4 +74,14 @@ export query one(user: User, db: State, now: Now, id: Text) -> SeasonOverview {
 export query run_by_me(user: User, db: State) -> List<SeasonLink> {
   running = db.seasons.all_by(it => it.running).reversed().to_list()
   running.map(((id, saved)) => link(user, id, saved)).filter(it => it.may_run)
+}
+
+// ## For the proofs
+
+// A season's controls are offered just when the server would let this user work them.
+pub proof fn shows_what_is_allowed(db: State, user: User, tx: Tx, id: Text) {
+  require user.id == tx.user_id and user.role == tx.role
+  claim if one(user, db, tx.now, id) returns shown {
+    shown.may_run == (access.season_to_run(db, tx, id) returns _)
+  }
 }

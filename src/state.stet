@@ -110,6 +110,8 @@ pub FixtureIndexes is store.Indexes<Text, Fixture> {
   fn add_keys(edit self, _id: Text, fixture: Fixture) { @season.add(fixture.season_id) }
 }
 
+pub type Fixtures = store.Table<Text, Fixture, store.InMemory, FixtureIndexes>
+
 pub type State {
   // By user id. Show these to others, and not email addresses.
   pub names: store.Table<Text, UserName, store.InMemory, NameIndexes> = store.Table(),
@@ -137,7 +139,7 @@ pub type State {
   pub seasons: store.Table<Text, Season, store.InMemory, SeasonIndexes> = store.Table(),
 
   // By tournament, so that none can be in two seasons. One that's in no season has no row.
-  pub fixtures: store.Table<Text, Fixture, store.InMemory, FixtureIndexes> = store.Table(),
+  pub fixtures: Fixtures = store.Table(),
 }
 
 pub State is store.Tables
@@ -280,6 +282,7 @@ pub State is saved_state.Stored {
     if not tx.skips_proof {
       proved require rules.closing_plays_own_tables(before, after)
       proved require rules.results_stay_credited(before, after)
+      proved require season_rules.finishing_adds_up(before, after)
     }
   }
 }
