@@ -5,8 +5,10 @@ Forty tangled strategies play 200 rounds with half of the moves misheard. Every 
 then played again here, from the tables, as a check that shares no code with the server.
 A second tournament, as large, has feuds that keep flaring up, which are the costliest to blame.
 A third has the most blame to save, which has to fit in the memory that one request may use.
+A season of 20 full tournaments is finished, and its table is worked out again from their standings.
 Last, a host who has the most invitations out is disabled, which ends them all in one change.
 """
+import collections
 import concurrent.futures
 import http.cookiejar
 import json
@@ -22,6 +24,7 @@ URL = os.environ["URL"]
 PASSWORD = "a-long-test-password"
 PAYOFFS = {"both_share": 61, "both_grab": 17, "grabber": 100, "sharer": 3}
 GAME = {"payoffs": PAYOFFS, "rounds": 200, "percent_misheard": 50}
+COUNTED = 12
 
 
 class Client:
@@ -116,9 +119,9 @@ def play_leg(mine, theirs, mishearings):
     return points
 
 
-def fill_and_close(admin, players, tables, seconds_allowed=3):
+def fill_and_close(admin, players, tables, seconds_allowed=3, season=None):
     details = {"title": "The largest", "blurb": "", "game": GAME, "closes_at": None}
-    tournament = admin.call("hosting/start", details=details)
+    tournament = admin.call("hosting/start", details=details, season_id=season)
     for name, rows in tables.items():
         player, strategy = players[name], {"name": name, "rows": rows}
         chosen = {"id": player.call("strategies/add", strategy=strategy), "strategy": strategy}
@@ -151,6 +154,11 @@ def check_flare_ups(outcome):
     assert all(bout["misunderstanding_count"] == bout["feud_count"] for bout in bouts)
 
 
+def all_finished(admin, before=None):
+    page = admin.call("results/finished", before=before)
+    return page["items"] + (all_finished(admin, page["next"]) if page.get("next") else [])
+
+
 def check_figures(admin, tournament):
     """Counts the winner's shares and feuds again from their replays, and finds the winners again."""
     standings = admin.call("results/outcome", tournament_id=tournament)["standings"]
@@ -170,9 +178,48 @@ def check_figures(admin, tournament):
             "longest_misunderstanding": max(lengths, default=0),
         }
 
-    [listed] = [it for it in admin.call("results/finished")["items"] if it["listing"]["id"] == tournament]
+    [listed] = [it for it in all_finished(admin) if it["listing"]["id"] == tournament]
     best = max(it["points"] for it in standings)
     assert listed["winners"] == [it["contestant"] for it in standings if it["points"] == best]
+
+
+def play_season(admin, players, rng):
+    """Each tournament has 40 of the players. They choose from a few tables, so that many tie."""
+    season = admin.call("season_hosting/start", terms={"title": "The longest", "counted": COUNTED})
+    choices = [tangled_rows(rng) for _ in range(12)]
+    tournaments = []
+    for _ in range(20):
+        tables = {name: rng.choice(choices) for name in rng.sample(sorted(players), 40)}
+        tournaments.append(fill_and_close(admin, players, tables, season=season))
+
+    check_season(admin, season, tournaments)
+    admin.call("season_hosting/finish", seen=admin.call("seasons/one", id=season)["listing"])
+    return season, tournaments
+
+
+def check_season(admin, season, tournaments):
+    """Returns the names of those in first place."""
+    earned, wins = collections.defaultdict(dict), collections.Counter()
+    for column, tournament in enumerate(tournaments):
+        standings = admin.call("results/outcome", tournament_id=tournament)["standings"]
+        for mine in standings:
+            name, others = mine["contestant"]["player"], [it["points"] for it in standings if it is not mine]
+            earned[name][column] = 1 + 2 * sum(it < mine["points"] for it in others) + others.count(mine["points"])
+            wins[name] += mine["rank"] == 1
+
+    expected = {}
+    for name, results in earned.items():
+        best = sorted(results, key=lambda column: (-results[column], column))[:COUNTED]
+        scores = [{"points": results[i], "counts": i in best} if i in results else None for i in range(20)]
+        expected[name] = (sum(results[column] for column in best), wins[name], scores)
+
+    table = admin.call("season_table/one", id=season)
+    assert [it["id"] for it in table["tournaments"]] == tournaments
+    assert {it["player"]: (it["total"], it["wins"], it["scores"]) for it in table["rows"]} == expected
+    figures = sorted((it[:2] for it in expected.values()), reverse=True)
+    assert [(it["total"], it["wins"]) for it in table["rows"]] == figures
+    assert [it["place"] for it in table["rows"]] == [1 + figures.index(it) for it in figures]
+    return [it["player"] for it in table["rows"] if it["place"] == 1]
 
 
 def check_many_invitations(admin, count=1000):
@@ -204,6 +251,8 @@ def main():
         tournament = fill_and_close(admin, players, tables)
         flaring = fill_and_close(admin, players, {name: flaring_rows(i % 3) for i, name in enumerate(players)})
         wordy = fill_and_close(admin, players, {name: wordy_rows() for name in players}, seconds_allowed=5)
+        newcomers = {f"newcomer{i}": invited(admin, f"newcomer{i}") for i in range(10)}
+        season, its_tournaments = play_season(admin, players | newcomers, rng)
         server.kill()
         server.wait()
         server, wait_until_up = start_server()
@@ -212,6 +261,8 @@ def main():
         check_flare_ups(admin.call("results/outcome", tournament_id=flaring))
         for closed in [tournament, flaring, wordy]:
             check_figures(admin, closed)
+        [finished] = admin.call("season_table/finished")
+        assert finished["leaders"] == check_season(admin, season, its_tournaments)
         check_many_invitations(admin)
     finally:
         server.kill()
