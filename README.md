@@ -1,16 +1,18 @@
 # Share or Grab
 
-A hobby club's tournaments for tiny strategies. Players build small tables of states for a repeated game of sharing or grabbing, practice against the classics, and enter one in secret. A host sets the payoffs and how often moves are misheard. At closing every entry meets every other, and the replays mark the misunderstanding behind each feud. NOTES.md has the rules, and who may do what.
+A hobby club's tournaments for tiny strategies. Players build small tables of states for a repeated game of sharing or grabbing, practice against the classics, and enter one in secret. A host sets the payoffs and how often moves are misheard. At closing every entry meets every other, and the replays mark the misunderstanding behind each feud. A season adds up many tournaments into one table, and crowns a champion. NOTES.md has the rules, and who may do what.
 
     ADMIN_EMAIL=you@example.com ADMIN_PASSWORD=a-long-password stet run --watch
 
 That serves it at http://127.0.0.1:8081, and needs Node 22.15 or later. Sign in as the admin to host a tournament, or to make someone a host under People. Anyone can join as a player, with a code that's mailed to them, and `stet run` prints the mail. It also starts with no settings, but then nobody can host. Admins can demote or disable each other.
 
 - share/ is the game, which the server plays in tournaments and the page plays in practice. Start at strategy.stet, play.stet and matches.stet.
-- src/ is the server. state.stet has its data, rules.stet what every change has to keep, and access.stet who may do what.
+- src/ is the server. state.stet has its data, rules.stet and season_rules.stet what every change has to keep, and access.stet who may do what. tally.stet adds up a season.
 - site/ is the page. Its tests are in src/pages/, since they run it against the real server.
 
 One mishearing can be blamed for several feuds, when the trouble keeps flaring up. That has a limit: where the two would have gone on feuding with everything heard right, only mishearings since the previous feud count. So a feud there may be said to have been coming anyway, though an older mishearing shaped it.
+
+No two accounts can come to have the same name, but that has a limit too: names that only look alike are allowed. "Admin" with an invisible character after it, or with a Cyrillic A, counts as another name, and reads the same in the standings. Hosts can tell them apart by their addresses, under People.
 
 ## What's proved, and what's only tested
 `stet prove` shows that what's listed here holds for every input. It takes the store's word that it saves what it's given, and trusts sign-in to say who is calling. Apart from playing a match, the proofs say nothing of a call that panics, which saves nothing.
@@ -20,21 +22,25 @@ One mishearing can be blamed for several feuds, when the trouble keeps flaring u
 - No entry is added, changed or removed once its tournament has closed or its closing time has come. Nor is the tournament reopened or called off, and saved results never change.
 - Only its host or an admin changes a tournament, apart from its closing on time. Its game doesn't change while anyone is entered, and it takes no more than 40 entries.
 - Nobody is given a name that another account has. Which spellings count as one name is only tested, and accounts that already shared one may still.
+- Nobody gains an invitation that leaves them with over 1,000 on record.
+- Only its host or an admin changes a season. It takes someone who runs both to put a tournament in one or take it out, unless the tournament is called off or the season deleted. A season takes no more than 20, and a tournament has one season at most, by how it's saved.
+- Once a tournament has closed or its closing time has come, it isn't put in a season, moved or taken out. Nor is its season deleted, or the number that count there changed.
+- A season is only finished once all of its tournaments have results and its table has someone in it. After that it takes no more tournaments, and neither it nor its saved table ever changes.
 
 Two more are proved, and not checked again.
 - Entering or withdrawing only goes through if your entry is the one that your request says you saw.
-- A tournament's own screen is told that it's open just when its entries can change, and that you may run it just when you may. The lists of tournaments are only tested.
+- A tournament's own screen is told that it's open just when its entries can change, and that you may run it just when you may. So is a season's, that you may run it. The lists of tournaments and seasons, and which tournaments you're offered to put in or take out, are only tested.
 
 That a fair request is accepted is only tested.
 
 **Accounts and invitations.**
 - Disabling or demoting someone removes every invitation that's on record as theirs, and frees the names that those held. It leaves other invitations and names alone, and so does enabling or promoting them. The compiler checks that no other code disables anyone or sets a role, apart from inviting.
 
-It's only tested, against a model, that an invitation is on record under its last sender until it's accepted, and that its link stops working when it's removed. So is everything else about accounts. test/largest.py ends 5,000 invitations at once, and NOTES.md says how many are too many.
+It's only tested, against a model, that an invitation is on record under its last sender until it's accepted, and that its link stops working when it's removed. So is everything else about accounts. test/largest.py ends 1,000 invitations at once.
 
 **Secrets.** src/privacy.stet and src/private_changes.stet have these proofs.
-- Whatever your role, no reply or refusal about strategies, entries, tournaments or results depends on what's in anyone else's workshop or entry, including its name. Who has entered is no secret.
-- No change to a strategy, an entry or a tournament copies a secret to where others can see it, except closing. Closing writes only that tournament's results, its matches and when it closed. Those have each entry's name, the pattern, the replays with their blame, and figures that come from the replays.
+- Whatever your role, no reply or refusal about strategies, entries, tournaments, seasons or results depends on what's in anyone else's workshop or entry, including its name. Who has entered is no secret.
+- No change to a strategy, an entry, a tournament or a season copies a secret to where others can see it, except closing. Closing writes only that tournament's results, its matches and when it closed. Those have each entry's name, the pattern, the replays with their blame, and figures that come from the replays.
 - Just two functions can look inside a saved strategy or entry, which the compiler checks. One does so only for its owner, and the other plays the matches.
 
 They take it as given that two tables with the same keys have the same count. They don't cover how long a reply takes, or the counter at the start of an id. Of the exports for accounts, they cover just reading and changing your name. Every route is also tested, by playing a scene with two different tables and comparing what everyone else is sent, and a test fails if an export is added without being listed as proved or only tested. Whoever can read the server's disk can read every table, and a table that isn't saved yet stays in its owner's browser until they sign out.
@@ -47,6 +53,16 @@ They take it as given that two tables with the same keys have the same count. Th
 - The standings list each entrant once, highest total first. A total is the sum of that player's scores in the saved matches, which are the ones that the replays show. A place is one more than the number of higher totals.
 
 These cover tournaments that this build closes, and not results that an earlier one saved. It's only tested that closing happens on time, that the pattern is drawn afresh, and that the counts of shares and feuds in the standings and the winners on the home page are right.
+
+**A season's table.**
+- It has a column for each of that season's tournaments that has results, once each and in order of closing, and for no other.
+- It lists everyone who entered one of those that had two entries or more, once each and under their current name, and nobody else.
+- Each result is 1 point, plus 2 for each lower total and 1 for each other equal one, going by the totals that the tournament's standings show. So a higher total always earns more.
+- As many of a player's results count as the season allows, and their total is the sum of those. None is struck out in favor of a lower one, or of an equal one in a later column.
+- Their wins are all of their first places. Their place is one more than the number who have a higher total, or the same total and more wins, and the best place is listed first.
+- Finishing saves just that table, and a finished season shows the one that was saved.
+
+It's only tested that level players are listed by name, which of two tournaments that close at the same moment comes first, and that the leaders, champions and places on the home page are right. The table is also compared with a slow model, and test/largest.py works it out again in Python for a season of 20 full tournaments.
 
 **Feuds.**
 - A replay lists every feud in each leg and nothing else, each once and from its first round to its last.
@@ -63,7 +79,7 @@ All of the page is only tested.
     stet test --thorough --scripts
 
 ## The page's parts
-It uses Stet's look, icons, avatars, dialogs, toasts, tabs, tooltips and relative times, and extra/data_table for the standings, the grid of matches, the practice scores and a match's sums. These were left out:
+It uses Stet's look, icons, avatars, dialogs, toasts, tabs, tooltips and relative times, and extra/data_table for the standings, a season's table, the grid of matches, the practice scores and a match's sums. These were left out:
 - extra/data_table for the table of states, and for the payoffs. The states are fields of one form that's saved whole, where its `grid` edits a cell at a time. The payoffs are a two-by-two figure with headings on both sides, and not rows of records.
 - extra/sortable for the states, since their order means nothing apart from which is first, and a button chooses that.
 - extra/zoomable for diagrams, since eight states fit on a phone.
@@ -79,4 +95,4 @@ For a hosting service, run `stet release --verify --target x86_64-linux-gnu` and
 
 **Strangers can join.** Anyone who can reach the site and has an email address can join, see the members' names and enter. One person with many addresses could take all 40 places. Nobody can remove another's entry, even by disabling them, so the host could only call the tournament off. To make the club invitation-only, set `anyone_may_join` to false in share/joining.stet, and release it again. Hosts and admins then invite everyone under People, and those who have already joined stay.
 
-**If you're upgrading,** invitations that were sent before senders were recorded have no known sender. People doesn't count them as anyone's, and they're left alone when anyone is disabled or demoted. Look through those under People, and delete any that you don't trust, or send them again to make them yours. Back up first, since an earlier build won't start on the data as it is while a new invitation is out.
+**If you're upgrading,** invitations that were sent before senders were recorded have no known sender. People doesn't count them as anyone's, and they're left alone when anyone is disabled or demoted. Look through those under People, and delete any that you don't trust, or send them again to make them yours. Back up first, since an earlier build won't start on the data as it is while a new invitation is out, or while there's a season. Tournaments that had already closed are in no season. Anyone who had over 1,000 invitations out keeps them, but can send no new one until they have fewer.
