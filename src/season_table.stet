@@ -64,7 +64,7 @@ export query finished(user: User, db: State) -> List<SeasonSummary> {
   db.seasons.all_by(it => it.finished).reversed().keys().map(id => summary(db, user, id))
 }
 
-pub fn summary(db: State, user: User, id: Str) -> SeasonSummary {
+fn summary(db: State, user: User, id: Str) -> SeasonSummary {
   saved = db.seasons.get(id) else panic("its key has just been listed")
   found = tally_of(db, id, saved)
   SeasonSummary {
