@@ -1,7 +1,7 @@
 # Notes
 
 ## Open questions
-1. **Should there be a way to be rid of a season that never gave points?** If its only tournament closes on time with fewer than two entries, the season can't be deleted, since one has closed, and can't be finished, since none has given points. That's as you asked. It stays on the home page until another tournament is played in it, or for good if all 20 went that way. Letting such a season be deleted would cost nobody a point.
+None.
 
 ## Who may do what
 | Who | May |
@@ -31,6 +31,8 @@
 17. A finished season's points, places and champions never change, even if the way of scoring has changed since. It can't be edited, added to, reopened or deleted.
 18. Only a season's host or an admin runs it. It holds up to 20 tournaments, and a tournament is in one season at most.
 19. Nobody can come to have over 1,000 invitations out.
+20. A strategy that a season shows for me is one that I myself entered in that season.
+21. Once a season has finished, the strategies that it names never change.
 
 ## Other rules that you'd notice
 - A strategy has 1 to 8 states, and starts in the first. A player can keep 50 strategies.
@@ -59,7 +61,12 @@
 - Of a player's equal results, the one that closed first counts first. Of tournaments that close at the same moment, the one that was started first comes first.
 - The highest season total leads, and equal totals go by the most wins. A win is any first place in the season, even one that's shared or doesn't count.
 - Players who are still level share a place, and the next place is skipped. They're listed by their current names, whatever the case or accents. Disabled players stay.
-- A season can be finished once none of its tournaments is open or waiting for results, and one has given points. Whoever is first is then champion, jointly if level.
+- Under each player's name, a season's table has the strategy that they entered in the last of its tournaments that gave them points, whether or not that result counts. It has the name that it was entered under.
+- A sole leader or champion is named with that strategy, on the season's screen and the home page. Joint ones are named without.
+- The table's columns are numbered in order of closing, and their titles are listed by number under it. Both link to the standings.
+- A season that holds 20 tournaments, open or closed, isn't offered for hosting another or for putting one in. If the season that was chosen on the hosting form is no longer offered, the form says so.
+- A season can be finished once it holds a tournament, and all that it holds have results. Whoever is first is then champion, jointly if level.
+- If none of them gave points, it finishes with no champion, as the confirmation and its screen say. The home page no longer lists it, but its tournaments still link to it.
 - Finishing or deleting a season is refused if its details, its tournaments or their results have changed since the screen showed them.
 - Someone with 1,000 invitations out can send one of their own again, but not a new one or someone else's. Anyone who had more before there was a limit keeps them, on the same terms.
 - An invitation can be withdrawn until it's accepted, which ends its link and frees its address. A host can only withdraw a player's.
