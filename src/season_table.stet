@@ -17,6 +17,7 @@ pub data TournamentLink { key id: Text, title: Text }
 pub data SeasonRow {
   place: Int,
   player: Text,
+  strategy_name: Text,
   is_me: Bool,
   total: Int,
   wins: Int,
@@ -26,13 +27,15 @@ pub data SeasonRow {
 // Each row has a score for each of the tournaments, which are in the order that they closed.
 pub data SeasonTable { tournaments: List<TournamentLink>, rows: List<SeasonRow> }
 
+pub data Leader { player: Text, strategy_name: Text }
+
 // `leaders` are those in first place, who are its champions once it has finished.
 pub data SeasonSummary {
   key id: Text,
   title: Text,
   played_count: Int,
   finished_at: Moment?,
-  leaders: List<Text>,
+  leaders: List<Leader>,
   my_place: Int?,
 }
 
@@ -41,7 +44,7 @@ export query one(user: User, db: State, id: Text) -> SeasonTable {
       and db.seasons.row(id) is some(saved)
       and tally_of(db, id, saved) returns found {
     result.tournaments.map(it => it.id) == found.tournament_ids
-      and shows(db, user, found.lines, result.rows)
+      and shows(db, user, found.tournament_ids, found.lines, result.rows)
   }
 
   found = tally_of(db, id, access.season(db, id))
@@ -50,7 +53,7 @@ export query one(user: User, db: State, id: Text) -> SeasonTable {
       id: tournament_id,
       title: seasons.held(db, tournament_id).details.title,
     }),
-    rows: rows(db, user, found.lines),
+    rows: rows(db, user, found.tournament_ids, found.lines),
   }
 }
 
@@ -67,12 +70,13 @@ export query finished(user: User, db: State) -> List<SeasonSummary> {
 fn summary(db: State, user: User, id: Str) -> SeasonSummary {
   saved = db.seasons.get(id) else panic("its key has just been listed")
   found = tally_of(db, id, saved)
+  first = rows(db, user, found.tournament_ids, found.lines.filter(line => line.place == 1))
   SeasonSummary {
     id,
     title: saved.terms.title,
     played_count: found.tournament_ids.size,
     finished_at: saved.ending?.at,
-    leaders: rows(db, user, found.lines.filter(line => line.place == 1)).map(row => row.player),
+    leaders: first.map(row => Leader { player: row.player, strategy_name: row.strategy_name }),
     my_place: found.lines.first_where(line => line.player_id == user.id)?.place,
   }
 }
@@ -117,19 +121,37 @@ fn field(db: State, tournament_id: Str) -> Field {
 }
 
 // By place, and then by name.
-fn rows(db: State, user: User, lines: [Line]) -> List<SeasonRow> {
-  claim shows(db, user, lines, result)
+fn rows(db: State, user: User, tournament_ids: [Text], lines: [Line]) -> List<SeasonRow> {
+  claim shows(db, user, tournament_ids, lines, result)
 
   lines
     .map(line => SeasonRow {
       place: line.place,
       player: account.name_of(db, line.player_id),
+      strategy_name: latest_strategy(db, tournament_ids, line.player_id),
       is_me: line.player_id == user.id,
       total: line.total,
       wins: line.wins,
       scores: line.scores,
     })
     .sorted_by(row => (row.place, text_order.sort_key(row.player)))
+}
+
+// Takes the tournaments in the order that they closed. A finished season's table has no strategies
+// saved with it, and needs none, since its tournaments' results never change.
+fn latest_strategy(db: State, tournament_ids: [Text], player_id: Str) -> Text {
+  claim some(result) == last_played(db, tournament_ids, player_id)
+
+  for tournament_id in reverse tournament_ids {
+    played = db.results.read(tournament_id, saved => {
+      if saved.records.size < 2 { return none }
+      saved.records.first_where(it => it.player_id == player_id)?.strategy_name
+    }) else panic("it has been played")
+
+    if played is some(name) { return name }
+  }
+
+  panic("only those who have played are in the table")
 }
 
 // ## Only for proofs
@@ -170,11 +192,26 @@ spec fn totals_in(db: State, tournament_id: Str) -> Field {
   })
 }
 
-// Whether each line is shown once, under its own player's name, and the best place is first.
-spec fn shows(db: State, user: User, lines: [Line], shown: [SeasonRow]) -> Bool {
+// The name of a player's strategy in a tournament's standings, unless they had nobody to play.
+spec fn played_in(db: State, tournament_id: Str, player_id: Str) -> Text? {
+  if not can_be_key(tournament_id) { return none }
+  saved = try db.results.row(tournament_id)
+  record = try saved.records.first_where(it => it.player_id == player_id)
+  if saved.records.size >= 2 { record.strategy_name } else { none }
+}
+
+spec fn last_played(db: State, ids: [Text], player_id: Str) -> Text? {
+  latest = try ids.last_where(it => played_in(db, it, player_id) is not none)
+  played_in(db, latest, player_id)
+}
+
+// Whether each line is shown once, with its own player's name and latest strategy, and the best
+// place is first.
+spec fn shows(db: State, user: User, ids: [Text], lines: [Line], shown: [SeasonRow]) -> Bool {
   is_permutation(shown, lines.map(line => SeasonRow {
     place: line.place,
     player: db.names.row(line.player_id) else "",
+    strategy_name: last_played(db, ids, line.player_id) else "",
     is_me: line.player_id == user.id,
     total: line.total,
     wins: line.wins,

@@ -1,4 +1,4 @@
-import calls { Edit }
+import calls { Edit, Seen }
 import tasks
 import server/scenarios { TestClient, anonymous, kill, start, wait }
 import ../share/classics { copycat, dove, grudger, hawk }
@@ -9,10 +9,11 @@ import ./closing { due_at_ten }
 import ./entries { enter_with }
 import ./hosting { seen_by, today_at }
 import ./main { play, play_cramped }
-import ./people { invited }
+import ./people { id_of, invited }
 import ./results { outcome_for, quiet_cup }
-import ./season_hosting { league, put_into }
+import ./season_hosting { finish_season, league, put_into }
 import ./state { Details, Terms, Title }
+import ./strategies
 import ./tally { written }
 import ./tournaments
 
@@ -173,4 +174,81 @@ test "a tournament that's taken out as it closes either gives no points, or stay
       and (ann.send(Server.tournaments.one(tournament_id)).season is none) == worked[1]
     expect table_for(ann, id) == if worked[1] { [] } else { ["1 ann 3 1: 3", "2 Admin 1 0: 1"] }
   }))
+}
+
+// ## Strategies
+
+// Each row's player, strategy and total.
+fn strategies_for(client: TestClient, id: Str) -> List<Text> {
+  client.send(Server.season_table.one(id)).rows
+    .map(it => "{it.player} {it.strategy_name} {it.total}")
+}
+
+test "a row has its player's latest strategy, whether or not that result counts" with scenarios {
+  play(() => {
+    people = club()
+    id = people.season(2)
+    for night in Night.all { _ = people.play(night, id) }
+    expect strategies_for(people.di, id) == ["cy Hawk 8", "ann Dove 8", "bo Hawk 6", "di Copycat 5"]
+    expect people.di.send(Server.season_table.running()).map(it => it.leaders)
+      == [[Leader { player: "cy", strategy_name: "Hawk" }]]
+  })
+}
+
+test "the latest strategy goes by order of closing, and an open entry isn't shown" with scenarios {
+  play(() => {
+    people = club()
+    id = people.season(2)
+    one = people.open(:one, id)
+    _ = people.play(:three, id)
+    expect strategies_for(people.ann, id) == ["cy Hawk 3", "ann Dove 1"]
+    people.close(one)
+    expect strategies_for(people.ann, id) == ["bo Hawk 5", "cy Dove 4", "ann Copycat 4"]
+  })
+}
+
+test "a season's strategies stay as they were entered, whatever happens outside it" with scenarios {
+  play(() => {
+    (people, admin) = (club(), signed_in("admin"))
+    id = people.season(2)
+    _ = people.play(:one, id)
+    (his, hers) =
+      (people.bo.send(Server.strategies.mine())[0], people.cy.send(Server.strategies.mine())[0])
+    renaming = Edit.of(hawk, Strategy { ..hawk, name: "Kestrel" })
+    _ = people.bo.send(Server.strategies.update(his.id, renaming))
+    people.cy.send(Server.strategies.delete(Seen.of(hers)))
+    _ = people.play(:three, none)
+    expect strategies_for(people.ann, id) == ["bo Hawk 5", "ann Copycat 3", "cy Dove 1"]
+
+    finish_season(people.hal, id)
+    _ = people.play(:two, people.season(2))
+    _ = people.bo.send(Server.account.rename(Edit.of("bo", "Bob")))
+    admin.send(Server.people.set_disabled(id_of(admin, "bo"), true))
+    kill()
+    start([])
+    expect strategies_for(people.ann, id) == ["Bob Hawk 5", "ann Copycat 3", "cy Dove 1"]
+    expect people.ann.send(Server.season_table.finished()).map(it => it.leaders)
+      == [[Leader { player: "Bob", strategy_name: "Hawk" }]]
+  })
+}
+
+// It closes on time with just this entry. Returns its id.
+pub fn Club.play_alone(self, player: TestClient, season_id: Text) -> Text {
+  timed = Details { ..quiet_cup, title: "Lonely", closes_at: Clock.now() + 5m }
+  id = @hal.send(Server.hosting.start(timed, season_id: season_id))
+  enter_with(player, id, dove)
+  wait(6m)
+  id
+}
+
+test "a lone entry's strategy is passed over" with scenarios {
+  play(() => {
+    people = club()
+    id = people.season(2)
+    _ = people.play(:two, id)
+    for player in [copy people.di, copy people.hal] { _ = people.play_alone(player, id) }
+    expect columns_for(people.di, id).size == 3
+    expect strategies_for(people.di, id)
+      == ["ann Copycat 5", "cy Grudger 5", "di Copycat 5", "bo Hawk 1"]
+  })
 }

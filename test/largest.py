@@ -11,6 +11,7 @@ Last, a host who has the most invitations out is disabled, which ends them all i
 import collections
 import concurrent.futures
 import http.cookiejar
+import itertools
 import json
 import os
 import random
@@ -25,6 +26,7 @@ PASSWORD = "a-long-test-password"
 PAYOFFS = {"both_share": 61, "both_grab": 17, "grabber": 100, "sharer": 3}
 GAME = {"payoffs": PAYOFFS, "rounds": 200, "percent_misheard": 50}
 COUNTED = 12
+SERIALS = itertools.count()  # so that no two entries have the same name
 
 
 class Client:
@@ -123,7 +125,7 @@ def fill_and_close(admin, players, tables, seconds_allowed=3, season=None):
     details = {"title": "The largest", "blurb": "", "game": GAME, "closes_at": None}
     tournament = admin.call("hosting/start", details=details, season_id=season)
     for name, rows in tables.items():
-        player, strategy = players[name], {"name": name, "rows": rows}
+        player, strategy = players[name], {"name": f"{name} no. {next(SERIALS)}", "rows": rows}
         chosen = {"id": player.call("strategies/add", strategy=strategy), "strategy": strategy}
         player.call("entries/enter", tournament_id=tournament, game=GAME, chosen=chosen, replacing=None)
 
@@ -198,14 +200,15 @@ def play_season(admin, players, rng):
 
 
 def check_season(admin, season, tournaments):
-    """Returns the names of those in first place."""
-    earned, wins = collections.defaultdict(dict), collections.Counter()
+    """Returns those in first place, with their strategies."""
+    earned, wins, latest = collections.defaultdict(dict), collections.Counter(), {}
     for column, tournament in enumerate(tournaments):
         standings = admin.call("results/outcome", tournament_id=tournament)["standings"]
         for mine in standings:
             name, others = mine["contestant"]["player"], [it["points"] for it in standings if it is not mine]
             earned[name][column] = 1 + 2 * sum(it < mine["points"] for it in others) + others.count(mine["points"])
             wins[name] += mine["rank"] == 1
+            latest[name] = mine["contestant"]["strategy_name"]
 
     expected = {}
     for name, results in earned.items():
@@ -216,10 +219,11 @@ def check_season(admin, season, tournaments):
     table = admin.call("season_table/one", id=season)
     assert [it["id"] for it in table["tournaments"]] == tournaments
     assert {it["player"]: (it["total"], it["wins"], it["scores"]) for it in table["rows"]} == expected
+    assert {it["player"]: it["strategy_name"] for it in table["rows"]} == latest
     figures = sorted((it[:2] for it in expected.values()), reverse=True)
     assert [(it["total"], it["wins"]) for it in table["rows"]] == figures
     assert [it["place"] for it in table["rows"]] == [1 + figures.index(it) for it in figures]
-    return [it["player"] for it in table["rows"] if it["place"] == 1]
+    return [{"player": it["player"], "strategy_name": latest[it["player"]]} for it in table["rows"] if it["place"] == 1]
 
 
 def check_many_invitations(admin, count=1000):

@@ -150,7 +150,7 @@ view SeasonLine(shown: SeasonSummary) {
         }
       </small>
     </div>
-    <Leaders names={shown.leaders} is_finished={is_finished}/>
+    <Leaders leaders={shown.leaders} is_finished={is_finished}/>
     if shown.my_place is some(place) {
       <span class="badge primary">
         if is_finished { "You came {ordinal(place)}" } else { "You're {ordinal(place)}" }

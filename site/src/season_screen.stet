@@ -2,7 +2,7 @@
 import icons { Icon }
 import locale
 import widgets/relative_time { RelativeTime }
-import ../../src/season_table
+import ../../src/season_table { Leader }
 import ../../src/seasons { Terms }
 import ../../src/tournaments { Overview }
 import ./entering { EnteredBadge }
@@ -16,7 +16,9 @@ view SeasonScreen(id: Text) at "/seasons/{id}" in Shell {
   live awaiting = await Server.tournaments.awaiting_results()
   live open = await Server.tournaments.open()
   live to_come = (@awaiting + @open).filter(it => it.season?.id == id)
-  live leaders = @standings.rows.filter(it => it.place == 1).map(it => it.player)
+  live leaders = @standings.rows
+    .filter(it => it.place == 1)
+    .map(it => Leader { player: it.player, strategy_name: it.strategy_name })
   live terms = @shown.listing.terms
 
   <title>{@terms.title}</title>
@@ -29,11 +31,11 @@ view SeasonScreen(id: Text) at "/seasons/{id}" in Shell {
           if @shown.finished_at is some(at) { " · Finished {locale.moment_date(at)}" }
         </p>
       </hgroup>
-      if @shown.may_run { <SeasonControls shown={@shown} leaders={@leaders}/> }
+      if @shown.may_run { <SeasonControls shown={@shown} leaders={@leaders.map(it => it.player)}/> }
     </header>
     if not @leaders.is_empty() {
       <p class="card first-place" class.champion={@shown.finished_at is not none}>
-        <Leaders names={@leaders} is_finished={@shown.finished_at is not none}/>
+        <Leaders leaders={@leaders} is_finished={@shown.finished_at is not none}/>
       </p>
     }
     <section>

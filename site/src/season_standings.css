@@ -7,6 +7,7 @@
 .tournament { text-align: end }
 .tournament > a { display: inline-block; width: max-content; max-width: 7rem; overflow-wrap: anywhere; white-space: normal }
 .player { display: block; width: max-content; max-width: min(16rem, 30vw); overflow-wrap: anywhere; white-space: normal }
+.strategy { display: block }
 
 /* The spaces lengthen the line, which would be hard to see through a single digit. */
 .struck { position: relative; margin-inline-end: -0.25em }

@@ -5,10 +5,11 @@ import locale
 import extra/data_table { Column, Query }
 import ../../share/game { max_entries }
 import ../../share/season { max_tournaments }
-import ../../src/season_table { Score, SeasonTable, TournamentLink }
+import ../../src/season_table { Leader, Score, SeasonTable, TournamentLink }
 
 // Names those in first place, who are its champions if the season has finished.
-pub view Leaders(names: List<Text>, is_finished: Bool) {
+pub view Leaders(leaders: List<Leader>, is_finished: Bool) {
+  names = leaders.map(it => it.player)
   title = match (is_finished, names.size > 1) {
     (true, false) => "Champion"
     (true, true) => "Joint champions"
@@ -21,7 +22,10 @@ pub view Leaders(names: List<Text>, is_finished: Bool) {
   } else {
     <span class="leaders">
       <Icon name={if is_finished { icons.crown } else { icons.trending_up }}/>
-      <span>"{title}: " <b>{locale.list(names)}</b></span>
+      <span>
+        "{title}: " <b>{locale.list(names)}</b>
+        if leaders is [leader] { " with {leader.strategy_name}" }
+      </span>
     </span>
   }
 }
@@ -90,6 +94,8 @@ pub view SeasonStandings(shown: SeasonTable) {
         <span class="player">
           <b>{row.player}</b>
           if row.is_me { " " <span class="badge primary me">"You"</span> }
+          " "
+          <span class="strategy muted">{row.strategy_name}</span>
         </span>
       } else if field == "total" {
         <b>{row.total.with_commas()}</b>

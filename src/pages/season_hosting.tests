@@ -98,13 +98,13 @@ test "a host is told why a season can't finish yet, and then confirms its champi
     tab.click("Finish the season")
     expect tab.has_text(css("dialog"), "bo becomes champion.")
     tab.click("Cancel")
-    expect tab.texts(css(".leaders")) == ["Leader: bo"]
+    expect tab.texts(css(".leaders")) == ["Leader: bo with Hawk"]
 
     tab.set_network(:lost_reply(1))
     tab.click("Finish the season")
     tab.click("Finish it")
     wait(30s)
-    expect tab.texts(css(".leaders")) == ["Champion: bo"]
+    expect tab.texts(css(".leaders")) == ["Champion: bo with Hawk"]
     expect tab.count(css("main > header :is(a, button)")) == 0
     expect not tab.is_visible("Tournament to put in")
   })

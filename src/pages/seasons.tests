@@ -41,10 +41,17 @@ test "a season's screen has its table, and the tournaments that are still to com
     wait(3s)
     expect tab.texts(css(".season-table th"))
       == ["#", "Player", "Total", "Wins", "One", "Two", "Three"]
-    expect rows(tab)
-      == ["1 cy 8 2 1x 5 3", "2 ann 8 1 3 5 1x", "3 bo You 6 1 5 1 –", "4 di 5 1 – 5 –"]
+    expect rows(tab) == [
+      "1 cy Hawk 8 2 1x 5 3",
+      "2 ann Dove 8 1 3 5 1x",
+      "3 bo You Hawk 6 1 5 1 –",
+      "4 di Copycat 5 1 – 5 –",
+    ]
     expect tab.texts(css(".season-table s")) == ["1", "1"]
-    expect tab.texts(css(".leaders")) == ["Leader: cy"] and tab.count(css(".to-come li")) == 0
+    expect tab.texts(css(".leaders")) == ["Leader: cy with Hawk"]
+      and tab.count(css(".to-come li")) == 0
+
+    expect people.hal.open_tab("/").texts(css(".leaders")).has("Leader: cy with Hawk")
 
     tab.click("Two")
     expect tab.address() == "/tournaments/{two}"
@@ -63,7 +70,8 @@ test "those who are level at the finish are joint champions" with scenarios, tes
     wait(3s)
     expect tab.texts(css(".leaders")) == ["Joint champions: ann, cy, and di"]
     expect tab.has_text(css("main > header"), "Your best result counts · Finished Mar 1, 2027")
-    expect rows(tab) == ["1 ann 5 1 5", "1 cy 5 1 5", "1 di 5 1 5", "4 bo You 1 0 1"]
+    expect rows(tab)
+      == ["1 ann Copycat 5 1 5", "1 cy Grudger 5 1 5", "1 di Copycat 5 1 5", "4 bo You Hawk 1 0 1"]
     expect not tab.is_visible("Still to come")
   })
 }
@@ -146,8 +154,8 @@ test "the home page has each running season's leaders and my place, and then the
     expect tab.texts(css("h2")) == ["Seasons", "Results", "Champions"]
     expect tab.texts(css(".seasons li")) == [
       "Winter 0 tournaments so far No points yet",
-      "Autumn 2 tournaments so far Leader: ann You're 2nd",
-      "Spring Mar 1, 2027 · 1 tournament Champion: Bob You came 3rd",
+      "Autumn 2 tournaments so far Leader: ann with Copycat You're 2nd",
+      "Spring Mar 1, 2027 · 1 tournament Champion: Bob with Hawk You came 3rd",
       "Summer Mar 1, 2027 · 1 tournament Joint champions: ann, cy, and di You came 1st",
     ]
 
