@@ -42,6 +42,7 @@ view SeasonScreen(id: Text) at "/seasons/{id}" in Shell {
       <hgroup>
         <h2>"The table"</h2>
         <p>
+          "Each player is shown with their latest strategy. "
           "Results that don't count are struck out, and equal totals go by wins. "
           <span class="narrow-only">"The table scrolls sideways. "</span>
           <a href="/guide#seasons">"How points are given"</a>

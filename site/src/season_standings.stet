@@ -5,7 +5,7 @@ import locale
 import extra/data_table { Column, Query }
 import ../../share/game { max_entries }
 import ../../share/season { max_tournaments }
-import ../../src/season_table { Leader, Score, SeasonTable, TournamentLink }
+import ../../src/season_table { Leader, Score, SeasonTable }
 
 // Names those in first place, who are its champions if the season has finished.
 pub view Leaders(leaders: List<Leader>, is_finished: Bool) {
@@ -35,18 +35,18 @@ data Line { position: Int, place: Int, player: Text, total: Int, wins: Int }
 
 Line is fields.Fields
 
-// A tournament's column is named by its position.
-fn columns_for(tournaments: [TournamentLink]) -> List<Column> {
+// A tournament's column is named by its position, and headed by its number in the list of titles.
+fn columns_for(tournament_count: Int) -> List<Column> {
   [
     data_table.column("place", "#", width: 48),
     data_table.column("player", "Player"),
     data_table.column("total", "Total", numeric: true),
     data_table.column("wins", "Wins", numeric: true),
   ]
-    + List.filled_by(tournaments.size, i => {
+    + List.filled_by(tournament_count, i => {
       data_table.column(
         "{i}",
-        tournaments[i].title,
+        "{i + 1}",
         sortable: false,
         numeric: true,
         has_data: false,
@@ -64,7 +64,7 @@ pub view SeasonStandings(shown: SeasonTable) {
   live grid = data_table.table(
     @lines,
     it => "{it.position}",
-    columns_for(shown.tournaments),
+    columns_for(shown.tournaments.size),
     @query,
     on.query: @query = value,
   )
@@ -80,7 +80,7 @@ pub view SeasonStandings(shown: SeasonTable) {
       if column.field.to_int() is some(position) {
         tournament = shown.tournaments[position]
         <th scope="col" class="tournament">
-          <a href="/tournaments/{tournament.id}" title={tournament.title}>{tournament.title}</a>
+          <a href="/tournaments/{tournament.id}" title={tournament.title}>{column.label}</a>
         </th>
       } else {
         <data_table.Header table={@grid} index={index} column={column}/>
@@ -104,6 +104,11 @@ pub view SeasonStandings(shown: SeasonTable) {
       }
     }
   </data_table.Table>
+  <ol class="titles" aria-label="The table's tournaments">
+    for tournament in shown.tournaments {
+      <li><a href="/tournaments/{tournament.id}">{tournament.title}</a></li>
+    }
+  </ol>
 }
 
 view ScoreCell(score: Score?) {

@@ -1,7 +1,8 @@
 import calls { Edit }
 import test_tabs { BrowserTab, css, open_tab, wait }
 import server/scenarios
-import ../../share/classics { dove }
+import ../../share/classics { dove, hawk }
+import ../../share/strategy { Strategy, StrategyName }
 import ../account { joined, signed_in }
 import ../closing { due_at_ten }
 import ../entries { enter_with }
@@ -9,8 +10,8 @@ import ../hosting { today_at }
 import ../main { play, play_cramped }
 import ../results { quiet_cup }
 import ../season_hosting { finish_season, league, put_into }
-import ../season_table { Night, club }
-import ../state { Details }
+import ../season_table { Club, Night, club }
+import ../state { Details, Title, UserName }
 
 // A result that's struck out ends in x.
 fn rows(tab: BrowserTab) -> List<Text> {
@@ -39,8 +40,8 @@ test "a season's screen has its table, and the tournaments that are still to com
     people.close(two)
     people.close(three)
     wait(3s)
-    expect tab.texts(css(".season-table th"))
-      == ["#", "Player", "Total", "Wins", "One", "Two", "Three"]
+    expect tab.texts(css(".season-table th")) == ["#", "Player", "Total", "Wins", "1", "2", "3"]
+    expect tab.texts(css(".titles li")) == ["One", "Two", "Three"]
     expect rows(tab) == [
       "1 cy Hawk 8 2 1x 5 3",
       "2 ann Dove 8 1 3 5 1x",
@@ -87,18 +88,63 @@ test "a season shows a tournament that's waiting for results, and one that gave 
     wait(1h)
     tab = admin.open_tab("/seasons/{id}")
     expect tab.texts(css(".to-come li")) == ["Spring Cup Waiting for results You didn't enter"]
-    expect tab.texts(css(".season-table th a")) == ["Lonely"] and tab.count(css(".leaders")) == 0
+    expect tab.texts(css(".season-table th a, .titles a")) == ["1", "Lonely"]
+      and tab.count(css(".leaders")) == 0
     expect tab.has_text(css(".season-table"), "Nobody has points yet")
   })
 }
 
-test "with 20 columns on a phone, each row's player stays in view" with scenarios, test_tabs {
+fn week(number: Int) -> Title {
+  Title.of("Thursday club night, week {number}") else panic("it's short")
+}
+
+// Bo's row is as wide as can be, with the longest names and two digits in every result. Returns the
+// ids of the season and its tournaments.
+fn play_twenty_weeks(people: Club) -> (Text, List<Text>) {
+  widest = Strategy { ..hawk, name: StrategyName.of("W".repeat(30)) else panic("it fits") }
+  long_name = UserName.of("W".repeat(100)) else panic("it fits")
+  _ = people.bo.send(Server.account.rename(Edit.of("bo", long_name)))
+  doves = [copy people.ann, copy people.cy, copy people.di, copy people.hal, joined("eve")]
+  id = people.season(12)
+  weeks = List.filled_by(20, i => {
+    details = Details { ..quiet_cup, title: week(i + 1) }
+    tournament_id = people.hal.send(Server.hosting.start(details, season_id: id))
+    enter_with(people.bo, tournament_id, widest)
+    for player in doves { enter_with(player, tournament_id, dove) }
+    people.close(tournament_id)
+    tournament_id
+  })
+
+  (id, weeks)
+}
+
+// How many of Bo's results are wholly in view.
+fn results_in_view(tab: BrowserTab) -> Int {
+  frame = tab.bounding_box(css(".season-table"))
+  tab.bounding_boxes(css(".season-table tr:has(.me) td:nth-child(n + 5)"))
+    .count(cell => cell.x + cell.width <= frame.x + frame.width)
+}
+
+test "20 columns are numbered, most fit a laptop, and a phone keeps each row's player in view"
+    with scenarios, test_tabs {
+  set_time_limit(2m)
   play(() => {
     people = club()
-    id = people.season(5)
-    for i in 0..20 { _ = people.play(Night.all[i % 3], id) }
+    (id, weeks) = play_twenty_weeks(people)
     tab = people.bo.open_tab("/seasons/{id}")
+    expect tab.texts(css(".season-table th a")) == List.filled_by(20, i => "{i + 1}")
+    expect tab.texts(css("ol.titles a")) == List.filled_by(20, i => Text(week(i + 1)))
+    for link in [css(".season-table th a", text: "12"), css(".titles li:nth-child(12) a")] {
+      tab.click(link)
+      expect tab.address() == "/tournaments/{weeks[11]}"
+      tab.back()
+    }
+
+    tab.resize(1280, 800)
+    expect results_in_view(tab) >= 15
+
     tab.resize(390, 800)
+    expect results_in_view(tab) >= 1
     (name, last) = (css(".season-table tr:has(.me) .player"), css(".season-table th:last-child a"))
     at_first = tab.bounding_box(name)
     expect tab.bounding_box(last).x > 390.0 and not tab.overflows_horizontally(css("html"))
