@@ -1,5 +1,6 @@
 // What every player can see of a season, apart from its table.
 import server/backend { Now, Tx, User }
+import ../share/season { max_tournaments }
 import ./access
 import ./account
 import ./state { Season, State, Tournament }
@@ -70,10 +71,12 @@ export query one(user: User, db: State, now: Now, id: Text) -> SeasonOverview {
   }
 }
 
-// Those that the user may host a tournament in, latest first.
+// Those that the user may host a tournament in, so none that's full. The latest is first.
 export query run_by_me(user: User, db: State) -> List<SeasonLink> {
   running = db.seasons.all_by(it => it.running).reversed().to_list()
-  running.map(((id, saved)) => link(user, id, saved)).filter(it => it.may_run)
+  running
+    .map(((id, saved)) => link(user, id, saved))
+    .filter(it => it.may_run and db.fixtures.count_by(by => by.season, it.id) < max_tournaments)
 }
 
 // ## For the proofs

@@ -19,6 +19,8 @@ view NewTournament(season: Text = "") at "/new-tournament" in Shell {
   live is_host = await Server.account.is_staff()
   live my_seasons = await Server.seasons.run_by_me()
   var draft = Draft<Details>.blank().preset((edit new) => new.game.set(game.usual))
+  var picked_id = season
+  live chosen = @my_seasons.first_where(it => it.id == @picked_id)
 
   <title>"Host a tournament"</title>
   <main class="flow narrow">
@@ -29,20 +31,25 @@ view NewTournament(season: Text = "") at "/new-tournament" in Shell {
         edits={edit @draft}
         key={1}
         on.submit={
-          id = await Server.hosting.start(form)
+          id = await Server.hosting.start(form, season_id: @chosen?.id)
           router.push("/tournaments/{id}")
         }
       >
         if not @my_seasons.is_empty() {
           <label>
             "Season"
-            <select name="season_id" value={season}>
+            <select value={@chosen?.id else ""} on.change={@picked_id = value}>
               <option value="">"No season"</option>
               for choice in @my_seasons { <option value={choice.id}>{choice.title}</option> }
             </select>
           </label>
         }
         <DetailsFields draft={edit @draft} is_game_fixed={false}/>
+        if @chosen is none and not @picked_id.is_empty() {
+          <p class="alert" role="status">
+            "The season that you chose can't take another tournament, so this one will be in no season."
+          </p>
+        }
         <footer>
           <button type="button" on.click={router.push("/")}>"Cancel"</button>
           <button class="primary">"Open for entries"</button>

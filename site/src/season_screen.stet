@@ -2,6 +2,7 @@
 import icons { Icon }
 import locale
 import widgets/relative_time { RelativeTime }
+import ../../share/season { max_tournaments }
 import ../../src/season_table { Leader }
 import ../../src/seasons { Terms }
 import ../../src/tournaments { Overview }
@@ -20,6 +21,7 @@ view SeasonScreen(id: Text) at "/seasons/{id}" in Shell {
     .filter(it => it.place == 1)
     .map(it => Leader { player: it.player, strategy_name: it.strategy_name })
   live terms = @shown.listing.terms
+  live is_full = @shown.listing.tournament_ids.size >= max_tournaments
 
   <title>{@terms.title}</title>
   <main class="flow">
@@ -58,7 +60,9 @@ view SeasonScreen(id: Text) at "/seasons/{id}" in Shell {
       <section>
         <header>
           <h2>"Still to come"</h2>
-          if @shown.may_run {
+          if @is_full {
+            <span class="muted">"This season is full, with {max_tournaments} tournaments."</span>
+          } else if @shown.may_run {
             <a class="button primary" href="/new-tournament?season={id}">
               <Icon name={icons.plus}/>"Host a tournament"
             </a>
@@ -70,7 +74,7 @@ view SeasonScreen(id: Text) at "/seasons/{id}" in Shell {
         <ul class="list to-come">
           for tournament in @to_come key tournament.listing.id { <ToCome shown={tournament}/> }
         </ul>
-        if @shown.may_run { <PutIn season_id={id} open={@open}/> }
+        if @shown.may_run and not @is_full { <PutIn season_id={id} open={@open}/> }
       </section>
     }
   </main>

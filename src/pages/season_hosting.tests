@@ -139,18 +139,81 @@ test "a host chooses one of their own seasons for a new tournament, or none"
   })
 }
 
+test "the season that a host chose is still used after a reload" with scenarios, test_tabs {
+  play(() => {
+    admin = signed_in("admin")
+    id = admin.send(Server.season_hosting.start(league))
+    tab = admin.open_tab("/new-tournament")
+    tab.type("Season", id)
+    tab.type("Title", "Cup")
+    tab.reload()
+    tab.click("Open for entries")
+    expect tab.texts(css(".season")) == ["Part of the season League"]
+  })
+}
+
+test "a full season isn't offered for another tournament, until it has room again"
+    with scenarios, test_tabs {
+  play(() => {
+    people = club()
+    (_, id) = (people.season(2, title: "Winter"), people.season(2))
+    _ = people.open(:one, none)
+    for _ in 0..19 { _ = people.play(:three, id) }
+    (tab, form) = (people.hal.open_tab("/seasons/{id}"), people.hal.open_tab("/new-tournament"))
+    offers = css("a[href^='/new-tournament'], [aria-label='Tournament to put in']")
+    expect tab.count(offers) == 2 and form.texts(css("option")) == ["No season", "League", "Winter"]
+
+    last = people.open(:two, id)
+    is_played = each(true, false)
+    if is_played { people.close(last) }
+    wait(3s)
+    expect tab.count(offers) == 0 and form.texts(css("option")) == ["No season", "Winter"]
+    expect tab.is_visible("This season is full, with 20 tournaments.")
+    if is_played { return }
+
+    tab.click("Take out Two")
+    wait(3s)
+    expect tab.count(offers) == 2 and form.texts(css("option")) == ["No season", "League", "Winter"]
+  })
+}
+
 test "a host whose season is full is told so, and can host in no season instead"
     with scenarios, test_tabs {
   play(() => {
     admin = signed_in("admin")
+    if each(false, true) { _ = admin.send(Server.season_hosting.start(league)) }
     id = admin.send(Server.season_hosting.start(league))
-    for _ in 0..20 { _ = admin.send(Server.hosting.start(cup, season_id: id)) }
+    for _ in 0..19 { _ = admin.send(Server.hosting.start(cup, season_id: id)) }
+    is_from_link = each(false, true)
+    tab = admin.open_tab("/new-tournament")
+    tab.type("Season", id)
+    expect tab.count(css("form .alert")) == 0
+    _ = admin.send(Server.hosting.start(cup, season_id: id))
+    if is_from_link { tab.visit("/new-tournament?season={id}") }
+    wait(3s)
+    expect tab.has_text(css("form .alert"), "can't take another tournament")
+    expect tab.count(css("option[value='{id}']")) == 0
+    tab.type("Title", "Cup")
+    tab.click("Open for entries")
+    expect tab.texts(css("h1")) == ["Cup"] and tab.count(css(".season")) == 0
+  })
+}
+
+test "a host who is just too late for a season's last place is refused, and keeps their typing"
+    with scenarios, test_tabs {
+  play(() => {
+    admin = signed_in("admin")
+    id = admin.send(Server.season_hosting.start(league))
+    for _ in 0..19 { _ = admin.send(Server.hosting.start(cup, season_id: id)) }
     tab = admin.open_tab("/new-tournament")
     tab.type("Season", id)
     tab.type("Title", "Cup")
+    tab.set_network(:late_request(5s), only: "hosting/start")
     tab.click("Open for entries")
+    _ = admin.send(Server.hosting.start(cup, season_id: id))
+    wait(10s)
+    tab.set_network(:ok)
     expect tab.has_text(css(".form-error"), "That season is full. It holds 20 tournaments.")
-    tab.type("Season", "")
     tab.click("Open for entries")
     expect tab.texts(css("h1")) == ["Cup"] and tab.count(css(".season")) == 0
   })
