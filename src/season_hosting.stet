@@ -67,19 +67,19 @@ fn take_all_out(edit fixtures: Fixtures, id: Str) {
 export mutation finish(_: Staff, edit db: State, edit tx: Tx, seen: Seen<SeasonListing>) {
   id = seen.value.id
   saved = access.season_to_run(db, tx, id)
-  if seasons.tournament_ids(db, id).first_where(it => not db.results.has(it))
-      is some(tournament_id) {
+  held = seasons.tournament_ids(db, id)
+  if held.is_empty() {
+    fail calls.invalid("The season can't finish yet, since it has no tournaments.")
+  }
+
+  if held.first_where(it => not db.results.has(it)) is some(tournament_id) {
     tournament = seasons.held(db, tournament_id)
     why = if tournament.is_open(tx.now) { "is still open" } else { "is waiting for its results" }
     fail calls.invalid("The season can't finish yet, since {tournament.details.title} {why}.")
   }
 
-  tally = season_table.add_up(db, id, saved.terms.counted)
-  if tally.lines.is_empty() {
-    fail calls.invalid("The season can't finish yet, since no tournament in it has given points.")
-  }
-
   seen.check_unchanged(seasons.listing(db, id, saved))
+  tally = season_table.add_up(db, id, saved.terms.counted)
   db.seasons.put(id, Season { ..saved, ending: Ending { at: tx.now, tally } })
 }
 

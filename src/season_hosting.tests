@@ -8,7 +8,6 @@ import ./hosting { cup, seen_by, today_at }
 import ./main { play, play_cramped }
 import ./people { id_of, invited }
 import ./season_table { club, table_for }
-import ./state { Details }
 import ./tournaments
 import ./results
 
@@ -250,18 +249,39 @@ test "a season finishes once its tournaments are played, and that's final" with 
   })
 }
 
-test "a season can't finish until a tournament has given points" with scenarios {
+test "a season with no tournaments can't finish" with scenarios {
   play(() => {
     admin = signed_in("admin")
-    id = new_season(admin)
-    if each(false, true) {
-      timed = Details { ..cup, closes_at: today_at("09:05") }
-      enter_with(admin, admin.send(Server.hosting.start(timed, season_id: id)), dove)
-      wait(6m)
-    }
+    expect finish_season(admin, new_season(admin)) fails e
+      and e.message == "The season can't finish yet, since it has no tournaments."
+  })
+}
 
-    expect finish_season(admin, id) fails e
-      and e.message == "The season can't finish yet, since no tournament in it has given points."
+test "a season that gave no points finishes once all of its results are in, and that's final"
+    with scenarios {
+  play(() => {
+    people = club()
+    (hal, id) = (copy people.hal, people.season(2))
+    lonely = people.play_alone(people.di, id)
+    expect delete_season(hal, id) fails e and e.message.contains("can't be deleted")
+    second = hal.send(Server.hosting.start(cup, season_id: id))
+    expect finish_season(hal, id) fails e
+      and e.message == "The season can't finish yet, since Spring Cup is still open."
+
+    hal.send(Server.hosting.call_off(seen_by(hal, second)))
+    finish_season(hal, id)
+    kill()
+    start([])
+    expect hal.send(Server.seasons.one(id)).finished_at is not none and table_for(hal, id) == []
+    expect hal.send(Server.season_table.running()) == []
+    expect hal.send(Server.season_table.finished()) == []
+    expect season_of(people.di, lonely) == id
+
+    too_late = "That season has already finished."
+    expect put_into(hal, id, hal.send(Server.hosting.start(cup))) fails e and e.message == too_late
+    expect hal.send(Server.hosting.start(cup, season_id: id)) fails e and e.message == too_late
+    expect set_terms(hal, id, Terms { ..league, title: "Winter" }) fails e and e.message == too_late
+    expect delete_season(hal, id) fails e and e.message == too_late
   })
 }
 

@@ -78,8 +78,9 @@ pub fn finishing_is_final(before: State, after: State) -> Bool {
 
 pub fn finishing_waits(before: State, after: State) -> Bool {
   after.seasons.all_changes(before.seasons, (season_id, _, now) => {
-    ending = now?.ending else return true
-    not ending.tally.lines.is_empty() and held_by(after, season_id).all(id => after.results.has(id))
+    if now?.ending is none { return true }
+    held = held_by(after, season_id)
+    not held.is_empty() and held.all(id => after.results.has(id))
   })
 }
 

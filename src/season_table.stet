@@ -62,9 +62,14 @@ export query running(user: User, db: State) -> List<SeasonSummary> {
   db.seasons.all_by(it => it.running).reversed().keys().map(id => summary(db, user, id))
 }
 
-// The one that was finished last is first.
+// Just those that have a champion. The one that was finished last is first.
 export query finished(user: User, db: State) -> List<SeasonSummary> {
-  db.seasons.all_by(it => it.finished).reversed().keys().map(id => summary(db, user, id))
+  db.seasons
+    .all_by(it => it.finished)
+    .reversed()
+    .keys()
+    .map(id => summary(db, user, id))
+    .filter(it => not it.leaders.is_empty())
 }
 
 fn summary(db: State, user: User, id: Str) -> SeasonSummary {

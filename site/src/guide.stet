@@ -82,7 +82,7 @@ pub view HowToPlay() {
       "One night's luck can sink a good strategy, so a season adds up as many as {max_tournaments} tournaments. In each you get 1 season point, plus 2 for each entrant with a lower total, plus 1 for each other entrant with the same total. So totals of 128, 78 and 60 earn 5, 3 and 1. A tournament with fewer than two entries gives no points and no win."
     </p>
     <p>
-      "The host says how many of your best results count, and your season total is their sum. Equal totals go by the most wins. A win is any first place, even one that's shared or doesn't count. Whoever is first when the host finishes the season is its champion, jointly if they're level."
+      "The host says how many of your best results count, and your season total is their sum. Equal totals go by the most wins. A win is any first place, even one that's shared or doesn't count. Whoever is first when the host finishes the season is its champion, jointly if they're level. A season that gave no points has no champion."
     </p>
   </section>
 }

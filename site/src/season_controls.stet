@@ -126,8 +126,9 @@ pub view SeasonControls(shown: SeasonOverview, leaders: List<Text>) {
     }
     <button
       on.click={
+        crowned = who_is_crowned(shown.listing, leaders)
         detail =
-          "{who_is_crowned(leaders)} This can't be undone, and nothing can be added afterwards."
+          "{crowned} This can't be undone, and nothing can be added afterwards."
         if await dialog.confirm("Finish {title}?", detail: detail, accept: "Finish it") {
           await Server.season_hosting.finish(@decision.seen)
         }
@@ -138,8 +139,11 @@ pub view SeasonControls(shown: SeasonOverview, leaders: List<Text>) {
   </div>
 }
 
-fn who_is_crowned(leaders: [Text]) -> Text {
+pub const no_champion = "This season has no champion, since none of its tournaments gave points."
+
+fn who_is_crowned(listing: SeasonListing, leaders: [Text]) -> Text {
   match leaders {
+    [] if listing.played_count > 0 and listing.played_count == listing.tournament_ids.size => no_champion
     [] => "Whoever is first becomes champion."
     [leader] => "{leader} becomes champion."
     else => "{locale.list(leaders)} become joint champions."

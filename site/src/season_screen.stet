@@ -8,7 +8,7 @@ import ../../src/seasons { Terms }
 import ../../src/tournaments { Overview }
 import ./entering { EnteredBadge }
 import ./layout { Shell }
-import ./season_controls { PutIn, SeasonControls, TakeOut }
+import ./season_controls { PutIn, SeasonControls, TakeOut, no_champion }
 import ./season_standings { Leaders, SeasonStandings }
 
 view SeasonScreen(id: Text) at "/seasons/{id}" in Shell {
@@ -39,6 +39,8 @@ view SeasonScreen(id: Text) at "/seasons/{id}" in Shell {
       <p class="card first-place" class.champion={@shown.finished_at is not none}>
         <Leaders leaders={@leaders} is_finished={@shown.finished_at is not none}/>
       </p>
+    } else if @shown.finished_at is not none {
+      <p class="card first-place">{no_champion}</p>
     }
     <section>
       <hgroup>
@@ -53,7 +55,7 @@ view SeasonScreen(id: Text) at "/seasons/{id}" in Shell {
       if @standings.tournaments.is_empty() {
         <p class="empty">"The table appears here when its first tournament has been played."</p>
       } else {
-        <SeasonStandings shown={@standings}/>
+        <SeasonStandings shown={@standings} is_finished={@shown.finished_at is not none}/>
       }
     </section>
     if @shown.finished_at is none {

@@ -54,7 +54,7 @@ fn columns_for(tournament_count: Int) -> List<Column> {
     })
 }
 
-pub view SeasonStandings(shown: SeasonTable) {
+pub view SeasonStandings(shown: SeasonTable, is_finished: Bool) {
   var query = Query { page_size: max_tournaments * max_entries }
   live lines = List.filled_by(shown.rows.size, position => {
     row = shown.rows[position]
@@ -69,10 +69,12 @@ pub view SeasonStandings(shown: SeasonTable) {
     on.query: @query = value,
   )
 
+  nobody = if is_finished { "Nobody earned points" } else { "Nobody has points yet" }
+
   <data_table.Table
     table={@grid}
     label="The season's table"
-    empty="Nobody has points yet, since it takes two entries to play."
+    empty="{nobody}, since it takes two entries to play."
     cards={false}
     class="season-table pin-first"
   >

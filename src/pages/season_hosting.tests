@@ -110,6 +110,36 @@ test "a host is told why a season can't finish yet, and then confirms its champi
   })
 }
 
+test "a season that gave no points is finished with no champion, and leaves the home page"
+    with scenarios, test_tabs {
+  play(() => {
+    people = club()
+    id = people.season(2)
+    lonely = people.play_alone(people.di, id)
+    _ = people.open(:three, id)
+    (tab, home) = (people.hal.open_tab("/seasons/{id}"), people.di.open_tab("/"))
+    expect home.texts(css(".seasons a")) == ["League"] and tab.count(css(".first-place")) == 0
+    tab.click("Finish the season")
+    expect tab.has_text(css("dialog"), "Whoever is first becomes champion.")
+    tab.click("Cancel")
+
+    tab.click("Take out Three")
+    tab.click("Finish the season")
+    no_champion = "This season has no champion, since none of its tournaments gave points."
+    expect tab.has_text(css("dialog"), no_champion)
+    tab.click("Finish it")
+    wait(3s)
+    expect tab.texts(css(".first-place")) == [no_champion]
+    expect tab.has_text(css(".season-table"), "Nobody earned points")
+    expect tab.count(css("main > header :is(a, button)")) == 0
+    expect home.texts(css("h2")) == ["Results"]
+
+    home.visit("/tournaments/{lonely}")
+    home.click("League")
+    expect home.texts(css(".first-place")) == [no_champion]
+  })
+}
+
 test "a player who finds a season's forms is told why they aren't there" with scenarios, test_tabs {
   play(() => {
     id = signed_in("admin").send(Server.season_hosting.start(league))

@@ -65,14 +65,19 @@ test "those who are level at the finish are joint champions" with scenarios, tes
     people = club()
     id = people.season(1)
     _ = people.play(:two, id)
+    _ = people.play_alone(people.di, id)
     tab = people.bo.open_tab("/seasons/{id}")
     expect tab.texts(css(".leaders")) == ["Joint leaders: ann, cy, and di"]
     finish_season(people.hal, id)
     wait(3s)
     expect tab.texts(css(".leaders")) == ["Joint champions: ann, cy, and di"]
     expect tab.has_text(css("main > header"), "Your best result counts · Finished Mar 1, 2027")
-    expect rows(tab)
-      == ["1 ann Copycat 5 1 5", "1 cy Grudger 5 1 5", "1 di Copycat 5 1 5", "4 bo You Hawk 1 0 1"]
+    expect rows(tab) == [
+      "1 ann Copycat 5 1 5 –",
+      "1 cy Grudger 5 1 5 –",
+      "1 di Copycat 5 1 5 –",
+      "4 bo You Hawk 1 0 1 –",
+    ]
     expect not tab.is_visible("Still to come")
   })
 }
