@@ -127,8 +127,7 @@ pub view SeasonControls(shown: SeasonOverview, leaders: List<Text>) {
     <button
       on.click={
         crowned = who_is_crowned(shown.listing, leaders)
-        detail =
-          "{crowned} This can't be undone, and nothing can be added afterwards."
+        detail = "{crowned} This can't be undone, and nothing can be added afterwards."
         if await dialog.confirm("Finish {title}?", detail: detail, accept: "Finish it") {
           await Server.season_hosting.finish(@decision.seen)
         }
@@ -143,7 +142,8 @@ pub const no_champion = "This season has no champion, since none of its tourname
 
 fn who_is_crowned(listing: SeasonListing, leaders: [Text]) -> Text {
   match leaders {
-    [] if listing.played_count > 0 and listing.played_count == listing.tournament_ids.size => no_champion
+    [] if listing.played_count > 0 and listing.played_count == listing.tournament_ids.size =>
+      no_champion
     [] => "Whoever is first becomes champion."
     [leader] => "{leader} becomes champion."
     else => "{locale.list(leaders)} become joint champions."

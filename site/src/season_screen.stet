@@ -33,7 +33,9 @@ view SeasonScreen(id: Text) at "/seasons/{id}" in Shell {
           if @shown.finished_at is some(at) { " · Finished {locale.moment_date(at)}" }
         </p>
       </hgroup>
-      if @shown.may_run { <SeasonControls shown={@shown} leaders={@leaders.map(it => it.player)}/> }
+      if @shown.may_run {
+        <SeasonControls shown={@shown} leaders={@leaders.map(it => it.player)}/>
+      }
     </header>
     if not @leaders.is_empty() {
       <p class="card first-place" class.champion={@shown.finished_at is not none}>

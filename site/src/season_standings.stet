@@ -44,13 +44,7 @@ fn columns_for(tournament_count: Int) -> List<Column> {
     data_table.column("wins", "Wins", numeric: true),
   ]
     + List.filled_by(tournament_count, i => {
-      data_table.column(
-        "{i}",
-        "{i + 1}",
-        sortable: false,
-        numeric: true,
-        has_data: false,
-      )
+      data_table.column("{i}", "{i + 1}", sortable: false, numeric: true, has_data: false)
     })
 }
 
