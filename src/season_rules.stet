@@ -96,3 +96,43 @@ pub spec fn finishing_adds_up(before: State, after: State) -> Bool {
     }
   }
 }
+
+// What's shown for a player is the name of their own entry in one of that season's tournaments, and
+// never in one that's still to be played. Closing is proved to leave `own_tables_played` true.
+pub proof fn strategy_is_own_entry(db: State, id: Text, ids: List<Text>, player_id: Text) {
+  require season_table.are_played(db, id, ids)
+  require every tournament_id in ids { rules.own_tables_played(db, tournament_id) }
+  claim if season_table.last_played(db, ids, player_id) is some(name) {
+    any tournament_id in ids {
+      db.fixtures.row(tournament_id)?.season_id == id
+        and db.results.row(tournament_id) is not none
+        and rules.entered_by(db, tournament_id, player_id)?.name == name
+    }
+  }
+}
+
+// A finished season's strategies come from just these rows. The rules above say the same of a
+// change's edits, and this says it of the whole State.
+pub spec fn history_is_kept(before: State, after: State) -> Bool {
+  (every id: Text {
+    before.seasons.row(id)?.ending is none
+      or identical(after.seasons.row(id), before.seasons.row(id))
+  })
+    and every id: Text {
+      before.results.row(id) is none or identical(after.results.row(id), before.results.row(id))
+    }
+}
+
+// So no change alters a strategy that a finished season names. Its tournaments all had results when
+// it finished.
+pub proof fn strategies_are_final(before: State, after: State, id: Text, player_id: Text) {
+  require history_is_kept(before, after)
+  claim if before.seasons.row(id)?.ending is some(ending)
+      and every it in ending.tally.tournament_ids { before.results.row(it) is not none } {
+    ids = ending.tally.tournament_ids
+    after.seasons.row(id)?.ending == ending
+      and (every it in ids { after.results.row(it) is not none })
+      and season_table.last_played(after, ids, player_id)
+        == season_table.last_played(before, ids, player_id)
+  }
+}

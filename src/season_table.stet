@@ -147,16 +147,25 @@ fn rows(db: State, user: User, tournament_ids: [Text], lines: [Line]) -> List<Se
 fn latest_strategy(db: State, tournament_ids: [Text], player_id: Str) -> Text {
   claim some(result) == last_played(db, tournament_ids, player_id)
 
-  for tournament_id in reverse tournament_ids {
-    played = db.results.read(tournament_id, saved => {
-      if saved.records.size < 2 { return none }
-      saved.records.first_where(it => it.player_id == player_id)?.strategy_name
-    }) else panic("it has been played")
+  for at, tournament_id in reverse tournament_ids {
+    invariant every later in at + 1..tournament_ids.size {
+      played_in(db, tournament_ids[later], player_id) is none
+    }
 
-    if played is some(name) { return name }
+    if strategy_in(db, tournament_id, player_id) is some(name) { return name }
   }
 
   panic("only those who have played are in the table")
+}
+
+// Gives none if they didn't enter, or had nobody to play.
+fn strategy_in(db: State, tournament_id: Str, player_id: Str) -> Text? {
+  claim result == played_in(db, tournament_id, player_id)
+
+  db.results.read(tournament_id, saved => {
+    if saved.records.size < 2 { return none }
+    saved.records.first_where(it => it.player_id == player_id)?.strategy_name
+  }) else panic("it has been played")
 }
 
 // ## Only for proofs
@@ -168,7 +177,7 @@ pub spec fn is_tally(db: State, id: Str, counted: Int, found: Tally) -> Bool {
 }
 
 // Whether these are the season's tournaments that have results, once each and in order of closing.
-spec fn are_played(db: State, id: Str, ids: [Text]) -> Bool {
+pub spec fn are_played(db: State, id: Str, ids: [Text]) -> Bool {
   (every tournament_id: Text {
     ids.has(tournament_id)
       == (db.fixtures.row(tournament_id)?.season_id == id
@@ -205,7 +214,7 @@ spec fn played_in(db: State, tournament_id: Str, player_id: Str) -> Text? {
   if saved.records.size >= 2 { record.strategy_name } else { none }
 }
 
-spec fn last_played(db: State, ids: [Text], player_id: Str) -> Text? {
+pub spec fn last_played(db: State, ids: [Text], player_id: Str) -> Text? {
   latest = try ids.last_where(it => played_in(db, it, player_id) is not none)
   played_in(db, latest, player_id)
 }

@@ -283,6 +283,7 @@ pub State is saved_state.Stored {
       proved require rules.closing_plays_own_tables(before, after)
       proved require rules.results_stay_credited(before, after)
       proved require season_rules.finishing_adds_up(before, after)
+      proved require season_rules.history_is_kept(before, after)
     }
   }
 }
