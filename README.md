@@ -1,6 +1,6 @@
 # Share or Grab
 
-A hobby club's tournaments for tiny strategies. Players build small tables of states for a repeated game of sharing or grabbing, practice against the classics, and enter one in secret. A host sets the payoffs and how often moves are misheard. At closing every entry meets every other, and the replays mark the misunderstanding behind each feud. A season adds up many tournaments into one table, and crowns a champion. NOTES.md has the rules, and who may do what.
+A hobby club's tournaments for tiny strategies. Players build small tables of states for a repeated game of sharing or grabbing, practice against the classics, and enter one in secret. A host sets the payoffs and how often moves are misheard. At closing every entry meets every other, and the replays mark the misunderstanding behind each feud. A season adds up many tournaments into one table, shows what each player is playing, and crowns a champion. NOTES.md has the rules, and who may do what.
 
     ADMIN_EMAIL=you@example.com ADMIN_PASSWORD=a-long-password stet run --watch
 
@@ -25,11 +25,11 @@ No two accounts can come to have the same name, but that has a limit too: names 
 - Nobody gains an invitation that leaves them with over 1,000 on record.
 - Only its host or an admin changes a season. It takes someone who runs both to put a tournament in one or take it out, unless the tournament is called off or the season deleted. A season takes no more than 20, and a tournament has one season at most, by how it's saved.
 - Once a tournament has closed or its closing time has come, it isn't put in a season, moved or taken out. Nor is its season deleted, or the number that count there changed.
-- A season is only finished once all of its tournaments have results and its table has someone in it. After that it takes no more tournaments, and neither it nor its saved table ever changes.
+- A season is only finished once it holds a tournament, and all that it holds have results. After that it takes no more tournaments, and neither it nor its saved table ever changes.
 
 Two more are proved, and not checked again.
 - Entering or withdrawing only goes through if your entry is the one that your request says you saw.
-- A tournament's own screen is told that it's open just when its entries can change, and that you may run it just when you may. So is a season's, that you may run it. The lists of tournaments and seasons, and which tournaments you're offered to put in or take out, are only tested.
+- A tournament's own screen is told that it's open just when its entries can change, and that you may run it just when you may. So is a season's, that you may run it. The lists of tournaments and seasons, which seasons you're offered to host in, and which tournaments you're offered to put in or take out, are only tested.
 
 That a fair request is accepted is only tested.
 
@@ -61,8 +61,10 @@ These cover tournaments that this build closes, and not results that an earlier 
 - As many of a player's results count as the season allows, and their total is the sum of those. None is struck out in favor of a lower one, or of an equal one in a later column.
 - Their wins are all of their first places. Their place is one more than the number who have a higher total, or the same total and more wins, and the best place is listed first.
 - Finishing saves just that table, and a finished season shows the one that was saved.
+- Each player's strategy has the name that's in the standings of the last column that they entered, passing over any with fewer than two entries. Closing gave it that name from their own entry, so it's one that they entered in that season.
+- Strategies aren't saved with a finished table, but read from its columns' results. No route or job changes a finished season or a saved result, so none changes the strategies that it names.
 
-It's only tested that level players are listed by name, which of two tournaments that close at the same moment comes first, and that the leaders, champions and places on the home page are right. The table is also compared with a slow model, and test/largest.py works it out again in Python for a season of 20 full tournaments.
+It's only tested that level players are listed by name, which of two tournaments that close at the same moment comes first, that the leaders, champions, strategies and places on the home page are right, and that it leaves out a season that finished with no champion. The table's figures are also compared with a slow model, and test/largest.py works them and the strategies out again in Python for a season of 20 full tournaments.
 
 **Feuds.**
 - A replay lists every feud in each leg and nothing else, each once and from its first round to its last.
@@ -95,4 +97,4 @@ For a hosting service, run `stet release --verify --target x86_64-linux-gnu` and
 
 **Strangers can join.** Anyone who can reach the site and has an email address can join, see the members' names and enter. One person with many addresses could take all 40 places. Nobody can remove another's entry, even by disabling them, so the host could only call the tournament off. To make the club invitation-only, set `anyone_may_join` to false in share/joining.stet, and release it again. Hosts and admins then invite everyone under People, and those who have already joined stay.
 
-**If you're upgrading,** invitations that were sent before senders were recorded have no known sender. People doesn't count them as anyone's, and they're left alone when anyone is disabled or demoted. Look through those under People, and delete any that you don't trust, or send them again to make them yours. Back up first, since an earlier build won't start on the data as it is while a new invitation is out, or while there's a season. Tournaments that had already closed are in no season. Anyone who had over 1,000 invitations out keeps them, but can send no new one until they have fewer.
+**If you're upgrading,** invitations that were sent before senders were recorded have no known sender. People doesn't count them as anyone's, and they're left alone when anyone is disabled or demoted. Look through those under People, and delete any that you don't trust, or send them again to make them yours. Back up first, since an earlier build won't start on the data as it is while a new invitation is out, or while there's a season. Tournaments that had already closed are in no season. Seasons that had already finished show their strategies with nothing to convert. Anyone who had over 1,000 invitations out keeps them, but can send no new one until they have fewer.
