@@ -15,7 +15,7 @@ One mishearing can be blamed for several feuds, when the trouble keeps flaring u
 No two accounts can come to have the same name, but that has a limit too: names that only look alike are allowed. "Admin" with an invisible character after it, or with a Cyrillic A, counts as another name, and reads the same in the standings. Hosts can tell them apart by their addresses, under People.
 
 ## What's proved, and what's only tested
-`stet prove` shows that what's listed here holds for every input. It takes the store's word that it saves what it's given, and trusts sign-in to say who is calling. Apart from playing a match, the proofs say nothing of a call that panics, which saves nothing.
+`stet prove` shows that what's listed here holds for every input. The proofs are about the server, so all that the page shows and keeps is only tested. They trust the store to save what it's given, and sign-in to say who is calling. They say what a request does if it goes through. That a fair one is accepted, and doesn't crash, is only tested. A request that crashes saves nothing. What they say of how a tournament was played covers those that this build closes, and not results that an earlier one saved.
 
 **Who may change what.** These are proved of every route and job, and checked again at each change.
 - Only you change your strategies and your entry, though your entry goes if its tournament is called off.
@@ -23,15 +23,14 @@ No two accounts can come to have the same name, but that has a limit too: names 
 - Only its host or an admin changes a tournament, apart from its closing on time. Its game doesn't change while anyone is entered, and it takes no more than 40 entries.
 - Nobody is given a name that another account has. Which spellings count as one name is only tested, and accounts that already shared one may still.
 - Nobody gains an invitation that leaves them with over 1,000 on record.
-- Only its host or an admin changes a season. It takes someone who runs both to put a tournament in one or take it out, unless the tournament is called off or the season deleted. A season takes no more than 20, and a tournament has one season at most, by how it's saved.
-- Once a tournament has closed or its closing time has come, it isn't put in a season, moved or taken out. Nor is its season deleted, or the number that count there changed.
+- Only its host or an admin changes a season. A season holds no more than 20 tournaments, and a tournament is in one season at most.
+- Only someone who runs both a tournament and a season can put the one in the other, or take it out. It also comes out if it's called off, or the season is deleted.
+- Once a tournament has closed or its closing time has come, it isn't put in a season, moved or taken out. Its season can't be deleted, or change how many results count.
 - A season is only finished once it holds a tournament, and all that it holds have results. After that it takes no more tournaments, and neither it nor its saved table ever changes.
 
 Two more are proved, and not checked again.
-- Entering or withdrawing only goes through if your entry is the one that your request says you saw.
-- A tournament's own screen is told that it's open just when its entries can change, and that you may run it just when you may. So is a season's, that you may run it. The lists of tournaments and seasons, which seasons you're offered to host in, and which tournaments you're offered to put in or take out, are only tested.
-
-That a fair request is accepted is only tested.
+- You can't replace or withdraw an entry other than the one that your request says you saw. It's only tested that your new entry is the strategy that you chose.
+- The server tells a tournament's screen truly whether it's open, and whether you may run it. It tells a season's screen truly whether you may run that. The lists of tournaments and seasons are only tested, including those that a host chooses from.
 
 **Accounts and invitations.**
 - Disabling or demoting someone removes every invitation that's on record as theirs, and frees the names that those held. It leaves other invitations and names alone, and so does enabling or promoting them. The compiler checks that no other code disables anyone or sets a role, apart from inviting.
@@ -39,30 +38,33 @@ That a fair request is accepted is only tested.
 It's only tested, against a model, that an invitation is on record under its last sender until it's accepted, and that its link stops working when it's removed. So is everything else about accounts. test/largest.py ends 1,000 invitations at once.
 
 **Secrets.** src/privacy.stet and src/private_changes.stet have these proofs.
-- Whatever your role, no reply or refusal about strategies, entries, tournaments, seasons or results depends on what's in anyone else's workshop or entry, including its name. Who has entered is no secret.
-- No change to a strategy, an entry, a tournament or a season copies a secret to where others can see it, except closing. Closing writes only that tournament's results, its matches and when it closed. Those have each entry's name, the pattern, the replays with their blame, and figures that come from the replays.
+- Whatever your role, the server tells you nothing of what's in anyone else's workshop or entry, not even its name, apart from what closing publishes. That covers every reply and refusal about strategies, entries, tournaments, seasons and results. Who has entered is no secret.
+- No change to a strategy, an entry, a tournament or a season copies a secret to where others can see it, except closing.
+- Closing publishes only each entry's name, the pattern of mishearings, the replays with their blame, figures that come from the replays, and when it closed.
 - Just two functions can look inside a saved strategy or entry, which the compiler checks. One does so only for its owner, and the other plays the matches.
 
-They take it as given that two tables with the same keys have the same count. They don't cover how long a reply takes, or the counter at the start of an id. Of the exports for accounts, they cover just reading and changing your name. Every route is also tested, by playing a scene with two different tables and comparing what everyone else is sent, and a test fails if an export is added without being listed as proved or only tested. Whoever can read the server's disk can read every table, and a table that isn't saved yet stays in its owner's browser until they sign out.
+**That doesn't keep a table secret once it has played.** Replays show every move that it made and heard. One ordinary tournament's can be enough for a short program to work out a table that plays just like it.
+
+The proofs don't cover how long a reply takes, or that an id shows when it was made, and they trust the store to count its rows. Of the requests about accounts, they cover just reading and changing your name. Every route is also tested, by playing a scene with two different tables and comparing what everyone else is sent. A test fails if an export is added without being listed as proved or only tested. Whoever can read the server's disk can read every table, and a table that isn't saved yet can stay in its owner's browser until they sign out.
 
 **Closing and the standings.**
-- Whichever route or job closes a tournament, each entrant gets one record, and each pair of them one match. That's on the tournament's payoffs and its one pattern, from both sides, and the pattern has exactly the game's number of mishearings. This is also checked at each closing.
-- The pattern comes from the game and a seed alone, and the seed is chosen by code that can't read anyone else's entry.
+- Whichever route or job closes a tournament, each pair of its entrants plays one match. Every match has the tournament's payoffs, and the same pattern of mishearings from both sides. The pattern has exactly the game's number of mishearings. This is also checked at each closing.
+- The pattern comes from the game and a seed alone, and the seed is chosen by code that can't read anyone else's entry. That nobody can predict it isn't proved, and rests on the store's random ids.
 - In each match, both players make the moves that their own locked tables give for what they heard, under their own entries' names.
 - A match's score is the sum of the payoffs in its replay. It's the same whichever side is listed first, so equal tables draw. No table can make playing it crash.
 - The standings list each entrant once, highest total first. A total is the sum of that player's scores in the saved matches, which are the ones that the replays show. A place is one more than the number of higher totals.
 
-These cover tournaments that this build closes, and not results that an earlier one saved. It's only tested that closing happens on time, that the pattern is drawn afresh, and that the counts of shares and feuds in the standings and the winners on the home page are right.
+It's only tested that closing happens on time, that the pattern is drawn afresh, and that the counts of shares and feuds in the standings and the winners on the home page are right.
 
 **A season's table.**
-- It has a column for each of that season's tournaments that has results, once each and in order of closing, and for no other.
+- It has one column for each of that season's tournaments that has results, and no others. They're in order of their saved closing times.
 - It lists everyone who entered one of those that had two entries or more, once each and under their current name, and nobody else.
 - Each result is 1 point, plus 2 for each lower total and 1 for each other equal one, going by the totals that the tournament's standings show. So a higher total always earns more.
 - As many of a player's results count as the season allows, and their total is the sum of those. None is struck out in favor of a lower one, or of an equal one in a later column.
 - Their wins are all of their first places. Their place is one more than the number who have a higher total, or the same total and more wins, and the best place is listed first.
 - Finishing saves just that table, and a finished season shows the one that was saved.
-- Each player's strategy has the name that's in the standings of the last column that they entered, passing over any with fewer than two entries. Closing gave it that name from their own entry, so it's one that they entered in that season.
-- Strategies aren't saved with a finished table, but read from its columns' results. No route or job changes a finished season or a saved result, so none changes the strategies that it names.
+- The strategy that's shown for a player is their own entry in the last column that they entered, passing over any with fewer than two entries. It has the name that it was entered under.
+- Once a season has finished, the strategies that it names never change.
 
 It's only tested that level players are listed by name, which of two tournaments that close at the same moment comes first, that the leaders, champions, strategies and places on the home page are right, and that it leaves out a season that finished with no champion. The table's figures are also compared with a slow model, and test/largest.py works them and the strategies out again in Python for a season of 20 full tournaments.
 
@@ -74,8 +76,6 @@ It's only tested that level players are listed by name, which of two tournaments
 Which mishearings are blamed, and whether any are in other matches, is only tested, against a slow model.
 
 **The size of a closing.** It's proved that no saved leg has over 200 rounds or 67 feuds, and that no feud blames over 200 mishearings. That this fits in one change is tested: src/capacity.tests saves 780 matches that are at all of those limits, and reads one back after a restart. They take about 107 MiB, and one change may write 128 MiB. That test makes no request, and a closing at those limits wouldn't fit in the 256 MiB of memory that a request may use. The costliest tables that a search has found take up to about 180 MiB, and nothing proves that none take more, or that the machine has the disk, memory or time. test/largest.py closes the largest tournament on the built server, and works out its totals again in Python. It also closes one of those costliest tables, and one whose feuds keep flaring up. Scenes show what happens when a closing on time is refused, or meets a full disk or a crash.
-
-All of the page is only tested.
 
     stet prove --thorough
     stet test --thorough --scripts
