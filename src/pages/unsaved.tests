@@ -1,9 +1,11 @@
 // A table that isn't saved stays on its device until its owner signs out, and only they see it.
 import test_tabs { BrowserTab, css, open_tab, wait }
-import server/scenarios { TestClient }
+import server/scenarios { TestClient, checkpoint }
 import ../../share/classics { tester }
-import ../account { joined, sign_in_by_form }
+import ../account { joined, mailed_code, sign_in_by_form, signed_in }
 import ../main { play }
+import ../people { id_of }
+import ../reset
 import ../strategies
 
 const without_b: List<Text> = ["Poke", "Behave", "Cross"]
@@ -56,5 +58,130 @@ test "a table that isn't saved outlasts its session's 30 days" with scenarios, t
 
     tab = open_as("ann", address)
     expect states(tab) == without_b and tab.is_visible("Not saved yet")
+  })
+}
+
+// Every way in which a session ends without its owner's signing out.
+type Ending = password_changed | password_reset_here | expired | disabled_for_a_while
+
+// Ends Ann's session on the device. Her password stays the same.
+fn end_session(ann: TestClient, ending: Ending) {
+  match ending {
+    :password_changed => ann.send(Server.account.change_password("a-password", "a-password"))
+    :password_reset_here => {
+      since = checkpoint()
+      ann.send(Server.reset.send_link("ann@example.com"))
+      tab = open_tab("/reset#{mailed_code("ann", since)}")
+      tab.type("Password", "a-password")
+      tab.click("Set password")
+      tab.click("Sign in with it")
+      tab.close()
+    }
+    :expired => wait(31 * 24h)
+    :disabled_for_a_while => {
+      admin = signed_in("admin")
+      for is_disabled in [true, false] {
+        admin.send(Server.people.set_disabled(id_of(admin, "ann"), is_disabled))
+      }
+    }
+  }
+}
+
+// Ann removes B from Tester and closes the tab, and then her session ends. Returns its address.
+fn left_unsaved(ending: Ending) -> Text {
+  ann = joined("ann")
+  address = copy_tester(ann)
+  tab = open_as("ann", address)
+  remove_b(tab)
+  tab.close()
+  end_session(ann, ending)
+  address
+}
+
+fn shows_any_of_tester(tab: BrowserTab) -> Bool {
+  tab.screen().contains("Tester") or without_b[..2].any(state => tab.screen().contains(state))
+}
+
+test "however a session ends, a visitor sees nothing of an unsaved table, and its owner gets it back"
+    with scenarios, test_tabs {
+  play(() => {
+    address = left_unsaved(each(Ending.all))
+    tab = open_tab(address)
+    expect not shows_any_of_tester(tab)
+    tab.visit(each(address, "/"))
+    sign_in_by_form(tab, "ann", "a-password")
+    tab.visit(address)
+    expect states(tab) == without_b and tab.is_visible("Not saved yet") and shows_any_of_tester(tab)
+  })
+}
+
+test "a table that's on the screen when its session ends is hidden, and comes back"
+    with scenarios, test_tabs {
+  play(() => {
+    ann = joined("ann")
+    address = copy_tester(ann)
+    tab = open_as("ann", address)
+    remove_b(tab)
+    end_session(ann, each(Ending.password_changed, :password_reset_here, :disabled_for_a_while))
+    wait(1m)
+    expect not shows_any_of_tester(tab)
+    if each(false, true) { tab.reload() }
+    sign_in_by_form(tab, "ann", "a-password")
+    expect states(tab) == without_b and tab.is_visible("Not saved yet")
+  })
+}
+
+test "someone else who signs in on the device sees nothing of an unsaved table"
+    with scenarios, test_tabs {
+  play(() => {
+    _ = joined("bo")
+    address = left_unsaved(each(Ending.all))
+    tab = open_as(each("bo", "admin"), address)
+    expect tab.is_visible("That strategy isn't in your workshop. It may have been deleted.")
+    expect not shows_any_of_tester(tab) and tab.stored_keys(:unsent) == []
+    tab.visit("/")
+    expect tab.is_visible("Sign out") and not shows_any_of_tester(tab)
+  })
+}
+
+// Where the table is when its owner signs out.
+type Whereabouts = on_this_screen | in_another_tab | in_a_closed_tab | on_its_way
+
+test "signing out erases an unsaved table, wherever it is" with scenarios, test_tabs {
+  play(() => {
+    address = copy_tester(joined("ann"))
+    editor = open_as("ann", address)
+    remove_b(editor)
+    expect editor.stored_keys(:unsent).size == 1
+    whereabouts = each(Whereabouts.all)
+    tab = if whereabouts is :on_this_screen | :on_its_way { editor } else { open_tab("/") }
+    if whereabouts is :in_a_closed_tab { editor.close() }
+    if whereabouts is :on_its_way {
+      tab.set_network(:offline)
+      tab.click("Save")
+    }
+
+    tab.click("Sign out")
+    wait(1m)
+    tab.set_network(:ok)
+    tab.close()
+
+    later = open_as("ann", "/")
+    expect later.stored_keys(:unsent) == []
+    later.visit(address)
+    expect states(later) == ["Poke", "Listen", "Behave", "Cross"] and later.is_visible("Saved")
+  })
+}
+
+test "signing out erases an unsaved table from an earlier session" with scenarios, test_tabs {
+  play(() => {
+    address = left_unsaved(:password_changed)
+    tab = open_as("ann", each(address, "/"))
+    expect tab.stored_keys(:unsent).size == 1
+    tab.click("Sign out")
+    sign_in_by_form(tab, "ann", "a-password")
+    expect tab.stored_keys(:unsent) == []
+    tab.visit(address)
+    expect states(tab).size == 4 and tab.is_visible("Saved")
   })
 }
