@@ -1,7 +1,7 @@
 # Notes
 
 ## Open questions
-None.
+- Is six months long enough for rule 22? Stet erases unsaved changes that nobody has opened for that long, and has no setting for it.
 
 ## Who may do what
 | Who | May |
@@ -33,10 +33,11 @@ None.
 19. Nobody can come to have over 1,000 invitations out.
 20. A strategy that a season shows for me is one that I myself entered in that season.
 21. Once a season has finished, the strategies that it names never change.
+22. My unsaved changes to a strategy stay on that device until I save them, undo them or sign out, or someone else signs in there. Nobody else is shown them, and signing out erases them.
 
 ## Other rules that you'd notice
 - A strategy has 1 to 8 states, and starts in the first. A player can keep 50 strategies.
-- Changes to a strategy that aren't saved yet stay on that device, until they're saved or undone or the player signs out.
+- Only pressing "Sign out" counts as signing out. A session that expires, or is ended by a new password or by disabling, leaves unsaved changes for that player's next sign-in on the device. So does "Sign in with it" after choosing a password, and so does someone else's signing in.
 - A payoff is from 0 to 100, and goes by the moves that were made. A mishearing only changes which state the listener goes to.
 - A match has two legs, each of 10 to 200 rounds. Both strategies start afresh in the second leg, where each mishears the rounds that the other did in the first.
 - Up to 50% of moves can be misheard. The number in a leg is exactly that share, rounded up, and where they fall is drawn at closing.

@@ -45,7 +45,7 @@ It's only tested, against a model, that an invitation is on record under its las
 
 **That doesn't keep a table secret once it has played.** Replays show every move that it made and heard. One ordinary tournament's can be enough for a short program to work out a table that plays just like it.
 
-The proofs don't cover how long a reply takes, or that an id shows when it was made, and they trust the store to count its rows. Of the requests about accounts, they cover just reading and changing your name. Every route is also tested, by playing a scene with two different tables and comparing what everyone else is sent. A test fails if an export is added without being listed as proved or only tested. Whoever can read the server's disk can read every table, and a table that isn't saved yet can stay in its owner's browser until they sign out.
+The proofs don't cover how long a reply takes, or that an id shows when it was made, and they trust the store to count its rows. Of the requests about accounts, they cover just reading and changing your name. Every route is also tested, by playing a scene with two different tables and comparing what everyone else is sent. A test fails if an export is added without being listed as proved or only tested. Whoever can read the server's disk can read every table. A table that isn't saved yet stays in its owner's browser until they sign out, even if their session ends or someone else signs in. The page shows it to nobody else, but the browser's developer tools would, so sign out of a shared device.
 
 **Closing and the standings.**
 - Whichever route or job closes a tournament, each pair of its entrants plays one match. Every match has the tournament's payoffs, and the same pattern of mishearings from both sides. The pattern has exactly the game's number of mishearings. This is also checked at each closing.

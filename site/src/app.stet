@@ -1,6 +1,5 @@
 // The page. Each screen is a view with an address. Its file is imported here.
 import calls { CallError }
-import site
 import ./layout { Brand, Layout }
 import ./account_screen
 import ./editor_screen
@@ -15,9 +14,6 @@ import ./season_screen
 import ./tournament_screen
 import ./welcome { Welcome }
 import ./workshop_screen
-
-// A table is a secret, so one that isn't saved doesn't stay on a device after its owner signs out.
-const config = site.Config { erase_unsent_at_sign_out: true }
 
 // This takes a screen's place if there's no such address, or if a query that the screen awaits is
 // refused.

@@ -11,6 +11,7 @@ import ../../src/tournaments
 import ./diagram { Diagram, DiagramKey }
 import ./entering { EnterElsewhere }
 import ./layout { Field, Shell }
+import ./leaving
 import ./practice { Practice }
 import ./state_fields { StateFields }
 import ./workshop_screen { begin_from }
@@ -26,9 +27,9 @@ view EditorScreen(id: Text) at "/workshop/{id}" in Shell {
   live is_saved = @draft.value() == @saved.strategy
 
   task guard_unsaved_work {
-    run while not @is_saved
+    run while not @is_saved and not leaving.is_signing_out
 
-    await router.ask_before_leaving("Leave without saving this strategy?")
+    await leaving.guard_unsaved_table()
   }
 
   <title>{@saved.strategy.name}</title>

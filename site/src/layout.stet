@@ -8,6 +8,7 @@ import widgets/dialog
 import widgets/toasts
 import widgets/tooltips
 import ../../src/account
+import ./leaving
 import ./moves { Token }
 import ./sign_in { SignInAgain }
 
@@ -57,7 +58,7 @@ pub view Shell(children: view()) in Layout {
         <a class="account-link" href="/account" aria-label="Your account">
           <Avatar name={@name}/><span class="wide-only">{@name}</span>
         </a>
-        <button class="ghost small" on.click={Server.sign_out("/")}>"Sign out"</button>
+        <button class="ghost small" on.click={leaving.sign_out()}>"Sign out"</button>
       </div>
     </header>
     <drafts.UnsavedDrafts/>

@@ -38,7 +38,8 @@ view ChoosePassword() at "/reset" in Layout {
     <h1>"Choose a password"</h1>
     if @is_set and router.fragment().is_empty() {
       <p role="status">"Your password has been set."</p>
-      // Someone else may be signed in on this browser.
+      // Someone else may be signed in on this browser. They didn't choose to sign out, so this
+      // erases nobody's unsaved tables.
       <button class="primary" autofocus on.click={Server.sign_out("/")}>"Sign in with it"</button>
     } else {
       <form

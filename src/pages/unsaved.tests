@@ -1,5 +1,5 @@
 // A table that isn't saved stays on its device until its owner signs out, and only they see it.
-import test_tabs { BrowserTab, css, open_tab, wait }
+import test_tabs { BrowserTab, css, open_blank_tab, open_tab, wait }
 import server/scenarios { TestClient, checkpoint }
 import ../../share/classics { tester }
 import ../account { joined, mailed_code, sign_in_by_form, signed_in }
@@ -111,7 +111,7 @@ test "however a session ends, a visitor sees nothing of an unsaved table, and it
     tab.visit(each(address, "/"))
     sign_in_by_form(tab, "ann", "a-password")
     tab.visit(address)
-    expect states(tab) == without_b and tab.is_visible("Not saved yet") and shows_any_of_tester(tab)
+    expect states(tab) == without_b and tab.is_visible("Not saved yet")
   })
 }
 
@@ -122,8 +122,9 @@ test "a table that's on the screen when its session ends is hidden, and comes ba
     address = copy_tester(ann)
     tab = open_as("ann", address)
     remove_b(tab)
+    expect shows_any_of_tester(tab)
     end_session(ann, each(Ending.password_changed, :password_reset_here, :disabled_for_a_while))
-    wait(1m)
+    wait(5s)
     expect not shows_any_of_tester(tab)
     if each(false, true) { tab.reload() }
     sign_in_by_form(tab, "ann", "a-password")
@@ -162,11 +163,12 @@ test "signing out erases an unsaved table, wherever it is" with scenarios, test_
     }
 
     tab.click("Sign out")
-    wait(1m)
-    tab.set_network(:ok)
+    wait(each(1s, 1m))  // A sign-out waits for up to 30 seconds for a save.
     tab.close()
-
-    later = open_as("ann", "/")
+    later = open_blank_tab()
+    later.set_network(:ok)
+    later.visit("/")
+    sign_in_by_form(later, "ann", "a-password")
     expect later.stored_keys(:unsent) == []
     later.visit(address)
     expect states(later) == ["Poke", "Listen", "Behave", "Cross"] and later.is_visible("Saved")
@@ -183,5 +185,25 @@ test "signing out erases an unsaved table from an earlier session" with scenario
     expect tab.stored_keys(:unsent) == []
     tab.visit(address)
     expect states(tab).size == 4 and tab.is_visible("Saved")
+  })
+}
+
+test "someone who thinks better of signing out is asked once, and keeps their unsaved table"
+    with scenarios, test_tabs {
+  play(() => {
+    address = copy_tester(joined("ann"))
+    tab = open_as("ann", address)
+    remove_b(tab)
+    tab.set_allowed(:dialogs, false)
+    tab.click("Sign out")
+    expect tab.browser_messages() == ["Leave without saving this strategy?"]
+    expect states(tab) == without_b and tab.stored_keys(:unsent).size == 1
+
+    tab.set_allowed(:dialogs, true)
+    is_saved_first = each(false, true)
+    if is_saved_first { tab.click("Save") }
+    tab.click("Sign out")
+    expect tab.is_visible("Sign in")
+    expect tab.browser_messages().size == if is_saved_first { 1 } else { 2 }
   })
 }
