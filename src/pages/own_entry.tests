@@ -1,13 +1,14 @@
 // An entry can be a table's only copy, so its owner can always get it back.
-import calls { Seen }
+import calls { Edit, Seen }
 import test_tabs { BrowserTab, css, wait }
 import server/scenarios { TestClient }
 import ../../share/classics { copycat, dove, hawk }
-import ../../share/strategy { Strategy }
+import ../../share/game { Game }
+import ../../share/strategy { Row, Strategy }
 import ../account { joined, signed_in }
 import ../entries { enter_with }
-import ../hosting { today_at }
-import ../main { play }
+import ../hosting { seen_by, today_at }
+import ../main { play, play_cramped }
 import ../people { invited }
 import ../results { quiet_cup }
 import ../state { Details }
@@ -68,5 +69,90 @@ test "a tournament's only entrant is shown their table after closing, and copies
     wait(3s)
     tab.click("Copy to your workshop")
     expect workshop(ann).size == 50 and workshop(ann)[0] == copycat
+  })
+}
+
+// Everything that a tournament's screen can be showing.
+type Stage = open | waiting_for_results | closed_with_one_entry | played
+
+test "at every stage, a player sees their own entry's table and no other, and can copy it"
+    with scenarios, test_tabs {
+  stage = each(Stage.all)
+  play_cramped(today_at(if stage is :waiting_for_results { "10:00" } else { "00:00" }), () => {
+    (admin, ann, bo) = (signed_in("admin"), joined("ann"), joined("bo"))
+    game = Game { ..quiet_cup.game, rounds: 200 }
+    id = admin.send(Server.hosting.start(Details {
+      ..quiet_cup,
+      game,
+      closes_at: today_at("10:00"),
+    }))
+
+    enter_with(ann, id, copycat)
+    if stage is not :closed_with_one_entry { enter_with(bo, id, hawk) }
+    delete_latest(ann)
+    entry = ann.send(Server.entries.mine(id))
+    if stage is not :open { wait(61m) }
+    has_results = ann.send(Server.results.outcome(id)) is not none
+    expect has_results == (stage is :closed_with_one_entry | :played)
+
+    for other in [admin, bo] {
+      expect not other.open_tab("/tournaments/{id}").received_text().contains("Friendly")
+    }
+
+    tab = ann.open_tab("/tournaments/{id}")
+    expect tab.texts(css(".state .name")) == ["Friendly", "Cross"]
+    tab.click("Copy to your workshop")
+    expect workshop(ann) == [copycat] and ann.send(Server.entries.mine(id)) == entry
+  })
+}
+
+// What can become of a strategy once it has been entered.
+type Fate = untouched | renamed | rewired | nicknamed | deleted
+
+fn meet(player: TestClient, fate: Fate) {
+  var changed = copy copycat
+  match fate {
+    :untouched => return
+    :renamed => changed.name = "Mirror"
+    :rewired => changed.rows = [Row { ..copycat.rows[0], after_grab: 0 }, copycat.rows[1]]
+    :nicknamed => changed.rows = [Row { ..copycat.rows[0], nickname: "Nice" }, copycat.rows[1]]
+    :deleted => return delete_latest(player)
+  }
+
+  id = copy player.send(Server.strategies.mine())[0].id
+  _ = player.send(Server.strategies.update(id, Edit.of(copycat, changed)))
+}
+
+type Timing = before_asking | while_asking | as_it_is_sent
+
+test "withdrawing warns just when a table would be lost, and never loses one unwarned"
+    with scenarios, test_tabs {
+  play(() => {
+    ann = joined("ann")
+    id = signed_in("admin").send(Server.hosting.start(quiet_cup))
+    enter_with(ann, id, copycat)
+    (fate, timing) = (each(Fate.all), each(Timing.all))
+    tab = ann.open_tab("/tournaments/{id}")
+    if timing is :before_asking { meet(ann, fate) }
+    wait(3s)
+    tab.click("Withdraw")
+    if timing is :while_asking { meet(ann, fate) }
+    wait(3s)
+    was_warned = is_warned(tab)
+    tab.set_network(:late_request(5s))
+    tab.click("Withdraw it")
+    if timing is :as_it_is_sent { meet(ann, fate) }
+    tab.set_network(:ok)
+    wait(10s)
+
+    is_kept = workshop(ann).any(it => it.rows == copycat.rows)
+    expect was_warned == (timing is :before_asking and not is_kept)
+    expect (ann.send(Server.entries.mine(id)) is none) == (is_kept or was_warned)
+    if is_kept or was_warned { return }
+
+    tab.click("Withdraw")
+    expect is_warned(tab)
+    tab.click("Withdraw it")
+    expect ann.send(Server.entries.mine(id)) is none
   })
 }
