@@ -47,6 +47,8 @@
 - A replay says who grabbed first in a feud with nothing blamed, and that it "was coming anyway". If anyone who grabbed in its first round had misheard the round just before, it says that too. Such a feud still isn't a misunderstanding.
 - Entering or withdrawing is refused if the player's entry has changed since their screen showed it, as from another device.
 - An entry is a copy. Editing or deleting the strategy afterwards leaves the entry as it was.
+- A tournament's screen shows a player their own entry's table at every stage, even if nobody else entered. "Copy to your workshop" adds it as a new strategy, within the 50, and opens that. The entry stays as it is.
+- The confirmation for withdrawing warns that the entered version will be lost if that strategy has since been deleted or its table changed, even if the player has another copy. A new nickname is such a change, and a new name isn't. Withdrawing is refused if that happens after a confirmation that didn't warn.
 - Closing shows each entry's name and its moves. A patient reader may guess a table from those, and from what's blamed, which is worked out from the hidden tables. That's acceptable.
 - A host who wants another game once someone has entered can call the tournament off and start a new one.
 - A tournament takes up to 40 entries. It closes by itself if it has a closing time, however few have entered. Its host can close it sooner, once there are two.

@@ -65,18 +65,36 @@ export mutation enter(
   db.entries.put(key, Private(tx.user_id, Entry { strategy_id: id, strategy }))
 }
 
+// `only_if_kept` is for a player who hasn't been warned that the entry's table would be lost.
 export mutation withdraw(
   user: User,
   edit db: State,
   edit tx: Tx,
   tournament_id: Text,
   seen: Seen<OwnEntry>,
+  only_if_kept: Bool = false,
 ) {
   claim if succeeds and mine(user, old db, tournament_id) returns earlier { earlier == seen.value }
+  claim if succeeds and only_if_kept {
+    strategies.one(user, db, seen.value.strategy_id) returns kept
+      and kept.strategy.rows == seen.value.strategy.rows
+  }
 
   _ = access.tournament_to_enter(db, tx, tournament_id)
   entry = mine(user, db, tournament_id)
     else fail calls.not_found("You have no entry in this tournament. It may have been withdrawn.")
   seen.check_unchanged(entry)
+  if only_if_kept and not is_kept(db, user, entry) {
+    fail calls.invalid(
+      "Your workshop no longer has this table. Have another look before you withdraw."
+    )
+  }
+
   db.entries.remove((tournament_id, tx.user_id))
+}
+
+// Whether the strategy that was entered is still in the workshop, with the same table.
+fn is_kept(db: State, user: User, entry: OwnEntry) -> Bool {
+  source = access.own_strategy(db, user, entry.strategy_id) catch _ { return false }
+  source.rows == entry.strategy.rows
 }

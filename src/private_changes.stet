@@ -94,10 +94,12 @@ pub fn entries_enter(
   )
 }
 
-pub fn entries_withdraw(worlds: Worlds, id: Text, seen: Seen<OwnEntry>) -> Holds {
+pub fn entries_withdraw(worlds: Worlds, id: Text, seen: Seen<OwnEntry>, if_kept: Bool) -> Holds {
   claim result
 
-  worlds.agree((db, tx) => entries.withdraw(worlds.user, edit db, edit tx, id, seen))
+  worlds.agree(
+    (db, tx) => entries.withdraw(worlds.user, edit db, edit tx, id, seen, only_if_kept: if_kept)
+  )
 }
 
 pub fn hosting_start(worlds: Worlds, staff: Staff, details: Details, season_id: Text?) -> Holds {
@@ -232,11 +234,20 @@ pub fn what_is_withdrawn_is_hidden(
   worlds: Worlds,
   id: Text,
   seen: (Seen<OwnEntry>, Seen<OwnEntry>),
+  if_kept: (Bool, Bool),
 ) -> Holds {
   claim result
 
   Worlds { one, other, tx: start, user, viewer_id } = worlds
-  first = run(one, start, (db, tx) => entries.withdraw(user, edit db, edit tx, id, seen.0))
-  second = run(other, start, (db, tx) => entries.withdraw(user, edit db, edit tx, id, seen.1))
+  first = run(
+    one,
+    start,
+    (db, tx) => entries.withdraw(user, edit db, edit tx, id, seen.0, only_if_kept: if_kept.0),
+  )
+  second = run(
+    other,
+    start,
+    (db, tx) => entries.withdraw(user, edit db, edit tx, id, seen.1, only_if_kept: if_kept.1),
+  )
   proof_only(viewer_id == user.id or worlds.stay_alike(first, second))
 }

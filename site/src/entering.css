@@ -1,4 +1,5 @@
 .preview :global(svg) { max-height: 14rem }
+.locked .preview :global(svg) { max-height: 16rem }
 select { max-width: 15rem }
 
 .entrants { display: flex; flex-wrap: wrap; gap: 0.5rem; padding: 0; list-style: none }

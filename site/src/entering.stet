@@ -8,6 +8,7 @@ import ../../src/entries { Entrant, OwnEntry }
 import ../../src/strategies { SavedStrategy }
 import ../../src/tournaments { Listing, Overview }
 import ./diagram { Diagram }
+import ./workshop_screen { begin_from }
 
 // A player's own entry in an open tournament, and the way to make or replace it.
 pub view EntryCard(listing: Listing, entry: OwnEntry?, mine: List<SavedStrategy>) {
@@ -37,19 +38,22 @@ view Entered(tournament_id: Text, entry: OwnEntry, mine: List<SavedStrategy>) {
     <button
       class="small end"
       on.click={
+        is_kept = @source?.strategy.rows == entry.strategy.rows
+        warning = "The entered version will be lost unless you copy it to your workshop first. "
         if await dialog.confirm(
           "Withdraw {entry.strategy.name}?",
-          detail: "You can enter again until closing.",
+          detail: "{if is_kept { "" } else { warning }}You can enter again until closing.",
           accept: "Withdraw it",
+          is_destructive: not is_kept,
         ) {
-          await Server.entries.withdraw(tournament_id, @decision.seen)
+          await Server.entries.withdraw(tournament_id, @decision.seen, only_if_kept: is_kept)
         }
       }
     >
       "Withdraw"
     </button>
   </div>
-  <div class="preview"><Diagram rows={entry.strategy.rows}/></div>
+  <EnteredTable entry={entry}/>
   if @source is none {
     <p class="alert">
       "You've deleted this from your workshop, but it still plays as it's shown here."
@@ -59,6 +63,25 @@ view Entered(tournament_id: Text, entry: OwnEntry, mine: List<SavedStrategy>) {
       "You've changed it in your workshop since. This older version plays unless you update your entry."
     </p>
   }
+}
+
+// A player's own entry in a tournament that has closed.
+pub view LockedEntry(entry: OwnEntry) {
+  <div class="card stack locked">
+    <h3>{entry.strategy.name}</h3>
+    <EnteredTable entry={entry}/>
+  </div>
+}
+
+// This may be the table's only copy, so it always comes with a way to get it back.
+view EnteredTable(entry: OwnEntry) {
+  <div class="preview"><Diagram rows={entry.strategy.rows}/></div>
+  <div class="row">
+    <small class="muted">"Still only you can see this."</small>
+    <button class="small end" on.click={await begin_from(entry.strategy)}>
+      "Copy to your workshop"
+    </button>
+  </div>
 }
 
 view Chooser(listing: Listing, entry: OwnEntry?, mine: List<SavedStrategy>) {

@@ -2,7 +2,6 @@
 .worst-feud > :global(svg) { flex: none; font-size: 1.2rem }
 .my-matches { max-height: 32rem; padding-inline-end: 0.5rem; overflow-y: auto }
 .my-matches > li { align-items: center }
-.preview :global(svg) { max-height: 16rem }
 
 .pattern { display: grid; gap: 0.25rem }
 .pattern svg { width: 100%; height: 1.25rem; border-radius: 4px; background: var(--secondary); fill: var(--misheard) }

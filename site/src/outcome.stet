@@ -6,17 +6,17 @@ import ../../share/mishearing { Pattern }
 import ../../share/pair { Side }
 import ../../src/entries { OwnEntry }
 import ../../src/results { Outcome, Standing }
-import ./diagram { Diagram }
+import ./entering { LockedEntry }
 import ./game_card { GameCard }
 import ./head_to_head { HeadToHead }
 import ./standings { Podium, Standings, ordinal }
-import ./workshop_screen { begin_from }
 
 pub view Results(id: Text, outcome: Outcome, played: Game, entry: OwnEntry?, is_in_season: Bool) {
   standings = outcome.standings
 
   if standings.size < 2 {
     <p class="empty">"It closed with fewer than two entries, so no matches were played."</p>
+    if entry is some(entered) { <LockedEntry entry={entered}/> }
   } else {
     <Podium standings={standings}/>
     <WorstFeud id={id} standings={standings}/>
@@ -84,16 +84,7 @@ view MyMatches(id: Text, mine: Standing, standings: List<Standing>, entry: OwnEn
           </li>
         }
       </ul>
-      <div class="card stack">
-        <h3>{entry.strategy.name}</h3>
-        <div class="preview"><Diagram rows={entry.strategy.rows}/></div>
-        <div class="row">
-          <small class="muted">"Still only you can see this."</small>
-          <button class="small end" on.click={await begin_from(entry.strategy)}>
-            "Copy to your workshop"
-          </button>
-        </div>
-      </div>
+      <LockedEntry entry={entry}/>
     </div>
   </section>
 }

@@ -10,7 +10,7 @@ import ../../src/hosting
 import ../../src/results
 import ../../src/strategies
 import ../../src/tournaments { Listing, Overview }
-import ./entering { Entrants, EntryCard }
+import ./entering { Entrants, EntryCard, LockedEntry }
 import ./game_card { GameCard }
 import ./layout { Shell }
 import ./outcome { Results }
@@ -50,7 +50,10 @@ view TournamentScreen(id: Text) at "/tournaments/{id}" in Shell {
       <p class="alert">
         "The entries are locked. The results will appear here once the matches have been played."
       </p>
-      <GameCard shown={@details.game}/>
+      <div class="halves">
+        if @entry is some(entry) { <LockedEntry entry={entry}/> }
+        <GameCard shown={@details.game}/>
+      </div>
       <Entrants entrants={@entrants}/>
     } else {
       <div class="halves">

@@ -95,7 +95,7 @@ test "when the host closes, a waiting player's screen turns into the results"
   })
 }
 
-test "a tournament whose closing can't be saved yet is shown as closed, and offers nothing"
+test "a tournament whose closing can't be saved yet is shown as closed, and offers no changes"
     with scenarios, test_tabs {
   play_cramped(today_at("10:00"), () => {
     (admin, ann, bo) = (signed_in("admin"), joined("ann"), joined("bo"))
@@ -108,8 +108,9 @@ test "a tournament whose closing can't be saved yet is shown as closed, and offe
 
     // Nothing is saved at 10:00, so only the clock can tell these screens.
     wait(70s)
+    expect hosts.texts(css("main button, main .button")) == []
+    expect anns.texts(css("main button, main .button")) == ["Copy to your workshop"]
     for tab in [hosts, anns] {
-      expect tab.texts(css("main button, main .button")) == []
       expect tab.has_text(css("hgroup"), "Closed Mar 1, 2027, 10:00")
       expect tab.has_text(css(".alert"), "The entries are locked")
     }
