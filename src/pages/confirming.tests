@@ -1,12 +1,16 @@
 // A host's decision goes by how things stood when its confirmation was opened.
+import calls { Edit }
 import test_tabs { css, wait }
 import server/scenarios
 import ../../share/classics { copycat, dove, hawk }
-import ../entries { enter_with }
+import ../entries { enter_with, seen_entry }
 import ../hosting
 import ../main { play }
 import ../results { quiet_cup }
+import ../season_hosting { league, set_terms }
 import ../season_table { Club, club }
+import ../seasons
+import ../state { Details, Terms }
 import ../tournaments
 
 const changed = "has changed since"
@@ -62,5 +66,98 @@ test "closing is refused if someone enters once its confirmation is open"
     expect tab.has_text(css("dialog"), "Its 3 entries lock")
     tab.click("Close it")
     expect tab.texts(css(".podium h3")) == ["bo", "ann", "cy"]
+  })
+}
+
+table Decision | button: Str         | accept: Str {
+  close        | "Close and play"    | "Close it"
+  call_off     | "Call off"          | "Call it off"
+  finish       | "Finish the season" | "Finish it"
+  delete       | "Delete"            | "Delete it"
+}
+
+// Each changes what a decision is about. A swap leaves as many entries or tournaments as there
+// were.
+type Change = details | one_more | swap | done_and_undone
+
+// The season's tournaments all end up with results if it's to be finished, and otherwise open.
+fn Evening.change_season(self, change: Change, is_to_finish: Bool) {
+  hal = @people.hal
+  if change is :details {
+    return set_terms(hal, @season_id, Terms { ..league, title: "Winter" })
+  }
+
+  added = @people.open(:three, @season_id)
+  wait(1s)
+  match change {
+    :done_and_undone => hal.send(Server.season_hosting.take_out(@season_id, added))
+    _ if is_to_finish => @people.close(added)
+    :swap => hal.send(Server.season_hosting.take_out(@season_id, @id))
+    else => {}
+  }
+}
+
+fn Evening.change_tournament(self, change: Change) {
+  if change is :details {
+    renaming = Edit.of(quiet_cup, Details { ..quiet_cup, title: "Summer Cup" })
+    _ = @people.hal.send(Server.hosting.update(@id, renaming))
+    return
+  }
+
+  enter_with(@people.cy, @id, dove)
+  wait(1s)
+  if change is :one_more { return }
+  leaver = if change is :swap { @people.bo } else { @people.cy }
+  leaver.send(Server.entries.withdraw(@id, seen_entry(leaver, @id)))
+}
+
+fn Evening.has_had(self, decision: Decision) -> Bool {
+  hal = @people.hal
+  match decision {
+    :close => hal.send(Server.results.outcome(@id)) is not none
+    :call_off => hal.send(Server.tournaments.open()).is_empty()
+    :finish => hal.send(Server.seasons.one(@season_id)).finished_at is not none
+    :delete => hal.send(Server.seasons.run_by_me()).is_empty()
+  }
+}
+
+type Timing = before_asking | while_asking | as_it_is_sent
+
+test "any decision is refused just if something has changed since its confirmation opened"
+    with scenarios, test_tabs {
+  (decision, change, timing) = (each(Decision.all), each(Change.all), each(Timing.all))
+  is_of_season = decision is :finish | :delete
+
+  // The server goes by how things stand, so only the page can tell that they changed and changed
+  // back.
+  is_back = change is :done_and_undone or (change is :swap and not is_of_season)
+  if is_back and timing is :as_it_is_sent { return }
+  play(() => {
+    night = evening()
+    if decision is :finish { night.people.close(night.id) }
+    tab = night.people.hal.open_tab(
+      if is_of_season { "/seasons/{night.season_id}" } else { "/tournaments/{night.id}" }
+    )
+    for step in Timing.all {
+      if step == timing and is_of_season { night.change_season(change, decision is :finish) }
+      if step == timing and not is_of_season { night.change_tournament(change) }
+      wait(2s)
+      match step {
+        :before_asking => tab.click(decision.button)
+        :while_asking => {
+          tab.set_network(:late_request(5s), optional: true)
+          tab.click(decision.accept)
+        }
+        :as_it_is_sent => tab.set_network(:ok)
+      }
+    }
+
+    wait(5s)
+    expect night.has_had(decision) == (timing is :before_asking)
+    if timing is :before_asking { return }
+    expect tab.has_text(css("body"), changed)
+    tab.click(decision.button)
+    tab.click(decision.accept)
+    expect night.has_had(decision)
   })
 }
