@@ -34,6 +34,7 @@
 20. A strategy that a season shows for me is one that I myself entered in that season.
 21. Once a season has finished, the strategies that it names never change.
 22. My unsaved changes to a strategy stay on that device until I save them, undo them or sign out, or someone else signs in there. Nobody else is shown them, and signing out erases them.
+23. Nothing is closed, called off, finished or deleted on a confirmation that has gone out of date.
 
 ## Other rules that you'd notice
 - A strategy has 1 to 8 states, and starts in the first. A player can keep 50 strategies.
@@ -52,6 +53,7 @@
 - Closing shows each entry's name and its moves. A patient reader may guess a table from those, and from what's blamed, which is worked out from the hidden tables. That's acceptable.
 - A host who wants another game once someone has entered can call the tournament off and start a new one.
 - A tournament takes up to 40 entries. It closes by itself if it has a closing time, however few have entered. Its host can close it sooner, once there are two.
+- Closing a tournament or calling it off is refused if its details have changed, or someone has entered or withdrawn, since the confirmation was opened. An earlier change doesn't matter, once the screen has shown it. Nor does someone's replacing their entry, which is their secret.
 - If a closing on time can't be saved, as when the disk is full, it's tried again at least once a minute, and counts as having closed at its time. Until then it's shown as closed and waiting for results. Its entries are locked, and nobody can change it, close it or call it off.
 - Players with equal totals share a place, and the next place is skipped.
 - A bar in the standings shows how far that total is above or below the tournament's average. The one that's furthest from it fills its side.
@@ -70,7 +72,7 @@
 - A season that holds 20 tournaments, open or closed, isn't offered for hosting another or for putting one in. If the season that was chosen on the hosting form is no longer offered, the form says so.
 - A season can be finished once it holds a tournament, and all that it holds have results. Whoever is first is then champion, jointly if level.
 - If none of them gave points, it finishes with no champion, as the confirmation and its screen say. The home page no longer lists it, but its tournaments still link to it.
-- Finishing or deleting a season is refused if its details, its tournaments or their results have changed since the screen showed them.
+- Finishing or deleting a season is refused if its details, its tournaments or their results have changed since the confirmation was opened. An earlier change doesn't matter, once the screen has shown it.
 - Someone with 1,000 invitations out can send one of their own again, but not a new one or someone else's. Anyone who had more before there was a limit keeps them, on the same terms.
 - An invitation can be withdrawn until it's accepted, which ends its link and frees its address. A host can only withdraw a player's.
 - An invitation belongs to whoever sent it last, even if someone else changes its role. When they're disabled or given any lower role, each of theirs that hasn't been accepted ends as if it had been withdrawn. Enabling or promoting them doesn't bring it back.

@@ -4,12 +4,12 @@ import editing { Draft }
 import icons { Icon }
 import locale
 import router
-import widgets/dialog
 import ../../share/season { max_tournaments }
 import ../../src/account
 import ../../src/season_hosting
 import ../../src/seasons { SeasonListing, SeasonOverview, Terms }
 import ../../src/tournaments { Overview }
+import ./decisions
 import ./layout { Field, Shell }
 
 view NewSeason() at "/new-season" in Shell {
@@ -98,8 +98,10 @@ view TermsFields(edit draft: Draft<Terms>, is_fixed: Bool) {
 }
 
 // Finish is always offered, so that the server can say why it has to wait.
-pub view SeasonControls(shown: SeasonOverview, leaders: List<Text>) {
-  live decision = calls.deciding_on(shown.listing)
+pub view SeasonControls(shown: SeasonOverview, leaders: List<Text>, column_count: Int) {
+  // The leaders come from the table, which can lag behind the listing. So this counts its results.
+  live listing = SeasonListing { ..shown.listing, played_count: column_count }
+  live decision = decisions.confirming(@listing)
   title = shown.listing.terms.title
 
   <div class="row">
@@ -110,13 +112,10 @@ pub view SeasonControls(shown: SeasonOverview, leaders: List<Text>) {
       <button
         class="ghost"
         on.click={
-          if await dialog.confirm(
-            "Delete {title}?",
-            detail: "Its tournaments stay open with their entries, in no season.",
-            accept: "Delete it",
-            is_destructive: true,
-          ) {
-            await Server.season_hosting.delete(@decision.seen)
+          detail = "Its tournaments stay open with their entries, in no season."
+          if await @decision.ask("Delete {title}?", detail, "Delete it", is_destructive: true)
+              is some(seen) {
+            await Server.season_hosting.delete(seen)
             router.push("/")
           }
         }
@@ -126,10 +125,10 @@ pub view SeasonControls(shown: SeasonOverview, leaders: List<Text>) {
     }
     <button
       on.click={
-        crowned = who_is_crowned(shown.listing, leaders)
+        crowned = who_is_crowned(@listing, leaders)
         detail = "{crowned} This can't be undone, and nothing can be added afterwards."
-        if await dialog.confirm("Finish {title}?", detail: detail, accept: "Finish it") {
-          await Server.season_hosting.finish(@decision.seen)
+        if await @decision.ask("Finish {title}?", detail, "Finish it") is some(seen) {
+          await Server.season_hosting.finish(seen)
         }
       }
     >

@@ -34,7 +34,11 @@ view SeasonScreen(id: Text) at "/seasons/{id}" in Shell {
         </p>
       </hgroup>
       if @shown.may_run {
-        <SeasonControls shown={@shown} leaders={@leaders.map(it => it.player)}/>
+        <SeasonControls
+          shown={@shown}
+          leaders={@leaders.map(it => it.player)}
+          column_count={@standings.tournaments.size}
+        />
       }
     </header>
     if not @leaders.is_empty() {

@@ -1,15 +1,14 @@
 // One tournament, which shows its entries until closing and its results afterwards.
-import calls
 import icons { Icon }
 import locale
 import router
-import widgets/dialog
 import widgets/relative_time { RelativeTime }
 import ../../src/entries
 import ../../src/hosting
 import ../../src/results
 import ../../src/strategies
 import ../../src/tournaments { Listing, Overview }
+import ./decisions
 import ./entering { Entrants, EntryCard, LockedEntry }
 import ./game_card { GameCard }
 import ./layout { Shell }
@@ -76,7 +75,7 @@ view Closing(shown: Overview) {
 }
 
 view HostControls(listing: Listing) {
-  live decision = calls.deciding_on(listing)
+  live decision = decisions.confirming(listing)
 
   <div class="row">
     <a class="button ghost" href="/tournaments/{listing.id}/edit">
@@ -86,13 +85,10 @@ view HostControls(listing: Listing) {
       class="ghost"
       on.click={
         detail = "It's removed with its {entry_count(listing)}. Players keep their strategies."
-        if await dialog.confirm(
-          "Call off {listing.details.title}?",
-          detail: detail,
-          accept: "Call it off",
-          is_destructive: true,
-        ) {
-          await Server.hosting.call_off(@decision.seen)
+        question = "Call off {listing.details.title}?"
+        if await @decision.ask(question, detail, "Call it off", is_destructive: true)
+            is some(seen) {
+          await Server.hosting.call_off(seen)
           router.push("/")
         }
       }
@@ -104,12 +100,9 @@ view HostControls(listing: Listing) {
       on.click={
         detail =
           "Its {entry_count(listing)} lock, and every one meets every other. This can't be undone."
-        if await dialog.confirm(
-          "Close {listing.details.title} now?",
-          detail: detail,
-          accept: "Close it",
-        ) {
-          await Server.hosting.close(@decision.seen)
+        if await @decision.ask("Close {listing.details.title} now?", detail, "Close it")
+            is some(seen) {
+          await Server.hosting.close(seen)
         }
       }
     >

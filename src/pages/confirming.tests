@@ -161,3 +161,41 @@ test "any decision is refused just if something has changed since its confirmati
     expect night.has_had(decision)
   })
 }
+
+test "closing isn't refused for a player's work in their workshop, or their replacing an entry"
+    with scenarios, test_tabs {
+  play(() => {
+    Evening { people, id, .. } = evening()
+    tab = people.hal.open_tab("/tournaments/{id}")
+    tab.click("Close and play")
+    enter_with(people.ann, id, dove)
+    wait(1m)
+    tab.click("Close it")
+    expect tab.texts(css(".podium p.muted")) == ["with Hawk", "with Dove"]
+  })
+}
+
+test "a season isn't finished on a confirmation that names the leader of an older table"
+    with scenarios, test_tabs {
+  play(() => {
+    people = club()
+    id = people.season(2)
+    _ = people.play(:three, id)
+    last = people.open(:one, id)
+    tab = people.hal.open_tab("/seasons/{id}")
+    tab.hide()
+    wait(1m)
+    people.close(last)
+
+    // The rest of the screen catches up before its table does.
+    tab.set_network(:late_request(5s), only: "season_table/one")
+    tab.show()
+    tab.click("Finish the season")
+    expect tab.has_text(css("dialog"), "cy becomes champion.")
+    if each(false, true) { wait(10s) }
+    tab.click("Finish it")
+    wait(10s)
+    expect people.hal.send(Server.seasons.one(id)).finished_at is none
+    expect tab.has_text(css("body"), changed)
+  })
+}
