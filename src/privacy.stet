@@ -103,14 +103,14 @@ pub fn entries_mine(one: State, other: State, user: User, id: Text) -> Holds {
 pub fn entries_entrants(one: State, other: State, user: User, id: Text) -> Holds {
   claim result
 
-  keys = (one.entries.keys_in(:under(id)), other.entries.keys_in(:under(id)))
-  proof same_keys(keys.0, keys.1)
+  proof same_entrants(one, other, user)
   agree(one, other, user, db => entries.entrants(user, db, id))
 }
 
 pub fn tournaments_one(one: State, other: State, user: User, now: Now, id: Text) -> Holds {
   claim result
 
+  proof same_entrants(one, other, user)
   agree(one, other, user, db => tournaments.one(user, db, now, id))
 }
 
@@ -198,6 +198,16 @@ proof fn same_keys(one: [(Text, Text)], other: [(Text, Text)]) {
   }
 }
 
+pub proof fn same_entrants(one: State, other: State, user: User) {
+  claim every id: Text {
+    if start_alike(one, other, user.id) {
+      identical(one.entries.keys_in(:under(id)), other.entries.keys_in(:under(id)))
+    }
+  } by {
+    same_keys(one.entries.keys_in(:under(id)), other.entries.keys_in(:under(id)))
+  }
+}
+
 proof fn same_overviews(one: State, other: State, user: User, now: Moment) {
   claim if start_alike(one, other, user.id) {
     every id: Text {
@@ -209,6 +219,8 @@ proof fn same_overviews(one: State, other: State, user: User, now: Moment) {
       }
     }
   }
+
+  same_entrants(one, other, user)
 }
 
 proof fn same_summaries(one: State, other: State, user: User) {
@@ -222,4 +234,6 @@ proof fn same_summaries(one: State, other: State, user: User) {
       }
     }
   }
+
+  same_entrants(one, other, user)
 }

@@ -117,6 +117,7 @@ pub fn hosting_update(worlds: Worlds, staff: Staff, id: Text, change: Edit<Detai
 pub fn hosting_call_off(worlds: Worlds, staff: Staff, seen: Seen<Listing>) -> Holds {
   claim result
 
+  proof privacy.same_entrants(worlds.one, worlds.other, worlds.user)
   worlds.agree((db, tx) => hosting.call_off(staff, edit db, edit tx, seen))
 }
 
@@ -125,6 +126,7 @@ pub fn hosting_call_off(worlds: Worlds, staff: Staff, seen: Seen<Listing>) -> Ho
 pub fn hosting_close(worlds: Worlds, staff: Staff, seen: Seen<Listing>) -> Holds {
   claim result
 
+  proof privacy.same_entrants(worlds.one, worlds.other, worlds.user)
   first = run(worlds.one, worlds.tx, (db, tx) => hosting.close(staff, edit db, edit tx, seen))
   second = run(worlds.other, worlds.tx, (db, tx) => hosting.close(staff, edit db, edit tx, seen))
   proof_only(worlds.reply_alike(first, second))

@@ -1,4 +1,6 @@
 // What every player can see of a tournament.
+import codec
+import sha256
 import server/backend { Now, Tx, User }
 import ./access
 import ./account
@@ -7,8 +9,9 @@ import ./state { State, Tournament }
 
 pub type Details = state.Details
 
-// A tournament as someone saw it when they decided something about it.
-pub data Listing { key id: Text, details: Details, entry_count: Int }
+// A tournament as someone saw it when they decided something about it. `entrants_hash` tells one
+// set of entrants from another of the same size, and doesn't give out their accounts' ids.
+pub data Listing { key id: Text, details: Details, entry_count: Int, entrants_hash: Text }
 
 // `closed_at` is set from its closing time on, even if its results haven't been saved yet.
 pub data Overview {
@@ -21,7 +24,9 @@ pub data Overview {
 }
 
 pub fn listing(db: State, id: Str, saved: Tournament) -> Listing {
-  Listing { id, details: saved.details, entry_count: db.entries.count_under(id) }
+  player_ids = db.entries.keys_in(:under(id)).map(((_, player_id)) => player_id)
+  entrants_hash = codec.hex(sha256.sha256(player_ids.join(" ")))
+  Listing { id, details: saved.details, entry_count: db.entries.count_under(id), entrants_hash }
 }
 
 pub fn overview(db: State, user: User, now: Moment, id: Str, saved: Tournament) -> Overview {

@@ -130,8 +130,7 @@ test "any decision is refused just if something has changed since its confirmati
 
   // The server goes by how things stand, so only the page can tell that they changed and changed
   // back.
-  is_back = change is :done_and_undone or (change is :swap and not is_of_season)
-  if is_back and timing is :as_it_is_sent { return }
+  if change is :done_and_undone and timing is :as_it_is_sent { return }
   play(() => {
     night = evening()
     if decision is :finish { night.people.close(night.id) }
