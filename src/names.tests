@@ -98,10 +98,13 @@ test "a disabled member's name is refused beside the field, to rename, invite or
 }
 
 test "someone who is joining can try many names with one code, but none without it" with scenarios {
-  if not anyone_may_join { return }
   play(() => {
     since = checkpoint()
-    expect grants(anonymous(), Server.account.join("Admin", "cy@example.com", "a-password", none))
+    first =
+      anonymous().post_call(Server.account.join("Admin", "cy@example.com", "a-password", none))
+    expect (first.status() < 300) == anyone_may_join and not first.contains(taken)
+    if not anyone_may_join { return }
+
     code = mailed_code("cy", since)
     for _ in 0..20 {
       expect not grants(
