@@ -20,7 +20,7 @@ class Browser:
             raise SystemExit(0)
 
         flags = ["--headless", "--remote-debugging-pipe", f"--user-data-dir={profile}", "--no-proxy-server"]
-        flags += ["--disable-background-networking", "--window-size=1280,2000"]
+        flags += ["--disable-background-networking", "--window-size=1280,2600"]
         if os.environ.get("STET_NO_BROWSER_SANDBOX"):
             flags.append("--no-sandbox")
         on_pipes = 'exec "$@" 3<&0 4>&1 </dev/null >>chromium.log 2>&1'

@@ -1,0 +1,107 @@
+#!/usr/bin/env python3
+"""Looks at the page's marks in Chromium with forced colors on, which a scene's tab can't do.
+
+A mark shows if taking it away, or putting another in its place, clearly changes the picture there.
+"""
+import json
+
+from chromium import Browser, Tab
+from club import invited, signed_in, start_server
+
+PAYOFFS = {"both_share": 3, "both_grab": 1, "grabber": 5, "sharer": 0}
+COPYCAT = [{"move": move, "after_share": 0, "after_grab": 1, "nickname": ""} for move in ["share", "grab"]]
+HAWK = [{"move": "grab", "after_share": 0, "after_grab": 0, "nickname": ""}]
+
+# For each box, how many of its pixels are at least a third lighter or darker in the second picture.
+COUNT_CHANGED = """async (pictures, boxes) => {
+    const pens = await Promise.all(pictures.map(async png => {
+        const bitmap = await createImageBitmap(new Blob([Uint8Array.from(atob(png), it => it.charCodeAt(0))]))
+        const pen = new OffscreenCanvas(bitmap.width, bitmap.height).getContext("2d", {willReadFrequently: true})
+        pen.drawImage(bitmap, 0, 0)
+        return pen
+    }))
+    return boxes.map(box => {
+        const [one, other] = pens.map(pen => pen.getImageData(box.x - 1, box.y - 1, box.width + 2, box.height + 2).data)
+        const changed = one.map((_, i) => i % 4 == 0 && [0, 1, 2].some(c => Math.abs(one[i + c] - other[i + c]) > 85))
+        return changed.reduce((sum, it) => sum + it, 0)
+    })
+}"""
+FEWEST_PIXELS = 12
+
+
+def each(tab, selector, expression):
+    """Works out `expression` for each visible match, which it knows as `it`."""
+    return tab.run(f"[...document.querySelectorAll({json.dumps(selector)})].filter(it => it.checkVisibility()).map(it => {expression})")
+
+
+def differences(tab, selector, change):
+    """Says of each match whether `change` to its attributes makes it look different."""
+    boxes = each(tab, selector, "it.getBoundingClientRect().toJSON()")
+    assert boxes, f"nothing matches {selector}"
+    before = tab.send("Page.captureScreenshot")["data"]
+    each(tab, selector, f"(it.was = [it.getAttribute('class'), it.style.cssText], it.dataset.changed = '', {change})")
+    after = tab.send("Page.captureScreenshot")["data"]
+    each(tab, "[data-changed]", "(it.setAttribute('class', it.was[0]), it.style.cssText = it.was[1], delete it.dataset.changed)")
+    return [count >= FEWEST_PIXELS for count in tab.run(f"({COUNT_CHANGED})({json.dumps([before, after])}, {json.dumps(boxes)})")]
+
+
+HIDE = "it.style.opacity = 0"
+
+
+def toggle(*classes):
+    return f"{json.dumps(classes)}.map(name => it.classList.toggle(name))"
+
+
+def check_shown(tab, selector, change):
+    found = differences(tab, selector, change)
+    assert all(found), f"{found.count(False)} of {len(found)} `{selector}` look the same after {change}"
+
+
+def played(admin, entries, percent_misheard):
+    """Closes a tournament of two, and returns its address."""
+    game = {"payoffs": PAYOFFS, "rounds": 10, "percent_misheard": percent_misheard}
+    tournament = admin.call("hosting/start", details={"title": "Cup", "blurb": "", "game": game, "closes_at": None})
+    for player, rows in entries:
+        strategy = {"name": "Mine", "rows": rows}
+        chosen = {"id": player.call("strategies/add", strategy=strategy), "strategy": strategy}
+        player.call("entries/enter", tournament_id=tournament, game=game, chosen=chosen, replacing=None)
+    admin.call("hosting/close", seen=admin.call("tournaments/one", id=tournament)["listing"])
+    return f"/tournaments/{tournament}"
+
+
+def look_at(tab, address):
+    tab.visit(address)
+    tab.settle()
+    assert tab.run("matchMedia('(forced-colors: active)').matches && document.documentElement.scrollHeight <= innerHeight")
+
+
+def check_copycat_against_hawk(tab, address):
+    look_at(tab, address)
+    moves = [each(tab, f".cell.{side} .token", "it.matches('.share')") for side in ["left", "right"]]
+    assert moves == [[True] + [False] * 9, [False] * 10], moves
+    check_shown(tab, ".cell .token", HIDE)
+    check_shown(tab, ".cell .token", toggle("share", "grab"))
+    assert differences(tab, ".round", "it.classList.remove('feud', 'opens', 'ends')") == [True] * 10
+    check_shown(tab, ".round", toggle("misunderstanding"))
+
+
+def main():
+    server, wait_until_up = start_server()
+    try:
+        wait_until_up()
+        admin = signed_in("admin@example.com")
+        ann, bo = invited(admin, "ann"), invited(admin, "bo")
+        quiet = played(admin, [(ann, COPYCAT), (bo, HAWK)], 0)
+        with Browser() as browser:
+            tab = Tab(browser, "/")
+            tab.sign_in("ann")
+            for scheme in ["light", "dark"]:
+                media = {"forced-colors": "active", "prefers-color-scheme": scheme}
+                tab.send("Emulation.setEmulatedMedia", features=[{"name": name, "value": value} for name, value in media.items()])
+                check_copycat_against_hawk(tab, quiet + "/matches/0/1")
+    finally:
+        server.kill()
+        server.wait()
+
+
+main()
