@@ -85,6 +85,39 @@ def check_copycat_against_hawk(tab, address):
     check_shown(tab, ".round", toggle("misunderstanding"))
 
 
+# Any empty element that takes up room is there to be seen. These two only hold what's in them.
+MARKS = "main span:empty:not(.count, .bar), .brand span:empty"
+
+# Each class that tells a round or a move from the others, and what can have it.
+MEANINGS = {
+    "misheard": ".cell:not(.cause)",
+    "cause": ".cell.misheard",
+    "feud": ".round:not(.opens, .ends)",
+    "misunderstanding": ".round.feud",
+    "opens": ".round.feud",
+    "ends": ".round.feud",
+    "current": ".round",
+}
+
+
+def check_every_mark(tab, address):
+    look_at(tab, address)
+    check_shown(tab, MARKS, HIDE)
+    check_shown(tab, ".token", toggle("share", "grab"))
+    if each(tab, ".tape", "true"):
+        for meaning, selector in MEANINGS.items():
+            check_shown(tab, selector, toggle(meaning))
+
+
+def check_key(tab, marks, count):
+    """No item of a key looks like another."""
+    classes = each(tab, marks, "it.className")
+    assert len(classes) == count, classes
+    each(tab, marks, "it.parentNode.style.cssText = 'width: 16rem; height: 2rem'")  # so that nothing moves
+    for one in classes:
+        assert differences(tab, marks, f"it.className = {json.dumps(one)}") == [other != one for other in classes], one
+
+
 def main():
     server, wait_until_up = start_server()
     try:
@@ -92,6 +125,7 @@ def main():
         admin = signed_in("admin@example.com")
         ann, bo = invited(admin, "ann"), invited(admin, "bo")
         quiet = played(admin, [(ann, COPYCAT), (bo, HAWK)], 0)
+        editor = "/workshop/" + ann.call("strategies/mine")[0]["id"]
         with Browser() as browser:
             tab = Tab(browser, "/")
             tab.sign_in("ann")
@@ -99,6 +133,10 @@ def main():
                 media = {"forced-colors": "active", "prefers-color-scheme": scheme}
                 tab.send("Emulation.setEmulatedMedia", features=[{"name": name, "value": value} for name, value in media.items()])
                 check_copycat_against_hawk(tab, quiet + "/matches/0/1")
+                check_key(tab, ".tape + .key span", 6)
+                for address in [quiet, "/guide", editor]:
+                    check_every_mark(tab, address)
+                check_key(tab, "figure .key span", 4)
     finally:
         server.kill()
         server.wait()
