@@ -46,6 +46,7 @@
 - A feud breaks out in the round by which it has met that test. It's a misunderstanding if that round would have been in no feud, had both sides heard everything right since the previous feud. The mishearings that changed its moves up to that round are blamed, but not earlier ones that canceled out. Where either of two would have led to the same moves, the later one is.
 - A feud with nothing blamed by that rule is still a misunderstanding if, with the whole leg heard right, no feud would have been going on in or after the round in which it broke out. Its mishearings are chosen in the same way, but from the start of the leg, so one mishearing can be behind several feuds. Each is still a separate feud, with its own length.
 - A replay says who grabbed first in a feud with nothing blamed, and that it "was coming anyway". If anyone who grabbed in its first round had misheard the round just before, it says that too. Such a feud still isn't a misunderstanding.
+- In a high-contrast theme, a share is a hollow circle and a grab a solid diamond, on every screen. A misheard move has a dashed ring, or a filled one if it's blamed. A feud's rounds are boxed, in a double line if it's a misunderstanding.
 - Entering or withdrawing is refused if the player's entry has changed since their screen showed it, as from another device.
 - An entry is a copy. Editing or deleting the strategy afterwards leaves the entry as it was.
 - A tournament's screen shows a player their own entry's table at every stage, even if nobody else entered. "Copy to your workshop" adds it as a new strategy, within the 50, and opens that. The entry stays as it is.

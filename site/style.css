@@ -29,6 +29,13 @@ h3 { font-size: 1.25rem; overflow-wrap: anywhere }
 .token { display: inline-block; flex: none; width: 1em; height: 1em; vertical-align: -0.12em; print-color-adjust: exact }
 .token.share { background: var(--share); border-radius: 50%; scale: 0.9 }
 .token.grab { background: var(--grab); border-radius: 15%; rotate: 45deg; scale: 0.78 }
+
+/* A high-contrast theme takes backgrounds away, but draws borders. A share is hollow and a grab solid. */
+@media (forced-colors: active) {
+  .token.share { border: 2px solid; background: none }
+  .token.grab { border: 0.5em solid; background: CanvasText }
+}
+
 .move-label { white-space: nowrap }
 .move-label > .token { margin-inline-end: 0.35em }
 

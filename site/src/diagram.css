@@ -19,6 +19,7 @@
 .state.current .start-ring { stroke: var(--card) }
 .state.current text { fill: var(--card) }
 
-.line { width: 1.2rem; border-top: 2px solid }
+/* A high-contrast theme leaves the arrows their colors, so the key has to keep them too. */
+.line { width: 1.2rem; border-top: 2px solid; forced-color-adjust: none }
 .line.heard-grab { border-top-style: dashed }
 .start { width: 1rem; height: 1rem; border: 3px double; border-radius: 50% }

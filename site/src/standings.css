@@ -16,6 +16,7 @@
 .bar > span { position: absolute; inset-block: 0; min-width: 2px }
 .bar > .above { left: 50%; border-radius: 0 1rem 1rem 0; background: var(--primary) }
 .bar > .below { right: 50%; border-radius: 1rem 0 0 1rem; background: var(--muted-foreground) }
+@media (forced-colors: active) { .bar > :is(.above, .below) { background: CanvasText } }
 .points { display: inline-block; min-width: 4.5em }
 
 /* A phone has room for the place, the player, the points and one more. That's the season points if

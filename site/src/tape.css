@@ -26,3 +26,19 @@
 
 @media (min-width: 40rem) { .tape { grid-template-columns: repeat(20, minmax(0, 1fr)) } }
 @media (min-width: 64rem) { .tape { grid-template-columns: repeat(25, minmax(0, 1fr)); font-size: 1.1rem } }
+
+/* A high-contrast theme takes backgrounds away, so a feud is boxed, in a double line if it's a
+   misunderstanding. It would also draw every round's transparent border. */
+@media (forced-colors: active) {
+  .moves { padding-block: 0.6rem }
+  .feud .moves::before { content: ""; position: absolute; inset: 0; border-block: var(--feud-line); border-radius: inherit }
+  .opens .moves::before { border-inline-start: var(--feud-line) }
+  .ends .moves::before { border-inline-end: var(--feud-line) }
+  .band { border: var(--feud-line) }
+  .feud, .band { --feud-line: 2px solid }
+  .misunderstanding { --feud-line: 5px double }
+
+  .moves::after { inset-block: 6px; border-style: none }
+  .round:is(.current, :hover) .moves::after { border: 2px solid Highlight }
+  .cause { border-color: Highlight; background: Highlight; color: HighlightText }
+}
