@@ -145,6 +145,23 @@ test "someone else who signs in on the device sees nothing of an unsaved table"
   })
 }
 
+test "someone else who signs in over an unsaved table's screen sees nothing of it"
+    with scenarios, test_tabs {
+  play(() => {
+    (ann, _) = (joined("ann"), joined("bo"))
+    address = copy_tester(ann)
+    (tab, other) = (open_as("ann", address), open_tab(address))
+    remove_b(tab)
+    end_session(ann, :password_changed)
+    wait(5s)
+    sign_in_by_form(tab, "bo", "a-password")
+    for bos in [tab, other] {
+      expect bos.is_visible("That strategy isn't in your workshop. It may have been deleted.")
+      expect not shows_any_of_tester(bos)
+    }
+  })
+}
+
 // Where the table is when its owner signs out.
 type Whereabouts = on_this_screen | in_another_tab | in_a_closed_tab | on_its_way
 
