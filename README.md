@@ -28,9 +28,12 @@ No two accounts can come to have the same name, but that has a limit too: names 
 - Once a tournament has closed or its closing time has come, it isn't put in a season, moved or taken out. Its season can't be deleted, or change how many results count.
 - A season is only finished once it holds a tournament, and all that it holds have results. After that it takes no more tournaments, and neither it nor its saved table ever changes.
 
-Two more are proved, and not checked again.
+Three more are proved, and not checked again.
 - You can't replace or withdraw an entry other than the one that your request says you saw. It's only tested that your new entry is the strategy that you chose.
+- If your request says that you weren't warned, your entry is only withdrawn while the strategy that you entered is still in your workshop, with the same table. That the page warns you, and says truly whether it did, is only tested.
 - The server tells a tournament's screen truly whether it's open, and whether you may run it. It tells a season's screen truly whether you may run that. The lists of tournaments and seasons are only tested, including those that a host chooses from.
+
+It's only tested that closing, calling off, finishing and deleting a season are refused once their confirmation has gone out of date.
 
 **Accounts and invitations.**
 - Disabling or demoting someone removes every invitation that's on record as theirs, and frees the names that those held. It leaves other invitations and names alone, and so does enabling or promoting them. The compiler checks that no other code disables anyone or sets a role, apart from inviting.
@@ -77,8 +80,13 @@ Which mishearings are blamed, and whether any are in other matches, is only test
 
 **The size of a closing.** It's proved that no saved leg has over 200 rounds or 67 feuds, and that no feud blames over 200 mishearings. That this fits in one change is tested: src/capacity.tests saves 780 matches that are at all of those limits, and reads one back after a restart. They take about 107 MiB, and one change may write 128 MiB. That test makes no request, and a closing at those limits wouldn't fit in the 256 MiB of memory that a request may use. The costliest tables that a search has found take up to about 180 MiB, and nothing proves that none take more, or that the machine has the disk, memory or time. test/largest.py closes the largest tournament on the built server, and works out its totals again in Python. It also closes one of those costliest tables, and one whose feuds keep flaring up. Scenes show what happens when a closing on time is refused, or meets a full disk or a crash.
 
+**In a real browser.** test/sign_out.py looks for an unsaved table in all that Chromium has stored after a sign-out. test/high_contrast.py compares pictures of each mark with forced colors on, as Chromium emulates them. Both are skipped if Chromium isn't installed.
+
     stet prove --thorough
     stet test --thorough --scripts
+    slow/invitation_only.py
+
+The last of those releases a copy with joining turned off, and tries that server. It takes several minutes.
 
 ## The page's parts
 It uses Stet's look, icons, avatars, dialogs, toasts, tabs, tooltips and relative times, and extra/data_table for the standings, a season's table, the grid of matches, the practice scores and a match's sums. These were left out:
