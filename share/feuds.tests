@@ -1,8 +1,8 @@
-import random
 import ./classics { copycat, dove, forgiver, grudger, hawk, switcher, tester }
 import ./game
-import ./mishearing { Pattern, pattern_of }
-import ./strategy { Row, StateNumber, Strategy }
+import ./mishearing { Pattern }
+import ./samples { ShortGame, any_rows, avenger, many_pairs, pattern_of, table_of }
+import ./strategy { Strategy }
 
 // Each feud as its rounds and then its causes, as in "2..6 1l" for one that left began by
 // mishearing round 1.
@@ -13,15 +13,6 @@ fn feuds_of(left: Strategy, right: Strategy, pattern: Str) -> List<Text> {
     "{feud.start}..{feud.end}{causes}"
   })
 }
-
-pub fn table_of(rows: [(Move, StateNumber, StateNumber)]) -> Strategy {
-  built = rows.map(((move, after_share, after_grab)) => Row { move, after_share, after_grab })
-  Strategy { name: "Test", rows: Rows.of(built) else panic("the test's table is wrong") }
-}
-
-// Shares four times, and then always grabs.
-pub const late_hawk =
-  table_of([(:share, 1, 1), (:share, 2, 2), (:share, 3, 3), (:share, 4, 4), (:grab, 4, 4)])
 
 test "a feud is blamed on the mishearing that set it off" {
   expect feuds_of(copycat, copycat, ".l....") == ["2..6 1l"]
@@ -73,9 +64,6 @@ test "the mishearing that ended one feud isn't blamed for the next" {
 
 // ## Feuds that flare up again
 
-// It waits a round before hitting back.
-pub const avenger = table_of([(:share, 0, 1), (:share, 2, 2), (:grab, 0, 0)])
-
 test "one mishearing is blamed for every feud that it keeps setting off" {
   expect feuds_of(copycat, avenger, "..l.................")
     == ["5..7 2l", "8..10 2l", "11..13 2l", "14..16 2l", "17..19 2l"]
@@ -101,12 +89,6 @@ test "if two would have gone on feuding anyway, only mishearings since the last 
 
 // ## Any two tables
 
-// Any numbers make a table, so that generated ones are as large and tangled as players' are.
-pub fn any_rows(first: (Move, u8, u8), rest: [(Move, u8, u8)]) -> Rows {
-  rows = [first] + rest[..min(rest.size, 7)]
-  table_of(rows.map(((move, a, b)) => (move, Int(a) % rows.size, Int(b) % rows.size))).rows
-}
-
 test "only a real mishearing is blamed, and one from before the last feud only if feuding was over" (
   left: ((Move, u8, u8), List<(Move, u8, u8)>),
   right: ((Move, u8, u8), List<(Move, u8, u8)>),
@@ -130,23 +112,6 @@ test "only a real mishearing is blamed, and one from before the last feud only i
 
     calm_since = feud.end
   }
-}
-
-// Feuds seldom flare up again between generated tables, so a test of that needs many pairs.
-pub fn many_pairs(seed: u64) -> List<(Rows, Rows)> {
-  var rng = random.new(seed), tables = List<Rows>()
-  for _ in 0..40 {
-    size = 1 + rng.below(strategy.max_states)
-    var rows = List<(Move, StateNumber, StateNumber)>()
-    for _ in 0..size {
-      move = if rng.below(3) == 0 { Move.grab } else { Move.share }
-      rows.push((move, rng.below(size), rng.below(size)))
-    }
-
-    tables.push(table_of(rows).rows)
-  }
-
-  tables.chunks(2).map(two => (copy two[0], copy two[1]))
 }
 
 test "if two wouldn't have feuded with everything heard right, every feud names a mishearing" (
@@ -245,8 +210,6 @@ fn Model.feuds(self, slips: [Mishearing]) -> List<Feud> {
 
   feuds
 }
-
-pub type ShortGame = game.Game where it.rounds <= 40
 
 test "the feuds and their blame agree with a slow model" (chosen: ShortGame, seed: u64) {
   pattern = mishearing.draw(chosen, seed)

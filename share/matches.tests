@@ -1,7 +1,7 @@
 import ./classics { copycat, dove, hawk }
-import ./feuds { any_rows }
 import ./game { Game, dilemma }
-import ./mishearing { pattern_of }
+import ./mishearing
+import ./samples { any_rows, pattern_of }
 import ./strategy { Move }
 
 test "a match's score adds up both legs" {

@@ -1,8 +1,4 @@
-// Reads a pattern with a character for each round: l or r if that side mishears, b if both do, and
-// a dot if neither does.
-pub fn pattern_of(text: Str) -> Pattern {
-  text.bytes.map(c => Pair { left: c is 'l' | 'b', right: c is 'r' | 'b' })
-}
+import ./samples { pattern_of }
 
 expect swapped(pattern_of("l.rb")) == pattern_of("r.lb")
 

@@ -1,5 +1,5 @@
 import ./classics { copycat, dove, forgiver, grudger, hawk, switcher, tester }
-import ./mishearing { pattern_of }
+import ./samples { pattern_of }
 import ./strategy { Strategy }
 
 // Each side's moves, with s for a share and G for a grab.

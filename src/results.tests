@@ -1,8 +1,7 @@
 import server/scenarios { TestClient, anonymous, kill, start }
 import ../share/classics { copycat, dove, forgiver, grudger, hawk, switcher }
-import ../share/feuds { avenger }
 import ../share/game { Game, Payoffs }
-import ../share/mishearing { pattern_of }
+import ../share/samples { avenger, pattern_of }
 import ../share/strategy { Strategy }
 import ./account { joined, signed_in }
 import ./entries { enter_with }

@@ -1,7 +1,6 @@
 import ../share/classics { copycat, dove, hawk }
-import ../share/feuds { avenger }
 import ../share/game { dilemma }
-import ../share/mishearing { pattern_of }
+import ../share/samples { avenger, pattern_of }
 
 test "every entry meets every other, and is credited with its own side's score" {
   meetings = play_all([copycat.rows, hawk.rows, dove.rows], dilemma, pattern_of("...."))

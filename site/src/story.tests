@@ -1,7 +1,7 @@
 import ../../share/classics { copycat, dove, forgiver, grudger, hawk, tester }
-import ../../share/feuds { ShortGame, late_hawk, many_pairs, table_of }
 import ../../share/game { dilemma }
-import ../../share/mishearing { pattern_of }
+import ../../share/mishearing
+import ../../share/samples { ShortGame, late_hawk, many_pairs, pattern_of, table_of }
 import ../../share/strategy { Strategy }
 
 const names: Pair<Text> = Pair { left: "Ann", right: "Bo" }

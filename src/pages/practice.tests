@@ -2,8 +2,8 @@ import calls { Edit }
 import test_tabs { BrowserTab, css, wait }
 import server/scenarios
 import ../../share/classics { copycat, hawk }
-import ../../share/feuds { avenger }
 import ../../share/game { Game }
+import ../../share/samples { avenger }
 import ../account { joined, signed_in }
 import ../hosting { cup, seen_by, today_at }
 import ../main { play }

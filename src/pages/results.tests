@@ -1,13 +1,13 @@
 import test_tabs { BrowserTab, css, wait }
 import server/scenarios { TestClient, kill, start }
 import ../../share/classics { copycat, dove, forgiver, grudger, hawk, switcher, tester }
-import ../../share/feuds { avenger, late_hawk }
 import ../../share/game { Game }
+import ../../share/samples { avenger, late_hawk }
 import ../../share/strategy { Strategy }
 import ../account { joined, signed_in }
+import ../closing { due_at_ten }
 import ../entries { enter_with }
 import ../hosting { cup, seen_by, today_at }
-import ../closing { due_at_ten }
 import ../main { play, play_cramped }
 import ../results { outcome_for, played_out, quiet_cup }
 import ../state { Details }
