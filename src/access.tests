@@ -5,11 +5,11 @@ import server/scenarios { TestClient, anonymous }
 import server/two_worlds
 import ../share/classics { copycat, dove, grudger }
 import ../share/strategy { Row, Strategy, StrategyName }
-import ./account { joined, signed_in }
 import ./entries { enter_with, no_entry, seen_entry }
+import ./helpers/accounts { id_of, invited, joined, signed_in }
 import ./hosting { cup, seen_by }
 import ./main { play }
-import ./people { id_of, invited }
+import ./people
 import ./results
 import ./season_hosting { delete_season, finish_season, league, put_into, set_terms }
 import ./state { Details, Terms }

@@ -8,8 +8,8 @@ import ../share/classics { dove }
 import ../share/feuds { Feud, Mishearing }
 import ../share/game { Game, Payoffs, max_entries }
 import ../share/strategy { Strategy }
-import ./account { signed_in }
 import ./closing { most_misheard, most_rounds }
+import ./helpers/accounts { signed_in }
 import ./hosting { cup, today_at }
 import ./main { play }
 import ./results

@@ -3,15 +3,15 @@ import tasks
 import server/scenarios { TestClient, checkpoint, kill, set_disk_fault, start, stored_rows, wait }
 import ../share/classics { dove, hawk }
 import ../share/game { Game }
-import ./account { joined, signed_in }
 import ./entries { enter_with, no_entry, saved, seen_entry }
+import ./helpers/accounts { invited, joined, signed_in }
 import ./hosting { cup, seen_by, today_at }
 import ./main { play, play_cramped }
-import ./people { invited }
+import ./people
 import ./results { outcome_for, quiet_cup }
 import ./state { Details }
-import ./tournaments
 import ./strategies
+import ./tournaments
 
 // When it closed, or none until its results have been saved.
 fn closed_at(client: TestClient, id: Str) -> Moment? {

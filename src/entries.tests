@@ -1,7 +1,7 @@
 import calls { Edit }
 import server/scenarios { TestClient, wait }
 import ../share/classics { copycat, dove, hawk }
-import ./account { joined, signed_in }
+import ./helpers/accounts { joined, signed_in }
 import ./hosting { cup, seen_by, today_at }
 import ./main { play }
 import ./state { Details }

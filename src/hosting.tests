@@ -1,9 +1,9 @@
 import time
 import server/scenarios { TestClient, wait }
-import ../share/game { Game }
-import ./account { joined, signed_in }
+import ../share/game
+import ./helpers/accounts { invited, joined, signed_in }
 import ./main { play }
-import ./people { invited }
+import ./people
 
 pub const cup = Details { title: "Spring Cup", game: game.usual }
 

@@ -4,29 +4,13 @@ import test_tabs { css }
 import server/rules
 import server/saved_state
 import server/scenarios { TestClient, anonymous, checkpoint, kill, main_host, start, wait }
-import ./account { mailed_code, signed_in }
+import ./account
+import ./helpers/accounts { id_of, invited, lets_in, link_from, mailed_code, signed_in }
 import ./main { play }
-import ./people { id_of, invited }
+import ./people
 import ./reset
 import ./roles { Role }
 import ./state { database, store_options }
-
-// Returns the code in the link that's mailed.
-pub fn link_from(sender: TestClient, name: Str, role: Role = :player) -> Text {
-  since = checkpoint()
-  sender.send(Server.people.invite(name, "{name}@example.com", role))
-  mailed_code(name, since)
-}
-
-// Uses a link, and returns whether it worked.
-pub fn lets_in(link: Str) -> Bool {
-  anonymous().send(Server.reset.set_password(link, "a-password")) catch e {
-    expect e.kind is :invalid
-    return false
-  }
-
-  true
-}
 
 test "an admin who is removed can't come back by their own invitation" with scenarios {
   play(() => {

@@ -9,12 +9,12 @@ import server/scenarios { Call, TestClient, anonymous, checkpoint, kill, main_ho
 import server/store
 import ../share/classics { dove, hawk }
 import ../share/joining { anyone_may_join }
-import ./account { joined, mailed_code, signed_in }
+import ./account
 import ./entries { enter_with }
+import ./helpers/accounts { id_of, invited, joined, lets_in, link_from, mailed_code, signed_in }
 import ./hosting { seen_by }
-import ./invitations { lets_in, link_from }
 import ./main { play }
-import ./people { id_of, invited }
+import ./people
 import ./results { outcome_for, quiet_cup }
 
 const taken = "Someone in the club already has that name."

@@ -1,24 +1,11 @@
 import tasks
-import test_tabs { css, open_tab }
-import server/scenarios { TestClient, anonymous, checkpoint, stored_rows }
-import ./account { joined, mailed_code, signed_in }
+import test_tabs { css }
+import server/scenarios { anonymous, checkpoint, stored_rows }
+import ./account
+import ./helpers/accounts { id_of, invited, joined, mailed_code, signed_in }
 import ./main { play }
 import ./people
 import ./reset
-import ./roles { Role }
-
-// Returns someone whom the admin has invited, and their account's id.
-pub fn invited(name: Str, role: Role = :player) -> (TestClient, Text) {
-  (admin, since) = (signed_in("admin"), checkpoint())
-  admin.send(Server.people.invite(name, "{name}@example.com", role))
-  anonymous().send(Server.reset.set_password(mailed_code(name, since), "a-password"))
-  (signed_in(name), id_of(admin, name))
-}
-
-pub fn id_of(staff: TestClient, name: Str) -> Text {
-  everyone = staff.send(Server.people.list())
-  copy (everyone.first_where(it => it.email == "{name}@example.com") else panic("not listed")).id
-}
 
 test "an admin invites someone as a host, demotes them, and disables them"
     with scenarios, test_tabs {

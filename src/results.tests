@@ -3,8 +3,8 @@ import ../share/classics { copycat, dove, forgiver, grudger, hawk, switcher }
 import ../share/game { Game, Payoffs }
 import ../share/samples { avenger, pattern_of }
 import ../share/strategy { Strategy }
-import ./account { joined, signed_in }
 import ./entries { enter_with }
+import ./helpers/accounts { joined, signed_in }
 import ./hosting { cup, seen_by }
 import ./main { play }
 import ./state { Details }

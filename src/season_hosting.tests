@@ -1,15 +1,16 @@
 import tasks
 import server/scenarios { TestClient, anonymous, kill, start, wait }
 import ../share/classics { dove, hawk }
-import ./account { joined, signed_in }
+import ./account
 import ./closing { due_at_ten }
 import ./entries { enter_with }
+import ./helpers/accounts { id_of, invited, joined, signed_in }
 import ./hosting { cup, seen_by, today_at }
 import ./main { play, play_cramped }
-import ./people { id_of, invited }
+import ./people
+import ./results
 import ./season_table { club, table_for }
 import ./tournaments
-import ./results
 
 pub const league = Terms { title: "League", counted: 2 }
 

@@ -4,12 +4,13 @@ import server/scenarios { TestClient, anonymous, kill, start, wait }
 import ../share/classics { copycat, dove, grudger, hawk }
 import ../share/game { Payoffs }
 import ../share/strategy { Strategy }
-import ./account { joined, signed_in }
+import ./account
 import ./closing { due_at_ten }
 import ./entries { enter_with }
+import ./helpers/accounts { id_of, invited, joined, signed_in }
 import ./hosting { seen_by, today_at }
 import ./main { play, play_cramped }
-import ./people { id_of, invited }
+import ./people
 import ./results { outcome_for, quiet_cup }
 import ./season_hosting { finish_season, league, put_into }
 import ./state { Details, Terms, Title }

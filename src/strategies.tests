@@ -1,6 +1,6 @@
 import server/scenarios { anonymous, kill, start }
 import ../share/classics { dove, hawk }
-import ./account { joined, signed_in }
+import ./helpers/accounts { joined, signed_in }
 import ./main { play }
 
 test "a strategy is listed only for its owner" with scenarios {

@@ -1,8 +1,8 @@
 import test_tabs { css, wait }
 import server/scenarios
 import ../../share/classics { copycat, dove, hawk }
-import ../account { joined, signed_in }
 import ../entries { enter_with }
+import ../helpers/accounts { joined, signed_in }
 import ../hosting { cup, seen_by }
 import ../main { play }
 import ../strategies

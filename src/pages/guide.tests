@@ -1,6 +1,6 @@
 import test_tabs { css, open_tab }
 import server/scenarios
-import ../account { joined }
+import ../helpers/accounts { joined }
 import ../main { play }
 
 test "the guide's examples show what it says, to visitors and players" with scenarios, test_tabs {

@@ -2,11 +2,10 @@ import test_tabs { css, open_blank_tab, wait }
 import server/scenarios
 import ../../share/classics { dove }
 import ../../share/game { Game, Payoffs }
-import ../account { joined, sign_in_by_form, signed_in }
 import ../entries { enter_with }
+import ../helpers/accounts { invited, joined, sign_in_by_form, signed_in }
 import ../hosting { cup, today_at }
 import ../main { play }
-import ../people { invited }
 import ../tournaments { Details }
 
 test "a host fills in a tournament, and players see the same game" with scenarios, test_tabs {

@@ -5,11 +5,10 @@ import server/scenarios { TestClient }
 import ../../share/classics { copycat, dove, hawk }
 import ../../share/game { Game }
 import ../../share/strategy { Row, Strategy }
-import ../account { joined, signed_in }
 import ../entries { enter_with }
-import ../hosting { seen_by, today_at }
+import ../helpers/accounts { invited, joined, signed_in }
+import ../hosting { today_at }
 import ../main { play, play_cramped }
-import ../people { invited }
 import ../results { quiet_cup }
 import ../state { Details }
 import ../strategies

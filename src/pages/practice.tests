@@ -4,7 +4,7 @@ import server/scenarios
 import ../../share/classics { copycat, hawk }
 import ../../share/game { Game }
 import ../../share/samples { avenger }
-import ../account { joined, signed_in }
+import ../helpers/accounts { joined, signed_in }
 import ../hosting { cup, seen_by, today_at }
 import ../main { play }
 import ../results { quiet_cup }

@@ -4,9 +4,9 @@ import ../../share/classics { copycat, dove, forgiver, grudger, hawk, switcher, 
 import ../../share/game { Game }
 import ../../share/samples { avenger, late_hawk }
 import ../../share/strategy { Strategy }
-import ../account { joined, signed_in }
 import ../closing { due_at_ten }
 import ../entries { enter_with }
+import ../helpers/accounts { joined, signed_in }
 import ../hosting { cup, seen_by, today_at }
 import ../main { play, play_cramped }
 import ../results { outcome_for, played_out, quiet_cup }

@@ -1,12 +1,10 @@
 import test_tabs { css, wait }
 import server/scenarios
-import ../account { joined, signed_in }
+import ../helpers/accounts { invited, joined, signed_in }
 import ../hosting { cup }
 import ../main { play }
-import ../people { invited }
 import ../season_hosting { finish_season, league, put_into }
 import ../season_table { club }
-import ../seasons
 import ../state { Details }
 
 const counted = "How many of each player's best results count"

@@ -3,9 +3,10 @@ import test_tabs { BrowserTab, css, open_tab, wait }
 import server/scenarios
 import ../../share/classics { dove, hawk }
 import ../../share/strategy { Strategy, StrategyName }
-import ../account { joined, signed_in }
+import ../account
 import ../closing { due_at_ten }
 import ../entries { enter_with }
+import ../helpers/accounts { joined, signed_in }
 import ../hosting { today_at }
 import ../main { play, play_cramped }
 import ../results { quiet_cup }

@@ -2,9 +2,10 @@
 import test_tabs { BrowserTab, css, open_blank_tab, open_tab, wait }
 import server/scenarios { TestClient, checkpoint }
 import ../../share/classics { tester }
-import ../account { joined, mailed_code, sign_in_by_form, signed_in }
+import ../account
+import ../helpers/accounts { id_of, joined, mailed_code, sign_in_by_form, signed_in }
 import ../main { play }
-import ../people { id_of }
+import ../people
 import ../reset
 import ../strategies
 

@@ -2,7 +2,7 @@ import test_tabs { BrowserTab, css, wait }
 import server/scenarios
 import ../../share/classics { copycat, forgiver, tester }
 import ../../share/strategy { Row }
-import ../account { joined, sign_in_by_form }
+import ../helpers/accounts { joined, sign_in_by_form }
 import ../main { play }
 import ../strategies
 
