@@ -5,9 +5,13 @@ import server/scenarios { TestClient, anonymous }
 import server/two_worlds
 import ../share/classics { copycat, dove, grudger }
 import ../share/strategy { Row, Strategy, StrategyName }
-import ./entries { enter_with, no_entry, seen_entry }
+import ./entries
 import ./helpers/accounts { id_of, invited, joined, signed_in }
-import ./hosting { cup, seen_by }
+import ./helpers/tournament_steps {
+  call_off_tournament, close_tournament, cup, enter_with, hosted, no_entry, played_out,
+  withdraw_entry,
+}
+import ./hosting
 import ./main { play }
 import ./people
 import ./results
@@ -40,9 +44,7 @@ fn try_seasons(host: TestClient, player: TestClient, id: Str) {
   delete_season(host, host.send(Server.season_hosting.start(league)))
 
   past_season = host.send(Server.season_hosting.start(league))
-  played = host.send(Server.hosting.start(cup, season_id: past_season))
-  for entrant in [copy host, copy player] { enter_with(entrant, played, dove) }
-  host.send(Server.hosting.close(seen_by(host, played)))
+  _ = played_out(host, cup, [(host, dove), (player, dove)], season_id: past_season)
   finish_season(host, past_season)
 }
 
@@ -53,9 +55,8 @@ test "only a host can tell what a player's email address is" with scenarios {
   set_time_limit(5m)
   two_worlds.run(play, worlds => {
     (admin, (bo, _)) = (signed_in("admin"), invited("bo"))
-    id = admin.send(Server.hosting.start(cup))
-    for player in [copy admin, copy bo] { enter_with(player, id, dove) }
-    bo.send(Server.entries.withdraw(id, seen_entry(bo, id)))
+    id = hosted(admin, cup, [(admin, dove), (bo, dove)])
+    withdraw_entry(bo, id)
     enter_with(bo, id, dove)
     try_seasons(admin, bo, id)
     _ = worlds.secretly_either(
@@ -79,7 +80,7 @@ fn enter_either(
   rivals: List<TestClient> = [hal, admin, bo]
   for rival in rivals {
     enter_with(rival, id, copycat)
-    rival.send(Server.entries.withdraw(id, seen_entry(rival, id)))
+    withdraw_entry(rival, id)
     enter_with(rival, id, copycat)
   }
 
@@ -124,7 +125,7 @@ test "after closing, others see how an entry played but not its table" with scen
 
   two_worlds.run(play, worlds => {
     (rivals, id) = enter_either(edit worlds, dove, disguised)
-    rivals[0].send(Server.hosting.close(seen_by(rivals[0], id)))
+    close_tournament(rivals[0], id)
     for rival in rivals {
       for high in 0..4 {
         for low in 0..high { _ = rival.send(Server.results.replay(id, low, high)) }
@@ -166,9 +167,9 @@ fn set_up_users(name: Str) -> Customer {
   id = admin.send(Server.hosting.start(cup))
   welcoming = Edit.of(cup, Details { ..cup, blurb: "Welcome!" })
   _ = admin.send(Server.hosting.update(id, welcoming))
-  admin.send(Server.hosting.call_off(seen_by(admin, admin.send(Server.hosting.start(cup)))))
+  call_off_tournament(admin, admin.send(Server.hosting.start(cup)))
   enter_with(user, id, secret)
-  user.send(Server.entries.withdraw(id, seen_entry(user, id)))
+  withdraw_entry(user, id)
   for player in [copy user, copy leaver] { enter_with(player, id, secret) }
 
   admin.send(Server.people.set_role(guest_id, :host))
@@ -184,9 +185,7 @@ fn set_up_users(name: Str) -> Customer {
 
   // The search can only replay this closing if both entrants are people whom it sends requests as.
   past_season = admin.send(Server.season_hosting.start(league))
-  finished = admin.send(Server.hosting.start(cup, season_id: past_season))
-  for player in [copy user, copy admin] { enter_with(player, finished, dove) }
-  admin.send(Server.hosting.close(seen_by(admin, finished)))
+  _ = played_out(admin, cup, [(user, dove), (admin, dove)], season_id: past_season)
   finish_season(admin, past_season)
   admin.send(Server.people.withdraw(gone_id))
 

@@ -10,7 +10,9 @@ import ../share/game { Game, Payoffs, max_entries }
 import ../share/strategy { Strategy }
 import ./closing { most_misheard, most_rounds }
 import ./helpers/accounts { signed_in }
-import ./hosting { cup, today_at }
+import ./helpers/timing { today_at }
+import ./helpers/tournament_steps { cup }
+import ./hosting
 import ./main { play }
 import ./results
 import ./state { Details, Entry, State, database, store_options }

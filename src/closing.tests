@@ -2,13 +2,17 @@ import calls { Edit, Seen }
 import tasks
 import server/scenarios { TestClient, checkpoint, kill, set_disk_fault, start, stored_rows, wait }
 import ../share/classics { dove, hawk }
-import ../share/game { Game }
-import ./entries { enter_with, no_entry, saved, seen_entry }
+import ./entries
 import ./helpers/accounts { invited, joined, signed_in }
-import ./hosting { cup, seen_by, today_at }
+import ./helpers/timing { today_at }
+import ./helpers/tournament_steps {
+  call_off_tournament, close_tournament, cup, due_at_ten, enter_with, hosted, no_entry, outcome_for,
+  quiet_cup, saved, seen_by, withdraw_entry,
+}
+import ./hosting
 import ./main { play, play_cramped }
 import ./people
-import ./results { outcome_for, quiet_cup }
+import ./results
 import ./state { Details }
 import ./strategies
 import ./tournaments
@@ -23,22 +27,20 @@ test "its host closes a tournament once it has two entries, and that's final" wi
     (hal, ann) = (invited("hal", :host).0, joined("ann"))
     id = hal.send(Server.hosting.start(cup))
     enter_with(ann, id, dove)
-    expect hal.send(Server.hosting.close(seen_by(hal, id))) fails e
-      and e.message == "It takes two entries to play."
+    expect close_tournament(hal, id) fails e and e.message == "It takes two entries to play."
 
     enter_with(hal, id, hawk)
     for outsider in [copy ann, invited("ivy", :host).0] {
-      expect outsider.send(Server.hosting.close(seen_by(hal, id))) fails e and e.kind is :forbidden
+      expect close_tournament(outsider, id) fails e and e.kind is :forbidden
     }
 
-    hal.send(Server.hosting.close(seen_by(hal, id)))
+    close_tournament(hal, id)
     expect closed_at(ann, id) is not none and ann.send(Server.tournaments.open()).is_empty()
     too_late = "This tournament has already closed."
-    expect hal.send(Server.hosting.close(seen_by(hal, id))) fails e and e.message == too_late
-    expect hal.send(Server.hosting.call_off(seen_by(hal, id))) fails e and e.message == too_late
+    expect close_tournament(hal, id) fails e and e.message == too_late
+    expect call_off_tournament(hal, id) fails e and e.message == too_late
     expect enter_with(ann, id, hawk) fails e and e.message.contains("locked")
-    expect ann.send(Server.entries.withdraw(id, seen_entry(ann, id))) fails e
-      and e.message.contains("locked")
+    expect withdraw_entry(ann, id) fails e and e.message.contains("locked")
   })
 }
 
@@ -88,15 +90,6 @@ test "a disabled player's entry stays, and plays" with scenarios {
 
 // ## When a closing can't be saved
 
-// Ann's Dove and Bo's Hawk are in a tournament that closes at 10:00. Returns its id.
-pub fn due_at_ten(admin: TestClient, ann: TestClient, bo: TestClient) -> Text {
-  long = Game { ..cup.game, rounds: 200 }
-  id = admin.send(Server.hosting.start(Details { ..cup, game: long, closes_at: today_at("10:00") }))
-  enter_with(ann, id, dove)
-  enter_with(bo, id, hawk)
-  id
-}
-
 fn totals(client: TestClient, id: Str) -> List<(Text, Int)> {
   outcome_for(client, id).standings.map(it => (copy it.contestant.player, it.points))
 }
@@ -127,16 +120,15 @@ test "a closing on time that's refused leaves the entries locked, and is tried u
     entry = Seen.of(ann.send(Server.entries.mine(id)))
     expect ann.send(Server.entries.enter(id, Seen.of(details.game), replacement, entry)) fails e
       and e.message == locked
-    expect ann.send(Server.entries.withdraw(id, seen_entry(ann, id))) fails e
-      and e.message == locked
+    expect withdraw_entry(ann, id) fails e and e.message == locked
     too_late = "This tournament has already closed."
     expect admin.send(Server.hosting.update(id, Edit.of(details, Details {
       ..details,
       closes_at: none,
     }))) fails e and e.message == too_late
 
-    expect admin.send(Server.hosting.close(seen_by(admin, id))) fails e and e.message == too_late
-    expect admin.send(Server.hosting.call_off(seen_by(admin, id))) fails e and e.message == too_late
+    expect close_tournament(admin, id) fails e and e.message == too_late
+    expect call_off_tournament(admin, id) fails e and e.message == too_late
 
     kill()
     start([])
@@ -180,9 +172,7 @@ test "whatever fails during a closing on time, it ends up saved whole" with scen
 test "an entry that's replaced as the host closes either plays or is refused" with scenarios {
   simulate(only: [], () => play(() => {
     (admin, ann) = (signed_in("admin"), joined("ann"))
-    id = admin.send(Server.hosting.start(cup))
-    enter_with(admin, id, dove)
-    enter_with(ann, id, dove)
+    id = hosted(admin, cup, [(admin, dove), (ann, dove)])
     entry = Seen.of(ann.send(Server.entries.mine(id)))
     calls_at_once = [
       ann.new_call(Server.entries.enter(id, Seen.of(cup.game), saved(ann, hawk), entry)),
@@ -236,7 +226,7 @@ test "of two who want the last place, one gets it, and all 40 then play" with sc
     expect replies.count(reply => reply.contains("This tournament is full.")) == 1
 
     enter_with(players[2], id, hawk)  // Replacing an entry takes no more room.
-    admin.send(Server.hosting.close(seen_by(admin, id)))
+    close_tournament(admin, id)
     expect outcome_for(admin, id).standings.map(it => it.points)
       == [39 * 100] + List.filled(39, 38 * 60)
   })

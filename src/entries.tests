@@ -1,28 +1,15 @@
 import calls { Edit }
-import server/scenarios { TestClient, wait }
+import server/scenarios { wait }
 import ../share/classics { copycat, dove, hawk }
 import ./helpers/accounts { joined, signed_in }
-import ./hosting { cup, seen_by, today_at }
+import ./helpers/timing { today_at }
+import ./helpers/tournament_steps {
+  call_off_tournament, cup, enter_with, no_entry, saved, seen_by, seen_entry, withdraw_entry,
+}
+import ./hosting
 import ./main { play }
 import ./state { Details }
 import ./tournaments
-
-pub fn saved(player: TestClient, strategy: Strategy) -> Seen<SavedStrategy> {
-  Seen.of(SavedStrategy { id: player.send(Server.strategies.add(strategy)), strategy })
-}
-
-// Saves a strategy and enters it, as someone whose screen is up to date.
-pub fn enter_with(player: TestClient, id: Str, strategy: Strategy) {
-  shown = player.send(Server.tournaments.one(id)).listing.details.game
-  entry = Seen.of(player.send(Server.entries.mine(id)))
-  player.send(Server.entries.enter(id, Seen.of(shown), saved(player, strategy), entry))
-}
-
-pub fn no_entry() -> Seen<OwnEntry?> { Seen.of(none) }
-
-pub fn seen_entry(player: TestClient, id: Str) -> Seen<OwnEntry> {
-  Seen.of(player.send(Server.entries.mine(id)) else panic("they haven't entered"))
-}
 
 fn noisier() -> Edit<Details> {
   Edit.of(cup, Details { ..cup, game: Game { ..cup.game, percent_misheard: 20 } })
@@ -42,7 +29,7 @@ test "a player has one entry, which they can replace and withdraw" with scenario
 
     expect ann.send(Server.entries.withdraw(id, first)) fails e
       and e.message.contains("changed since you saw it")
-    ann.send(Server.entries.withdraw(id, seen_entry(ann, id)))
+    withdraw_entry(ann, id)
     expect ann.send(Server.entries.entrants(id)) == [Entrant { name: "bo", is_me: false }]
     expect ann.send(Server.entries.withdraw(id, seen_entry(bo, id))) fails e
       and e.kind is :not_found
@@ -71,7 +58,7 @@ test "nobody ends up in a game other than the one that they saw" with scenarios 
     expect admin.send(Server.hosting.update(id, noisier())) fails e
       and e.message.contains("has entered")
 
-    ann.send(Server.entries.withdraw(id, seen_entry(ann, id)))
+    withdraw_entry(ann, id)
     _ = admin.send(Server.hosting.update(id, noisier()))
     expect ann.send(
       Server.entries.enter(id, Seen.of(cup.game), saved(ann, dove), no_entry())
@@ -89,8 +76,7 @@ test "entries lock when the closing time comes" with scenarios {
     locked = "This tournament has closed, so its entries are locked."
     expect enter_with(ann, id, hawk) fails e and e.message == locked
     expect enter_with(bo, id, hawk) fails e and e.message == locked
-    expect ann.send(Server.entries.withdraw(id, seen_entry(ann, id))) fails e
-      and e.message == locked
+    expect withdraw_entry(ann, id) fails e and e.message == locked
   })
 }
 
@@ -104,7 +90,7 @@ test "calling a tournament off removes just its own entries" with scenarios {
     expect admin.send(Server.hosting.call_off(while_empty)) fails e
       and e.message.contains("changed since you saw it")
 
-    admin.send(Server.hosting.call_off(seen_by(admin, id)))
+    call_off_tournament(admin, id)
     expect ann.send(Server.entries.mine(id)) is none
     expect ann.send(Server.entries.mine(other))?.strategy == hawk
     expect ann.send(Server.strategies.mine()).size == 2

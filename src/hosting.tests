@@ -1,21 +1,9 @@
-import time
-import server/scenarios { TestClient, wait }
-import ../share/game
+import server/scenarios { wait }
 import ./helpers/accounts { invited, joined, signed_in }
+import ./helpers/timing { today_at }
+import ./helpers/tournament_steps { call_off_tournament, cup }
 import ./main { play }
 import ./people
-
-pub const cup = Details { title: "Spring Cup", game: game.usual }
-
-// A scene starts just after 09:00 on this day.
-pub fn today_at(clock: Str) -> Moment {
-  time.parse("2027-03-01T{clock}:00Z") else panic("that isn't a time")
-}
-
-// The tournament as its page would show it now.
-pub fn seen_by(client: TestClient, id: Str) -> Seen<Listing> {
-  Seen.of(client.send(Server.tournaments.one(id)).listing)
-}
 
 fn renaming() -> Edit<Details> { Edit.of(cup, Details { ..cup, title: "Summer Cup" }) }
 
@@ -32,7 +20,7 @@ test "a host starts a tournament, changes it and calls it off" with scenarios {
       details: cup,
     }))) fails e and e.message.contains("changed since you saw it")
 
-    hal.send(Server.hosting.call_off(seen_by(hal, id)))
+    call_off_tournament(hal, id)
     expect ann.send(Server.tournaments.open()).is_empty()
     expect ann.send(Server.tournaments.one(id)) fails e and e.kind is :not_found
   })
@@ -50,12 +38,11 @@ test "only its host or an admin is offered a tournament's controls, or can use t
     for outsider in [ann, invited("ivy", :host).0, hal] {
       expect not outsider.send(Server.tournaments.one(id)).may_run
       expect outsider.send(Server.hosting.update(id, renaming())) fails e and e.kind is :forbidden
-      expect outsider.send(Server.hosting.call_off(seen_by(outsider, id))) fails e
-        and e.kind is :forbidden
+      expect call_off_tournament(outsider, id) fails e and e.kind is :forbidden
     }
 
     expect admin.send(Server.tournaments.one(id)).may_run
-    admin.send(Server.hosting.call_off(seen_by(admin, id)))
+    call_off_tournament(admin, id)
   })
 }
 
@@ -70,7 +57,7 @@ test "a closing time can't be in the past, or be moved once it has come" with sc
     wait(1h)
     expect admin.send(Server.hosting.update(id, Edit.of(timed, cup))) fails e
       and e.message == "This tournament has already closed."
-    expect admin.send(Server.hosting.call_off(seen_by(admin, id))) fails e
+    expect call_off_tournament(admin, id) fails e
       and e.message == "This tournament has already closed."
   })
 }

@@ -10,12 +10,10 @@ import server/store
 import ../share/classics { dove, hawk }
 import ../share/joining { anyone_may_join }
 import ./account
-import ./entries { enter_with }
 import ./helpers/accounts { id_of, invited, joined, lets_in, link_from, mailed_code, signed_in }
-import ./hosting { seen_by }
+import ./helpers/tournament_steps { outcome_for, played_out, quiet_cup }
 import ./main { play }
 import ./people
-import ./results { outcome_for, quiet_cup }
 
 const taken = "Someone in the club already has that name."
 
@@ -235,10 +233,7 @@ test "two who already share a name keep it and play, until one renames" with sce
   play(() => {
     start_on_earlier_data()
     (admin, ann, bo) = (signed_in("admin"), signed_in("ann"), signed_in("bo"))
-    id = admin.send(Server.hosting.start(quiet_cup))
-    enter_with(ann, id, hawk)
-    enter_with(bo, id, dove)
-    admin.send(Server.hosting.close(seen_by(admin, id)))
+    id = played_out(admin, quiet_cup, [(ann, hawk), (bo, dove)])
     expect outcome_for(admin, id).standings.map(it => it.contestant.player) == ["sam", "sam"]
 
     expect renames(ann, "Sam") and renames(bo, "Sam B") and not renames(bo, "sam")

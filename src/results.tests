@@ -1,39 +1,17 @@
-import server/scenarios { TestClient, anonymous, kill, start }
+import server/scenarios { anonymous, kill, start }
 import ../share/classics { copycat, dove, forgiver, grudger, hawk, switcher }
 import ../share/game { Game, Payoffs }
 import ../share/samples { avenger, pattern_of }
-import ../share/strategy { Strategy }
-import ./entries { enter_with }
 import ./helpers/accounts { joined, signed_in }
-import ./hosting { cup, seen_by }
+import ./helpers/tournament_steps { cup, outcome_for, played_by, played_out, quiet_cup }
+import ./hosting
 import ./main { play }
 import ./state { Details }
-
-// Nothing is misheard in this, so its scores are easy to work out by hand.
-pub const quiet_cup = Details { ..cup, game: Game { ..cup.game, rounds: 10, percent_misheard: 0 } }
-
-// Has these people join and enter, and closes the tournament. Returns its id and their clients.
-pub fn played_out(details: Details, field: [(Str, Strategy)]) -> (Text, List<TestClient>) {
-  admin = signed_in("admin")
-  id = admin.send(Server.hosting.start(details))
-  players = field.map(((name, strategy)) => {
-    player = joined(name)
-    enter_with(player, id, strategy)
-    player
-  })
-
-  admin.send(Server.hosting.close(seen_by(admin, id)))
-  (id, players)
-}
-
-pub fn outcome_for(client: TestClient, id: Str) -> Outcome {
-  client.send(Server.results.outcome(id)) else panic("it hasn't closed")
-}
 
 test "the standings add up each player's matches, and last through a crash" with scenarios {
   play(() => {
     (id, players) =
-      played_out(quiet_cup, [("ann", copycat), ("bo", hawk), ("cy", dove), ("di", grudger)])
+      played_by(quiet_cup, [("ann", copycat), ("bo", hawk), ("cy", dove), ("di", grudger)])
     kill()
     start([])
 
@@ -63,7 +41,7 @@ test "every replay has the same mishearings from both sides, and adds up to its 
   play(() => {
     payoffs = Payoffs { both_share: 7, both_grab: 2, grabber: 13, sharer: 1 }
     noisy = Details { ..cup, game: Game { payoffs, rounds: 30, percent_misheard: 10 } }
-    (id, players) = played_out(noisy, [("ann", copycat), ("bo", switcher), ("cy", forgiver)])
+    (id, players) = played_by(noisy, [("ann", copycat), ("bo", switcher), ("cy", forgiver)])
     shown = outcome_for(players[0], id)
     for standing in shown.standings {
       me = standing.contestant.number
@@ -98,7 +76,7 @@ test "every replay has the same mishearings from both sides, and adds up to its 
 test "there are no results before closing, for a match that wasn't played, or for a visitor"
     with scenarios {
   play(() => {
-    (id, players) = played_out(quiet_cup, [("ann", dove), ("bo", hawk)])
+    (id, players) = played_by(quiet_cup, [("ann", dove), ("bo", hawk)])
     for (one, other) in [(0, 0), (0, 2), (-1, 1)] {
       expect players[0].send(Server.results.replay(id, one, other)) fails e
         and e.message == "There's no such match."
@@ -115,13 +93,7 @@ test "there are no results before closing, for a match that wasn't played, or fo
 test "each tournament draws its own pattern, and the finished ones come in pages" with scenarios {
   play(() => {
     (admin, ann) = (signed_in("admin"), joined("ann"))
-    ids = List.filled_by(11, _ => admin.send(Server.hosting.start(cup)))
-    for id in ids {
-      enter_with(ann, id, dove)
-      enter_with(admin, id, dove)
-      admin.send(Server.hosting.close(seen_by(admin, id)))
-    }
-
+    ids = List.filled_by(11, _ => played_out(admin, cup, [(ann, dove), (admin, dove)]))
     expect Set.of(ids.map(id => outcome_for(ann, id).pattern)).size == 11
     first = ann.send(Server.results.finished(none))
     second = ann.send(Server.results.finished(first.next))

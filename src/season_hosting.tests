@@ -2,10 +2,10 @@ import tasks
 import server/scenarios { TestClient, anonymous, kill, start, wait }
 import ../share/classics { dove, hawk }
 import ./account
-import ./closing { due_at_ten }
-import ./entries { enter_with }
 import ./helpers/accounts { id_of, invited, joined, signed_in }
-import ./hosting { cup, seen_by, today_at }
+import ./helpers/timing { today_at }
+import ./helpers/tournament_steps { call_off_tournament, cup, due_at_ten, hosted, played_out }
+import ./hosting
 import ./main { play, play_cramped }
 import ./people
 import ./results
@@ -100,8 +100,7 @@ test "an open tournament is put in, moved, taken out and left by a deleted seaso
     with scenarios {
   play(() => {
     (hal, ann) = (invited("hal", :host).0, joined("ann"))
-    id = hal.send(Server.hosting.start(cup))
-    for player in [copy ann, joined("bo")] { enter_with(player, id, dove) }
+    id = hosted(hal, cup, [(ann, dove), (joined("bo"), dove)])
     (first, second) = (new_season(hal), new_season(hal))
     other = hal.send(Server.hosting.start(cup, season_id: second))
     set_terms(hal, first, Terms { ..league, counted: 3 })
@@ -120,7 +119,7 @@ test "an open tournament is put in, moved, taken out and left by a deleted seaso
     expect season_seen_by(ann, second).value.tournament_ids == [id, other]
     expect hal.send(Server.season_hosting.take_out(third, id)) fails e and e.kind is :invalid
     hal.send(Server.season_hosting.take_out(second, id))
-    hal.send(Server.hosting.call_off(seen_by(hal, other)))
+    call_off_tournament(hal, other)
     expect season_seen_by(ann, second).value.tournament_ids.is_empty()
 
     shown = ann.send(Server.tournaments.one(id))
@@ -161,9 +160,7 @@ test "from a tournament's closing time, its season and the number that count are
 test "a tournament that closed in no season can't be put in one" with scenarios {
   play(() => {
     admin = signed_in("admin")
-    id = admin.send(Server.hosting.start(cup))
-    for player in [copy admin, joined("ann")] { enter_with(player, id, hawk) }
-    admin.send(Server.hosting.close(seen_by(admin, id)))
+    id = played_out(admin, cup, [(admin, hawk), (joined("ann"), hawk)])
     expect put_into(admin, new_season(admin), id) fails e
       and e.message == "This tournament has already closed."
   })
@@ -187,7 +184,7 @@ test "it takes someone who runs both to put a tournament in a season, or take it
     expect put_into(ida, hers, her_cup) fails e and e.kind is :forbidden
 
     // What's hers is still hers to be rid of.
-    ida.send(Server.hosting.call_off(seen_by(ida, her_cup)))
+    call_off_tournament(ida, her_cup)
     delete_season(ida, hers)
     expect season_seen_by(hal, his).value.tournament_ids.is_empty()
     expect hal.send(Server.tournaments.open()).map(it => it.season) == [none]
@@ -226,7 +223,7 @@ test "a season finishes once its tournaments are played, and that's final" with 
     expect finish_season(hal, id) fails e
       and e.message == "The season can't finish yet, since Three is still open."
 
-    hal.send(Server.hosting.call_off(seen_by(hal, three)))
+    call_off_tournament(hal, three)
     finish_season(each(hal, admin), id)
     spare = hal.send(Server.hosting.start(cup))
     too_late = "That season has already finished."
@@ -269,7 +266,7 @@ test "a season that gave no points finishes once all of its results are in, and 
     expect finish_season(hal, id) fails e
       and e.message == "The season can't finish yet, since Spring Cup is still open."
 
-    hal.send(Server.hosting.call_off(seen_by(hal, second)))
+    call_off_tournament(hal, second)
     finish_season(hal, id)
     kill()
     start([])
@@ -302,10 +299,8 @@ test "if a season is finished as a tournament is put in, just one of those happe
   simulate(only: [], () => play(() => {
     (admin, ann) = (signed_in("admin"), joined("ann"))
     id = new_season(admin)
-    (played, spare) =
-      (admin.send(Server.hosting.start(cup, season_id: id)), admin.send(Server.hosting.start(cup)))
-    for player in [copy admin, ann] { enter_with(player, played, dove) }
-    admin.send(Server.hosting.close(seen_by(admin, played)))
+    _ = played_out(admin, cup, [(admin, dove), (ann, dove)], season_id: id)
+    spare = admin.send(Server.hosting.start(cup))
     calls_at_once = [
       admin.new_call(Server.season_hosting.finish(season_seen_by(admin, id))),
       admin.new_call(Server.season_hosting.put_in(id, spare, Seen.of(none))),

@@ -5,13 +5,14 @@ import ../share/classics { copycat, dove, grudger, hawk }
 import ../share/game { Payoffs }
 import ../share/strategy { Strategy }
 import ./account
-import ./closing { due_at_ten }
-import ./entries { enter_with }
 import ./helpers/accounts { id_of, invited, joined, signed_in }
-import ./hosting { seen_by, today_at }
+import ./helpers/timing { today_at }
+import ./helpers/tournament_steps {
+  close_tournament, due_at_ten, enter_with, hosted, outcome_for, played_out, quiet_cup, seen_by,
+}
+import ./hosting
 import ./main { play, play_cramped }
 import ./people
-import ./results { outcome_for, quiet_cup }
 import ./season_hosting { finish_season, league, put_into }
 import ./state { Details, Terms, Title }
 import ./strategies
@@ -52,7 +53,7 @@ pub fn Club.open(self, night: Night, season_id: Text?, details: Details = quiet_
   id
 }
 
-pub fn Club.close(self, id: Str) { @hal.send(Server.hosting.close(seen_by(@hal, id))) }
+pub fn Club.close(self, id: Str) { close_tournament(@hal, id) }
 
 pub fn Club.play(self, night: Night, season_id: Text?) -> Text {
   id = @open(night, season_id)
@@ -124,10 +125,7 @@ test "large payoffs, a lone entry and a tournament in no season make no differen
 
     timed = Details { ..quiet_cup, closes_at: today_at("10:00") }
     enter_with(people.di, people.hal.send(Server.hosting.start(timed, season_id: id)), dove)
-    elsewhere = people.hal.send(Server.hosting.start(quiet_cup))
-    enter_with(people.ann, elsewhere, hawk)
-    enter_with(people.di, elsewhere, dove)
-    people.close(elsewhere)
+    _ = played_out(people.hal, quiet_cup, [(people.ann, hawk), (people.di, dove)])
     _ = people.play(:two, people.season(1))
     wait(1h)
     expect table_for(people.di, id)
@@ -162,9 +160,7 @@ test "a tournament that's taken out as it closes either gives no points, or stay
   simulate(only: [], () => play(() => {
     (admin, ann) = (signed_in("admin"), joined("ann"))
     id = admin.send(Server.season_hosting.start(league))
-    tournament_id = admin.send(Server.hosting.start(quiet_cup, season_id: id))
-    enter_with(admin, tournament_id, dove)
-    enter_with(ann, tournament_id, hawk)
+    tournament_id = hosted(admin, quiet_cup, [(admin, dove), (ann, hawk)], season_id: id)
     calls_at_once = [
       admin.new_call(Server.hosting.close(seen_by(admin, tournament_id))),
       admin.new_call(Server.season_hosting.take_out(id, tournament_id)),

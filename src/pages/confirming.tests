@@ -3,10 +3,10 @@ import calls { Edit }
 import test_tabs { css, wait }
 import server/scenarios
 import ../../share/classics { copycat, dove, hawk }
-import ../entries { enter_with, seen_entry }
+import ../helpers/tournament_steps { enter_with, hosted, quiet_cup, withdraw_entry }
 import ../hosting
 import ../main { play }
-import ../results { quiet_cup }
+import ../results
 import ../season_hosting { league, set_terms }
 import ../season_table { Club, club }
 import ../seasons
@@ -21,9 +21,12 @@ data Evening { people: Club, season_id: Text, id: Text }
 fn evening() -> Evening {
   people = club()
   season_id = people.season(2)
-  id = people.hal.send(Server.hosting.start(quiet_cup, season_id: season_id))
-  enter_with(people.ann, id, copycat)
-  enter_with(people.bo, id, hawk)
+  id = hosted(
+    people.hal,
+    quiet_cup,
+    [(people.ann, copycat), (people.bo, hawk)],
+    season_id: season_id,
+  )
   Evening { people, season_id, id }
 }
 
@@ -108,7 +111,7 @@ fn Evening.change_tournament(self, change: Change) {
   wait(1s)
   if change is :one_more { return }
   leaver = if change is :swap { @people.bo } else { @people.cy }
-  leaver.send(Server.entries.withdraw(@id, seen_entry(leaver, @id)))
+  withdraw_entry(leaver, @id)
 }
 
 fn Evening.has_had(self, decision: Decision) -> Bool {

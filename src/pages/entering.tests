@@ -1,9 +1,10 @@
 import test_tabs { css, wait }
 import server/scenarios
 import ../../share/classics { copycat, dove, hawk }
-import ../entries { enter_with }
+import ../entries
 import ../helpers/accounts { joined, signed_in }
-import ../hosting { cup, seen_by }
+import ../helpers/tournament_steps { close_tournament, cup, enter_with, hosted }
+import ../hosting
 import ../main { play }
 import ../strategies
 
@@ -61,13 +62,12 @@ test "a player who edits what they entered is told that the old version plays"
 test "a player whose entry arrives after closing is told so" with scenarios, test_tabs {
   play(() => {
     (admin, ann) = (signed_in("admin"), joined("ann"))
-    id = admin.send(Server.hosting.start(cup))
-    for rival in [copy admin, joined("bo")] { enter_with(rival, id, dove) }
+    id = hosted(admin, cup, [(admin, dove), (joined("bo"), dove)])
     _ = ann.send(Server.strategies.add(hawk))
     tab = ann.open_tab("/tournaments/{id}")
     tab.set_network(:late_request(5s))
     tab.click("Enter")
-    admin.send(Server.hosting.close(seen_by(admin, id)))
+    close_tournament(admin, id)
     tab.set_network(:ok)
     wait(10s)
     expect tab.has_text(css("body"), "This tournament has closed, so its entries are locked.")

@@ -2,9 +2,10 @@ import test_tabs { css, open_blank_tab, wait }
 import server/scenarios
 import ../../share/classics { dove }
 import ../../share/game { Game, Payoffs }
-import ../entries { enter_with }
 import ../helpers/accounts { invited, joined, sign_in_by_form, signed_in }
-import ../hosting { cup, today_at }
+import ../helpers/timing { today_at }
+import ../helpers/tournament_steps { cup, enter_with }
+import ../hosting
 import ../main { play }
 import ../tournaments { Details }
 

@@ -5,11 +5,13 @@ import server/scenarios { TestClient }
 import ../../share/classics { copycat, dove, hawk }
 import ../../share/game { Game }
 import ../../share/strategy { Row, Strategy }
-import ../entries { enter_with }
+import ../entries
 import ../helpers/accounts { invited, joined, signed_in }
-import ../hosting { today_at }
+import ../helpers/timing { today_at }
+import ../helpers/tournament_steps { enter_with, hosted, quiet_cup }
+import ../hosting
 import ../main { play, play_cramped }
-import ../results { quiet_cup }
+import ../results
 import ../state { Details }
 import ../strategies
 
@@ -29,9 +31,7 @@ test "a player who has deleted what they entered is warned before withdrawing, a
     with scenarios, test_tabs {
   play(() => {
     (ann, bo) = (joined("ann"), joined("bo"))
-    id = invited("hal", :host).0.send(Server.hosting.start(quiet_cup))
-    enter_with(ann, id, copycat)
-    enter_with(bo, id, hawk)
+    id = hosted(invited("hal", :host).0, quiet_cup, [(ann, copycat), (bo, hawk)])
     delete_latest(ann)
     entry = ann.send(Server.entries.mine(id))
     (anns, bos) = (ann.open_tab("/tournaments/{id}"), bo.open_tab("/tournaments/{id}"))

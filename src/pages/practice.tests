@@ -5,9 +5,10 @@ import ../../share/classics { copycat, hawk }
 import ../../share/game { Game }
 import ../../share/samples { avenger }
 import ../helpers/accounts { joined, signed_in }
-import ../hosting { cup, seen_by, today_at }
+import ../helpers/timing { today_at }
+import ../helpers/tournament_steps { call_off_tournament, cup, quiet_cup }
+import ../hosting
 import ../main { play }
-import ../results { quiet_cup }
 import ../state { Details }
 import ../strategies
 
@@ -99,7 +100,7 @@ test "practice goes on with the usual game if its tournament is called off"
     tab = ann.open_tab("/workshop/{ann.send(Server.strategies.add(copycat))}")
     tab.click("Watch against Hawk")
     tab.type("Round", "150")
-    admin.send(Server.hosting.call_off(seen_by(admin, id)))
+    call_off_tournament(admin, id)
     wait(3s)
     expect tab.count(css(".tape .round")) == 50 and tab.is_visible("Round 1")
     tab.click("Close")
@@ -124,7 +125,7 @@ test "whatever becomes of its tournament, practice shows a round of the game tha
 
     upset = each(Upset.call_off, :close, :set_rounds(10), :set_rounds(59), :set_rounds(70))
     match upset {
-      :call_off => admin.send(Server.hosting.call_off(seen_by(admin, id)))
+      :call_off => call_off_tournament(admin, id)
       :close => wait(1m)
       :set_rounds(rounds) => {
         changed = Details { ..details, game: cup_of(rounds).game }

@@ -4,12 +4,14 @@ import ../../share/classics { copycat, dove, forgiver, grudger, hawk, switcher, 
 import ../../share/game { Game }
 import ../../share/samples { avenger, late_hawk }
 import ../../share/strategy { Strategy }
-import ../closing { due_at_ten }
-import ../entries { enter_with }
 import ../helpers/accounts { joined, signed_in }
-import ../hosting { cup, seen_by, today_at }
+import ../helpers/timing { today_at }
+import ../helpers/tournament_steps {
+  cup, due_at_ten, enter_with, hosted, outcome_for, played_by, played_out, quiet_cup,
+}
+import ../hosting
 import ../main { play, play_cramped }
-import ../results { outcome_for, played_out, quiet_cup }
+import ../results
 import ../state { Details }
 import ../strategies
 
@@ -21,7 +23,7 @@ fn row(tab: BrowserTab, table: Str, text: Str) -> Text {
 test "the podium and the standings show each player's figures" with scenarios, test_tabs {
   play(() => {
     (id, players) =
-      played_out(quiet_cup, [("ann", copycat), ("bo", hawk), ("cy", dove), ("di", grudger)])
+      played_by(quiet_cup, [("ann", copycat), ("bo", hawk), ("cy", dove), ("di", grudger)])
     tab = players[2].open_tab("/")
     expect tab.texts(css(".finished small")) == ["Mar 1, 2027 · 4 entries"]
     expect tab.is_visible("bo won with Hawk") and tab.is_visible("You came 4th")
@@ -51,7 +53,7 @@ fn bar(tab: BrowserTab, position: Int) -> Text {
 test "the standings' bars show how far each total is from the average" with scenarios, test_tabs {
   play(() => {
     // The totals are 128, 78 and 60.
-    (id, players) = played_out(quiet_cup, [("ann", copycat), ("bo", hawk), ("cy", dove)])
+    (id, players) = played_by(quiet_cup, [("ann", copycat), ("bo", hawk), ("cy", dove)])
     tab = players[0].open_tab("/tournaments/{id}")
     expect tab.has_text(css(".about-bars"), "the average of 88.7.")
     expect [1, 2, 3].map(position => bar(tab, position)) == [
@@ -61,7 +63,7 @@ test "the standings' bars show how far each total is from the average" with scen
     ]
 
     // Here the last is furthest from it, with 56 to the others' 78.
-    (other, _) = played_out(quiet_cup, [("di", copycat), ("ed", hawk), ("flo", grudger)])
+    (other, _) = played_by(quiet_cup, [("di", copycat), ("ed", hawk), ("flo", grudger)])
     tab.visit("/tournaments/{other}")
     expect [1, 3].map(position => bar(tab, position))
       == ["7.3 above average: above 25%", "14.7 below average: below 50%"]
@@ -70,7 +72,7 @@ test "the standings' bars show how far each total is from the average" with scen
 
 test "if every total is the same, the bars are empty" with scenarios, test_tabs {
   play(() => {
-    (id, players) = played_out(quiet_cup, [("ann", dove), ("bo", dove)])
+    (id, players) = played_by(quiet_cup, [("ann", dove), ("bo", dove)])
     tab = players[0].open_tab("/tournaments/{id}")
     expect [1, 2].map(position => bar(tab, position)) == ["Just average", "Just average"]
   })
@@ -80,9 +82,7 @@ test "when the host closes, a waiting player's screen turns into the results"
     with scenarios, test_tabs {
   play(() => {
     (admin, ann) = (signed_in("admin"), joined("ann"))
-    id = admin.send(Server.hosting.start(quiet_cup))
-    enter_with(admin, id, dove)
-    enter_with(ann, id, hawk)
+    id = hosted(admin, quiet_cup, [(admin, dove), (ann, hawk)])
     (hosts, anns) = (admin.open_tab("/tournaments/{id}"), ann.open_tab("/tournaments/{id}"))
     hosts.set_network(:lost_reply(1))
     hosts.click("Close and play")
@@ -144,7 +144,7 @@ test "a tournament that closes with one entry has no winner" with scenarios, tes
 test "the grid and a player's own list have each match's points, and open its replay"
     with scenarios, test_tabs {
   play(() => {
-    (id, players) = played_out(quiet_cup, [("ann", copycat), ("bo", hawk), ("cy", dove)])
+    (id, players) = played_by(quiet_cup, [("ann", copycat), ("bo", hawk), ("cy", dove)])
     tab = players[0].open_tab("/tournaments/{id}")
     expect tab.texts(css(".head-to-head th")) == ["Points for", "bo", "ann", "cy"]
     expect tab.texts(css(".head-to-head tbody tr")) == ["bo 28 100", "ann 18 60", "cy 0 60"]
@@ -170,7 +170,7 @@ test "a replay marks the mishearing behind a feud, from each side in turn"
     with scenarios, test_tabs {
   play(() => {
     one_slip = Details { ..cup, game: Game { ..cup.game, percent_misheard: 1 } }
-    (id, players) = played_out(one_slip, [("ann", grudger), ("bo", grudger)])
+    (id, players) = played_by(one_slip, [("ann", grudger), ("bo", grudger)])
 
     // Just one move is misheard, and two Grudgers feud from the next round to the end.
     shown = outcome_for(players[0], id)
@@ -211,16 +211,14 @@ test "a replay marks the mishearing behind a feud, from each side in turn"
 // Plays tournaments with one mishearing until it falls in a round that suits. Returns that
 // tournament's id, and the round.
 fn with_slip(
-  field: [(TestClient, Strategy)],
+  entrants: [(TestClient, Strategy)],
   rounds: Int = 50,
   suits: fn(Int) -> Bool,
 ) -> (Text, Int) {
   admin = signed_in("admin")
   one_slip = Details { ..cup, game: Game { ..cup.game, rounds, percent_misheard: 1 } }
   loop {
-    id = admin.send(Server.hosting.start(one_slip))
-    for (player, strategy) in field { enter_with(player, id, strategy) }
-    admin.send(Server.hosting.close(seen_by(admin, id)))
+    id = played_out(admin, one_slip, entrants)
     at = outcome_for(admin, id).pattern.find_where(it => it.left or it.right)
       else panic("there's one")
     if suits(at) { return (id, at) }
@@ -260,8 +258,8 @@ test "a feud that flares up again is explained, shaded and counted as a misunder
 test "a replay tells of bad luck before a feud that was coming anyway, and doesn't count it"
     with scenarios, test_tabs {
   play(() => {
-    field = [(joined("ann"), copycat), (joined("bo"), late_hawk)]
-    (id, _) = with_slip(field, rounds: 10, at => at == 2)
+    entrants = [(joined("ann"), copycat), (joined("bo"), late_hawk)]
+    (id, _) = with_slip(entrants, rounds: 10, at => at == 2)
     tab = joined("cy").open_tab("/tournaments/{id}")
     for name in ["ann", "bo"] { expect row(tab, ".standings", name).ends_with(" 2 0") }
 
@@ -297,7 +295,7 @@ test "whoever plays, Watch it opens at what set off a misunderstanding of the le
   play(() => {
     noisy = Details { ..cup, game: Game { ..cup.game, percent_misheard: each(4, 20) } }
     (anns, bos) = (each(copycat, avenger), each(copycat, switcher, tester))
-    (id, players) = played_out(noisy, [("ann", anns), ("bo", bos)])
+    (id, players) = played_by(noisy, [("ann", anns), ("bo", bos)])
     played = players[0].send(Server.results.replay(id, 0, 1)).played
     misunderstandings = played.all_feuds().filter(it => it.is_misunderstanding())
     length = misunderstandings.map(it => it.length()).max() else panic("these pairs have one")
@@ -317,7 +315,7 @@ test "whoever plays, Watch it opens at what set off a misunderstanding of the le
 test "on a phone, each figure is under its own heading, and nothing is cut off"
     with scenarios, test_tabs {
   play(() => {
-    (id, players) = played_out(quiet_cup, [("ann", copycat), ("bo", hawk)])
+    (id, players) = played_by(quiet_cup, [("ann", copycat), ("bo", hawk)])
     tab = players[0].open_tab("/tournaments/{id}")
     tab.resize(390, 800)
     expect tab.bounding_box(css(".standings th", text: "Shared")).x

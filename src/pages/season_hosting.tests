@@ -1,7 +1,8 @@
 import test_tabs { css, wait }
 import server/scenarios
 import ../helpers/accounts { invited, joined, signed_in }
-import ../hosting { cup }
+import ../helpers/tournament_steps { cup }
+import ../hosting
 import ../main { play }
 import ../season_hosting { finish_season, league, put_into }
 import ../season_table { club }

@@ -4,12 +4,11 @@ import server/scenarios
 import ../../share/classics { dove, hawk }
 import ../../share/strategy { Strategy, StrategyName }
 import ../account
-import ../closing { due_at_ten }
-import ../entries { enter_with }
 import ../helpers/accounts { joined, signed_in }
-import ../hosting { today_at }
+import ../helpers/timing { today_at }
+import ../helpers/tournament_steps { due_at_ten, enter_with, played_out, quiet_cup }
+import ../hosting
 import ../main { play, play_cramped }
-import ../results { quiet_cup }
 import ../season_hosting { finish_season, league, put_into }
 import ../season_table { Club, Night, club }
 import ../state { Details, Title, UserName }
@@ -111,14 +110,10 @@ fn play_twenty_weeks(people: Club) -> (Text, List<Text>) {
   long_name = UserName.of("W".repeat(100)) else panic("it fits")
   _ = people.bo.send(Server.account.rename(Edit.of("bo", long_name)))
   doves = [copy people.ann, copy people.cy, copy people.di, copy people.hal, joined("eve")]
+  entrants = [(copy people.bo, widest)] + doves.map(player => (copy player, dove))
   id = people.season(12)
   weeks = List.filled_by(20, i => {
-    details = Details { ..quiet_cup, title: week(i + 1) }
-    tournament_id = people.hal.send(Server.hosting.start(details, season_id: id))
-    enter_with(people.bo, tournament_id, widest)
-    for player in doves { enter_with(player, tournament_id, dove) }
-    people.close(tournament_id)
-    tournament_id
+    played_out(people.hal, Details { ..quiet_cup, title: week(i + 1) }, entrants, season_id: id)
   })
 
   (id, weeks)
