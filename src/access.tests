@@ -7,6 +7,9 @@ import ../share/classics { copycat, dove, grudger }
 import ../share/strategy { Row, Strategy, StrategyName }
 import ./entries
 import ./helpers/accounts { id_of, invited, joined, signed_in }
+import ./helpers/season_steps {
+  delete_season, finish_season, league, new_season, put_into, set_terms,
+}
 import ./helpers/tournament_steps {
   call_off_tournament, close_tournament, cup, enter_with, hosted, no_entry, played_out,
   withdraw_entry,
@@ -15,7 +18,7 @@ import ./hosting
 import ./main { play }
 import ./people
 import ./results
-import ./season_hosting { delete_season, finish_season, league, put_into, set_terms }
+import ./season_hosting
 import ./state { Details, Terms }
 import ./strategies
 
@@ -37,13 +40,13 @@ test "each route keeps users apart" with scenarios {
 
 // `two_worlds` doesn't find the arguments for these calls by itself.
 fn try_seasons(host: TestClient, player: TestClient, id: Str) {
-  season_id = host.send(Server.season_hosting.start(league))
+  season_id = new_season(host)
   put_into(host, season_id, id)
   host.send(Server.season_hosting.take_out(season_id, id))
   put_into(host, season_id, id)
-  delete_season(host, host.send(Server.season_hosting.start(league)))
+  delete_season(host, new_season(host))
 
-  past_season = host.send(Server.season_hosting.start(league))
+  past_season = new_season(host)
   _ = played_out(host, cup, [(host, dove), (player, dove)], season_id: past_season)
   finish_season(host, past_season)
 }
@@ -174,9 +177,9 @@ fn set_up_users(name: Str) -> Customer {
 
   admin.send(Server.people.set_role(guest_id, :host))
 
-  season_id = admin.send(Server.season_hosting.start(league))
+  season_id = new_season(admin)
   set_terms(admin, season_id, Terms { ..league, counted: 1 })
-  deleted = admin.send(Server.season_hosting.start(league))
+  deleted = new_season(admin)
   put_into(admin, deleted, id)
   delete_season(admin, deleted)
   put_into(admin, season_id, id)
@@ -184,7 +187,7 @@ fn set_up_users(name: Str) -> Customer {
   put_into(admin, season_id, id)
 
   // The search can only replay this closing if both entrants are people whom it sends requests as.
-  past_season = admin.send(Server.season_hosting.start(league))
+  past_season = new_season(admin)
   _ = played_out(admin, cup, [(user, dove), (admin, dove)], season_id: past_season)
   finish_season(admin, past_season)
   admin.send(Server.people.withdraw(gone_id))

@@ -202,7 +202,7 @@ type Steps = List<Step> where it.size <= 12
 data Account { client: TestClient, id: Text, role: Role, is_disabled: Bool = false }
 data Sent { guest: Guest, sender: Sender, role: Role, link: Text, is_disabled: Bool = false }
 
-type Club {
+type Model {
   admin: TestClient,
   senders: List<Account>,
   out: List<Sent> = [],
@@ -210,9 +210,9 @@ type Club {
   links: List<Text> = [],  // all that were ever mailed
 }
 
-fn Club.sent_to(self, guest: Guest) -> Sent? { @out.first_where(it => it.guest == guest) }
+fn Model.sent_to(self, guest: Guest) -> Sent? { @out.first_where(it => it.guest == guest) }
 
-fn Club.invite(edit self, sender: Sender, guest: Guest, role: Role) {
+fn Model.invite(edit self, sender: Sender, guest: Guest, role: Role) {
   (account, earlier) = (copy @senders[Int(sender)], @sent_to(guest))
   may_send = not account.is_disabled
     and not @accepted.has(guest)
@@ -235,7 +235,7 @@ fn Club.invite(edit self, sender: Sender, guest: Guest, role: Role) {
   @links.push(link)
 }
 
-fn Club.take_step(edit self, step: Step) {
+fn Model.take_step(edit self, step: Step) {
   match step {
     :invite(sender, guest, role) => @invite(sender, guest, role)
     :accept(guest) => if @sent_to(guest) is some(sent) {
@@ -279,7 +279,7 @@ fn Club.take_step(edit self, step: Step) {
   }
 }
 
-fn Club.check_people(self) {
+fn Model.check_people(self) {
   people = @admin.send(Server.people.list())
   expect people.filter(it => it.is_invited).map(it => it.name).sorted()
     == @out.map(it => Text(it.guest.name)).sorted()
@@ -299,16 +299,16 @@ test "whatever happens to the senders, just the invitations that should last do"
       Account { client, id, role }
     })
 
-    var club = Club { admin: signed_in("admin"), senders }
-    club.invite(:eve, :ann, :admin)
-    club.invite(:hal, :bo, :player)
+    var model = Model { admin: signed_in("admin"), senders }
+    model.invite(:eve, :ann, :admin)
+    model.invite(:hal, :bo, :player)
     for step in steps {
-      club.take_step(step)
-      club.check_people()
+      model.take_step(step)
+      model.check_people()
     }
 
-    for link in club.links {
-      expect lets_in(link) == club.out.any(it => it.link == link and not it.is_disabled)
+    for link in model.links {
+      expect lets_in(link) == model.out.any(it => it.link == link and not it.is_disabled)
     }
   })
 }

@@ -1,52 +1,28 @@
 import tasks
-import server/scenarios { TestClient, anonymous, kill, start, wait }
+import server/scenarios { anonymous, kill, start, wait }
 import ../share/classics { dove, hawk }
 import ./account
 import ./helpers/accounts { id_of, invited, joined, signed_in }
+import ./helpers/club { club }
+import ./helpers/season_steps {
+  delete_season, finish_season, league, new_season, put_into, season_of, season_seen_by, set_terms,
+  table_for,
+}
 import ./helpers/timing { today_at }
-import ./helpers/tournament_steps { call_off_tournament, cup, due_at_ten, hosted, played_out }
+import ./helpers/tournament_steps {
+  call_off_tournament, close_tournament, cup, due_at_ten, hosted, played_out,
+}
 import ./hosting
 import ./main { play, play_cramped }
 import ./people
 import ./results
-import ./season_table { club, table_for }
+import ./season_table
 import ./tournaments
-
-pub const league = Terms { title: "League", counted: 2 }
-
-// The season as its page would show it now.
-pub fn season_seen_by(client: TestClient, id: Str) -> Seen<SeasonListing> {
-  Seen.of(client.send(Server.seasons.one(id)).listing)
-}
-
-pub fn set_terms(client: TestClient, id: Str, terms: Terms) {
-  was = season_seen_by(client, id).value.terms
-  _ = client.send(Server.season_hosting.update(id, Edit.of(was, terms)))
-}
-
-pub fn delete_season(client: TestClient, id: Str) {
-  client.send(Server.season_hosting.delete(season_seen_by(client, id)))
-}
-
-pub fn finish_season(client: TestClient, id: Str) {
-  client.send(Server.season_hosting.finish(season_seen_by(client, id)))
-}
-
-fn season_of(client: TestClient, tournament_id: Str) -> Text? {
-  client.send(Server.tournaments.one(tournament_id)).season?.id
-}
-
-pub fn put_into(client: TestClient, id: Str, tournament_id: Str) {
-  leaving = Seen.of(season_of(client, tournament_id))
-  client.send(Server.season_hosting.put_in(id, tournament_id, leaving))
-}
-
-fn new_season(host: TestClient) -> Text { host.send(Server.season_hosting.start(league)) }
 
 test "a host starts a season, changes it and deletes it" with scenarios {
   play(() => {
     (hal, ann) = (invited("hal", :host).0, joined("ann"))
-    id = hal.send(Server.season_hosting.start(league))
+    id = new_season(hal)
     at_first = season_seen_by(hal, id)
     set_terms(hal, id, Terms { title: "Winter", counted: 20 })
     shown = ann.send(Server.seasons.one(id))
@@ -75,8 +51,8 @@ test "a season counts from 1 to 20 results, and needs a title" with scenarios {
 test "only its host or an admin is offered a season's controls, or can use them" with scenarios {
   play(() => {
     ((hal, hal_id), admin, ann) = (invited("hal", :host), signed_in("admin"), joined("ann"))
-    expect ann.send(Server.season_hosting.start(league)) fails e and e.kind is :forbidden
-    id = hal.send(Server.season_hosting.start(league))
+    expect new_season(ann) fails e and e.kind is :forbidden
+    id = new_season(hal)
     expect hal.send(Server.seasons.one(id)).may_run
 
     admin.send(Server.people.set_role(hal_id, :player))
@@ -289,7 +265,7 @@ test "nobody finishes a season on results that they haven't seen" with scenarios
     id = people.season(2)
     (_, three) = (people.play(:one, id), people.open(:three, id))
     earlier = season_seen_by(people.hal, id)
-    people.close(three)
+    close_tournament(people.hal, three)
     expect people.hal.send(Server.season_hosting.finish(earlier)) fails e
       and e.message.contains("changed since you saw it")
   })

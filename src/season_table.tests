@@ -1,11 +1,13 @@
 import calls { Edit, Seen }
 import tasks
 import server/scenarios { TestClient, anonymous, kill, start, wait }
-import ../share/classics { copycat, dove, grudger, hawk }
+import ../share/classics { dove, hawk }
 import ../share/game { Payoffs }
 import ../share/strategy { Strategy }
 import ./account
-import ./helpers/accounts { id_of, invited, joined, signed_in }
+import ./helpers/accounts { id_of, joined, signed_in }
+import ./helpers/club { Night, club }
+import ./helpers/season_steps { finish_season, new_season, put_into, table_for }
 import ./helpers/timing { today_at }
 import ./helpers/tournament_steps {
   close_tournament, due_at_ten, enter_with, hosted, outcome_for, played_out, quiet_cup, seen_by,
@@ -13,60 +15,10 @@ import ./helpers/tournament_steps {
 import ./hosting
 import ./main { play, play_cramped }
 import ./people
-import ./season_hosting { finish_season, league, put_into }
-import ./state { Details, Terms, Title }
+import ./season_hosting
+import ./state { Details }
 import ./strategies
-import ./tally { written }
 import ./tournaments
-
-// The people and the tournaments in the ticket's cases.
-pub data Club { hal: TestClient, ann: TestClient, bo: TestClient, cy: TestClient, di: TestClient }
-
-pub table Night | title: Title {
-  one           | "One"
-  two           | "Two"
-  three         | "Three"
-}
-
-// They join in the reverse order of their names.
-pub fn club() -> Club {
-  (di, cy, bo, ann) = (joined("di"), joined("cy"), joined("bo"), joined("ann"))
-  Club { hal: invited("hal", :host).0, ann, bo, cy, di }
-}
-
-pub fn Club.season(self, counted: Int, title: Title = "League") -> Text {
-  @hal.send(Server.season_hosting.start(Terms { title, counted }))
-}
-
-// Hal hosts it, and its players enter. Returns its id.
-pub fn Club.open(self, night: Night, season_id: Text?, details: Details = quiet_cup) -> Text {
-  id = @hal.send(
-    Server.hosting.start(Details { ..details, title: night.title }, season_id: season_id)
-  )
-  field: List<(TestClient, Strategy)> = match night {
-    :one => [(@bo, hawk), (@ann, copycat), (@cy, dove)]
-    :two => [(@ann, copycat), (@cy, grudger), (@di, copycat), (@bo, hawk)]
-    :three => [(@cy, hawk), (@ann, dove)]
-  }
-
-  for (player, strategy) in field { enter_with(player, id, strategy) }
-  id
-}
-
-pub fn Club.close(self, id: Str) { close_tournament(@hal, id) }
-
-pub fn Club.play(self, night: Night, season_id: Text?) -> Text {
-  id = @open(night, season_id)
-  @close(id)
-  id
-}
-
-// Each row's place, player, total and wins, and then its scores.
-pub fn table_for(client: TestClient, id: Str) -> List<Text> {
-  client.send(Server.season_table.one(id)).rows.map(it => {
-    "{it.place} {it.player} {it.total} {it.wins}: {written(it.scores)}"
-  })
-}
 
 fn columns_for(client: TestClient, id: Str) -> List<Text> {
   client.send(Server.season_table.one(id)).tournaments.map(it => it.id)
@@ -80,12 +32,12 @@ test "a season adds up each player's best two, in the order that its tournaments
     (three, two, one) = (people.open(:three, id), people.open(:two, id), people.open(:one, id))
     expect table_for(people.ann, id) == [] and columns_for(people.ann, id) == []
 
-    people.close(one)
-    people.close(two)
+    close_tournament(people.hal, one)
+    close_tournament(people.hal, two)
     expect table_for(people.ann, id)
       == ["1 ann 8 1: 3 5", "2 bo 6 1: 5 1", "2 cy 6 1: 1 5", "4 di 5 1: - 5"]
 
-    people.close(three)
+    close_tournament(people.hal, three)
     kill()
     start([])
     expect table_for(people.ann, id)
@@ -120,7 +72,7 @@ test "large payoffs, a lone entry and a tournament in no season make no differen
     var rich = quiet_cup
     rich.game.payoffs = Payoffs { both_share: 60, both_grab: 20, grabber: 100, sharer: 0 }
     (_, again) = (people.play(:one, id), people.open(:one, id, details: rich))
-    people.close(again)
+    close_tournament(people.hal, again)
     expect outcome_for(people.ann, again).standings.map(it => it.points) == [2560, 1560, 1200]
 
     timed = Details { ..quiet_cup, closes_at: today_at("10:00") }
@@ -137,7 +89,7 @@ test "results that are saved late go by their closing time, and a tie by which w
     with scenarios {
   play_cramped(today_at("10:00"), () => {
     (admin, ann, bo) = (signed_in("admin"), joined("ann"), joined("bo"))
-    id = admin.send(Server.season_hosting.start(league))
+    id = new_season(admin)
     later = admin.send(Server.hosting.start(Details { ..quiet_cup, closes_at: today_at("10:01") }))
     (first, second) = (due_at_ten(admin, ann, bo), due_at_ten(admin, ann, bo))
     for tournament_id in [copy second, copy later, copy first] {
@@ -159,7 +111,7 @@ test "a tournament that's taken out as it closes either gives no points, or stay
     with scenarios {
   simulate(only: [], () => play(() => {
     (admin, ann) = (signed_in("admin"), joined("ann"))
-    id = admin.send(Server.season_hosting.start(league))
+    id = new_season(admin)
     tournament_id = hosted(admin, quiet_cup, [(admin, dove), (ann, hawk)], season_id: id)
     calls_at_once = [
       admin.new_call(Server.hosting.close(seen_by(admin, tournament_id))),
@@ -199,7 +151,7 @@ test "the latest strategy goes by order of closing, and an open entry isn't show
     one = people.open(:one, id)
     _ = people.play(:three, id)
     expect strategies_for(people.ann, id) == ["cy Hawk 3", "ann Dove 1"]
-    people.close(one)
+    close_tournament(people.hal, one)
     expect strategies_for(people.ann, id) == ["bo Hawk 5", "cy Dove 4", "ann Copycat 4"]
   })
 }
@@ -227,15 +179,6 @@ test "a season's strategies stay as they were entered, whatever happens outside 
     expect people.ann.send(Server.season_table.finished()).map(it => it.leaders)
       == [[Leader { player: "Bob", strategy_name: "Hawk" }]]
   })
-}
-
-// It closes on time with just this entry. Returns its id.
-pub fn Club.play_alone(self, player: TestClient, season_id: Text) -> Text {
-  timed = Details { ..quiet_cup, title: "Lonely", closes_at: Clock.now() + 5m }
-  id = @hal.send(Server.hosting.start(timed, season_id: season_id))
-  enter_with(player, id, dove)
-  wait(6m)
-  id
 }
 
 test "a lone entry's strategy is passed over" with scenarios {

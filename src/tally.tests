@@ -1,3 +1,5 @@
+import ./helpers/season_steps { written }
+
 fn field_of(totals: [(Str, Int)]) -> Field {
   totals.map(((player_id, total)) => Showing { player_id, total })
 }
@@ -5,16 +7,6 @@ fn field_of(totals: [(Str, Int)]) -> Field {
 const one = field_of([("Bo", 128), ("Ann", 78), ("Cy", 60)])
 const two = field_of([("Ann", 138), ("Cy", 138), ("Di", 138), ("Bo", 84)])
 const three = field_of([("Cy", 100), ("Ann", 0)])
-
-// A score that's struck out is in brackets.
-pub fn written(scores: [Score?]) -> Text {
-  scores
-    .map(score => match score {
-      none => "-"
-      some(it) => if it.counts { "{it.points}" } else { "({it.points})" }
-    })
-    .join(" ")
-}
 
 // The place, player, total and wins, and then the scores.
 fn table_of(fields: [Field], counted: Int) -> List<Text> {

@@ -3,12 +3,15 @@ import calls { Edit }
 import test_tabs { css, wait }
 import server/scenarios
 import ../../share/classics { copycat, dove, hawk }
-import ../helpers/tournament_steps { enter_with, hosted, quiet_cup, withdraw_entry }
+import ../helpers/club { Club, club }
+import ../helpers/season_steps { league, set_terms }
+import ../helpers/tournament_steps {
+  close_tournament, enter_with, hosted, quiet_cup, withdraw_entry,
+}
 import ../hosting
 import ../main { play }
 import ../results
-import ../season_hosting { league, set_terms }
-import ../season_table { Club, club }
+import ../season_hosting
 import ../seasons
 import ../state { Details, Terms }
 import ../tournaments
@@ -94,7 +97,7 @@ fn Evening.change_season(self, change: Change, is_to_finish: Bool) {
   wait(1s)
   match change {
     :done_and_undone => hal.send(Server.season_hosting.take_out(@season_id, added))
-    _ if is_to_finish => @people.close(added)
+    _ if is_to_finish => close_tournament(@people.hal, added)
     :swap => hal.send(Server.season_hosting.take_out(@season_id, @id))
     else => {}
   }
@@ -136,7 +139,7 @@ test "any decision is refused just if something has changed since its confirmati
   if change is :done_and_undone and timing is :as_it_is_sent { return }
   play(() => {
     night = evening()
-    if decision is :finish { night.people.close(night.id) }
+    if decision is :finish { close_tournament(night.people.hal, night.id) }
     tab = night.people.hal.open_tab(
       if is_of_season { "/seasons/{night.season_id}" } else { "/tournaments/{night.id}" }
     )
@@ -187,7 +190,7 @@ test "a season isn't finished on a confirmation that names the leader of an olde
     tab = people.hal.open_tab("/seasons/{id}")
     tab.hide()
     wait(1m)
-    people.close(last)
+    close_tournament(people.hal, last)
 
     // The rest of the screen catches up before its table does.
     tab.set_network(:late_request(5s), only: "season_table/one")

@@ -1,11 +1,11 @@
 import test_tabs { css, wait }
 import server/scenarios
 import ../helpers/accounts { invited, joined, signed_in }
-import ../helpers/tournament_steps { cup }
+import ../helpers/club { club }
+import ../helpers/season_steps { finish_season, new_season, put_into }
+import ../helpers/tournament_steps { close_tournament, cup }
 import ../hosting
 import ../main { play }
-import ../season_hosting { finish_season, league, put_into }
-import ../season_table { club }
 import ../state { Details }
 
 const counted = "How many of each player's best results count"
@@ -57,9 +57,8 @@ test "a host is offered just the tournaments that they may put in or take out"
     with scenarios, test_tabs {
   play(() => {
     (hal, ida, admin) = (invited("hal", :host).0, invited("ida", :host).0, signed_in("admin"))
-    (his, older) =
-      (hal.send(Server.season_hosting.start(league)), hal.send(Server.season_hosting.start(league)))
-    hers = ida.send(Server.season_hosting.start(league))
+    (his, older) = (new_season(hal), new_season(hal))
+    hers = new_season(ida)
     loose = hal.send(Server.hosting.start(Details { ..cup, title: "Loose" }))
     moving = hal.send(Server.hosting.start(Details { ..cup, title: "Moving" }, season_id: older))
     put_into(admin, hers, hal.send(Server.hosting.start(Details { ..cup, title: "Lent" })))
@@ -141,7 +140,7 @@ test "a season that gave no points is finished with no champion, and leaves the 
 
 test "a player who finds a season's forms is told why they aren't there" with scenarios, test_tabs {
   play(() => {
-    id = signed_in("admin").send(Server.season_hosting.start(league))
+    id = new_season(signed_in("admin"))
     tab = joined("ann").open_tab(each("/new-season", "/seasons/{id}/edit"))
     expect tab.count(css("form")) == 0 and tab.has_text(css(".alert"), "host")
   })
@@ -154,7 +153,7 @@ test "a host chooses one of their own seasons for a new tournament, or none"
     (finished, id) = (people.season(1, title: "Autumn"), people.season(2))
     _ = people.play(:one, finished)
     finish_season(people.hal, finished)
-    _ = signed_in("admin").send(Server.season_hosting.start(league))
+    _ = new_season(signed_in("admin"))
 
     is_from_season = each(true, false)
     tab = people.hal.open_tab(if is_from_season { "/seasons/{id}" } else { "/" })
@@ -171,7 +170,7 @@ test "a host chooses one of their own seasons for a new tournament, or none"
 test "the season that a host chose is still used after a reload" with scenarios, test_tabs {
   play(() => {
     admin = signed_in("admin")
-    id = admin.send(Server.season_hosting.start(league))
+    id = new_season(admin)
     tab = admin.open_tab("/new-tournament")
     tab.type("Season", id)
     tab.type("Title", "Cup")
@@ -194,7 +193,7 @@ test "a full season isn't offered for another tournament, until it has room agai
 
     last = people.open(:two, id)
     is_played = each(true, false)
-    if is_played { people.close(last) }
+    if is_played { close_tournament(people.hal, last) }
     wait(3s)
     expect tab.count(offers) == 0 and form.texts(css("option")) == ["No season", "Winter"]
     expect tab.is_visible("This season is full, with 20 tournaments.")
@@ -210,8 +209,8 @@ test "a host whose season is full is told so, and can host in no season instead"
     with scenarios, test_tabs {
   play(() => {
     admin = signed_in("admin")
-    if each(false, true) { _ = admin.send(Server.season_hosting.start(league)) }
-    id = admin.send(Server.season_hosting.start(league))
+    if each(false, true) { _ = new_season(admin) }
+    id = new_season(admin)
     for _ in 0..19 { _ = admin.send(Server.hosting.start(cup, season_id: id)) }
     is_from_link = each(false, true)
     tab = admin.open_tab("/new-tournament")
@@ -232,7 +231,7 @@ test "a host who is just too late for a season's last place is refused, and keep
     with scenarios, test_tabs {
   play(() => {
     admin = signed_in("admin")
-    id = admin.send(Server.season_hosting.start(league))
+    id = new_season(admin)
     for _ in 0..19 { _ = admin.send(Server.hosting.start(cup, season_id: id)) }
     tab = admin.open_tab("/new-tournament")
     tab.type("Season", id)

@@ -5,12 +5,14 @@ import ../../share/classics { dove, hawk }
 import ../../share/strategy { Strategy, StrategyName }
 import ../account
 import ../helpers/accounts { joined, signed_in }
+import ../helpers/club { Club, Night, club }
+import ../helpers/season_steps { finish_season, new_season, put_into }
 import ../helpers/timing { today_at }
-import ../helpers/tournament_steps { due_at_ten, enter_with, played_out, quiet_cup }
+import ../helpers/tournament_steps {
+  close_tournament, due_at_ten, enter_with, played_out, quiet_cup,
+}
 import ../hosting
 import ../main { play, play_cramped }
-import ../season_hosting { finish_season, league, put_into }
-import ../season_table { Club, Night, club }
 import ../state { Details, Title, UserName }
 
 // A result that's struck out ends in x.
@@ -30,15 +32,15 @@ test "a season's screen has its table, and the tournaments that are still to com
       == ["League A season hosted by hal · Your best 2 results count"]
     expect tab.count(css(".season-table, .leaders")) == 0 and tab.count(css(".to-come li")) == 3
 
-    people.close(one)
+    close_tournament(people.hal, one)
     wait(3s)
     expect tab.texts(css(".to-come li")) == [
       "Two Open until the host closes it You've entered",
       "Three Open until the host closes it You haven't entered yet",
     ]
 
-    people.close(two)
-    people.close(three)
+    close_tournament(people.hal, two)
+    close_tournament(people.hal, three)
     wait(3s)
     expect tab.texts(css(".season-table th")) == ["#", "Player", "Total", "Wins", "1", "2", "3"]
     expect tab.texts(css(".titles li")) == ["One", "Two", "Three"]
@@ -86,7 +88,7 @@ test "a season shows a tournament that's waiting for results, and one that gave 
     with scenarios, test_tabs {
   play_cramped(today_at("10:00"), () => {
     (admin, ann) = (signed_in("admin"), joined("ann"))
-    id = admin.send(Server.season_hosting.start(league))
+    id = new_season(admin)
     put_into(admin, id, due_at_ten(admin, ann, joined("bo")))
     lonely = Details { ..quiet_cup, title: "Lonely", closes_at: today_at("09:30") }
     enter_with(admin, admin.send(Server.hosting.start(lonely, season_id: id)), dove)
