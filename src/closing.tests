@@ -1,10 +1,9 @@
 import calls { Edit, Seen }
-import tasks
 import server/scenarios { TestClient, checkpoint, kill, set_disk_fault, start, stored_rows, wait }
 import ../share/classics { dove, hawk }
 import ./entries
 import ./helpers/accounts { invited, joined, signed_in }
-import ./helpers/timing { today_at }
+import ./helpers/timing { has_worked, race, today_at }
 import ./helpers/tournament_steps {
   call_off_tournament, close_tournament, cup, due_at_ten, enter_with, hosted, no_entry, outcome_for,
   quiet_cup, saved, seen_by, withdraw_entry,
@@ -180,7 +179,7 @@ test "an entry that's replaced as the host closes either plays or is refused" wi
       admin.new_call(Server.hosting.close(seen_by(admin, id))),
     ]
 
-    worked = tasks.map_index(3, i => calls_at_once[i].send().status() < 300)
+    worked = race(calls_at_once).map(has_worked)
     expect worked[1] != worked[2]
     standing = outcome_for(ann, id).standings.first_where(it => it.contestant.is_me)
       else panic("she entered")
@@ -198,7 +197,7 @@ test "if a player enters as the host changes the game, just one of them succeeds
       admin.new_call(Server.hosting.update(id, Edit.of(cup, quiet_cup))),
     ]
 
-    worked = tasks.map_index(2, i => calls_at_once[i].send().status() < 300)
+    worked = race(calls_at_once).map(has_worked)
     expect worked[0] != worked[1]
     shown = ann.send(Server.tournaments.one(id))
     expect (shown.has_entered, shown.listing.details)
@@ -222,7 +221,7 @@ test "of two who want the last place, one gets it, and all 40 then play" with sc
         Server.entries.enter(id, Seen.of(quiet_cup.game), saved(player, dove), no_entry())
       )
     )
-    replies = tasks.map_index(2, i => calls_at_once[i].send())
+    replies = race(calls_at_once)
     expect replies.count(reply => reply.contains("This tournament is full.")) == 1
 
     enter_with(players[2], id, hawk)  // Replacing an entry takes no more room.

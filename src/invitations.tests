@@ -1,11 +1,11 @@
 // What becomes of an invitation when whoever sent it is disabled or demoted.
-import tasks
 import test_tabs { css }
 import server/rules
 import server/saved_state
 import server/scenarios { TestClient, anonymous, checkpoint, kill, main_host, start, wait }
 import ./account
 import ./helpers/accounts { id_of, invited, lets_in, link_from, mailed_code, signed_in }
+import ./helpers/timing { has_worked, race }
 import ./main { play }
 import ./people
 import ./reset
@@ -116,8 +116,7 @@ test "if an invitation is accepted as its sender is disabled, it either counts o
       admin.new_call(Server.people.set_disabled(eve_id, true)),
     ]
 
-    worked =
-      simulate(only: [], () => tasks.map_index(2, i => calls_at_once[i].send().status() < 300))
+    worked = simulate(only: [], () => race(calls_at_once)).map(has_worked)
     listed = admin.send(Server.people.list()).first_where(it => it.email == "a@example.com")
     expect worked[1]
     expect listed.map(it => (it.name, it.is_invited)) == if worked[0] { ("a", false) } else { none }
@@ -134,8 +133,8 @@ test "an invitation that's sent as its sender is removed lets nobody in" with sc
       ),
     ]
 
-    statuses = simulate(only: [], () => tasks.map_index(2, i => calls_at_once[i].send().status()))
-    expect statuses[1] < 300 and statuses[0] < 500
+    replies = simulate(only: [], () => race(calls_at_once))
+    expect has_worked(replies[1]) and replies[0].status() < 500
     expect admin.send(Server.people.list()).map(it => it.name) == ["Admin", "eve"]
     wait(20s)
     expect since.outgoing_calls("MAIL").is_empty() or not lets_in(mailed_code("eve2", since))
@@ -162,8 +161,8 @@ test "nobody has over 1,000 invitations out, but anyone can send their own again
     calls_at_once = ["cy", "di"].map(
       name => hal.new_call(Server.people.invite(name, "{name}@example.com", :player))
     )
-    replies = tasks.map_index(2, i => calls_at_once[i].send())
-    expect replies.count(it => it.status() < 300) == 1 and replies.any(it => it.contains(too_many))
+    replies = race(calls_at_once)
+    expect replies.count(has_worked) == 1 and replies.any(it => it.contains(too_many))
     wait(10m)
 
     (everyone, since) = (ida.send(Server.people.list()), checkpoint())

@@ -1,6 +1,5 @@
 // No two accounts come to have the same name.
 import calls { Edit, ExportCall }
-import tasks
 import test_tabs { BrowserTab, css, open_tab }
 import server/members
 import server/rules
@@ -11,6 +10,7 @@ import ../share/classics { dove, hawk }
 import ../share/joining { anyone_may_join }
 import ./account
 import ./helpers/accounts { id_of, invited, joined, lets_in, link_from, mailed_code, signed_in }
+import ./helpers/timing { has_worked, race }
 import ./helpers/tournament_steps { outcome_for, played_out, quiet_cup }
 import ./main { play }
 import ./people
@@ -100,7 +100,7 @@ test "someone who is joining can try many names with one code, but none without 
     since = checkpoint()
     first =
       anonymous().post_call(Server.account.join("Admin", "cy@example.com", "a-password", none))
-    expect (first.status() < 300) == anyone_may_join and not first.contains(taken)
+    expect has_worked(first) == anyone_may_join and not first.contains(taken)
     if not anyone_may_join { return }
 
     code = mailed_code("cy", since)
@@ -174,9 +174,8 @@ test "if several ask for a free name at once, just one gets it" with scenarios {
       calls_at_once.push(anonymous().new_call(joining))
     }
 
-    replies =
-      simulate(only: [], () => tasks.map_index(calls_at_once.size, i => calls_at_once[i].send()))
-    expect replies.count(it => it.status() < 300) == 1
+    replies = simulate(only: [], () => race(calls_at_once))
+    expect replies.count(has_worked) == 1
     expect replies.count(it => it.contains(taken)) == replies.size - 1
     expect everyone(admin).count(it => it.lower_ascii() == "kit") == 1
   })

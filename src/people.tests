@@ -1,8 +1,8 @@
-import tasks
 import test_tabs { css }
 import server/scenarios { anonymous, checkpoint, stored_rows }
 import ./account
 import ./helpers/accounts { id_of, invited, joined, mailed_code, signed_in }
+import ./helpers/timing { has_worked, race }
 import ./main { play }
 import ./people
 import ./reset
@@ -75,8 +75,7 @@ test "if an invitation is accepted as it's withdrawn, just one of those happens"
       admin.new_call(Server.people.withdraw(id_of(admin, "ann"))),
     ]
 
-    worked =
-      simulate(only: [], () => tasks.map_index(2, i => calls_at_once[i].send().status() < 300))
+    worked = simulate(only: [], () => race(calls_at_once)).map(has_worked)
     expect worked[0] != worked[1]
     expect admin.send(Server.people.list()).any(it => it.name == "Ann") == worked[0]
   })

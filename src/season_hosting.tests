@@ -1,4 +1,3 @@
-import tasks
 import server/scenarios { anonymous, kill, start, wait }
 import ../share/classics { dove, hawk }
 import ./account
@@ -8,7 +7,7 @@ import ./helpers/season_steps {
   delete_season, finish_season, league, new_season, put_into, season_of, season_seen_by, set_terms,
   table_for,
 }
-import ./helpers/timing { today_at }
+import ./helpers/timing { has_worked, race, today_at }
 import ./helpers/tournament_steps {
   call_off_tournament, close_tournament, cup, due_at_ten, hosted, played_out,
 }
@@ -179,8 +178,7 @@ test "of two that want a season's 20th place, one gets it, and a 21st isn't star
       admin.new_call(Server.season_hosting.put_in(season_id, spare, Seen.of(none))),
     ]
 
-    worked =
-      simulate(only: [], () => tasks.map_index(2, i => calls_at_once[i].send().status() < 300))
+    worked = simulate(only: [], () => race(calls_at_once)).map(has_worked)
     expect worked[0] != worked[1]
     expect admin.send(hosting_into) fails e
       and e.message == "That season is full. It holds 20 tournaments."
@@ -282,10 +280,10 @@ test "if a season is finished as a tournament is put in, just one of those happe
       admin.new_call(Server.season_hosting.put_in(id, spare, Seen.of(none))),
     ]
 
-    statuses = tasks.map_index(2, i => calls_at_once[i].send().status())
-    expect statuses.count(it => it < 300) == 1 and statuses.all(it => it < 500)
+    replies = race(calls_at_once)
+    expect replies.count(has_worked) == 1 and replies.all(it => it.status() < 500)
     shown = admin.send(Server.seasons.one(id))
     expect (shown.finished_at is not none, shown.listing.tournament_ids.size)
-      == if statuses[0] < 300 { (true, 1) } else { (false, 2) }
+      == if has_worked(replies[0]) { (true, 1) } else { (false, 2) }
   }))
 }

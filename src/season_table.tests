@@ -1,5 +1,4 @@
 import calls { Edit, Seen }
-import tasks
 import server/scenarios { TestClient, anonymous, kill, start, wait }
 import ../share/classics { dove, hawk }
 import ../share/game { Payoffs }
@@ -8,7 +7,7 @@ import ./account
 import ./helpers/accounts { id_of, joined, signed_in }
 import ./helpers/club { Night, club }
 import ./helpers/season_steps { finish_season, new_season, put_into, table_for }
-import ./helpers/timing { today_at }
+import ./helpers/timing { has_worked, race, today_at }
 import ./helpers/tournament_steps {
   close_tournament, due_at_ten, enter_with, hosted, outcome_for, played_out, quiet_cup, seen_by,
 }
@@ -118,7 +117,7 @@ test "a tournament that's taken out as it closes either gives no points, or stay
       admin.new_call(Server.season_hosting.take_out(id, tournament_id)),
     ]
 
-    worked = tasks.map_index(2, i => calls_at_once[i].send().status() < 300)
+    worked = race(calls_at_once).map(has_worked)
     expect worked[0]
       and (ann.send(Server.tournaments.one(tournament_id)).season is none) == worked[1]
     expect table_for(ann, id) == if worked[1] { [] } else { ["1 ann 3 1: 3", "2 Admin 1 0: 1"] }

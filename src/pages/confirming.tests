@@ -5,6 +5,7 @@ import server/scenarios
 import ../../share/classics { copycat, dove, hawk }
 import ../helpers/club { Club, club }
 import ../helpers/season_steps { league, set_terms }
+import ../helpers/timing { Timing }
 import ../helpers/tournament_steps {
   close_tournament, enter_with, hosted, quiet_cup, withdraw_entry,
 }
@@ -126,8 +127,6 @@ fn Evening.has_had(self, decision: Decision) -> Bool {
     :delete => hal.send(Server.seasons.run_by_me()).is_empty()
   }
 }
-
-type Timing = before_asking | while_asking | as_it_is_sent
 
 test "any decision is refused just if something has changed since its confirmation opened"
     with scenarios, test_tabs {

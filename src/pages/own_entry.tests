@@ -7,7 +7,7 @@ import ../../share/game { Game }
 import ../../share/strategy { Row, Strategy }
 import ../entries
 import ../helpers/accounts { invited, joined, signed_in }
-import ../helpers/timing { today_at }
+import ../helpers/timing { Timing, today_at }
 import ../helpers/tournament_steps { enter_with, hosted, quiet_cup }
 import ../hosting
 import ../main { play, play_cramped }
@@ -121,8 +121,6 @@ fn meet(player: TestClient, fate: Fate) {
   id = copy player.send(Server.strategies.mine())[0].id
   _ = player.send(Server.strategies.update(id, Edit.of(copycat, changed)))
 }
-
-type Timing = before_asking | while_asking | as_it_is_sent
 
 test "withdrawing warns just when a table would be lost, and never loses one unwarned"
     with scenarios, test_tabs {
