@@ -1,57 +1,15 @@
 // These tests break each rule on purpose. The mutations never do, so nothing else would notice if a
 // rule were weakened or removed.
-import server/private_rows { Private }
 import ../share/classics { copycat, dove, hawk }
 import ../share/game
 import ../share/matches { play_match }
 import ../share/pair { Pair }
-import ../share/strategy { Strategy }
-import ./closing
+import ./helpers/rule_breaking {
+  broken_by, close_cup, deadline, design, entry, open_cup, with_anns_entry, with_open_cup,
+  with_three_entries,
+}
 import ./round_robin
-import ./state { Design, Details, Entry, Pending, Record, UserName }
-
-pub const deadline = Moment.epoch() + 1h
-
-const cup = Tournament {
-  host_id: "hal",
-  details: Details { title: "Cup", game: game.usual, closes_at: deadline },
-}
-
-// Ann has a strategy, and Hal hosts "cup".
-fn club() -> State {
-  var db = State {}
-  db.strategies.insert(("ann", "1"), design("ann", dove))
-  db.tournaments.insert("cup", cup)
-  db
-}
-
-fn design(owner: Str, strategy: Strategy) -> Private<Design> {
-  Private(owner, Design { strategy, saved_at: Moment.epoch() })
-}
-
-fn entry(owner: Str, strategy: Strategy) -> Private<Entry> {
-  Private(owner, Entry { strategy_id: "1", strategy })
-}
-
-fn with_anns_entry() -> State {
-  var db = club()
-  db.entries.insert(("cup", "ann"), entry("ann", dove))
-  db
-}
-
-// Returns the name of the rule that this edit breaks, if there is one.
-pub fn broken_by(
-  user_id: Str,
-  role: Role,
-  now: Moment = Moment.epoch(),
-  before: State = club(),
-  make_edit: fn(edit State),
-) -> Text? {
-  var after = copy before, tx = saved_state.fake_tx(user_id, now, role.rank())
-  make_edit(edit after)
-  saved_state.run_rules(before, after, edit tx)
-  tx.broken_rule.map(rule => "{rule.text()}")
-}
+import ./state { Pending, Record, UserName }
 
 test "only a host can set someone else's name" {
   expect broken_by("ann", :player, db => db.names.put("ann", "Ann")) is none
@@ -61,7 +19,7 @@ test "only a host can set someone else's name" {
 
 test "nobody takes a name that another has" {
   rule = "nobody takes a name that another has"
-  var before = club()
+  var before = with_open_cup()
   for (id, name) in [("ann", "Ann Lee"), ("bo", "sam"), ("cy", "sam")] {
     before.names.put(id, UserName.of(name) else panic("it's a name"))
   }
@@ -81,7 +39,7 @@ test "nobody takes a name that another has" {
 
 test "nobody has too many invitations out" {
   (hals, count) = (Pending { sender_id: "hal" }, each(999, 1000, 1001))
-  var before = club()
+  var before = with_open_cup()
   before.invitations.insert("ivy's", Pending { sender_id: "ivy" })
   for i in 0..count { before.invitations.insert("guest{i}", hals) }
 
@@ -106,7 +64,7 @@ test "only its owner changes a strategy" {
 
 test "only its host or an admin runs a tournament" {
   rule = "only its host or an admin runs a tournament"
-  var noisier = cup
+  var noisier = open_cup
   noisier.details.game.percent_misheard = 20
   expect broken_by("hal", each(Role.host, :admin), db => db.tournaments.put("cup", noisier)) is none
   expect broken_by("ivy", :admin, db => db.tournaments.put("cup", noisier)) is none
@@ -114,14 +72,14 @@ test "only its host or an admin runs a tournament" {
   expect broken_by("hal", :player, db => db.tournaments.put(each("cup", "new"), noisier)) == rule
   expect broken_by("ivy", :host, db => db.tournaments.remove("cup")) == rule
   expect broken_by("hal", :host, db => db.tournaments.put("cup", Tournament {
-    ..cup,
+    ..open_cup,
     host_id: "ann",
   })) == rule
 }
 
 test "a tournament isn't changed once its closing time has come" {
   rule = "a tournament isn't changed after closing"
-  var extended = cup
+  var extended = open_cup
   extended.details.closes_at = deadline + 1h
   expect broken_by("hal", :admin, now: deadline - 1ms, db => db.tournaments.put("cup", extended))
     is none
@@ -146,7 +104,7 @@ test "entries lock at closing" {
   rule = "entries lock at closing"
   var before = with_anns_entry(), now = deadline
   if each(true, false) {
-    before.tournaments.put("cup", Tournament { ..cup, closed_at: Moment.epoch() })
+    before.tournaments.put("cup", Tournament { ..open_cup, closed_at: Moment.epoch() })
     now = deadline - 1m
   }
 
@@ -197,7 +155,7 @@ test "a full tournament takes no more" {
 }
 
 test "the game isn't changed while anyone is entered" {
-  var changed = cup
+  var changed = open_cup
   changed.details.game.payoffs.grabber = 9
   expect broken_by(
     "hal",
@@ -205,18 +163,6 @@ test "the game isn't changed while anyone is entered" {
     before: with_anns_entry(),
     db => db.tournaments.put("cup", changed),
   ) == "the game isn't changed while anyone is entered"
-}
-
-pub fn with_three_entries() -> State {
-  var db = with_anns_entry()
-  db.entries.insert(("cup", "bo"), entry("bo", hawk))
-  db.entries.insert(("cup", "cy"), entry("cy", copycat))
-  db
-}
-
-pub fn close_cup(edit db: State) {
-  var tx = saved_state.fake_tx("", deadline)
-  closing.close_on_time(edit db, edit tx, "cup")
 }
 
 test "the clock closes a tournament, but not early" {
@@ -239,7 +185,7 @@ test "the clock closes a tournament, but not early" {
 test "a closed tournament isn't reopened, and its results never change" {
   var closed = with_three_entries()
   close_cup(edit closed)
-  expect broken_by("hal", :admin, before: closed, db => db.tournaments.put("cup", cup))
+  expect broken_by("hal", :admin, before: closed, db => db.tournaments.put("cup", open_cup))
     == "a tournament isn't changed after closing"
   expect broken_by("hal", :admin, before: closed, db => db.results.remove("cup"))
     == "results never change"
@@ -290,7 +236,7 @@ fn make_slip(edit db: State, slip: Slip) {
       db.matches.put(("cup", 0, 1), play_match(dove.rows, hawk.rows, payoffs, results.pattern))
     }
     :wrong_points => results.records[0].bouts[1] = copy results.records[1].bouts[0]
-    :left_open => db.tournaments.put("cup", cup)
+    :left_open => db.tournaments.put("cup", open_cup)
   }
 
   db.results.put("cup", results)

@@ -1,12 +1,12 @@
 // These tests break each rule on purpose, as those in rules.tests do.
-import ./rules { broken_by, close_cup, deadline, with_three_entries }
+import ./helpers/rule_breaking { broken_by, close_cup, deadline, with_three_entries }
 import ./season_table
 import ./state { Ending, Season, Terms }
 
 const spring = Season { host_id: "hal", terms: Terms { title: "Spring", counted: 2 } }
 
 // Hal hosts the tournament "cup" and the season "spring", and Ida the season "fall".
-fn club() -> State {
+fn with_two_seasons() -> State {
   var db = with_three_entries()
   db.seasons.insert("spring", spring)
   db.seasons.insert("fall", Season { ..spring, host_id: "ida" })
@@ -18,7 +18,7 @@ fn rename(edit db: State) {
 }
 
 test "only its host or an admin runs a season" {
-  (rule, before) = ("only its host or an admin runs a season", club())
+  (rule, before) = ("only its host or an admin runs a season", with_two_seasons())
   for (user_id, role, may_run) in [
     ("hal", Role.host, true),
     ("ida", Role.admin, true),
@@ -39,8 +39,8 @@ test "only its host or an admin runs a season" {
 const in_spring = Fixture { season_id: "spring" }
 const in_fall = Fixture { season_id: "fall" }
 
-fn with_cup(fixture: Fixture) -> State {
-  var db = club()
+fn with_fixture(fixture: Fixture) -> State {
+  var db = with_two_seasons()
   db.fixtures.insert("cup", fixture)
   db
 }
@@ -51,7 +51,7 @@ test "only someone who runs both puts a tournament in a season, or takes it out"
   places: List<Fixture?> = [none, in_spring, in_fall]
   (was, now) = (each(places), each(places))
   if was == now { return }
-  before = if was is some(fixture) { with_cup(fixture) } else { club() }
+  before = if was is some(fixture) { with_fixture(fixture) } else { with_two_seasons() }
   broken = broken_by(user_id, role, before: before, db => {
     if now is some(fixture) { db.fixtures.put("cup", fixture) } else { db.fixtures.remove("cup") }
   })
@@ -65,7 +65,7 @@ type Meddling = take_out | move | recount | delete
 test "a closed tournament's season, and how it counts there, never change" {
   rule = "a closed tournament's season, and how it counts there, never change"
   (now, is_played) = each((deadline - 1ms, false), (deadline, false), (deadline - 1ms, true))
-  var before = with_cup(in_spring)
+  var before = with_fixture(in_spring)
   if is_played { close_cup(edit before) }
   meddling = each(Meddling.all)
   broken = broken_by("hal", :admin, now: now, before: before, db => match meddling {
@@ -84,13 +84,13 @@ test "a closed tournament's season, and how it counts there, never change" {
     "hal",
     :host,
     now: deadline,
-    before: club(),
+    before: with_two_seasons(),
     db => db.fixtures.put("cup", in_spring),
   ) == rule
 }
 
 test "a full season takes no more" {
-  var before = club()
+  var before = with_two_seasons()
   held = each(19, 20)
   for i in 0..held { before.fixtures.insert("cup{i}", in_spring) }
   expect broken_by("hal", :host, before: before, db => db.fixtures.put("cup", in_spring))
@@ -98,7 +98,7 @@ test "a full season takes no more" {
 }
 
 test "a fixture's tournament and season both exist" {
-  (rule, before) = ("a fixture's tournament and season both exist", with_cup(in_spring))
+  (rule, before) = ("a fixture's tournament and season both exist", with_fixture(in_spring))
   expect broken_by("hal", :host, before: before, db => db.tournaments.remove("cup")) == rule
   expect broken_by("hal", :host, before: before, db => db.seasons.remove("spring")) == rule
 }
@@ -109,7 +109,7 @@ fn finish(edit db: State) {
 }
 
 fn with_cup_played() -> State {
-  var db = with_cup(in_spring)
+  var db = with_fixture(in_spring)
   db.tournaments.insert("plate", db.tournaments.get("cup") else panic("it's there"))
   close_cup(edit db)
   db
@@ -129,7 +129,7 @@ test "a season isn't finished before its results are in" {
   rule = "a season isn't finished before its results are in"
   var before = with_cup_played()
   expect broken_by("hal", :host, before: before, db => finish(edit db)) is none
-  expect broken_by("hal", :host, before: club(), db => finish(edit db)) == rule
+  expect broken_by("hal", :host, before: with_two_seasons(), db => finish(edit db)) == rule
   before.fixtures.insert("plate", in_spring)
   expect broken_by("hal", :host, before: before, db => finish(edit db)) == rule
 }
