@@ -126,7 +126,7 @@ test "someone may respell their own name, and renaming frees the old one" with s
   })
 }
 
-type Ending = withdrawn | sender_disabled | sender_demoted | sent_under_another_name
+type InvitationEnd = withdrawn | sender_disabled | sender_demoted | sent_under_another_name
 
 test "an invitation holds its name until it ends, and may repeat it" with scenarios {
   play(() => {
@@ -137,7 +137,7 @@ test "an invitation holds its name until it ends, and may repeat it" with scenar
     wait(8 * 24h)
     expect not renames(ann, "Kit")
 
-    admin.send(match each(Ending.all) {
+    admin.send(match each(InvitationEnd.all) {
       :withdrawn => Server.people.withdraw(id_of(admin, "kit"))
       :sender_disabled => Server.people.set_disabled(hal_id, true)
       :sender_demoted => Server.people.set_role(hal_id, :player)

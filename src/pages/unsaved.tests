@@ -29,6 +29,89 @@ fn remove_b(tab: BrowserTab) {
   wait(1s)
 }
 
+// ## Within a session
+
+test "a table that isn't saved yet lasts through a reload" with scenarios, test_tabs {
+  play(() => {
+    ann = joined("ann")
+    tab = ann.open_tab(copy_tester(ann))
+    tab.click("Remove B")
+    tab.click("A shares")
+    tab.set_allowed(:dialogs, true)  // A phone doesn't ask first.
+    tab.reload()
+    expect tab.texts(css("figure .state.share .name")) == ["Poke", "Behave"]
+    expect tab.is_visible("Not saved yet")
+  })
+}
+
+// The table as its diagram has it.
+fn drawn(tab: BrowserTab) -> (Text?, List<Text>) {
+  (tab.attribute(css("figure svg"), "aria-label"), states(tab))
+}
+
+type Detour = reload | close_tab | other_screen | make_copy
+
+test "any change to a table is still there after any detour, and can be saved"
+    with scenarios, test_tabs {
+  play(() => {
+    ann = joined("ann")
+    address = copy_tester(ann)
+    var tab = ann.open_tab(address)
+    tab.set_allowed(:dialogs, true)
+    tab.click(each("A shares", "Remove B", "Start in C", "Add a state"))
+    if each(false, true) {
+      tab.type("Nickname of B", "Mine")
+      tab.type("After C hears a grab", "→ B Mine")
+    }
+
+    built = drawn(tab)
+    wait(1s)
+    match each(Detour.all) {
+      :reload => tab.reload()
+      :close_tab => {
+        tab.close()
+        tab = ann.open_tab(address)
+      }
+      :other_screen => {
+        tab.click("How to play")
+        tab.back()
+      }
+      :make_copy => {
+        tab.type("Name", "")
+        tab.click("Make a copy")
+      }
+    }
+
+    expect drawn(tab) == built
+    if not tab.is_disabled("Save") { tab.click("Save") }
+    expect drawn(ann.open_tab(tab.address(), browser: "phone")) == built
+  })
+}
+
+test "a table that isn't saved is erased by Undo changes, and by signing out"
+    with scenarios, test_tabs {
+  play(() => {
+    ann = joined("ann")
+    address = copy_tester(ann)
+    tab = ann.open_tab(address)
+    tab.set_allowed(:dialogs, true)
+    saved = drawn(tab)
+    remove_b(tab)
+    if each(true, false) {
+      tab.click("Undo changes")
+      tab.reload()
+    } else {
+      tab.click("Sign out")
+      sign_in_by_form(tab, "ann", "a-password")
+      tab.visit(address)
+    }
+
+    expect drawn(tab) == saved and tab.is_visible("Saved")
+  })
+}
+
+// ## When a session ends
+
 test "a table that isn't saved outlasts a change of password on another device"
     with scenarios, test_tabs {
   play(() => {
@@ -63,11 +146,11 @@ test "a table that isn't saved outlasts its session's 30 days" with scenarios, t
 }
 
 // Every way in which a session ends without its owner's signing out.
-type Ending = password_changed | password_reset_here | expired | disabled_for_a_while
+type SessionEnd = password_changed | password_reset_here | expired | disabled_for_a_while
 
 // Ends Ann's session on the device. Her password stays the same.
-fn end_session(ann: TestClient, ending: Ending) {
-  match ending {
+fn end_session(ann: TestClient, how: SessionEnd) {
+  match how {
     :password_changed => ann.send(Server.account.change_password("a-password", "a-password"))
     :password_reset_here => {
       since = checkpoint()
@@ -89,13 +172,13 @@ fn end_session(ann: TestClient, ending: Ending) {
 }
 
 // Ann removes B from Tester and closes the tab, and then her session ends. Returns its address.
-fn left_unsaved(ending: Ending) -> Text {
+fn left_unsaved(how: SessionEnd) -> Text {
   ann = joined("ann")
   address = copy_tester(ann)
   tab = open_as("ann", address)
   remove_b(tab)
   tab.close()
-  end_session(ann, ending)
+  end_session(ann, how)
   address
 }
 
@@ -106,7 +189,7 @@ fn shows_any_of_tester(tab: BrowserTab) -> Bool {
 test "however a session ends, a visitor sees nothing of an unsaved table, and its owner gets it back"
     with scenarios, test_tabs {
   play(() => {
-    address = left_unsaved(each(Ending.all))
+    address = left_unsaved(each(SessionEnd.all))
     tab = open_tab(address)
     expect not shows_any_of_tester(tab)
     tab.visit(each(address, "/"))
@@ -124,7 +207,7 @@ test "a table that's on the screen when its session ends is hidden, and comes ba
     tab = open_as("ann", address)
     remove_b(tab)
     expect shows_any_of_tester(tab)
-    end_session(ann, each(Ending.password_changed, :password_reset_here, :disabled_for_a_while))
+    end_session(ann, each(SessionEnd.password_changed, :password_reset_here, :disabled_for_a_while))
     wait(5s)
     expect not shows_any_of_tester(tab)
     if each(false, true) { tab.reload() }
@@ -137,7 +220,7 @@ test "someone else who signs in on the device sees nothing of an unsaved table"
     with scenarios, test_tabs {
   play(() => {
     _ = joined("bo")
-    address = left_unsaved(each(Ending.all))
+    address = left_unsaved(each(SessionEnd.all))
     tab = open_as(each("bo", "admin"), address)
     expect tab.is_visible("That strategy isn't in your workshop. It may have been deleted.")
     expect not shows_any_of_tester(tab) and tab.stored_keys(:unsent) == []
@@ -162,6 +245,8 @@ test "someone else who signs in over an unsaved table's screen sees nothing of i
     }
   })
 }
+
+// ## Signing out
 
 // Where the table is when its owner signs out.
 type Whereabouts = on_this_screen | in_another_tab | in_a_closed_tab | on_its_way

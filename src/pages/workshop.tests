@@ -1,8 +1,8 @@
-import test_tabs { BrowserTab, css, wait }
+import test_tabs { css, wait }
 import server/scenarios
 import ../../share/classics { copycat, forgiver, tester }
 import ../../share/strategy { Row }
-import ../helpers/accounts { joined, sign_in_by_form }
+import ../helpers/accounts { joined }
 import ../main { play }
 import ../strategies
 
@@ -138,19 +138,6 @@ test "a double click on any of a table's buttons does what one click does"
   })
 }
 
-test "a table that isn't saved yet lasts through a reload" with scenarios, test_tabs {
-  play(() => {
-    ann = joined("ann")
-    tab = ann.open_tab("/workshop/{ann.send(Server.strategies.add(tester))}")
-    tab.click("Remove B")
-    tab.click("A shares")
-    tab.set_allowed(:dialogs, true)  // A phone doesn't ask first.
-    tab.reload()
-    expect tab.texts(css("figure .state.share .name")) == ["Poke", "Behave"]
-    expect tab.is_visible("Not saved yet")
-  })
-}
-
 test "a copy has the table that's shown, even if the name has been cleared"
     with scenarios, test_tabs {
   play(() => {
@@ -163,72 +150,5 @@ test "a copy has the table that's shown, even if the name has been cleared"
     expect ann.send(Server.strategies.mine())
         .map(it => (copy it.strategy.name, it.strategy.rows.size))
       == [("Tester", 3), ("Tester", 4)]
-  })
-}
-
-// The table as its diagram has it.
-fn drawn(tab: BrowserTab) -> (Text?, List<Text>) {
-  (tab.attribute(css("figure svg"), "aria-label"), tab.texts(css("figure .name")))
-}
-
-type Detour = reload | close_tab | other_screen | make_copy
-
-test "any change to a table is still there after any detour, and can be saved"
-    with scenarios, test_tabs {
-  play(() => {
-    ann = joined("ann")
-    address: Text = "/workshop/{ann.send(Server.strategies.add(tester))}"
-    var tab = ann.open_tab(address)
-    tab.set_allowed(:dialogs, true)
-    tab.click(each("A shares", "Remove B", "Start in C", "Add a state"))
-    if each(false, true) {
-      tab.type("Nickname of B", "Mine")
-      tab.type("After C hears a grab", "→ B Mine")
-    }
-
-    built = drawn(tab)
-    wait(1s)
-    match each(Detour.all) {
-      :reload => tab.reload()
-      :close_tab => {
-        tab.close()
-        tab = ann.open_tab(address)
-      }
-      :other_screen => {
-        tab.click("How to play")
-        tab.back()
-      }
-      :make_copy => {
-        tab.type("Name", "")
-        tab.click("Make a copy")
-      }
-    }
-
-    expect drawn(tab) == built
-    if not tab.is_disabled("Save") { tab.click("Save") }
-    expect drawn(ann.open_tab(tab.address(), browser: "phone")) == built
-  })
-}
-
-test "a table that isn't saved is erased by Undo changes, and by signing out"
-    with scenarios, test_tabs {
-  play(() => {
-    ann = joined("ann")
-    address: Text = "/workshop/{ann.send(Server.strategies.add(tester))}"
-    tab = ann.open_tab(address)
-    tab.set_allowed(:dialogs, true)
-    saved = drawn(tab)
-    tab.click("Remove B")
-    wait(1s)
-    if each(true, false) {
-      tab.click("Undo changes")
-      tab.reload()
-    } else {
-      tab.click("Sign out")
-      sign_in_by_form(tab, "ann", "a-password")
-      tab.visit(address)
-    }
-
-    expect drawn(tab) == saved and tab.is_visible("Saved")
   })
 }
