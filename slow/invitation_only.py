@@ -29,11 +29,9 @@ def check_server():
         port = free.getsockname()[1]
     os.environ.update(PROGRAM="out/main", PORT=str(port), URL=f"http://127.0.0.1:{port}")
     sys.path.append(str(PROJECT / "test"))
-    from club import PASSWORD, Client, invited, signed_in, start_server
+    from club import PASSWORD, Client, invited, running_server, signed_in
 
-    server, wait_until_up = start_server()
-    try:
-        wait_until_up()
+    with running_server():
         try:
             Client().call("account/join", name="Stranger", email="stranger@example.com", password=PASSWORD, code=None)
             raise AssertionError("a stranger was sent a code")
@@ -45,9 +43,6 @@ def check_server():
         [hal] = [person for person in admin.call("people/list") if person["name"] == "hal"]
         admin.call("people/set_role", id=hal["id"], role="host")
         assert invited(signed_in("hal@example.com"), "ann").call("account/my_name") == "ann"
-    finally:
-        server.kill()
-        server.wait()
 
 
 with tempfile.TemporaryDirectory() as folder:

@@ -1,4 +1,5 @@
-"""What the scripts share: starting the built server, and calling it as its members."""
+"""What the scripts share: running the built server, and calling it as its members."""
+import contextlib
 import http.cookiejar
 import json
 import os
@@ -36,7 +37,10 @@ def wait_for(find):
     raise SystemExit(f"gave up waiting for {find.__name__}")
 
 
-def start_server():
+@contextlib.contextmanager
+def running_server():
+    """Waits until it answers, and kills it afterwards. The next one finds what it saved."""
+
     def health():
         try:
             return Client().opener.open(f"{URL}/healthz", timeout=5)
@@ -46,7 +50,12 @@ def start_server():
     settings = {"ADMIN_EMAIL": "admin@example.com", "ADMIN_PASSWORD": PASSWORD, "SMTP": "log"}
     with open("server.log", "a") as log:
         server = subprocess.Popen([os.environ["PROGRAM"]], env=os.environ | settings, stdout=log, stderr=log)
-    return server, lambda: wait_for(health)
+    try:
+        wait_for(health)
+        yield
+    finally:
+        server.kill()
+        server.wait()
 
 
 def signed_in(email):
@@ -66,3 +75,17 @@ def invited(admin, name):
     admin.call("people/invite", name=name, email=f"{name}@example.com", role="player")
     Client().call("reset/set_password", code=wait_for(lambda: codes()[earlier:])[0], password=PASSWORD)
     return signed_in(f"{name}@example.com")
+
+
+def hosted(host, game, entries, season=None):
+    """Starts a tournament, and has each player enter their strategy. Returns its id."""
+    details = {"title": "Cup", "blurb": "", "game": game, "closes_at": None}
+    tournament = host.call("hosting/start", details=details, season_id=season)
+    for player, strategy in entries:
+        chosen = {"id": player.call("strategies/add", strategy=strategy), "strategy": strategy}
+        player.call("entries/enter", tournament_id=tournament, game=game, chosen=chosen, replacing=None)
+    return tournament
+
+
+def close(host, tournament):
+    host.call("hosting/close", seen=host.call("tournaments/one", id=tournament)["listing"])

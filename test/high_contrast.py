@@ -6,9 +6,9 @@ A mark shows if taking it away, or putting another in its place, clearly changes
 import json
 
 from chromium import Browser, Tab
-from club import invited, signed_in, start_server
+from club import close, hosted, invited, running_server, signed_in
 
-PAYOFFS = {"both_share": 3, "both_grab": 1, "grabber": 5, "sharer": 0}
+QUIET_GAME = {"payoffs": {"both_share": 3, "both_grab": 1, "grabber": 5, "sharer": 0}, "rounds": 10, "percent_misheard": 0}
 COPYCAT = [{"move": move, "after_share": 0, "after_grab": 1, "nickname": ""} for move in ["share", "grab"]]
 HAWK = [{"move": "grab", "after_share": 0, "after_grab": 0, "nickname": ""}]
 
@@ -55,18 +55,6 @@ def toggle(*classes):
 def check_shown(tab, selector, change):
     found = differences(tab, selector, change)
     assert all(found), f"{found.count(False)} of {len(found)} `{selector}` look the same after {change}"
-
-
-def played(admin, entries, percent_misheard):
-    """Closes a tournament of two, and returns its address."""
-    game = {"payoffs": PAYOFFS, "rounds": 10, "percent_misheard": percent_misheard}
-    tournament = admin.call("hosting/start", details={"title": "Cup", "blurb": "", "game": game, "closes_at": None})
-    for player, rows in entries:
-        strategy = {"name": "Mine", "rows": rows}
-        chosen = {"id": player.call("strategies/add", strategy=strategy), "strategy": strategy}
-        player.call("entries/enter", tournament_id=tournament, game=game, chosen=chosen, replacing=None)
-    admin.call("hosting/close", seen=admin.call("tournaments/one", id=tournament)["listing"])
-    return f"/tournaments/{tournament}"
 
 
 def look_at(tab, address):
@@ -119,12 +107,12 @@ def check_key(tab, marks, count):
 
 
 def main():
-    server, wait_until_up = start_server()
-    try:
-        wait_until_up()
+    with running_server():
         admin = signed_in("admin@example.com")
         ann, bo = invited(admin, "ann"), invited(admin, "bo")
-        quiet = played(admin, [(ann, COPYCAT), (bo, HAWK)], 0)
+        tournament = hosted(admin, QUIET_GAME, [(ann, {"name": "Mine", "rows": COPYCAT}), (bo, {"name": "Mine", "rows": HAWK})])
+        close(admin, tournament)
+        quiet = f"/tournaments/{tournament}"
         editor = "/workshop/" + ann.call("strategies/mine")[0]["id"]
         with Browser() as browser:
             tab = Tab(browser, "/")
@@ -137,9 +125,6 @@ def main():
                 for address in [quiet, "/guide", editor]:
                     check_every_mark(tab, address)
                 check_key(tab, "figure .key span", 4)
-    finally:
-        server.kill()
-        server.wait()
 
 
 main()

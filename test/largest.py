@@ -14,7 +14,7 @@ import itertools
 import random
 import time
 
-from club import invited, signed_in, start_server
+from club import close, hosted, invited, running_server, signed_in
 
 PAYOFFS = {"both_share": 61, "both_grab": 17, "grabber": 100, "sharer": 3}
 GAME = {"payoffs": PAYOFFS, "rounds": 200, "percent_misheard": 50}
@@ -59,15 +59,10 @@ def play_leg(mine, theirs, mishearings):
 
 
 def fill_and_close(admin, players, tables, seconds_allowed=3, season=None):
-    details = {"title": "The largest", "blurb": "", "game": GAME, "closes_at": None}
-    tournament = admin.call("hosting/start", details=details, season_id=season)
-    for name, rows in tables.items():
-        player, strategy = players[name], {"name": f"{name} no. {next(SERIALS)}", "rows": rows}
-        chosen = {"id": player.call("strategies/add", strategy=strategy), "strategy": strategy}
-        player.call("entries/enter", tournament_id=tournament, game=GAME, chosen=chosen, replacing=None)
-
+    entries = [(players[name], {"name": f"{name} no. {next(SERIALS)}", "rows": rows}) for name, rows in tables.items()]
+    tournament = hosted(admin, GAME, entries, season)
     began = time.monotonic()
-    admin.call("hosting/close", seen=admin.call("tournaments/one", id=tournament)["listing"])
+    close(admin, tournament)
     seconds = time.monotonic() - began
     print(f"closing took {seconds:.2f} s")
     assert seconds < seconds_allowed, "everyone else's changes wait while a tournament closes"
@@ -184,9 +179,7 @@ def check_many_invitations(admin, count=1000):
 def main():
     rng = random.Random(1)
     tables = {f"player{i}": tangled_rows(rng) for i in range(40)}
-    server, wait_until_up = start_server()
-    try:
-        wait_until_up()
+    with running_server():
         admin = signed_in("admin@example.com")
         players = {name: invited(admin, name) for name in tables}
         tournament = fill_and_close(admin, players, tables)
@@ -194,10 +187,8 @@ def main():
         wordy = fill_and_close(admin, players, {name: wordy_rows() for name in players}, seconds_allowed=5)
         newcomers = {f"newcomer{i}": invited(admin, f"newcomer{i}") for i in range(10)}
         season, its_tournaments = play_season(admin, players | newcomers, rng)
-        server.kill()
-        server.wait()
-        server, wait_until_up = start_server()
-        wait_until_up()
+
+    with running_server():
         check_totals(admin.call("results/outcome", tournament_id=tournament), tables)
         check_flare_ups(admin.call("results/outcome", tournament_id=flaring))
         for closed in [tournament, flaring, wordy]:
@@ -205,9 +196,6 @@ def main():
         [finished] = admin.call("season_table/finished")
         assert finished["leaders"] == check_season(admin, season, its_tournaments)
         check_many_invitations(admin)
-    finally:
-        server.kill()
-        server.wait()
 
 
 main()

@@ -4,7 +4,7 @@
 Stet keeps a second copy of each draft in IndexedDB, which a scene can't look at.
 """
 from chromium import Browser, Tab
-from club import invited, signed_in, start_server, wait_for
+from club import invited, running_server, signed_in, wait_for
 
 STORED = """(async () => {
     const result = request => new Promise(done => request.onsuccess = () => done(request.result))
@@ -36,15 +36,10 @@ def check(ann, is_from_another_tab):
 
 
 def main():
-    server, wait_until_up = start_server()
-    try:
-        wait_until_up()
+    with running_server():
         ann = invited(signed_in("admin@example.com"), "ann")
         for is_from_another_tab in [False, True]:
             check(ann, is_from_another_tab)
-    finally:
-        server.kill()
-        server.wait()
 
 
 main()
