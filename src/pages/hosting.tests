@@ -1,10 +1,11 @@
 import test_tabs { css, open_blank_tab, wait }
 import server/scenarios
-import ../../share/classics { dove }
+import ../../share/classics { copycat, dove, hawk }
 import ../../share/game { Game, Payoffs }
 import ../helpers/accounts { invited, joined, sign_in_by_form, signed_in }
+import ../helpers/club { Club, club }
 import ../helpers/timing { today_at }
-import ../helpers/tournament_steps { cup, enter_with }
+import ../helpers/tournament_steps { close_tournament, cup, enter_with }
 import ../hosting
 import ../main { play }
 import ../tournaments { Details }
@@ -42,6 +43,38 @@ test "a host fills in a tournament, and players see the same game" with scenario
     expect anns.texts(css(".facts dd"))
       == ["2 legs of 30 rounds", "6%, which is 4 of a leg's 60 moves"]
     expect not anns.is_visible("Edit") and not anns.is_visible("Close and play")
+  })
+}
+
+test "a host chooses Chicken, is told when grabbing pays, and it's played with those payoffs"
+    with scenarios, test_tabs {
+  play(() => {
+    Club { hal, ann, bo, .. } = club()
+    tab = hal.open_tab("/new-tournament")
+    tab.click("Chicken")
+    grabber = "One grabs: the grabber gets"
+    labels = [
+      "Both share: each gets",
+      "Both grab: each gets",
+      grabber,
+      "One grabs: the sharer gets",
+    ]
+    expect labels.map(label => tab.value(label)) == ["3", "0", "5", "1"]
+    expect tab.is_visible("Grabbing pays more than sharing only when the other side shares.")
+    tab.type(grabber, "3")
+    expect tab.is_visible("Grabbing never pays more than sharing.")
+
+    tab.click("Chicken")
+    tab.type("Title", "Cup")
+    tab.type("Rounds in each leg", "10")
+    tab.type("Moves misheard (%)", "0")
+    tab.click("Open for entries")
+    id = copy hal.send(Server.tournaments.open())[0].listing.id
+    enter_with(ann, id, copycat)
+    enter_with(bo, id, hawk)
+    close_tournament(hal, id)
+    wait(3s)
+    expect tab.texts(css(".podium :is(h3, b)")) == ["bo", "10", "ann", "2"]
   })
 }
 

@@ -44,6 +44,23 @@ test "a player who has deleted what they entered is warned before withdrawing, a
   })
 }
 
+test "a player who has copied back what they deleted is still warned before withdrawing"
+    with scenarios, test_tabs {
+  play(() => {
+    (hal, ann) = (invited("hal", :host).0, joined("ann"))
+    id = hosted(hal, quiet_cup, [(ann, copycat)])
+    delete_latest(ann)
+    tab = ann.open_tab("/tournaments/{id}")
+    deleted = "You've deleted this from your workshop, but it still plays as it's shown here."
+    expect tab.texts(css(".entry .alert")) == [deleted]
+    tab.click("Copy to your workshop")
+    expect tab.address().starts_with("/workshop/") and workshop(ann) == [copycat]
+    tab.back()
+    tab.click("Withdraw")
+    expect is_warned(tab)
+  })
+}
+
 test "a tournament's only entrant is shown their table after closing, and copies it if there's room"
     with scenarios, test_tabs {
   play(() => {
@@ -120,6 +137,28 @@ fn meet(player: TestClient, fate: Fate) {
 
   id = copy player.send(Server.strategies.mine())[0].id
   _ = player.send(Server.strategies.update(id, Edit.of(copycat, changed)))
+}
+
+test "renaming a strategy makes its entry an older version, but withdrawing that loses nothing"
+    with scenarios, test_tabs {
+  play(() => {
+    (hal, ann) = (invited("hal", :host).0, joined("ann"))
+    id = hosted(hal, quiet_cup, [(ann, copycat)])
+    meet(ann, :renamed)
+    tab = ann.open_tab("/tournaments/{id}")
+    expect tab.has_text(
+      css(".entry .alert"),
+      "This older version plays unless you update your entry",
+    )
+    expect tab.is_visible("Update entry")
+    tab.click("Open it in the workshop")
+    expect tab.texts(css("h1")) == ["Mirror"] and tab.is_visible("An older version is entered.")
+
+    tab.back()
+    tab.click("Withdraw")
+    expect tab.has_text(css("dialog"), "Withdraw Copycat?")
+      and not tab.has_text(css("dialog"), "lost")
+  })
 }
 
 test "withdrawing warns just when a table would be lost, and never loses one unwarned"

@@ -5,6 +5,7 @@ import ../../share/game { Game }
 import ../../share/samples { avenger, late_hawk }
 import ../../share/strategy { Strategy }
 import ../helpers/accounts { joined, signed_in }
+import ../helpers/club { Club, club }
 import ../helpers/timing { today_at }
 import ../helpers/tournament_steps {
   cup, due_at_ten, enter_with, hosted, outcome_for, played_by, played_out, quiet_cup,
@@ -12,7 +13,7 @@ import ../helpers/tournament_steps {
 import ../hosting
 import ../main { play, play_cramped }
 import ../results
-import ../state { Details }
+import ../state { Details, Title }
 import ../strategies
 
 // The cells of the row that has this text in it.
@@ -37,6 +38,40 @@ test "the podium and the standings show each player's figures" with scenarios, t
     expect row(tab, ".standings", "Hawk") == "1 bo Hawk 156 2.60 0% 4 0"
     expect row(tab, ".standings", "Copycat") == "2 ann Copycat 138 2.30 70% 2 0"
     expect row(tab, ".standings", "Dove") == "4 cy You Dove 120 2.00 100% 0 0"
+  })
+}
+
+test "when four tie, the podium names three of them and the home page counts them"
+    with scenarios, test_tabs {
+  play(() => {
+    Club { hal, ann, bo, cy, di } = club()
+    _ = played_out(hal, quiet_cup, [(ann, dove), (bo, dove), (cy, dove), (di, dove)])
+    tab = ann.open_tab("/")
+    expect tab.texts(css(".winners")) == ["4 players tied"]
+    tab.click("Spring Cup")
+    expect tab.count(css(".podium .card")) == 1
+      and tab.texts(css(".podium .place")) == ["Joint 1st"]
+    named = tab.texts(css(".podium h3"))
+    expect named.size == 3 and ["ann", "bo", "cy", "di"].count(name => named.has(name)) == 3
+    expect tab.texts(css(".podium .card > p")) == ["and 1 more", "180 points"]
+  })
+}
+
+test "the home page lists the latest ten results, and the rest are a press away"
+    with scenarios, test_tabs {
+  play(() => {
+    Club { hal, ann, bo, .. } = club()
+    titles = List.filled_by(11, i => Title.of("Week {i + 1}") else panic("it's short"))
+    for title in titles {
+      _ = played_out(hal, Details { ..quiet_cup, title }, [(ann, dove), (bo, hawk)])
+    }
+
+    tab = ann.open_tab("/")
+    expect tab.texts(css(".finished a")) == List.filled_by(10, i => "Week {11 - i}")
+    expect tab.is_visible("Older results") and not tab.is_visible("Latest results")
+    tab.click("Older results")
+    expect tab.texts(css(".finished a")) == ["Week 1"]
+    expect tab.is_visible("Latest results") and not tab.is_visible("Older results")
   })
 }
 
@@ -205,6 +240,53 @@ test "a replay marks the mishearing behind a feud, from each side in turn"
           .count(it => it.starts_with("{listener} shared and misheard a share as a grab"))
         == 1
     }
+  })
+}
+
+// Ann's view of a match between two Hawks, in which half of the moves are misheard.
+fn replay_of_two_hawks() -> BrowserTab {
+  Club { hal, ann, bo, .. } = club()
+  noisy = Details { ..quiet_cup, game: Game { ..quiet_cup.game, percent_misheard: 50 } }
+  id = played_out(hal, noisy, [(ann, hawk), (bo, hawk)])
+  ann.open_tab("/tournaments/{id}/matches/0/1")
+}
+
+test "a replay shows every mishearing, and blames none for a feud that both chose"
+    with scenarios, test_tabs {
+  play(() => {
+    tab = replay_of_two_hawks()
+    expect tab.texts(css("h1")) == ["20–20"]
+    expect tab.count(css(".tape .misheard")) == 10 and tab.count(css(".tape .cause")) == 0
+    expect tab.texts(css(".feuds button :is(b, span)"))
+      == ["Rounds 1–10", "Both grabbed at once. This feud was coming anyway."]
+
+    var told = List<Text>()
+    for round in 1..=10 {
+      expect tab.is_visible("Round {round}")
+      told.append(tab.texts(css(".turns mark")))
+      if round < 10 { tab.click("Next round") }
+    }
+
+    expect told == List.filled(10, "and misheard a grab as a share")
+  })
+}
+
+test "a replay steps back, goes to its first round, and stays where it's paused"
+    with scenarios, test_tabs {
+  play(() => {
+    tab = replay_of_two_hawks()
+    tab.type("Round", "5")
+    tab.click("Previous round")
+    expect tab.is_visible("Round 4")
+    tab.click("First round")
+    expect tab.is_visible("Round 1")
+
+    tab.click("Play")
+    wait(650ms)
+    expect tab.is_visible("Round 3") and tab.count(css(".tape .to-come")) == 7
+    tab.click("Pause")
+    wait(5s)
+    expect tab.is_visible("Round 3") and tab.count(css(".tape .to-come")) == 0
   })
 }
 

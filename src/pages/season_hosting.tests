@@ -1,9 +1,10 @@
 import test_tabs { css, wait }
 import server/scenarios
+import ../../share/classics { copycat, dove }
 import ../helpers/accounts { invited, joined, signed_in }
-import ../helpers/club { club }
+import ../helpers/club { Club, club }
 import ../helpers/season_steps { finish_season, new_season, put_into }
-import ../helpers/tournament_steps { close_tournament, cup }
+import ../helpers/tournament_steps { close_tournament, cup, played_out, quiet_cup }
 import ../hosting
 import ../main { play }
 import ../state { Details }
@@ -105,6 +106,20 @@ test "a host is told why a season can't finish yet, and then confirms its champi
     expect tab.texts(css(".leaders")) == ["Champion: bo with Hawk"]
     expect tab.count(css("main > header :is(a, button)")) == 0
     expect not tab.is_visible("Tournament to put in")
+  })
+}
+
+test "a host is told that two who are level become joint champions" with scenarios, test_tabs {
+  play(() => {
+    Club { hal, ann, bo, .. } = club()
+    id = new_season(hal)
+    _ = played_out(hal, quiet_cup, [(ann, dove), (bo, copycat)], season_id: id)
+    tab = hal.open_tab("/seasons/{id}")
+    expect tab.texts(css(".season-table tbody tr")) == ["1 ann Dove 2 1 2", "1 bo Copycat 2 1 2"]
+    tab.click("Finish the season")
+    expect tab.has_text(css("dialog"), "ann and bo become joint champions.")
+    tab.click("Finish it")
+    expect tab.texts(css(".leaders")) == ["Joint champions: ann and bo"]
   })
 }
 
