@@ -2,6 +2,7 @@
 import calls { Seen }
 import server/backend { Tx, User }
 import server/private_rows { Private }
+import ../share/entry_source { is_table_kept }
 import ../share/game { Game, max_entries }
 import ../share/strategy { Strategy }
 import ./access
@@ -84,7 +85,7 @@ export mutation withdraw(
   entry = mine(user, db, tournament_id)
     else fail calls.not_found("You have no entry in this tournament. It may have been withdrawn.")
   seen.check_unchanged(entry)
-  if only_if_kept and not is_kept(db, user, entry) {
+  if only_if_kept and not is_table_kept(entry.strategy, source_of(db, user, entry)) {
     fail calls.invalid(
       "Your workshop no longer has this table. Have another look before you withdraw."
     )
@@ -93,8 +94,7 @@ export mutation withdraw(
   db.entries.remove((tournament_id, tx.user_id))
 }
 
-// Whether the strategy that was entered is still in the workshop, with the same table.
-fn is_kept(db: State, user: User, entry: OwnEntry) -> Bool {
-  source = access.own_strategy(db, user, entry.strategy_id) catch _ { return false }
-  source.rows == entry.strategy.rows
+// The strategy that was entered, as it's now saved in the workshop.
+fn source_of(db: State, user: User, entry: OwnEntry) -> Strategy? {
+  access.own_strategy(db, user, entry.strategy_id) catch _ { return none }
 }

@@ -1,4 +1,9 @@
 // Asking a host to confirm something that can't be undone.
+//
+// Withdrawing an entry and deleting a strategy don't use this. A host's confirmation says how
+// things stand, as with the number of entries, and other people keep changing that. A player's only
+// names the strategy, and just the screen shows its table, which nobody else can change. So those
+// two go by what the screen showed, and a change from another device refuses the first try.
 import calls { Seen }
 import widgets/dialog
 

@@ -72,7 +72,7 @@ view EditorScreen(id: Text) at "/workshop/{id}" in Shell {
 
 // `shown` has any changes that haven't been saved.
 view Heading(saved: SavedStrategy, shown: Strategy) {
-  live decision = calls.deciding_on(saved)
+  live decision = calls.deciding_on(saved)  // decisions.stet says why this isn't `confirming`.
 
   <header>
     <hgroup>

@@ -4,6 +4,7 @@ import calls
 import icons { Icon }
 import widgets/dialog
 import widgets/toasts
+import ../../share/entry_source { is_table_kept, is_up_to_date }
 import ../../src/entries { Entrant, OwnEntry }
 import ../../src/strategies { SavedStrategy }
 import ../../src/tournaments { Listing, Overview }
@@ -30,23 +31,23 @@ pub view EntryCard(listing: Listing, entry: OwnEntry?, mine: List<SavedStrategy>
 }
 
 view Entered(tournament_id: Text, entry: OwnEntry, mine: List<SavedStrategy>) {
-  live decision = calls.deciding_on(entry)
-  live source = mine.first_where(it => it.id == entry.strategy_id)
+  live decision = calls.deciding_on(entry)  // decisions.stet says why this isn't `confirming`.
+  live source = mine.first_where(it => it.id == entry.strategy_id)?.strategy
 
   <div class="row">
     <h3>"You've entered {entry.strategy.name}"</h3>
     <button
       class="small end"
       on.click={
-        is_kept = @source?.strategy.rows == entry.strategy.rows
+        is_safe = is_table_kept(entry.strategy, @source)
         warning = "The entered version will be lost unless you copy it to your workshop first. "
         if await dialog.confirm(
           "Withdraw {entry.strategy.name}?",
-          detail: "{if is_kept { "" } else { warning }}You can enter again until closing.",
+          detail: "{if is_safe { "" } else { warning }}You can enter again until closing.",
           accept: "Withdraw it",
-          is_destructive: not is_kept,
+          is_destructive: not is_safe,
         ) {
-          await Server.entries.withdraw(tournament_id, @decision.seen, only_if_kept: is_kept)
+          await Server.entries.withdraw(tournament_id, @decision.seen, only_if_kept: is_safe)
         }
       }
     >
@@ -58,7 +59,7 @@ view Entered(tournament_id: Text, entry: OwnEntry, mine: List<SavedStrategy>) {
     <p class="alert">
       "You've deleted this from your workshop, but it still plays as it's shown here."
     </p>
-  } else if @source?.strategy != entry.strategy {
+  } else if not is_up_to_date(entry.strategy, @source) {
     <p class="alert warning">
       "You've changed it in your workshop since. This older version plays unless you update your entry."
     </p>
@@ -105,8 +106,11 @@ view EnterButton(listing: Listing, entry: OwnEntry?, chosen: SavedStrategy, ...b
   live game_shown = calls.deciding_on(listing.details.game)
   live choice = calls.deciding_on(chosen)
   live replacing = calls.deciding_on(entry)
+  is_entered = entry is some(entered)
+    and entered.strategy_id == chosen.id
+    and is_up_to_date(entered.strategy, chosen.strategy)
 
-  if entry == OwnEntry { strategy_id: chosen.id, strategy: chosen.strategy } {
+  if is_entered {
     <span class="badge success"><Icon name={icons.check}/>"Entered"</span>
   } else {
     <button
@@ -147,7 +151,7 @@ view TournamentRow(listing: Listing, saved: SavedStrategy, is_saved: Bool) {
       if @loaded is some(some(entry)) {
         if entry.strategy_id != saved.id {
           <small>"You've entered {entry.strategy.name}."</small>
-        } else if entry.strategy != saved.strategy {
+        } else if not is_up_to_date(entry.strategy, saved.strategy) {
           <small class="warning">"An older version is entered."</small>
         }
       }
