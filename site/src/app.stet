@@ -5,12 +5,12 @@ import ./account_screen
 import ./editor_screen
 import ./guide
 import ./home_screen
-import ./host_screens
 import ./match_screen
 import ./people_screen
 import ./reset_screens
-import ./season_controls
+import ./season_forms
 import ./season_screen
+import ./tournament_forms
 import ./tournament_screen
 import ./welcome { Welcome }
 import ./workshop_screen

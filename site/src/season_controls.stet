@@ -1,101 +1,12 @@
-// The forms and buttons with which a host runs a season.
+// The buttons with which a host runs a season.
 import calls
-import editing { Draft }
 import icons { Icon }
 import locale
 import router
-import ../../share/season { max_tournaments }
-import ../../src/account
 import ../../src/season_hosting
-import ../../src/seasons { SeasonListing, SeasonOverview, Terms }
+import ../../src/seasons { SeasonListing, SeasonOverview }
 import ../../src/tournaments { Overview }
 import ./decisions
-import ./layout { Field, Shell }
-
-view NewSeason() at "/new-season" in Shell {
-  live is_host = await Server.account.is_staff()
-  var draft = Draft<Terms>.blank().preset((edit new) => new.counted.set(5))
-
-  <title>"Start a season"</title>
-  <main class="flow narrow">
-    <h1>"Start a season"</h1>
-    if @is_host {
-      <form
-        class="card"
-        edits={edit @draft}
-        key={1}
-        on.submit={
-          id = await Server.season_hosting.start(form)
-          router.push("/seasons/{id}")
-        }
-      >
-        <TermsFields draft={edit @draft} is_fixed={false}/>
-        <footer>
-          <button type="button" on.click={router.push("/")}>"Cancel"</button>
-          <button class="primary">"Start the season"</button>
-        </footer>
-      </form>
-    } else {
-      <p class="alert">"Only a host can start a season. An admin can make you one."</p>
-    }
-  </main>
-}
-
-view EditSeason(id: Text) at "/seasons/{id}/edit" in Shell {
-  live shown = await Server.seasons.one(id)
-  var draft = Draft.of(@shown.listing.terms)
-
-  // If a tournament closes while this is open, the field that locks goes back to what's saved.
-  task keep_fixed_number {
-    run while @shown.is_fixed
-
-    @draft.counted.set(@shown.listing.terms.counted)
-  }
-
-  <title>"Edit the season"</title>
-  <main class="flow narrow">
-    <h1>"Edit the season"</h1>
-    if @shown.may_run {
-      <form
-        class="card"
-        edits={edit @draft}
-        key={id}
-        on.submit={
-          await Server.season_hosting.update(id, form)
-          router.push("/seasons/{id}")
-        }
-      >
-        <TermsFields draft={edit @draft} is_fixed={@shown.is_fixed}/>
-        <footer>
-          <button type="button" on.click={router.push("/seasons/{id}")}>"Cancel"</button>
-          <button class="primary">"Save"</button>
-        </footer>
-      </form>
-    } else {
-      <p class="alert">
-        "Only its host or an admin can edit a season, and only until it finishes."
-      </p>
-    }
-  </main>
-}
-
-view TermsFields(edit draft: Draft<Terms>, is_fixed: Bool) {
-  hint = if is_fixed {
-    "One of its tournaments has closed, so this is fixed."
-  } else {
-    "From 1 to {max_tournaments}. You can change this until its first tournament closes."
-  }
-
-  <Field label="Title" value={edit @draft.title} required maxlength="60"/>
-  <Field
-    label="How many of each player's best results count"
-    hint={hint}
-    type="number"
-    value={edit @draft.counted}
-    required
-    disabled={is_fixed}
-  />
-}
 
 // Finish is always offered, so that the server can say why it has to wait.
 pub view SeasonControls(shown: SeasonOverview, leaders: List<Text>, column_count: Int) {

@@ -7,6 +7,7 @@ import ../../src/hosting
 import ../../src/seasons
 import ../../src/tournaments { Details }
 import ./game_card
+import ./host_forms { FormButtons, FormScreen }
 import ./layout { Field, Shell }
 
 table Preset | title: Str  | payoffs: Payoffs {
@@ -22,43 +23,38 @@ view NewTournament(season: Text = "") at "/new-tournament" in Shell {
   var picked_id = season
   live chosen = @my_seasons.first_where(it => it.id == @picked_id)
 
-  <title>"Host a tournament"</title>
-  <main class="flow narrow">
-    <h1>"Host a tournament"</h1>
-    if @is_host {
-      <form
-        class="card"
-        edits={edit @draft}
-        key={1}
-        on.submit={
-          id = await Server.hosting.start(form, season_id: @chosen?.id)
-          router.push("/tournaments/{id}")
-        }
-      >
-        if not @my_seasons.is_empty() {
-          <label>
-            "Season"
-            <select value={@chosen?.id else ""} on.change={@picked_id = value}>
-              <option value="">"No season"</option>
-              for choice in @my_seasons { <option value={choice.id}>{choice.title}</option> }
-            </select>
-          </label>
-        }
-        <DetailsFields draft={edit @draft} is_game_fixed={false}/>
-        if @chosen is none and not @picked_id.is_empty() {
-          <p class="alert" role="status">
-            "The season that you chose can't take another tournament, so this one will be in no season."
-          </p>
-        }
-        <footer>
-          <button type="button" on.click={router.push("/")}>"Cancel"</button>
-          <button class="primary">"Open for entries"</button>
-        </footer>
-      </form>
-    } else {
-      <p class="alert">"Only a host can start a tournament. An admin can make you one."</p>
-    }
-  </main>
+  <FormScreen
+    title="Host a tournament"
+    is_allowed={@is_host}
+    refusal="Only a host can start a tournament. An admin can make you one."
+  >
+    <form
+      class="card"
+      edits={edit @draft}
+      key={1}
+      on.submit={
+        id = await Server.hosting.start(form, season_id: @chosen?.id)
+        router.push("/tournaments/{id}")
+      }
+    >
+      if not @my_seasons.is_empty() {
+        <label>
+          "Season"
+          <select value={@chosen?.id else ""} on.change={@picked_id = value}>
+            <option value="">"No season"</option>
+            for choice in @my_seasons { <option value={choice.id}>{choice.title}</option> }
+          </select>
+        </label>
+      }
+      <DetailsFields draft={edit @draft} is_game_fixed={false}/>
+      if @chosen is none and not @picked_id.is_empty() {
+        <p class="alert" role="status">
+          "The season that you chose can't take another tournament, so this one will be in no season."
+        </p>
+      }
+      <FormButtons submit="Open for entries" cancel_to="/"/>
+    </form>
+  </FormScreen>
 }
 
 view EditTournament(id: Text) at "/tournaments/{id}/edit" in Shell {
@@ -73,31 +69,24 @@ view EditTournament(id: Text) at "/tournaments/{id}/edit" in Shell {
     @draft.game.set(@shown.listing.details.game)
   }
 
-  <title>"Edit the tournament"</title>
-  <main class="flow narrow">
-    <h1>"Edit the tournament"</h1>
-    if @shown.may_run {
-      <form
-        class="card"
-        edits={edit @draft}
-        key={id}
-        on.submit={
-          await Server.hosting.update(id, form)
-          router.push("/tournaments/{id}")
-        }
-      >
-        <DetailsFields draft={edit @draft} is_game_fixed={@is_game_fixed}/>
-        <footer>
-          <button type="button" on.click={router.push("/tournaments/{id}")}>"Cancel"</button>
-          <button class="primary">"Save"</button>
-        </footer>
-      </form>
-    } else {
-      <p class="alert">
-        "Only its host or an admin can edit a tournament, and only until it closes."
-      </p>
-    }
-  </main>
+  <FormScreen
+    title="Edit the tournament"
+    is_allowed={@shown.may_run}
+    refusal="Only its host or an admin can edit a tournament, and only until it closes."
+  >
+    <form
+      class="card"
+      edits={edit @draft}
+      key={id}
+      on.submit={
+        await Server.hosting.update(id, form)
+        router.push("/tournaments/{id}")
+      }
+    >
+      <DetailsFields draft={edit @draft} is_game_fixed={@is_game_fixed}/>
+      <FormButtons submit="Save" cancel_to="/tournaments/{id}"/>
+    </form>
+  </FormScreen>
 }
 
 view DetailsFields(edit draft: Draft<Details>, is_game_fixed: Bool) {
