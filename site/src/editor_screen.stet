@@ -8,13 +8,13 @@ import widgets/dialog
 import ../../share/strategy { Strategy }
 import ../../src/strategies { SavedStrategy }
 import ../../src/tournaments
+import ./copying { copy_to_workshop }
 import ./diagram { Diagram, DiagramKey }
 import ./entering { EnterElsewhere }
 import ./layout { Field, Shell }
 import ./leaving
 import ./practice { Practice }
 import ./state_fields { StateFields }
-import ./workshop_screen { begin_from }
 
 view EditorScreen(id: Text) at "/workshop/{id}" in Shell {
   live saved = await Server.strategies.one(id)
@@ -80,7 +80,7 @@ view Heading(saved: SavedStrategy, shown: Strategy) {
       <h1>{saved.strategy.name}</h1>
     </hgroup>
     <div class="row">
-      <button class="ghost" on.click={await begin_from(shown)}>
+      <button class="ghost" on.click={await copy_to_workshop(shown)}>
         <Icon name={icons.copy_icon}/>"Make a copy"
       </button>
       <button

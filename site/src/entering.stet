@@ -1,15 +1,13 @@
 // Entering a strategy, from a tournament's screen or from the strategy's own.
-import avatar { Avatar }
 import calls
 import icons { Icon }
 import widgets/dialog
 import widgets/toasts
 import ../../share/entry_source { is_table_kept, is_up_to_date }
-import ../../src/entries { Entrant, OwnEntry }
+import ../../src/entries { OwnEntry }
 import ../../src/strategies { SavedStrategy }
-import ../../src/tournaments { Listing, Overview }
-import ./diagram { Diagram }
-import ./workshop_screen { begin_from }
+import ../../src/tournaments { Listing }
+import ./entry_table { EnteredTable, Preview }
 
 // A player's own entry in an open tournament, and the way to make or replace it.
 pub view EntryCard(listing: Listing, entry: OwnEntry?, mine: List<SavedStrategy>) {
@@ -66,33 +64,12 @@ view Entered(tournament_id: Text, entry: OwnEntry, mine: List<SavedStrategy>) {
   }
 }
 
-// A player's own entry in a tournament that has closed.
-pub view LockedEntry(entry: OwnEntry) {
-  <div class="card stack locked">
-    <h3>{entry.strategy.name}</h3>
-    <EnteredTable entry={entry}/>
-  </div>
-}
-
-// This may be the table's only copy, so it always comes with a way to get it back.
-view EnteredTable(entry: OwnEntry) {
-  <div class="preview"><Diagram rows={entry.strategy.rows}/></div>
-  <div class="row">
-    <small class="muted">"Still only you can see this."</small>
-    <button class="small end" on.click={await begin_from(entry.strategy)}>
-      "Copy to your workshop"
-    </button>
-  </div>
-}
-
 view Chooser(listing: Listing, entry: OwnEntry?, mine: List<SavedStrategy>) {
   var picked_id: Text? = none
   live chosen =
     mine.first_where(it => it.id == (@picked_id else entry?.strategy_id else "")) else mine[0]
 
-  if entry is none {
-    <div class="preview"><Diagram rows={@chosen.strategy.rows}/></div>
-  }
+  if entry is none { <Preview rows={@chosen.strategy.rows}/> }
   <div class="row">
     <select aria-label="Strategy to enter" value={@chosen.id} on.change={@picked_id = value}>
       for saved in mine { <option value={saved.id}>{saved.strategy.name}</option> }
@@ -160,36 +137,4 @@ view TournamentRow(listing: Listing, saved: SavedStrategy, is_saved: Bool) {
       <EnterButton listing={listing} entry={entry} chosen={saved} class="small"/>
     }
   </li>
-}
-
-pub view EnteredBadge(shown: Overview) {
-  if shown.has_entered {
-    <span class="badge success"><Icon name={icons.check}/>"You've entered"</span>
-  } else if shown.closed_at is none {
-    <span class="badge primary">"You haven't entered yet"</span>
-  } else {
-    <span class="badge">"You didn't enter"</span>
-  }
-}
-
-pub view Entrants(entrants: List<Entrant>) {
-  <section>
-    <h2>"Who's in ({entrants.size})"</h2>
-    if entrants.is_empty() {
-      <p class="empty">"Nobody has entered yet. It takes two to play."</p>
-    }
-    <ul class="entrants">
-      for i, entrant in entrants key i {
-        <li>
-          <Avatar name={entrant.name}/>
-          <span class="name">{entrant.name}</span>
-          if entrant.is_me {
-            <span class="badge primary">"You"</span>
-          } else {
-            <Icon name={icons.eye_off} class="muted"/>
-          }
-        </li>
-      }
-    </ul>
-  </section>
 }

@@ -6,7 +6,7 @@ import ../../src/account
 import ../../src/results { Finished }
 import ../../src/season_table { SeasonSummary }
 import ../../src/tournaments { Listing, Overview }
-import ./entering { EnteredBadge }
+import ./entrants { EnteredBadge }
 import ./layout { Shell }
 import ./season_standings { Leaders }
 import ./standings { ordinal }

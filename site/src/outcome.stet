@@ -6,7 +6,7 @@ import ../../share/mishearing { Pattern }
 import ../../share/pair { Side }
 import ../../src/entries { OwnEntry }
 import ../../src/results { Outcome, Standing }
-import ./entering { LockedEntry }
+import ./entry_table { LockedEntry }
 import ./game_card { GameCard }
 import ./head_to_head { HeadToHead }
 import ./standings { Podium, Standings, ordinal }

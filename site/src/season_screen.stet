@@ -6,7 +6,7 @@ import ../../share/season { max_tournaments }
 import ../../src/season_table { Leader }
 import ../../src/seasons { Terms }
 import ../../src/tournaments { Overview }
-import ./entering { EnteredBadge }
+import ./entrants { EnteredBadge }
 import ./layout { Shell }
 import ./season_controls { PutIn, SeasonControls, TakeOut, no_champion }
 import ./season_standings { Leaders, SeasonStandings }

@@ -9,7 +9,9 @@ import ../../src/results
 import ../../src/strategies
 import ../../src/tournaments { Listing, Overview }
 import ./decisions
-import ./entering { Entrants, EntryCard, LockedEntry }
+import ./entering { EntryCard }
+import ./entrants { Entrants }
+import ./entry_table { LockedEntry }
 import ./game_card { GameCard }
 import ./layout { Shell }
 import ./outcome { Results }

@@ -1,9 +1,9 @@
 // A player's own strategies, and the classics that they can start from.
 import icons { Icon }
-import router
 import ../../share/classics
 import ../../share/strategy { Row, Strategy }
 import ../../src/strategies
+import ./copying { copy_to_workshop }
 import ./diagram { Diagram, DiagramKey }
 import ./layout { Shell }
 
@@ -22,7 +22,7 @@ view Workshop() at "/workshop" in Shell {
         <h1>"Your workshop"</h1>
         <p>"Nobody else can see what's here, not even a host."</p>
       </hgroup>
-      <button class="primary" on.click={await begin_from(blank)}>
+      <button class="primary" on.click={await copy_to_workshop(blank)}>
         <Icon name={icons.plus}/>"New strategy"
       </button>
     </header>
@@ -53,17 +53,11 @@ view Classics() {
           <h3>{classic.strategy.name}</h3>
           <p class="muted">{classic.idea}</p>
           <div class="preview"><Diagram rows={classic.strategy.rows}/></div>
-          <button on.click={await begin_from(classic.strategy)}>
+          <button on.click={await copy_to_workshop(classic.strategy)}>
             "Start from {classic.strategy.name}"
           </button>
         </li>
       }
     </ul>
   </section>
-}
-
-// Saves a copy in the workshop, and opens it.
-pub fn begin_from(strategy: Strategy) {
-  id = await Server.strategies.add(strategy)
-  router.push("/workshop/{id}")
 }
