@@ -9,8 +9,7 @@ import ../../src/tournaments { Listing, Overview }
 import ./entrants { EnteredBadge }
 import ./layout { Shell }
 import ./season_standings { Leaders }
-import ./standings { ordinal }
-import ./tournament_screen { entry_count }
+import ./wording { entry_count, ordinal }
 
 view Home(before: Text? = none) at "/" in Shell {
   live is_host = await Server.account.is_staff()

@@ -9,7 +9,8 @@ import ../../src/results { Outcome, Standing }
 import ./entry_table { LockedEntry }
 import ./game_card { GameCard }
 import ./head_to_head { HeadToHead }
-import ./standings { Podium, Standings, ordinal }
+import ./standings { Podium, Standings }
+import ./wording { ordinal }
 
 pub view Results(id: Text, outcome: Outcome, played: Game, entry: OwnEntry?, is_in_season: Bool) {
   standings = outcome.standings

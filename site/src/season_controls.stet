@@ -7,6 +7,7 @@ import ../../src/season_hosting
 import ../../src/seasons { SeasonListing, SeasonOverview }
 import ../../src/tournaments { Overview }
 import ./decisions
+import ./wording { no_champion }
 
 // Finish is always offered, so that the server can say why it has to wait.
 pub view SeasonControls(shown: SeasonOverview, leaders: List<Text>, column_count: Int) {
@@ -47,8 +48,6 @@ pub view SeasonControls(shown: SeasonOverview, leaders: List<Text>, column_count
     </button>
   </div>
 }
-
-pub const no_champion = "This season has no champion, since none of its tournaments gave points."
 
 fn who_is_crowned(listing: SeasonListing, leaders: [Text]) -> Text {
   match leaders {

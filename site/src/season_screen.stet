@@ -8,8 +8,9 @@ import ../../src/seasons { Terms }
 import ../../src/tournaments { Overview }
 import ./entrants { EnteredBadge }
 import ./layout { Shell }
-import ./season_controls { PutIn, SeasonControls, TakeOut, no_champion }
+import ./season_controls { PutIn, SeasonControls, TakeOut }
 import ./season_standings { Leaders, SeasonStandings }
+import ./wording { no_champion }
 
 view SeasonScreen(id: Text) at "/seasons/{id}" in Shell {
   live shown = await Server.seasons.one(id)

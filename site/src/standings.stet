@@ -6,19 +6,7 @@ import extra/data_table { Query }
 import ../../share/game { Game, max_entries }
 import ../../share/season
 import ../../src/results { Standing }
-
-// As in "1st" or "22nd".
-pub fn ordinal(rank: Int) -> Text {
-  ending = match rank % 10 {
-    _ if rank / 10 % 10 == 1 => "th"
-    1 => "st"
-    2 => "nd"
-    3 => "rd"
-    else => "th"
-  }
-
-  "{rank}{ending}"
-}
+import ./wording { ordinal }
 
 // If many share a place, the podium says how many more there are.
 pub view Podium(standings: List<Standing>) {

@@ -1,20 +1,17 @@
 // One tournament, which shows its entries until closing and its results afterwards.
-import icons { Icon }
 import locale
-import router
 import widgets/relative_time { RelativeTime }
 import ../../src/entries
-import ../../src/hosting
 import ../../src/results
 import ../../src/strategies
-import ../../src/tournaments { Listing, Overview }
-import ./decisions
+import ../../src/tournaments { Overview }
 import ./entering { EntryCard }
 import ./entrants { Entrants }
 import ./entry_table { LockedEntry }
 import ./game_card { GameCard }
 import ./layout { Shell }
 import ./outcome { Results }
+import ./tournament_controls { TournamentControls }
 
 view TournamentScreen(id: Text) at "/tournaments/{id}" in Shell {
   live shown = await Server.tournaments.one(id)
@@ -36,7 +33,7 @@ view TournamentScreen(id: Text) at "/tournaments/{id}" in Shell {
           </p>
         }
       </hgroup>
-      if @shown.may_run { <HostControls listing={@shown.listing}/> }
+      if @shown.may_run { <TournamentControls listing={@shown.listing}/> }
     </header>
     if not @details.blurb.is_blank() { <p class="blurb">{@details.blurb}</p> }
     if @outcome is some(outcome) {
@@ -75,42 +72,3 @@ view Closing(shown: Overview) {
     "Open until the host closes it"
   }
 }
-
-view HostControls(listing: Listing) {
-  live decision = decisions.confirming(listing)
-
-  <div class="row">
-    <a class="button ghost" href="/tournaments/{listing.id}/edit">
-      <Icon name={icons.pencil}/>"Edit"
-    </a>
-    <button
-      class="ghost"
-      on.click={
-        detail = "It's removed with its {entry_count(listing)}. Players keep their strategies."
-        question = "Call off {listing.details.title}?"
-        if await @decision.ask(question, detail, "Call it off", is_destructive: true)
-            is some(seen) {
-          await Server.hosting.call_off(seen)
-          router.push("/")
-        }
-      }
-    >
-      <Icon name={icons.ban}/>"Call off"
-    </button>
-    <button
-      disabled={listing.entry_count < 2}
-      on.click={
-        detail =
-          "Its {entry_count(listing)} lock, and every one meets every other. This can't be undone."
-        if await @decision.ask("Close {listing.details.title} now?", detail, "Close it")
-            is some(seen) {
-          await Server.hosting.close(seen)
-        }
-      }
-    >
-      <Icon name={icons.swords}/>"Close and play"
-    </button>
-  </div>
-}
-
-pub fn entry_count(listing: Listing) -> Text { listing.entry_count.with_noun("entry", "entries") }
