@@ -7,7 +7,8 @@ import ./state { Season, State, Tournament }
 
 pub type Terms = state.Terms
 
-// A season as someone saw it when they decided something about it.
+// A season as someone saw it when they decided something about it. `played_count` is how many of
+// its tournaments had results.
 pub data SeasonListing { key id: Text, terms: Terms, tournament_ids: List<Text>, played_count: Int }
 
 pub data SeasonOverview {

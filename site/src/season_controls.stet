@@ -4,15 +4,24 @@ import icons { Icon }
 import locale
 import router
 import ../../src/season_hosting
+import ../../src/season_table { SeasonTable }
 import ../../src/seasons { SeasonListing, SeasonOverview }
 import ../../src/tournaments { Overview }
 import ./decisions
+import ./season_standings { leaders_of }
 import ./wording { no_champion }
 
+// The season as its host has seen it. The server refuses their decision unless it's still so.
+//
+// The table comes by a query of its own, and can lag behind the listing. They're told who would be
+// champion from the table, so the results that they've seen are just those that it has columns for.
+fn as_seen(listing: SeasonListing, standings: SeasonTable) -> SeasonListing {
+  SeasonListing { ..listing, played_count: standings.tournaments.size }
+}
+
 // Finish is always offered, so that the server can say why it has to wait.
-pub view SeasonControls(shown: SeasonOverview, leaders: List<Text>, column_count: Int) {
-  // The leaders come from the table, which can lag behind the listing. So this counts its results.
-  live listing = SeasonListing { ..shown.listing, played_count: column_count }
+pub view SeasonControls(shown: SeasonOverview, standings: SeasonTable) {
+  live listing = as_seen(shown.listing, standings)
   live decision = decisions.confirming(@listing)
   title = shown.listing.terms.title
 
@@ -37,7 +46,7 @@ pub view SeasonControls(shown: SeasonOverview, leaders: List<Text>, column_count
     }
     <button
       on.click={
-        crowned = who_is_crowned(@listing, leaders)
+        crowned = who_is_crowned(@listing, leaders_of(standings).map(it => it.player))
         detail = "{crowned} This can't be undone, and nothing can be added afterwards."
         if await @decision.ask("Finish {title}?", detail, "Finish it") is some(seen) {
           await Server.season_hosting.finish(seen)

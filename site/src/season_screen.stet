@@ -3,13 +3,13 @@ import icons { Icon }
 import locale
 import widgets/relative_time { RelativeTime }
 import ../../share/season { max_tournaments }
-import ../../src/season_table { Leader }
+import ../../src/season_table
 import ../../src/seasons { Terms }
 import ../../src/tournaments { Overview }
 import ./entrants { EnteredBadge }
 import ./layout { Shell }
 import ./season_controls { PutIn, SeasonControls, TakeOut }
-import ./season_standings { Leaders, SeasonStandings }
+import ./season_standings { Leaders, SeasonStandings, leaders_of }
 import ./wording { no_champion }
 
 view SeasonScreen(id: Text) at "/seasons/{id}" in Shell {
@@ -18,9 +18,7 @@ view SeasonScreen(id: Text) at "/seasons/{id}" in Shell {
   live awaiting = await Server.tournaments.awaiting_results()
   live open = await Server.tournaments.open()
   live to_come = (@awaiting + @open).filter(it => it.season?.id == id)
-  live leaders = @standings.rows
-    .filter(it => it.place == 1)
-    .map(it => Leader { player: it.player, strategy_name: it.strategy_name })
+  live leaders = leaders_of(@standings)
   live terms = @shown.listing.terms
   live is_full = @shown.listing.tournament_ids.size >= max_tournaments
 
@@ -34,13 +32,7 @@ view SeasonScreen(id: Text) at "/seasons/{id}" in Shell {
           if @shown.finished_at is some(at) { " · Finished {locale.moment_date(at)}" }
         </p>
       </hgroup>
-      if @shown.may_run {
-        <SeasonControls
-          shown={@shown}
-          leaders={@leaders.map(it => it.player)}
-          column_count={@standings.tournaments.size}
-        />
-      }
+      if @shown.may_run { <SeasonControls shown={@shown} standings={@standings}/> }
     </header>
     if not @leaders.is_empty() {
       <p class="card first-place" class.champion={@shown.finished_at is not none}>

@@ -7,6 +7,12 @@ import ../../share/game { max_entries }
 import ../../share/season { max_tournaments }
 import ../../src/season_table { Leader, Score, SeasonTable }
 
+pub fn leaders_of(standings: SeasonTable) -> List<Leader> {
+  standings.rows
+    .filter(it => it.place == 1)
+    .map(it => Leader { player: it.player, strategy_name: it.strategy_name })
+}
+
 // Names those in first place, who are its champions if the season has finished.
 pub view Leaders(leaders: List<Leader>, is_finished: Bool) {
   names = leaders.map(it => it.player)
