@@ -24,6 +24,10 @@ pub data Game { payoffs: Payoffs, rounds: RoundCount, percent_misheard: Percent 
 // Every entry meets every other in one transaction, so this keeps closing quick.
 pub const max_entries = 40
 
+// It takes two. A tournament that closes on time with fewer has no matches, winner or season
+// points.
+pub fn is_enough_to_play(entry_count: Int) -> Bool { entry_count >= 2 }
+
 pub const dilemma = Payoffs { both_share: 3, both_grab: 1, grabber: 5, sharer: 0 }
 pub const usual = Game { payoffs: dilemma, rounds: 50, percent_misheard: 4 }
 

@@ -1,6 +1,7 @@
 // What a host does to a tournament.
 import calls { Edit, Seen }
 import server/backend { Staff, Tx }
+import ../share/game { is_enough_to_play }
 import ./access
 import ./closing
 import ./season_hosting
@@ -47,7 +48,10 @@ export mutation close(_: Staff, edit db: State, edit tx: Tx, seen: Seen<Listing>
   id = seen.value.id
   saved = access.tournament_to_run(db, tx, id)
   seen.check_unchanged(tournaments.listing(db, id, saved))
-  if db.entries.count_under(id) < 2 { fail calls.invalid("It takes two entries to play.") }
+  if not is_enough_to_play(db.entries.count_under(id)) {
+    fail calls.invalid("It takes two entries to play.")
+  }
+
   seed = closing.unguessable_seed(edit tx)
   closing.close(edit db, id, saved, tx.now, seed)
 }

@@ -1,6 +1,7 @@
 // A season's table. It comes from what closing saved, and never from anyone's entry.
 import extra/text_order
 import server/backend { User }
+import ../share/game { is_enough_to_play }
 import ./access
 import ./account
 import ./results { points_in }
@@ -163,7 +164,7 @@ fn strategy_in(db: State, tournament_id: Str, player_id: Str) -> Text? {
   claim result == played_in(db, tournament_id, player_id)
 
   db.results.read(tournament_id, saved => {
-    if saved.records.size < 2 { return none }
+    if not is_enough_to_play(saved.records.size) { return none }
     saved.records.first_where(it => it.player_id == player_id)?.strategy_name
   }) else panic("it has been played")
 }

@@ -1,4 +1,5 @@
 // Adds up a season's table from the standings of its tournaments.
+import ../share/game { is_enough_to_play }
 import ../share/season
 
 // One entrant's total in one tournament.
@@ -39,7 +40,7 @@ fn players(fields: [Field]) -> List<Text> {
 
   var found = List<Text>()
   for field in fields {
-    if field.size < 2 { continue }
+    if not is_enough_to_play(field.size) { continue }
     for showing in field {
       if not found.has(showing.player_id) { found.push(showing.player_id) }
     }
@@ -63,7 +64,7 @@ fn unplaced_line(fields: [Field], counted: Int, player_id: Str) -> Line {
 
 // Gives none if they didn't enter, or had nobody to play.
 fn total_in(field: Field, player_id: Str) -> Int? {
-  if field.size < 2 { return none }
+  if not is_enough_to_play(field.size) { return none }
   field.first_where(it => it.player_id == player_id)?.total
 }
 

@@ -2,6 +2,7 @@
 import icons { Icon }
 import locale
 import widgets/relative_time { RelativeTime }
+import ../../share/game { is_enough_to_play }
 import ../../src/account
 import ../../src/results { Finished }
 import ../../src/season_table { SeasonSummary }
@@ -104,7 +105,7 @@ view AwaitingRow(shown: Overview) {
 view FinishedRow(past: Finished) {
   <li>
     <ClosedHeading listing={past.listing} closed_at={past.closed_at}/>
-    if past.listing.entry_count < 2 {
+    if not is_enough_to_play(past.listing.entry_count) {
       <span class="muted">"No matches were played"</span>
     } else {
       <span class="winners"><Icon name={icons.trophy}/>{who_won(past)}</span>

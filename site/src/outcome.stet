@@ -1,7 +1,7 @@
 // What a tournament's screen shows once it has closed.
 import icons { Icon }
 import locale
-import ../../share/game { Game }
+import ../../share/game { Game, is_enough_to_play }
 import ../../share/mishearing { Pattern }
 import ../../share/pair { Side }
 import ../../src/entries { OwnEntry }
@@ -15,7 +15,7 @@ import ./wording { ordinal }
 pub view Results(id: Text, outcome: Outcome, played: Game, entry: OwnEntry?, is_in_season: Bool) {
   standings = outcome.standings
 
-  if standings.size < 2 {
+  if not is_enough_to_play(standings.size) {
     <p class="empty">"It closed with fewer than two entries, so no matches were played."</p>
     if entry is some(entered) { <LockedEntry entry={entered}/> }
   } else {

@@ -1,6 +1,7 @@
 // The buttons with which a host runs a tournament.
 import icons { Icon }
 import router
+import ../../share/game { is_enough_to_play }
 import ../../src/hosting
 import ../../src/tournaments { Listing }
 import ./decisions
@@ -28,7 +29,7 @@ pub view TournamentControls(listing: Listing) {
       <Icon name={icons.ban}/>"Call off"
     </button>
     <button
-      disabled={listing.entry_count < 2}
+      disabled={not is_enough_to_play(listing.entry_count)}
       on.click={
         detail =
           "Its {entry_count(listing)} lock, and every one meets every other. This can't be undone."
