@@ -5,7 +5,9 @@ import ./strategy { Strategy }
 
 // Whether entering it again would change nothing. The standings show an entry's name, so renaming
 // the strategy is a change.
-pub fn is_up_to_date(entered: Strategy, source: Strategy?) -> Bool { source == entered }
+pub fn is_up_to_date(entered: Strategy, source: read Strategy?) -> Bool { source == entered }
 
 // Whether the entry can be withdrawn without losing its table. A new name loses nothing.
-pub fn is_table_kept(entered: Strategy, source: Strategy?) -> Bool { source?.rows == entered.rows }
+pub fn is_table_kept(entered: Strategy, source: read Strategy?) -> Bool {
+  source?.rows == entered.rows
+}

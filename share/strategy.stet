@@ -1,4 +1,5 @@
 // A strategy is a small table of states. Each gives a move, and the state that comes next.
+import ./lengths { max_nickname_length, max_strategy_name_length }
 
 pub table Move | title: Str | verb: Str | past: Str {
   share        | "Share"    | "shares"  | "shared"
@@ -17,7 +18,8 @@ pub type StateNumber = Int where 0 <= it < max_states
 pub fn letter(number: StateNumber) -> Text { "{Char(u8('A') + u8(number))}" }
 
 // A form shows the message that follows each `where`.
-pub type Nickname = Text where it.char_count() <= 12, "Keep a nickname to 12 characters."
+pub type Nickname = Text
+  where it.char_count() <= max_nickname_length, "Keep a nickname to 12 characters."
 
 pub data Row {
   move: Move,
@@ -33,7 +35,8 @@ pub type Rows = List<Row>
     "A strategy has 1 to 8 states, and each has to lead to one of them."
 
 pub type StrategyName = Text
-  where not it.is_blank() and it.char_count() <= 30, "Enter a name of up to 30 characters."
+  where not it.is_blank() and it.char_count() <= max_strategy_name_length,
+    "Enter a name of up to 30 characters."
 
 pub data Strategy { name: StrategyName, rows: Rows }
 

@@ -5,8 +5,10 @@ import server/private_rows { Private }
 import server/saved_state
 import server/store
 import ../share/game { Game }
+import ../share/lengths { max_blurb_length, max_title_length }
 import ../share/matches { Match }
 import ../share/mishearing { Pattern }
+import ../share/season { max_tournaments }
 import ../share/strategy { Strategy }
 import ./names { key_of }
 import ./roles { Role }
@@ -42,9 +44,10 @@ pub PendingIndexes is store.Indexes<Text, Pending> {
 pub data Design { strategy: Strategy, saved_at: Moment }
 
 pub type Title = Text
-  where not it.is_blank() and it.char_count() <= 60, "Enter a title of up to 60 characters."
+  where not it.is_blank() and it.char_count() <= max_title_length,
+    "Enter a title of up to 60 characters."
 
-pub type Blurb = Text where it.char_count() <= 500, "Keep it to 500 characters."
+pub type Blurb = Text where it.char_count() <= max_blurb_length, "Keep it to 500 characters."
 
 // All that a host fills in. With no `closes_at`, they close the tournament by hand.
 pub data Details { title: Title, blurb: Blurb = "", game: Game, closes_at: Moment? = none }
@@ -83,7 +86,7 @@ pub data Record { player_id: Text, strategy_name: Text, bouts: List<Bout?> }
 
 pub data Results { pattern: Pattern, records: List<Record> }
 
-pub type Counted = Int where 1 <= it <= 20, "Choose from 1 to 20."
+pub type Counted = Int where 1 <= it <= max_tournaments, "Choose from 1 to 20."
 
 // All that a season's host fills in. `counted` is how many of each player's best results count.
 pub data Terms { title: Title, counted: Counted }

@@ -5,6 +5,7 @@ import editing { Draft }
 import icons { Icon }
 import router
 import widgets/dialog
+import ../../share/lengths { max_strategy_name_length }
 import ../../share/strategy { Strategy }
 import ../../src/strategies { SavedStrategy }
 import ../../src/tournaments
@@ -47,7 +48,7 @@ view EditorScreen(id: Text) at "/workshop/{id}" in Shell {
           hint="If you enter it, others see this name after closing. They never see the table."
           value={edit @draft.name}
           required
-          maxlength="30"
+          maxlength={max_strategy_name_length}
         />
         <StateFields draft={edit @draft.rows} rows={@rows}/>
         <drafts.Autosave name="strategy"/>

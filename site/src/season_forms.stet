@@ -1,6 +1,7 @@
 // The forms with which a host starts a season, and changes one.
 import editing { Draft }
 import router
+import ../../share/lengths { max_title_length }
 import ../../share/season { max_tournaments }
 import ../../src/account
 import ../../src/season_hosting
@@ -70,7 +71,7 @@ view TermsFields(edit draft: Draft<Terms>, is_fixed: Bool) {
     "From 1 to {max_tournaments}. You can change this until its first tournament closes."
   }
 
-  <Field label="Title" value={edit @draft.title} required maxlength="60"/>
+  <Field label="Title" value={edit @draft.title} required maxlength={max_title_length}/>
   <Field
     label="How many of each player's best results count"
     hint={hint}

@@ -1,6 +1,7 @@
 // The table of states, as fields to edit.
 import editing { Draft }
 import icons { Icon }
+import ../../share/lengths { max_nickname_length }
 import ../../share/strategy { Move, Row, Rows, StateNumber, letter, max_states }
 import ./moves { MoveLabel }
 import ./table_edits
@@ -76,7 +77,7 @@ view RowFields(edit row: Draft<Row>, number: StateNumber, rows: Rows) {
     <input
       aria-label="Nickname of {name}"
       placeholder="Nickname"
-      maxlength="12"
+      maxlength={max_nickname_length}
       value={edit @row.nickname}
     />
   </div>

@@ -2,6 +2,7 @@
 import editing { Draft }
 import router
 import ../../share/game { Game, Payoffs }
+import ../../share/lengths { max_blurb_length, max_title_length }
 import ../../src/account
 import ../../src/hosting
 import ../../src/seasons
@@ -90,10 +91,10 @@ view EditTournament(id: Text) at "/tournaments/{id}/edit" in Shell {
 }
 
 view DetailsFields(edit draft: Draft<Details>, is_game_fixed: Bool) {
-  <Field label="Title" value={edit @draft.title} required maxlength="60"/>
+  <Field label="Title" value={edit @draft.title} required maxlength={max_title_length}/>
   <label>
     "A word to the players (optional)"
-    <textarea value={edit @draft.blurb} maxlength="500"></textarea>
+    <textarea value={edit @draft.blurb} maxlength={max_blurb_length}></textarea>
   </label>
   <Field
     label="Closing time (optional)"
