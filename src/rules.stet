@@ -9,6 +9,12 @@ import ./names
 import ./roles { Role }
 import ./state { State, Tournament, max_invitations }
 
+// A host names those whom they invite.
+pub fn only_own_name(before: State, after: State, tx: Tx) -> Bool {
+  tx.role >= Role.host.rank()
+    or after.names.all_changes(before.names, (member_id, _, _) => member_id == tx.user_id)
+}
+
 // Whoever is given a name, other than a new spelling of their own, is the only one who has it.
 pub fn names_differ(before: State, after: State) -> Bool {
   after.names.all_new_values(

@@ -13,7 +13,8 @@ import ./state { Pending, Record, UserName }
 
 test "only a host can set someone else's name" {
   expect broken_by("ann", :player, db => db.names.put("ann", "Ann")) is none
-  expect broken_by("bo", :player, db => db.names.put("ann", "Ann")) is not none
+  expect broken_by("bo", :player, db => db.names.put("ann", "Ann"))
+    == "only a host can set someone else's name"
   expect broken_by("bo", :host, db => db.names.put("ann", "Ann")) is none
 }
 

@@ -169,26 +169,27 @@ pub State is saved_state.Stored {
   // This runs after every change, whichever mutation, job or sign-up made it. If a rule is broken,
   // nothing is saved.
   fn rules(before: State, after: State, edit tx: saved_state.Tx) {
-    // A new table won't compile until it's listed here. Give it a rule, or write `name: _`.
+    // A new table won't compile until it's listed here. Beside each are its rules below, which
+    // read it from `after` themselves.
     State {
-      names,
-      invitations: _,
-      strategies: _,
-      tournaments: _,
-      entries: _,
-      results: _,
-      matches: _,
-      seasons: _,
-      fixtures: _,
+      names: _,        // own_name, names_differ
+      invitations: _,  // invitations_fit
+      strategies: _,   // own_strategies
+      tournaments: _,  // run_by_host, closing_is_final, game_is_fixed
+      entries: _,      // own_entries, entries_lock, entries_fit
+      results: _,      // results_are_final, closing_is_fair
+      matches: _,      // results_are_final, closing_is_fair
+      seasons: _,      // season_run_by_host, fixtures_lock, finishing_is_final, finishing_waits
+      fixtures: _,     // placed_by_hosts, fixtures_lock, fixtures_fit, fixtures_are_real
     } = after
 
-    only_own_name = names.all_changes(before.names, (member_id, _, _) => member_id == tx.user_id)
-    tx.guard_rule(
-      "only a host can set someone else's name",
-      only_own_name or tx.role >= Role.host.rank(),
-    )
-
     // Each of these is tested at every change. `stet prove` also shows that no code can break it.
+    own_name = tx.keeps_rule(
+      "only a host can set someone else's name",
+      rules.only_own_name(before, after, tx),
+    )
+    proved require own_name
+
     names_differ =
       tx.keeps_rule("nobody takes a name that another has", rules.names_differ(before, after))
     proved require names_differ
