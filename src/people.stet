@@ -100,7 +100,11 @@ fn withdraw_all_from(staff: Staff, edit db: State, edit tx: Tx, sender_id: Str) 
 
   for done, id in theirs {
     invariant every other: Text {
-      if theirs[..done].has(other) { has_ended(db, other) } else { is_kept(old db, db, other) }
+      if theirs[..done].has(other) {
+        has_ended(db, other)
+      } else {
+        is_left_alone(old db, db, other)
+      }
     }
 
     withdraw(staff, edit db, edit tx, id)
@@ -147,7 +151,7 @@ spec fn ends_just_theirs(before: State, after: State, sender_id: Str) -> Bool {
     if before.invitations.row(id)?.sender_id == sender_id {
       has_ended(after, id)
     } else {
-      is_kept(before, after, id)
+      is_left_alone(before, after, id)
     }
   }
 }
@@ -156,7 +160,7 @@ spec fn has_ended(db: State, id: Str) -> Bool {
   db.invitations.row(id) is none and db.names.row(id) is none
 }
 
-spec fn is_kept(before: State, after: State, id: Str) -> Bool {
+spec fn is_left_alone(before: State, after: State, id: Str) -> Bool {
   after.invitations.row(id) == before.invitations.row(id)
     and after.names.row(id) == before.names.row(id)
 }

@@ -19,27 +19,27 @@ import ./tournaments { Listing }
 pub data Worlds { one: State, other: State, tx: Tx, user: User, viewer_id: Text }
   where user.id == tx.user_id
 
-data Ending<T> { reply: Reply<T>, db: State }
+data DryRun<T> { reply: Reply<T>, db: State }
 
 fn run<T>(
   db: State,
   tx: Tx,
   change: fn(edit State, edit Tx) -> T fails CallError | error.Error,
-) -> Ending<T> fails nothing {
+) -> DryRun<T> fails nothing {
   var draft = copy db, draft_tx = copy tx
 
   // allow(lost-edit): it's a dry run
   sent = reply(() => change(edit draft, edit draft_tx))
-  Ending { reply: sent, db: draft }
+  DryRun { reply: sent, db: draft }
 }
 
 // If the worlds looked alike to the caller, they get the same reply in both.
-spec fn Worlds.reply_alike<T>(self, first: Ending<T>, second: Ending<T>) -> Bool {
+spec fn Worlds.reply_alike<T>(self, first: DryRun<T>, second: DryRun<T>) -> Bool {
   if start_alike(@one, @other, @user.id) { identical(first.reply, second.reply) } else { true }
 }
 
 // If they looked alike to the viewer, and the change is saved in both, then they still do.
-spec fn Worlds.stay_alike<T>(self, first: Ending<T>, second: Ending<T>) -> Bool {
+spec fn Worlds.stay_alike<T>(self, first: DryRun<T>, second: DryRun<T>) -> Bool {
   not (start_alike(@one, @other, @viewer_id)
       and first.reply is :sent(_)
       and second.reply is :sent(_))
@@ -188,8 +188,8 @@ fn Worlds.hides<T>(
   self,
   change: fn(edit State, edit Tx) -> T fails CallError | error.Error,
 ) -> Holds {
-  ending = run(@one, @tx, change)
-  proof_only(@viewer_id == @user.id or look_alike(@one, ending.db, @viewer_id))
+  dry_run = run(@one, @tx, change)
+  proof_only(@viewer_id == @user.id or look_alike(@one, dry_run.db, @viewer_id))
 }
 
 pub fn adding_is_hidden(worlds: Worlds, strategy: Strategy) -> Holds {

@@ -9,7 +9,7 @@ import ./round_robin
 import ./rules { can_be_key }
 import ./seasons
 import ./state { Season, State }
-import ./tally { Field, Line, Showing, Tally }
+import ./tally { Line, Showing, Showings, Tally }
 
 pub type Score = tally.Score
 
@@ -101,8 +101,8 @@ pub fn add_up(db: State, id: Str, counted: Int) -> Tally {
   claim is_tally(db, id, counted, result)
 
   tournament_ids = played_ids(db, id)
-  fields = tournament_ids.map(tournament_id => field(db, tournament_id))
-  Tally { tournament_ids, lines: tally.lines(fields, counted) }
+  showings = tournament_ids.map(tournament_id => showings_in(db, tournament_id))
+  Tally { tournament_ids, lines: tally.lines(showings, counted) }
 }
 
 // Of tournaments that closed at the same moment, the one that was started first is first.
@@ -116,7 +116,7 @@ fn played_ids(db: State, id: Str) -> List<Text> {
     )
 }
 
-fn field(db: State, tournament_id: Str) -> Field {
+fn showings_in(db: State, tournament_id: Str) -> Showings {
   claim result == totals_in(db, tournament_id)
 
   saved = db.results.get(tournament_id) else panic("it has been played")
@@ -198,7 +198,7 @@ spec fn closed_at(db: State, tournament_id: Str) -> Moment {
 
 // `results.outcome` is proved to show these same totals. The bounds are only here because a sum in
 // a proof has none.
-spec fn totals_in(db: State, tournament_id: Str) -> Field {
+spec fn totals_in(db: State, tournament_id: Str) -> Showings {
   if not can_be_key(tournament_id) { return [] }
   saved = db.results.row(tournament_id) else return []
   saved.records.map(record => Showing {

@@ -6,7 +6,7 @@ import ../share/season
 pub data Showing { player_id: Text, total: Int }
 
 // All who entered one tournament.
-pub type Field = List<Showing>
+pub type Showings = List<Showing>
 
 pub data Score { points: Int, counts: Bool }
 
@@ -17,10 +17,10 @@ pub data Line { player_id: Text, scores: List<Score?>, total: Int, wins: Int, pl
 pub data Tally { tournament_ids: List<Text>, lines: List<Line> }
 
 // Takes the tournaments in the order that they closed. The lines are in no order.
-pub fn lines(fields: [Field], counted: Int) -> List<Line> {
-  claim is_table(result, fields, counted)
+pub fn lines(tournaments: [Showings], counted: Int) -> List<Line> {
+  claim is_table(result, tournaments, counted)
 
-  unplaced = players(fields).map(player_id => unplaced_line(fields, counted, player_id))
+  unplaced = players(tournaments).map(player_id => unplaced_line(tournaments, counted, player_id))
   unplaced.map(line => Line {
     ..line,
     place: 1 + unplaced.count(other => (other.total, other.wins) > (line.total, line.wins)),
@@ -28,20 +28,20 @@ pub fn lines(fields: [Field], counted: Int) -> List<Line> {
 }
 
 // Everyone who has been given points, once each.
-fn players(fields: [Field]) -> List<Text> {
-  claim every field in fields {
-    field.size < 2 or every showing in field { result.has(showing.player_id) }
+fn players(tournaments: [Showings]) -> List<Text> {
+  claim every showings in tournaments {
+    showings.size < 2 or every showing in showings { result.has(showing.player_id) }
   }
 
   claim every i, player_id in result {
-    (any field in fields { earned(field, player_id) is not none })
+    (any showings in tournaments { earned(showings, player_id) is not none })
       and every j in 0..i { result[j] != player_id }
   }
 
   var found = List<Text>()
-  for field in fields {
-    if not is_enough_to_play(field.size) { continue }
-    for showing in field {
+  for showings in tournaments {
+    if not is_enough_to_play(showings.size) { continue }
+    for showing in showings {
       if not found.has(showing.player_id) { found.push(showing.player_id) }
     }
   }
@@ -49,36 +49,36 @@ fn players(fields: [Field]) -> List<Text> {
   found
 }
 
-fn unplaced_line(fields: [Field], counted: Int, player_id: Str) -> Line {
-  claim result.player_id == player_id and result.adds_up(fields, counted)
+fn unplaced_line(tournaments: [Showings], counted: Int, player_id: Str) -> Line {
+  claim result.player_id == player_id and result.adds_up(tournaments, counted)
 
-  scores = mark_best(fields.map(field => points_from(field, player_id)), counted)
+  scores = mark_best(tournaments.map(showings => points_from(showings, player_id)), counted)
   Line {
     player_id,
     scores,
     total: scores.sum(score => if score is some(it) and it.counts { it.points } else { 0 }),
-    wins: fields.count(field => is_win(field, player_id)),
+    wins: tournaments.count(showings => is_win(showings, player_id)),
     place: 0,
   }
 }
 
 // Gives none if they didn't enter, or had nobody to play.
-fn total_in(field: Field, player_id: Str) -> Int? {
-  if not is_enough_to_play(field.size) { return none }
-  field.first_where(it => it.player_id == player_id)?.total
+fn total_in(showings: Showings, player_id: Str) -> Int? {
+  if not is_enough_to_play(showings.size) { return none }
+  showings.first_where(it => it.player_id == player_id)?.total
 }
 
-fn points_from(field: Field, player_id: Str) -> Int? {
-  claim result == earned(field, player_id)
+fn points_from(showings: Showings, player_id: Str) -> Int? {
+  claim result == earned(showings, player_id)
 
-  mine = try total_in(field, player_id)
-  season.points(field.map(it => it.total), mine)
+  mine = try total_in(showings, player_id)
+  season.points(showings.map(it => it.total), mine)
 }
 
-fn is_win(field: Field, player_id: Str) -> Bool {
-  claim result == came_first(field, player_id)
+fn is_win(showings: Showings, player_id: Str) -> Bool {
+  claim result == came_first(showings, player_id)
 
-  total_in(field, player_id) is some(mine) and field.all(it => it.total <= mine)
+  total_in(showings, player_id) is some(mine) and showings.all(it => it.total <= mine)
 }
 
 fn mark_best(results: [Int?], counted: Int) -> List<Score?> {
@@ -123,9 +123,9 @@ fn best_left(scores: [Score?]) -> (Int, Int)? {
 // ## Only for proofs
 
 // Whether just those who have earned points are listed, once each, with the right figures.
-pub spec fn is_table(table: [Line], fields: [Field], counted: Int) -> Bool {
-  (every field in fields {
-    field.size < 2 or every showing in field {
+pub spec fn is_table(table: [Line], tournaments: [Showings], counted: Int) -> Bool {
+  (every showings in tournaments {
+    showings.size < 2 or every showing in showings {
       any line in table { line.player_id == showing.player_id }
     }
   })
@@ -133,8 +133,8 @@ pub spec fn is_table(table: [Line], fields: [Field], counted: Int) -> Bool {
       every j in 0..i { table[j].player_id != line.player_id }
     })
     and every line in table {
-      (any field in fields { earned(field, line.player_id) is not none })
-        and line.adds_up(fields, counted)
+      (any showings in tournaments { earned(showings, line.player_id) is not none })
+        and line.adds_up(tournaments, counted)
         and line.place
           == 1 + table.count(other => {
             other.total > line.total or (other.total == line.total and other.wins > line.wins)
@@ -142,12 +142,12 @@ pub spec fn is_table(table: [Line], fields: [Field], counted: Int) -> Bool {
     }
 }
 
-spec fn Line.adds_up(self, fields: [Field], counted: Int) -> Bool {
-  @scores.size == fields.size
-    and (every i, score in @scores { score?.points == earned(fields[i], @player_id) })
+spec fn Line.adds_up(self, tournaments: [Showings], counted: Int) -> Bool {
+  @scores.size == tournaments.size
+    and (every i, score in @scores { score?.points == earned(tournaments[i], @player_id) })
     and counts_the_best(@scores, counted)
     and @total == @scores.sum(score => if score?.counts == true { score?.points else 0 } else { 0 })
-    and @wins == fields.count(field => came_first(field, @player_id))
+    and @wins == tournaments.count(showings => came_first(showings, @player_id))
 }
 
 spec fn counts_the_best(scores: [Score?], counted: Int) -> Bool {
@@ -166,15 +166,15 @@ spec fn best_are_kept(scores: [Score?]) -> Bool {
   }
 }
 
-spec fn earned(field: Field, player_id: Str) -> Int? {
-  mine = try field.first_where(it => it.player_id == player_id)
-  if field.size < 2 { return none }
-  lower = field.count(it => it.total < mine.total)
-  level = field.count(it => it.total == mine.total)
+spec fn earned(showings: Showings, player_id: Str) -> Int? {
+  mine = try showings.first_where(it => it.player_id == player_id)
+  if showings.size < 2 { return none }
+  lower = showings.count(it => it.total < mine.total)
+  level = showings.count(it => it.total == mine.total)
   1 + 2 * lower + (level - 1)
 }
 
-spec fn came_first(field: Field, player_id: Str) -> Bool {
-  mine = field.first_where(it => it.player_id == player_id) else return false
-  field.size >= 2 and not any other in field { other.total > mine.total }
+spec fn came_first(showings: Showings, player_id: Str) -> Bool {
+  mine = showings.first_where(it => it.player_id == player_id) else return false
+  showings.size >= 2 and not any other in showings { other.total > mine.total }
 }

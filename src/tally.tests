@@ -1,16 +1,16 @@
 import ./helpers/season_steps { written }
 
-fn field_of(totals: [(Str, Int)]) -> Field {
+fn showings_of(totals: [(Str, Int)]) -> Showings {
   totals.map(((player_id, total)) => Showing { player_id, total })
 }
 
-const one = field_of([("Bo", 128), ("Ann", 78), ("Cy", 60)])
-const two = field_of([("Ann", 138), ("Cy", 138), ("Di", 138), ("Bo", 84)])
-const three = field_of([("Cy", 100), ("Ann", 0)])
+const one = showings_of([("Bo", 128), ("Ann", 78), ("Cy", 60)])
+const two = showings_of([("Ann", 138), ("Cy", 138), ("Di", 138), ("Bo", 84)])
+const three = showings_of([("Cy", 100), ("Ann", 0)])
 
 // The place, player, total and wins, and then the scores.
-fn table_of(fields: [Field], counted: Int) -> List<Text> {
-  lines(fields, counted)
+fn table_of(tournaments: [Showings], counted: Int) -> List<Text> {
+  lines(tournaments, counted)
     .map(it => "{it.place} {it.player_id} {it.total} {it.wins}: {written(it.scores)}")
     .sorted()
 }
@@ -27,7 +27,7 @@ expect table_of([one, two, three], 1)
   == ["1 Cy 5 2: (1) 5 (3)", "2 Ann 5 1: (3) 5 (1)", "2 Bo 5 1: 5 (1) -", "2 Di 5 1: - 5 -"]
 
 test "a tournament with fewer than two entries gives no points and no win" {
-  lonely = field_of([(each("Ann", "Di"), 0)][..each(0, 1)])
+  lonely = showings_of([(each("Ann", "Di"), 0)][..each(0, 1)])
   expect table_of([lonely, three], 20) == ["1 Cy 3 1: - 3", "2 Ann 1 0: - 1"]
 }
 
@@ -36,12 +36,12 @@ test "a tournament with fewer than two entries gives no points and no win" {
 type Total = Int where 0 <= it <= 2
 
 // Each of five players' totals, or none if they didn't enter.
-type Night = List<Total?> where it.size <= 5
-type Nights = List<Night> where it.size <= 6
-type Counted = Int where 1 <= it <= 4
+type Totals = List<Total?> where it.size <= 5
+type Nights = List<Totals> where it.size <= 6
+type FewCounted = Int where 1 <= it <= 4
 
 // Their season total, their wins and their results as they're written.
-fn model(nights: [Night], counted: Int, player: Int) -> (Int, Int, Text) {
+fn model(nights: [Totals], counted: Int, player: Int) -> (Int, Int, Text) {
   var results = List<(Int, Int)>(), wins = 0
   for at, night in nights {
     some(some(mine)) = night.get(player) else continue
@@ -74,8 +74,8 @@ fn model(nights: [Night], counted: Int, player: Int) -> (Int, Int, Text) {
   (total, wins, cells.join(" "))
 }
 
-test "the table is the one that the model gives" (nights: Nights, counted: Counted) {
-  fields = nights.map(night => {
+test "the table is the one that the model gives" (nights: Nights, counted: FewCounted) {
+  tournaments = nights.map(night => {
     List
       .filled_by(night.size, i => night[i].map(total => Showing { player_id: "p{i}", total }))
       .filter_map(it => copy it)
@@ -91,5 +91,5 @@ test "the table is the one that the model gives" (nights: Nights, counted: Count
     "{first_level + 1} p{i} {total} {wins}: {cells}"
   })
 
-  expect table_of(fields, counted) == expected.sorted()
+  expect table_of(tournaments, counted) == expected.sorted()
 }

@@ -5,9 +5,9 @@ import ../../share/game { max_entries }
 import ../../src/results { Bout, Standing }
 
 // One row of the table. The other cells come from the standing at `position`.
-data Line { position: Int, player: Text }
+data HeadToHeadRow { position: Int, player: Text }
 
-Line is fields.Fields
+HeadToHeadRow is fields.Fields
 
 // An opponent's column is named by their position in the standings.
 fn columns_for(standings: [Standing]) -> List<Column> {
@@ -20,7 +20,7 @@ fn columns_for(standings: [Standing]) -> List<Column> {
 pub view HeadToHead(id: Text, standings: List<Standing>) {
   live all_points = standings.flat_map(it => it.bouts.filter_map(bout => bout?.points))
   live (lowest, highest) = (@all_points.min() else 0, @all_points.max() else 0)
-  live lines = List.filled_by(standings.size, i => Line {
+  live lines = List.filled_by(standings.size, i => HeadToHeadRow {
     position: i,
     player: standings[i].contestant.player,
   })

@@ -37,7 +37,7 @@ pub view Results(id: Text, outcome: Outcome, played: Game, entry: OwnEntry?, is_
 }
 
 // The match with the longest feud that a mishearing set off, and that feud's length.
-fn worst_feud(standings: [Standing]) -> (Standing, Standing, Int)? {
+fn match_with_worst_feud(standings: [Standing]) -> (Standing, Standing, Int)? {
   var worst: (Standing, Standing, Int)? = none
   for i, one in standings {
     for other in standings[i + 1..] {
@@ -50,7 +50,7 @@ fn worst_feud(standings: [Standing]) -> (Standing, Standing, Int)? {
 }
 
 view WorstFeud(id: Text, standings: List<Standing>) {
-  (one, other, length) = worst_feud(standings) else return
+  (one, other, length) = match_with_worst_feud(standings) else return
 
   <p class="worst-feud">
     <Icon name={icons.ear_off}/>

@@ -19,7 +19,7 @@ fn standing(number: Int, longest: [Int]) -> Standing {
 
 test "the worst feud is the longest in any match" {
   standings = [standing(2, [4, 9, 0]), standing(0, [0, 6, 4]), standing(1, [6, 0, 9])]
-  (one, other, length) = worst_feud(standings) else panic("there are three")
+  (one, other, length) = match_with_worst_feud(standings) else panic("there are three")
   expect (one.contestant.number, other.contestant.number, length) == (2, 1, 9)
-  expect worst_feud([standing(0, [0, 0]), standing(1, [0, 0])]) is none
+  expect match_with_worst_feud([standing(0, [0, 0]), standing(1, [0, 0])]) is none
 }

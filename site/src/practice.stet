@@ -17,9 +17,9 @@ import ./tape { Ribbon }
 data Partner { id: Text, name: Text, rows: Rows }
 
 // One row of the table.
-data Line { id: Text, name: Text, mine: Int, theirs: Int, feuds: Int }
+data PracticeRow { id: Text, name: Text, mine: Int, theirs: Int, feuds: Int }
 
-Line is fields.Fields
+PracticeRow is fields.Fields
 
 const columns = [
   data_table.column("name", "Against"),
@@ -53,7 +53,7 @@ pub view Practice(rows: Rows, others: List<SavedStrategy>, open: List<Listing>) 
   live pattern = mishearing.draw(@chosen, @seed)
   live bouts = partners(rows, others)
     .map(it => (it, matches.play_match(rows, it.rows, @chosen.payoffs, @pattern)))
-  live lines = @bouts.map(((partner, played)) => Line {
+  live lines = @bouts.map(((partner, played)) => PracticeRow {
     id: partner.id,
     name: partner.name,
     mine: played.score.left,

@@ -9,7 +9,7 @@ import ../../share/pair { Pair, Side }
 import ../../share/strategy { Rows }
 import ./diagram { Diagram }
 import ./moves { Token }
-import ./story { Tally }
+import ./story { SumRow }
 import ./tape { Tape, TapeKey }
 
 // The viewer's own table, if they played in the match.
@@ -25,7 +25,7 @@ fn leg_of(played: Match, half: Half) -> read Leg {
 }
 
 // The match's longest feud that a mishearing set off, and the leg that it's in.
-fn worst_feud(played: Match) -> (Half, Feud)? {
+fn longest_misunderstanding(played: Match) -> (Half, Feud)? {
   Half.all
     .flat_map(half => leg_of(played, half).feuds.map(feud => (half, copy feud)))
     .filter(((_, feud)) => feud.is_misunderstanding())
@@ -38,7 +38,7 @@ pub view MatchReplay(
   own: OwnTable?,
   opens_at_worst: Bool = false,
 ) {
-  live featured = if opens_at_worst { worst_feud(played) } else { none }
+  live featured = if opens_at_worst { longest_misunderstanding(played) } else { none }
   var half = @featured?.0 else Half.first
   live opening = story.opening_round(
     if @featured is some((its_half, feud)) and its_half == @half {
@@ -71,7 +71,7 @@ pub view MatchReplay(
         names={names}
         own={own}
       >
-        <Tallies lines={story.tallies(played, names)} names={names}/>
+        <MatchSum rows={story.sum_rows(played, names)} names={names}/>
       </LegReplay>
     </tabs.Panel>
   </div>
@@ -230,14 +230,14 @@ view Feuds(leg: Leg, names: Pair<Text>, on.pick: Int) {
   </div>
 }
 
-view Tallies(lines: List<Tally>, names: Pair<Text>) {
+view MatchSum(rows: List<SumRow>, names: Pair<Text>) {
   live columns = [
     data_table.column("outcome", "Outcome", sortable: false),
     data_table.column("rounds", "Rounds", sortable: false, numeric: true),
     data_table.column("left", names.left, sortable: false, numeric: true),
     data_table.column("right", names.right, sortable: false, numeric: true),
   ]
-  live sums = data_table.table(lines, line => line.id, @columns)
+  live sums = data_table.table(rows, row => row.id, @columns)
 
   <div class="card stack">
     <h3>"How both legs add up"</h3>

@@ -37,9 +37,9 @@ pub view Leaders(leaders: List<Leader>, is_finished: Bool) {
 }
 
 // One row of the table. The other cells come from the season's row at `position`.
-data Line { position: Int, place: Int, player: Text, total: Int, wins: Int }
+data SeasonStandingsRow { position: Int, place: Int, player: Text, total: Int, wins: Int }
 
-Line is fields.Fields
+SeasonStandingsRow is fields.Fields
 
 // A tournament's column is named by its position, and headed by its number in the list of titles.
 fn columns_for(tournament_count: Int) -> List<Column> {
@@ -58,7 +58,13 @@ pub view SeasonStandings(shown: SeasonTable, is_finished: Bool) {
   var query = Query { page_size: max_tournaments * max_entries }
   live lines = List.filled_by(shown.rows.size, position => {
     row = shown.rows[position]
-    Line { position, place: row.place, player: row.player, total: row.total, wins: row.wins }
+    SeasonStandingsRow {
+      position,
+      place: row.place,
+      player: row.player,
+      total: row.total,
+      wins: row.wins,
+    }
   })
 
   live grid = data_table.table(

@@ -33,7 +33,7 @@ pub view Podium(standings: List<Standing>) {
 }
 
 // One row of the table.
-data Line {
+data StandingsRow {
   number: Int,
   rank: Int,
   player: Text,
@@ -47,7 +47,7 @@ data Line {
   misunderstandings: Int,
 }
 
-Line is fields.Fields
+StandingsRow is fields.Fields
 
 const columns = [
   data_table.column("rank", "#", width: 48),
@@ -61,10 +61,10 @@ const columns = [
 ]
 
 // It takes a standing that has at least one bout.
-fn line(standing: Standing, totals: [Int], played: Game) -> Line {
+fn row_of(standing: Standing, totals: [Int], played: Game) -> StandingsRow {
   bouts = standing.bouts.filter_map(bout => bout)
   rounds = F64(bouts.size * 2 * played.rounds)
-  Line {
+  StandingsRow {
     number: standing.contestant.number,
     rank: standing.rank,
     player: standing.contestant.player,
@@ -85,7 +85,7 @@ pub view Standings(standings: List<Standing>, played: Game, is_in_season: Bool) 
   live average = F64(@totals.sum()) / F64(@totals.size)
   live widest = max(F64(@totals[0]) - @average, @average - F64(@totals[@totals.size - 1]))
   live lines = data_table.table(
-    standings.map(it => line(it, @totals, played)),
+    standings.map(it => row_of(it, @totals, played)),
     it => "{it.number}",
     columns.filter(it => is_in_season or it.field != "season_points"),
     @query,

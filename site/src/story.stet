@@ -48,36 +48,36 @@ pub fn state_in(rows: Rows, side: Side, rounds: [Round], at: Int) -> Int {
   state
 }
 
-// One line of the sum that gives a match's score.
-pub data Tally { id: Text, outcome: Text, rounds: Int, left: Int, right: Int }
+// One row of the sum that gives a match's score.
+pub data SumRow { id: Text, outcome: Text, rounds: Int, left: Int, right: Int }
 
-pub Tally is fields.Fields
+pub SumRow is fields.Fields
 
-// A line for each way that a round can go, and then their total.
-pub fn tallies(played: Match, names: Pair<Text>) -> List<Tally> {
-  var lines: List<Tally> = [
-    tally(played, "Both shared", :share, :share),
-    tally(played, "{names.left} alone grabbed", :grab, :share),
-    tally(played, "{names.right} alone grabbed", :share, :grab),
-    tally(played, "Both grabbed", :grab, :grab),
+// A row for each way that a round can go, and then their total.
+pub fn sum_rows(played: Match, names: Pair<Text>) -> List<SumRow> {
+  var rows: List<SumRow> = [
+    sum_row(played, "Both shared", :share, :share),
+    sum_row(played, "{names.left} alone grabbed", :grab, :share),
+    sum_row(played, "{names.right} alone grabbed", :share, :grab),
+    sum_row(played, "Both grabbed", :grab, :grab),
   ]
 
-  lines.push(Tally {
+  rows.push(SumRow {
     id: "total",
     outcome: "Total",
-    rounds: lines.sum(line => line.rounds),
-    left: lines.sum(line => line.left),
-    right: lines.sum(line => line.right),
+    rounds: rows.sum(row => row.rounds),
+    left: rows.sum(row => row.left),
+    right: rows.sum(row => row.right),
   })
 
-  lines
+  rows
 }
 
-fn tally(played: Match, outcome: Str, left: Move, right: Move) -> Tally {
+fn sum_row(played: Match, outcome: Str, left: Move, right: Move) -> SumRow {
   rounds = (played.first_leg.rounds + played.second_leg.rounds).count(
     round => round.moves() == Pair { left, right }
   )
-  Tally {
+  SumRow {
     id: "{left.name}-{right.name}",
     outcome,
     rounds,

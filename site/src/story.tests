@@ -90,7 +90,7 @@ test "a table's states are traced from what it heard" {
 
 test "the tallies add up to the score" {
   against_tester = played(tester, dove, ".....")
-  expect tallies(against_tester, names).map(it => "{it.outcome} {it.rounds} {it.left} {it.right}")
+  expect sum_rows(against_tester, names).map(it => "{it.outcome} {it.rounds} {it.left} {it.right}")
     == [
       "Both shared 4 12 12",
       "Ann alone grabbed 6 30 0",
