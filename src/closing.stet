@@ -88,6 +88,14 @@ pub fn close(edit db: State, id: Str, tournament: Tournament, closed_at: Moment,
     bouts: round_robin.bouts_of(meetings, i),
   })
 
+  // Without this, proving `is_played_out` takes a long search.
+  prove every high, row in meetings {
+    every low, played in row {
+      records[low].bouts[high]?.points == played.score.left
+        and records[high].bouts[low]?.points == played.score.right
+    }
+  }
+
   save_matches(edit db, id, meetings)
   db.results.insert(id, Results { pattern, records })
   db.tournaments.put(id, Tournament { ..tournament, closed_at })

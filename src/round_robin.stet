@@ -33,11 +33,6 @@ pub fn play_all(tables: [Rows], payoffs: Payoffs, pattern: [Pair<Bool>]) -> Meet
 pub fn bouts_of(meetings: Meetings, entry: Int) -> List<Bout?> {
   require 0 <= entry < meetings.size and every high, row in meetings { row.size == high }
   claim result.size == meetings.size and result[entry] is none
-  claim every low in 0..entry { result[low]?.points == meetings[entry][low].score.right }
-  claim every high in entry + 1..meetings.size {
-    result[high]?.points == meetings[high][entry].score.left
-  }
-
   claim every low in 0..entry { result[low] == bout(meetings[entry][low], :right) }
   claim every high in entry + 1..meetings.size {
     result[high] == bout(meetings[high][entry], :left)
@@ -55,6 +50,8 @@ pub fn bouts_of(meetings: Meetings, entry: Int) -> List<Bout?> {
 }
 
 pub fn bout(played: Match, side: Side) -> Bout {
+  claim result.points == if side is :left { played.score.left } else { played.score.right }
+
   feuds = played.all_feuds()
   misunderstandings = feuds.filter(feud => feud.is_misunderstanding())
   Bout {
