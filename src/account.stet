@@ -23,9 +23,9 @@ export query is_staff(user: User) -> Bool { user.role >= Role.host.rank() }
 export query is_admin(user: User) -> Bool { user.role >= Role.admin.rank() }
 
 // The page calls this twice: the first call mails a code, and the second brings it. Without that, a
-// stranger could take someone's address, and be given their records by staff who go by it. The
-// function that's passed last runs in the transaction that adds the user. It can refuse them or
-// save rows. The name is only tested there, so that a visitor can't ask who is in the club.
+// stranger could join under someone else's address, and be taken for them under People. The name is
+// only tested in the transaction that adds the player, so that a visitor can't ask who is in the
+// club.
 export mutation join(
   edit session: Session,
   name: UserName,

@@ -15,7 +15,7 @@ pub fn play_cramped(until: Moment, scene: fn()) {
   }, scene)
 }
 
-// Put any settings that the server needs here, as in "LIMIT=5".
+// Every scene has an admin, and a mail relay whose mail it can read.
 fn play_on(server: concurrent fn() -> u8, scene: fn()) {
   settings: [Str] = [
     "ADMIN_EMAIL=admin@example.com",

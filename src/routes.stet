@@ -17,10 +17,10 @@ import ./state { database }
 import ./strategies
 import ./tournaments
 
-// To keep one user from filling the server, add `calls_per_tenant` (`stet doc OVERLOAD`).
 pub fn config() -> http.Config {
   http.Config {
-    logged_params: ["id"],  // The log shows each mutation's id, so it mustn't be a secret.
+    // The log shows which row each mutation is about. No id here is a secret.
+    logged_params: ["id"],
   }
 }
 

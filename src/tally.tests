@@ -31,7 +31,7 @@ test "a tournament with fewer than two entries gives no points and no win" {
   expect table_of([lonely, three], 20) == ["1 Cy 3 1: - 3", "2 Ann 1 0: - 1"]
 }
 
-// ## A slow model, from the ticket's words
+// ## A slow model, from the rules in NOTES.md
 
 type Total = Int where 0 <= it <= 2
 

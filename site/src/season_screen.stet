@@ -81,7 +81,7 @@ view SeasonScreen(id: Text) at "/seasons/{id}" in Shell {
   </main>
 }
 
-pub fn what_counts(terms: Terms) -> Text {
+fn what_counts(terms: Terms) -> Text {
   if terms.counted == 1 {
     "Your best result counts"
   } else {
