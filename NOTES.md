@@ -25,13 +25,13 @@ There are none.
 
 ## Other rules that you'd notice
 ### Strategies and entries
-- A strategy has 1 to 8 states, and starts in the first. A player can keep 50 strategies.
+- A strategy starts in its first state.
 - An entry is a copy. Editing or deleting the strategy afterwards leaves the entry as it was, and the screens say that an older version is entered even if only its name has changed.
 - A tournament's screen shows a player their own entry's table at every stage. "Copy to your workshop" adds it as a new strategy, and opens that.
 - The confirmation for withdrawing warns that the entered version will be lost if that strategy has since been deleted or its table changed, even if the player has another copy. A new nickname is such a change, and a new name isn't. Withdrawing is refused if that happens after a confirmation that didn't warn.
 
 ### Tournaments
-- A tournament takes up to 40 entries. It closes by itself if it has a closing time, however few have entered. Its host can close it sooner, once there are two.
+- A tournament closes by itself if it has a closing time, however few have entered. Its host can close it sooner, once there are two.
 - If a closing on time can't be saved, as when the disk is full, it's tried again at least once a minute, and counts as having closed at its time. Until then it's shown as closed and waiting for results.
 - A payoff is from 0 to 100, and goes by the moves that were made. A mishearing only changes which state the listener goes to.
 - A match has two legs, each of 10 to 200 rounds. Both strategies start afresh in the second leg, where each mishears the rounds that the other did in the first.
@@ -51,15 +51,15 @@ There are none.
 - Each entrant gets 1 season point, plus 2 for each entrant with a lower total, plus 1 for each other entrant with the same total.
 - A tournament with fewer than two entries gives no points and no win, and puts nobody in the table. It has a column of dashes, and counts toward the 20.
 - The highest season total leads, and equal totals go by the most wins. A win is any first place in the season, even one that's shared or doesn't count. Players who are still level share a place, and are listed by name, whatever the case or accents.
-- Under each player's name, the table has the strategy that they entered in the last of its tournaments that gave them points, under the name that it had then. A sole leader or champion is named with that strategy, and joint ones without.
+- The table shows each player's latest strategy under the name that it was entered with, whether or not that result counts. A sole leader or champion is named with that strategy, and joint ones without.
 - The table's columns are numbered in order of closing, and their titles are listed by number under it. Both link to the standings.
-- Putting an open tournament in a season, or taking it out, takes someone who may run both. Moving it takes someone who may run both seasons too, and is refused if it has moved since their screen showed it. Its entries stay.
+- An open tournament keeps its entries when it's moved into or out of a season. Putting it in one is refused if it has moved since the host's screen showed it.
 - Calling a tournament off takes it out of its season, and deleting a season leaves its tournaments open, in no season. Neither needs the other's host.
 - A full season isn't offered for hosting another tournament or for putting one in. If the season that was chosen on the hosting form is no longer offered, the form says so.
-- A season can be finished once it holds a tournament, and all that it holds have results. Whoever is first is then champion, jointly if level. If none gave points, it has no champion and the home page no longer lists it, though its tournaments link to it.
+- Whoever is first when a season finishes is champion, jointly if level. If none of its tournaments gave points, it has no champion and the home page no longer lists it, though its tournaments link to it.
 
 ### People
-- A visitor can read how to play, join and sign in. A player can see every tournament and season, and enter one strategy in each open tournament. A host can also run tournaments and seasons of their own, and invite and disable players. An admin can run anyone's, and give out roles.
+- A visitor can read how to play, join and sign in. A player can see every tournament and season, and enter one strategy in each open tournament. A host can also run tournaments and seasons of their own, and invite and disable players. An admin can run anyone's, give out roles, and demote or disable another admin.
 - A host who is made a player no longer runs their tournaments or seasons. A disabled player's entries stay and play, and they stay in a season's table.
 - An invitation can be withdrawn until it's accepted, which ends its link and frees its address and its name. A host can only withdraw a player's. People shows how many each person has out, counting those whose links have expired.
 - Someone who is joining is only told that their name is taken once they've given their code, and can then pick another with the same code. Renaming frees the old name, and results show the new one. Inviting an address again may repeat its name, or free it by giving another.
